@@ -1,0 +1,137 @@
+// What fills each tile of the cutaway. Other modules can only change it through these methods, and
+// none of them will shut a cell off from its nest's entrance.
+import ./grid { Spot, Tile, Tiles, are_neighbors, tile_count }
+import ./passage { Signs }
+
+// A cell is two tiles deep, and opens downward onto its `door`.
+pub type Door = Int where 2 * grid.side <= it < tile_count
+pub data Cell { nest: Size, door: Door }
+
+pub fn Cell.top(self) -> Spot { @door - 2 * grid.side }
+pub fn Cell.mouth(self) -> Spot { @door - grid.side }
+
+// A nest's number is its place in `entrances`.
+pub type Cutaway {
+  pub readonly tiles: Tiles,
+  pub readonly entrances: List<Spot> = [],
+  pub readonly cells: List<Cell> = [],
+  pub readonly signs: Signs,
+}
+  claim passage.are_true(@signs, @tiles, @entrances)
+  claim is_open(@tiles, @entrances, @cells, @signs)
+
+// Every entrance is in the open air, and every cell is standing and has a sign at its door.
+fn is_open(tiles: Tiles, entrances: [Spot], cells: [Cell], signs: Signs) -> Bool {
+  entrances.all(entrance => tiles[entrance] == :air) and cells.all(cell => {
+    tiles[cell.top()] == :comb
+      and tiles[cell.mouth()] == :comb
+      and signs[cell.door]?.nest == cell.nest
+  })
+}
+
+// An empty room, of this many tiles.
+pub fn Cutaway.new(width: Int, height: Int) -> Cutaway {
+  tiles = List.filled_by(tile_count, spot => {
+    if spot % grid.side < width and spot / grid.side < height { Tile.air } else { Tile.solid }
+  })
+
+  Cutaway { tiles, signs: List.filled(tile_count, none) }
+}
+
+// ## The passage
+
+// The tiles from a nest's entrance to one of its cells. There's always a way, for every cell.
+pub fn Cutaway.passage_to(self, cell: Size) -> List<Spot> {
+  require cell < @cells.size
+  claim result.first() == @entrances[@cells[cell].nest] and result.last() == @cells[cell].door
+  claim every spot in result { @tiles[spot] is :air | :hollow }
+  claim every k in 1..result.size { are_neighbors(result[k - 1], result[k]) }
+
+  @way_to(@cells[cell].door)
+}
+
+// The same for any tile, or no tiles if it can't be reached.
+pub fn Cutaway.way_to(self, goal: Spot) -> List<Spot> {
+  claim if @signs[goal] is some(sign) {
+    result.first() == @entrances[sign.nest] and result.last() == goal
+  }
+
+  claim every spot in result { @tiles[spot] is :air | :hollow }
+  claim every k in 1..result.size { are_neighbors(result[k - 1], result[k]) }
+
+  var sign = @signs[goal] else return []
+  var way: List<Spot> = [goal]
+  while sign.steps > 0 {
+    decreases sign.steps
+    invariant way.last() == goal and @signs[way[0]] == sign and @signs[goal]?.nest == sign.nest
+    invariant every spot in way { @tiles[spot] is :air | :hollow }
+    invariant every k in 1..way.size { are_neighbors(way[k - 1], way[k]) }
+
+    way.insert(0, sign.back)
+    sign = @signs[sign.back] else panic("a sign points nowhere")
+  }
+
+  way
+}
+
+// ## Building
+
+// Paper and rafters can only fill the open air, and never an entrance.
+pub fn Cutaway.fill(edit self, spot: Spot, tile: Tile) {
+  spec is_free = (old @tiles)[spot] == :air and not (old @entrances).has(spot)
+  claim @tiles[spot] == (if is_free { tile } else { (old @tiles)[spot] })
+  claim @cells == old @cells
+
+  if @tiles[spot] == :air and not @entrances.has(spot) { @tiles[spot] = tile }
+}
+
+// Starts a nest that has no cells yet, unless its entrance wouldn't be in the open air.
+pub fn Cutaway.found(edit self, entrance: Spot) -> Bool {
+  claim @cells == old @cells
+
+  @remodel(@tiles, @entrances + [entrance], @cells)
+}
+
+// Hollows out `room`, and moves the nest's entrance. It returns false, and does neither, if that
+// would shut a cell in.
+pub fn Cutaway.tunnel(edit self, nest: Size, room: [Spot], entrance: Spot) -> Bool {
+  require nest < @entrances.size
+  claim @cells == old @cells
+
+  var entrances = @entrances
+  entrances[nest] = entrance
+  @remodel(hollowed(@tiles, room, entrances), entrances, @cells)
+}
+
+// Hollows out `room`, and hangs a cell there. It returns false, and does neither, if something is
+// in the way or a cell would be shut in.
+pub fn Cutaway.add_cell(edit self, cell: Cell, room: [Spot]) -> Bool {
+  claim if result { @cells == old @cells + [cell] } else { identical(self, old self) }
+
+  var tiles = hollowed(@tiles, room, @entrances)
+  if tiles[cell.top()] != :hollow or tiles[cell.mouth()] != :hollow { return false }
+  tiles[cell.top()] = :comb
+  tiles[cell.mouth()] = :comb
+  @remodel(tiles, @entrances, @cells + [cell])
+}
+
+// Takes up a new plan, but only if it leaves a way to every cell.
+fn Cutaway.remodel(
+  edit self,
+  take tiles: Tiles,
+  take entrances: List<Spot>,
+  take cells: List<Cell>,
+) -> Bool {
+  signs = passage.post_signs(tiles, entrances)
+  if not is_open(tiles, entrances, cells, signs) { return false }
+  self = Cutaway { tiles, entrances, cells, signs }
+  true
+}
+
+fn hollowed(take tiles: Tiles, room: [Spot], entrances: [Spot]) -> Tiles {
+  for spot in room {
+    if tiles[spot] is :air | :paper and not entrances.has(spot) { tiles[spot] = :hollow }
+  }
+
+  tiles
+}
