@@ -2,6 +2,7 @@
 // none of them will shut a cell off from its nest's entrance.
 import ./grid { Spot, Tile, Tiles, are_neighbors, tile_count }
 import ./passage { Signs }
+import ./warmth { Chills }
 
 // A cell is two tiles deep, and opens downward onto its `door`.
 pub type Door = Int where 2 * grid.side <= it < tile_count
@@ -103,11 +104,13 @@ pub fn Cutaway.tunnel(edit self, nest: Size, room: [Spot], entrance: Spot) -> Bo
   @remodel(hollowed(@tiles, room, entrances), entrances, @cells)
 }
 
-// Hollows out `room`, and hangs a cell there. It returns false, and does neither, if something is
-// in the way or a cell would be shut in.
-pub fn Cutaway.add_cell(edit self, cell: Cell, room: [Spot]) -> Bool {
+// Hollows out `room`, and hangs a cell there. It returns false, and does neither, if any of the
+// nest's cells is cold, if something is in the way, or if a cell would be shut in.
+pub fn Cutaway.add_cell(edit self, cell: Cell, room: [Spot], chills: Chills) -> Bool {
+  claim if warmth.has_cold_cell(old self, cell.nest, chills) { not result }
   claim if result { @cells == old @cells + [cell] } else { identical(self, old self) }
 
+  if warmth.has_cold_cell(self, cell.nest, chills) { return false }
   var tiles = hollowed(@tiles, room, @entrances)
   if tiles[cell.top()] != :hollow or tiles[cell.mouth()] != :hollow { return false }
   tiles[cell.top()] = :comb

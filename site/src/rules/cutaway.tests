@@ -1,6 +1,6 @@
-fn at(x: Int, y: Int) -> Spot { grid.spot_at(x, y) else panic("off the grid") }
+import ./helpers { at, cell_at }
 
-fn cell_at(x: Int, y: Int) -> Cell { Cell { nest: 0, door: Door(at(x, y)) } }
+const mild: Chills = List.filled(warmth.side_count, 0)
 
 // A shaft that's one tile wide, from (10, 10) down to an entrance at (10, 20).
 fn shaft() -> Cutaway {
@@ -12,21 +12,21 @@ fn shaft() -> Cutaway {
 
 test "the passage runs from the entrance to a cell's door" {
   var cutaway = shaft()
-  expect cutaway.add_cell(cell_at(10, 12), [])
+  expect cutaway.add_cell(cell_at(10, 12), [], mild)
   expect cutaway.passage_to(0) == List.filled_by(9, k => at(10, 20 - k))
 }
 
 test "a cell that would plug the passage is refused, until there's a way around it" {
   var cutaway = shaft()
-  expect cutaway.add_cell(cell_at(10, 12), [])
-  expect not cutaway.add_cell(cell_at(10, 17), [])
-  expect cutaway.add_cell(cell_at(10, 17), List.filled_by(4, k => at(11, 14 + k)))
+  expect cutaway.add_cell(cell_at(10, 12), [], mild)
+  expect not cutaway.add_cell(cell_at(10, 17), [], mild)
+  expect cutaway.add_cell(cell_at(10, 17), List.filled_by(4, k => at(11, 14 + k)), mild)
   expect cutaway.passage_to(0).has(at(11, 15))
 }
 
 test "a way that only meets at a corner is no way" {
   var cutaway = shaft()
-  expect not cutaway.add_cell(cell_at(11, 9), [at(11, 7), at(11, 8), at(11, 9)])
+  expect not cutaway.add_cell(cell_at(11, 9), [at(11, 7), at(11, 8), at(11, 9)], mild)
 }
 
 test "neither paper nor a rafter can fill the passage or the entrance" {
@@ -38,7 +38,7 @@ test "neither paper nor a rafter can fill the passage or the entrance" {
 
 test "the entrance only moves if a tunnel goes with it" {
   var cutaway = shaft()
-  expect cutaway.add_cell(cell_at(10, 12), [])
+  expect cutaway.add_cell(cell_at(10, 12), [], mild)
   expect not cutaway.tunnel(0, [], at(10, 21))
   expect cutaway.tunnel(0, [at(10, 20)], at(10, 21))
   expect cutaway.passage_to(0).first() == at(10, 21)
@@ -47,5 +47,5 @@ test "the entrance only moves if a tunnel goes with it" {
 test "a cell can't be reached through another nest's entrance" {
   var cutaway = shaft()
   expect cutaway.found(at(30, 20))
-  expect not cutaway.add_cell(Cell { nest: 1, door: Door(at(10, 12)) }, [])
+  expect not cutaway.add_cell(Cell { nest: 1, door: Door(at(10, 12)) }, [], mild)
 }

@@ -1,0 +1,104 @@
+// Which cells are cold. A nest's wall is measured on many sides, and the cold seeps in wherever
+// it's too thin for the chill outside.
+import math { tau }
+import ./cutaway { Cell, Cutaway }
+import ./grid { Spot }
+
+pub const side_count = 48
+pub type Side = Int where 0 <= it < side_count
+
+// How many tiles of paper it takes to keep out the cold, on each side of a nest.
+pub type Chills = List<u8> where it.size == side_count
+
+// A wall starts at `inner`, and `gap` is the first open air beyond it. It has no gap if it's built
+// up against a rafter, or if it ends at an entrance, which has to stay open.
+pub data Wall { inner: Spot, gap: Spot?, thickness: u8, chill: u8 }
+
+// The angle of a side, clockwise from the right.
+pub fn angle_of(side: Int) -> F64 { F64(side) * tau / F64(side_count) }
+
+// ## The rule
+
+// How many more tiles of paper the wall needs. It's negative if there are some to spare.
+pub fn Wall.shortfall(self) -> Int {
+  if @gap is none { 0 } else { Int(@chill) - @thickness }
+}
+
+// The cold reaches 4 tiles in from a wall that's too thin, and 2 more for each tile that it lacks.
+pub fn Wall.chills(self, cell: Cell) -> Bool {
+  claim if @thickness >= @chill { not result }
+  claim if @gap is not none
+      and @thickness < @chill
+      and grid.distance_squared(@inner, cell.mouth()) <= 36 {
+    result
+  }
+
+  reach = 4 + 2 * @shortfall()
+  @shortfall() > 0 and grid.distance_squared(@inner, cell.mouth()) <= reach * reach
+}
+
+// More paper never makes a cell cold, and nor does milder air.
+pub proof fn paper_only_warms(wall: Wall, cell: Cell, thickness: u8, chill: u8) {
+  claim if thickness >= wall.thickness and chill <= wall.chill and not wall.chills(cell) {
+    not Wall { ..wall, thickness, chill }.chills(cell)
+  }
+}
+
+pub fn is_cold(cell: Cell, walls: [Wall]) -> Bool { walls.any(wall => wall.chills(cell)) }
+
+pub fn has_cold_cell(cutaway: Cutaway, nest: Size, chills: Chills) -> Bool {
+  walls = measure_walls(cutaway, nest, chills)
+  cutaway.cells.any(cell => cell.nest == nest and is_cold(cell, walls))
+}
+
+// ## Measuring
+
+// The middle of a nest's cells, or none if it has none.
+pub fn heart_of(cutaway: Cutaway, nest: Size) -> Spot? {
+  cells = cutaway.cells.filter(cell => cell.nest == nest)
+  if cells.is_empty() { return none }
+  x = cells.sum(cell => grid.column(cell.mouth())) + cells.size / 2
+  y = cells.sum(cell => grid.row(cell.mouth())) + cells.size / 2
+  grid.spot_at(x / cells.size, y / cells.size)
+}
+
+// The wall on each side, or no walls for a nest that has no cells.
+pub fn measure_walls(cutaway: Cutaway, nest: Size, chills: Chills) -> List<Wall> {
+  heart = heart_of(cutaway, nest) else return []
+  List.filled_by(side_count, side => measure_wall(cutaway, heart, side, chills[side]))
+}
+
+// A step toward each side, in thousandths of a tile.
+const strides: List<(Int, Int)> = List.filled_by(side_count, side => {
+  (across, down) = (angle_of(side).cos(), angle_of(side).sin())
+  ((across * 1000.0).round().to_int_clamped(), (down * 1000.0).round().to_int_clamped())
+})
+
+// Walks outward from the heart, through the hollow and then through the wall.
+fn measure_wall(cutaway: Cutaway, heart: Spot, side: Side, chill: u8) -> Wall {
+  (across, down) = strides[side]
+  var wall = Wall { inner: heart, gap: none, thickness: 0, chill }
+  for steps in 1..2 * grid.side {
+    right = (across * steps + 500).floor_div(1000)
+    spot = grid.shifted(heart, right, (down * steps + 500).floor_div(1000)) else break
+    match cutaway.tiles[spot] {
+      :hollow | :comb if wall.thickness == 0 => wall.inner = spot
+      :hollow | :comb | :paper => wall.thickness += 1
+      :solid => break
+      :air => {
+        is_doorway = cutaway.entrances.any(entrance => is_on_porch(spot, entrance, margin: 1))
+        if not is_doorway { wall.gap = spot }
+        break
+      }
+    }
+  }
+
+  wall
+}
+
+// The porch is the patch of air under an entrance, which builders keep clear. It's 3 tiles wide and
+// 4 deep, and `margin` adds to that all round.
+pub fn is_on_porch(spot: Spot, entrance: Spot, margin: Size = 0) -> Bool {
+  (grid.column(spot) - grid.column(entrance)).abs() <= 1 + margin
+    and -margin <= grid.row(spot) - grid.row(entrance) <= 3 + margin
+}
