@@ -1,0 +1,49 @@
+// A nest's entrance is at its bottom. As the paper comes down around it, it's drawn out into a
+// tunnel.
+import ../rules/cutaway { Cutaway }
+import ../rules/grid { Spot }
+import ../rules/warmth
+
+// Lengthens the nest's tunnel until `paper` won't be in front of it. It returns false if that can't
+// be done, or if the paper would be on another nest's porch.
+pub fn keep_clear(edit cutaway: Cutaway, nest: Size, paper: [Spot]) -> Bool {
+  claim cutaway.cells == old cutaway.cells
+
+  for other, entrance in cutaway.entrances {
+    if other != nest and paper.any(spot => warmth.is_on_porch(spot, entrance)) { return false }
+  }
+
+  while paper.any(spot => is_under(spot, cutaway.entrances[nest])) {
+    if not lengthen(edit cutaway, nest) { return false }
+  }
+
+  true
+}
+
+fn is_under(spot: Spot, entrance: Spot) -> Bool {
+  (grid.column(spot) - grid.column(entrance)).abs() <= 1 and grid.row(spot) >= grid.row(entrance)
+}
+
+// Moves the entrance down by a tile, at the end of a tunnel that's three wide.
+pub fn lengthen(edit cutaway: Cutaway, nest: Size) -> Bool {
+  claim cutaway.cells == old cutaway.cells
+
+  next = next_place(cutaway, nest) else return false
+  entrance = cutaway.entrances[nest]
+  cutaway.tunnel(nest, [-1, 0, 1].filter_map(right => grid.shifted(entrance, right, 0)), next)
+}
+
+// The tunnel bends toward the middle of a lopsided nest, and stops short of anything in its way.
+pub fn next_place(cutaway: Cutaway, nest: Size) -> Spot? {
+  entrance = cutaway.entrances[nest]
+  heart = warmth.heart_of(cutaway, nest) else entrance
+  lean = ((grid.column(heart) - grid.column(entrance)) / 2).clamp(-1, 1)
+  [lean, 0]
+    .filter_map(right => grid.shifted(entrance, right, 1))
+    .first_where(place => has_clear_porch(cutaway, place))
+}
+
+fn has_clear_porch(cutaway: Cutaway, entrance: Spot) -> Bool {
+  grid.around(entrance, 3)
+    .all(spot => cutaway.tiles[spot] == :air or not warmth.is_on_porch(spot, entrance))
+}
