@@ -47,3 +47,9 @@ fn has_clear_porch(cutaway: Cutaway, entrance: Spot) -> Bool {
   grid.around(entrance, 3)
     .all(spot => cutaway.tiles[spot] == :air or not warmth.is_on_porch(spot, entrance))
 }
+
+// The nest whose porch has this tile of air on it or beside it.
+pub fn porch_at(cutaway: Cutaway, spot: Spot) -> Size? {
+  if cutaway.tiles[spot] != :air { return none }
+  cutaway.entrances.find_where(entrance => warmth.is_on_porch(spot, entrance, margin: 1))
+}

@@ -7,10 +7,12 @@ import ./entrance
 import ./geometry { between, center_of, spot_under }
 import ./shell { Shape }
 
-// `arcs` has the place of each arc in the ledger, from the root outward.
+// `arcs` has the place of each arc in the ledger, from the root outward. `gap` is the tile that the
+// shell was started in order to cover.
 pub data Shell {
   nest: Size,
   shape: Shape,
+  gap: Spot,
   most_arcs: Size,
   arcs: List<Size> = [],
   is_open: Bool = true,
@@ -57,14 +59,16 @@ pub fn Envelope.shell_for(
   root = @edge_between(center_of(try @footing_near(gap, cutaway)), goal)
   if @open_shell_near(nest, root, 3.2) is some(nearby) { return nearby }
 
-  toward_gap = (goal - root).normalize_or_zero() * min((goal - root).length(), 3) * 0.5
-  aim = (toward_gap + flow).normalize() else geometry.down
-  heading = aim.rotate(direction(between(edit rng, -0.3, 0.3)))
+  toward_gap = (goal - root).normalize() else geometry.down
+  aim = (toward_gap * max((goal - root).length() * 0.5, 1) + flow).normalize() else toward_gap
+  is_on_course = aim.dot(toward_gap) > 0.3
+  heading =
+    (if is_on_course { aim } else { toward_gap }).rotate(direction(between(edit rng, -0.3, 0.3)))
 
   // Wet paper sags, so a shell that starts out sideways curls downward.
   curl = heading.x * 0.04 + between(edit rng, -0.02, 0.02)
   shape = Shape { root, heading, curl, breadth: between(edit rng, 0.9, 1.2) }
-  @shells.push(Shell { nest, shape, most_arcs: rng.between(14, 24) })
+  @shells.push(Shell { nest, shape, gap, most_arcs: rng.between(14, 24) })
   @shells.size - 1
 }
 
@@ -131,7 +135,7 @@ pub fn Envelope.extend(edit self, index: Size, arc: Size, edit cutaway: Cutaway)
 }
 
 fn Envelope.has_open_edge(self, shell: Shell, cutaway: Cutaway) -> Bool {
-  any k in -2..=2 {
+  @is_bare(shell.gap, cutaway) or any k in -2..=2 {
     @is_bare(spot_under(shell.shape.point(shell.rings() + 3, F32(k) * 0.5)), cutaway)
   }
 }

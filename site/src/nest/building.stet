@@ -1,0 +1,144 @@
+// The nests as they stand, and the one way to add to them: a wasp turns its mouthful into an arc.
+import random { Rng }
+import shading { Vec2 }
+import ../rules/cutaway { Cell, Cutaway }
+import ../rules/grid { Spot }
+import ../rules/paper { Dye, Ledger }
+import ../rules/warmth { Chills, Wall }
+import ./comb
+import ./entrance
+import ./envelope { Envelope }
+
+pub const arcs_per_cell = 4
+
+// An open edge, on a shell or on a cell. The cell needn't have been started yet.
+pub type Job = shell(Size) | cell(Cell)
+
+// `anchor` is the tile under a rafter that the nest hangs from. `walls` is kept up to date, since
+// it's slow to measure and is often read.
+pub data Nest {
+  anchor: Spot,
+  chills: Chills = List.filled(warmth.side_count, 1),
+  walls: List<Wall> = [],
+}
+
+// `cell_arcs` goes with the cutaway's cells, and has the place of each of their arcs in the ledger.
+pub type Building {
+  pub readonly ledger: Ledger = Ledger(),
+  pub readonly cutaway: Cutaway,
+  pub readonly envelope: Envelope = Envelope(),
+  pub readonly nests: List<Nest> = [],
+  pub readonly cell_arcs: List<List<Size>> = [],
+}
+
+pub fn Building.new(width: Int, height: Int) -> Building {
+  Building { cutaway: Cutaway(width, height) }
+}
+
+// ## Supplies
+
+pub fn Building.add_sheet(edit self, dye: Dye) { @ledger.add_sheet(dye) }
+
+pub fn Building.bite(edit self, wasp: Int, sheet: Size) -> Bool { @ledger.bite(wasp, sheet) }
+
+pub fn Building.add_wood(edit self, spots: [Spot]) {
+  for spot in spots { @cutaway.fill(spot, :solid) }
+  @measure_walls()
+}
+
+// Starts a nest, whose first cell is left for a wasp to build.
+pub fn Building.found(edit self, anchor: Spot) -> Bool {
+  cell = comb.first_cell(@nests.size, anchor) else return false
+  doorstep = grid.shifted(cell.door, 0, 3) else return false
+  if not @cutaway.found(doorstep) { return false }
+
+  // Its room is set aside now, so that no rafter or neighbor can take it first.
+  _ = @cutaway.tunnel(cell.nest, comb.room_for(cell), doorstep)
+  @nests.push(Nest { anchor })
+  true
+}
+
+// ## Warmth
+
+pub fn Building.set_chills(edit self, nest: Size, chills: Chills) {
+  if @nests[nest].chills == chills { return }
+  @nests[nest].chills = chills
+  @measure_walls()
+}
+
+fn Building.measure_walls(edit self) {
+  for index, edit nest in @nests {
+    nest.walls = warmth.measure_walls(@cutaway, index, nest.chills)
+  }
+}
+
+pub fn Building.is_cold(self, cell: Cell) -> Bool { warmth.is_cold(cell, @nests[cell.nest].walls) }
+
+pub fn Building.cell_count(self, nest: Size) -> Size {
+  @cutaway.cells.count(cell => cell.nest == nest)
+}
+
+// ## Laying arcs
+
+// How many arcs a cell has, or would have.
+pub fn Building.arcs_in(self, cell: Cell) -> Size {
+  @cell_arcs[@cutaway.cells.find(cell) else return 0].size
+}
+
+// Turns the wasp's mouthful into one arc. It returns false if the job can't be done any more, and
+// the wasp then keeps its mouthful.
+pub fn Building.lay_arc(edit self, wasp: Int, job: Job) -> Bool {
+  require @ledger.carried.has(wasp)
+  require if job is :cell(cell) { cell.nest < @nests.size }
+  claim if result {
+    @ledger.arcs.size == old @ledger.arcs.size + 1
+      and @ledger.arcs.last() == (old @ledger).carried.get(wasp)
+  } else {
+    identical(@ledger, old @ledger)
+  }
+
+  // Only a cell's job adds a cell, and never while its nest has a cold one.
+  claim match job {
+    :cell(cell)
+      if not warmth.has_cold_cell(old @cutaway, cell.nest, (old @nests)[cell.nest].chills) => true
+    else => @cutaway.cells == old @cutaway.cells
+  }
+
+  is_laid = match job {
+    :shell(index) => @extend_shell(wasp, index)
+    :cell(cell) => @extend_cell(wasp, cell)
+  }
+
+  @measure_walls()
+  is_laid
+}
+
+fn Building.extend_shell(edit self, wasp: Int, index: Size) -> Bool {
+  if not @envelope.make_room(index, edit @cutaway) { return false }
+  @envelope.extend(index, @ledger.lay(wasp), edit @cutaway)
+  true
+}
+
+fn Building.extend_cell(edit self, wasp: Int, cell: Cell) -> Bool {
+  if not @cutaway.cells.has(cell) {
+    if not @cutaway.add_cell(cell, comb.room_for(cell), @nests[cell.nest].chills) { return false }
+    @cell_arcs.push([])
+  }
+
+  edit arcs = @cell_arcs[@cutaway.cells.find(cell) else panic("the cell was just added")]
+  if arcs.size == arcs_per_cell { return false }
+  arcs.push(@ledger.lay(wasp))
+  true
+}
+
+// The job that helps to cover a tile of air. On the nest's own porch there's none, but the entrance
+// moves down to make way.
+pub fn Building.job_to_cover(edit self, nest: Size, gap: Spot, flow: Vec2, edit rng: Rng) -> Job? {
+  if entrance.porch_at(@cutaway, gap) == nest {
+    _ = entrance.lengthen(edit @cutaway, nest)
+    @measure_walls()
+    return none
+  }
+
+  Job.shell(try @envelope.shell_for(nest, gap, flow, @cutaway, edit rng))
+}

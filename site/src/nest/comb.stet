@@ -1,0 +1,104 @@
+// Where the next nursery cell should go. Cells hang side by side in combs, and the combs hang one
+// below another, from the place where the nest is anchored to its rafter.
+import shading { Vec2 }
+import ../rules/cutaway { Cell, Cutaway, Door }
+import ../rules/grid { Spot }
+import ../rules/warmth { Wall }
+import ./entrance
+import ./geometry { center_of }
+
+// The rows from an anchor to the first comb's doors, and from those to the next comb's.
+const first_drop = 6
+const comb_spacing = 4
+
+// The hollow reaches this far around each cell, which leaves a way past the end of every comb.
+const elbow_room = 3
+
+// A comb is its nest's cells whose doors are in one row. `left` and `right` are its end columns.
+pub data Comb { row: Int, left: Int, right: Int }
+
+// From the top down.
+pub fn combs_of(cutaway: Cutaway, nest: Size) -> List<Comb> {
+  var combs = Map<Int, Comb>()
+  for cell in cutaway.cells {
+    if cell.nest != nest { continue }
+    (x, row) = (grid.column(cell.door), grid.row(cell.door))
+    edit comb = combs.get_or_insert(row, Comb { row, left: x, right: x })
+    (comb.left, comb.right) = (min(comb.left, x), max(comb.right, x))
+  }
+
+  combs.values()
+}
+
+pub fn first_cell(nest: Size, anchor: Spot) -> Cell? {
+  cell_at(nest, grid.column(anchor), grid.row(anchor) + first_drop)
+}
+
+fn cell_at(nest: Size, x: Int, y: Int) -> Cell? {
+  Cell { nest, door: try Door.of(try grid.spot_at(x, y)) }
+}
+
+// The tiles to hollow out for a cell.
+pub fn room_for(cell: Cell) -> List<Spot> { grid.around(cell.mouth(), elbow_room) }
+
+// Open air that a cell's room would break through to, if there is any.
+pub fn bare_spot(cutaway: Cutaway, cell: Cell) -> Spot? {
+  grid.around(cell.mouth(), elbow_room + 2).first_where(spot => cutaway.tiles[spot] == :air)
+}
+
+// The best few places for a new cell, with the best first.
+pub fn sites(cutaway: Cutaway, nest: Size, anchor: Spot, walls: [Wall]) -> List<Cell> {
+  heart = center_of(warmth.heart_of(cutaway, nest) else return [])
+  ranked = edges_of(combs_of(cutaway, nest), nest)
+    .filter(cell => not is_blocked(cutaway, cell))
+    .map(cell => (nest_length(cell, anchor, heart) - shelter(cell, walls), cell))
+    .sorted_by(site => site.0)
+  best = ranked.first() else return []
+  ranked.filter(site => site.0 < best.0 + 2).map(site => site.1)
+}
+
+// Both ends of each comb, and the start of a new one under the last.
+fn edges_of(combs: [Comb], nest: Size) -> List<Cell> {
+  var cells = combs.flat_map(
+    comb => [comb.left - 1, comb.right + 1].filter_map(x => cell_at(nest, x, comb.row))
+  )
+  if combs.last() is some(last) and last.right - last.left >= 3 {
+    if cell_at(nest, (last.left + last.right) / 2, last.row + comb_spacing) is some(cell) {
+      cells.push(cell)
+    }
+  }
+
+  cells
+}
+
+// How long an egg-shaped nest would have to be to take in this cell. The egg hangs from the anchor
+// through the heart, so a nest that has been drawn to one side stays there.
+fn nest_length(cell: Cell, anchor: Spot, heart: Vec2) -> F32 {
+  (offset, to_heart) = (center_of(cell.mouth()) - center_of(anchor), heart - center_of(anchor))
+  depth = offset.y - 2
+  aside = offset.x - to_heart.x * min(offset.y / to_heart.y, 1.15)
+  depth + aside * aside * (1.2 + 0.4 * offset.y / to_heart.y) / depth
+}
+
+// Wasps like to build behind a thick wall.
+fn shelter(cell: Cell, walls: [Wall]) -> F32 {
+  nearest = walls.sorted_by(wall => grid.distance_squared(wall.inner, cell.mouth()))
+  F32(nearest[..min(nearest.size, 4)].sum(wall => Int(wall.thickness))) * 0.4
+}
+
+// Whether waiting for more paper would never make room for this cell.
+fn is_blocked(cutaway: Cutaway, cell: Cell) -> Bool {
+  is_under_wood = any down in 1..=10 {
+    cutaway.tiles[grid.shifted(cell.door, 0, down) else cell.door] == :solid
+  }
+
+  is_under_wood
+    or grid.around(cell.mouth(), elbow_room + 2).any(spot => is_taken(cutaway, cell, spot))
+}
+
+fn is_taken(cutaway: Cutaway, cell: Cell, spot: Spot) -> Bool {
+  if cutaway.tiles[spot] == :solid { return grid.distance_squared(spot, cell.mouth()) <= 12 }
+  if cutaway.signs[spot] is some(sign) and sign.nest != cell.nest { return true }
+  porch = entrance.porch_at(cutaway, spot) else return false
+  porch != cell.nest or entrance.next_place(cutaway, porch) is none
+}
