@@ -1,0 +1,77 @@
+// The back wall of the attic, its window and its rafters.
+import shading {
+  Quad, Rgb, Rgba, Vec2, abs, black, exp, floor, fract, noise, rgb, smoothstep, vec2,
+}
+import ../nest/geometry
+import ../nest/rafter { Rafter, half_thickness }
+import ./stage { Stage, window_radius }
+
+const board_width: F32 = 8.5
+
+pub fn backdrop(at: Vec2, stage: Stage) -> Rgb {
+  from_middle = (at - stage.room * vec2(0.5, 0.42)) / stage.room
+  vignette = 0.35 + 0.8 * exp(-from_middle.length_squared() * 3.2)
+  wall = boards(at, stage) * stage.light(at) * vignette
+  with_window(wall, at, stage) + rgb(0.085, 0.07, 0.04) * stage.shaft(at)
+}
+
+// The boards are painted a dark blue, which sets off every color of paper.
+fn boards(at: Vec2, stage: Stage) -> Rgb {
+  (board, across) = (floor(at.x / board_width), fract(at.x / board_width))
+  tone = noise(vec2(board * 7.3, 0.5))
+  wander = noise(vec2(at.x * 0.25, at.y * 0.06 + board * 9)) * 5
+  grain = noise(vec2(at.x * 2.2 + wander, at.y * 0.07 + board * 5))
+  seam = stage.coverage((0.5 - abs(across - 0.5)) * board_width - 0.08)
+  rgb(0.02, 0.04, 0.06) * ((0.8 + tone * 0.3 + grain * 0.25) * (1 - seam * 0.6))
+}
+
+fn with_window(wall: Rgb, at: Vec2, stage: Stage) -> Rgb {
+  offset = at - stage.window()
+  from_rim = offset.length() - window_radius
+  if from_rim > 3 { return wall }
+
+  bars = min(abs(offset.x), abs(offset.y)) - 0.2
+  frame = rgb(0.1, 0.06, 0.035) * stage.light(at) * (1.1 - offset.y * 0.04 - from_rim * 0.4)
+  (wall * (0.55 + 0.45 * smoothstep(0.8, 3, from_rim)))
+    .mix(frame, stage.coverage(from_rim - 0.9))
+    .mix(sky(offset, stage), stage.coverage(max(from_rim, -bars)))
+}
+
+fn sky(offset: Vec2, stage: Stage) -> Rgb {
+  drifting = offset * vec2(0.16, 0.36) + vec2(stage.time * 0.03, 0)
+  cloud = smoothstep(0.5, 0.8, noise(drifting) * 0.7 + noise(drifting * 3) * 0.3)
+  rgb(0.25, 0.52, 0.8)
+    .mix(rgb(0.85, 0.85, 0.72), smoothstep(-7, 8, offset.y))
+    .mix(rgb(1, 0.97, 0.9), cloud)
+}
+
+// ## Rafters
+
+// It's larger than the beam, to take in the shadow.
+pub fn rafter_quad(beam: Rafter) -> Quad { Quad.stroke(beam.from, beam.to, half_thickness + 3.5) }
+
+pub fn rafter_color(beam: Rafter, at: Vec2, stage: Stage) -> Rgba {
+  heading = (beam.to - beam.from).normalize_or_zero()
+  local = geometry.seen_along(at - beam.from, heading)
+  outside = distance_to_beam(local, beam.length())
+  shaded = distance_to_beam(local - geometry.seen_along(vec2(0.5, 1), heading), beam.length())
+  coverage = stage.coverage(outside)
+
+  // The edge that faces up catches the light, and the one that faces down is dark.
+  bevel = smoothstep(-0.45, 0, outside) * (outside - shaded) * -0.55
+  from_end = min(local.x, beam.length() - local.x)
+  peg = stage.coverage(vec2(from_end - 0.5, local.y).length() - 0.36)
+  color = wood(local + beam.from.y * 3) * (1 + bevel) * (1 - peg * 0.7) * stage.light(at)
+  black.mix(color, coverage).with_alpha(max(coverage, smoothstep(1.6, -1, shaded) * 0.55))
+}
+
+fn distance_to_beam(local: Vec2, length: F32) -> F32 {
+  corner = vec2(abs(local.x - length / 2) - length / 2 - 0.9, abs(local.y) - half_thickness + 0.3)
+  corner.max(Vec2.zero()).length() + min(max(corner.x, corner.y), 0) - 0.3
+}
+
+fn wood(at: Vec2) -> Rgb {
+  rings = (at.y * 7 + noise(at * vec2(0.07, 0.5)) * 16).sin() * 0.5 + 0.5
+  fibers = noise(at * vec2(0.4, 7))
+  rgb(0.33, 0.17, 0.075).mix(rgb(0.19, 0.085, 0.035), rings * rings * 0.6 + fibers * 0.4)
+}

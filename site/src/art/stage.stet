@@ -1,0 +1,35 @@
+// What every shader shares: the part of the room that's in view, and the light in it.
+import shading { Camera2d, Rgb, Vec2, exp, rgb, saturate, smoothstep, vec2 }
+import ../nest/geometry
+
+pub const window_radius: F32 = 7
+
+// `pixel` is the width of one pixel, in tiles.
+pub data Stage { camera: Camera2d, pixel: F32, room: Vec2, time: F32 }
+
+// All of the room, in a picture of this shape. Any space that's left over is at the sides or below.
+pub fn framing(room: Vec2, aspect: F32) -> Camera2d {
+  size = vec2(aspect, 1) * max(room.y, room.x / aspect)
+  Camera2d { top_left: vec2((room.x - size.x) / 2, 0), size }
+}
+
+// How much of a pixel a shape covers, given the distance to its outline, which is negative inside.
+pub fn Stage.coverage(self, distance: F32) -> F32 { saturate(0.5 - distance / (@pixel * 1.3)) }
+
+// The window is high on the left, or under the nest in a tall room.
+pub fn Stage.window(self) -> Vec2 {
+  if @room.x > @room.y { vec2(@room.x * 0.13, 19) } else { vec2(13, @room.y * 0.62) }
+}
+
+// The shaft of light from the window, from 0.0 to 1.0.
+pub fn Stage.shaft(self, at: Vec2) -> F32 {
+  local = geometry.seen_along(at - @window(), vec2(0.82, 0.57))
+  across = local.y / (window_radius + max(local.x, 0) * 0.16)
+  rays = 0.7 + 0.3 * shading.noise(vec2(across * 4, @time * 0.15))
+  smoothstep(1.15, 0.6, across.abs()) * smoothstep(-3, 7, local.x) * exp(-max(local.x, 0) * 0.016)
+    * rays
+}
+
+pub fn Stage.light(self, at: Vec2) -> Rgb {
+  rgb(0.92, 0.9, 0.88) + rgb(0.3, 0.22, 0.1) * @shaft(at)
+}
