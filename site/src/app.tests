@@ -36,3 +36,8 @@ test "a browser with no GPU is told so" {
   wait(100ms)
   expect tab.is_visible("This page needs a browser that has WebGPU.")
 }
+
+test "a sheet hangs on the wall in its own color" {
+  color = color_at(open_attic(), 87.0, 32.0)
+  expect color.r > 190 and color.g < 90 and color.b < 90
+}

@@ -5,6 +5,7 @@ import graphics { Frame, RenderPass }
 import shading { black }
 import ../world { World }
 import ./attic
+import ./sheets
 import ./stage { Stage }
 
 pub fn draw(world: World, canvas: HTMLCanvasElement) {
@@ -23,6 +24,7 @@ pub fn draw(world: World, canvas: HTMLCanvasElement) {
 fn draw_room(edit pass: RenderPass, world: World, view: Stage) {
   pass.camera = view.camera
   pass.fill(pixel => attic.backdrop(pixel.position_2d(), view))
+  sheets.draw(edit pass, world, view)
   pass.draw_quads(
     gpu.Buffer.of(world.rafters),
     :alpha,

@@ -1,0 +1,86 @@
+// The sheets on the wall, with a bite out of them for each mouthful that has been taken.
+import gpu
+import graphics { RenderPass }
+import shading {
+  Quad, Rgb, Rgba, Vec2, abs, black, direction, exp, floor, noise, rgb, smoothstep, vec2, white,
+}
+import ../life/pinboard { bite_width, columns, half_size, rows }
+import ../nest/geometry
+import ../rules/paper { sheet_size }
+import ../world { World }
+import ./dyes
+import ./stage { Stage }
+
+// For each square of a sheet, how many bites come before it.
+const turns: List<F32> = List.filled_by(sheet_size, square => {
+  F32(pinboard.eating_order.find(square) else panic("a square is never eaten"))
+})
+
+data Sheet { at: Vec2, across: Vec2, scale: F32, color: Rgb, bitten: F32 }
+
+pub fn draw(edit pass: RenderPass, world: World, stage: Stage) {
+  pass.draw_quads(
+    gpu.Buffer.of(sheets_of(world)),
+    :alpha,
+    sheet => Quad.square(sheet.at, 8 * sheet.scale),
+    (pixel, sheet) => sheet.color_at(pixel.position_2d(), stage),
+  )
+}
+
+fn sheets_of(world: World) -> List<Sheet> {
+  var sheets = List<Sheet>()
+  for index, sheet in world.building.ledger.sheets {
+    if sheet.is_eaten() { continue }
+
+    // A new sheet is pressed onto the wall, and swings until it settles.
+    pinned = world.board[index]
+    age = F32(world.time - pinned.since)
+    across = direction(pinned.tilt + (age * 9).sin() * exp(-age * 3) * 0.25)
+    sheets.push(Sheet {
+      at: pinned.at,
+      across,
+      scale: 1 + exp(-age * 12) * 0.3,
+      color: dyes.color_of(sheet.dye),
+      bitten: F32(sheet.bitten),
+    })
+  }
+
+  sheets
+}
+
+fn Sheet.color_at(self, at: Vec2, stage: Stage) -> Rgba {
+  local = geometry.seen_along(at - @at, @across) / @scale
+  (outside, bite) = (outside_edges(local), @inside_bite(local))
+  coverage = stage.coverage(max(outside, bite))
+  lifted = local - vec2(0.25, 0.45)
+  shadow = smoothstep(0.3, -0.2, max(outside_edges(lifted), @inside_bite(lifted))) * 0.5
+
+  // Torn paper shows its pale fibers.
+  fibers = noise(local * vec2(9, 3)) * 0.08 + noise(local * 0.4 + @at) * 0.14
+  sheet = (@color * (0.86 + fibers - local.y * 0.015)).mix(white, smoothstep(-0.14, 0, bite) * 0.3)
+  black.mix(with_pin(sheet, local - pinboard.pin, stage) * stage.light(at), coverage)
+    .with_alpha(max(coverage, shadow))
+}
+
+fn outside_edges(local: Vec2) -> F32 { max(abs(local.x) - half_size.x, abs(local.y) - half_size.y) }
+
+// How far a place is inside the nearest bite. It's negative where there's still paper.
+fn Sheet.inside_bite(self, local: Vec2) -> F32 {
+  square = ((local + half_size) / bite_width).map(floor)
+  var deepest: F32 = -1
+  for k in 0..9 {
+    column = (square.x + F32(k % 3 - 1)).to_int_clamped(0, columns - 1)
+    row = (square.y + F32(k / 3 - 1)).to_int_clamped(0, rows - 1)
+    if turns[row * columns + column] >= @bitten { continue }
+    from_center = (local - pinboard.square_center(F32(column), F32(row))).length()
+    deepest = max(deepest, bite_width * 0.85 - from_center)
+  }
+
+  deepest
+}
+
+fn with_pin(sheet: Rgb, from_pin: Vec2, stage: Stage) -> Rgb {
+  shadow = smoothstep(0.6, 0.2, (from_pin - vec2(0.12, 0.2)).length())
+  brass = rgb(0.4, 0.26, 0.08).mix(rgb(1, 0.9, 0.6), smoothstep(0.4, 0, (from_pin + 0.12).length()))
+  (sheet * (1 - shadow * 0.55)).mix(brass, stage.coverage(from_pin.length() - 0.36))
+}

@@ -1,0 +1,60 @@
+// Where the sheets of paper hang, and where on a sheet each bite is taken.
+import shading { Vec2, direction, noise, random, vec2 }
+import ../nest/building { Building }
+import ../nest/geometry { spot_under }
+import ../rules/grid
+import ../rules/paper { sheet_size }
+
+// A sheet is a grid of bites, with its pin near the top.
+pub const columns = 14
+pub const rows = sheet_size / columns
+pub const bite_width: F32 = 0.56
+pub const half_size: Vec2 = vec2(F32(columns), F32(rows)) * (bite_width / 2)
+pub const pin: Vec2 = vec2(0, 0.9 - half_size.y)
+
+// The middle of a square of that grid, from the middle of the sheet.
+pub fn square_center(column: F32, row: F32) -> Vec2 {
+  (vec2(column, row) + 0.5) * bite_width - half_size
+}
+
+fn square_place(square: Int) -> Vec2 { square_center(F32(square % columns), F32(square / columns)) }
+
+// The squares in the order that they're eaten: raggedly, from the far corners in to the pin.
+pub const eating_order: List<Int> = List
+  .filled_by(sheet_size, square => square)
+  .sorted_by(square => {
+    place = square_place(square)
+    -((place - pin + vec2(1, 0)).length() + noise(place * 0.55 + 7) * 3.2 + random(square) * 0.5)
+  })
+
+// A sheet on the wall. Its color and its bites are in the ledger, under the same number.
+pub data Pinned { at: Vec2, tilt: F32, since: F64 }
+
+pub fn Pinned.bite_place(self, bite: Size) -> Vec2 {
+  @at + square_place(eating_order[min(bite, sheet_size - 1)]).rotate(direction(@tilt))
+}
+
+// The nearest place to `wanted` where a sheet would be in the room, and not over a nest, a rafter
+// or the middle of another sheet.
+pub fn free_place(wanted: Vec2, building: Building, board: [Pinned]) -> Vec2? {
+  for k in 0..1500 {
+    // Turning by the golden angle spreads the tries evenly, in a widening spiral.
+    at = wanted + direction(F32(k) * 2.4) * (F32(k).sqrt() * 2)
+    if is_bare_wall(at, building) and not is_crowded(at, building, board) { return at }
+  }
+
+  none
+}
+
+fn is_bare_wall(at: Vec2, building: Building) -> Bool {
+  last = F32(grid.side) - 6
+  6 < at.x < last
+    and 6 < at.y < last
+    and grid.around(spot_under(at), 5).all(spot => building.cutaway.tiles[spot] == :air)
+}
+
+fn is_crowded(at: Vec2, building: Building, board: [Pinned]) -> Bool {
+  any index, other in board {
+    not building.ledger.sheets[index].is_eaten() and (other.at - at).length() < 7.5
+  }
+}
