@@ -1,0 +1,83 @@
+// How a wasp gets about. Outside it flies freely, in front of the cutaway. In a nest it keeps to
+// the passage.
+import shading { Vec2, direction, noise, vec2 }
+import ../nest/geometry { center_of, spot_under }
+import ../rules/cutaway { Cutaway }
+import ../rules/grid { Spot }
+
+const flying_speed: F32 = 27
+const crawling_speed: F32 = 15
+
+// `at` is where its jaws are. `route` has the tiles of the passage that it has yet to pass.
+pub data Body {
+  at: Vec2,
+  velocity: Vec2 = Vec2.zero(),
+  facing: Vec2 = vec2(0, -1),
+  route: List<Spot> = [],
+  is_inside: Bool = false,
+}
+
+// Plans the way to a place in a nest, or out of the nest if `goal` is none.
+pub fn Body.plan_route(edit self, cutaway: Cutaway, nest: Size, goal: Vec2?) {
+  way_out = if @is_inside { way_near(cutaway, nest, @at) } else { [] }
+  way_in = if goal is some(place) { way_near(cutaway, nest, place) } else { [] }
+
+  // Both ways start at the entrance, so a wasp that's staying in turns off where they part.
+  var shared = 0
+  while shared + 1 < min(way_out.size, way_in.size) and way_out[shared + 1] == way_in[shared + 1] {
+    shared += 1
+  }
+
+  @route = way_out[shared..].reversed() + way_in[shared..]
+}
+
+// The way from the entrance to the open tile that's nearest to a place.
+fn way_near(cutaway: Cutaway, nest: Size, at: Vec2) -> List<Spot> {
+  nearest = grid.around(spot_under(at), 6)
+    .filter(spot => cutaway.signs[spot]?.nest == nest)
+    .min_by(spot => (center_of(spot) - at).length())
+  cutaway.way_to(nearest else cutaway.entrances[nest])
+}
+
+// Follows the route and then makes for `goal`, and returns true once it's there. `wander` is any
+// number that changes slowly, and is different for each wasp.
+pub fn Body.travel(edit self, goal: Vec2, cutaway: Cutaway, wander: F32, seconds: F32) -> Bool {
+  while @route.first() is some(next) and (center_of(next) - @at).length() < 1.1 {
+    @is_inside = cutaway.tiles[next] != :air
+    _ = @route.remove(0)
+  }
+
+  if @route.first() is some(next) {
+    @steer(center_of(next), wander, seconds)
+    return false
+  }
+
+  @steer(goal, wander, seconds)
+  (goal - @at).length() < 0.5
+}
+
+fn Body.steer(edit self, goal: Vec2, wander: F32, seconds: F32) {
+  (toward, distance) = ((goal - @at).normalize_or_zero(), (goal - @at).length())
+  if @is_inside {
+    @velocity = toward * crawling_speed
+  } else {
+    // It swerves on a long flight, and straightens up as it slows to land.
+    swerve = (noise(vec2(wander, 0.5)) - 0.5) * min(distance * 0.14, 2.2)
+    wanted = toward.rotate(direction(swerve)) * min(flying_speed, 4 + distance * 3.5)
+    @velocity = @velocity.mix(wanted, min(seconds * (4 + 30 / (distance + 1)), 1))
+  }
+
+  @at += @velocity * min(seconds, distance / max(@velocity.length(), 0.01))
+  @turn_to(@velocity.normalize_or_zero(), seconds)
+}
+
+// Stands at a place, and turns to face a direction.
+pub fn Body.perch(edit self, at: Vec2, facing: Vec2, seconds: F32) {
+  (@at, @velocity) = (@at.mix(at, min(seconds * 20, 1)), Vec2.zero())
+  @turn_to(facing, seconds)
+}
+
+fn Body.turn_to(edit self, facing: Vec2, seconds: F32) {
+  angle = @facing.cross(facing).atan2(@facing.dot(facing))
+  @facing = @facing.rotate(direction(angle * min(seconds * 11, 1))).normalize() else @facing
+}

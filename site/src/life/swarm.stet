@@ -1,0 +1,124 @@
+// The wasps. Each one goes round and round: to a sheet for a mouthful, and home to lay it.
+import random { Rng }
+import shading { Vec2, direction, noise, vec2 }
+import ../nest/building { Building, Job }
+import ../nest/foreman
+import ../nest/geometry { between, center_of }
+import ./flight { Body }
+import ./pinboard { Pinned }
+import ./stroke { Stroke }
+
+const chewing_seconds: F32 = 1.1
+
+// An idle wasp circles its nest for a moment, and then looks for work again.
+pub type Errand =
+  | idle
+  | fetching(sheet: Size)
+  | chewing(sheet: Size)
+  | carrying(Job)
+  | laying(Stroke)
+
+// `elapsed` is the time that it has spent on this errand.
+pub data Wasp { nest: Size, body: Body, errand: Errand = :idle, elapsed: F32 = 0 }
+
+// A wasp's place in `wasps` is its number in the ledger.
+pub type Swarm { pub readonly wasps: List<Wasp> = [], time: F64 = 0.0, rng: Rng }
+
+pub fn Swarm.new(seed: Int) -> Swarm { Swarm { rng: random.new(seed) } }
+
+pub fn Swarm.add(edit self, nest: Size, body: Body) {
+  @wasps.push(Wasp { nest, body, elapsed: between(edit @rng, 0, 1.5) })
+}
+
+pub fn Swarm.step(edit self, edit building: Building, board: [Pinned], seconds: F32) {
+  @time += F64(seconds)
+  for id in 0..@wasps.size {
+    @wasps[id].elapsed += seconds
+    if @move(id, building, board, seconds) { @go_on(id, edit building) }
+  }
+}
+
+// ## Doing an errand
+
+// Returns true when the wasp has got to the end of its errand.
+fn Swarm.move(edit self, id: Size, building: Building, board: [Pinned], seconds: F32) -> Bool {
+  (cutaway, wander) = (building.cutaway, F32(@time % 4000.0) * 1.3 + F32(id) * 17)
+  edit wasp = @wasps[id]
+  match wasp.errand {
+    :idle => {
+      _ = wasp.body.travel(circling_place(building, wasp.nest, wander), cutaway, wander, seconds)
+      wasp.elapsed > 1.5
+    }
+    :fetching(sheet) => {
+      next_bite = board[sheet].bite_place(building.ledger.sheets[sheet].bitten)
+      wasp.body.travel(next_bite, cutaway, wander, seconds)
+    }
+    :chewing(sheet) => {
+      bite =
+        board[sheet].bite_place(building.ledger.carried.get(id)?.bite else panic("nothing to chew"))
+      wasp.body.perch(
+        bite,
+        (bite - board[sheet].at).normalize_or_zero().rotate(direction(wander.sin())),
+        seconds,
+      )
+      wasp.elapsed > chewing_seconds
+    }
+    :carrying(job) =>
+      wasp.body.travel(stroke.next_for(job, building).point(0, building), cutaway, wander, seconds)
+    :laying(path) => {
+      progress = min(wasp.elapsed / stroke.seconds, 1)
+      wasp.body.perch(path.point(progress, building), path.facing(progress, building), seconds)
+      progress == 1
+    }
+  }
+}
+
+fn circling_place(building: Building, nest: Size, wander: F32) -> Vec2 {
+  drift = vec2(noise(vec2(wander * 0.4, 3.5)), noise(vec2(wander * 0.4, 9.5))) - 0.5
+  center_of(building.cutaway.entrances[nest]) + drift * vec2(44, 22)
+}
+
+// ## Choosing the next one
+
+fn Swarm.go_on(edit self, id: Size, edit building: Building) {
+  errand = match @wasps[id].errand {
+    :fetching(sheet) if building.bite(id, sheet) => Errand.chewing(sheet)
+    :carrying(job) => @try_laying(id, job, edit building)
+    else => @choose_errand(id, edit building)
+  }
+
+  edit wasp = @wasps[id]
+  (wasp.errand, wasp.elapsed) = (errand, 0)
+  match errand {
+    :chewing(_) | :laying(_) => {}
+    :carrying(:cell(cell)) =>
+      wasp.body.plan_route(building.cutaway, wasp.nest, center_of(cell.door))
+    else => wasp.body.plan_route(building.cutaway, wasp.nest, none)
+  }
+}
+
+// Things may have changed while the wasp was on its way, and it then looks for another job.
+fn Swarm.try_laying(edit self, id: Size, job: Job, edit building: Building) -> Errand {
+  path = stroke.next_for(job, building)
+  if building.lay_arc(id, job) { :laying(path) } else { @choose_errand(id, edit building) }
+}
+
+fn Swarm.choose_errand(edit self, id: Size, edit building: Building) -> Errand {
+  if not building.ledger.carried.has(id) {
+    return :fetching(@choose_sheet(building) else return :idle)
+  }
+
+  taken = @wasps.filter_map(wasp => if wasp.errand is :carrying(job) { job } else { none })
+  :carrying(foreman.choose_job(edit building, @wasps[id].nest, taken, edit @rng) else return :idle)
+}
+
+// Each sheet comes into favor and falls out of it again, which is what makes stripes.
+fn Swarm.choose_sheet(edit self, building: Building) -> Size? {
+  var weights = List<F64>()
+  for index, sheet in building.ledger.sheets {
+    favor = F64(noise(vec2(F32(@time % 4000.0) * 0.16, F32(index) * 3 + 0.5)))
+    weights.push(if sheet.is_eaten() { 0.0 } else { (favor * 12.0).exp() })
+  }
+
+  @rng.weighted(weights)
+}
