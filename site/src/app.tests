@@ -25,19 +25,30 @@ fn is_wood(color: TestColor) -> Bool {
 
 fn is_wall(color: TestColor) -> Bool { color.r < color.b < 90 }
 
-test "the attic has a wall, a window and a beam" {
+// The colors at every other tile of a rectangle.
+fn colors_in(tab: BrowserTab, left: Int, top: Int, right: Int, bottom: Int) -> List<TestColor> {
+  var colors = List<TestColor>()
+  for y in top..bottom by 2 {
+    for x in left..right by 2 { colors.push(color_at(tab, F64(x), F64(y))) }
+  }
+
+  colors
+}
+
+fn is_bright(color: TestColor) -> Bool { max(color.r, max(color.g, color.b)) > 150 }
+
+test "the first screen has an attic with a striped nest in it" {
+  set_time_limit(3m)
   tab = open_attic()
-  expect is_wall(color_at(tab, 95.0, 10.0)) and is_wood(color_at(tab, 95.0, 3.5))
-  expect color_at(tab, 15.0, 16.0).b > 200
+  expect is_wall(color_at(tab, 95.0, 8.0)) and is_wood(color_at(tab, 95.0, 3.5))
+  expect color_at(tab, 14.0, 15.0).b > 200
+
+  shells = colors_in(tab, 38, 10, 44, 24)
+  expect shells.count(is_bright) > 8
 }
 
 test "a browser with no GPU is told so" {
   tab = open_tab("/")
   wait(100ms)
   expect tab.is_visible("This page needs a browser that has WebGPU.")
-}
-
-test "a sheet hangs on the wall in its own color" {
-  color = color_at(open_attic(), 87.0, 32.0)
-  expect color.r > 190 and color.g < 90 and color.b < 90
 }

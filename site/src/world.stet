@@ -1,30 +1,44 @@
 // The attic and everything in it. It knows nothing of the GPU, so tests can run it quickly.
 import random { Rng }
 import shading { Vec2, vec2 }
+import ./life/flight { Body }
 import ./life/pinboard { Pinned }
+import ./life/room
+import ./life/swarm { Swarm }
+import ./life/teacher
 import ./nest/building { Building }
-import ./nest/geometry { between }
+import ./nest/geometry { between, spot_under }
 import ./nest/rafter { Rafter }
-import ./rules/grid
+import ./nest/weather
+import ./rules/grid { Spot }
 import ./rules/paper { Dye }
 
-// `size` is the room's, in tiles.
+const founding_wasps = 14
+const longest_step: F32 = 0.05
+
+// The first nest has this many arcs already, so that there's something to see.
+const head_start = 900
+
+// `size` is the room's, in tiles. `laid_at` has the time of each arc in the ledger.
 pub type World {
   pub readonly size: Vec2,
   pub readonly building: Building,
+  pub readonly swarm: Swarm,
   pub readonly rafters: List<Rafter> = [],
   pub readonly board: List<Pinned> = [],
+  pub readonly laid_at: List<F64> = [],
   pub readonly time: F64 = 0.0,
+  pub is_restocked: Bool = true,
   rng: Rng,
 }
 
-// An empty room, in the shape of a window that's `aspect` times as wide as it's high.
+// An empty room, in the shape of a picture that's `aspect` times as wide as it's high.
 pub fn World.empty(aspect: F32, seed: Int) -> World {
-  width = (aspect * 64).to_int_clamped(62, grid.side)
-  height = (F32(width) / aspect).to_int_clamped(62, grid.side)
+  (width, height) = room.size_for(aspect)
   World {
     size: vec2(F32(width), F32(height)),
     building: Building(width, height),
+    swarm: Swarm(seed + 1),
     rng: random.new(seed),
   }
 }
@@ -35,9 +49,12 @@ pub fn World.furnished(aspect: F32, seed: Int) -> World {
 
   // The beam runs on past the room, in case the window is widened.
   world.add_rafter(Rafter { from: vec2(-200, 3.5), to: vec2(world.size.x + 200, 3.5) })
-  _ = world.pin_sheet(:red, world.size * vec2(0.85, 0.5))
+  world.found_nest(spot_under(vec2(world.size.x / 2, 5)))
+  while world.laid_at.size < head_start and world.time < 900.0 { world.step(1) }
   world
 }
+
+// ## What's added to it
 
 fn World.add_rafter(edit self, rafter: Rafter) {
   @building.add_wood(rafter.spots())
@@ -52,4 +69,35 @@ pub fn World.pin_sheet(edit self, dye: Dye, wanted: Vec2) -> Bool {
   true
 }
 
-pub fn World.step(edit self, seconds: F32) { @time += F64(seconds) }
+// The wasps come in through the window.
+fn World.found_nest(edit self, anchor: Spot) {
+  if not @building.found(anchor) { return }
+  for _ in 0..founding_wasps {
+    scatter = vec2(between(edit @rng, -4, 4), between(edit @rng, -4, 4))
+    @swarm.add(@building.nests.size - 1, Body { at: room.window(@size) + scatter })
+  }
+}
+
+// ## Time passing
+
+pub fn World.step(edit self, seconds: F32) {
+  @restock()
+  for nest in 0..@building.nests.size {
+    @building.set_chills(nest, weather.chills(@building, nest))
+  }
+
+  parts = (seconds / longest_step).ceil().to_int_clamped(1, 1000)
+  for _ in 0..parts { @advance(seconds / F32(parts)) }
+}
+
+fn World.advance(edit self, seconds: F32) {
+  @time += F64(seconds)
+  @swarm.step(edit @building, @board, seconds)
+  while @laid_at.size < @building.ledger.arcs.size { @laid_at.push(@time) }
+}
+
+fn World.restock(edit self) {
+  if not @is_restocked or @building.nests.is_empty() { return }
+  dye = teacher.next_dye(@building.ledger) else return
+  _ = @pin_sheet(dye, teacher.choose_place(@size, @building, @board, edit @rng))
+}

@@ -1,18 +1,23 @@
 // The back wall of the attic, its window and its rafters.
+import graphics { Texture }
 import shading {
   Quad, Rgb, Rgba, Vec2, abs, black, exp, floor, fract, noise, rgb, smoothstep, vec2,
 }
+import ../life/room { window_radius }
 import ../nest/geometry
 import ../nest/rafter { Rafter, half_thickness }
-import ./stage { Stage, window_radius }
+import ./field
+import ./stage { Stage }
 
 const board_width: F32 = 8.5
 
-pub fn backdrop(at: Vec2, stage: Stage) -> Rgb {
+pub fn backdrop(at: Vec2, stage: Stage, map: Texture) -> Rgb {
   from_middle = (at - stage.room * vec2(0.5, 0.42)) / stage.room
   vignette = 0.35 + 0.8 * exp(-from_middle.length_squared() * 3.2)
   wall = boards(at, stage) * stage.light(at) * vignette
-  with_window(wall, at, stage) + rgb(0.085, 0.07, 0.04) * stage.shaft(at)
+  shadow = smoothstep(0, 1, field.sample(map, at - vec2(1.8, 2)).bulk) * 0.65
+  (with_window(wall, at, stage) + rgb(0.06, 0.055, 0.025) * stage.shaft(at)) * (1 - shadow)
+    * (1 - smoothstep(0.6, 1, field.sample(map, at).bulk) * 0.8)
 }
 
 // The boards are painted a dark blue, which sets off every color of paper.

@@ -1,11 +1,13 @@
 // Draws the world, from the back wall forward.
 import browser
 import gpu
-import graphics { Frame, RenderPass }
+import graphics { Frame, RenderPass, Texture }
 import shading { black }
 import ../world { World }
 import ./attic
+import ./field
 import ./sheets
+import ./shells
 import ./stage { Stage }
 
 pub fn draw(world: World, canvas: HTMLCanvasElement) {
@@ -18,13 +20,15 @@ pub fn draw(world: World, canvas: HTMLCanvasElement) {
     time: F32(world.time),
   }
 
-  frame.render_to_screen(black, (edit pass) => draw_room(edit pass, world, view))
+  map = field.render(edit frame, world)
+  frame.render_to_screen(black, (edit pass) => draw_room(edit pass, world, view, map))
 }
 
-fn draw_room(edit pass: RenderPass, world: World, view: Stage) {
+fn draw_room(edit pass: RenderPass, world: World, view: Stage, map: Texture) {
   pass.camera = view.camera
-  pass.fill(pixel => attic.backdrop(pixel.position_2d(), view))
+  pass.fill(pixel => attic.backdrop(pixel.position_2d(), view, map))
   sheets.draw(edit pass, world, view)
+  shells.draw(edit pass, world, view, map)
   pass.draw_quads(
     gpu.Buffer.of(world.rafters),
     :alpha,

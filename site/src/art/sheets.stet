@@ -53,7 +53,7 @@ fn Sheet.color_at(self, at: Vec2, stage: Stage) -> Rgba {
   (outside, bite) = (outside_edges(local), @inside_bite(local))
   coverage = stage.coverage(max(outside, bite))
   lifted = local - vec2(0.25, 0.45)
-  shadow = smoothstep(0.3, -0.2, max(outside_edges(lifted), @inside_bite(lifted))) * 0.5
+  shadow = smoothstep(0.3, -0.2, max(outside_edges(lifted), @inside_bite(lifted) + 0.22)) * 0.5
 
   // Torn paper shows its pale fibers.
   fibers = noise(local * vec2(9, 3)) * 0.08 + noise(local * 0.4 + @at) * 0.14

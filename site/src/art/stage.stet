@@ -1,8 +1,7 @@
 // What every shader shares: the part of the room that's in view, and the light in it.
 import shading { Camera2d, Rgb, Vec2, exp, rgb, saturate, smoothstep, vec2 }
+import ../life/room { window_radius }
 import ../nest/geometry
-
-pub const window_radius: F32 = 7
 
 // `pixel` is the width of one pixel, in tiles.
 pub data Stage { camera: Camera2d, pixel: F32, room: Vec2, time: F32 }
@@ -16,10 +15,7 @@ pub fn framing(room: Vec2, aspect: F32) -> Camera2d {
 // How much of a pixel a shape covers, given the distance to its outline, which is negative inside.
 pub fn Stage.coverage(self, distance: F32) -> F32 { saturate(0.5 - distance / (@pixel * 1.3)) }
 
-// The window is high on the left, or under the nest in a tall room.
-pub fn Stage.window(self) -> Vec2 {
-  if @room.x > @room.y { vec2(@room.x * 0.13, 19) } else { vec2(13, @room.y * 0.62) }
-}
+pub fn Stage.window(self) -> Vec2 { room.window(@room) }
 
 // The shaft of light from the window, from 0.0 to 1.0.
 pub fn Stage.shaft(self, at: Vec2) -> F32 {

@@ -24,7 +24,7 @@ pub const eating_order: List<Int> = List
   .filled_by(sheet_size, square => square)
   .sorted_by(square => {
     place = square_place(square)
-    -((place - pin + vec2(1, 0)).length() + noise(place * 0.55 + 7) * 3.2 + random(square) * 0.5)
+    -((place - pin + vec2(1, 0)).length() + noise(place * 0.55 + 7) * 2.2 + random(square) * 0.3)
   })
 
 // A sheet on the wall. Its color and its bites are in the ledger, under the same number.

@@ -26,8 +26,10 @@ pub fn next_for(job: Job, building: Building) -> Stroke {
 // `progress` runs from 0.0 to 1.0.
 pub fn Stroke.point(self, progress: F32, building: Building) -> Vec2 {
   match @job {
-    :shell(index) => building.envelope.shells[index].shape.point(@ring, (progress * 2 - 1) * half_sweep)
-    :cell(cell) => center_of(cell.top()) + vec2(progress - 0.5, @ring * cell_depth / arcs_per_cell - 0.5)
+    :shell(index) =>
+      building.envelope.shells[index].shape.point(@ring, (progress * 2 - 1) * half_sweep)
+    :cell(cell) =>
+      center_of(cell.top()) + vec2(progress - 0.5, @ring * cell_depth / arcs_per_cell - 0.5)
   }
 }
 

@@ -29,7 +29,10 @@ pub fn Envelope.new() -> Envelope { Envelope {} }
 
 pub fn Shell.rings(self) -> F32 { F32(@arcs.size) }
 pub fn Shell.tip(self) -> Vec2 { @shape.point(@rings(), 0) }
-pub fn Shell.covers(self, at: Vec2) -> Bool { @shape.ring_at(at) < @rings() }
+
+pub fn Shell.covers(self, at: Vec2) -> Bool {
+  not @arcs.is_empty() and @shape.ring_at(at) < @rings()
+}
 
 // The arc that shows at a place, as its place in the ledger.
 pub fn Envelope.arc_at(self, at: Vec2) -> Size? {
@@ -56,20 +59,41 @@ pub fn Envelope.shell_for(
 ) -> Size? {
   goal = center_of(gap)
   if @open_shell_near(nest, goal, 3.2) is some(nearby) { return nearby }
-  root = @edge_between(center_of(try @footing_near(gap, cutaway)), goal)
-  if @open_shell_near(nest, root, 3.2) is some(nearby) { return nearby }
+  footing = center_of(try @footing_near(gap, cutaway))
+  if @open_shell_near(nest, footing, 3.2) is some(nearby) { return nearby }
 
-  toward_gap = (goal - root).normalize() else geometry.down
-  aim = (toward_gap * max((goal - root).length() * 0.5, 1) + flow).normalize() else toward_gap
-  is_on_course = aim.dot(toward_gap) > 0.3
-  heading =
-    (if is_on_course { aim } else { toward_gap }).rotate(direction(between(edit rng, -0.3, 0.3)))
+  shape = @tucked_in(new_shape(footing, goal, flow, edit rng), cutaway)
+  @shells.push(Shell { nest, shape, gap, most_arcs: rng.between(12, 20) })
+  @shells.size - 1
+}
+
+fn new_shape(footing: Vec2, goal: Vec2, flow: Vec2, edit rng: Rng) -> Shape {
+  toward_gap = (goal - footing).normalize() else geometry.down
+  aim = (toward_gap * max((goal - footing).length() * 0.5, 0.7) + flow).normalize() else toward_gap
+  turn = direction(between(edit rng, -0.25, 0.25))
+  heading = (if aim.dot(toward_gap) > 0 { aim } else { toward_gap }).rotate(turn)
 
   // Wet paper sags, so a shell that starts out sideways curls downward.
-  curl = heading.x * 0.04 + between(edit rng, -0.02, 0.02)
-  shape = Shape { root, heading, curl, breadth: between(edit rng, 0.9, 1.2) }
-  @shells.push(Shell { nest, shape, gap, most_arcs: rng.between(14, 24) })
-  @shells.size - 1
+  curl = heading.x * 0.035 + between(edit rng, -0.015, 0.015)
+  Shape { root: footing, heading, curl, breadth: between(edit rng, 1, 1.25) }
+}
+
+// Moves a shell's root back under the paper, and skips the rings that nobody would see.
+fn Envelope.tucked_in(self, take shape: Shape, cutaway: Cutaway) -> Shape {
+  for _ in 0..3 {
+    deeper = shape.root - shape.heading * 0.5
+    if @arc_at(deeper) is not none { shape.root = deeper }
+  }
+
+  while shape.tuck < 12 and every k in -4..=4 { @hides(shape.point(1, F32(k) * 0.45), cutaway) } {
+    shape.tuck += 1
+  }
+
+  shape
+}
+
+fn Envelope.hides(self, at: Vec2, cutaway: Cutaway) -> Bool {
+  cutaway.tiles[spot_under(at)] == :solid or @arc_at(at) is not none
 }
 
 fn Envelope.open_shell_near(self, nest: Size, at: Vec2, distance: F32) -> Size? {
@@ -92,19 +116,6 @@ fn Envelope.footing_near(self, gap: Spot, cutaway: Cutaway) -> Spot? {
 
 fn Envelope.is_bare(self, spot: Spot, cutaway: Cutaway) -> Bool {
   not @is_papered[spot] and cutaway.tiles[spot] != :solid
-}
-
-// The last place that has paper on the way from `footing` to `goal`. A shell that's rooted any
-// deeper would hide its first arcs.
-fn Envelope.edge_between(self, footing: Vec2, goal: Vec2) -> Vec2 {
-  stride = (goal - footing).normalize_or_zero() * 0.15
-  var edge = footing
-  for _ in 0..12 {
-    if @arc_at(edge + stride) is none { break }
-    edge += stride
-  }
-
-  edge
 }
 
 // ## Growing one

@@ -7,7 +7,7 @@ import ./comb
 import ./geometry
 import ../rules/warmth
 
-pub const most_cells = 190
+pub const most_cells = 170
 
 // While the cells are warm, the wasps add up to this many tiles more than a wall needs.
 const spare_wall = 2

@@ -5,13 +5,11 @@ import ./geometry
 
 // With each arc, the rim's radius grows by `spread`, and its center moves ahead by `drift`.
 const spread: F32 = 0.175
-const drift: F32 = 0.105
+const drift: F32 = 0.095
 
-// An arc's tails go under older paper, so it only shows to about this angle on either side.
-pub const reach: F32 = 2.1
-
-// `curl` bends the shell to one side, and `breadth` widens it.
-pub data Shape { root: Vec2, heading: Vec2, curl: F32 = 0, breadth: F32 = 1 }
+// `curl` bends the shell to one side, and `breadth` widens it. Its root is under older paper, and
+// its first arc starts `tuck` rings out from there, where it first shows.
+pub data Shape { root: Vec2, heading: Vec2, curl: F32 = 0, breadth: F32 = 1, tuck: F32 = 0 }
 
 // A place in the shell's own frame, where every rim is a circle on the x axis.
 fn Shape.straightened(self, at: Vec2) -> Vec2 {
@@ -23,25 +21,29 @@ fn Shape.straightened(self, at: Vec2) -> Vec2 {
 pub fn Shape.ring_at(self, at: Vec2) -> F32 {
   local = @straightened(at)
   (ahead, squash) = (local.x * drift, spread * spread - drift * drift)
-  (sqrt(ahead * ahead + squash * local.length_squared()) - ahead) / squash
+  (sqrt(ahead * ahead + squash * local.length_squared()) - ahead) / squash - @tuck
 }
 
 // How far round its ring a place is, where 0.0 is the front.
 pub fn Shape.angle_at(self, at: Vec2, ring: F32) -> F32 {
   local = @straightened(at)
-  local.y.atan2(local.x - ring * drift)
+  local.y.atan2(local.x - (ring + @tuck) * drift)
 }
 
 // The place that has this ring and this angle.
 pub fn Shape.point(self, ring: F32, angle: F32) -> Vec2 {
-  ahead = ring * (drift + spread * angle.cos())
-  aside = ring * spread * angle.sin() * @breadth + @curl * ahead * ahead
+  ahead = (ring + @tuck) * (drift + spread * angle.cos())
+  aside = (ring + @tuck) * spread * angle.sin() * @breadth + @curl * ahead * ahead
   @root + vec2(ahead, aside).rotate(@heading)
 }
 
 // The center and the radius of a circle that holds this many rings.
 pub fn Shape.bounds(self, rings: F32) -> (Vec2, F32) {
-  length = rings * (drift + spread)
-  radius = rings * spread * max(@breadth, 1) + @curl.abs() * length * length * 0.6
-  (@root + @heading * (rings * drift), radius)
+  all_rings = rings + @tuck
+  length = all_rings * (drift + spread)
+  radius = all_rings * spread * max(@breadth, 1) + @curl.abs() * length * length * 0.6
+  (@root + @heading * (all_rings * drift), radius)
 }
+
+// The thickness of an arc, at an angle from its front.
+pub fn thickness_at(angle: F32) -> F32 { spread + drift * angle.cos() }

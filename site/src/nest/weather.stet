@@ -5,12 +5,12 @@ import ./building { Building }
 
 pub fn chills(building: Building, nest: Size) -> Chills {
   // A larger nest has more wall to lose its heat through.
-  usual = 2 + F32(building.cell_count(nest)).sqrt() * 0.3
+  usual = 1.5 + F32(building.cell_count(nest)).sqrt() * 0.46
   List.filled_by(warmth.side_count, side => {
     outward = direction(F32(warmth.angle_of(side)))
 
     // Warm air rises, so the bottom is coldest.
-    chill = usual * (1 + outward.y * 0.15 + saturate(outward.y).powi(4) * 0.4)
+    chill = usual * (1 + outward.y * 0.12 + saturate(outward.y).powi(6) * 0.25)
     u8(chill.to_int_clamped(1, 255))
   })
 }

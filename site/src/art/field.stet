@@ -1,0 +1,60 @@
+// A small, blurred map of the nests, which other shaders read. It turns square tiles into smooth
+// outlines, shadows and glows.
+import gpu
+import graphics { Frame, Texture }
+import shading { Camera2d, Quad, Rgba, Vec2, rgba, saturate, transparent, vec2 }
+import ../nest/geometry { center_of }
+import ../rules/grid { Spot }
+import ../world { World }
+
+const side: F32 = F32(grid.side)
+const resolution = 3 * grid.side
+
+// Each is about 0.0 away from the thing, and 1.0 in the thick of it.
+pub data Sample { hollow: F32, warmth: F32, cold: F32, bulk: F32 }
+
+pub fn sample(field: Texture, at: Vec2) -> Sample {
+  texel = field.sample(at / side)
+  Sample { hollow: texel.r, warmth: texel.g, cold: texel.b, bulk: texel.a }
+}
+
+data Blob { at: Vec2, radius: F32, amounts: Rgba }
+
+// A blob that adds up to `amounts` over all the tiles that it covers.
+fn spread(spot: Spot, radius: F32, amounts: Rgba) -> Blob {
+  Blob { at: center_of(spot), radius, amounts: amounts * (0.955 / (radius * radius)) }
+}
+
+pub fn render(edit frame: Frame, world: World) -> Texture {
+  blobs = gpu.Buffer.of(blobs_of(world))
+  frame.render_to_texture(resolution, resolution, transparent, (edit pass) => {
+    pass.camera = Camera2d { top_left: Vec2.zero(), size: vec2(side, side) }
+    pass.draw_quads(
+      blobs,
+      :sum,
+      blob => Quad.square(blob.at, blob.radius),
+      (pixel, blob) => {
+        blob.amounts
+          * saturate(1 - ((pixel.position_2d() - blob.at) / blob.radius).length_squared()).powi(2)
+      },
+    )
+  })
+}
+
+fn blobs_of(world: World) -> List<Blob> {
+  var blobs = List<Blob>()
+  for spot, tile in world.building.cutaway.tiles {
+    match tile {
+      :air | :solid => {}
+      :paper => blobs.push(spread(spot, 3.5, rgba(0, 0, 0, 1)))
+      :hollow | :comb => blobs.push(spread(spot, 2.4, rgba(1, 0, 0, 1)))
+    }
+  }
+
+  for cell in world.building.cutaway.cells {
+    amounts = if world.building.is_cold(cell) { rgba(0, 0, 4, 0) } else { rgba(0, 4, 0, 0) }
+    blobs.push(spread(cell.mouth(), 9, amounts))
+  }
+
+  blobs
+}

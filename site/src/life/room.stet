@@ -1,0 +1,16 @@
+// The layout of the attic.
+import shading { Vec2, vec2 }
+import ../rules/grid
+
+pub const window_radius: F32 = 7
+
+// The room's width and height in tiles, for a picture that's `aspect` times as wide as it's high.
+pub fn size_for(aspect: F32) -> (Int, Int) {
+  width = (aspect * 64).to_int_clamped(62, grid.side)
+  (width, (F32(width) / aspect).to_int_clamped(62, grid.side))
+}
+
+// The window is high on the left, or under the nest in a tall room.
+pub fn window(size: Vec2) -> Vec2 {
+  if size.x > size.y { vec2(size.x * 0.12, 18) } else { vec2(13, size.y * 0.68) }
+}
