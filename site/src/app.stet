@@ -11,6 +11,9 @@ const longest_frame = 0.25
 // A software GPU or a large screen would be slow to draw more than this.
 const most_pixels = 3_500_000
 
+// Every visit starts with the same nest.
+const first_seed = 5
+
 var screen: HTMLCanvasElement? = none
 var has_gpu: Bool? = none
 
@@ -33,7 +36,7 @@ task play {
 
   var last_frame = await Window.next_frame()
   graphics.resize_to_display(canvas, most_pixels)
-  var world = World.furnished(aspect_of(canvas), Random.below(1_000_000))
+  var world = World.furnished(aspect_of(canvas), first_seed)
   loop {
     now = await Window.next_frame()
     seconds = F32(min((now - last_frame) / 1000.0, longest_frame))

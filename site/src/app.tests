@@ -1,50 +1,148 @@
+// A world does the same thing wherever it runs. So these tests run a twin of the page's world, ask
+// it where things are, and look for them there in the picture.
+import shading { Vec2, vec2 }
 import test_tabs { BrowserTab, TestColor, css, open_blank_tab, open_tab, wait }
+import ./art/stage
+import ./life/room
+import ./nest/geometry { center_of, spot_under }
+import ./rules/grid
+import ./rules/paper { Dye }
 
 with test_tabs
 
 const canvas = css("canvas")
+const frame_time = 250ms
 
-fn open_attic() -> BrowserTab {
+// `scale` is the pixels in a tile, and `left` is where the room begins.
+data Visit { tab: BrowserTab, twin: World, scale: F32, left: F32 }
+
+fn Visit.new() -> Visit {
   tab = open_blank_tab()
   tab.add_gpu()
-  tab.resize(1024, 640)
-  tab.set_frame_rate(10)
+  tab.resize(1280, 800)
+  tab.set_frame_rate(4)
   tab.visit("/")
-  wait(300ms)
-  tab
+  tab.set_gpu_drawing(false)
+  box = tab.bounding_box(canvas)
+  aspect = F32(box.width) / F32(box.height)
+  twin = World.furnished(aspect, first_seed)
+  camera = stage.framing(twin.size, aspect)
+  Visit { tab, twin, scale: F32(box.height) / camera.size.y, left: camera.top_left.x }
 }
 
-// The color at a place in the room, which is 64 tiles high.
-fn color_at(tab: BrowserTab, x: F64, y: F64) -> TestColor {
-  tab.color_at(canvas, x * 10.0, y * 10.0)
+// Lets some frames pass, and draws the last.
+fn Visit.watch(edit self, frames: Size) {
+  for frame in 1..=frames {
+    @tab.set_gpu_drawing(frame == frames)
+    wait(frame_time)
+    @twin.step(0.25)
+  }
 }
 
-fn is_wood(color: TestColor) -> Bool {
-  color.r > color.g + 20 and color.g > color.b + 10 and color.r < 180
+fn Visit.color_at(self, at: Vec2) -> TestColor {
+  @tab.color_at(canvas, F64((at.x - @left) * @scale), F64(at.y * @scale))
 }
 
+fn Visit.is_clear_of_wasps(self, at: Vec2) -> Bool {
+  @twin.swarm.wasps.all(wasp => (wasp.body.at - wasp.body.facing * 1.2 - at).length() > 2.8)
+}
+
+fn brightness(color: TestColor) -> Int { max(color.r, max(color.g, color.b)) }
+fn is_wood(color: TestColor) -> Bool { color.b + 30 < color.g + 20 < color.r < 190 }
 fn is_wall(color: TestColor) -> Bool { color.r < color.b < 90 }
 
-// The colors at every other tile of a rectangle.
-fn colors_in(tab: BrowserTab, left: Int, top: Int, right: Int, bottom: Int) -> List<TestColor> {
-  var colors = List<TestColor>()
-  for y in top..bottom by 2 {
-    for x in left..right by 2 { colors.push(color_at(tab, F64(x), F64(y))) }
-  }
-
-  colors
+// The dye that a color is most like, however brightly it's lit.
+fn dye_of(color: TestColor) -> Dye? {
+  if brightness(color) < 90 { return none }
+  Dye.all.min_by(dye => {
+    (r, g, b) = (Int(dye.hex >> 16), Int((dye.hex >> 8) & 255), Int(dye.hex & 255))
+    (mine, its) = (brightness(color), max(r, max(g, b)))
+    (color.r * its - r * mine).abs() * 255 / its
+      + (color.g * its - g * mine).abs() * 255 / its
+      + (color.b * its - b * mine).abs() * 255 / its
+  })
 }
 
-fn is_bright(color: TestColor) -> Bool { max(color.r, max(color.g, color.b)) > 150 }
+// Places in the middle of a band of three like arcs, which is wide enough to read a pixel from.
+fn Visit.bands(self) -> List<(Vec2, Dye)> {
+  building = @twin.building
+  var bands = List<(Vec2, Dye)>()
+  for shell in building.envelope.shells {
+    dyes = shell.arcs.map(arc => building.ledger.arcs[arc].dye)
+    for ring in 2..dyes.size - 2 {
+      at = shell.shape.point(F32(ring) + 0.5, 0)
+      is_band = dyes[ring - 1] == dyes[ring] == dyes[ring + 1]
+      is_on_top = building.envelope.arc_at(shell.shape.point(F32(ring) - 1.5, 0))
+          == shell.arcs[ring - 2]
+        and building.envelope.arc_at(at) == shell.arcs[ring]
+      is_in_front =
+        grid.around(spot_under(at), 1).all(spot => building.cutaway.tiles[spot] is :paper | :air)
+      if is_band and is_on_top and is_in_front and @is_clear_of_wasps(at) {
+        bands.push((at, dyes[ring]))
+      }
+    }
+  }
 
-test "the first screen has an attic with a striped nest in it" {
-  set_time_limit(3m)
-  tab = open_attic()
-  expect is_wall(color_at(tab, 95.0, 8.0)) and is_wood(color_at(tab, 95.0, 3.5))
-  expect color_at(tab, 14.0, 15.0).b > 200
+  bands
+}
 
-  shells = colors_in(tab, 38, 10, 44, 24)
-  expect shells.count(is_bright) > 8
+fn expect_room(visit: Visit) {
+  expect is_wall(visit.color_at(vec2(90, 8))) and is_wood(visit.color_at(vec2(90, 3.5)))
+  expect visit.color_at(room.window(visit.twin.size) + vec2(2, -3)).b > 200
+}
+
+fn expect_sheets(visit: Visit) {
+  var (whole, bitten) = (0, 0)
+  for index, sheet in visit.twin.building.ledger.sheets {
+    pinned = visit.twin.board[index]
+    (eaten, left) = (pinned.bite_place(3), pinned.bite_place(min(sheet.bitten + 60, 220)))
+    if sheet.bitten > 30 and visit.is_clear_of_wasps(eaten) {
+      expect brightness(visit.color_at(eaten)) < 110
+      bitten += 1
+    }
+
+    if sheet.bitten < 160 and visit.is_clear_of_wasps(left) {
+      expect dye_of(visit.color_at(left)) == sheet.dye
+      whole += 1
+    }
+  }
+
+  expect whole > 0 and bitten > 0
+}
+
+fn expect_arcs(visit: Visit) {
+  bands = visit.bands()
+  expect Set.of(bands.map(band => band.1)).size >= 3
+  for (at, dye) in bands { expect dye_of(visit.color_at(at)) == dye }
+}
+
+fn expect_wasps(visit: Visit) {
+  var seen = 0
+  for id, wasp in visit.twin.swarm.wasps {
+    (at, facing) = (wasp.body.at, wasp.body.facing)
+    if wasp.errand is not :carrying(_)
+        or visit.twin.swarm.wasps.count(other => (other.body.at - at).length() < 5) > 1 {
+      continue
+    }
+
+    abdomen = List.filled_by(8, k => visit.color_at(at - facing * (1.5 + F32(k) * 0.1)))
+    expect abdomen.any(color => dye_of(color) is some(:yellow | :orange))
+    expect dye_of(visit.color_at(at + facing * 0.25))
+      == visit.twin.building.ledger.carried.get(id)?.dye
+    seen += 1
+  }
+
+  expect seen > 0
+}
+
+test "the first screen shows everything where the world has it, and in its own color" {
+  set_time_limit(4m)
+  var visit = Visit()
+  visit.watch(2)
+  expect_room(visit)
+  expect_sheets(visit)
+  expect_arcs(visit)
+  expect_wasps(visit)
 }
 
 test "a browser with no GPU is told so" {

@@ -12,9 +12,9 @@ test "a visitor finds a nest that's under way, whatever the window's shape" {
 test "eaten sheets are replaced, unless that's turned off" {
   var world = World.furnished(1.7, 2)
   world.run_for(200)
-  expect world.sheets_left() == 4
+  expect world.sheets_left() >= 3
 
   world.is_restocked = false
-  world.run_for(500)
+  world.run_for(700)
   expect world.sheets_left() == 0
 }

@@ -9,6 +9,7 @@ import ./field
 import ./sheets
 import ./shells
 import ./stage { Stage }
+import ./wasps
 
 pub fn draw(world: World, canvas: HTMLCanvasElement) {
   var frame = Frame.new(canvas)
@@ -35,4 +36,5 @@ fn draw_room(edit pass: RenderPass, world: World, view: Stage, map: Texture) {
     attic.rafter_quad,
     (pixel, beam) => attic.rafter_color(beam, pixel.position_2d(), view),
   )
+  wasps.draw(edit pass, world, view)
 }

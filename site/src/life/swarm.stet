@@ -112,12 +112,15 @@ fn Swarm.choose_errand(edit self, id: Size, edit building: Building) -> Errand {
   :carrying(foreman.choose_job(edit building, @wasps[id].nest, taken, edit @rng) else return :idle)
 }
 
-// Each sheet comes into favor and falls out of it again, which is what makes stripes.
+// Each sheet comes into favor and falls out of it again, which is what makes stripes. Wasps
+// also lean toward a sheet that has been started, so that scraps get finished.
 fn Swarm.choose_sheet(edit self, building: Building) -> Size? {
   var weights = List<F64>()
   for index, sheet in building.ledger.sheets {
     favor = F64(noise(vec2(F32(@time % 4000.0) * 0.16, F32(index) * 3 + 0.5)))
-    weights.push(if sheet.is_eaten() { 0.0 } else { (favor * 12.0).exp() })
+    weights.push(
+      if sheet.is_eaten() { 0.0 } else { (favor * 12.0 + F64(sheet.bitten) * 0.006).exp() }
+    )
   }
 
   @rng.weighted(weights)

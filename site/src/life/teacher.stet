@@ -3,11 +3,12 @@ import random { Rng }
 import shading { Vec2, vec2 }
 import ../nest/building { Building }
 import ../nest/geometry { between, center_of }
-import ../rules/paper { Dye, Ledger }
+import ../rules/paper { Dye, Ledger, sheet_size }
 import ./pinboard { Pinned }
 import ./room
 
-const sheets_wanted = 4
+// A sheet is replaced when it's half eaten, so there's always one that's fairly fresh.
+const sheets_wanted = 3
 
 // It goes round the rainbow, so that neighboring stripes go well together.
 const dyes: List<Dye> = [
@@ -17,7 +18,7 @@ const dyes: List<Dye> = [
 
 // The color to put up next, or none if there's enough paper.
 pub fn next_dye(ledger: Ledger) -> Dye? {
-  if ledger.sheets.count(sheet => not sheet.is_eaten()) >= sheets_wanted { return none }
+  if ledger.sheets.count(sheet => sheet.bitten < sheet_size / 2) >= sheets_wanted { return none }
   dyes[ledger.sheets.size % dyes.size]
 }
 
