@@ -3,6 +3,7 @@
 import shading { Vec2, vec2 }
 import test_tabs { BrowserTab, TestColor, css, open_blank_tab, open_tab, wait }
 import ./art/stage
+import ./life/brood
 import ./life/room
 import ./nest/geometry { center_of, spot_under }
 import ./rules/grid
@@ -116,6 +117,27 @@ fn expect_arcs(visit: Visit) {
   for (at, dye) in bands { expect dye_of(visit.color_at(at)) == dye }
 }
 
+fn expect_cells(visit: Visit) {
+  building = visit.twin.building
+  var (striped, capped) = (0, 0)
+  for index, cell in building.cutaway.cells {
+    (top, growth) = (center_of(cell.top()), visit.twin.brood.growth[index])
+    if growth == 0 or not visit.is_clear_of_wasps(top + vec2(0, 1)) { continue }
+    for ring, arc in building.cell_arcs[index] {
+      at = top + vec2(0, F32(ring) * 0.5 - 0.2)
+      expect dye_of(visit.color_at(at)) == building.ledger.arcs[arc].dye
+    }
+
+    striped += 1
+    if growth > brood.capping + 0.05 {
+      expect dye_of(visit.color_at(top + vec2(0, 1.85))) == :white
+      capped += 1
+    }
+  }
+
+  expect striped > 10 and capped > 2
+}
+
 fn expect_wasps(visit: Visit) {
   var seen = 0
   for id, wasp in visit.twin.swarm.wasps {
@@ -142,6 +164,7 @@ test "the first screen shows everything where the world has it, and in its own c
   expect_room(visit)
   expect_sheets(visit)
   expect_arcs(visit)
+  expect_cells(visit)
   expect_wasps(visit)
 }
 

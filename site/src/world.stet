@@ -1,19 +1,22 @@
 // The attic and everything in it. It knows nothing of the GPU, so tests can run it quickly.
 import random { Rng }
 import shading { Vec2, vec2 }
+import ./life/brood { Brood }
 import ./life/flight { Body }
 import ./life/pinboard { Pinned }
 import ./life/room
 import ./life/swarm { Swarm }
 import ./life/teacher
 import ./nest/building { Building }
-import ./nest/geometry { between, spot_under }
+import ./nest/geometry { between, center_of, spot_under }
 import ./nest/rafter { Rafter }
 import ./nest/weather
+import ./rules/cutaway { Cell }
 import ./rules/grid { Spot }
 import ./rules/paper { Dye }
 
 const founding_wasps = 14
+const most_wasps_in_a_nest = 36
 const longest_step: F32 = 0.05
 
 // The first nest has this many arcs already, so that there's something to see.
@@ -24,6 +27,7 @@ pub type World {
   pub readonly size: Vec2,
   pub readonly building: Building,
   pub readonly swarm: Swarm,
+  pub readonly brood: Brood = Brood(),
   pub readonly rafters: List<Rafter> = [],
   pub readonly board: List<Pinned> = [],
   pub readonly laid_at: List<F64> = [],
@@ -88,12 +92,22 @@ pub fn World.step(edit self, seconds: F32) {
 
   parts = (seconds / longest_step).ceil().to_int_clamped(1, 1000)
   for _ in 0..parts { @advance(seconds / F32(parts)) }
+  for cell in @brood.step(@building, seconds) { @hatch(cell) }
 }
 
 fn World.advance(edit self, seconds: F32) {
   @time += F64(seconds)
   @swarm.step(edit @building, @board, seconds)
   while @laid_at.size < @building.ledger.arcs.size { @laid_at.push(@time) }
+}
+
+// A nest only has work for so many, and the rest aren't seen again.
+fn World.hatch(edit self, cell: Cell) {
+  places = min(founding_wasps + @building.cell_count(cell.nest) / 3, most_wasps_in_a_nest)
+  if @swarm.wasps.count(wasp => wasp.nest == cell.nest) >= places { return }
+  var body = Body { at: center_of(cell.door), facing: geometry.down, is_inside: true }
+  body.plan_route(@building.cutaway, cell.nest, none)
+  @swarm.add(cell.nest, body)
 }
 
 fn World.restock(edit self) {

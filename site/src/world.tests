@@ -1,3 +1,5 @@
+import ./rules/warmth
+
 fn World.run_for(edit self, seconds: Size) {
   for _ in 0..seconds * 4 { @step(0.25) }
 }
@@ -11,10 +13,23 @@ test "a visitor finds a nest that's under way, whatever the window's shape" {
 
 test "eaten sheets are replaced, unless that's turned off" {
   var world = World.furnished(1.7, 2)
-  world.run_for(200)
-  expect world.sheets_left() >= 3
+  var neglected = copy world
+  neglected.is_restocked = false
+  world.run_for(250)
+  neglected.run_for(250)
+  expect world.sheets_left() >= 3 and neglected.sheets_left() == 0
+}
 
-  world.is_restocked = false
-  world.run_for(700)
-  expect world.sheets_left() == 0
+test "warm cells hatch more wasps, up to a limit" {
+  var world = World.furnished(1.7, 3)
+  expect founding_wasps < world.swarm.wasps.size < most_wasps_in_a_nest
+  world.run_for(300)
+  expect world.swarm.wasps.size == most_wasps_in_a_nest
+}
+
+test "the young don't grow in a cold cell" {
+  var world = World.furnished(1.7, 3)
+  before = copy world.brood.growth
+  world.building.set_chills(0, List.filled(warmth.side_count, 30))
+  expect world.brood.step(world.building, 100).is_empty() and world.brood.growth == before
 }

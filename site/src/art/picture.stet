@@ -5,6 +5,7 @@ import graphics { Frame, RenderPass, Texture }
 import shading { black }
 import ../world { World }
 import ./attic
+import ./cells
 import ./field
 import ./sheets
 import ./shells
@@ -30,6 +31,7 @@ fn draw_room(edit pass: RenderPass, world: World, view: Stage, map: Texture) {
   pass.fill(pixel => attic.backdrop(pixel.position_2d(), view, map))
   sheets.draw(edit pass, world, view)
   shells.draw(edit pass, world, view, map)
+  cells.draw(edit pass, world, view)
   pass.draw_quads(
     gpu.Buffer.of(world.rafters),
     :alpha,

@@ -30,6 +30,16 @@ pub fn combs_of(cutaway: Cutaway, nest: Size) -> List<Comb> {
   combs.values()
 }
 
+// The first cell of each comb hangs by a stalk, from the rafter or from the comb above.
+pub fn stalk_length(cutaway: Cutaway, index: Size) -> Int? {
+  (cell, older) = (cutaway.cells[index], cutaway.cells[..index])
+  if older.any(other => other.nest == cell.nest and grid.row(other.door) == grid.row(cell.door)) {
+    return none
+  }
+
+  if older.any(other => other.nest == cell.nest) { comb_spacing - 2 } else { first_drop - 2 }
+}
+
 pub fn first_cell(nest: Size, anchor: Spot) -> Cell? {
   cell_at(nest, grid.column(anchor), grid.row(anchor) + first_drop)
 }
