@@ -3,6 +3,8 @@ import browser
 import gpu
 import graphics
 import ./art/picture
+import ./art/stage
+import ./controls
 import ./world { World }
 
 // Frames that come further apart than this slow the world down, so that it never jumps.
@@ -44,9 +46,20 @@ task play {
     if @has_gpu != true { continue }
 
     graphics.resize_to_display(canvas, most_pixels)
+    follow_pointer(edit world, aspect_of(canvas))
     world.step(seconds)
     picture.draw(world, canvas)
   }
+}
+
+fn follow_pointer(edit world: World, aspect: F32) {
+  camera = stage.framing(world.size, aspect)
+  world.draft.stop()
+  pointer = controls.pointer else return
+  world.draft.blow(
+    camera.top_left + pointer.at * camera.size,
+    if pointer.is_pressed { 1 } else { 0.5 },
+  )
 }
 
 fn aspect_of(canvas: HTMLCanvasElement) -> F32 {
@@ -60,6 +73,11 @@ view Page() {
         role="img"
         aria-label="A wasps' nest of colored paper, cut open to show its combs."
         on.mount={@screen = element}
+        on.pointerdown={controls.press(event)}
+        on.pointermove={controls.move(event)}
+        on.pointerup={controls.release(event)}
+        on.pointercancel={controls.leave()}
+        on.pointerleave={controls.leave()}
       ></canvas>
       if @has_gpu == false {
         <p class="no-gpu" role="alert">"This page needs a browser that has WebGPU."</p>

@@ -2,7 +2,6 @@
 // it where things are, and look for them there in the picture.
 import shading { Vec2, vec2 }
 import test_tabs { BrowserTab, TestColor, css, open_blank_tab, open_tab, wait }
-import ./art/stage
 import ./life/brood
 import ./life/room
 import ./nest/geometry { center_of, spot_under }
@@ -42,6 +41,10 @@ fn Visit.watch(edit self, frames: Size) {
 
 fn Visit.color_at(self, at: Vec2) -> TestColor {
   @tab.color_at(canvas, F64((at.x - @left) * @scale), F64(at.y * @scale))
+}
+
+fn Visit.point_at(self, at: Vec2) {
+  @tab.point_at(canvas, F64((at.x - @left) * @scale), F64(at.y * @scale))
 }
 
 fn Visit.is_clear_of_wasps(self, at: Vec2) -> Bool {
@@ -166,6 +169,30 @@ test "the first screen shows everything where the world has it, and in its own c
   expect_arcs(visit)
   expect_cells(visit)
   expect_wasps(visit)
+}
+
+test "a draft from the pointer frosts the cells on its side" {
+  set_time_limit(4m)
+  var visit = Visit()
+  source = vec2(80, 17)
+  visit.point_at(source)
+  visit.twin.draft.blow(source, 0.5)
+  visit.watch(4)
+  expect dye_of(visit.color_at(source)) == :white
+
+  // The wisps cross the bare wall between the pointer and the nest.
+  crossing = List.filled_by(100, k => visit.color_at(vec2(73, 11 + F32(k) * 0.12)))
+  expect crossing.count(color => color.b > max(color.r, 115)) >= 3
+
+  building = visit.twin.building
+  cold = building.cutaway.cells.filter(cell => building.is_cold(cell))
+  expect 5 < cold.size < building.cutaway.cells.size
+  for cell in cold {
+    at = center_of(cell.top())
+    if not visit.is_clear_of_wasps(at) or building.arcs_in(cell) < 3 { continue }
+    color = visit.color_at(at)
+    expect color.b > color.r and color.b > 150
+  }
 }
 
 test "a browser with no GPU is told so" {

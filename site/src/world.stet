@@ -2,6 +2,7 @@
 import random { Rng }
 import shading { Vec2, vec2 }
 import ./life/brood { Brood }
+import ./life/draft { Draft }
 import ./life/flight { Body }
 import ./life/pinboard { Pinned }
 import ./life/room
@@ -10,7 +11,7 @@ import ./life/teacher
 import ./nest/building { Building }
 import ./nest/geometry { between, center_of, spot_under }
 import ./nest/rafter { Rafter }
-import ./nest/weather
+import ./nest/weather { Weather }
 import ./rules/cutaway { Cell }
 import ./rules/grid { Spot }
 import ./rules/paper { Dye }
@@ -32,6 +33,7 @@ pub type World {
   pub readonly board: List<Pinned> = [],
   pub readonly laid_at: List<F64> = [],
   pub readonly time: F64 = 0.0,
+  pub draft: Draft = Draft(),
   pub is_restocked: Bool = true,
   rng: Rng,
 }
@@ -86,8 +88,9 @@ fn World.found_nest(edit self, anchor: Spot) {
 
 pub fn World.step(edit self, seconds: F32) {
   @restock()
+  outside = Weather { draft_at: @draft.at, draft: @draft.strength }
   for nest in 0..@building.nests.size {
-    @building.set_chills(nest, weather.chills(@building, nest))
+    @building.set_chills(nest, outside.chills(@building, nest))
   }
 
   parts = (seconds / longest_step).ceil().to_int_clamped(1, 1000)
@@ -97,6 +100,7 @@ pub fn World.step(edit self, seconds: F32) {
 
 fn World.advance(edit self, seconds: F32) {
   @time += F64(seconds)
+  @draft.step(@building, seconds)
   @swarm.step(edit @building, @board, seconds)
   while @laid_at.size < @building.ledger.arcs.size { @laid_at.push(@time) }
 }

@@ -33,3 +33,36 @@ test "the young don't grow in a cold cell" {
   world.building.set_chills(0, List.filled(warmth.side_count, 30))
   expect world.brood.step(world.building, 100).is_empty() and world.brood.growth == before
 }
+
+// The tiles of paper to the right of the first nest's anchor, less those to its left.
+fn World.lean(self) -> Int {
+  middle = grid.column(@building.nests[0].anchor)
+  var lean = 0
+  for spot, tile in @building.cutaway.tiles {
+    if tile is :paper | :hollow | :comb { lean += (grid.column(spot) - middle).clamp(-1, 1) }
+  }
+
+  lean
+}
+
+test "a draft makes the nest lopsided toward it, and it stays that way" {
+  side = each(-1, 1)
+  var world = World.furnished(1.7, 4)
+  world.draft.blow(vec2(world.size.x / 2 + F32(side) * 35, 22), 1)
+  world.run_for(120)
+  expect world.lean() * side > 200
+  world.draft.stop()
+  world.run_for(200)
+  expect world.lean() * side > 200
+}
+
+test "a draft stops the nursery until the cold side is wrapped" {
+  var world = World.furnished(1.7, 4)
+  world.draft.blow(vec2(20, 18), 1)
+  world.run_for(2)
+  (cells, arcs) = (world.building.cell_count(0), world.laid_at.size)
+  world.run_for(20)
+  expect world.building.cell_count(0) == cells and world.laid_at.size > arcs + 50
+  world.run_for(200)
+  expect world.building.cell_count(0) > cells + 5
+}

@@ -110,7 +110,7 @@ fn Cup.young_at(self, local: Vec2, stage: Stage) -> Rgba {
 fn Cup.frosted(self, color: Rgb, at: Vec2) -> Rgb {
   frost = smoothstep(0.55, 0.8, noise(at * 6))
   (color * rgb(1, 0.93, 0.82)).mix(
-    color * rgb(0.22, 0.42, 0.6) + rgb(0.07, 0.22, 0.45) * (1 + frost * 2),
+    color * rgb(0.35, 0.5, 0.65) + rgb(0.04, 0.15, 0.36) * (1 + frost * 2),
     @cold,
   )
 }

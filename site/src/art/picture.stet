@@ -11,6 +11,7 @@ import ./sheets
 import ./shells
 import ./stage { Stage }
 import ./wasps
+import ./wind
 
 pub fn draw(world: World, canvas: HTMLCanvasElement) {
   var frame = Frame.new(canvas)
@@ -29,7 +30,6 @@ pub fn draw(world: World, canvas: HTMLCanvasElement) {
 fn draw_room(edit pass: RenderPass, world: World, view: Stage, map: Texture) {
   pass.camera = view.camera
   pass.fill(pixel => attic.backdrop(pixel.position_2d(), view, map))
-  sheets.draw(edit pass, world, view)
   shells.draw(edit pass, world, view, map)
   cells.draw(edit pass, world, view)
   pass.draw_quads(
@@ -38,5 +38,7 @@ fn draw_room(edit pass: RenderPass, world: World, view: Stage, map: Texture) {
     attic.rafter_quad,
     (pixel, beam) => attic.rafter_color(beam, pixel.position_2d(), view),
   )
+  sheets.draw(edit pass, world, view)
   wasps.draw(edit pass, world, view)
+  wind.draw(edit pass, world.draft, view)
 }

@@ -1,6 +1,6 @@
 import ../rules/grid { Spot }
 import ../rules/helpers { at }
-import ../nest/weather
+import ../nest/weather { Weather }
 import ../rules/paper
 
 // A new nest with a dozen wasps, and no paper yet.
@@ -21,7 +21,7 @@ fn Scene.pin(edit self, dye: paper.Dye, place: Vec2) {
 
 fn Scene.run(edit self, ticks: Size) {
   for _ in 0..ticks {
-    @building.set_chills(0, weather.chills(@building, 0))
+    @building.set_chills(0, Weather {}.chills(@building, 0))
     @swarm.step(edit @building, @board, 0.05)
   }
 }

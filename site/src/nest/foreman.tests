@@ -1,5 +1,5 @@
 import ../rules/helpers { at }
-import ./weather
+import ./weather { Weather }
 
 // A nest that has just been founded, under a rafter that spans the room.
 fn founded() -> Building {
@@ -14,7 +14,7 @@ fn work(edit building: Building, trips: Size, edit rng: Rng) {
   for _ in 0..trips {
     if building.ledger.sheets.all(sheet => sheet.is_eaten()) { building.add_sheet(:teal) }
     _ = building.bite(0, building.ledger.sheets.size - 1)
-    building.set_chills(0, weather.chills(building, 0))
+    building.set_chills(0, Weather {}.chills(building, 0))
     if choose_job(edit building, 0, [], edit rng) is some(job) { _ = building.lay_arc(0, job) }
   }
 }
