@@ -8,3 +8,32 @@ main { position: fixed; inset: 0; display: flex; flex-direction: column; backgro
 .attic { position: relative; flex: 1; min-height: 0; }
 canvas { position: absolute; inset: 0; width: 100%; height: 100%; touch-action: none; }
 .no-gpu { position: absolute; inset: 40% 1rem auto; text-align: center; }
+.tool-paper { cursor: copy; }
+
+.hint {
+  position: absolute; left: 50%; bottom: 0.5rem; translate: -50%; width: max-content; max-width: 94%;
+  margin: 0; padding: 0.2rem 0.9rem; border-radius: 1rem; text-align: center; font-size: 0.9rem;
+  color: #dfe8ee; background: #0b1218b0; pointer-events: none;
+}
+
+/* The bar keeps one height whatever the captions say, so that the picture never shifts. */
+.bar { display: grid; gap: 0.4rem; padding: 0.5rem 1rem 0.6rem; color: #f3ecdc; border-top: 3px solid #7d5334; }
+.captions { display: grid; grid-template-columns: 1fr auto 1fr; gap: 1rem; align-items: center; height: 1.6rem; white-space: nowrap; }
+.captions > * { margin: 0; }
+h1 { font: italic 600 1.15rem Georgia, serif; }
+.tally { text-align: end; font-variant-numeric: tabular-nums; }
+
+.buttons { display: flex; flex-wrap: wrap; gap: 0.5rem 1.25rem; align-items: center; justify-content: center; }
+.swatches, .switches { display: flex; gap: 0.35rem; }
+.swatch { width: 1.7rem; height: 2.1rem; border-radius: 2px; rotate: -3deg; transition: scale 0.1s; }
+.swatch:nth-child(even) { rotate: 3deg; }
+.swatch:hover { scale: 1.12; }
+.swatch[aria-pressed="true"] { scale: 1.12; box-shadow: 0 0 0 2px #101a22, 0 0 0 4px #f3ecdc; }
+.bar button:not(.swatch)[aria-pressed="true"] { color: #1a1408; background: #f2b63c; }
+.toasts { --toasts-inset: 1rem 1rem auto auto; }
+
+@media (max-width: 860px) {
+  .bar { padding-inline: 0.4rem; }
+  .captions { grid-template-columns: 1fr; height: 2.3rem; text-align: center; white-space: normal; line-height: 1.15; }
+  .captions h1, .tally { display: none; }
+}

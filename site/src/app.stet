@@ -2,9 +2,14 @@
 import browser
 import gpu
 import graphics
+import widgets/toasts
+import widgets/tooltips
 import ./art/picture
 import ./art/stage
 import ./controls
+import ./hands
+import ./narrator { Report }
+import ./toolbar { Toolbar }
 import ./world { World }
 
 // Frames that come further apart than this slow the world down, so that it never jumps.
@@ -16,6 +21,10 @@ const most_pixels = 3_500_000
 // Every visit starts with the same nest.
 const first_seed = 5
 
+// The captions change no more often than this, in milliseconds, so that they can be read.
+const report_gap = 750.0
+
+var report = Report {}
 var screen: HTMLCanvasElement? = none
 var has_gpu: Bool? = none
 
@@ -39,6 +48,7 @@ task play {
   var last_frame = await Window.next_frame()
   graphics.resize_to_display(canvas, most_pixels)
   var world = World.furnished(aspect_of(canvas), first_seed)
+  var last_report = last_frame - report_gap
   loop {
     now = await Window.next_frame()
     seconds = F32(min((now - last_frame) / 1000.0, longest_frame))
@@ -46,20 +56,11 @@ task play {
     if @has_gpu != true { continue }
 
     graphics.resize_to_display(canvas, most_pixels)
-    follow_pointer(edit world, aspect_of(canvas))
-    world.step(seconds)
+    hands.apply(edit world, stage.framing(world.size, aspect_of(canvas)))
+    if hands.pace() > 0 { world.step(seconds * hands.pace()) }
     picture.draw(world, canvas)
+    if now - last_report >= report_gap { (@report, last_report) = (narrator.report(world), now) }
   }
-}
-
-fn follow_pointer(edit world: World, aspect: F32) {
-  camera = stage.framing(world.size, aspect)
-  world.draft.stop()
-  pointer = controls.pointer else return
-  world.draft.blow(
-    camera.top_left + pointer.at * camera.size,
-    if pointer.is_pressed { 1 } else { 0.5 },
-  )
 }
 
 fn aspect_of(canvas: HTMLCanvasElement) -> F32 {
@@ -70,6 +71,7 @@ view Page() {
   <main class="dark">
     <div class="attic">
       <canvas
+        class="tool-{controls.tool.name}"
         role="img"
         aria-label="A wasps' nest of colored paper, cut open to show its combs."
         on.mount={@screen = element}
@@ -81,7 +83,12 @@ view Page() {
       ></canvas>
       if @has_gpu == false {
         <p class="no-gpu" role="alert">"This page needs a browser that has WebGPU."</p>
+      } else {
+        <p class="hint">{controls.tool.hint}</p>
       }
     </div>
+    <Toolbar report={@report}/>
+    <tooltips.Tooltips/>
+    <toasts.ToastList/>
   </main>
 }

@@ -39,6 +39,13 @@ fn Visit.watch(edit self, frames: Size) {
   }
 }
 
+// Draws one frame, and leaves the twin as it is.
+fn Visit.draw(self) {
+  @tab.set_gpu_drawing(true)
+  wait(frame_time)
+  @tab.set_gpu_drawing(false)
+}
+
 fn Visit.color_at(self, at: Vec2) -> TestColor {
   @tab.color_at(canvas, F64((at.x - @left) * @scale), F64(at.y * @scale))
 }
@@ -199,4 +206,32 @@ test "a browser with no GPU is told so" {
   tab = open_tab("/")
   wait(100ms)
   expect tab.is_visible("This page needs a browser that has WebGPU.")
+}
+
+test "a child pins up a sheet, and can pause and hurry the wasps" {
+  set_time_limit(4m)
+  visit = Visit()
+  tab = visit.tab
+  tab.click("Pause")
+  tab.click("Violet paper")
+  expect tab.is_visible("Choose a color, and tap the wall to pin up a sheet.")
+  visit.point_at(vec2(30, 52))
+  tab.pointer_down()
+  tab.pointer_up()
+  visit.draw()
+  expect dye_of(visit.color_at(vec2(30, 53))) == :violet
+
+  twin = visit.twin
+  tally = "{twin.laid_at.size} arcs · {twin.building.cutaway.cells.size} cells · {twin.swarm.wasps.size} wasps"
+  wait(2s)
+  expect tab.texts(css(".tally")) == [tally] and tab.is_visible(narrator.report(twin).story)
+
+  tab.click("Pause")
+  tab.click("Fast forward")
+  wait(5s)
+  expect arcs_shown(tab) > twin.laid_at.size + 70
+}
+
+fn arcs_shown(tab: BrowserTab) -> Int {
+  tab.texts(css(".tally"))[0].cut(' ').0.replace(",", "").to_int() else panic("no count of arcs")
 }

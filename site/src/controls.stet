@@ -1,16 +1,44 @@
-// What the person is doing with the pointer.
+// What the person has chosen, and what they're doing with the pointer.
 import shading { Vec2, vec2 }
+import ./rules/paper { Dye }
 
-// `at` runs from (0, 0) to (1, 1) across the picture.
+pub table Tool | label: Str | hint: Str {
+  draft        | "Draft"    | "Point at one side of the nest to chill it. Press to blow harder."
+  paper        | "Paper"    | "Choose a color, and tap the wall to pin up a sheet."
+}
+
+// Here a place runs from (0, 0) to (1, 1) across the picture.
 pub data Pointer { at: Vec2, is_pressed: Bool }
 
+// Something for the world to do on the next frame.
+pub type Request = pin(dye: Dye, at: Vec2)
+
+pub var tool = Tool.draft
+pub var dye = Dye.red
+pub var is_paused = false
+pub var is_fast = false
+pub var is_restocked = true
 pub var pointer: Pointer? = none
+pub var requests: List<Request> = []
+
+pub fn choose_tool(chosen: Tool) { @tool = chosen }
+pub fn choose_dye(chosen: Dye) { (@tool, @dye) = (:paper, chosen) }
+pub fn toggle_pause() { @is_paused = not @is_paused }
+pub fn toggle_speed() { @is_fast = not @is_fast }
+pub fn toggle_restocking() { @is_restocked = not @is_restocked }
+pub fn clear_requests() { @requests.clear() }
+
+// ## The pointer
 
 fn place_of(event: PointerEvent) -> Vec2 {
   vec2(F32(event.x / max(event.width, 1.0)), F32(event.y / max(event.height, 1.0)))
 }
 
-pub fn press(event: PointerEvent) { @pointer = Pointer { at: place_of(event), is_pressed: true } }
+pub fn press(event: PointerEvent) {
+  if event.button != 0 { return }
+  @pointer = Pointer { at: place_of(event), is_pressed: true }
+  if @tool == :paper { @requests.push(:pin(@dye, place_of(event))) }
+}
 
 pub fn move(event: PointerEvent) {
   @pointer = Pointer { at: place_of(event), is_pressed: @pointer?.is_pressed == true }

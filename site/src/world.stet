@@ -67,11 +67,15 @@ fn World.add_rafter(edit self, rafter: Rafter) {
   @rafters.push(rafter)
 }
 
-// Returns false if there's no space left on the wall.
-pub fn World.pin_sheet(edit self, dye: Dye, wanted: Vec2) -> Bool {
+// Pins up a child's sheet, which the wasps rush to. It returns false if there's no space left.
+pub fn World.offer_sheet(edit self, dye: Dye, wanted: Vec2) -> Bool {
+  @pin_sheet(dye, wanted, is_treat: true)
+}
+
+fn World.pin_sheet(edit self, dye: Dye, wanted: Vec2, is_treat: Bool = false) -> Bool {
   at = pinboard.free_place(wanted, @building, @board) else return false
   @building.add_sheet(dye)
-  @board.push(Pinned { at, tilt: between(edit @rng, -0.2, 0.2), since: @time })
+  @board.push(Pinned { at, tilt: between(edit @rng, -0.2, 0.2), since: @time, is_treat })
   true
 }
 
@@ -85,6 +89,12 @@ fn World.found_nest(edit self, anchor: Spot) {
 }
 
 // ## Time passing
+
+// Whether the wasps have all had a mouthful, and found nothing to do with it, for a while.
+pub fn World.is_finished(self) -> Bool {
+  has_paper = @building.ledger.carried.size == @swarm.wasps.size
+  has_paper and @time - (@laid_at.last() else @time) > 8.0
+}
 
 pub fn World.step(edit self, seconds: F32) {
   @restock()

@@ -66,3 +66,12 @@ test "a draft stops the nursery until the cold side is wrapped" {
   world.run_for(200)
   expect world.building.cell_count(0) > cells + 5
 }
+
+test "the wasps rush to a child's sheet" {
+  var world = World.furnished(1.7, each(1, 2, 3))
+  expect world.offer_sheet(:green, vec2(20, 50))
+  (sheet, before) = (world.board.size - 1, world.laid_at.size)
+  world.run_for(20)
+  arcs = world.building.ledger.arcs[before..]
+  expect arcs.count(arc => arc.sheet == sheet) > arcs.size / 3
+}

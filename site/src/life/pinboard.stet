@@ -28,7 +28,8 @@ pub const eating_order: List<Int> = List
   })
 
 // A sheet on the wall. Its color and its bites are in the ledger, under the same number.
-pub data Pinned { at: Vec2, tilt: F32, since: F64 }
+// `is_treat` is true if a child put it there.
+pub data Pinned { at: Vec2, tilt: F32, since: F64, is_treat: Bool = false }
 
 pub fn Pinned.bite_place(self, bite: Size) -> Vec2 {
   @at + square_place(eating_order[min(bite, sheet_size - 1)]).rotate(direction(@tilt))

@@ -34,7 +34,7 @@ pub fn Swarm.step(edit self, edit building: Building, board: [Pinned], seconds: 
   @time += F64(seconds)
   for id in 0..@wasps.size {
     @wasps[id].elapsed += seconds
-    if @move(id, building, board, seconds) { @go_on(id, edit building) }
+    if @move(id, building, board, seconds) { @go_on(id, edit building, board) }
   }
 }
 
@@ -80,11 +80,11 @@ fn circling_place(building: Building, nest: Size, wander: F32) -> Vec2 {
 
 // ## Choosing the next one
 
-fn Swarm.go_on(edit self, id: Size, edit building: Building) {
+fn Swarm.go_on(edit self, id: Size, edit building: Building, board: [Pinned]) {
   errand = match @wasps[id].errand {
     :fetching(sheet) if building.bite(id, sheet) => Errand.chewing(sheet)
-    :carrying(job) => @try_laying(id, job, edit building)
-    else => @choose_errand(id, edit building)
+    :carrying(job) => @try_laying(id, job, edit building, board)
+    else => @choose_errand(id, edit building, board)
   }
 
   edit wasp = @wasps[id]
@@ -98,28 +98,40 @@ fn Swarm.go_on(edit self, id: Size, edit building: Building) {
 }
 
 // Things may have changed while the wasp was on its way, and it then looks for another job.
-fn Swarm.try_laying(edit self, id: Size, job: Job, edit building: Building) -> Errand {
+fn Swarm.try_laying(
+  edit self,
+  id: Size,
+  job: Job,
+  edit building: Building,
+  board: [Pinned],
+) -> Errand {
   path = stroke.next_for(job, building)
-  if building.lay_arc(id, job) { :laying(path) } else { @choose_errand(id, edit building) }
+  if building.lay_arc(id, job) { :laying(path) } else { @choose_errand(id, edit building, board) }
 }
 
-fn Swarm.choose_errand(edit self, id: Size, edit building: Building) -> Errand {
+fn Swarm.choose_errand(edit self, id: Size, edit building: Building, board: [Pinned]) -> Errand {
   if not building.ledger.carried.has(id) {
-    return :fetching(@choose_sheet(building) else return :idle)
+    return :fetching(@choose_sheet(building, board) else return :idle)
   }
 
   taken = @wasps.filter_map(wasp => if wasp.errand is :carrying(job) { job } else { none })
   :carrying(foreman.choose_job(edit building, @wasps[id].nest, taken, edit @rng) else return :idle)
 }
 
-// Each sheet comes into favor and falls out of it again, which is what makes stripes. Wasps
-// also lean toward a sheet that has been started, so that scraps get finished.
-fn Swarm.choose_sheet(edit self, building: Building) -> Size? {
+// Each sheet comes into favor and falls out of it again, which is what makes stripes. Wasps also
+// lean toward a scrap, so that it gets finished, and rush to a treat while it's new.
+fn Swarm.choose_sheet(edit self, building: Building, board: [Pinned]) -> Size? {
   var weights = List<F64>()
   for index, sheet in building.ledger.sheets {
-    favor = F64(noise(vec2(F32(@time % 4000.0) * 0.16, F32(index) * 3 + 0.5)))
+    favor = F64(noise(vec2(F32(@time % 4000.0) * 0.16, F32(index) * 3 + 0.5))) * 12.0
+    novelty = if board[index].is_treat {
+      16.0 * ((board[index].since - @time) / 15.0).exp()
+    } else {
+      0.0
+    }
+
     weights.push(
-      if sheet.is_eaten() { 0.0 } else { (favor * 12.0 + F64(sheet.bitten) * 0.006).exp() }
+      if sheet.is_eaten() { 0.0 } else { (favor + novelty + F64(sheet.bitten) * 0.006).exp() }
     )
   }
 

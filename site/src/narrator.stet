@@ -1,0 +1,48 @@
+// Says what the wasps are doing, and why, in words for a child.
+import ./rules/warmth { Wall }
+import ./world { World }
+
+pub data Report { story: Text = "", arcs: Size = 0, cells: Size = 0, wasps: Size = 0 }
+
+pub fn report(world: World) -> Report {
+  Report {
+    story: story(world),
+    arcs: world.building.ledger.arcs.size,
+    cells: world.building.cutaway.cells.size,
+    wasps: world.swarm.wasps.size,
+  }
+}
+
+fn story(world: World) -> Text {
+  building = world.building
+  if building.nests.is_empty() {
+    return "Draw a rafter with space under it, and wasps will come."
+  }
+
+  if building.ledger.carried.is_empty() and building.ledger.sheets.all(sheet => sheet.is_eaten()) {
+    return "The wasps have no paper. Pin up a sheet!"
+  }
+
+  cold = building.cutaway.cells.filter(cell => building.is_cold(cell))
+  if cold.first() is some(cell) {
+    side = coldest_side(building.nests[cell.nest].walls)
+    return "{cold.size.with_noun("cell is", "cells are")} cold, so the wasps are wrapping {side}."
+  }
+
+  if world.is_finished() {
+    return "The nest is finished. Blow a draft on it, or draw another rafter."
+  }
+
+  "Every cell is warm, so the wasps can add more."
+}
+
+fn coldest_side(walls: [Wall]) -> Str {
+  worst = walls.map(wall => wall.shortfall()).max()
+  eighth = (walls.find_where(wall => wall.shortfall() == worst) else 0) * 8 / warmth.side_count
+  match eighth {
+    1 | 2 => "the bottom"
+    3 | 4 => "the left side"
+    5 | 6 => "the top"
+    else => "the right side"
+  }
+}

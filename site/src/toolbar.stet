@@ -1,0 +1,80 @@
+// The bar under the picture.
+import icons { Drawing, Icon }
+import ./controls { Tool }
+import ./narrator { Report }
+import ./rules/paper { Dye }
+
+pub view Toolbar(report: Report) {
+  <footer class="bar">
+    <div class="captions">
+      <h1>"Paper of Many Colors"</h1>
+      <p class="story">{report.story}</p>
+      <p class="tally muted">
+        "{report.arcs.with_noun("arc", "arcs")} · {report.cells.with_noun("cell", "cells")} · {report.wasps.with_noun("wasp", "wasps")}"
+      </p>
+    </div>
+    <div class="buttons">
+      <div class="segmented" role="group" aria-label="Tool">
+        for tool in Tool.all {
+          <button aria-pressed={controls.tool == tool} on.click={controls.choose_tool(tool)}>
+            <Icon name={icon_of(tool)}/>{tool.label}
+          </button>
+        }
+      </div>
+      <Swatches/>
+      <div class="switches" role="group" aria-label="Settings">
+        <Switch
+          label="Keep the paper coming"
+          icon={icons.layers}
+          is_on={controls.is_restocked}
+          on.flip={controls.toggle_restocking()}
+        />
+        <Switch
+          label="Fast forward"
+          icon={icons.fast_forward}
+          is_on={controls.is_fast}
+          on.flip={controls.toggle_speed()}
+        />
+        <Switch
+          label="Pause"
+          icon={icons.pause}
+          is_on={controls.is_paused}
+          on.flip={controls.toggle_pause()}
+        />
+      </div>
+    </div>
+  </footer>
+}
+
+fn icon_of(tool: Tool) -> Drawing {
+  match tool {
+    :draft => icons.wind
+    :paper => icons.sticky_note
+  }
+}
+
+view Swatches() {
+  <div class="swatches" role="group" aria-label="Color of paper">
+    for dye in Dye.all {
+      <button
+        class="plain swatch"
+        aria-label="{dye.label} paper"
+        aria-pressed={controls.tool == :paper and controls.dye == dye}
+        style.background-color="rgb({dye.hex >> 16} {(dye.hex >> 8) & 255} {dye.hex & 255})"
+        on.click={controls.choose_dye(dye)}
+      ></button>
+    }
+  </div>
+}
+
+view Switch(label: Str, icon: Drawing, is_on: Bool, on.flip) {
+  <button
+    class="ghost icon"
+    aria-label={label}
+    data-tip={label}
+    aria-pressed={is_on}
+    on.click={on.flip()}
+  >
+    <Icon name={icon}/>
+  </button>
+}
