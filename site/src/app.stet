@@ -2,6 +2,7 @@
 import browser
 import gpu
 import graphics
+import widgets/dialog
 import widgets/toasts
 import widgets/tooltips
 import ./art/picture
@@ -56,9 +57,10 @@ task play {
     if @has_gpu != true { continue }
 
     graphics.resize_to_display(canvas, most_pixels)
-    hands.apply(edit world, stage.framing(world.size, aspect_of(canvas)))
+    camera = stage.framing(world.size, aspect_of(canvas))
+    hands.apply(edit world, camera)
     if hands.pace() > 0 { world.step(seconds * hands.pace()) }
-    picture.draw(world, canvas)
+    picture.draw(world, hands.look(world, camera), canvas)
     if now - last_report >= report_gap { (@report, last_report) = (narrator.report(world), now) }
   }
 }
@@ -88,6 +90,7 @@ view Page() {
       }
     </div>
     <Toolbar report={@report}/>
+    <dialog.ConfirmDialog/>
     <tooltips.Tooltips/>
     <toasts.ToastList/>
   </main>

@@ -4,7 +4,7 @@ import shading { Vec2, vec2 }
 import test_tabs { BrowserTab, TestColor, css, open_blank_tab, open_tab, wait }
 import ./life/brood
 import ./life/room
-import ./nest/geometry { center_of, spot_under }
+import ./nest/geometry { center_of }
 import ./rules/grid
 import ./rules/paper { Dye }
 
@@ -74,24 +74,27 @@ fn dye_of(color: TestColor) -> Dye? {
   })
 }
 
-// Places in the middle of a band of three like arcs, which is wide enough to read a pixel from.
+fn Visit.dye_at(self, at: Vec2) -> Dye? {
+  @twin.building.ledger.arcs[try @twin.building.envelope.arc_at(at)].dye
+}
+
+// Places on the near wall that have arcs of one color all round them, so that a pixel isn't a
+// blend.
 fn Visit.bands(self) -> List<(Vec2, Dye)> {
-  building = @twin.building
+  tiles = @twin.building.cutaway.tiles
   var bands = List<(Vec2, Dye)>()
-  for shell in building.envelope.shells {
-    dyes = shell.arcs.map(arc => building.ledger.arcs[arc].dye)
-    for ring in 2..dyes.size - 2 {
-      at = shell.shape.point(F32(ring) + 0.5, 0)
-      is_band = dyes[ring - 1] == dyes[ring] == dyes[ring + 1]
-      is_on_top = building.envelope.arc_at(shell.shape.point(F32(ring) - 1.5, 0))
-          == shell.arcs[ring - 2]
-        and building.envelope.arc_at(at) == shell.arcs[ring]
-      is_in_front =
-        grid.around(spot_under(at), 1).all(spot => building.cutaway.tiles[spot] is :paper | :air)
-      if is_band and is_on_top and is_in_front and @is_clear_of_wasps(at) {
-        bands.push((at, dyes[ring]))
-      }
+  for spot, tile in tiles {
+    if tile != :paper or grid.around(spot, 1).any(near => tiles[near] is :hollow | :wood) {
+      continue
     }
+
+    at = center_of(spot)
+    dye = @dye_at(at) else continue
+    is_band = every k in 0..16 {
+      @dye_at(at + shading.direction(F32(k) * 2.4) * (F32(k) * 0.025)) == dye
+    }
+
+    if is_band and @is_clear_of_wasps(at) { bands.push((at, dye)) }
   }
 
   bands
@@ -132,7 +135,10 @@ fn expect_cells(visit: Visit) {
   var (striped, capped) = (0, 0)
   for index, cell in building.cutaway.cells {
     (top, growth) = (center_of(cell.top()), visit.twin.brood.growth[index])
-    if growth == 0 or not visit.is_clear_of_wasps(top + vec2(0, 1)) { continue }
+    if growth == 0 or building.is_cold(cell) or not visit.is_clear_of_wasps(top + vec2(0, 1)) {
+      continue
+    }
+
     for ring, arc in building.cell_arcs[index] {
       at = top + vec2(0, F32(ring) * 0.5 - 0.2)
       expect dye_of(visit.color_at(at)) == building.ledger.arcs[arc].dye
@@ -234,4 +240,33 @@ test "a child pins up a sheet, and can pause and hurry the wasps" {
 
 fn arcs_shown(tab: BrowserTab) -> Int {
   tab.texts(css(".tally"))[0].cut(' ').0.replace(",", "").to_int() else panic("no count of arcs")
+}
+
+test "a child empties the attic and draws a rafter, and wasps come" {
+  set_time_limit(4m)
+  visit = Visit()
+  tab = visit.tab
+  tab.click("Start again")
+  tab.click("Empty the attic")
+  wait(1s)
+  expect tab.texts(css(".tally")) == ["0 arcs · 0 cells · 0 wasps"]
+  expect tab.is_visible("Draw a rafter with space under it, and wasps will come.")
+
+  visit.point_at(vec2(50, 12))
+  tab.pointer_down()
+  visit.point_at(vec2(90, 12))
+  visit.draw()
+  sketched = visit.color_at(vec2(70, 12))
+  expect is_wall(visit.color_at(vec2(90, 3.5))) and sketched.r > sketched.b + 20
+
+  tab.pointer_up()
+  wait(20s)
+  visit.draw()
+  expect is_wood(visit.color_at(vec2(88, 12))) and is_wall(visit.color_at(vec2(95, 12)))
+  expect arcs_shown(tab) > 10 and tab.texts(css(".tally"))[0].ends_with(" · 14 wasps")
+
+  tab.pointer_down()
+  tab.pointer_up()
+  wait(frame_time)
+  expect tab.is_visible("Drag across an open part of the wall to draw a rafter.")
 }

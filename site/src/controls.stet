@@ -5,13 +5,14 @@ import ./rules/paper { Dye }
 pub table Tool | label: Str | hint: Str {
   draft        | "Draft"    | "Point at one side of the nest to chill it. Press to blow harder."
   paper        | "Paper"    | "Choose a color, and tap the wall to pin up a sheet."
+  rafter       | "Rafter"   | "Drag to draw a rafter. A new nest needs space under it."
 }
 
 // Here a place runs from (0, 0) to (1, 1) across the picture.
-pub data Pointer { at: Vec2, is_pressed: Bool }
+pub data Pointer { at: Vec2, pressed_at: Vec2? = none }
 
 // Something for the world to do on the next frame.
-pub type Request = pin(dye: Dye, at: Vec2)
+pub type Request = pin(dye: Dye, at: Vec2) | rafter(from: Vec2, to: Vec2) | empty_room
 
 pub var tool = Tool.draft
 pub var dye = Dye.red
@@ -28,6 +29,12 @@ pub fn toggle_speed() { @is_fast = not @is_fast }
 pub fn toggle_restocking() { @is_restocked = not @is_restocked }
 pub fn clear_requests() { @requests.clear() }
 
+// An empty room needs a rafter before anything can happen, so that tool is put in hand.
+pub fn start_again() {
+  @requests.push(:empty_room)
+  @tool = :rafter
+}
+
 // ## The pointer
 
 fn place_of(event: PointerEvent) -> Vec2 {
@@ -36,17 +43,21 @@ fn place_of(event: PointerEvent) -> Vec2 {
 
 pub fn press(event: PointerEvent) {
   if event.button != 0 { return }
-  @pointer = Pointer { at: place_of(event), is_pressed: true }
+  @pointer = Pointer { at: place_of(event), pressed_at: place_of(event) }
   if @tool == :paper { @requests.push(:pin(@dye, place_of(event))) }
 }
 
 pub fn move(event: PointerEvent) {
-  @pointer = Pointer { at: place_of(event), is_pressed: @pointer?.is_pressed == true }
+  @pointer = Pointer { at: place_of(event), pressed_at: @pointer?.pressed_at }
 }
 
 // A mouse is still there when it's let go, and a finger isn't.
 pub fn release(event: PointerEvent) {
-  @pointer = if event.touch { none } else { Pointer { at: place_of(event), is_pressed: false } }
+  if @tool == :rafter and @pointer?.pressed_at is some(from) {
+    @requests.push(:rafter(from, place_of(event)))
+  }
+
+  @pointer = if event.touch { none } else { Pointer { at: place_of(event) } }
 }
 
 pub fn leave() { @pointer = none }

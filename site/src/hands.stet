@@ -1,6 +1,7 @@
 // Carries out what the person asks for, in the world.
 import shading { Camera2d, Vec2 }
 import widgets/toasts
+import ./art/look { Look }
 import ./controls { Request }
 import ./world { World }
 
@@ -15,7 +16,10 @@ pub fn pace() -> F32 {
 pub fn apply(edit world: World, camera: Camera2d) {
   world.is_restocked = controls.is_restocked
   if controls.tool == :draft and controls.pointer is some(pointer) {
-    world.draft.blow(in_room(pointer.at, camera), if pointer.is_pressed { 1 } else { gentle_draft })
+    world.draft.blow(
+      in_room(pointer.at, camera),
+      if pointer.pressed_at is none { gentle_draft } else { 1 },
+    )
   } else {
     world.draft.stop()
   }
@@ -32,7 +36,28 @@ fn carry_out(request: Request, edit world: World, camera: Camera2d) {
         toasts.show("There's no space for another sheet.")
       }
     }
+    :rafter(from, to) => draw_rafter(edit world, in_room(from, camera), in_room(to, camera))
+    :empty_room => world = World.empty(camera.size.x / camera.size.y, Random.below(1_000_000))
   }
+}
+
+fn draw_rafter(edit world: World, from: Vec2, to: Vec2) {
+  beam = world.sketch_rafter(from, to) else {
+    toasts.show("Drag across an open part of the wall to draw a rafter.")
+    return
+  }
+
+  if not world.add_rafter(beam) { toasts.show("There's no space for a new nest there.") }
+}
+
+pub fn look(world: World, camera: Camera2d) -> Look {
+  var seen = Look {}
+  pointer = controls.pointer else return seen
+  if controls.tool == :rafter and pointer.pressed_at is some(from) {
+    seen.sketch = world.sketch_rafter(in_room(from, camera), in_room(pointer.at, camera))
+  }
+
+  seen
 }
 
 fn in_room(at: Vec2, camera: Camera2d) -> Vec2 { camera.top_left + at * camera.size }

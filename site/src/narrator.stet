@@ -30,7 +30,7 @@ fn story(world: World) -> Text {
   }
 
   if world.is_finished() {
-    return "The nest is finished. Blow a draft on it, or draw another rafter."
+    return "The building is done. Blow a draft, or draw another rafter."
   }
 
   "Every cell is warm, so the wasps can add more."

@@ -33,5 +33,5 @@ test "it says when there's nothing left to build" {
   }
 
   expect stories.has("Every cell is warm, so the wasps can add more.")
-  expect story(world).starts_with("The nest is finished.")
+  expect story(world).starts_with("The building is done.")
 }

@@ -1,5 +1,6 @@
 // The bar under the picture.
 import icons { Drawing, Icon }
+import widgets/dialog
 import ./controls { Tool }
 import ./narrator { Report }
 import ./rules/paper { Dye }
@@ -41,15 +42,38 @@ pub view Toolbar(report: Report) {
           is_on={controls.is_paused}
           on.flip={controls.toggle_pause()}
         />
+        <button
+          class="ghost icon"
+          aria-label="Start again"
+          data-tip="Start again"
+          on.click={ask_to_start_again()}
+        >
+          <Icon name={icons.rotate_ccw}/>
+        </button>
       </div>
     </div>
   </footer>
+}
+
+action ask_to_start_again() {
+  skip if running
+
+  detail = "The nests, the rafters and the paper will all be taken down."
+  if await dialog.confirm(
+    "Start again?",
+    detail: detail,
+    accept: "Empty the attic",
+    is_destructive: true,
+  ) {
+    controls.start_again()
+  }
 }
 
 fn icon_of(tool: Tool) -> Drawing {
   match tool {
     :draft => icons.wind
     :paper => icons.sticky_note
+    :rafter => icons.pencil_ruler
   }
 }
 

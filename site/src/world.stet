@@ -9,15 +9,17 @@ import ./life/room
 import ./life/swarm { Swarm }
 import ./life/teacher
 import ./nest/building { Building }
-import ./nest/geometry { between, center_of, spot_under }
+import ./nest/geometry { between, center_of }
+import ./nest/plot
 import ./nest/rafter { Rafter }
 import ./nest/weather { Weather }
 import ./rules/cutaway { Cell }
-import ./rules/grid { Spot }
 import ./rules/paper { Dye }
 
+const most_nests = 6
 const founding_wasps = 14
 const most_wasps_in_a_nest = 36
+const most_hatched_wasps = 60
 const longest_step: F32 = 0.05
 
 // The first nest has this many arcs already, so that there's something to see.
@@ -35,6 +37,7 @@ pub type World {
   pub readonly time: F64 = 0.0,
   pub draft: Draft = Draft(),
   pub is_restocked: Bool = true,
+  arcs_at_last_search: Size = 0,
   rng: Rng,
 }
 
@@ -55,16 +58,22 @@ pub fn World.furnished(aspect: F32, seed: Int) -> World {
 
   // The beam runs on past the room, in case the window is widened.
   world.add_rafter(Rafter { from: vec2(-200, 3.5), to: vec2(world.size.x + 200, 3.5) })
-  world.found_nest(spot_under(vec2(world.size.x / 2, 5)))
   while world.laid_at.size < head_start and world.time < 900.0 { world.step(1) }
   world
 }
 
 // ## What's added to it
 
-fn World.add_rafter(edit self, rafter: Rafter) {
-  @building.add_wood(rafter.spots())
-  @rafters.push(rafter)
+// The rafter that a stroke would make, if any.
+pub fn World.sketch_rafter(self, from: Vec2, to: Vec2) -> Rafter? {
+  rafter.fitted(from, to, @size, @building.cutaway)
+}
+
+// A swarm comes to a new rafter at once, if there's space under it. It returns true if one does.
+pub fn World.add_rafter(edit self, beam: Rafter) -> ignorable Bool {
+  @building.add_wood(beam.spots())
+  @rafters.push(beam)
+  @found_nest(beam)
 }
 
 // Pins up a child's sheet, which the wasps rush to. It returns false if there's no space left.
@@ -80,12 +89,17 @@ fn World.pin_sheet(edit self, dye: Dye, wanted: Vec2, is_treat: Bool = false) ->
 }
 
 // The wasps come in through the window.
-fn World.found_nest(edit self, anchor: Spot) {
-  if not @building.found(anchor) { return }
+fn World.found_nest(edit self, beam: Rafter) -> Bool {
+  if @building.nests.size == most_nests { return false }
+  taken = @building.nests.map(nest => nest.plot)
+  found = plot.best_under(beam, @building.cutaway, taken) else return false
+  if not @building.found(found) { return false }
   for _ in 0..founding_wasps {
     scatter = vec2(between(edit @rng, -4, 4), between(edit @rng, -4, 4))
     @swarm.add(@building.nests.size - 1, Body { at: room.window(@size) + scatter })
   }
+
+  true
 }
 
 // ## Time passing
@@ -98,6 +112,7 @@ pub fn World.is_finished(self) -> Bool {
 
 pub fn World.step(edit self, seconds: F32) {
   @restock()
+  @spread_out()
   outside = Weather { draft_at: @draft.at, draft: @draft.strength }
   for nest in 0..@building.nests.size {
     @building.set_chills(nest, outside.chills(@building, nest))
@@ -119,9 +134,19 @@ fn World.advance(edit self, seconds: F32) {
 fn World.hatch(edit self, cell: Cell) {
   places = min(founding_wasps + @building.cell_count(cell.nest) / 3, most_wasps_in_a_nest)
   if @swarm.wasps.count(wasp => wasp.nest == cell.nest) >= places { return }
+  if @swarm.wasps.size >= most_hatched_wasps { return }
   var body = Body { at: center_of(cell.door), facing: geometry.down, is_inside: true }
   body.plan_route(@building.cutaway, cell.nest, none)
   @swarm.add(cell.nest, body)
+}
+
+// When there's nothing left to build, a swarm looks for space on the rafters that are there.
+fn World.spread_out(edit self) {
+  if not @is_finished() or @arcs_at_last_search == @laid_at.size { return }
+  @arcs_at_last_search = @laid_at.size
+  for beam in copy @rafters {
+    if @found_nest(beam) { return }
+  }
 }
 
 fn World.restock(edit self) {

@@ -1,4 +1,5 @@
 import ./rules/warmth
+import ./rules/grid
 
 fn World.run_for(edit self, seconds: Size) {
   for _ in 0..seconds * 4 { @step(0.25) }
@@ -36,7 +37,7 @@ test "the young don't grow in a cold cell" {
 
 // The tiles of paper to the right of the first nest's anchor, less those to its left.
 fn World.lean(self) -> Int {
-  middle = grid.column(@building.nests[0].anchor)
+  middle = grid.column(@building.nests[0].plot.anchor)
   var lean = 0
   for spot, tile in @building.cutaway.tiles {
     if tile is :paper | :hollow | :comb { lean += (grid.column(spot) - middle).clamp(-1, 1) }
@@ -74,4 +75,19 @@ test "the wasps rush to a child's sheet" {
   world.run_for(20)
   arcs = world.building.ledger.arcs[before..]
   expect arcs.count(arc => arc.sheet == sheet) > arcs.size / 3
+}
+
+test "a swarm comes to a child's rafter in an empty room, and hangs a nest from it" {
+  var world = World.empty(1.7, 1)
+  world.run_for(5)
+  expect world.board.is_empty() and world.swarm.wasps.is_empty()
+  expect world.add_rafter(Rafter { from: vec2(40, 10), to: vec2(70, F32(each(10, 22))) })
+  world.run_for(120)
+  expect world.building.cell_count(0) >= 5
+}
+
+test "when the first nest is finished, another is started beside it" {
+  var world = World.furnished(1.9, 1)
+  world.run_for(600)
+  expect world.building.nests.size >= 2 and world.building.cell_count(1) > 0
 }

@@ -1,5 +1,6 @@
 // The back wall of the attic, its window and its rafters.
-import graphics { Texture }
+import gpu
+import graphics { RenderPass, Texture }
 import shading {
   Quad, Rgb, Rgba, Vec2, abs, black, exp, floor, fract, noise, rgb, smoothstep, vec2,
 }
@@ -52,10 +53,25 @@ fn sky(offset: Vec2, stage: Stage) -> Rgb {
 
 // ## Rafters
 
-// It's larger than the beam, to take in the shadow.
-pub fn rafter_quad(beam: Rafter) -> Quad { Quad.stroke(beam.from, beam.to, half_thickness + 3.5) }
+data Plank { beam: Rafter, alpha: F32 }
 
-pub fn rafter_color(beam: Rafter, at: Vec2, stage: Stage) -> Rgba {
+pub fn draw_rafters(edit pass: RenderPass, rafters: [Rafter], sketch: Rafter?, stage: Stage) {
+  var planks = rafters.map(beam => Plank { beam, alpha: 1 })
+  if sketch is some(beam) { planks.push(Plank { beam, alpha: 0.5 }) }
+
+  // The quad is larger than the beam, to take in the shadow.
+  pass.draw_quads(
+    gpu.Buffer.of(planks),
+    :alpha,
+    plank => Quad.stroke(plank.beam.from, plank.beam.to, half_thickness + 3.5),
+    (pixel, plank) => {
+      color = rafter_color(plank.beam, pixel.position_2d(), stage)
+      color.rgb().with_alpha(color.a * plank.alpha)
+    },
+  )
+}
+
+fn rafter_color(beam: Rafter, at: Vec2, stage: Stage) -> Rgba {
   heading = (beam.to - beam.from).normalize_or_zero()
   local = geometry.seen_along(at - beam.from, heading)
   outside = distance_to_beam(local, beam.length())

@@ -44,10 +44,11 @@ pub fn render(edit frame: Frame, world: World) -> Texture {
 fn blobs_of(world: World) -> List<Blob> {
   var blobs = List<Blob>()
   for spot, tile in world.building.cutaway.tiles {
+    bulk: F32 = if world.building.envelope.is_papered[spot] { 1 } else { 0 }
     match tile {
-      :air | :solid => {}
-      :paper => blobs.push(spread(spot, 3.5, rgba(0, 0, 0, 1)))
-      :hollow | :comb => blobs.push(spread(spot, 2.4, rgba(1, 0, 0, 1)))
+      :air | :wall | :wood => {}
+      :paper => blobs.push(spread(spot, 3.5, rgba(0, 0, 0, bulk)))
+      :hollow | :comb => blobs.push(spread(spot, 2.4, rgba(1, 0, 0, bulk)))
     }
   }
 

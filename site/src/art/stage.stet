@@ -19,7 +19,7 @@ pub fn Stage.window(self) -> Vec2 { room.window(@room) }
 
 // The shaft of light from the window, from 0.0 to 1.0.
 pub fn Stage.shaft(self, at: Vec2) -> F32 {
-  local = geometry.seen_along(at - @window(), vec2(0.82, 0.57))
+  local = geometry.seen_along(at - @window(), vec2(0.93, 0.37))
   across = local.y / (window_radius + max(local.x, 0) * 0.16)
   rays = 0.7 + 0.3 * shading.noise(vec2(across * 4, @time * 0.15))
   smoothstep(1.15, 0.6, across.abs()) * smoothstep(-3, 7, local.x) * exp(-max(local.x, 0) * 0.016)

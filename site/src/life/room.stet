@@ -10,7 +10,7 @@ pub fn size_for(aspect: F32) -> (Int, Int) {
   (width, (F32(width) / aspect).to_int_clamped(62, grid.side))
 }
 
-// The window is high on the left, or under the nest in a tall room.
+// The window is on the left, and low enough that a nest on the beam won't hide it.
 pub fn window(size: Vec2) -> Vec2 {
-  if size.x > size.y { vec2(size.x * 0.12, 18) } else { vec2(13, size.y * 0.68) }
+  if size.x > size.y { vec2(size.x * 0.11, 38) } else { vec2(13, size.y * 0.68) }
 }

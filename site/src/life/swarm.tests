@@ -1,5 +1,6 @@
 import ../rules/grid { Spot }
 import ../rules/helpers { at }
+import ../nest/plot { Plot }
 import ../nest/weather { Weather }
 import ../rules/paper
 
@@ -9,7 +10,7 @@ data Scene { building: Building, swarm: Swarm, board: List<Pinned> = [] }
 fn Scene.new() -> Scene {
   var building = Building(90, 60), swarm = Swarm(1)
   building.add_wood(List.filled_by(3 * grid.side, spot => Spot(spot)))
-  expect building.found(at(45, 3))
+  expect building.found(Plot { anchor: at(45, 3), radius: 27 })
   for k in 0..12 { swarm.add(0, Body { at: vec2(F32(k) * 7, 50) }) }
   Scene { building, swarm }
 }

@@ -2,7 +2,7 @@
 import random { Rng }
 import shading { Vec2, vec2 }
 import ../nest/building { Building }
-import ../nest/geometry { between, center_of }
+import ../nest/geometry { between }
 import ../rules/paper { Dye, Ledger, sheet_size }
 import ./pinboard { Pinned }
 import ./room
@@ -37,7 +37,7 @@ pub fn choose_place(size: Vec2, building: Building, board: [Pinned], edit rng: R
 fn elbow_room(at: Vec2, size: Vec2, building: Building, board: [Pinned]) -> F32 {
   var least = min((at - room.window(size)).length() - room.window_radius - 6, 5)
   for nest in building.nests {
-    least = min(least, (at - center_of(nest.anchor) - vec2(0, 22)).length() - 28)
+    least = min(least, (at - nest.plot.center()).length() - F32(nest.plot.radius) - 3)
   }
 
   for index, other in board {

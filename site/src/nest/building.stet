@@ -8,16 +8,16 @@ import ../rules/warmth { Chills, Wall }
 import ./comb
 import ./entrance
 import ./envelope { Envelope }
+import ./plot { Plot }
 
 pub const arcs_per_cell = 4
 
 // An open edge, on a shell or on a cell. The cell needn't have been started yet.
 pub type Job = shell(Size) | cell(Cell)
 
-// `anchor` is the tile under a rafter that the nest hangs from. `walls` is kept up to date, since
-// it's slow to measure and is often read.
+// `walls` is kept up to date, since it's slow to measure and is often read.
 pub data Nest {
-  anchor: Spot,
+  plot: Plot,
   chills: Chills = List.filled(warmth.side_count, 1),
   walls: List<Wall> = [],
 }
@@ -42,19 +42,19 @@ pub fn Building.add_sheet(edit self, dye: Dye) { @ledger.add_sheet(dye) }
 pub fn Building.bite(edit self, wasp: Int, sheet: Size) -> Bool { @ledger.bite(wasp, sheet) }
 
 pub fn Building.add_wood(edit self, spots: [Spot]) {
-  for spot in spots { @cutaway.fill(spot, :solid) }
+  for spot in spots { @cutaway.fill(spot, :wood) }
   @measure_walls()
 }
 
 // Starts a nest, whose first cell is left for a wasp to build.
-pub fn Building.found(edit self, anchor: Spot) -> Bool {
-  cell = comb.first_cell(@nests.size, anchor) else return false
+pub fn Building.found(edit self, plot: Plot) -> Bool {
+  cell = comb.first_cell(@nests.size, plot.anchor) else return false
   doorstep = grid.shifted(cell.door, 0, 3) else return false
   if not @cutaway.found(doorstep) { return false }
 
   // Its room is set aside now, so that no rafter or neighbor can take it first.
   _ = @cutaway.tunnel(cell.nest, comb.room_for(cell), doorstep)
-  @nests.push(Nest { anchor })
+  @nests.push(Nest { plot })
   true
 }
 

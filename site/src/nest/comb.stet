@@ -6,6 +6,7 @@ import ../rules/grid { Spot }
 import ../rules/warmth { Wall }
 import ./entrance
 import ./geometry { center_of }
+import ./plot { Plot }
 
 // The rows from an anchor to the first comb's doors, and from those to the next comb's.
 const first_drop = 6
@@ -57,11 +58,12 @@ pub fn bare_spot(cutaway: Cutaway, cell: Cell) -> Spot? {
 }
 
 // The best few places for a new cell, with the best first.
-pub fn sites(cutaway: Cutaway, nest: Size, anchor: Spot, walls: [Wall]) -> List<Cell> {
+pub fn sites(cutaway: Cutaway, nest: Size, home: Plot, walls: [Wall]) -> List<Cell> {
   heart = center_of(warmth.heart_of(cutaway, nest) else return [])
   ranked = edges_of(combs_of(cutaway, nest), nest)
+    .filter(cell => nest_length(cell, home.anchor, heart) < F32(home.radius) * 1.7)
     .filter(cell => not is_blocked(cutaway, cell))
-    .map(cell => (nest_length(cell, anchor, heart) - shelter(cell, walls), cell))
+    .map(cell => (nest_length(cell, home.anchor, heart) - shelter(cell, walls), cell))
     .sorted_by(site => site.0)
   best = ranked.first() else return []
   ranked.filter(site => site.0 < best.0 + 2).map(site => site.1)
@@ -98,16 +100,16 @@ fn shelter(cell: Cell, walls: [Wall]) -> F32 {
 
 // Whether waiting for more paper would never make room for this cell.
 fn is_blocked(cutaway: Cutaway, cell: Cell) -> Bool {
-  is_under_wood = any down in 1..=10 {
-    cutaway.tiles[grid.shifted(cell.door, 0, down) else cell.door] == :solid
+  is_over_floor = any down in 1..=10 {
+    cutaway.tiles[grid.shifted(cell.door, 0, down) else cell.door] is :wall | :wood
   }
 
-  is_under_wood
+  is_over_floor
     or grid.around(cell.mouth(), elbow_room + 2).any(spot => is_taken(cutaway, cell, spot))
 }
 
 fn is_taken(cutaway: Cutaway, cell: Cell, spot: Spot) -> Bool {
-  if cutaway.tiles[spot] == :solid { return grid.distance_squared(spot, cell.mouth()) <= 12 }
+  if cutaway.tiles[spot] is :wall | :wood { return grid.distance_squared(spot, cell.mouth()) <= 12 }
   if cutaway.signs[spot] is some(sign) and sign.nest != cell.nest { return true }
   porch = entrance.porch_at(cutaway, spot) else return false
   porch != cell.nest or entrance.next_place(cutaway, porch) is none

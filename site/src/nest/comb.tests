@@ -1,7 +1,7 @@
 import ../rules/helpers { at }
 
 const mild: warmth.Chills = List.filled(warmth.side_count, 0)
-const anchor = 3 * grid.side + 30
+const home = Plot { anchor: 3 * grid.side + 30, radius: 27 }
 
 // A nest in a block of paper, whose entrance is far below.
 fn block() -> Cutaway {
@@ -9,14 +9,14 @@ fn block() -> Cutaway {
   expect cutaway.found(at(30, 60))
   expect cutaway.tunnel(0, List.filled_by(50, k => at(30, 10 + k)), at(30, 60))
   for spot in 0..60 * grid.side { cutaway.fill(spot, :paper) }
-  cell = first_cell(0, anchor) else panic("no first cell")
+  cell = first_cell(0, home.anchor) else panic("no first cell")
   expect cutaway.add_cell(cell, room_for(cell), mild)
   cutaway
 }
 
 fn grow(edit cutaway: Cutaway, count: Size, walls: [Wall] = []) {
   for _ in 0..count {
-    cell = sites(cutaway, 0, anchor, walls).first() else return
+    cell = sites(cutaway, 0, home, walls).first() else return
     expect cutaway.add_cell(cell, room_for(cell), mild)
   }
 }
@@ -39,10 +39,10 @@ test "the combs lean toward a thick wall" {
 }
 
 test "a comb stops short of a rafter, with room to walk past" {
-  var cutaway = Cutaway(36, 70)
+  var cutaway = Cutaway(37, 70)
   expect cutaway.found(at(30, 60))
   expect cutaway.tunnel(0, List.filled_by(50, k => at(30, 10 + k)), at(30, 60))
-  cell = first_cell(0, anchor) else panic("no first cell")
+  cell = first_cell(0, home.anchor) else panic("no first cell")
   expect cutaway.add_cell(cell, room_for(cell), mild)
   grow(edit cutaway, 60)
   expect combs_of(cutaway, 0).map(comb => comb.right).max() == 32

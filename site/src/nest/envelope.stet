@@ -22,7 +22,7 @@ pub data Shell {
 // the cut, so `is_papered` is true of more tiles than the cutaway calls paper.
 pub type Envelope {
   pub readonly shells: List<Shell> = [],
-  is_papered: List<Bool> = List.filled(grid.tile_count, false),
+  pub readonly is_papered: List<Bool> = List.filled(grid.tile_count, false),
 }
 
 pub fn Envelope.new() -> Envelope { Envelope {} }
@@ -93,7 +93,7 @@ fn Envelope.tucked_in(self, take shape: Shape, cutaway: Cutaway) -> Shape {
 }
 
 fn Envelope.hides(self, at: Vec2, cutaway: Cutaway) -> Bool {
-  cutaway.tiles[spot_under(at)] == :solid or @arc_at(at) is not none
+  cutaway.tiles[spot_under(at)] == :wood or @arc_at(at) is not none
 }
 
 fn Envelope.open_shell_near(self, nest: Size, at: Vec2, distance: F32) -> Size? {
@@ -105,7 +105,8 @@ fn Envelope.open_shell_near(self, nest: Size, at: Vec2, distance: F32) -> Size? 
 // The nearest paper or wood, since nothing can be built in mid-air.
 fn Envelope.footing_near(self, gap: Spot, cutaway: Cutaway) -> Spot? {
   for radius in [2, 14] {
-    footings = grid.around(gap, radius).filter(spot => not @is_bare(spot, cutaway))
+    footings =
+      grid.around(gap, radius).filter(spot => @is_papered[spot] or cutaway.tiles[spot] == :wood)
     if not footings.is_empty() {
       return footings.min_by(spot => grid.distance_squared(spot, gap))
     }
@@ -115,7 +116,7 @@ fn Envelope.footing_near(self, gap: Spot, cutaway: Cutaway) -> Spot? {
 }
 
 fn Envelope.is_bare(self, spot: Spot, cutaway: Cutaway) -> Bool {
-  not @is_papered[spot] and cutaway.tiles[spot] != :solid
+  not @is_papered[spot] and cutaway.tiles[spot] is not :wall | :wood
 }
 
 // ## Growing one

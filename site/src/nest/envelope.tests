@@ -3,7 +3,7 @@ import ../rules/helpers { at }
 // A room whose top three rows are a rafter, with an entrance at (20, 8).
 fn room() -> Cutaway {
   var cutaway = Cutaway(40, 40)
-  for spot in 0..3 * grid.side { cutaway.fill(spot, :solid) }
+  for spot in 0..3 * grid.side { cutaway.fill(spot, :wood) }
   expect cutaway.found(at(20, 8))
   cutaway
 }
@@ -53,7 +53,7 @@ test "paper that comes down over the entrance draws it out into a tunnel" {
 
 test "a shell stops short of an entrance that can't move" {
   var cutaway = room(), envelope = Envelope()
-  cutaway.fill(at(20, 12), :solid)
+  cutaway.fill(at(20, 12), :wood)
   _ = cover(edit envelope, edit cutaway, at(19, 9))
   expect cutaway.entrances[0] == at(20, 8) and cutaway.tiles[at(19, 9)] == :air
 }

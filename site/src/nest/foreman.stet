@@ -7,8 +7,6 @@ import ./comb
 import ./geometry
 import ../rules/warmth
 
-pub const most_cells = 170
-
 // While the cells are warm, the wasps add up to this many tiles more than a wall needs.
 const spare_wall = 2
 
@@ -16,7 +14,7 @@ const spare_wall = 2
 // nothing just now.
 pub fn choose_job(edit building: Building, nest: Size, taken: [Job], edit rng: Rng) -> Job? {
   if building.cell_count(nest) == 0 {
-    return Job.cell(try comb.first_cell(nest, building.nests[nest].anchor))
+    return Job.cell(try comb.first_cell(nest, building.nests[nest].plot.anchor))
   }
 
   if building.cutaway.cells.any(cell => cell.nest == nest and building.is_cold(cell)) {
@@ -68,9 +66,9 @@ fn nursery_job(edit building: Building, nest: Size, taken: [Job], edit rng: Rng)
     if needs_hands(building, cell, taken) { return Job.cell(cell) }
   }
 
-  if building.cell_count(nest) >= most_cells { return none }
   home = building.nests[nest]
-  sites = comb.sites(building.cutaway, nest, home.anchor, home.walls)
+  if building.cell_count(nest) >= home.plot.most_cells() { return none }
+  sites = comb.sites(building.cutaway, nest, home.plot, home.walls)
     .filter(cell => needs_hands(building, cell, taken))
   if sites.first_where(cell => comb.bare_spot(building.cutaway, cell) is none) is some(cell) {
     return Job.cell(cell)

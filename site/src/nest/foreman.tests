@@ -1,11 +1,12 @@
 import ../rules/helpers { at }
+import ./plot { Plot }
 import ./weather { Weather }
 
 // A nest that has just been founded, under a rafter that spans the room.
 fn founded() -> Building {
   var building = Building(100, 75)
   building.add_wood(List.filled_by(3 * grid.side, spot => Spot(spot)))
-  expect building.found(at(50, 3))
+  expect building.found(Plot { anchor: at(50, 3), radius: 27 })
   building
 }
 
@@ -22,7 +23,7 @@ fn work(edit building: Building, trips: Size, edit rng: Rng) {
 test "a nest grows to its full size, and then the work stops" {
   var building = founded(), rng = random.new(each(1, 2))
   work(edit building, 4500, edit rng)
-  expect building.cell_count(0) >= most_cells
+  expect building.cell_count(0) >= 160
   expect building.cell_arcs.all(arcs => arcs.size == arcs_per_cell)
   expect choose_job(edit building, 0, [], edit rng) is none
 }
@@ -58,7 +59,7 @@ test "a wasp that was sent to start a cell is turned away if the nest has gone c
   var building = founded(), rng = random.new(5)
   work(edit building, 400, edit rng)
   home = building.nests[0]
-  cell = comb.sites(building.cutaway, 0, home.anchor, home.walls)[0]
+  cell = comb.sites(building.cutaway, 0, home.plot, home.walls)[0]
   building.add_sheet(:red)
   _ = building.bite(0, building.ledger.sheets.size - 1)
   building.set_chills(0, List.filled(warmth.side_count, 20))

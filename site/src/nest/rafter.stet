@@ -1,9 +1,12 @@
 // The wooden beams that nests hang from.
 import shading { Vec2 }
+import ../rules/cutaway { Cutaway }
 import ../rules/grid { Spot }
-import ./geometry { center_of, distance_to_line }
+import ./entrance
+import ./geometry { center_of, distance_to_line, spot_under }
 
 pub const half_thickness: F32 = 1.45
+const shortest: F32 = 4
 
 pub data Rafter { from: Vec2, to: Vec2 }
 
@@ -13,4 +16,29 @@ pub fn Rafter.spots(self) -> List<Spot> {
   List
     .filled_by(grid.tile_count, spot => Spot(spot))
     .filter(spot => distance_to_line(center_of(spot), @from, @to) < half_thickness)
+}
+
+// The longest part of a stroke that's in the room and clear of every nest, if that's long enough.
+pub fn fitted(from: Vec2, to: Vec2, room: Vec2, cutaway: Cutaway) -> Rafter? {
+  steps = ((to - from).length() * 2).to_int_clamped(1, 2000)
+  var best: Rafter? = none, start: Vec2? = none
+  for k in 0..=steps {
+    at = from.mix(to, F32(k) / F32(steps))
+    if not (0 <= at.x <= room.x and 0 <= at.y <= room.y and is_clear(at, cutaway)) {
+      start = none
+      continue
+    }
+
+    part = Rafter { from: start else at, to: at }
+    start = part.from
+    if part.length() >= (best?.length() else shortest) { best = part }
+  }
+
+  best
+}
+
+fn is_clear(at: Vec2, cutaway: Cutaway) -> Bool {
+  grid.around(spot_under(at), 2).all(
+    spot => cutaway.tiles[spot] is :air | :wall | :wood and entrance.porch_at(cutaway, spot) is none
+  )
 }

@@ -11,7 +11,7 @@ const draft_chill: F32 = 11
 pub data Weather { draft_at: Vec2 = Vec2.zero(), draft: F32 = 0 }
 
 pub fn Weather.chills(self, building: Building, nest: Size) -> Chills {
-  heart = center_of(warmth.heart_of(building.cutaway, nest) else building.nests[nest].anchor)
+  heart = center_of(warmth.heart_of(building.cutaway, nest) else building.nests[nest].plot.anchor)
 
   // A larger nest has more wall to lose its heat through.
   usual = 1.5 + F32(building.cell_count(nest)).sqrt() * 0.46

@@ -30,10 +30,11 @@ fn is_open(tiles: Tiles, entrances: [Spot], cells: [Cell], signs: Signs) -> Bool
   })
 }
 
-// An empty room, of this many tiles.
+// An empty room of this many tiles, the outermost of which are its walls.
 pub fn Cutaway.new(width: Int, height: Int) -> Cutaway {
   tiles = List.filled_by(tile_count, spot => {
-    if spot % grid.side < width and spot / grid.side < height { Tile.air } else { Tile.solid }
+    is_inside = 0 < spot % grid.side < width - 1 and 0 < spot / grid.side < height - 1
+    if is_inside { Tile.air } else { Tile.wall }
   })
 
   Cutaway { tiles, signs: List.filled(tile_count, none) }

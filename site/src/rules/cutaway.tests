@@ -31,7 +31,7 @@ test "a way that only meets at a corner is no way" {
 
 test "neither paper nor a rafter can fill the passage or the entrance" {
   var cutaway = shaft()
-  for y in 19..=21 { cutaway.fill(at(10, y), each(Tile.paper, Tile.solid)) }
+  for y in 19..=21 { cutaway.fill(at(10, y), each(Tile.paper, Tile.wood)) }
   expect cutaway.tiles[at(10, 19)] == :hollow and cutaway.tiles[at(10, 20)] == :air
   expect cutaway.tiles[at(10, 21)] != :air
 }

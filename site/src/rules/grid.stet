@@ -7,8 +7,8 @@ pub const tile_count = side * side
 // A tile's place, counted along the rows from the top left.
 pub type Spot = Int where 0 <= it < tile_count
 
-// `hollow` is the open space inside a nest. `solid` is a rafter, or whatever bounds the room.
-pub type Tile = air | solid | paper | hollow | comb
+// `hollow` is the open space inside a nest. `wood` is a rafter, and `wall` bounds the room.
+pub type Tile = air | wall | wood | paper | hollow | comb
 pub type Tiles = List<Tile> where it.size == tile_count
 
 pub fn column(spot: Spot) -> Int { spot % side }

@@ -84,7 +84,7 @@ fn measure_wall(cutaway: Cutaway, heart: Spot, side: Side, chill: u8) -> Wall {
     match cutaway.tiles[spot] {
       :hollow | :comb if wall.thickness == 0 => wall.inner = spot
       :hollow | :comb | :paper => wall.thickness += 1
-      :solid => break
+      :wall | :wood => break
       :air => {
         is_doorway = cutaway.entrances.any(entrance => is_on_porch(spot, entrance, margin: 1))
         if not is_doorway { wall.gap = spot }

@@ -31,14 +31,14 @@ test "a wall is measured from the hollow to the open air" {
 
 test "no paper is wanted over the entrance, or against a rafter" {
   var nest = bare_nest()
-  nest.fill(at(20, 15), :solid)
+  nest.fill(at(20, 15), :wood)
   walls = measure_walls(nest, 0, evenly(5))
   expect [walls[top], walls[bottom], walls[left]].map(wall => wall.shortfall()) == [0, 0, 5]
 }
 
 test "a rafter gives no shelter if there's air between it and the nest" {
   var nest = bare_nest()
-  nest.fill(at(20, 14), :solid)
+  nest.fill(at(20, 14), :wood)
   expect measure_walls(nest, 0, evenly(5))[top].shortfall() == 5
 }
 

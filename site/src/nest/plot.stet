@@ -1,0 +1,56 @@
+// The space that a nest has to grow into. It's settled when the nest is founded, so that a nest in
+// a tight corner stays small and round.
+import shading { Vec2, vec2 }
+import ../rules/cutaway { Cutaway }
+import ../rules/grid { Spot }
+import ./geometry { center_of, spot_under }
+import ./rafter { Rafter }
+
+const smallest = 10
+const largest = 27
+
+// A ball that hangs from `anchor`, which is the tile just under a rafter.
+pub data Plot { anchor: Spot, radius: Size }
+
+pub fn Plot.center(self) -> Vec2 { center_of(@anchor) + vec2(0, F32(@radius)) }
+
+// The outer part of the ball is left for the wall.
+pub fn Plot.most_cells(self) -> Int { (@radius - 6) * (@radius - 6) * 3 / 8 }
+
+// The largest plot under a rafter, and of several, the one that's nearest its middle.
+pub fn best_under(beam: Rafter, cutaway: Cutaway, taken: [Plot]) -> Plot? {
+  var best: Plot? = none
+  for anchor in anchors_under(beam, cutaway) {
+    for radius in (best?.radius else smallest - 1) + 1..=largest {
+      wanted = Plot { anchor, radius }
+      if not wanted.is_free(cutaway, taken) { break }
+      best = wanted
+    }
+  }
+
+  best
+}
+
+// From the middle of the rafter outward.
+fn anchors_under(beam: Rafter, cutaway: Cutaway) -> List<Spot> {
+  steps = (beam.length() / 2).to_int_clamped(1, 1000)
+  List
+    .filled_by(steps + 1, k => beam.from.mix(beam.to, F32(k) / F32(steps)))
+    .sorted_by(at => (at - beam.from.mix(beam.to, 0.5)).length())
+    .filter_map(
+      at => [1, 2, 3]
+        .map(down => spot_under(at + vec2(0, F32(down))))
+        .first_where(spot => cutaway.tiles[spot] == :air)
+    )
+}
+
+// Wood may cut into the top of the ball, as a sloping rafter does, so long as the first cells fit.
+fn Plot.is_free(self, cutaway: Cutaway, taken: [Plot]) -> Bool {
+  shoulder = grid.row(@anchor) + @radius / 2
+  nursery = grid.around(spot_under(center_of(@anchor) + vec2(0, 8)), 5)
+  taken.all(other => (other.center() - @center()).length() > F32(other.radius + @radius) + 2)
+    and nursery.all(spot => cutaway.tiles[spot] == :air)
+    and grid.around(spot_under(@center()), @radius).all(spot => {
+      cutaway.tiles[spot] == :air or (cutaway.tiles[spot] == :wood and grid.row(spot) < shoulder)
+    })
+}
