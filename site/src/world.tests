@@ -91,3 +91,14 @@ test "when the first nest is finished, another is started beside it" {
   world.run_for(600)
   expect world.building.nests.size >= 2 and world.building.cell_count(1) > 0
 }
+
+test "wasps with nothing to build help another nest, and then nurse the young" {
+  var world = World.furnished(1.9, 1)
+  while world.building.nests.size == 1 { world.step(1) }
+  world.run_for(10)
+  expect world.swarm.wasps.count(wasp => wasp.nest == 1) > 2 * founding_wasps
+
+  world.run_for(200)
+  expect world.is_finished()
+    and world.swarm.wasps.any(wasp => wasp.errand is :nursing(_) and wasp.body.is_inside)
+}

@@ -4,19 +4,22 @@ import shading { Vec2, direction, noise, vec2 }
 import ../nest/building { Building, Job }
 import ../nest/foreman
 import ../nest/geometry { between, center_of }
+import ../nest/plot { Plot }
+import ../rules/cutaway { Cell }
 import ./flight { Body }
 import ./pinboard { Pinned }
 import ./stroke { Stroke }
 
 const chewing_seconds: F32 = 1.1
 
-// An idle wasp circles its nest for a moment, and then looks for work again.
+// A wasp with no work circles its nest or looks in on a cell, and then looks for work again.
 pub type Errand =
   | idle
   | fetching(sheet: Size)
   | chewing(sheet: Size)
   | carrying(Job)
   | laying(Stroke)
+  | nursing(Cell)
 
 // `elapsed` is the time that it has spent on this errand.
 pub data Wasp { nest: Size, body: Body, errand: Errand = :idle, elapsed: F32 = 0 }
@@ -46,7 +49,12 @@ fn Swarm.move(edit self, id: Size, building: Building, board: [Pinned], seconds:
   edit wasp = @wasps[id]
   match wasp.errand {
     :idle => {
-      _ = wasp.body.travel(circling_place(building, wasp.nest, wander), cutaway, wander, seconds)
+      _ = wasp.body.travel(
+        circling_place(building.nests[wasp.nest].plot, id, wander),
+        cutaway,
+        wander,
+        seconds,
+      )
       wasp.elapsed > 1.5
     }
     :fetching(sheet) => {
@@ -70,12 +78,15 @@ fn Swarm.move(edit self, id: Size, building: Building, board: [Pinned], seconds:
       wasp.body.perch(path.point(progress, building), path.facing(progress, building), seconds)
       progress == 1
     }
+    :nursing(cell) => wasp.body.travel(center_of(cell.door), cutaway, wander, seconds)
   }
 }
 
-fn circling_place(building: Building, nest: Size, wander: F32) -> Vec2 {
-  drift = vec2(noise(vec2(wander * 0.4, 3.5)), noise(vec2(wander * 0.4, 9.5))) - 0.5
-  center_of(building.cutaway.entrances[nest]) + drift * vec2(44, 22)
+// Half of the wasps go round one way, and half the other.
+fn circling_place(home: Plot, id: Size, wander: F32) -> Vec2 {
+  angle = wander * (if id % 2 == 0 { 0.3 } else { -0.3 })
+  home.center()
+    + direction(angle) * (F32(home.radius) * (0.7 + noise(vec2(wander * 0.5, 3.5)) * 0.6))
 }
 
 // ## Choosing the next one
@@ -91,7 +102,7 @@ fn Swarm.go_on(edit self, id: Size, edit building: Building, board: [Pinned]) {
   (wasp.errand, wasp.elapsed) = (errand, 0)
   match errand {
     :chewing(_) | :laying(_) => {}
-    :carrying(:cell(cell)) =>
+    :carrying(:cell(cell)) | :nursing(cell) =>
       wasp.body.plan_route(building.cutaway, wasp.nest, center_of(cell.door))
     else => wasp.body.plan_route(building.cutaway, wasp.nest, none)
   }
@@ -110,12 +121,29 @@ fn Swarm.try_laying(
 }
 
 fn Swarm.choose_errand(edit self, id: Size, edit building: Building, board: [Pinned]) -> Errand {
-  if not building.ledger.carried.has(id) {
-    return :fetching(@choose_sheet(building, board) else return :idle)
+  if building.ledger.carried.has(id) {
+    if @find_job(id, edit building) is some(job) { return :carrying(job) }
+  } else if @choose_sheet(building, board) is some(sheet) {
+    return :fetching(sheet)
   }
 
+  if @rng.chance(0.85) { return :idle }
+  cells = building.cutaway.cells.filter(cell => cell.nest == @wasps[id].nest)
+  :nursing(@rng.choice(cells) else return :idle)
+}
+
+// A wasp whose own nest needs nothing joins one that does, unless it has to get out first.
+fn Swarm.find_job(edit self, id: Size, edit building: Building) -> Job? {
   taken = @wasps.filter_map(wasp => if wasp.errand is :carrying(job) { job } else { none })
-  :carrying(foreman.choose_job(edit building, @wasps[id].nest, taken, edit @rng) else return :idle)
+  edit wasp = @wasps[id]
+  for k in 0..(if wasp.body.is_inside { 1 } else { building.nests.size }) {
+    nest = (wasp.nest + k) % building.nests.size
+    job = foreman.choose_job(edit building, nest, taken, edit @rng) else continue
+    wasp.nest = nest
+    return job
+  }
+
+  none
 }
 
 // Each sheet comes into favor and falls out of it again, which is what makes stripes. Wasps also

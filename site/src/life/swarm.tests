@@ -1,6 +1,5 @@
 import ../rules/grid { Spot }
 import ../rules/helpers { at }
-import ../nest/plot { Plot }
 import ../nest/weather { Weather }
 import ../rules/paper
 
