@@ -10,6 +10,7 @@ canvas { position: absolute; inset: 0; width: 100%; height: 100%; touch-action: 
 .no-gpu { position: absolute; inset: 40% 1rem auto; text-align: center; }
 .tool-paper { cursor: copy; }
 .tool-rafter { cursor: crosshair; }
+.tool-lens { cursor: none; }
 
 .hint {
   position: absolute; left: 50%; bottom: 0.5rem; translate: -50%; width: max-content; max-width: 94%;

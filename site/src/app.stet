@@ -26,6 +26,7 @@ const first_seed = 5
 const report_gap = 750.0
 
 var report = Report {}
+var finding: Text? = none
 var screen: HTMLCanvasElement? = none
 var has_gpu: Bool? = none
 
@@ -60,7 +61,9 @@ task play {
     camera = stage.framing(world.size, aspect_of(canvas))
     hands.apply(edit world, camera)
     if hands.pace() > 0 { world.step(seconds * hands.pace()) }
-    picture.draw(world, hands.look(world, camera), canvas)
+    look = hands.look(world, camera)
+    picture.draw(world, look, canvas)
+    @finding = look.lens?.origin?.caption()
     if now - last_report >= report_gap { (@report, last_report) = (narrator.report(world), now) }
   }
 }
@@ -86,7 +89,7 @@ view Page() {
       if @has_gpu == false {
         <p class="no-gpu" role="alert">"This page needs a browser that has WebGPU."</p>
       } else {
-        <p class="hint">{controls.tool.hint}</p>
+        <p class="hint">{@finding else controls.tool.hint}</p>
       }
     </div>
     <Toolbar report={@report}/>

@@ -5,6 +5,7 @@ import test_tabs { BrowserTab, TestColor, css, open_blank_tab, open_tab, wait }
 import ./life/brood
 import ./life/room
 import ./nest/geometry { center_of }
+import ./origin
 import ./rules/grid
 import ./rules/paper { Dye }
 
@@ -50,8 +51,11 @@ fn Visit.color_at(self, at: Vec2) -> TestColor {
   @tab.color_at(canvas, F64((at.x - @left) * @scale), F64(at.y * @scale))
 }
 
-fn Visit.point_at(self, at: Vec2) {
-  @tab.point_at(canvas, F64((at.x - @left) * @scale), F64(at.y * @scale))
+// The pointer can only be at a whole pixel, so this returns where it really went.
+fn Visit.point_at(self, at: Vec2) -> ignorable Vec2 {
+  pixel = ((at - vec2(@left, 0)) * @scale).map(shading.round)
+  @tab.point_at(canvas, F64(pixel.x), F64(pixel.y))
+  pixel / @scale + vec2(@left, 0)
 }
 
 fn Visit.is_clear_of_wasps(self, at: Vec2) -> Bool {
@@ -269,4 +273,29 @@ test "a child empties the attic and draws a rafter, and wasps come" {
   tab.pointer_up()
   wait(frame_time)
   expect tab.is_visible("Drag across an open part of the wall to draw a rafter.")
+}
+
+test "the lens enlarges an arc, and leads back to its bite" {
+  set_time_limit(4m)
+  visit = Visit()
+  visit.tab.click("Pause")
+  visit.tab.click("Lens")
+  bands = visit.bands()
+  (at, dye) = bands.last_where(band => not near_to(band.0, bands).is_empty()) else panic("no band")
+  found = origin.find(visit.twin, visit.point_at(at), true) else panic("no origin")
+  visit.draw()
+  expect visit.tab.is_visible(
+    "This arc was bite number {found.mouthful.bite + 1} from that {dye.name} sheet."
+  )
+  expect dye_of(visit.color_at(found.bitten_at)) == dye
+  expect dye_of(visit.color_at(found.bitten_at.mix(at, 0.2))) == dye
+
+  // What's near the middle of the lens is seen three times as far from it.
+  for (place, color) in near_to(at, bands) {
+    expect dye_of(visit.color_at(at + (place - at) * 3)) == color
+  }
+}
+
+fn near_to(at: Vec2, bands: [(Vec2, Dye)]) -> List<(Vec2, Dye)> {
+  bands.filter(band => 0.9 < (band.0 - at).length() < 3)
 }

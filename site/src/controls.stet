@@ -6,10 +6,11 @@ pub table Tool | label: Str | hint: Str {
   draft        | "Draft"    | "Point at one side of the nest to chill it. Press to blow harder."
   paper        | "Paper"    | "Choose a color, and tap the wall to pin up a sheet."
   rafter       | "Rafter"   | "Drag to draw a rafter. A new nest needs space under it."
+  lens         | "Lens"     | "Point at any arc, to see where its paper came from."
 }
 
 // Here a place runs from (0, 0) to (1, 1) across the picture.
-pub data Pointer { at: Vec2, pressed_at: Vec2? = none }
+pub data Pointer { at: Vec2, is_finger: Bool, pressed_at: Vec2? = none }
 
 // Something for the world to do on the next frame.
 pub type Request = pin(dye: Dye, at: Vec2) | rafter(from: Vec2, to: Vec2) | empty_room
@@ -43,12 +44,16 @@ fn place_of(event: PointerEvent) -> Vec2 {
 
 pub fn press(event: PointerEvent) {
   if event.button != 0 { return }
-  @pointer = Pointer { at: place_of(event), pressed_at: place_of(event) }
+  @pointer = Pointer { at: place_of(event), is_finger: event.touch, pressed_at: place_of(event) }
   if @tool == :paper { @requests.push(:pin(@dye, place_of(event))) }
 }
 
 pub fn move(event: PointerEvent) {
-  @pointer = Pointer { at: place_of(event), pressed_at: @pointer?.pressed_at }
+  @pointer = Pointer {
+    at: place_of(event),
+    is_finger: event.touch,
+    pressed_at: @pointer?.pressed_at,
+  }
 }
 
 // A mouse is still there when it's let go, and a finger isn't.
@@ -57,7 +62,7 @@ pub fn release(event: PointerEvent) {
     @requests.push(:rafter(from, place_of(event)))
   }
 
-  @pointer = if event.touch { none } else { Pointer { at: place_of(event) } }
+  @pointer = if event.touch { none } else { Pointer { at: place_of(event), is_finger: false } }
 }
 
 pub fn leave() { @pointer = none }

@@ -1,8 +1,10 @@
 // Carries out what the person asks for, in the world.
-import shading { Camera2d, Vec2 }
+import shading { Camera2d, Vec2, vec2 }
 import widgets/toasts
-import ./art/look { Look }
+import ./art/lens
+import ./art/look { Lens, Look }
 import ./controls { Request }
+import ./origin
 import ./world { World }
 
 const gentle_draft: F32 = 0.5
@@ -55,6 +57,12 @@ pub fn look(world: World, camera: Camera2d) -> Look {
   pointer = controls.pointer else return seen
   if controls.tool == :rafter and pointer.pressed_at is some(from) {
     seen.sketch = world.sketch_rafter(in_room(from, camera), in_room(pointer.at, camera))
+  }
+
+  if controls.tool == :lens {
+    focus = in_room(pointer.at, camera)
+    center = if pointer.is_finger { focus - vec2(0, lens.radius + 4) } else { focus }
+    seen.lens = Lens { focus, center, origin: origin.find(world, focus, true) }
   }
 
   seen

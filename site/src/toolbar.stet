@@ -74,6 +74,7 @@ fn icon_of(tool: Tool) -> Drawing {
     :draft => icons.wind
     :paper => icons.sticky_note
     :rafter => icons.pencil_ruler
+    :lens => icons.search
   }
 }
 

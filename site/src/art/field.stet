@@ -46,7 +46,7 @@ fn blobs_of(world: World) -> List<Blob> {
   for spot, tile in world.building.cutaway.tiles {
     bulk: F32 = if world.building.envelope.is_papered[spot] { 1 } else { 0 }
     match tile {
-      :air | :wall | :wood => {}
+      :air | :flyway | :wall | :wood => {}
       :paper => blobs.push(spread(spot, 3.5, rgba(0, 0, 0, bulk)))
       :hollow | :comb => blobs.push(spread(spot, 2.4, rgba(1, 0, 0, bulk)))
     }

@@ -1,5 +1,10 @@
 // What's drawn that isn't part of the world, since it only depends on the person who's looking.
+import shading { Vec2 }
 import ../nest/rafter { Rafter }
+import ../origin { Origin }
 
 // `sketch` is a rafter that's still being drawn.
-pub data Look { sketch: Rafter? = none }
+pub data Look { sketch: Rafter? = none, lens: Lens? = none }
+
+// A lens shows what's at `focus`. It's drawn at `center`, which is higher up if a finger is there.
+pub data Lens { focus: Vec2, center: Vec2, origin: Origin? }

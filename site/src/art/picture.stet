@@ -1,11 +1,12 @@
 // Draws the world, from the back wall forward.
 import browser
 import graphics { Frame, RenderPass, Texture }
-import shading { black }
+import shading { black, transparent }
 import ../world { World }
 import ./attic
 import ./cells
 import ./field
+import ./lens
 import ./look { Look }
 import ./sheets
 import ./shells
@@ -24,7 +25,25 @@ pub fn draw(world: World, look: Look, canvas: HTMLCanvasElement) {
   }
 
   map = field.render(edit frame, world)
-  frame.render_to_screen(black, (edit pass) => draw_room(edit pass, world, look, view, map))
+
+  // The lens draws the room again, so that it's sharp and not just enlarged.
+  var magnified: Texture? = none
+  if look.lens is some(glass) {
+    side = (lens.radius * 2 / view.pixel).to_int_clamped(1, 2048)
+    magnified = frame.render_to_texture(
+      side,
+      side,
+      transparent,
+      (edit pass) => draw_room(edit pass, world, look, lens.close_up(glass, view), map),
+    )
+  }
+
+  frame.render_to_screen(black, (edit pass) => {
+    draw_room(edit pass, world, look, view, map)
+    if look.lens is some(glass) and magnified is some(seen) {
+      lens.draw(edit pass, glass, seen, world, view)
+    }
+  })
 }
 
 fn draw_room(edit pass: RenderPass, world: World, look: Look, view: Stage, map: Texture) {

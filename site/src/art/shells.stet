@@ -50,11 +50,7 @@ fn Scallop.color_at(
   true_ring = @shape.ring_at(at)
   angle = @shape.angle_at(at, true_ring)
   thickness = shell.thickness_at(angle)
-
-  // No wasp draws a perfect curve.
-  ring = true_ring
-    + (noise(vec2(angle * 2.2, true_ring * 0.1) + @shape.root) - 0.5) * min(true_ring + 2, 14)
-      * 0.06
+  ring = @shape.wobbled(true_ring, angle)
   sweep = clamp(angle / stroke.half_sweep * 0.5 + 0.5, 0.001, 1)
   outside = (ring - @run.rings_at(sweep, colors)) * thickness
   if outside > shadow_width { return none }

@@ -110,6 +110,7 @@ fn is_blocked(cutaway: Cutaway, cell: Cell) -> Bool {
 
 fn is_taken(cutaway: Cutaway, cell: Cell, spot: Spot) -> Bool {
   if cutaway.tiles[spot] is :wall | :wood { return grid.distance_squared(spot, cell.mouth()) <= 12 }
+  if cutaway.tiles[spot] == :flyway { return true }
   if cutaway.signs[spot] is some(sign) and sign.nest != cell.nest { return true }
   porch = entrance.porch_at(cutaway, spot) else return false
   porch != cell.nest or entrance.next_place(cutaway, porch) is none

@@ -5,19 +5,48 @@ import ../rules/grid { Spot }
 import ../rules/warmth
 
 // Lengthens the nest's tunnel until `paper` won't be in front of it. It returns false if that can't
-// be done, or if the paper would be on another nest's porch.
+// be done, or if the paper would be in the way of any entrance.
 pub fn keep_clear(edit cutaway: Cutaway, nest: Size, paper: [Spot]) -> Bool {
   claim cutaway.cells == old cutaway.cells
 
-  for other, entrance in cutaway.entrances {
-    if other != nest and paper.any(spot => warmth.is_on_porch(spot, entrance)) { return false }
-  }
-
+  if paper.any(spot => is_reserved(cutaway, spot, nest)) { return false }
   while paper.any(spot => is_under(spot, cutaway.entrances[nest])) {
     if not lengthen(edit cutaway, nest) { return false }
   }
 
-  true
+  filled = paper.filter(spot => cutaway.tiles[spot] == :air)
+  if filled.is_empty()
+      or cutaway.entrances.all(entrance => can_fly_out(cutaway, entrance, filled)) {
+    return true
+  }
+
+  for spot in filled { cutaway.fill(spot, :flyway) }
+  false
+}
+
+fn is_reserved(cutaway: Cutaway, spot: Spot, nest: Size) -> Bool {
+  cutaway.tiles[spot] == :flyway
+    or warmth.is_in_crawl_space(spot, cutaway)
+    or any other, entrance in cutaway.entrances {
+      other != nest and warmth.is_on_porch(spot, entrance)
+    }
+}
+
+// Whether a wasp could get from a tile down to the crawl space, if the `filled` tiles were paper.
+// It can pass in front of a rafter. The way down is tried first, and that's nearly always enough.
+pub fn can_fly_out(cutaway: Cutaway, from: Spot, filled: [Spot]) -> Bool {
+  var seen = Set.of(filled), waiting: List<Spot> = [from]
+  while waiting.pop() is some(spot) {
+    if warmth.is_in_crawl_space(spot, cutaway) { return true }
+    for neighbor in grid.neighbors(spot) {
+      next = neighbor else continue
+      if cutaway.tiles[next] is not :air | :flyway | :wood or seen.has(next) { continue }
+      seen.add(next)
+      waiting.push(next)
+    }
+  }
+
+  false
 }
 
 fn is_under(spot: Spot, entrance: Spot) -> Bool {

@@ -30,16 +30,17 @@ pub fn Envelope.new() -> Envelope { Envelope {} }
 pub fn Shell.rings(self) -> F32 { F32(@arcs.size) }
 pub fn Shell.tip(self) -> Vec2 { @shape.point(@rings(), 0) }
 
-pub fn Shell.covers(self, at: Vec2) -> Bool {
-  not @arcs.is_empty() and @shape.ring_at(at) < @rings()
+// This shell's arc at a place, as its place in the ledger. The first arc also fills the root.
+pub fn Shell.arc_at(self, at: Vec2) -> Size? {
+  ring = @shape.ring_at(at)
+  if ring > @rings() + 0.5 { return none }
+  @arcs.get(@shape.wobbled(ring, @shape.angle_at(at, ring)).to_int_clamped(low: 0))
 }
 
-// The arc that shows at a place, as its place in the ledger.
+// The arc that shows at a place.
 pub fn Envelope.arc_at(self, at: Vec2) -> Size? {
   for shell in @shells {
-    if shell.covers(at) {
-      return shell.arcs[shell.shape.ring_at(at).to_int_clamped(low: 0)]
-    }
+    if shell.arc_at(at) is some(arc) { return arc }
   }
 
   none
@@ -125,11 +126,11 @@ fn Envelope.is_bare(self, spot: Spot, cutaway: Cutaway) -> Bool {
 // false, and closes the shell, if the arc would be in the way of an entrance.
 pub fn Envelope.make_room(edit self, index: Size, edit cutaway: Cutaway) -> Bool {
   edit shell = @shells[index]
-  if shell.is_open {
-    shell.is_open =
-      entrance.keep_clear(edit cutaway, shell.nest, shell.footprint(shell.rings() + 1))
-  }
+  if not shell.is_open { return false }
+  shell.is_open = entrance.keep_clear(edit cutaway, shell.nest, shell.footprint(shell.rings() + 1))
 
+  // If even a first arc is in the way, the gap has to stay open, and the wasps stop trying.
+  if not shell.is_open and shell.arcs.is_empty() { cutaway.fill(shell.gap, :flyway) }
   shell.is_open
 }
 

@@ -28,7 +28,7 @@ test "shells reach a gap from the rafter, each rooted on wood or on an older one
   expect cutaway.tiles[at(8, 13)] == :paper and envelope.shells.size >= 2
   for index, shell in envelope.shells {
     root = shell.shape.root
-    expect root.y < 3 or envelope.shells[..index].any(older => older.covers(root))
+    expect root.y < 3 or envelope.shells[..index].any(older => older.arc_at(root) is not none)
   }
 }
 
@@ -55,5 +55,5 @@ test "a shell stops short of an entrance that can't move" {
   var cutaway = room(), envelope = Envelope()
   cutaway.fill(at(20, 12), :wood)
   _ = cover(edit envelope, edit cutaway, at(19, 9))
-  expect cutaway.entrances[0] == at(20, 8) and cutaway.tiles[at(19, 9)] == :air
+  expect cutaway.entrances[0] == at(20, 8) and cutaway.tiles[at(19, 9)] == :flyway
 }

@@ -3,6 +3,7 @@
 import shading { Vec2, vec2 }
 import ../rules/cutaway { Cutaway }
 import ../rules/grid { Spot }
+import ./entrance
 import ./geometry { center_of, spot_under }
 import ./rafter { Rafter }
 
@@ -53,4 +54,5 @@ fn Plot.is_free(self, cutaway: Cutaway, taken: [Plot]) -> Bool {
     and grid.around(spot_under(@center()), @radius).all(spot => {
       cutaway.tiles[spot] == :air or (cutaway.tiles[spot] == :wood and grid.row(spot) < shoulder)
     })
+    and entrance.can_fly_out(cutaway, spot_under(@center()), [])
 }

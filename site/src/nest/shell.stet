@@ -1,6 +1,6 @@
 // The shape of one shell of the envelope. It grows from a root as a clam does: each arc is a
 // crescent around the last, thickest at the front. The builders and the shaders both use it.
-import shading { Vec2, sqrt, vec2 }
+import shading { Vec2, clamp, noise, sqrt, vec2 }
 import ./geometry
 
 // With each arc, the rim's radius grows by `spread`, and its center moves ahead by `drift`.
@@ -28,6 +28,12 @@ pub fn Shape.ring_at(self, at: Vec2) -> F32 {
 pub fn Shape.angle_at(self, at: Vec2, ring: F32) -> F32 {
   local = @straightened(at)
   local.y.atan2(local.x - (ring + @tuck) * drift)
+}
+
+// The ring as it's drawn, since no wasp makes a perfect curve. It's within half an arc of the true
+// one.
+pub fn Shape.wobbled(self, ring: F32, angle: F32) -> F32 {
+  ring + (noise(vec2(angle * 2.2, ring * 0.1) + @root) - 0.5) * clamp(ring + 2, 0, 14) * 0.06
 }
 
 // The place that has this ring and this angle.

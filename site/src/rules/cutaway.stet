@@ -11,8 +11,9 @@ pub data Cell { nest: Size, door: Door }
 pub fn Cell.top(self) -> Spot { @door - 2 * grid.side }
 pub fn Cell.mouth(self) -> Spot { @door - grid.side }
 
-// A nest's number is its place in `entrances`.
+// A nest's number is its place in `entrances`. `floor` is the row of the room's floor.
 pub type Cutaway {
+  pub readonly floor: Int,
   pub readonly tiles: Tiles,
   pub readonly entrances: List<Spot> = [],
   pub readonly cells: List<Cell> = [],
@@ -37,7 +38,7 @@ pub fn Cutaway.new(width: Int, height: Int) -> Cutaway {
     if is_inside { Tile.air } else { Tile.wall }
   })
 
-  Cutaway { tiles, signs: List.filled(tile_count, none) }
+  Cutaway { floor: height - 1, tiles, signs: List.filled(tile_count, none) }
 }
 
 // ## The passage
@@ -128,7 +129,7 @@ fn Cutaway.remodel(
 ) -> Bool {
   signs = passage.post_signs(tiles, entrances)
   if not is_open(tiles, entrances, cells, signs) { return false }
-  self = Cutaway { tiles, entrances, cells, signs }
+  self = Cutaway { floor: @floor, tiles, entrances, cells, signs }
   true
 }
 

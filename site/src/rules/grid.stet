@@ -8,7 +8,8 @@ pub const tile_count = side * side
 pub type Spot = Int where 0 <= it < tile_count
 
 // `hollow` is the open space inside a nest. `wood` is a rafter, and `wall` bounds the room.
-pub type Tile = air | wall | wood | paper | hollow | comb
+// `flyway` is air that builders leave open, since paper there would block an entrance.
+pub type Tile = air | flyway | wall | wood | paper | hollow | comb
 pub type Tiles = List<Tile> where it.size == tile_count
 
 pub fn column(spot: Spot) -> Int { spot % side }

@@ -11,7 +11,7 @@ pub type Side = Int where 0 <= it < side_count
 pub type Chills = List<u8> where it.size == side_count
 
 // A wall starts at `inner`, and `gap` is the first open air beyond it. It has no gap if it's built
-// up against a rafter, or if it ends at an entrance, which has to stay open.
+// up against a rafter, or if it ends in air that has to stay open.
 pub data Wall { inner: Spot, gap: Spot?, thickness: u8, chill: u8 }
 
 // The angle of a side, clockwise from the right.
@@ -84,10 +84,9 @@ fn measure_wall(cutaway: Cutaway, heart: Spot, side: Side, chill: u8) -> Wall {
     match cutaway.tiles[spot] {
       :hollow | :comb if wall.thickness == 0 => wall.inner = spot
       :hollow | :comb | :paper => wall.thickness += 1
-      :wall | :wood => break
+      :wall | :wood | :flyway => break
       :air => {
-        is_doorway = cutaway.entrances.any(entrance => is_on_porch(spot, entrance, margin: 1))
-        if not is_doorway { wall.gap = spot }
+        if not is_left_open(spot, cutaway) { wall.gap = spot }
         break
       }
     }
@@ -96,9 +95,23 @@ fn measure_wall(cutaway: Cutaway, heart: Spot, side: Side, chill: u8) -> Wall {
   wall
 }
 
+// ## Air that stays open
+
+// A shell is too coarse to fill the tile beside such air without filling that too.
+fn is_left_open(spot: Spot, cutaway: Cutaway) -> Bool {
+  cutaway.entrances.any(entrance => is_on_porch(spot, entrance, margin: 1))
+    or is_in_crawl_space(spot, cutaway, margin: 1)
+    or grid.around(spot, 1).any(near => cutaway.tiles[near] == :flyway)
+}
+
 // The porch is the patch of air under an entrance, which builders keep clear. It's 3 tiles wide and
 // 4 deep, and `margin` adds to that all round.
 pub fn is_on_porch(spot: Spot, entrance: Spot, margin: Size = 0) -> Bool {
   (grid.column(spot) - grid.column(entrance)).abs() <= 1 + margin
     and -margin <= grid.row(spot) - grid.row(entrance) <= 3 + margin
+}
+
+// Builders also keep the three rows over the floor clear, or a long nest would wall up its porch.
+pub fn is_in_crawl_space(spot: Spot, cutaway: Cutaway, margin: Size = 0) -> Bool {
+  grid.row(spot) + 3 + margin >= cutaway.floor
 }

@@ -1,0 +1,106 @@
+// Children do things in any order. Whatever they do, the rules hold and the wasps don't get stuck.
+import random { Rng }
+import shading { Vec2, vec2 }
+import ./nest/geometry { center_of }
+import ./rules/grid { Spot }
+import ./rules/paper { Dye }
+import ./rules/warmth
+import ./world { World }
+
+type Move = rafter(from: (u8, u8), to: (u8, u8)) | sheet(Dye, (u8, u8)) | draft((u8, u8)) | calm
+
+// It's a little larger than the room, since a drag can leave the picture.
+fn place(at: (u8, u8), world: World) -> Vec2 {
+  (vec2(F32(at.0), F32(at.1)) / 255 * 1.1 - 0.05) * world.size
+}
+
+fn play(edit world: World, move: Move) {
+  match move {
+    :rafter(from, to) => {
+      if world.sketch_rafter(place(from, world), place(to, world)) is some(beam) {
+        world.add_rafter(beam)
+      }
+    }
+    :sheet(dye, at) => _ = world.offer_sheet(dye, place(at, world))
+    :draft(at) => world.draft.blow(place(at, world), 1)
+    :calm => world.draft.stop()
+  }
+}
+
+// A plain flood, which shares nothing with the signs that the proof rests on.
+fn reachable(from: Spot, is_open: fn(Spot) -> Bool) -> Set<Int> {
+  var seen = Set.of([Int(from)]), waiting: List<Int> = [from]
+  while waiting.pop() is some(spot) {
+    for next in [spot - 1, spot + 1, spot - grid.side, spot + grid.side] {
+      if seen.has(next) or not is_open(Spot.of(next) else continue) { continue }
+      seen.add(next)
+      waiting.push(next)
+    }
+  }
+
+  seen
+}
+
+fn expect_open_passages(world: World) {
+  cutaway = world.building.cutaway
+  for nest, entrance in cutaway.entrances {
+    inside = reachable(entrance, spot => cutaway.tiles[spot] == :hollow)
+    expect cutaway.cells.all(cell => cell.nest != nest or inside.has(cell.door))
+
+    // Nor is the entrance walled up in a pocket. Wasps can fly in front of a rafter.
+    outside = reachable(entrance, spot => cutaway.tiles[spot] is :air | :flyway | :wood)
+    expect outside.has((cutaway.floor - 1) * grid.side + 1)
+  }
+}
+
+fn has_cold_cell(world: World) -> Bool {
+  world.building.cutaway.cells.any(cell => world.building.is_cold(cell))
+}
+
+fn play_through(aspect: F32, is_furnished: Bool, moves: [Move]) {
+  var world = if is_furnished { World.furnished(aspect, 1) } else { World.empty(aspect, 1) }
+  for move in moves {
+    play(edit world, move)
+    for _ in 0..12 { world.step(1) }
+    expect_open_passages(world)
+  }
+
+  // However they've been hemmed in, cold cells get covered in the end.
+  for _ in 0..900 {
+    if not has_cold_cell(world) { break }
+    world.step(1)
+  }
+
+  expect not has_cold_cell(world)
+
+  // And the building comes to an end, if it ever began.
+  world.draft.stop()
+  for _ in 0..2500 {
+    if world.is_finished() or world.building.nests.is_empty() { break }
+    world.step(1)
+  }
+
+  expect world.is_finished() or world.building.nests.is_empty()
+  expect_open_passages(world)
+}
+
+fn random_move(edit rng: Rng) -> Move {
+  from = (u8(rng.below(256)), u8(rng.below(256)))
+  to = (u8(rng.below(256)), u8(rng.below(256)))
+  match rng.below(7) {
+    0 | 1 | 2 => :rafter(from, to)
+    3 => :sheet(:red, from)
+    4 | 5 => :draft(from)
+    else => :calm
+  }
+}
+
+// The last three seeds once walled up a porch against the floor, walled one up against another
+// nest, and left cells cold for good beside an entrance that couldn't move.
+test "the rules hold through a muddle of rafters, sheets and drafts" {
+  set_time_limit(3m)
+  seed = each(0, 1, 2, 3, 4, 5, 11, 126, 157)
+  var rng = random.new(seed), moves = List<Move>()
+  for _ in 0..rng.between(3, 25) { moves.push(random_move(edit rng)) }
+  play_through(if seed % 3 == 0 { 0.6 } else { 1.8 }, seed % 2 == 0, moves)
+}
