@@ -60,7 +60,7 @@ task play {
     graphics.resize_to_display(canvas, most_pixels)
     camera = stage.framing(world.size, aspect_of(canvas))
     hands.apply(edit world, camera)
-    if hands.pace() > 0 { world.step(seconds * hands.pace()) }
+    world.step(seconds * hands.pace())
     look = hands.look(world, camera)
     picture.draw(world, look, canvas)
     @finding = look.lens?.origin?.caption()

@@ -4,6 +4,7 @@ import shading { Vec2, vec2 }
 import test_tabs { BrowserTab, TestColor, css, open_blank_tab, open_tab, wait }
 import ./life/brood
 import ./life/room
+import ./nest/comb
 import ./nest/geometry { center_of }
 import ./origin
 import ./rules/grid
@@ -82,15 +83,15 @@ fn Visit.dye_at(self, at: Vec2) -> Dye? {
   @twin.building.ledger.arcs[try @twin.building.envelope.arc_at(at)].dye
 }
 
-// Places on the near wall that have arcs of one color all round them, so that a pixel isn't a
+// Tiles of one kind that have arcs of one color all round them, so that a pixel isn't a
 // blend.
-fn Visit.bands(self) -> List<(Vec2, Dye)> {
+fn Visit.bands(self, kind: grid.Tile = :paper) -> List<(Vec2, Dye)> {
   tiles = @twin.building.cutaway.tiles
   var bands = List<(Vec2, Dye)>()
   for spot, tile in tiles {
-    if tile != :paper or grid.around(spot, 1).any(near => tiles[near] is :hollow | :wood) {
-      continue
-    }
+    is_by_the_cut =
+      kind == :paper and grid.around(spot, 1).any(near => tiles[near] is :hollow | :wood)
+    if tile != kind or is_by_the_cut { continue }
 
     at = center_of(spot)
     dye = @dye_at(at) else continue
@@ -298,4 +299,28 @@ test "the lens enlarges an arc, and leads back to its bite" {
 
 fn near_to(at: Vec2, bands: [(Vec2, Dye)]) -> List<(Vec2, Dye)> {
   bands.filter(band => 0.9 < (band.0 - at).length() < 3)
+}
+
+test "the way in can be shown, and the nest can be seen whole" {
+  set_time_limit(4m)
+  visit = Visit()
+  cutaway = visit.twin.building.cutaway
+  passage = comb.first_cells(cutaway)
+    .flat_map(index => cutaway.passage_to(index))
+    .map(spot => comb.lane(cutaway, spot))
+    .filter(at => visit.is_clear_of_wasps(at))
+  visit.tab.click("Pause")
+  visit.draw()
+  expect passage.size > 20 and passage.all(at => visit.color_at(at).g < 150)
+
+  visit.tab.click("Show the way in")
+  visit.draw()
+  expect passage.all(at => visit.color_at(at).g > 200)
+
+  visit.tab.click("Show the way in")
+  visit.tab.click("Cut the nest open")
+  visit.draw()
+  over_cells = visit.bands(kind: :comb)
+  expect over_cells.size > 10
+  for (at, dye) in over_cells { expect dye_of(visit.color_at(at)) == dye }
 }

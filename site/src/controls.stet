@@ -17,6 +17,8 @@ pub type Request = pin(dye: Dye, at: Vec2) | rafter(from: Vec2, to: Vec2) | empt
 
 pub var tool = Tool.draft
 pub var dye = Dye.red
+pub var is_cut_open = true
+pub var shows_passage = false
 pub var is_paused = false
 pub var is_fast = false
 pub var is_restocked = true
@@ -25,6 +27,8 @@ pub var requests: List<Request> = []
 
 pub fn choose_tool(chosen: Tool) { @tool = chosen }
 pub fn choose_dye(chosen: Dye) { (@tool, @dye) = (:paper, chosen) }
+pub fn toggle_cut() { @is_cut_open = not @is_cut_open }
+pub fn toggle_passage() { @shows_passage = not @shows_passage }
 pub fn toggle_pause() { @is_paused = not @is_paused }
 pub fn toggle_speed() { @is_fast = not @is_fast }
 pub fn toggle_restocking() { @is_restocked = not @is_restocked }

@@ -53,7 +53,7 @@ fn draw_rafter(edit world: World, from: Vec2, to: Vec2) {
 }
 
 pub fn look(world: World, camera: Camera2d) -> Look {
-  var seen = Look {}
+  var seen = Look { is_cut_open: controls.is_cut_open, shows_passage: controls.shows_passage }
   pointer = controls.pointer else return seen
   if controls.tool == :rafter and pointer.pressed_at is some(from) {
     seen.sketch = world.sketch_rafter(in_room(from, camera), in_room(pointer.at, camera))
@@ -62,7 +62,7 @@ pub fn look(world: World, camera: Camera2d) -> Look {
   if controls.tool == :lens {
     focus = in_room(pointer.at, camera)
     center = if pointer.is_finger { focus - vec2(0, lens.radius + 4) } else { focus }
-    seen.lens = Lens { focus, center, origin: origin.find(world, focus, true) }
+    seen.lens = Lens { focus, center, origin: origin.find(world, focus, controls.is_cut_open) }
   }
 
   seen

@@ -25,6 +25,18 @@ pub view Toolbar(report: Report) {
       <Swatches/>
       <div class="switches" role="group" aria-label="Settings">
         <Switch
+          label="Cut the nest open"
+          icon={icons.scissors}
+          is_on={controls.is_cut_open}
+          on.flip={controls.toggle_cut()}
+        />
+        <Switch
+          label="Show the way in"
+          icon={icons.route}
+          is_on={controls.shows_passage}
+          on.flip={controls.toggle_passage()}
+        />
+        <Switch
           label="Keep the paper coming"
           icon={icons.layers}
           is_on={controls.is_restocked}

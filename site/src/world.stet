@@ -111,6 +111,7 @@ pub fn World.is_finished(self) -> Bool {
 }
 
 pub fn World.step(edit self, seconds: F32) {
+  if seconds <= 0 { return }
   @restock()
   @spread_out()
   outside = Weather { draft_at: @draft.at, draft: @draft.strength }

@@ -1,4 +1,4 @@
-// The combs: striped cells that open downward, the young in them, and the stalks that they hang by.
+// The combs: striped cells that open downward, and the young in them.
 import gpu
 import graphics { RenderPass }
 import shading {
@@ -8,8 +8,8 @@ import shading {
 import ../life/brood
 import ../life/stroke { cell_depth }
 import ../nest/building { arcs_per_cell }
-import ../nest/comb
 import ../nest/geometry { center_of }
+import ../rules/cutaway { Cell }
 import ../world { World }
 import ./stage { Stage }
 import ./stripes { Run, Stripe }
@@ -19,35 +19,18 @@ const silk: Rgb = rgb(0.95, 0.9, 0.78)
 // `top` is the middle of its closed end, and `cold` is 1.0 or 0.0.
 data Cup { top: Vec2, run: Run, growth: F32, cold: F32 }
 
-data Stalk { top: Vec2, length: F32, color: Rgb }
-
 pub fn draw(edit pass: RenderPass, world: World, stage: Stage) {
-  var cups = List<Cup>(), stalks = List<Stalk>(), list = List<Stripe>()
+  var cups = List<Cup>(), list = List<Stripe>()
   for index, cell in world.building.cutaway.cells {
-    cup = Cup {
-      top: center_of(cell.top()) - vec2(0, 0.5),
+    cups.push(Cup {
+      top: top_of(cell),
       run: stripes.add_run(edit list, world.building.cell_arcs[index], world),
       growth: world.brood.growth.get(index) else 0,
       cold: if world.building.is_cold(cell) { 1 } else { 0 },
-    }
-
-    cups.push(cup)
-    if comb.stalk_length(world.building.cutaway, index) is some(length) {
-      stalks.push(Stalk {
-        top: cup.top - vec2(0, F32(length)),
-        length: F32(length),
-        color: list[cup.run.first].color,
-      })
-    }
+    })
   }
 
   colors = gpu.Buffer.of(list)
-  pass.draw_quads(
-    gpu.Buffer.of(stalks),
-    :alpha,
-    stalk => Quad.stroke(stalk.top, stalk.top + vec2(0, stalk.length), 1),
-    (pixel, stalk) => stalk.color_at(pixel.position_2d(), stage),
-  )
   pass.draw_quads(
     gpu.Buffer.of(cups),
     :alpha,
@@ -56,16 +39,7 @@ pub fn draw(edit pass: RenderPass, world: World, stage: Stage) {
   )
 }
 
-// A stalk stands behind the cut, so it's in shadow, and wasps walk past in front of it.
-fn Stalk.color_at(self, at: Vec2, stage: Stage) -> Rgba {
-  local = at - @top
-  from_waist = local.y / @length * 2 - 1
-  half_width = 0.17 + min(from_waist.powi(4), 1) * 0.4
-  outside = max(abs(local.x) - half_width, (abs(from_waist) - 1.1) * @length / 2)
-  (@color * rgb(1, 0.8, 0.6) * (0.3 - local.x / half_width * 0.15)).with_alpha(
-    stage.coverage(outside)
-  )
-}
+fn top_of(cell: Cell) -> Vec2 { center_of(cell.top()) - vec2(0, 0.5) }
 
 fn Cup.color_at(self, at: Vec2, colors: gpu.Buffer<Stripe>, stage: Stage) -> Rgba {
   shiver = (stage.time * 38 + @top.x * 2).sin() * 0.035 * @cold

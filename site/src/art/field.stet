@@ -25,8 +25,8 @@ fn spread(spot: Spot, radius: F32, amounts: Rgba) -> Blob {
   Blob { at: center_of(spot), radius, amounts: amounts * (0.955 / (radius * radius)) }
 }
 
-pub fn render(edit frame: Frame, world: World) -> Texture {
-  blobs = gpu.Buffer.of(blobs_of(world))
+pub fn render(edit frame: Frame, world: World, is_cut_open: Bool) -> Texture {
+  blobs = gpu.Buffer.of(blobs_of(world, is_cut_open))
   frame.render_to_texture(resolution, resolution, transparent, (edit pass) => {
     pass.camera = Camera2d { top_left: Vec2.zero(), size: vec2(side, side) }
     pass.draw_quads(
@@ -41,14 +41,15 @@ pub fn render(edit frame: Frame, world: World) -> Texture {
   })
 }
 
-fn blobs_of(world: World) -> List<Blob> {
+fn blobs_of(world: World, is_cut_open: Bool) -> List<Blob> {
   var blobs = List<Blob>()
   for spot, tile in world.building.cutaway.tiles {
     bulk: F32 = if world.building.envelope.is_papered[spot] { 1 } else { 0 }
     match tile {
       :air | :flyway | :wall | :wood => {}
-      :paper => blobs.push(spread(spot, 3.5, rgba(0, 0, 0, bulk)))
-      :hollow | :comb => blobs.push(spread(spot, 2.4, rgba(1, 0, 0, bulk)))
+      :hollow | :comb if is_cut_open or is_doorway(spot, world) =>
+        blobs.push(spread(spot, 2.4, rgba(1, 0, 0, bulk)))
+      else => blobs.push(spread(spot, 3.5, rgba(0, 0, 0, bulk)))
     }
   }
 
@@ -58,4 +59,9 @@ fn blobs_of(world: World) -> List<Blob> {
   }
 
   blobs
+}
+
+// The end of the tunnel shows even when the nest is whole.
+fn is_doorway(spot: Spot, world: World) -> Bool {
+  world.building.cutaway.entrances.any(entrance => grid.distance_squared(spot, entrance) <= 18)
 }

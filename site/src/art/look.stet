@@ -4,7 +4,7 @@ import ../nest/rafter { Rafter }
 import ../origin { Origin }
 
 // `sketch` is a rafter that's still being drawn.
-pub data Look { sketch: Rafter? = none, lens: Lens? = none }
+pub data Look { is_cut_open: Bool, shows_passage: Bool, sketch: Rafter? = none, lens: Lens? = none }
 
 // A lens shows what's at `focus`. It's drawn at `center`, which is higher up if a finger is there.
 pub data Lens { focus: Vec2, center: Vec2, origin: Origin? }

@@ -11,6 +11,8 @@ import ./look { Look }
 import ./sheets
 import ./shells
 import ./stage { Stage }
+import ./stalks
+import ./trails
 import ./wasps
 import ./wind
 
@@ -24,7 +26,7 @@ pub fn draw(world: World, look: Look, canvas: HTMLCanvasElement) {
     time: F32(world.time),
   }
 
-  map = field.render(edit frame, world)
+  map = field.render(edit frame, world, look.is_cut_open)
 
   // The lens draws the room again, so that it's sharp and not just enlarged.
   var magnified: Texture? = none
@@ -49,10 +51,18 @@ pub fn draw(world: World, look: Look, canvas: HTMLCanvasElement) {
 fn draw_room(edit pass: RenderPass, world: World, look: Look, view: Stage, map: Texture) {
   pass.camera = view.camera
   pass.fill(pixel => attic.backdrop(pixel.position_2d(), view, map))
+  if not look.is_cut_open { draw_nursery(edit pass, world, view, map) }
   shells.draw(edit pass, world, view, map)
-  cells.draw(edit pass, world, view)
+  if look.is_cut_open { draw_nursery(edit pass, world, view, map) }
   attic.draw_rafters(edit pass, world.rafters, look.sketch, view)
   sheets.draw(edit pass, world, view)
-  wasps.draw(edit pass, world, view)
+  if look.shows_passage { trails.draw(edit pass, world.building.cutaway, view) }
+  wasps.draw(edit pass, world, view, are_inside: false)
   wind.draw(edit pass, world.draft, view)
+}
+
+fn draw_nursery(edit pass: RenderPass, world: World, view: Stage, map: Texture) {
+  stalks.draw(edit pass, world.building, view, map)
+  cells.draw(edit pass, world, view)
+  wasps.draw(edit pass, world, view, are_inside: true)
 }

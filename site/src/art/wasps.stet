@@ -25,9 +25,12 @@ data Figure {
   pulp_color: Rgb,
 }
 
-pub fn draw(edit pass: RenderPass, world: World, stage: Stage) {
+pub fn draw(edit pass: RenderPass, world: World, stage: Stage, are_inside: Bool) {
   var figures = List<Figure>()
-  for id, wasp in world.swarm.wasps { figures.push(figure_of(id, wasp, world)) }
+  for id, wasp in world.swarm.wasps {
+    if wasp.body.is_inside == are_inside { figures.push(figure_of(id, wasp, world)) }
+  }
+
   pass.draw_quads(
     gpu.Buffer.of(figures),
     :premultiplied,

@@ -1,6 +1,7 @@
 // How a wasp gets about. Outside it flies freely, in front of the cutaway. In a nest it keeps to
 // the passage.
 import shading { Vec2, direction, noise, vec2 }
+import ../nest/comb
 import ../nest/geometry { center_of, spot_under }
 import ../rules/cutaway { Cutaway }
 import ../rules/grid { Spot }
@@ -42,13 +43,13 @@ fn way_near(cutaway: Cutaway, nest: Size, at: Vec2) -> List<Spot> {
 // Follows the route and then makes for `goal`, and returns true once it's there. `wander` is any
 // number that changes slowly, and is different for each wasp.
 pub fn Body.travel(edit self, goal: Vec2, cutaway: Cutaway, wander: F32, seconds: F32) -> Bool {
-  while @route.first() is some(next) and (center_of(next) - @at).length() < 1.1 {
+  while @route.first() is some(next) and (comb.lane(cutaway, next) - @at).length() < 1.1 {
     @is_inside = cutaway.tiles[next] != :air
     _ = @route.remove(0)
   }
 
   if @route.first() is some(next) {
-    @steer(center_of(next), wander, seconds)
+    @steer(comb.lane(cutaway, next), wander, seconds)
     return false
   }
 

@@ -31,14 +31,19 @@ pub fn combs_of(cutaway: Cutaway, nest: Size) -> List<Comb> {
   combs.values()
 }
 
-// The first cell of each comb hangs by a stalk, from the rafter or from the comb above.
-pub fn stalk_length(cutaway: Cutaway, index: Size) -> Int? {
-  (cell, older) = (cutaway.cells[index], cutaway.cells[..index])
-  if older.any(other => other.nest == cell.nest and grid.row(other.door) == grid.row(cell.door)) {
-    return none
+// The cell that each comb began with, as its place among the cutaway's cells.
+pub fn first_cells(cutaway: Cutaway) -> List<Size> {
+  var firsts = Map<(Size, Int), Size>()
+  for index, cell in cutaway.cells {
+    _ = firsts.get_or_insert((cell.nest, grid.row(cell.door)), index)
   }
 
-  if older.any(other => other.nest == cell.nest) { comb_spacing - 2 } else { first_drop - 2 }
+  firsts.values()
+}
+
+// A comb's first cell hangs by a stalk, from the rafter or from the comb above.
+pub fn stalk_length(cell: Cell, home: Plot) -> Int {
+  (if first_cell(cell.nest, home.anchor) == cell { first_drop } else { comb_spacing }) - 2
 }
 
 pub fn first_cell(nest: Size, anchor: Spot) -> Cell? {
@@ -47,6 +52,16 @@ pub fn first_cell(nest: Size, anchor: Spot) -> Cell? {
 
 fn cell_at(nest: Size, x: Int, y: Int) -> Cell? {
   Cell { nest, door: try Door.of(try grid.spot_at(x, y)) }
+}
+
+// The place to cross a tile of the passage, which keeps a little away from any comb beside it.
+pub fn lane(cutaway: Cutaway, spot: Spot) -> Vec2 {
+  var away = Vec2.zero()
+  for near in grid.around(spot, 1) {
+    if cutaway.tiles[near] == :comb { away += center_of(spot) - center_of(near) }
+  }
+
+  center_of(spot) + away.normalize_or_zero() * 0.6
 }
 
 // The tiles to hollow out for a cell.
