@@ -23,7 +23,7 @@ const most_pixels = 3_500_000
 const first_seed = 5
 
 // The captions change no more often than this, in milliseconds, so that they can be read.
-const report_gap = 750.0
+const report_gap = 500.0
 
 var report = Report {}
 var finding: Text? = none

@@ -233,7 +233,7 @@ test "a child pins up a sheet, and can pause and hurry the wasps" {
   expect dye_of(visit.color_at(vec2(30, 53))) == :violet
 
   twin = visit.twin
-  tally = "{twin.laid_at.size} arcs · {twin.building.cutaway.cells.size} cells · {twin.swarm.wasps.size} wasps"
+  tally = "{twin.laid_at.size.with_commas()} arcs · {twin.building.cutaway.cells.size} cells · {twin.swarm.wasps.size} wasps"
   wait(2s)
   expect tab.texts(css(".tally")) == [tally] and tab.is_visible(narrator.report(twin).story)
 
@@ -323,4 +323,29 @@ test "the way in can be shown, and the nest can be seen whole" {
   over_cells = visit.bands(kind: :comb)
   expect over_cells.size > 10
   for (at, dye) in over_cells { expect dye_of(visit.color_at(at)) == dye }
+}
+
+test "at night the room is dark and the nest glows, and it outlasts the loss of the GPU" {
+  set_time_limit(5m)
+  visit = Visit()
+  tab = visit.tab
+  visit.draw()
+  wall_by_day = brightness(visit.color_at(vec2(8, 10)))
+  tab.click("Fast forward")
+  wait(25s)
+  tab.click("Pause")
+  wait(1s)
+  arcs = arcs_shown(tab)
+
+  tab.click("Cut the nest open")
+  tab.lose_gpu(missing_for: 1s)
+  wait(5s)
+  visit.draw()
+  expect arcs_shown(tab) == arcs > 1200
+  expect 5 < brightness(visit.color_at(vec2(8, 10))) < wall_by_day * 3 / 4
+  expect visit.color_at(room.window(visit.twin.size) + vec2(3, 3)).r < 110
+
+  across_nest =
+    List.filled_by(40, k => visit.color_at(vec2(visit.twin.size.x / 2 - 20 + F32(k), 20)))
+  expect across_nest.count(color => brightness(color) > 170) > 15
 }

@@ -23,7 +23,7 @@ const most_hatched_wasps = 60
 const longest_step: F32 = 0.05
 
 // The first nest has this many arcs already, so that there's something to see.
-const head_start = 900
+const head_start = 1100
 
 // `size` is the room's, in tiles. `laid_at` has the time of each arc in the ledger.
 pub type World {
@@ -37,6 +37,7 @@ pub type World {
   pub readonly time: F64 = 0.0,
   pub draft: Draft = Draft(),
   pub is_restocked: Bool = true,
+  morning: F64 = 0.0,
   arcs_at_last_search: Size = 0,
   rng: Rng,
 }
@@ -58,7 +59,11 @@ pub fn World.furnished(aspect: F32, seed: Int) -> World {
 
   // The beam runs on past the room, in case the window is widened.
   world.add_rafter(Rafter { from: vec2(-200, 3.5), to: vec2(world.size.x + 200, 3.5) })
-  while world.laid_at.size < head_start and world.time < 900.0 { world.step(1) }
+  while world.laid_at.size < head_start and world.time < 900.0 {
+    world.step(1)
+    world.morning = world.time
+  }
+
   world
 }
 
@@ -104,6 +109,9 @@ fn World.found_nest(edit self, beam: Rafter) -> Bool {
 
 // ## Time passing
 
+// It runs from 0.0 by day to 1.0 at night.
+pub fn World.night(self) -> F32 { weather.night_at(@time - @morning) }
+
 // Whether the wasps have all had a mouthful, and found nothing to do with it, for a while.
 pub fn World.is_finished(self) -> Bool {
   has_paper = @building.ledger.carried.size == @swarm.wasps.size
@@ -114,7 +122,7 @@ pub fn World.step(edit self, seconds: F32) {
   if seconds <= 0 { return }
   @restock()
   @spread_out()
-  outside = Weather { draft_at: @draft.at, draft: @draft.strength }
+  outside = Weather { night: @night(), draft_at: @draft.at, draft: @draft.strength }
   for nest in 0..@building.nests.size {
     @building.set_chills(nest, outside.chills(@building, nest))
   }

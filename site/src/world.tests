@@ -22,9 +22,11 @@ test "eaten sheets are replaced, unless that's turned off" {
 }
 
 test "warm cells hatch more wasps, up to a limit" {
-  var world = World.furnished(1.7, 3)
-  expect founding_wasps < world.swarm.wasps.size < most_wasps_in_a_nest
-  world.run_for(300)
+  var world = World.empty(1.7, 3)
+  world.add_rafter(Rafter { from: vec2(30, 3.5), to: vec2(80, 3.5) })
+  world.run_for(45)
+  expect world.swarm.wasps.size == founding_wasps
+  world.run_for(500)
   expect world.swarm.wasps.size == most_wasps_in_a_nest
 }
 
@@ -98,7 +100,19 @@ test "wasps with nothing to build help another nest, and then nurse the young" {
   world.run_for(10)
   expect world.swarm.wasps.count(wasp => wasp.nest == 1) > 2 * founding_wasps
 
-  world.run_for(200)
+  world.run_for(500)
   expect world.is_finished()
     and world.swarm.wasps.any(wasp => wasp.errand is :nursing(_) and wasp.body.is_inside)
+}
+
+test "a visit starts by day, and the night asks for thicker walls" {
+  var world = World.furnished(1.7, 1)
+  expect world.night() == 0
+  world.run_for(105)
+  expect world.night() == 1
+
+  by_day = Weather {}.chills(world.building, 0)
+  for side, chill in world.building.nests[0].chills { expect chill > by_day[side] }
+  world.run_for(40)
+  expect world.night() == 0
 }

@@ -16,9 +16,13 @@ pub fn backdrop(at: Vec2, stage: Stage, map: Texture) -> Rgb {
   from_middle = (at - stage.room * vec2(0.5, 0.42)) / stage.room
   vignette = 0.35 + 0.8 * exp(-from_middle.length_squared() * 3.2)
   wall = boards(at, stage) * stage.light(at) * vignette
+  lit = with_window(wall, at, stage) + stage.beam_color() * (stage.shaft(at) * 0.075)
+
+  // A nest casts a shadow by day, and a halo at night. It's dark behind any chink in one.
+  here = field.sample(map, at)
   shadow = smoothstep(0, 1, field.sample(map, at - vec2(1.8, 2)).bulk) * 0.65
-  (with_window(wall, at, stage) + rgb(0.06, 0.055, 0.025) * stage.shaft(at)) * (1 - shadow)
-    * (1 - smoothstep(0.6, 1, field.sample(map, at).bulk) * 0.8)
+  halo = here.glow() * rgb(1, 0.75, 0.45) * (stage.night * 0.3)
+  (lit * (1 - shadow) + halo) * (1 - smoothstep(0.6, 1, here.bulk) * 0.8)
 }
 
 // The boards are painted a dark blue, which sets off every color of paper.
@@ -44,11 +48,23 @@ fn with_window(wall: Rgb, at: Vec2, stage: Stage) -> Rgb {
 }
 
 fn sky(offset: Vec2, stage: Stage) -> Rgb {
+  low = smoothstep(-7, 8, offset.y)
+  day = rgb(0.2, 0.46, 0.8).mix(rgb(0.8, 0.85, 0.75), low)
+  sunset = rgb(0.3, 0.12, 0.3).mix(rgb(1, 0.45, 0.1), low)
+  clear = day.mix(night_sky(offset, stage), stage.night).mix(sunset, stage.twilight())
+
   drifting = offset * vec2(0.16, 0.36) + vec2(stage.time * 0.03, 0)
   cloud = smoothstep(0.5, 0.8, noise(drifting) * 0.7 + noise(drifting * 3) * 0.3)
-  rgb(0.25, 0.52, 0.8)
-    .mix(rgb(0.85, 0.85, 0.72), smoothstep(-7, 8, offset.y))
-    .mix(rgb(1, 0.97, 0.9), cloud)
+  clear.mix(stage.light(stage.window()), cloud * (1 - stage.night * 0.75))
+}
+
+fn night_sky(offset: Vec2, stage: Stage) -> Rgb {
+  from_moon = offset - vec2(-2.8, -2.9)
+  moon = stage.coverage(max(from_moon.length() - 1.7, 1.5 - (from_moon - vec2(0.8, -0.4)).length()))
+  square = (offset * 0.6).map(floor)
+  scatter = vec2(noise(square * 7), noise(square * 7 + 50)) * 0.7 + 0.15
+  star = smoothstep(0.09, 0.02, (offset * 0.6 - square - scatter).length())
+  rgb(0.008, 0.018, 0.075).mix(rgb(1, 0.95, 0.75), max(moon, star * scatter.x))
 }
 
 // ## Rafters

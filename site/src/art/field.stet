@@ -2,7 +2,7 @@
 // outlines, shadows and glows.
 import gpu
 import graphics { Frame, Texture }
-import shading { Camera2d, Quad, Rgba, Vec2, rgba, saturate, transparent, vec2 }
+import shading { Camera2d, Quad, Rgb, Rgba, Vec2, rgb, rgba, saturate, transparent, vec2 }
 import ../nest/geometry { center_of }
 import ../rules/grid { Spot }
 import ../world { World }
@@ -16,6 +16,11 @@ pub data Sample { hollow: F32, warmth: F32, cold: F32, bulk: F32 }
 pub fn sample(field: Texture, at: Vec2) -> Sample {
   texel = field.sample(at / side)
   Sample { hollow: texel.r, warmth: texel.g, cold: texel.b, bulk: texel.a }
+}
+
+// The light of the nursery, which is amber where its cells are warm and blue where they're cold.
+pub fn Sample.glow(self) -> Rgb {
+  rgb(1, 0.62, 0.3) * max(@warmth, 0).pow(0.6) + rgb(0.1, 0.4, 1) * max(@cold, 0).pow(0.6)
 }
 
 data Blob { at: Vec2, radius: F32, amounts: Rgba }
@@ -55,7 +60,7 @@ fn blobs_of(world: World, is_cut_open: Bool) -> List<Blob> {
 
   for cell in world.building.cutaway.cells {
     amounts = if world.building.is_cold(cell) { rgba(0, 0, 4, 0) } else { rgba(0, 4, 0, 0) }
-    blobs.push(spread(cell.mouth(), 9, amounts))
+    blobs.push(spread(cell.mouth(), 25, amounts))
   }
 
   blobs

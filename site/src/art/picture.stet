@@ -16,6 +16,9 @@ import ./trails
 import ./wasps
 import ./wind
 
+// An F32 would be too coarse for a wing's beat after some hours, so the shaders' clock starts over.
+const clock_period = 3600.0
+
 pub fn draw(world: World, look: Look, canvas: HTMLCanvasElement) {
   var frame = Frame.new(canvas)
   camera = stage.framing(world.size, F32(frame.width) / F32(frame.height))
@@ -23,7 +26,8 @@ pub fn draw(world: World, look: Look, canvas: HTMLCanvasElement) {
     camera,
     pixel: camera.size.y / F32(frame.height),
     room: world.size,
-    time: F32(world.time),
+    time: F32(world.time % clock_period),
+    night: world.night(),
   }
 
   map = field.render(edit frame, world, look.is_cut_open)

@@ -16,6 +16,9 @@ const turns: List<F32> = List.filled_by(sheet_size, square => {
   F32(pinboard.eating_order.find(square) else panic("a square is never eaten"))
 })
 
+// A child has to be able to tell the colors apart, even at night.
+const least_light: Rgb = rgb(0.42, 0.42, 0.48)
+
 data Sheet { at: Vec2, across: Vec2, scale: F32, color: Rgb, bitten: F32 }
 
 pub fn draw(edit pass: RenderPass, world: World, stage: Stage) {
@@ -58,8 +61,10 @@ fn Sheet.color_at(self, at: Vec2, stage: Stage) -> Rgba {
   // Torn paper shows its pale fibers.
   fibers = noise(local * vec2(9, 3)) * 0.08 + noise(local * 0.4 + @at) * 0.14
   sheet = (@color * (0.86 + fibers - local.y * 0.015)).mix(white, smoothstep(-0.14, 0, bite) * 0.3)
-  black.mix(with_pin(sheet, local - pinboard.pin, stage) * stage.light(at), coverage)
-    .with_alpha(max(coverage, shadow))
+  black.mix(
+    with_pin(sheet, local - pinboard.pin, stage) * stage.light(at).max(least_light),
+    coverage,
+  ).with_alpha(max(coverage, shadow))
 }
 
 fn outside_edges(local: Vec2) -> F32 { max(abs(local.x) - half_size.x, abs(local.y) - half_size.y) }

@@ -90,13 +90,16 @@ fn lit(paper: Rgb, at: Vec2, stage: Stage, map: Texture) -> Rgb {
   torn = here.hollow + (noise(at * 1.1) - 0.5) * 0.16 + (noise(at * 4.5) - 0.5) * 0.06
   is_behind = stage.coverage((0.5 - torn) * 2.2)
 
-  glow = rgb(1, 0.62, 0.36) * here.warmth + rgb(0.12, 0.45, 1) * here.cold
   overhang = smoothstep(0.3, 1.05, min(here.hollow, field.sample(map, at - vec2(0.6, 1)).hollow))
-  far_wall = (paper + rgb(0.14, 0.04, 0.02)) * (glow * 0.17 + 0.03) * (0.25 + overhang * 0.75)
+  far_wall = (paper + rgb(0.14, 0.04, 0.02)) * (here.glow() * (0.24 + stage.night * 0.1) + 0.02)
+    * (0.25 + overhang * 0.75)
 
   // The outside curves away at its edge, and shows its pale fibers where it has been cut.
   roundness = mix(0.62, 1.05, smoothstep(0.3, 1, field.sample(map, at + vec2(1, 1.2)).bulk))
   cut_edge = smoothstep(0.36, 0.41, torn) * 0.55
-  near_wall = paper.mix(rgb(0.95, 0.87, 0.72), cut_edge) * stage.light(at) * roundness
+
+  // At night the nursery's glow comes through the paper, as in a lantern.
+  light = stage.light(at) + here.glow() * (stage.night * 2.1)
+  near_wall = paper.mix(rgb(0.95, 0.87, 0.72), cut_edge) * light * roundness
   near_wall.mix(far_wall, is_behind)
 }

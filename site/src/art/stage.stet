@@ -3,8 +3,8 @@ import shading { Camera2d, Rgb, Vec2, exp, rgb, saturate, smoothstep, vec2 }
 import ../life/room { window_radius }
 import ../nest/geometry
 
-// `pixel` is the width of one pixel, in tiles.
-pub data Stage { camera: Camera2d, pixel: F32, room: Vec2, time: F32 }
+// `pixel` is the width of one pixel, in tiles. `night` runs from 0.0 to 1.0.
+pub data Stage { camera: Camera2d, pixel: F32, room: Vec2, time: F32, night: F32 }
 
 // All of the room, in a picture of this shape. Any space that's left over is at the sides or below.
 pub fn framing(room: Vec2, aspect: F32) -> Camera2d {
@@ -26,6 +26,16 @@ pub fn Stage.shaft(self, at: Vec2) -> F32 {
     * rays
 }
 
+// It's 1.0 halfway between day and night, and 0.0 in either.
+pub fn Stage.twilight(self) -> F32 { 4 * @night * (1 - @night) }
+
+// The color of the sun or the moon.
+pub fn Stage.beam_color(self) -> Rgb {
+  rgb(1, 0.78, 0.42).mix(rgb(0.12, 0.22, 0.5), @night).mix(rgb(1.2, 0.36, 0.14), @twilight())
+}
+
 pub fn Stage.light(self, at: Vec2) -> Rgb {
-  rgb(0.92, 0.9, 0.88) + rgb(0.3, 0.22, 0.1) * @shaft(at)
+  room_light =
+    rgb(0.94, 0.92, 0.9).mix(rgb(0.2, 0.24, 0.42), @night) + rgb(0.12, -0.06, -0.1) * @twilight()
+  room_light + @beam_color() * (@shaft(at) * 0.3)
 }

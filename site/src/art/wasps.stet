@@ -14,6 +14,9 @@ import ./stage { Stage }
 const yellow: Rgb = rgb(1, 0.62, 0.02)
 const dark: Rgb = rgb(0.018, 0.012, 0.008)
 
+// The wasps have to be easy to follow, even at night.
+const least_light: Rgb = rgb(0.62, 0.58, 0.6)
+
 // `flying` is 1.0 on the wing, and 0.0 on foot. `pulp` is the radius of the ball in its jaws.
 data Figure {
   at: Vec2,
@@ -77,7 +80,7 @@ fn Figure.color_at(self, at: Vec2, stage: Stage) -> Rgba {
   )
   color = with_body(color, half, stage)
   color = over(color, rgb(0.8, 0.82, 0.8), @wing_at(half, beat, stage))
-  (color.rgb() * stage.light(at)).with_alpha(color.a)
+  (color.rgb() * stage.light(at).max(least_light)).with_alpha(color.a)
 }
 
 // Paints over a premultiplied color.

@@ -6,9 +6,17 @@ import ./geometry { center_of }
 
 // What a draft adds on the side that faces it, when it's at full strength and close by.
 const draft_chill: F32 = 11
+const night_chill: F32 = 1.5
+const day_seconds = 140.0
 
-// `draft` is the strength of the one that comes from `draft_at`, from 0.0 to 1.0.
-pub data Weather { draft_at: Vec2 = Vec2.zero(), draft: F32 = 0 }
+// `night` runs from 0.0 to 1.0, and so does the strength of the `draft` that comes from `draft_at`.
+pub data Weather { night: F32 = 0, draft_at: Vec2 = Vec2.zero(), draft: F32 = 0 }
+
+// How dark it is at some seconds after a morning. The last third of each day is night.
+pub fn night_at(seconds: F64) -> F32 {
+  hour = F32(seconds % day_seconds / day_seconds)
+  smoothstep(0.5, 0.66, hour) * smoothstep(1, 0.88, hour)
+}
 
 pub fn Weather.chills(self, building: Building, nest: Size) -> Chills {
   heart = center_of(warmth.heart_of(building.cutaway, nest) else building.nests[nest].plot.anchor)
@@ -18,9 +26,9 @@ pub fn Weather.chills(self, building: Building, nest: Size) -> Chills {
   List.filled_by(warmth.side_count, side => {
     outward = direction(F32(warmth.angle_of(side)))
 
-    // Warm air rises, so the bottom is coldest.
-    still = usual * (1 + outward.y * 0.12 + saturate(outward.y).powi(6) * 0.25)
-    u8((still + @draft_on(heart, outward)).to_int_clamped(1, 255))
+    // Warm air rises, so the bottom is coldest and the top is mildest.
+    still = usual * (1.05 - saturate(-outward.y) * 0.45 + saturate(outward.y).powi(6) * 0.25)
+    u8((still + @night * night_chill + @draft_on(heart, outward)).to_int_clamped(1, 255))
   })
 }
 
