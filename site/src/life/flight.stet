@@ -16,6 +16,7 @@ pub data Body {
   facing: Vec2 = vec2(0, -1),
   route: List<Spot> = [],
   is_inside: Bool = false,
+  is_leaving: Bool = false,
 }
 
 // Plans the way to a place in a nest, or out of the nest if `goal` is none.
@@ -30,6 +31,7 @@ pub fn Body.plan_route(edit self, cutaway: Cutaway, nest: Size, goal: Vec2?) {
   }
 
   @route = way_out[shared..].reversed() + way_in[shared..]
+  @is_leaving = goal is none
 }
 
 // The way from the entrance to the open tile that's nearest to a place.
@@ -46,6 +48,11 @@ pub fn Body.travel(edit self, goal: Vec2, cutaway: Cutaway, wander: F32, seconds
   while @route.first() is some(next) and (comb.lane(cutaway, next) - @at).length() < 1.1 {
     @is_inside = cutaway.tiles[next] != :air
     _ = @route.remove(0)
+
+    // The tunnel may have grown longer since the wasp set off.
+    if @route.is_empty() and @is_inside and @is_leaving {
+      @route = cutaway.way_to(next).reversed().filter(spot => spot != next)
+    }
   }
 
   if @route.first() is some(next) {

@@ -1,0 +1,27 @@
+import ../rules/helpers { at }
+
+// A shaft from (10, 10) down to an entrance at (10, 20).
+fn shaft() -> Cutaway {
+  var cutaway = Cutaway(40, 60)
+  expect cutaway.found(at(10, 20))
+  expect cutaway.tunnel(0, List.filled_by(10, k => at(10, 10 + k)), at(10, 20))
+  cutaway
+}
+
+test "a wasp on its way out goes right to the entrance, even if that has moved since it set off" {
+  var cutaway = shaft(), body = Body { at: center_of(at(10, 10)), is_inside: true }
+  body.plan_route(cutaway, 0, none)
+  expect cutaway.tunnel(0, List.filled_by(6, k => at(10, 20 + k)), at(10, 26))
+  for _ in 0..200 {
+    _ = body.travel(vec2(30, 5), cutaway, 0, 0.05)
+    if body.is_inside { expect body.at.x == 10.5 }
+  }
+
+  expect not body.is_inside and (body.at - vec2(30, 5)).length() < 0.5
+}
+
+test "a wasp that's staying in doesn't go back to the entrance" {
+  var body = Body { at: center_of(at(10, 14)), is_inside: true }
+  body.plan_route(shaft(), 0, center_of(at(10, 11)))
+  expect body.route.all(spot => grid.row(spot) <= 14) and body.route.last() == at(10, 11)
+}
