@@ -35,23 +35,24 @@ pub fn Pinned.bite_place(self, bite: Size) -> Vec2 {
   @at + square_place(eating_order[min(bite, sheet_size - 1)]).rotate(direction(@tilt))
 }
 
-// The nearest place to `wanted` where a sheet would be in the room, and not over a nest, a rafter
-// or the middle of another sheet.
+// The nearest place to `wanted` where a sheet would be in the room, and not over a nest or the
+// middle of another sheet.
 pub fn free_place(wanted: Vec2, building: Building, board: [Pinned]) -> Vec2? {
   for k in 0..1500 {
     // Turning by the golden angle spreads the tries evenly, in a widening spiral.
     at = wanted + direction(F32(k) * 2.4) * (F32(k).sqrt() * 2)
-    if is_bare_wall(at, building) and not is_crowded(at, building, board) { return at }
+    if is_clear(at, building) and not is_crowded(at, building, board) { return at }
   }
 
   none
 }
 
-fn is_bare_wall(at: Vec2, building: Building) -> Bool {
+fn is_clear(at: Vec2, building: Building) -> Bool {
   last = F32(grid.side) - 6
   6 < at.x < last
     and 6 < at.y < last
-    and grid.around(spot_under(at), 5).all(spot => building.cutaway.tiles[spot] == :air)
+    and grid.around(spot_under(at), 5)
+      .all(spot => building.cutaway.tiles[spot] is :air | :flyway | :wood)
 }
 
 fn is_crowded(at: Vec2, building: Building, board: [Pinned]) -> Bool {
