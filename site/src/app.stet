@@ -16,7 +16,7 @@ import ./world { World }
 // Frames that come further apart than this slow the world down, so that it never jumps.
 const longest_frame = 0.25
 
-// A software GPU or a large screen would be slow to draw more than this.
+// A small GPU would be slow to draw more than this.
 const most_pixels = 3_500_000
 
 // Every visit starts with the same nest.

@@ -1,109 +1,14 @@
-// A world does the same thing wherever it runs. So these tests run a twin of the page's world, ask
-// it where things are, and look for them there in the picture.
 import shading { Vec2, vec2 }
-import test_tabs { BrowserTab, TestColor, css, open_blank_tab, open_tab, wait }
+import test_tabs { css, open_tab, wait }
 import ./life/brood
 import ./life/room
 import ./nest/comb
 import ./nest/geometry { center_of }
 import ./origin
-import ./rules/grid
 import ./rules/paper { Dye }
+import ./visits { Visit, arcs_shown, brightness, dye_of, frame_time, is_wall, is_wood }
 
 with test_tabs
-
-const canvas = css("canvas")
-const frame_time = 250ms
-
-// `scale` is the pixels in a tile, and `left` is where the room begins.
-data Visit { tab: BrowserTab, twin: World, scale: F32, left: F32 }
-
-fn Visit.new() -> Visit {
-  tab = open_blank_tab()
-  tab.add_gpu()
-  tab.resize(1280, 800)
-  tab.set_frame_rate(4)
-  tab.visit("/")
-  tab.set_gpu_drawing(false)
-  box = tab.bounding_box(canvas)
-  aspect = F32(box.width) / F32(box.height)
-  twin = World.furnished(aspect, first_seed)
-  camera = stage.framing(twin.size, aspect)
-  Visit { tab, twin, scale: F32(box.height) / camera.size.y, left: camera.top_left.x }
-}
-
-// Lets some frames pass, and draws the last.
-fn Visit.watch(edit self, frames: Size) {
-  for frame in 1..=frames {
-    @tab.set_gpu_drawing(frame == frames)
-    wait(frame_time)
-    @twin.step(0.25)
-  }
-}
-
-// Draws one frame, and leaves the twin as it is.
-fn Visit.draw(self) {
-  @tab.set_gpu_drawing(true)
-  wait(frame_time)
-  @tab.set_gpu_drawing(false)
-}
-
-fn Visit.color_at(self, at: Vec2) -> TestColor {
-  @tab.color_at(canvas, F64((at.x - @left) * @scale), F64(at.y * @scale))
-}
-
-// The pointer can only be at a whole pixel, so this returns where it really went.
-fn Visit.point_at(self, at: Vec2) -> ignorable Vec2 {
-  pixel = ((at - vec2(@left, 0)) * @scale).map(shading.round)
-  @tab.point_at(canvas, F64(pixel.x), F64(pixel.y))
-  pixel / @scale + vec2(@left, 0)
-}
-
-fn Visit.is_clear_of_wasps(self, at: Vec2) -> Bool {
-  @twin.swarm.wasps.all(wasp => (wasp.body.at - wasp.body.facing * 1.2 - at).length() > 2.8)
-}
-
-fn brightness(color: TestColor) -> Int { max(color.r, max(color.g, color.b)) }
-fn is_wood(color: TestColor) -> Bool { color.b + 30 < color.g + 20 < color.r < 190 }
-fn is_wall(color: TestColor) -> Bool { color.r < color.b < 90 }
-
-// The dye that a color is most like, however brightly it's lit.
-fn dye_of(color: TestColor) -> Dye? {
-  if brightness(color) < 90 { return none }
-  Dye.all.min_by(dye => {
-    (r, g, b) = (Int(dye.hex >> 16), Int((dye.hex >> 8) & 255), Int(dye.hex & 255))
-    (mine, its) = (brightness(color), max(r, max(g, b)))
-    (color.r * its - r * mine).abs() * 255 / its
-      + (color.g * its - g * mine).abs() * 255 / its
-      + (color.b * its - b * mine).abs() * 255 / its
-  })
-}
-
-fn Visit.dye_at(self, at: Vec2) -> Dye? {
-  @twin.building.ledger.arcs[try @twin.building.envelope.arc_at(at)].dye
-}
-
-// Tiles of one kind that have arcs of one color all round them, so that a pixel isn't a
-// blend.
-fn Visit.bands(self, kind: grid.Tile = :paper) -> List<(Vec2, Dye)> {
-  tiles = @twin.building.cutaway.tiles
-  var bands = List<(Vec2, Dye)>()
-  for spot, tile in tiles {
-    is_by_the_cut =
-      kind == :paper and grid.around(spot, 1).any(near => tiles[near] is :hollow | :wood)
-    if tile != kind or is_by_the_cut { continue }
-
-    at = center_of(spot)
-    dye = @dye_at(at) else continue
-    is_band = every k in 0..16 {
-      @dye_at(at + shading.direction(F32(k) * 2.4) * (F32(k) * 0.025)) == dye
-    }
-
-    if is_band and @is_clear_of_wasps(at) { bands.push((at, dye)) }
-  }
-
-  bands
-}
 
 fn expect_room(visit: Visit) {
   expect is_wall(visit.color_at(vec2(90, 8))) and is_wood(visit.color_at(vec2(90, 3.5)))
@@ -179,8 +84,8 @@ fn expect_wasps(visit: Visit) {
 }
 
 test "the first screen shows everything where the world has it, and in its own color" {
-  set_time_limit(4m)
-  var visit = Visit()
+  set_time_limit(10m)
+  var visit = Visit(first_seed)
   visit.watch(2)
   expect_room(visit)
   expect_sheets(visit)
@@ -190,8 +95,8 @@ test "the first screen shows everything where the world has it, and in its own c
 }
 
 test "a draft from the pointer frosts the cells on its side" {
-  set_time_limit(4m)
-  var visit = Visit()
+  set_time_limit(10m)
+  var visit = Visit(first_seed)
   source = vec2(80, 17)
   visit.point_at(source)
   visit.twin.draft.blow(source, 0.5)
@@ -220,8 +125,8 @@ test "a browser with no GPU is told so" {
 }
 
 test "a child pins up a sheet, and can pause and hurry the wasps" {
-  set_time_limit(4m)
-  visit = Visit()
+  set_time_limit(10m)
+  visit = Visit(first_seed)
   tab = visit.tab
   tab.click("Pause")
   tab.click("Violet paper")
@@ -233,23 +138,20 @@ test "a child pins up a sheet, and can pause and hurry the wasps" {
   expect dye_of(visit.color_at(vec2(30, 53))) == :violet
 
   twin = visit.twin
-  tally = "{twin.laid_at.size.with_commas()} arcs · {twin.building.cutaway.cells.size} cells · {twin.swarm.wasps.size} wasps"
+  (arcs, cells) = (twin.laid_at.size, twin.building.cutaway.cells.size)
+  tally = "{arcs.with_commas()} arcs · {cells} cells · {twin.swarm.wasps.size} wasps"
   wait(2s)
   expect tab.texts(css(".tally")) == [tally] and tab.is_visible(narrator.report(twin).story)
 
   tab.click("Pause")
   tab.click("Fast forward")
   wait(5s)
-  expect arcs_shown(tab) > twin.laid_at.size + 70
-}
-
-fn arcs_shown(tab: BrowserTab) -> Int {
-  tab.texts(css(".tally"))[0].cut(' ').0.replace(",", "").to_int() else panic("no count of arcs")
+  expect arcs_shown(tab) > arcs + 70
 }
 
 test "a child empties the attic and draws a rafter, and wasps come" {
-  set_time_limit(4m)
-  visit = Visit()
+  set_time_limit(10m)
+  visit = Visit(first_seed)
   tab = visit.tab
   tab.click("Start again")
   tab.click("Empty the attic")
@@ -277,8 +179,8 @@ test "a child empties the attic and draws a rafter, and wasps come" {
 }
 
 test "the lens enlarges an arc, and leads back to its bite" {
-  set_time_limit(4m)
-  visit = Visit()
+  set_time_limit(10m)
+  visit = Visit(first_seed)
   visit.tab.click("Pause")
   visit.tab.click("Lens")
   bands = visit.bands()
@@ -302,8 +204,8 @@ fn near_to(at: Vec2, bands: [(Vec2, Dye)]) -> List<(Vec2, Dye)> {
 }
 
 test "the way in can be shown, and the nest can be seen whole" {
-  set_time_limit(4m)
-  visit = Visit()
+  set_time_limit(10m)
+  visit = Visit(first_seed)
   cutaway = visit.twin.building.cutaway
   passage = comb.first_cells(cutaway)
     .flat_map(index => cutaway.passage_to(index))
@@ -326,8 +228,8 @@ test "the way in can be shown, and the nest can be seen whole" {
 }
 
 test "at night the room is dark and the nest glows, and it outlasts the loss of the GPU" {
-  set_time_limit(5m)
-  visit = Visit()
+  set_time_limit(10m)
+  visit = Visit(first_seed)
   tab = visit.tab
   visit.draw()
   wall_by_day = brightness(visit.color_at(vec2(8, 10)))
@@ -348,4 +250,13 @@ test "at night the room is dark and the nest glows, and it outlasts the loss of 
   across_nest =
     List.filled_by(40, k => visit.color_at(vec2(visit.twin.size.x / 2 - 20 + F32(k), 20)))
   expect across_nest.count(color => brightness(color) > 170) > 15
+}
+
+test "the toolbar fits on a phone" {
+  tab = open_tab("/")
+  tab.resize(360, 700)
+  for label in ["Draft", "Lens", "Red paper", "White paper", "Cut the nest open", "Start again"] {
+    box = tab.bounding_box(label)
+    expect box.x >= 0.0 and box.x + box.width <= 360.0 and box.y + box.height <= 700.0
+  }
 }

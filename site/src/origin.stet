@@ -6,14 +6,13 @@ import ./nest/geometry { center_of, spot_under }
 import ./rules/paper { Mouthful }
 import ./world { World }
 
-// `arc` is its place in the ledger, and `bitten_at` is the place on the wall where it was bitten.
-pub data Origin { arc: Size, mouthful: Mouthful, bitten_at: Vec2 }
+// `bitten_at` is the place on the wall where the mouthful was bitten.
+pub data Origin { mouthful: Mouthful, bitten_at: Vec2 }
 
 // The origin of the arc that shows at a place. The cells only show if the nests are cut open.
 pub fn find(world: World, at: Vec2, is_cut_open: Bool) -> Origin? {
-  arc = try arc_at(world, at, is_cut_open)
-  mouthful = world.building.ledger.arcs[arc]
-  Origin { arc, mouthful, bitten_at: world.board[mouthful.sheet].bite_place(mouthful.bite) }
+  mouthful = world.building.ledger.arcs[try arc_at(world, at, is_cut_open)]
+  Origin { mouthful, bitten_at: world.board[mouthful.sheet].bite_place(mouthful.bite) }
 }
 
 fn arc_at(world: World, at: Vec2, is_cut_open: Bool) -> Size? {

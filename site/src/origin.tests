@@ -5,7 +5,7 @@ test "each arc of a cell leads back to its own bite" {
   top = center_of(world.building.cutaway.cells[5].top())
   for ring, arc in world.building.cell_arcs[5] {
     found = find(world, top + vec2(0, F32(ring) * 0.5 - 0.25), true) else panic("no origin")
-    expect found.arc == arc
+    expect found.mouthful == world.building.ledger.arcs[arc]
     expect (found.bitten_at - world.board[found.mouthful.sheet].at).length() < 6.5
   }
 }
@@ -13,7 +13,8 @@ test "each arc of a cell leads back to its own bite" {
 test "the shells hide the cells until the nest is cut open" {
   world = World.furnished(1.7, 1)
   top = center_of(world.building.cutaway.cells[5].top())
-  expect find(world, top, false)?.arc == world.building.envelope.arc_at(top)
+  in_front = world.building.envelope.arc_at(top) else panic("no shell")
+  expect find(world, top, false)?.mouthful == world.building.ledger.arcs[in_front]
   expect find(world, top, false) != find(world, top, true)
 }
 
@@ -24,11 +25,7 @@ test "the wall and the beam have no origin" {
 }
 
 test "the caption counts bites from one" {
-  origin = Origin {
-    arc: 9,
-    mouthful: Mouthful { sheet: 2, bite: 0, dye: :teal },
-    bitten_at: vec2(0, 0),
-  }
+  origin = Origin { mouthful: Mouthful { sheet: 2, bite: 0, dye: :teal }, bitten_at: vec2(0, 0) }
 
   expect origin.caption() == "This arc was bite number 1 from that teal sheet."
 }

@@ -8,7 +8,7 @@ import ../rules/grid { Spot }
 import ../world { World }
 
 const side: F32 = F32(grid.side)
-const resolution = 3 * grid.side
+const resolution = 2 * grid.side
 
 // Each is about 0.0 away from the thing, and 1.0 in the thick of it.
 pub data Sample { hollow: F32, warmth: F32, cold: F32, bulk: F32 }

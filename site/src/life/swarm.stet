@@ -6,11 +6,13 @@ import ../nest/foreman
 import ../nest/geometry { between, center_of }
 import ../nest/plot { Plot }
 import ../rules/cutaway { Cell }
+import ../rules/paper { Sheet }
 import ./flight { Body }
 import ./pinboard { Pinned }
 import ./stroke { Stroke }
 
 const chewing_seconds: F32 = 1.1
+const idle_seconds: F32 = 1.5
 
 // A wasp with no work circles its nest or looks in on a cell, and then looks for work again.
 pub type Errand =
@@ -30,7 +32,7 @@ pub type Swarm { pub readonly wasps: List<Wasp> = [], time: F64 = 0.0, rng: Rng 
 pub fn Swarm.new(seed: Int) -> Swarm { Swarm { rng: random.new(seed) } }
 
 pub fn Swarm.add(edit self, nest: Size, body: Body) {
-  @wasps.push(Wasp { nest, body, elapsed: between(edit @rng, 0, 1.5) })
+  @wasps.push(Wasp { nest, body, elapsed: between(edit @rng, 0, idle_seconds) })
 }
 
 pub fn Swarm.step(edit self, edit building: Building, board: [Pinned], seconds: F32) {
@@ -49,26 +51,19 @@ fn Swarm.move(edit self, id: Size, building: Building, board: [Pinned], seconds:
   edit wasp = @wasps[id]
   match wasp.errand {
     :idle => {
-      _ = wasp.body.travel(
-        circling_place(building.nests[wasp.nest].plot, id, wander),
-        cutaway,
-        wander,
-        seconds,
-      )
-      wasp.elapsed > 1.5
+      goal = circling_place(building.nests[wasp.nest].plot, id, wander)
+      _ = wasp.body.travel(goal, cutaway, wander, seconds)
+      wasp.elapsed > idle_seconds
     }
     :fetching(sheet) => {
       next_bite = board[sheet].bite_place(building.ledger.sheets[sheet].bitten)
       wasp.body.travel(next_bite, cutaway, wander, seconds)
     }
     :chewing(sheet) => {
-      bite =
-        board[sheet].bite_place(building.ledger.carried.get(id)?.bite else panic("nothing to chew"))
-      wasp.body.perch(
-        bite,
-        (bite - board[sheet].at).normalize_or_zero().rotate(direction(wander.sin())),
-        seconds,
-      )
+      load = building.ledger.carried.get(id) else panic("nothing to chew")
+      bite = board[sheet].bite_place(load.bite)
+      outward = (bite - board[sheet].at).normalize_or_zero()
+      wasp.body.perch(bite, outward.rotate(direction(wander.sin())), seconds)
       wasp.elapsed > chewing_seconds
     }
     :carrying(job) =>
@@ -146,22 +141,16 @@ fn Swarm.find_job(edit self, id: Size, edit building: Building) -> Job? {
   none
 }
 
+fn Swarm.choose_sheet(edit self, building: Building, board: [Pinned]) -> Size? {
+  sheets = building.ledger.sheets
+  @rng.weighted(List.filled_by(sheets.size, k => appeal(k, sheets[k], board[k], @time)))
+}
+
 // Each sheet comes into favor and falls out of it again, which is what makes stripes. Wasps also
 // lean toward a scrap, so that it gets finished, and rush to a treat while it's new.
-fn Swarm.choose_sheet(edit self, building: Building, board: [Pinned]) -> Size? {
-  var weights = List<F64>()
-  for index, sheet in building.ledger.sheets {
-    favor = F64(noise(vec2(F32(@time % 4000.0) * 0.16, F32(index) * 3 + 0.5))) * 12.0
-    novelty = if board[index].is_treat {
-      16.0 * ((board[index].since - @time) / 15.0).exp()
-    } else {
-      0.0
-    }
-
-    weights.push(
-      if sheet.is_eaten() { 0.0 } else { (favor + novelty + F64(sheet.bitten) * 0.006).exp() }
-    )
-  }
-
-  @rng.weighted(weights)
+fn appeal(number: Size, sheet: Sheet, pinned: Pinned, time: F64) -> F64 {
+  if sheet.is_eaten() { return 0.0 }
+  favor = F64(noise(vec2(F32(time % 4000.0) * 0.16, F32(number) * 3 + 0.5))) * 12.0
+  novelty = if pinned.is_treat { 16.0 * ((pinned.since - time) / 15.0).exp() } else { 0.0 }
+  (favor + novelty + F64(sheet.bitten) * 0.006).exp()
 }

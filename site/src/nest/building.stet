@@ -98,10 +98,9 @@ pub fn Building.lay_arc(edit self, wasp: Int, job: Job) -> Bool {
   }
 
   // Only a cell's job adds a cell, and never while its nest has a cold one.
-  claim match job {
-    :cell(cell)
-      if not warmth.has_cold_cell(old @cutaway, cell.nest, (old @nests)[cell.nest].chills) => true
-    else => @cutaway.cells == old @cutaway.cells
+  claim if @cutaway.cells != old @cutaway.cells {
+    job is :cell(cell)
+      and not warmth.has_cold_cell(old @cutaway, cell.nest, (old @nests)[cell.nest].chills)
   }
 
   is_laid = match job {

@@ -46,6 +46,7 @@ pub fn Cutaway.new(width: Int, height: Int) -> Cutaway {
 // The tiles from a nest's entrance to one of its cells. There's always a way, for every cell.
 pub fn Cutaway.passage_to(self, cell: Size) -> List<Spot> {
   require cell < @cells.size
+  claim never panics
   claim result.first() == @entrances[@cells[cell].nest] and result.last() == @cells[cell].door
   claim every spot in result { @tiles[spot] is :air | :hollow }
   claim every k in 1..result.size { are_neighbors(result[k - 1], result[k]) }

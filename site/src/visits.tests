@@ -1,0 +1,105 @@
+// A world does the same thing wherever it runs. So a test of the picture runs a twin of the page's
+// world, asks it where things are, and looks for them there.
+import shading { Vec2, vec2 }
+import test_tabs { BrowserTab, TestColor, css, open_blank_tab, wait }
+import ./art/stage
+import ./nest/geometry { center_of }
+import ./rules/grid
+import ./rules/paper { Dye }
+import ./world { World }
+
+const canvas = css("canvas")
+pub const frame_time = 250ms
+
+// `scale` is the pixels in a tile, and `left` is where the room begins.
+pub data Visit { tab: BrowserTab, twin: World, scale: F32, left: F32 }
+
+pub fn Visit.new(seed: Int) -> Visit {
+  tab = open_blank_tab()
+  tab.add_gpu()
+  tab.resize(1280, 800)
+  tab.set_frame_rate(4)
+  tab.visit("/")
+  tab.set_gpu_drawing(false)
+  box = tab.bounding_box(canvas)
+  aspect = F32(box.width) / F32(box.height)
+  twin = World.furnished(aspect, seed)
+  camera = stage.framing(twin.size, aspect)
+  Visit { tab, twin, scale: F32(box.height) / camera.size.y, left: camera.top_left.x }
+}
+
+// Lets some frames pass, and draws the last.
+pub fn Visit.watch(edit self, frames: Size) {
+  for frame in 1..=frames {
+    @tab.set_gpu_drawing(frame == frames)
+    wait(frame_time)
+    @twin.step(0.25)
+  }
+}
+
+// Draws one frame, and leaves the twin as it is.
+pub fn Visit.draw(self) {
+  @tab.set_gpu_drawing(true)
+  wait(frame_time)
+  @tab.set_gpu_drawing(false)
+}
+
+pub fn Visit.color_at(self, at: Vec2) -> TestColor {
+  @tab.color_at(canvas, F64((at.x - @left) * @scale), F64(at.y * @scale))
+}
+
+// The pointer can only be at a whole pixel, so this returns where it really went.
+pub fn Visit.point_at(self, at: Vec2) -> ignorable Vec2 {
+  pixel = ((at - vec2(@left, 0)) * @scale).map(shading.round)
+  @tab.point_at(canvas, F64(pixel.x), F64(pixel.y))
+  pixel / @scale + vec2(@left, 0)
+}
+
+pub fn Visit.is_clear_of_wasps(self, at: Vec2) -> Bool {
+  @twin.swarm.wasps.all(wasp => (wasp.body.at - wasp.body.facing * 1.2 - at).length() > 2.8)
+}
+
+pub fn brightness(color: TestColor) -> Int { max(color.r, max(color.g, color.b)) }
+pub fn is_wood(color: TestColor) -> Bool { color.b + 30 < color.g + 20 < color.r < 190 }
+pub fn is_wall(color: TestColor) -> Bool { color.r < color.b < 90 }
+
+// The dye that a color is most like, however brightly it's lit.
+pub fn dye_of(color: TestColor) -> Dye? {
+  if brightness(color) < 90 { return none }
+  Dye.all.min_by(dye => {
+    (r, g, b) = (Int(dye.hex >> 16), Int((dye.hex >> 8) & 255), Int(dye.hex & 255))
+    (mine, its) = (brightness(color), max(r, max(g, b)))
+    (color.r * its - r * mine).abs() * 255 / its
+      + (color.g * its - g * mine).abs() * 255 / its
+      + (color.b * its - b * mine).abs() * 255 / its
+  })
+}
+
+fn Visit.dye_at(self, at: Vec2) -> Dye? {
+  @twin.building.ledger.arcs[try @twin.building.envelope.arc_at(at)].dye
+}
+
+// Tiles of one kind that have arcs of one color all round them, so that a pixel isn't a blend.
+pub fn Visit.bands(self, kind: grid.Tile = :paper) -> List<(Vec2, Dye)> {
+  tiles = @twin.building.cutaway.tiles
+  var bands = List<(Vec2, Dye)>()
+  for spot, tile in tiles {
+    is_by_the_cut =
+      kind == :paper and grid.around(spot, 1).any(near => tiles[near] is :hollow | :wood)
+    if tile != kind or is_by_the_cut { continue }
+
+    at = center_of(spot)
+    dye = @dye_at(at) else continue
+    is_band = every k in 0..16 {
+      @dye_at(at + shading.direction(F32(k) * 2.4) * (F32(k) * 0.025)) == dye
+    }
+
+    if is_band and @is_clear_of_wasps(at) { bands.push((at, dye)) }
+  }
+
+  bands
+}
+
+pub fn arcs_shown(tab: BrowserTab) -> Int {
+  tab.texts(css(".tally"))[0].cut(' ').0.replace(",", "").to_int() else panic("no count of arcs")
+}
