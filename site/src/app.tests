@@ -64,6 +64,35 @@ fn expect_cells(visit: Visit) {
   expect striped > 10 and capped > 2
 }
 
+fn expect_grubs(visit: Visit) {
+  var seen = 0
+  for index, cell in visit.twin.building.cutaway.cells {
+    (growth, at) = (visit.twin.brood.growth[index], center_of(cell.door) - vec2(0, 0.3))
+    if visit.twin.building.is_cold(cell) or not visit.is_clear_of_wasps(at) { continue }
+    color = visit.color_at(at)
+    if 0 < growth < 0.1 { expect brightness(color) < 110 }
+    if 0.35 < growth < 0.55 {
+      expect color.r > 200 and color.r > color.b + 60
+      seen += 1
+    }
+  }
+
+  expect seen > 2
+}
+
+fn expect_stalks(visit: Visit) {
+  building = visit.twin.building
+  var seen = 0
+  for index in comb.first_cells(building.cutaway) {
+    at = center_of(building.cutaway.cells[index].top()) - vec2(0, 1.1)
+    if not visit.is_clear_of_wasps(at) { continue }
+    expect dye_of(visit.color_at(at)) == building.ledger.arcs[building.cell_arcs[index][0]].dye
+    seen += 1
+  }
+
+  expect seen > 1
+}
+
 fn expect_wasps(visit: Visit) {
   var seen = 0
   for id, wasp in visit.twin.swarm.wasps {
@@ -91,6 +120,8 @@ test "the first screen shows everything where the world has it, and in its own c
   expect_sheets(visit)
   expect_arcs(visit)
   expect_cells(visit)
+  expect_grubs(visit)
+  expect_stalks(visit)
   expect_wasps(visit)
 }
 
