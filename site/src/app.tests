@@ -84,7 +84,7 @@ fn expect_stalks(visit: Visit) {
   building = visit.twin.building
   var seen = 0
   for index in comb.first_cells(building.cutaway) {
-    at = center_of(building.cutaway.cells[index].top()) - vec2(0, 1.1)
+    at = center_of(building.cutaway.cells[index].top()) - vec2(0, 1.62)
     if not visit.is_clear_of_wasps(at) { continue }
     expect dye_of(visit.color_at(at)) == building.ledger.arcs[building.cell_arcs[index][0]].dye
     seen += 1
@@ -147,6 +147,12 @@ test "a draft from the pointer frosts the cells on its side" {
     color = visit.color_at(at)
     expect color.b > color.r and color.b > 150
   }
+
+  // Pressing blows harder, and here that chills every cell.
+  cells = building.cutaway.cells.size
+  visit.tab.pointer_down()
+  wait(2s)
+  expect visit.tab.is_visible("{cells} cells are cold, so the wasps are wrapping the right side.")
 }
 
 test "a browser with no GPU is told so" {
