@@ -207,7 +207,7 @@ test "a child empties the attic and draws a rafter, and wasps come" {
   wait(20s)
   visit.draw()
   expect is_wood(visit.color_at(vec2(88, 12))) and is_wall(visit.color_at(vec2(95, 12)))
-  expect arcs_shown(tab) > 10 and tab.texts(css(".tally"))[0].ends_with(" · 14 wasps")
+  expect arcs_shown(tab) > 10 and tab.texts(css(".tally"))[0].ends_with(" · 20 wasps")
 
   tab.pointer_down()
   tab.pointer_up()

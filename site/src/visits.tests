@@ -90,8 +90,8 @@ pub fn Visit.bands(self, kind: grid.Tile = :paper) -> List<(Vec2, Dye)> {
 
     at = center_of(spot)
     dye = @dye_at(at) else continue
-    is_band = every k in 0..16 {
-      @dye_at(at + shading.direction(F32(k) * 2.4) * (F32(k) * 0.025)) == dye
+    is_band = every k in 0..64 {
+      @dye_at(at + shading.direction(F32(k) * 2.4) * (F32(k) * 0.006)) == dye
     }
 
     if is_band and @is_clear_of_wasps(at) { bands.push((at, dye)) }

@@ -17,7 +17,7 @@ import ./rules/cutaway { Cell }
 import ./rules/paper { Dye }
 
 const most_nests = 6
-const founding_wasps = 14
+const founding_wasps = 20
 const most_wasps_in_a_nest = 36
 const most_hatched_wasps = 60
 const longest_step: F32 = 0.05

@@ -103,6 +103,7 @@ test "wasps with nothing to build help another nest, and then nurse the young" {
   world.run_for(500)
   expect world.is_finished()
     and world.swarm.wasps.any(wasp => wasp.errand is :nursing(_) and wasp.body.is_inside)
+  expect world.swarm.wasps.count(wasp => wasp.nest == 0) > world.swarm.wasps.size / 2
 }
 
 test "a visit starts by day, and the night asks for thicker walls" {

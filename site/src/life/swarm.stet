@@ -122,9 +122,11 @@ fn Swarm.choose_errand(edit self, id: Size, edit building: Building, board: [Pin
     return :fetching(sheet)
   }
 
-  if @rng.chance(0.85) { return :idle }
-  cells = building.cutaway.cells.filter(cell => cell.nest == @wasps[id].nest)
-  :nursing(@rng.choice(cells) else return :idle)
+  // Any nest's cell will do, so idle wasps spread out among the nests by their size.
+  if @wasps[id].body.is_inside or @rng.chance(0.8) { return :idle }
+  cell = @rng.choice(building.cutaway.cells) else return :idle
+  @wasps[id].nest = cell.nest
+  :nursing(cell)
 }
 
 // A wasp whose own nest needs nothing joins one that does, unless it has to get out first.

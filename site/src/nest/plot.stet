@@ -18,14 +18,15 @@ pub fn Plot.center(self) -> Vec2 { center_of(@anchor) + vec2(0, F32(@radius)) }
 // The outer part of the ball is left for the wall.
 pub fn Plot.most_cells(self) -> Int { (@radius - 6) * (@radius - 6) * 3 / 8 }
 
-// The largest plot under a rafter, and of several, the one that's nearest its middle.
+// The best plot under a rafter. A larger one is better, and so is one that's nearer the middle.
 pub fn best_under(beam: Rafter, cutaway: Cutaway, taken: [Plot]) -> Plot? {
-  var best: Plot? = none
+  var best: Plot? = none, best_worth: F32 = -1000
   for anchor in anchors_under(beam, cutaway) {
-    for radius in (best?.radius else smallest - 1) + 1..=largest {
+    off_center = (center_of(anchor) - beam.from.mix(beam.to, 0.5)).length() / 6
+    for radius in (best_worth + off_center + 1).to_int_clamped(smallest, largest + 1)..=largest {
       wanted = Plot { anchor, radius }
       if not wanted.is_free(cutaway, taken) { break }
-      best = wanted
+      (best, best_worth) = (wanted, F32(radius) - off_center)
     }
   }
 

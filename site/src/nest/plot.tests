@@ -22,3 +22,8 @@ test "a second nest keeps out of the space that the first will need" {
   second = plot_under(vec2(0.5, 5.5), vec2(120.5, 5.5), [first]) else panic("no plot")
   expect 14 <= second.radius <= 17 and (second.center() - first.center()).length() > 41
 }
+
+test "a nest doesn't move to the end of a sloping rafter for a little more space" {
+  found = plot_under(vec2(40.5, 22.5), vec2(80.5, 14.5)) else panic("no plot")
+  expect (found.center().x - 60.5).abs() < 5
+}
