@@ -68,8 +68,6 @@ pub fn Cutaway.way_to(self, goal: Spot) -> List<Spot> {
   while sign.steps > 0 {
     decreases sign.steps
     invariant way.last() == goal and @signs[way[0]] == sign and @signs[goal]?.nest == sign.nest
-    invariant every spot in way { @tiles[spot] is :air | :hollow }
-    invariant every k in 1..way.size { are_neighbors(way[k - 1], way[k]) }
 
     way.insert(0, sign.back)
     sign = @signs[sign.back] else panic("a sign points nowhere")

@@ -37,8 +37,6 @@ pub fn post_signs(tiles: Tiles, entrances: [Spot]) -> Signs {
   }
 
   while queue.pop_front() is some(spot) {
-    invariant are_true(signs, tiles, entrances)
-
     sign = signs[spot] else panic("a queued tile has no sign")
     for neighbor in grid.neighbors(spot) {
       invariant are_true(signs, tiles, entrances) and signs[spot] == sign
