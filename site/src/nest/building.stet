@@ -30,6 +30,10 @@ pub type Building {
   pub readonly nests: List<Nest> = [],
   pub readonly cell_arcs: List<List<Size>> = [],
 }
+  // The walls that the frost, the caption and the foreman read are never out of date.
+  claim every index, nest in @nests {
+    nest.walls == warmth.measure_walls(@cutaway, index, nest.chills)
+  }
 
 pub fn Building.new(width: Int, height: Int) -> Building {
   Building { cutaway: Cutaway(width, height) }
@@ -43,7 +47,7 @@ pub fn Building.bite(edit self, wasp: Int, sheet: Size) -> Bool { @ledger.bite(w
 
 pub fn Building.add_wood(edit self, spots: [Spot]) {
   for spot in spots { @cutaway.fill(spot, :wood) }
-  @measure_walls()
+  measure_walls(edit @nests, @cutaway)
 }
 
 // Starts a nest, whose first cell is left for a wasp to build.
@@ -55,6 +59,7 @@ pub fn Building.found(edit self, plot: Plot) -> Bool {
   // Its room is set aside now, so that no rafter or neighbor can take it first.
   _ = @cutaway.tunnel(cell.nest, comb.room_for(cell), doorstep)
   @nests.push(Nest { plot })
+  measure_walls(edit @nests, @cutaway)
   true
 }
 
@@ -63,16 +68,28 @@ pub fn Building.found(edit self, plot: Plot) -> Bool {
 pub fn Building.set_chills(edit self, nest: Size, chills: Chills) {
   if @nests[nest].chills == chills { return }
   @nests[nest].chills = chills
-  @measure_walls()
+  measure_walls(edit @nests, @cutaway)
 }
 
-fn Building.measure_walls(edit self) {
-  for index, edit nest in @nests {
-    nest.walls = warmth.measure_walls(@cutaway, index, nest.chills)
+fn measure_walls(edit nests: List<Nest>, cutaway: Cutaway) {
+  claim nests.size == old nests.size
+  claim every index, nest in nests {
+    nest.plot == (old nests)[index].plot
+      and nest.chills == (old nests)[index].chills
+      and nest.walls == warmth.measure_walls(cutaway, index, nest.chills)
+  }
+
+  for index, edit nest in nests {
+    nest.walls = warmth.measure_walls(cutaway, index, nest.chills)
   }
 }
 
-pub fn Building.is_cold(self, cell: Cell) -> Bool { warmth.is_cold(cell, @nests[cell.nest].walls) }
+pub fn Building.is_cold(self, cell: Cell) -> Bool {
+  claim result
+    == warmth.is_cold(cell, warmth.measure_walls(@cutaway, cell.nest, @nests[cell.nest].chills))
+
+  warmth.is_cold(cell, @nests[cell.nest].walls)
+}
 
 pub fn Building.cell_count(self, nest: Size) -> Size {
   @cutaway.cells.count(cell => cell.nest == nest)
@@ -103,25 +120,25 @@ pub fn Building.lay_arc(edit self, wasp: Int, job: Job) -> Bool {
       and not warmth.has_cold_cell(old @cutaway, cell.nest, (old @nests)[cell.nest].chills)
   }
 
-  is_laid = match job {
+  match job {
     :shell(index) => @extend_shell(wasp, index)
     :cell(cell) => @extend_cell(wasp, cell)
   }
-
-  @measure_walls()
-  is_laid
 }
 
+// Even a shell that's refused may have moved the entrance.
 fn Building.extend_shell(edit self, wasp: Int, index: Size) -> Bool {
-  if not @envelope.make_room(index, edit @cutaway) { return false }
-  @envelope.extend(index, @ledger.lay(wasp), edit @cutaway)
-  true
+  has_room = @envelope.make_room(index, edit @cutaway)
+  if has_room { @envelope.extend(index, @ledger.lay(wasp), edit @cutaway) }
+  measure_walls(edit @nests, @cutaway)
+  has_room
 }
 
 fn Building.extend_cell(edit self, wasp: Int, cell: Cell) -> Bool {
   if not @cutaway.cells.has(cell) {
     if not @cutaway.add_cell(cell, comb.room_for(cell), @nests[cell.nest].chills) { return false }
     @cell_arcs.push([])
+    measure_walls(edit @nests, @cutaway)
   }
 
   edit arcs = @cell_arcs[@cutaway.cells.find(cell) else panic("the cell was just added")]
@@ -135,7 +152,7 @@ fn Building.extend_cell(edit self, wasp: Int, cell: Cell) -> Bool {
 pub fn Building.job_to_cover(edit self, nest: Size, gap: Spot, flow: Vec2, edit rng: Rng) -> Job? {
   if entrance.porch_at(@cutaway, gap) == nest {
     _ = entrance.lengthen(edit @cutaway, nest)
-    @measure_walls()
+    measure_walls(edit @nests, @cutaway)
     return none
   }
 

@@ -13,6 +13,11 @@ const spare_wall = 2
 // `taken` has the jobs that other wasps are on their way to. There's no job if the nest needs
 // nothing just now.
 pub fn choose_job(edit building: Building, nest: Size, taken: [Job], edit rng: Rng) -> Job? {
+  // While one of the nest's cells is cold, no mouthful is sent to a cell.
+  claim if warmth.has_cold_cell(old building.cutaway, nest, (old building.nests)[nest].chills) {
+    result is not some(:cell(_))
+  }
+
   if building.cell_count(nest) == 0 {
     return Job.cell(try comb.first_cell(nest, building.nests[nest].plot.anchor))
   }
