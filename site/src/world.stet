@@ -122,10 +122,17 @@ pub fn World.step(edit self, seconds: F32) {
   if seconds <= 0 { return }
   @restock()
   @spread_out()
-  outside = Weather { night: @night(), draft_at: @draft.at, draft: @draft.strength }
-  for nest in 0..@building.nests.size {
-    @building.set_chills(nest, outside.chills(@building, nest))
-  }
+  @outside().chill_nests(edit @building)
+  @work(seconds)
+}
+
+fn World.outside(self) -> Weather {
+  Weather { night: @night(), draft_at: @draft.at, draft: @draft.strength }
+}
+
+fn World.work(edit self, seconds: F32) {
+  // Nothing is built until every nest feels the weather as it is now.
+  proved require @outside().is_felt_by(@building)
 
   parts = (seconds / longest_step).ceil().to_int_clamped(1, 1000)
   for _ in 0..parts { @advance(seconds / F32(parts)) }

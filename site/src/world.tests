@@ -117,3 +117,67 @@ test "a visit starts by day, and the night asks for thicker walls" {
   world.run_for(40)
   expect world.night() == 0
 }
+
+// Three nests that are far apart, at x = 22, 64 and 106. The last is the smallest.
+fn three_nests() -> World {
+  var world = World.empty(2, 1)
+  for (x, y) in [(22, 8), (64, 16), (106, 30)] {
+    at = vec2(F32(x), F32(y))
+    expect world.add_rafter(Rafter { from: at - vec2(2, 0), to: at + vec2(2, 0) })
+  }
+
+  world
+}
+
+// The tiles of paper that a nest's right side needs on a still day, worked out by hand.
+table still_chill(cells: Size) -> Int {
+  0        => 1
+  1..=8    => 2
+  9..=25   => 3
+  26..=50  => 4
+  51..=83  => 5
+  84..=126 => 6
+  else     => 7
+}
+
+test "every nest needs a wall to suit its own size, and a thicker one at night" {
+  var world = three_nests()
+  world.run_for(475)
+  wanted = List.filled_by(3, nest => still_chill(world.building.cell_count(nest)))
+  expect world.night() == 0 and wanted[0] > wanted[2] > 2
+  world.step(0.01)
+  for index, chill in wanted { expect world.building.nests[index].chills[0] == chill }
+
+  world.run_for(50)
+  expect world.night() == 1
+  for index in 0..3 {
+    chill = Int(world.building.nests[index].chills[0])
+    expect 1 <= chill - still_chill(world.building.cell_count(index)) <= 2
+  }
+}
+
+fn World.is_cold(self, nest: Size) -> Bool {
+  @building.cutaway.cells.any(cell => cell.nest == nest and @building.is_cold(cell))
+}
+
+test "a draft stops any nest's nursery, until the side that faces it is wrapped" {
+  nest = each(0, 1, 2)
+  var world = three_nests()
+  world.run_for(140)
+  (side, far_side, offset) = if nest == 0 { (0, 24, vec2(20, 0)) } else { (24, 0, vec2(-20, 0)) }
+  heart = warmth.heart_of(world.building.cutaway, nest) else panic("no cells")
+  world.draft.blow(center_of(heart) + offset, 1)
+  world.run_for(2)
+  chills = copy world.building.nests[nest].chills
+  expect chills[side] >= chills[far_side] + 9 and world.is_cold(nest)
+
+  cells = world.building.cell_count(nest)
+  for _ in 0..6000 {
+    expect world.building.cell_count(nest) == cells
+    world.step(0.05)
+    if not world.is_cold(nest) { break }
+  }
+
+  wall = world.building.nests[nest].walls[side]
+  expect not world.is_cold(nest) and wall.thickness >= 12
+}

@@ -34,6 +34,11 @@ pub type Building {
   claim every index, nest in @nests {
     nest.walls == warmth.measure_walls(@cutaway, index, nest.chills)
   }
+  // Only the weather changes how much paper a nest needs.
+  claim every pub method except [set_chills] {
+    @nests.size >= old @nests.size
+      and every index, nest in old @nests { @nests[index].chills == nest.chills }
+  }
 
 pub fn Building.new(width: Int, height: Int) -> Building {
   Building { cutaway: Cutaway(width, height) }

@@ -18,6 +18,16 @@ pub fn night_at(seconds: F64) -> F32 {
   smoothstep(0.5, 0.66, hour) * smoothstep(1, 0.88, hour)
 }
 
+pub spec fn Weather.is_felt_by(self, building: Building) -> Bool {
+  every index, nest in building.nests { nest.chills == @chills(building, index) }
+}
+
+pub fn Weather.chill_nests(self, edit building: Building) {
+  claim @is_felt_by(building)
+
+  for nest in 0..building.nests.size { building.set_chills(nest, @chills(building, nest)) }
+}
+
 pub fn Weather.chills(self, building: Building, nest: Size) -> Chills {
   heart = center_of(warmth.heart_of(building.cutaway, nest) else building.nests[nest].plot.anchor)
 
