@@ -1,7 +1,7 @@
 // Children do things in any order. Whatever they do, the rules hold and the wasps don't get stuck.
 import random { Rng }
 import shading { Vec2, vec2 }
-import ./nest/geometry { center_of }
+import ./nest/geometry { spot_under }
 import ./rules/grid { Spot }
 import ./rules/paper { Dye }
 import ./rules/warmth
@@ -53,6 +53,25 @@ fn expect_open_passages(world: World) {
   }
 }
 
+// `before` is the same world at some earlier time.
+fn expect_true_arcs(world: World, before: World) {
+  (ledger, shells) = (world.building.ledger, world.building.envelope.shells)
+  placed = shells.flat_map(shell => shell.arcs) + world.building.cell_arcs.flat_map(arcs => arcs)
+  expect placed.sorted() == List.filled_by(ledger.arcs.size, k => k)
+  expect ledger.arcs.starts_with(before.building.ledger.arcs)
+
+  // The picture and the lens find an arc's time and its sheet's place by the same numbers.
+  expect world.laid_at.size == ledger.arcs.size and world.laid_at.starts_with(before.laid_at)
+  expect world.board.size == ledger.sheets.size and world.board.starts_with(before.board)
+
+  // No shell hangs in mid-air.
+  for index in before.building.envelope.shells.size..shells.size {
+    root = shells[index].shape.root
+    expect world.building.cutaway.tiles[spot_under(root)] == :wood
+      or shells[..index].any(older => older.shape.ring_at(root) <= older.rings() + 0.5)
+  }
+}
+
 fn has_cold_cell(world: World) -> Bool {
   world.building.cutaway.cells.any(cell => world.building.is_cold(cell))
 }
@@ -60,10 +79,14 @@ fn has_cold_cell(world: World) -> Bool {
 fn play_through(aspect: F32, is_furnished: Bool, moves: [Move]) {
   var world = if is_furnished { World.furnished(aspect, 1) } else { World.empty(aspect, 1) }
   for move in moves {
+    before = copy world
     play(edit world, move)
     for _ in 0..12 { world.step(1) }
+    expect_true_arcs(world, before)
     expect_open_passages(world)
   }
+
+  left_alone = copy world
 
   // However they've been hemmed in, cold cells get covered in the end.
   for _ in 0..900 {
@@ -81,6 +104,7 @@ fn play_through(aspect: F32, is_furnished: Bool, moves: [Move]) {
   }
 
   expect world.is_finished() or world.building.nests.is_empty()
+  expect_true_arcs(world, left_alone)
   expect_open_passages(world)
 }
 
@@ -95,12 +119,15 @@ fn random_move(edit rng: Rng) -> Move {
   }
 }
 
+fn play_muddle(seed: Int) {
+  var rng = random.new(seed), moves = List<Move>()
+  for _ in 0..rng.between(3, 25) { moves.push(random_move(edit rng)) }
+  play_through(if seed % 3 == 0 { 0.6 } else { 1.8 }, seed % 2 == 0, moves)
+}
+
 // The last three seeds once walled up a porch against the floor, walled one up against another
 // nest, and left cells cold for good beside an entrance that couldn't move.
 test "the rules hold through a muddle of rafters, sheets and drafts" {
   set_time_limit(3m)
-  seed = each(0, 1, 2, 3, 4, 5, 11, 126, 157)
-  var rng = random.new(seed), moves = List<Move>()
-  for _ in 0..rng.between(3, 25) { moves.push(random_move(edit rng)) }
-  play_through(if seed % 3 == 0 { 0.6 } else { 1.8 }, seed % 2 == 0, moves)
+  play_muddle(each(0, 1, 2, 3, 4, 5, 11, 126, 157))
 }

@@ -8,7 +8,7 @@ import ./life/pinboard { Pinned }
 import ./life/room
 import ./life/swarm { Swarm }
 import ./life/teacher
-import ./nest/building { Building }
+import ./nest/building { Building, keeps_arcs }
 import ./nest/geometry { between, center_of }
 import ./nest/plot
 import ./nest/rafter { Rafter }
@@ -41,6 +41,8 @@ pub type World {
   arcs_at_last_search: Size = 0,
   rng: Rng,
 }
+  // Whatever the children and the wasps do, an arc stays as it was laid.
+  claim every method { keeps_arcs(old @building, @building) }
 
 // An empty room, in the shape of a picture that's `aspect` times as wide as it's high.
 pub fn World.empty(aspect: F32, seed: Int) -> World {

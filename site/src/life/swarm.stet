@@ -1,7 +1,7 @@
 // The wasps. Each one goes round and round: to a sheet for a mouthful, and home to lay it.
 import random { Rng }
 import shading { Vec2, direction, noise, vec2 }
-import ../nest/building { Building, Job }
+import ../nest/building { Building, Job, keeps_arcs }
 import ../nest/foreman
 import ../nest/geometry { between, center_of }
 import ../nest/plot { Plot }
@@ -36,6 +36,8 @@ pub fn Swarm.add(edit self, nest: Size, body: Body) {
 }
 
 pub fn Swarm.step(edit self, edit building: Building, board: [Pinned], seconds: F32) {
+  claim keeps_arcs(old building, building)
+
   @time += F64(seconds)
   for id in 0..@wasps.size {
     @wasps[id].elapsed += seconds
@@ -87,6 +89,8 @@ fn circling_place(home: Plot, id: Size, wander: F32) -> Vec2 {
 // ## Choosing the next one
 
 fn Swarm.go_on(edit self, id: Size, edit building: Building, board: [Pinned]) {
+  claim keeps_arcs(old building, building)
+
   errand = match @wasps[id].errand {
     :fetching(sheet) if building.bite(id, sheet) => Errand.chewing(sheet)
     :carrying(job) => @try_laying(id, job, edit building, board)
@@ -131,9 +135,13 @@ fn Swarm.choose_errand(edit self, id: Size, edit building: Building, board: [Pin
 
 // A wasp whose own nest needs nothing joins one that does, unless it has to get out first.
 fn Swarm.find_job(edit self, id: Size, edit building: Building) -> Job? {
+  claim keeps_arcs(old building, building)
+
   taken = @wasps.filter_map(wasp => if wasp.errand is :carrying(job) { job } else { none })
   edit wasp = @wasps[id]
   for k in 0..(if wasp.body.is_inside { 1 } else { building.nests.size }) {
+    invariant keeps_arcs(old building, building)
+
     nest = (wasp.nest + k) % building.nests.size
     job = foreman.choose_job(edit building, nest, taken, edit @rng) else continue
     wasp.nest = nest

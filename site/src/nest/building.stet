@@ -7,7 +7,7 @@ import ../rules/paper { Dye, Ledger }
 import ../rules/warmth { Chills, Wall }
 import ./comb
 import ./entrance
-import ./envelope { Envelope }
+import ./envelope { Envelope, Shell }
 import ./plot { Plot }
 
 pub const arcs_per_cell = 4
@@ -30,6 +30,13 @@ pub type Building {
   pub readonly nests: List<Nest> = [],
   pub readonly cell_arcs: List<List<Size>> = [],
 }
+  // Each arc in the ledger is in exactly one shell or cell, and they hold nothing else.
+  claim every arc: Size {
+    places_of(arc, @envelope.shells, @cell_arcs) == (if arc < @ledger.arcs.size { 1 } else { 0 })
+  }
+  claim @cell_arcs.size == @cutaway.cells.size
+  claim every arcs in @cell_arcs { 1 <= arcs.size <= arcs_per_cell }
+  claim every pub method { keeps_arcs(old self, self) }
   // The walls that the frost, the caption and the foreman read are never out of date.
   claim every index, nest in @nests {
     nest.walls == warmth.measure_walls(@cutaway, index, nest.chills)
@@ -39,6 +46,24 @@ pub type Building {
     @nests.size >= old @nests.size
       and every index, nest in old @nests { @nests[index].chills == nest.chills }
   }
+
+spec fn places_of(arc: Size, shells: [Shell], cell_arcs: [List<Size>]) -> Int {
+  shells.sum(shell => shell.arcs.count_of(arc)) + cell_arcs.sum(arcs => arcs.count_of(arc))
+}
+
+// Every arc that had been laid is still the same mouthful, in the same ring of the same shell or
+// cell.
+pub spec fn keeps_arcs(before: Building, after: Building) -> Bool {
+  after.ledger.arcs.starts_with(before.ledger.arcs)
+    and after.cutaway.cells.starts_with(before.cutaway.cells)
+    and after.cell_arcs.size >= before.cell_arcs.size
+    and after.envelope.shells.size >= before.envelope.shells.size
+    and (every index, arcs in before.cell_arcs { after.cell_arcs[index].starts_with(arcs) })
+    and every index, shell in before.envelope.shells {
+      identical(after.envelope.shells[index].shape, shell.shape)
+        and after.envelope.shells[index].arcs.starts_with(shell.arcs)
+    }
+}
 
 pub fn Building.new(width: Int, height: Int) -> Building {
   Building { cutaway: Cutaway(width, height) }
@@ -113,10 +138,18 @@ pub fn Building.lay_arc(edit self, wasp: Int, job: Job) -> Bool {
   require @ledger.carried.has(wasp)
   require if job is :cell(cell) { cell.nest < @nests.size }
   claim if result {
-    @ledger.arcs.size == old @ledger.arcs.size + 1
-      and @ledger.arcs.last() == (old @ledger).carried.get(wasp)
+    (old @ledger).carried.get(wasp) is some(load) and @ledger.arcs == old @ledger.arcs + [load]
   } else {
     identical(@ledger, old @ledger)
+  }
+
+  // The new arc is the outermost one of the shell or cell that the job named.
+  claim if result {
+    match job {
+      :shell(index) => @envelope.shells[index].arcs.last() == old @ledger.arcs.size
+      :cell(cell) => @cutaway.cells.find(cell) is some(index)
+        and @cell_arcs[index].last() == old @ledger.arcs.size
+    }
   }
 
   // Only a cell's job adds a cell, and never while its nest has a cold one.

@@ -2,7 +2,7 @@
 import random { Rng }
 import ../rules/cutaway { Cell }
 import ../rules/grid { Spot }
-import ./building { Building, Job, arcs_per_cell }
+import ./building { Building, Job, arcs_per_cell, keeps_arcs }
 import ./comb
 import ./geometry
 import ../rules/warmth
@@ -17,6 +17,8 @@ pub fn choose_job(edit building: Building, nest: Size, taken: [Job], edit rng: R
   claim if warmth.has_cold_cell(old building.cutaway, nest, (old building.nests)[nest].chills) {
     result is not some(:cell(_))
   }
+
+  claim keeps_arcs(old building, building)
 
   if building.cell_count(nest) == 0 {
     return Job.cell(try comb.first_cell(nest, building.nests[nest].plot.anchor))

@@ -42,6 +42,12 @@ pub type Ledger {
   }
   // No bite is ever lost.
   claim @sheets.sum(sheet => sheet.bitten) == @arcs.size + @carried.size
+  // No arc is ever changed or removed, and no sheet changes its color.
+  claim every method {
+    @arcs.starts_with(old @arcs)
+      and @sheets.size >= old @sheets.size
+      and every index, sheet in old @sheets { @sheets[index].dye == sheet.dye }
+  }
 
 spec fn came_from(mouthful: Mouthful, sheets: [Sheet]) -> Bool {
   mouthful.sheet < sheets.size
