@@ -72,6 +72,18 @@ fn expect_true_arcs(world: World, before: World) {
   }
 }
 
+// This asks nothing of the measured walls: the room's air only gets near a cell at its entrance.
+fn expect_covered_cells(world: World) {
+  cutaway = world.building.cutaway
+  corner = Spot((cutaway.floor - 1) * grid.side + 1)
+  outside = reachable(corner, spot => cutaway.tiles[spot] == :air)
+  for cell in cutaway.cells {
+    expect grid.around(cell.mouth(), 5).all(spot => {
+      not outside.has(spot) or grid.distance_squared(spot, cutaway.entrances[cell.nest]) <= 25
+    })
+  }
+}
+
 fn has_cold_cell(world: World) -> Bool {
   world.building.cutaway.cells.any(cell => world.building.is_cold(cell))
 }
@@ -105,6 +117,7 @@ fn play_through(aspect: F32, is_furnished: Bool, moves: [Move]) {
 
   expect world.is_finished() or world.building.nests.is_empty()
   expect_true_arcs(world, left_alone)
+  expect_covered_cells(world)
   expect_open_passages(world)
 }
 

@@ -47,6 +47,21 @@ pub proof fn paper_only_warms(wall: Wall, cell: Cell, thickness: u8, chill: u8) 
 pub fn is_cold(cell: Cell, walls: [Wall]) -> Bool { walls.any(wall => wall.chills(cell)) }
 
 pub fn has_cold_cell(cutaway: Cutaway, nest: Size, chills: Chills) -> Bool {
+  // The rule about new cells is stated with this function, so here is what it has to mean.
+  spec measured = measure_walls(cutaway, nest, chills)
+  claim every cell in cutaway.cells {
+    every side, wall in measured {
+      if cell.nest == nest
+          and wall.gap is not none
+          and wall.thickness < chills[side]
+          and grid.distance_squared(wall.inner, cell.mouth()) <= 36 {
+        result
+      }
+    }
+  }
+
+  claim if every side, wall in measured { wall.thickness >= chills[side] } { not result }
+
   walls = measure_walls(cutaway, nest, chills)
   cutaway.cells.any(cell => cell.nest == nest and is_cold(cell, walls))
 }
@@ -55,6 +70,8 @@ pub fn has_cold_cell(cutaway: Cutaway, nest: Size, chills: Chills) -> Bool {
 
 // The middle of a nest's cells, or none if it has none.
 pub fn heart_of(cutaway: Cutaway, nest: Size) -> Spot? {
+  claim (result is none) == cutaway.cells.all(cell => cell.nest != nest)
+
   cells = cutaway.cells.filter(cell => cell.nest == nest)
   if cells.is_empty() { return none }
   x = cells.sum(cell => grid.column(cell.mouth())) + cells.size / 2
@@ -64,6 +81,9 @@ pub fn heart_of(cutaway: Cutaway, nest: Size) -> Spot? {
 
 // The wall on each side, or no walls for a nest that has no cells.
 pub fn measure_walls(cutaway: Cutaway, nest: Size, chills: Chills) -> List<Wall> {
+  claim result.size == (if cutaway.cells.any(cell => cell.nest == nest) { side_count } else { 0 })
+  claim every side, wall in result { wall.chill == chills[side] }
+
   heart = heart_of(cutaway, nest) else return []
   List.filled_by(side_count, side => measure_wall(cutaway, heart, side, chills[side]))
 }
@@ -74,13 +94,55 @@ const strides: List<(Int, Int)> = List.filled_by(side_count, side => {
   ((across * 1000.0).round().to_int_clamped(), (down * 1000.0).round().to_int_clamped())
 })
 
+// The tile that's this many steps from the heart, toward one side.
+fn toward(side: Side, heart: Spot, steps: Int) -> Spot? {
+  (across, down) = strides[side]
+  grid.shifted(heart, (across * steps + 500).floor_div(1000), (down * steps + 500).floor_div(1000))
+}
+
 // Walks outward from the heart, through the hollow and then through the wall.
 fn measure_wall(cutaway: Cutaway, heart: Spot, side: Side, chill: u8) -> Wall {
-  (across, down) = strides[side]
+  claim result.chill == chill
+
+  // If the walk first meets paper at step `first`, or meets none, and comes out at step `out` into
+  // air that may be papered, then the wall is just what lies between.
+  claim every out in 1..2 * grid.side {
+    every first in 1..=out {
+      if toward(side, heart, out) is some(spot)
+          and cutaway.tiles[spot] == :air
+          and not is_left_open(spot, cutaway)
+          and crosses_wall(cutaway, heart, side, first, out) {
+        result.gap == spot and spans(result, heart, side, first, out)
+      }
+    }
+  }
+
   var wall = Wall { inner: heart, gap: none, thickness: 0, chill }
   for steps in 1..2 * grid.side {
-    right = (across * steps + 500).floor_div(1000)
-    spot = grid.shifted(heart, right, (down * steps + 500).floor_div(1000)) else break
+    invariant every k in 1..steps {
+      toward(side, heart, k) is some(passed) and cutaway.tiles[passed] is :hollow | :comb | :paper
+    }
+
+    invariant every first in 1..=steps {
+      if crosses_wall(cutaway, heart, side, first, steps) { spans(wall, heart, side, first, steps) }
+    }
+
+    prove every first in 1..=steps + 1 {
+      if crosses_wall(cutaway, heart, side, first, steps + 1) {
+        crosses_wall(cutaway, heart, side, min(first, steps), steps)
+      }
+    }
+
+    prove every out in steps + 1..2 * grid.side {
+      every first in 1..=out {
+        if crosses_wall(cutaway, heart, side, first, out) {
+          toward(side, heart, steps) is some(next)
+            and cutaway.tiles[next] is :hollow | :comb | :paper
+        }
+      }
+    }
+
+    spot = toward(side, heart, steps) else break
     match cutaway.tiles[spot] {
       :hollow | :comb if wall.thickness == 0 => wall.inner = spot
       :hollow | :comb | :paper => wall.thickness += 1
@@ -95,10 +157,32 @@ fn measure_wall(cutaway: Cutaway, heart: Spot, side: Side, chill: u8) -> Wall {
   wall
 }
 
+spec fn crosses_wall(cutaway: Cutaway, heart: Spot, side: Side, first: Int, out: Int) -> Bool {
+  every steps in 1..out {
+    toward(side, heart, steps) is some(spot) and match cutaway.tiles[spot] {
+      :hollow | :comb => steps != first
+      :paper => steps >= first
+      else => false
+    }
+  }
+}
+
+spec fn spans(wall: Wall, heart: Spot, side: Side, first: Int, out: Int) -> Bool {
+  wall.thickness == out - first
+    and wall.inner == (if first == 1 { some(heart) } else { toward(side, heart, first - 1) })
+}
+
 // ## Air that stays open
 
 // A shell is too coarse to fill the tile beside such air without filling that too.
 fn is_left_open(spot: Spot, cutaway: Cutaway) -> Bool {
+  // A wall that ends in such air never counts as thin, so there has to be little of it.
+  claim if result {
+    (any entrance in cutaway.entrances { grid.distance_squared(spot, entrance) <= 20 })
+      or cutaway.floor - grid.row(spot) <= 4
+      or any near in grid.around(spot, 1) { cutaway.tiles[near] == :flyway }
+  }
+
   cutaway.entrances.any(entrance => is_on_porch(spot, entrance, margin: 1))
     or is_in_crawl_space(spot, cutaway, margin: 1)
     or grid.around(spot, 1).any(near => cutaway.tiles[near] == :flyway)

@@ -64,3 +64,17 @@ test "the cold reaches further in from a thinner wall" {
   thinner = Wall { ..wall, thickness: 1 }
   expect thinner.chills(cell_at(20, 21)) and not thinner.chills(cell_at(21, 21))
 }
+
+test "the walls are measured evenly, all the way round" {
+  var nest = bare_nest()
+  wrap(edit nest, 12)
+  walls = measure_walls(nest, 0, evenly(5))
+  expect walls[bottom].gap is none  // That side has the entrance.
+  for side, wall in walls {
+    if side == bottom { continue }
+    angle = (F64(side) * 7.5).to_radians()
+    gap = wall.gap else panic("no gap on side {side}")
+    expect F64(grid.column(gap)).is_near(20.0 + 13.0 * angle.cos(), 1.3)
+    expect F64(grid.row(gap)).is_near(20.0 + 13.0 * angle.sin(), 1.3)
+  }
+}
