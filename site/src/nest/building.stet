@@ -34,12 +34,18 @@ pub type Building {
   claim every arc: Size {
     places_of(arc, @envelope.shells, @cell_arcs) == (if arc < @ledger.arcs.size { 1 } else { 0 })
   }
-  claim @cell_arcs.size == @cutaway.cells.size
+  claim @cell_arcs.size == @cutaway.cells.size and @nests.size == @cutaway.entrances.size
   claim every arcs in @cell_arcs { 1 <= arcs.size <= arcs_per_cell }
   claim every pub method { keeps_arcs(old self, self) }
   // The walls that the frost, the caption and the foreman read are never out of date.
   claim every index, nest in @nests {
     nest.walls == warmth.measure_walls(@cutaway, index, nest.chills)
+  }
+  // No method adds a cell to a nest that has a cold one.
+  claim every pub method {
+    every index in old @cutaway.cells.size..@cutaway.cells.size {
+      not (old self).has_cold_cell(@cutaway.cells[index].nest)
+    }
   }
   // Only the weather changes how much paper a nest needs.
   claim every pub method except [set_chills] {
@@ -112,6 +118,10 @@ fn measure_walls(edit nests: List<Nest>, cutaway: Cutaway) {
   for index, edit nest in nests {
     nest.walls = warmth.measure_walls(cutaway, index, nest.chills)
   }
+}
+
+spec fn Building.has_cold_cell(self, nest: Size) -> Bool {
+  nest >= @nests.size or warmth.has_cold_cell(@cutaway, nest, @nests[nest].chills)
 }
 
 pub fn Building.is_cold(self, cell: Cell) -> Bool {

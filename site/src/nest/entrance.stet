@@ -7,7 +7,7 @@ import ../rules/warmth
 // Lengthens the nest's tunnel until `paper` won't be in front of it. It returns false if that can't
 // be done, or if the paper would be in the way of any entrance.
 pub fn keep_clear(edit cutaway: Cutaway, nest: Size, paper: [Spot]) -> Bool {
-  claim cutaway.cells == old cutaway.cells
+  claim cutaway.cells == old cutaway.cells and cutaway.entrances.size == old cutaway.entrances.size
 
   if paper.any(spot => is_reserved(cutaway, spot, nest)) { return false }
   while paper.any(spot => is_under(spot, cutaway.entrances[nest])) {
@@ -55,7 +55,7 @@ fn is_under(spot: Spot, entrance: Spot) -> Bool {
 
 // Moves the entrance down by a tile, at the end of a tunnel that's three wide.
 pub fn lengthen(edit cutaway: Cutaway, nest: Size) -> Bool {
-  claim cutaway.cells == old cutaway.cells
+  claim cutaway.cells == old cutaway.cells and cutaway.entrances.size == old cutaway.entrances.size
 
   next = next_place(cutaway, nest) else return false
   entrance = cutaway.entrances[nest]

@@ -125,6 +125,9 @@ fn Envelope.is_bare(self, spot: Spot, cutaway: Cutaway) -> Bool {
 // Gets a shell ready for another arc, which may take lengthening the nest's entrance. It returns
 // false, and closes the shell, if the arc would be in the way of an entrance.
 pub fn Envelope.make_room(edit self, index: Size, edit cutaway: Cutaway) -> Bool {
+  spec before = (old @shells)[index]
+  claim identical(@shells, (old @shells).with_item_at(index, Shell { ..before, is_open: result }))
+
   edit shell = @shells[index]
   if not shell.is_open { return false }
   shell.is_open = entrance.keep_clear(edit cutaway, shell.nest, shell.footprint(shell.rings() + 1))
@@ -135,7 +138,9 @@ pub fn Envelope.make_room(edit self, index: Size, edit cutaway: Cutaway) -> Bool
 }
 
 pub fn Envelope.extend(edit self, index: Size, arc: Size, edit cutaway: Cutaway) {
-  claim cutaway.cells == old cutaway.cells
+  claim identical(@shells, (old @shells).with_item_at(index, @shells[index]))
+  claim @shells[index].arcs == (old @shells)[index].arcs + [arc]
+  claim cutaway.cells == old cutaway.cells and cutaway.entrances.size == old cutaway.entrances.size
 
   @shells[index].arcs.push(arc)
   shell = @shells[index]
