@@ -186,6 +186,24 @@ test "a child pins up a sheet, and can pause and hurry the wasps" {
   expect arcs_shown(tab) > arcs + 70
 }
 
+test "the paper runs out when it isn't kept coming, and comes again when it is" {
+  set_time_limit(10m)
+  var visit = Visit(first_seed)
+  tab = visit.tab
+  tab.click("Pause")
+  tab.click("Keep the paper coming")
+  visit.twin.is_restocked = false
+  sheets = visit.twin.board.size
+  visit.skip_ahead(170)
+  expect tab.is_visible("The wasps have no paper. Pin up a sheet!")
+  expect arcs_shown(tab) == sheets * paper.sheet_size
+
+  tab.click("Keep the paper coming")
+  visit.twin.is_restocked = true
+  visit.skip_ahead(15)
+  expect arcs_shown(tab) > sheets * paper.sheet_size + 20
+}
+
 test "a child empties the attic and draws a rafter, and wasps come" {
   set_time_limit(10m)
   visit = Visit(first_seed)

@@ -37,6 +37,20 @@ pub fn Visit.watch(edit self, frames: Size) {
   }
 }
 
+// Fast-forwards a paused page by some of the world's seconds, and pauses it again.
+pub fn Visit.skip_ahead(edit self, seconds: Size) {
+  @tab.click("Fast forward")
+  @tab.click("Pause")
+  wait(frame_time * seconds)
+  @tab.click("Pause")
+  @tab.click("Fast forward")
+  for _ in 0..seconds { @twin.step(1) }
+
+  // The tally shows that the two have kept in step.
+  wait(500ms)
+  expect arcs_shown(@tab) == @twin.laid_at.size
+}
+
 // Draws one frame, and leaves the twin as it is.
 pub fn Visit.draw(self) {
   @tab.set_gpu_drawing(true)
