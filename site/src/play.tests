@@ -88,7 +88,8 @@ fn has_cold_cell(world: World) -> Bool {
   world.building.cutaway.cells.any(cell => world.building.is_cold(cell))
 }
 
-fn play_through(aspect: F32, is_furnished: Bool, moves: [Move]) {
+// `look` sees the world after each move, and once more when it has been left to finish.
+fn play_through(aspect: F32, is_furnished: Bool, moves: [Move], look: fn(World)) {
   var world = if is_furnished { World.furnished(aspect, 1) } else { World.empty(aspect, 1) }
   for move in moves {
     before = copy world
@@ -96,6 +97,7 @@ fn play_through(aspect: F32, is_furnished: Bool, moves: [Move]) {
     for _ in 0..12 { world.step(1) }
     expect_true_arcs(world, before)
     expect_open_passages(world)
+    look(world)
   }
 
   left_alone = copy world
@@ -119,6 +121,7 @@ fn play_through(aspect: F32, is_furnished: Bool, moves: [Move]) {
   expect_true_arcs(world, left_alone)
   expect_covered_cells(world)
   expect_open_passages(world)
+  look(world)
 }
 
 fn random_move(edit rng: Rng) -> Move {
@@ -132,15 +135,15 @@ fn random_move(edit rng: Rng) -> Move {
   }
 }
 
-fn play_muddle(seed: Int) {
+pub fn play_muddle(seed: Int, look: fn(World)) {
   var rng = random.new(seed), moves = List<Move>()
   for _ in 0..rng.between(3, 25) { moves.push(random_move(edit rng)) }
-  play_through(if seed % 3 == 0 { 0.6 } else { 1.8 }, seed % 2 == 0, moves)
+  play_through(if seed % 3 == 0 { 0.6 } else { 1.8 }, seed % 2 == 0, moves, look)
 }
 
 // The last three seeds once walled up a porch against the floor, walled one up against another
 // nest, and left cells cold for good beside an entrance that couldn't move.
 test "the rules hold through a muddle of rafters, sheets and drafts" {
   set_time_limit(3m)
-  play_muddle(each(0, 1, 2, 3, 4, 5, 11, 126, 157))
+  play_muddle(each(0, 1, 2, 3, 4, 5, 11, 126, 157), _ => {})
 }

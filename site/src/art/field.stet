@@ -5,6 +5,7 @@ import graphics { Frame, Texture }
 import shading { Camera2d, Quad, Rgb, Rgba, Vec2, rgb, rgba, saturate, transparent, vec2 }
 import ../nest/geometry { center_of }
 import ../rules/grid { Spot }
+import ../rules/warmth
 import ../world { World }
 
 const side: F32 = F32(grid.side)
@@ -30,6 +31,10 @@ fn spread(spot: Spot, radius: F32, amounts: Rgba) -> Blob {
   Blob { at: center_of(spot), radius, amounts: amounts * (0.955 / (radius * radius)) }
 }
 
+fn Blob.amounts_at(self, at: Vec2) -> Rgba {
+  @amounts * saturate(1 - ((at - @at) / @radius).length_squared()).powi(2)
+}
+
 pub fn render(edit frame: Frame, world: World, is_cut_open: Bool) -> Texture {
   blobs = gpu.Buffer.of(blobs_of(world, is_cut_open))
   frame.render_to_texture(resolution, resolution, transparent, (edit pass) => {
@@ -38,10 +43,7 @@ pub fn render(edit frame: Frame, world: World, is_cut_open: Bool) -> Texture {
       blobs,
       :sum,
       blob => Quad.square(blob.at, blob.radius),
-      (pixel, blob) => {
-        blob.amounts
-          * saturate(1 - ((pixel.position_2d() - blob.at) / blob.radius).length_squared()).powi(2)
-      },
+      (pixel, blob) => blob.amounts_at(pixel.position_2d()),
     )
   })
 }
@@ -55,6 +57,13 @@ fn blobs_of(world: World, is_cut_open: Bool) -> List<Blob> {
       :hollow | :comb if is_cut_open or is_doorway(spot, world) =>
         blobs.push(spread(spot, 2.4, rgba(1, 0, 0, bulk)))
       else => blobs.push(spread(spot, 3.5, rgba(0, 0, 0, bulk)))
+    }
+  }
+
+  // The blur would round a tunnel's end off and shut it, so the hollow runs on over the porch.
+  for entrance in world.building.cutaway.entrances {
+    for spot in grid.around(entrance, 3).filter(spot => warmth.is_on_porch(spot, entrance)) {
+      blobs.push(spread(spot, 2.4, rgba(1, 0, 0, 0)))
     }
   }
 
