@@ -3,9 +3,12 @@ import test_tabs { css, open_tab, wait }
 import ./life/brood
 import ./life/room
 import ./nest/comb
-import ./nest/geometry { center_of }
+import ./nest/geometry { center_of, spot_under }
 import ./origin
+import ./play
+import ./rules/grid { Spot }
 import ./rules/paper { Dye }
+import ./rules/warmth
 import ./visits { Visit, arcs_shown, brightness, dye_of, frame_time, is_wall, is_wood }
 
 with test_tabs
@@ -40,10 +43,11 @@ fn expect_arcs(visit: Visit) {
   for (at, dye) in bands { expect dye_of(visit.color_at(at)) == dye }
 }
 
-fn expect_cells(visit: Visit) {
+fn expect_cells(visit: Visit, nest: Size) {
   building = visit.twin.building
   var (striped, capped) = (0, 0)
   for index, cell in building.cutaway.cells {
+    if cell.nest != nest { continue }
     (top, growth) = (center_of(cell.top()), visit.twin.brood.growth[index])
     if growth == 0 or building.is_cold(cell) or not visit.is_clear_of_wasps(top + vec2(0, 1)) {
       continue
@@ -62,6 +66,21 @@ fn expect_cells(visit: Visit) {
   }
 
   expect striped > 10 and capped > 2
+}
+
+fn expect_frost(visit: Visit, nest: Size) {
+  building = visit.twin.building
+  var seen = 0
+  for cell in building.cutaway.cells {
+    if cell.nest != nest or not building.is_cold(cell) { continue }
+    at = center_of(cell.top())
+    if not visit.is_clear_of_wasps(at) or building.arcs_in(cell) < 3 { continue }
+    color = visit.color_at(at)
+    expect color.b > color.r and color.b > 150
+    seen += 1
+  }
+
+  expect seen > 3
 }
 
 fn expect_grubs(visit: Visit) {
@@ -119,7 +138,7 @@ test "the first screen shows everything where the world has it, and in its own c
   expect_room(visit)
   expect_sheets(visit)
   expect_arcs(visit)
-  expect_cells(visit)
+  expect_cells(visit, 0)
   expect_grubs(visit)
   expect_stalks(visit)
   expect_wasps(visit)
@@ -141,12 +160,7 @@ test "a draft from the pointer frosts the cells on its side" {
   building = visit.twin.building
   cold = building.cutaway.cells.filter(cell => building.is_cold(cell))
   expect 5 < cold.size < building.cutaway.cells.size
-  for cell in cold {
-    at = center_of(cell.top())
-    if not visit.is_clear_of_wasps(at) or building.arcs_in(cell) < 3 { continue }
-    color = visit.color_at(at)
-    expect color.b > color.r and color.b > 150
-  }
+  expect_frost(visit, 0)
 
   // Pressing blows harder, and here that chills every cell.
   cells = building.cutaway.cells.size
@@ -280,6 +294,92 @@ test "the way in can be shown, and the nest can be seen whole" {
   over_cells = visit.bands(kind: :comb)
   expect over_cells.size > 10
   for (at, dye) in over_cells { expect dye_of(visit.color_at(at)) == dye }
+}
+
+// Follows the dark of the hollow through the picture, from the porch to every comb of a nest. The
+// far wall is darker than any paper that's in front of the cut.
+fn expect_way_in(visit: Visit, nest: Size) {
+  cutaway = visit.twin.building.cutaway
+  entrance = cutaway.entrances[nest]
+  porch = [entrance + 2 * grid.side, entrance + grid.side, entrance]
+  dark = play.reachable(Spot(entrance + 3 * grid.side), spot => {
+    // A grub's cap hangs over the middle of its door.
+    is_door = cutaway.cells.any(cell => cell.door == spot)
+    at = center_of(spot) + vec2(0, if is_door { 0.6 } else { 0 })
+    (cutaway.tiles[spot] == :hollow or porch.has(spot))
+      and (not visit.is_clear_of_wasps(at) or brightness(visit.color_at(at)) < 125)
+  })
+
+  for found in comb.combs_of(cutaway, nest) {
+    expect any x in found.left..=found.right { dark.has(found.row * grid.side + x) }
+  }
+}
+
+// The tiles of a nest's tunnel, from its entrance up.
+fn tunnel_of(world: World, nest: Size) -> List<Spot> {
+  cutaway = world.building.cutaway
+  lowest = comb.combs_of(cutaway, nest).last() else panic("no comb")
+  first = cutaway.cells.find_where(cell => cell.nest == nest) else panic("no cell")
+  cutaway.passage_to(first).filter(spot => grid.row(spot) > lowest.row + 2)
+}
+
+// So that the test below can't go on passing in an easier scene.
+fn expect_awkward_scene(visit: Visit) {
+  (building, cutaway) = (visit.twin.building, visit.twin.building.cutaway)
+  hearts = [0, 1].map(nest => center_of(warmth.heart_of(cutaway, nest) else panic("no cells")))
+  expect hearts[0].x > center_of(building.nests[0].plot.anchor).x + 3
+  expect every k in 0..100 {
+    cutaway.tiles[spot_under(hearts[0].mix(hearts[1], F32(k) / 100))] is :paper | :hollow | :comb
+  }
+
+  expect Set.of(tunnel_of(visit.twin, 1).map(grid.column)).size >= 4
+  for nest in [0, 1] {
+    tunnel = tunnel_of(visit.twin, nest)
+    expect tunnel.count(spot => visit.is_clear_of_wasps(center_of(spot))) > tunnel.size / 2
+  }
+}
+
+test "a lopsided nest that has grown into another is drawn as it is, and both are drawn open" {
+  set_time_limit(10m)
+  var visit = Visit(first_seed)
+  visit.tab.click("Pause")
+  visit.found_nest(vec2(92, 20), vec2(104, 20))
+  visit.tab.click("Draft")
+  visit.skip_ahead(280, draft_at: vec2(88, 20))
+  visit.skip_ahead(10)
+
+  // A gust on the other side calls the wasps out of the tunnel.
+  visit.skip_ahead(12, draft_at: vec2(25, 25))
+  visit.skip_ahead(3)
+  expect_awkward_scene(visit)
+
+  visit.draw()
+  building = visit.twin.building
+  bands = visit.bands().filter(band => visit.is_clear_of_sheets(band.0))
+  expect bands.count(band => band.0.x < 70) > 20 and bands.count(band => band.0.x > 90) > 20
+  for (at, dye) in bands {
+    expect dye_of(visit.color_at(at)) == dye and brightness(visit.color_at(at)) >= 125
+  }
+
+  expect_stalks(visit)
+  for nest in [0, 1] {
+    expect_cells(visit, nest)
+    expect_way_in(visit, nest)
+  }
+
+  visit.tab.click("Show the way in")
+  visit.draw()
+  for index in comb.first_cells(building.cutaway) {
+    for spot in building.cutaway.passage_to(index) {
+      at = comb.lane(building.cutaway, spot)
+      if visit.is_clear_of_wasps(at) { expect visit.color_at(at).g > 200 }
+    }
+  }
+
+  visit.tab.click("Show the way in")
+  visit.skip_ahead(2, draft_at: vec2(100, 52))
+  visit.draw()
+  expect_frost(visit, 1)
 }
 
 test "at night the room is dark and the nest glows, and it outlasts the loss of the GPU" {

@@ -4,7 +4,6 @@ import shading { Vec2, vec2 }
 import ./nest/geometry { spot_under }
 import ./rules/grid { Spot }
 import ./rules/paper { Dye }
-import ./rules/warmth
 import ./world { World }
 
 type Move = rafter(from: (u8, u8), to: (u8, u8)) | sheet(Dye, (u8, u8)) | draft((u8, u8)) | calm
@@ -28,7 +27,7 @@ fn play(edit world: World, move: Move) {
 }
 
 // A plain flood, which shares nothing with the signs that the proof rests on.
-fn reachable(from: Spot, is_open: fn(Spot) -> Bool) -> Set<Int> {
+pub fn reachable(from: Spot, is_open: fn(Spot) -> Bool) -> Set<Int> {
   var seen = Set.of([Int(from)]), waiting: List<Int> = [from]
   while waiting.pop() is some(spot) {
     for next in [spot - 1, spot + 1, spot - grid.side, spot + grid.side] {

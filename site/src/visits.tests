@@ -37,18 +37,37 @@ pub fn Visit.watch(edit self, frames: Size) {
   }
 }
 
-// Fast-forwards a paused page by some of the world's seconds, and pauses it again.
-pub fn Visit.skip_ahead(edit self, seconds: Size) {
+// Fast-forwards a paused page by some of the world's seconds, and pauses it again. With the draft
+// in hand, the pointer can be pressed at a place for all of that time.
+pub fn Visit.skip_ahead(edit self, seconds: Size, draft_at: Vec2? = none) {
   @tab.click("Fast forward")
   @tab.click("Pause")
+  if draft_at is some(at) {
+    @twin.draft.blow(@point_at(at), 1)
+    @tab.pointer_down()
+  }
+
   wait(frame_time * seconds)
+  if draft_at is not none { @tab.pointer_up() }
   @tab.click("Pause")
   @tab.click("Fast forward")
   for _ in 0..seconds { @twin.step(1) }
+  @twin.draft.stop()
 
   // The tally shows that the two have kept in step.
   wait(500ms)
   expect arcs_shown(@tab) == @twin.laid_at.size
+}
+
+// Draws a rafter on a paused page, and expects a swarm to come to it.
+pub fn Visit.found_nest(edit self, from: Vec2, to: Vec2) {
+  @tab.click("Rafter")
+  start = @point_at(from)
+  @tab.pointer_down()
+  end = @point_at(to)
+  @tab.pointer_up()
+  wait(frame_time)
+  expect @twin.add_rafter(@twin.sketch_rafter(start, end) else panic("no rafter"))
 }
 
 // Draws one frame, and leaves the twin as it is.
@@ -71,6 +90,12 @@ pub fn Visit.point_at(self, at: Vec2) -> ignorable Vec2 {
 
 pub fn Visit.is_clear_of_wasps(self, at: Vec2) -> Bool {
   @twin.swarm.wasps.all(wasp => (wasp.body.at - wasp.body.facing * 1.2 - at).length() > 2.8)
+}
+
+pub fn Visit.is_clear_of_sheets(self, at: Vec2) -> Bool {
+  every index, pinned in @twin.board {
+    @twin.building.ledger.sheets[index].is_eaten() or (pinned.at - at).length() > 7.5
+  }
 }
 
 pub fn brightness(color: TestColor) -> Int { max(color.r, max(color.g, color.b)) }
