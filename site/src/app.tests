@@ -382,6 +382,30 @@ test "a lopsided nest that has grown into another is drawn as it is, and both ar
   expect_frost(visit, 1)
 }
 
+test "a sheet doesn't hide the way into a nest that's founded behind it" {
+  set_time_limit(10m)
+  var visit = Visit(first_seed)
+  visit.tab.click("Pause")
+  visit.tab.click("White paper")
+  middle = visit.point_at(vec2(99, 30))
+  visit.tab.pointer_down()
+  visit.tab.pointer_up()
+  expect visit.twin.offer_sheet(:white, middle)
+  visit.found_nest(vec2(92, 20), vec2(104, 20))
+  visit.draw()
+
+  // From the place for its first cell, down to its porch.
+  entrance = center_of(visit.twin.building.cutaway.entrances[1])
+  expect (entrance - middle).length() < 2.5
+  for down in -5..=3 {
+    expect brightness(visit.color_at(entrance + vec2(0, F32(down)))) < 125
+  }
+
+  for aside in [-1, 1] {
+    expect dye_of(visit.color_at(middle + vec2(F32(aside) * 3.2, 3))) == :white
+  }
+}
+
 test "at night the room is dark and the nest glows, and it outlasts the loss of the GPU" {
   set_time_limit(10m)
   visit = Visit(first_seed)

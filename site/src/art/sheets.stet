@@ -1,6 +1,6 @@
 // The sheets on the wall, with a bite out of them for each mouthful that has been taken.
 import gpu
-import graphics { RenderPass }
+import graphics { RenderPass, Texture }
 import shading {
   Quad, Rgb, Rgba, Vec2, abs, black, direction, exp, floor, noise, rgb, smoothstep, vec2, white,
 }
@@ -9,6 +9,7 @@ import ../nest/geometry
 import ../rules/paper { sheet_size }
 import ../world { World }
 import ./dyes
+import ./field
 import ./stage { Stage }
 
 // For each square of a sheet, how many bites come before it.
@@ -21,12 +22,12 @@ const least_light: Rgb = rgb(0.42, 0.42, 0.48)
 
 data Sheet { at: Vec2, across: Vec2, scale: F32, color: Rgb, bitten: F32 }
 
-pub fn draw(edit pass: RenderPass, world: World, stage: Stage) {
+pub fn draw(edit pass: RenderPass, world: World, stage: Stage, map: Texture) {
   pass.draw_quads(
     gpu.Buffer.of(sheets_of(world)),
     :alpha,
     sheet => Quad.square(sheet.at, 8 * sheet.scale),
-    (pixel, sheet) => sheet.color_at(pixel.position_2d(), stage),
+    (pixel, sheet) => sheet.color_at(pixel.position_2d(), stage, map),
   )
 }
 
@@ -51,7 +52,9 @@ fn sheets_of(world: World) -> List<Sheet> {
   sheets
 }
 
-fn Sheet.color_at(self, at: Vec2, stage: Stage) -> Rgba {
+fn Sheet.color_at(self, at: Vec2, stage: Stage, map: Texture) -> Rgba {
+  // A nest can grow behind a sheet. The cut goes through both, so that the way in is never hidden.
+  uncut = stage.coverage((field.sample(map, at).hollow - 0.4) * 2.2)
   local = geometry.seen_along(at - @at, @across) / @scale
   (outside, bite) = (outside_edges(local), @inside_bite(local))
   coverage = stage.coverage(max(outside, bite))
@@ -64,7 +67,7 @@ fn Sheet.color_at(self, at: Vec2, stage: Stage) -> Rgba {
   black.mix(
     with_pin(sheet, local - pinboard.pin, stage) * stage.light(at).max(least_light),
     coverage,
-  ).with_alpha(max(coverage, shadow))
+  ).with_alpha(max(coverage, shadow) * uncut)
 }
 
 fn outside_edges(local: Vec2) -> F32 { max(abs(local.x) - half_size.x, abs(local.y) - half_size.y) }
