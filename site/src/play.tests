@@ -52,6 +52,22 @@ fn expect_open_passages(world: World) {
   }
 }
 
+// A wasp that works on a cell has gone in by the entrance, and one that's in keeps to its own
+// nest's passage, give or take a corner.
+fn expect_wasps_in_passages(world: World) {
+  for wasp in world.swarm.wasps {
+    if wasp.errand is :laying(path) { expect wasp.body.is_inside == (path.job is :cell(_)) }
+    if not wasp.body.is_inside { continue }
+    expect grid.around(spot_under(wasp.body.at), 2)
+      .any(spot => world.building.cutaway.signs[spot]?.nest == wasp.nest)
+  }
+}
+
+fn pass_second(edit world: World) {
+  world.step(1)
+  expect_wasps_in_passages(world)
+}
+
 // `before` is the same world at some earlier time.
 fn expect_true_arcs(world: World, before: World) {
   (ledger, shells) = (world.building.ledger, world.building.envelope.shells)
@@ -93,7 +109,7 @@ fn play_through(aspect: F32, is_furnished: Bool, moves: [Move], look: fn(World))
   for move in moves {
     before = copy world
     play(edit world, move)
-    for _ in 0..12 { world.step(1) }
+    for _ in 0..12 { pass_second(edit world) }
     expect_true_arcs(world, before)
     expect_open_passages(world)
     look(world)
@@ -104,7 +120,7 @@ fn play_through(aspect: F32, is_furnished: Bool, moves: [Move], look: fn(World))
   // However they've been hemmed in, cold cells get covered in the end.
   for _ in 0..900 {
     if not has_cold_cell(world) { break }
-    world.step(1)
+    pass_second(edit world)
   }
 
   expect not has_cold_cell(world)
@@ -113,7 +129,7 @@ fn play_through(aspect: F32, is_furnished: Bool, moves: [Move], look: fn(World))
   world.draft.stop()
   for _ in 0..2500 {
     if world.is_finished() or world.building.nests.is_empty() { break }
-    world.step(1)
+    pass_second(edit world)
   }
 
   expect world.is_finished() or world.building.nests.is_empty()
