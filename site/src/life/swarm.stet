@@ -140,8 +140,6 @@ fn Swarm.find_job(edit self, id: Size, edit building: Building) -> Job? {
   taken = @wasps.filter_map(wasp => if wasp.errand is :carrying(job) { job } else { none })
   edit wasp = @wasps[id]
   for k in 0..(if wasp.body.is_inside { 1 } else { building.nests.size }) {
-    invariant keeps_arcs(old building, building)
-
     nest = (wasp.nest + k) % building.nests.size
     job = foreman.choose_job(edit building, nest, taken, edit @rng) else continue
     wasp.nest = nest

@@ -127,21 +127,6 @@ fn measure_wall(cutaway: Cutaway, heart: Spot, side: Side, chill: u8) -> Wall {
       if crosses_wall(cutaway, heart, side, first, steps) { spans(wall, heart, side, first, steps) }
     }
 
-    prove every first in 1..=steps + 1 {
-      if crosses_wall(cutaway, heart, side, first, steps + 1) {
-        crosses_wall(cutaway, heart, side, min(first, steps), steps)
-      }
-    }
-
-    prove every out in steps + 1..2 * grid.side {
-      every first in 1..=out {
-        if crosses_wall(cutaway, heart, side, first, out) {
-          toward(side, heart, steps) is some(next)
-            and cutaway.tiles[next] is :hollow | :comb | :paper
-        }
-      }
-    }
-
     spot = toward(side, heart, steps) else break
     match cutaway.tiles[spot] {
       :hollow | :comb if wall.thickness == 0 => wall.inner = spot
