@@ -95,7 +95,9 @@ const strides: List<(Int, Int)> = List.filled_by(side_count, side => {
 })
 
 // The tile that's this many steps from the heart, toward one side.
-fn toward(side: Side, heart: Spot, steps: Int) -> Spot? {
+spec fn toward(side: Side, heart: Spot, steps: Int) -> Spot? {
+  opaque
+
   (across, down) = strides[side]
   grid.shifted(heart, (across * steps + 500).floor_div(1000), (down * steps + 500).floor_div(1000))
 }
@@ -117,6 +119,7 @@ fn measure_wall(cutaway: Cutaway, heart: Spot, side: Side, chill: u8) -> Wall {
     }
   }
 
+  (across, down) = strides[side]
   var wall = Wall { inner: heart, gap: none, thickness: 0, chill }
   for steps in 1..2 * grid.side {
     invariant every k in 1..steps {
@@ -127,7 +130,10 @@ fn measure_wall(cutaway: Cutaway, heart: Spot, side: Side, chill: u8) -> Wall {
       if crosses_wall(cutaway, heart, side, first, steps) { spans(wall, heart, side, first, steps) }
     }
 
-    spot = toward(side, heart, steps) else break
+    right = (across * steps + 500).floor_div(1000)
+    next = grid.shifted(heart, right, (down * steps + 500).floor_div(1000))
+    prove next == toward(side, heart, steps)
+    spot = next else break
     match cutaway.tiles[spot] {
       :hollow | :comb if wall.thickness == 0 => wall.inner = spot
       :hollow | :comb | :paper => wall.thickness += 1
