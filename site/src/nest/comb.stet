@@ -74,18 +74,25 @@ pub fn bare_spot(cutaway: Cutaway, cell: Cell) -> Spot? {
 
 // The best few places for a new cell, with the best first.
 pub fn sites(cutaway: Cutaway, nest: Size, home: Plot, walls: [Wall]) -> List<Cell> {
+  claim every cell in result { cell.nest == nest }
+
   heart = center_of(warmth.heart_of(cutaway, nest) else return [])
-  ranked = edges_of(combs_of(cutaway, nest), nest)
+  places = edges_of(combs_of(cutaway, nest), nest)
     .filter(cell => nest_length(cell, home.anchor, heart) < F32(home.radius) * 1.7)
     .filter(cell => not is_blocked(cutaway, cell))
+  prove every cell in places { cell.nest == nest }
+  ranked = places
     .map(cell => (nest_length(cell, home.anchor, heart) - shelter(cell, walls), cell))
     .sorted_by(site => site.0)
+  prove every site in ranked { site.1.nest == nest }
   best = ranked.first() else return []
   ranked.filter(site => site.0 < best.0 + 2).map(site => site.1)
 }
 
 // Both ends of each comb, and the start of a new one under the last.
 fn edges_of(combs: [Comb], nest: Size) -> List<Cell> {
+  claim every cell in result { cell.nest == nest }
+
   var cells = combs.flat_map(
     comb => [comb.left - 1, comb.right + 1].filter_map(x => cell_at(nest, x, comb.row))
   )

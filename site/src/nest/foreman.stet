@@ -18,6 +18,7 @@ pub fn choose_job(edit building: Building, nest: Size, taken: [Job], edit rng: R
     result is not some(:cell(_))
   }
 
+  claim if result is some(:cell(cell)) { cell.nest == nest }
   claim keeps_arcs(old building, building)
 
   if building.cell_count(nest) == 0 {
@@ -58,6 +59,8 @@ fn wrap(edit building: Building, nest: Size, gap: Spot, edit rng: Rng) -> Job? {
 }
 
 fn unfinished_shell(building: Building, nest: Size, edit rng: Rng) -> Job? {
+  claim result is not some(:cell(_))
+
   var jobs = List<Job>()
   for index, shell in building.envelope.shells {
     if shell.nest == nest and shell.is_open { jobs.push(:shell(index)) }
@@ -68,6 +71,8 @@ fn unfinished_shell(building: Building, nest: Size, edit rng: Rng) -> Job? {
 
 // Finishes a cell, or starts one, or else adds the paper that the next one's room will take.
 fn nursery_job(edit building: Building, nest: Size, taken: [Job], edit rng: Rng) -> Job? {
+  claim if result is some(:cell(cell)) { cell.nest == nest }
+
   for index, cell in building.cutaway.cells {
     if cell.nest != nest or building.cell_arcs[index].size == arcs_per_cell { continue }
     if needs_hands(building, cell, taken) { return Job.cell(cell) }
