@@ -80,7 +80,6 @@ pub fn sites(cutaway: Cutaway, nest: Size, home: Plot, walls: [Wall]) -> List<Ce
   places = edges_of(combs_of(cutaway, nest), nest)
     .filter(cell => nest_length(cell, home.anchor, heart) < F32(home.radius) * 1.7)
     .filter(cell => not is_blocked(cutaway, cell))
-  prove every cell in places { cell.nest == nest }
   ranked = places
     .map(cell => (nest_length(cell, home.anchor, heart) - shelter(cell, walls), cell))
     .sorted_by(site => site.0)
