@@ -181,3 +181,21 @@ test "a draft stops any nest's nursery, until the side that faces it is wrapped"
   wall = world.building.nests[nest].walls[side]
   expect not world.is_cold(nest) and wall.thickness >= 12
 }
+
+fn World.arcs_around(self, nest: Size) -> Int {
+  @building.envelope.shells.sum(shell => if shell.nest == nest { shell.arcs.size } else { 0 })
+}
+
+test "a draft on a finished nest calls the wasps back from the one that they've moved on to" {
+  var world = World.furnished(1.9, 1)
+  while world.building.nests.size == 1 { world.step(1) }
+  world.run_for(30)
+  is_on_left = world.building.nests[1].plot.center().x < world.size.x / 2
+  world.draft.blow(vec2(if is_on_left { 95 } else { 25 }, 25), 1)
+  world.run_for(2)
+
+  (cells, arcs) = (world.building.cutaway.cells.size, world.arcs_around(0))
+  world.run_for(30)
+  expect world.is_cold(0) and world.arcs_around(0) > arcs + 100
+  expect world.building.cutaway.cells.size == cells
+}
