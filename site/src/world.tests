@@ -199,3 +199,17 @@ test "a draft on a finished nest calls the wasps back from the one that they've 
   expect world.is_cold(0) and world.arcs_around(0) > arcs + 100
   expect world.building.cutaway.cells.size == cells
 }
+
+// The smallest nest is finished first and its wasps move on, so later on some nests have none.
+test "a draft draws building to any nest, at any stage, whichever nest the wasps were working on" {
+  set_time_limit(2m)
+  var world = three_nests()
+  world.run_for(each(60, 220, 300, 380))
+  for nest in 0..3 {
+    var chilled = copy world
+    heart = warmth.heart_of(world.building.cutaway, nest) else panic("no cells")
+    chilled.draft.blow(center_of(heart) + vec2(if nest == 0 { 20 } else { -20 }, 0), 1)
+    chilled.run_for(30)
+    expect chilled.arcs_around(nest) > world.arcs_around(nest) + 20
+  }
+}

@@ -41,11 +41,9 @@ pub type Building {
   claim every index, nest in @nests {
     nest.walls == warmth.measure_walls(@cutaway, index, nest.chills)
   }
-  // No method adds a cell to a nest that has a cold one.
+  // No method adds a cell while there's a cold one, in any nest.
   claim every pub method {
-    every index in old @cutaway.cells.size..@cutaway.cells.size {
-      not (old self).has_cold_cell(@cutaway.cells[index].nest)
-    }
+    if (old self).has_cold_cell() { @cutaway.cells == old @cutaway.cells }
   }
   // Only the weather changes how much paper a nest needs.
   claim every pub method except [set_chills] {
@@ -120,8 +118,8 @@ fn measure_walls(edit nests: List<Nest>, cutaway: Cutaway) {
   }
 }
 
-spec fn Building.has_cold_cell(self, nest: Size) -> Bool {
-  nest >= @nests.size or warmth.has_cold_cell(@cutaway, nest, @nests[nest].chills)
+pub spec fn Building.has_cold_cell(self) -> Bool {
+  any index, nest in @nests { warmth.has_cold_cell(@cutaway, index, nest.chills) }
 }
 
 pub fn Building.is_cold(self, cell: Cell) -> Bool {

@@ -13,9 +13,12 @@ const spare_wall = 2
 // `taken` has the jobs that other wasps are on their way to. There's no job if the nest needs
 // nothing just now.
 pub fn choose_job(edit building: Building, nest: Size, taken: [Job], edit rng: Rng) -> Job? {
-  // While one of the nest's cells is cold, no mouthful is sent to a cell.
-  claim if warmth.has_cold_cell(old building.cutaway, nest, (old building.nests)[nest].chills) {
-    result is not some(:cell(_))
+  // While any cell is cold, a mouthful is only sent to a shell of a nest that has a cold one.
+  claim if (old building).has_cold_cell() and result is some(job) {
+    job is :shell(index)
+      and (old building).cutaway.cells.any(
+        cell => cell.nest == building.envelope.shells[index].nest and (old building).is_cold(cell)
+      )
   }
 
   claim if result is some(:cell(cell)) { cell.nest == nest }
