@@ -13,6 +13,9 @@ import ./visits { Visit, arcs_shown, brightness, dye_of, frame_time, is_wall, is
 
 with test_tabs
 
+// By day, paper in front of the cut is at least this bright, even if it's teal and in shadow.
+const dimmest_paper = 120
+
 fn expect_room(visit: Visit) {
   expect is_wall(visit.color_at(vec2(90, 8))) and is_wood(visit.color_at(vec2(90, 3.5)))
   expect visit.color_at(room.window(visit.twin.size) + vec2(2, -3)).b > 200
@@ -307,7 +310,7 @@ fn expect_way_in(visit: Visit, nest: Size) {
     is_door = cutaway.cells.any(cell => cell.door == spot)
     at = center_of(spot) + vec2(0, if is_door { 0.6 } else { 0 })
     (cutaway.tiles[spot] == :hollow or porch.has(spot))
-      and (not visit.is_clear_of_wasps(at) or brightness(visit.color_at(at)) < 125)
+      and (not visit.is_clear_of_wasps(at) or brightness(visit.color_at(at)) < dimmest_paper)
   })
 
   for found in comb.combs_of(cutaway, nest) {
@@ -349,7 +352,7 @@ test "a lopsided nest that has grown into another is drawn as it is, and both ar
   visit.skip_ahead(10)
 
   // A gust on the other side calls the wasps out of the tunnel.
-  visit.skip_ahead(12, draft_at: vec2(25, 25))
+  visit.skip_ahead(8, draft_at: vec2(25, 25))
   visit.skip_ahead(3)
   expect_awkward_scene(visit)
 
@@ -358,7 +361,7 @@ test "a lopsided nest that has grown into another is drawn as it is, and both ar
   bands = visit.bands().filter(band => visit.is_clear_of_sheets(band.0))
   expect bands.count(band => band.0.x < 70) > 20 and bands.count(band => band.0.x > 90) > 20
   for (at, dye) in bands {
-    expect dye_of(visit.color_at(at)) == dye and brightness(visit.color_at(at)) >= 125
+    expect dye_of(visit.color_at(at)) == dye and brightness(visit.color_at(at)) >= dimmest_paper
   }
 
   expect_stalks(visit)
@@ -398,7 +401,7 @@ test "a sheet doesn't hide the way into a nest that's founded behind it" {
   entrance = center_of(visit.twin.building.cutaway.entrances[1])
   expect (entrance - middle).length() < 2.5
   for down in -5..=3 {
-    expect brightness(visit.color_at(entrance + vec2(0, F32(down)))) < 125
+    expect brightness(visit.color_at(entrance + vec2(0, F32(down)))) < dimmest_paper
   }
 
   for aside in [-1, 1] {

@@ -23,7 +23,7 @@ fn story(world: World) -> Text {
     return "The wasps have no paper. Pin up a sheet!"
   }
 
-  cold = building.cutaway.cells.filter(cell => building.is_cold(cell))
+  cold = building.cold_cells()
   if cold.first() is some(cell) {
     side = coldest_side(building.nests[cell.nest].walls)
     return "{cold.size.with_noun("cell is", "cells are")} cold, so the wasps are wrapping {side}."

@@ -97,7 +97,9 @@ test "when the first nest is finished, another is started beside it" {
 test "wasps with nothing to build help another nest, and then nurse the young" {
   var world = World.furnished(1.9, 1)
   while world.building.nests.size == 1 { world.step(1) }
-  world.run_for(10)
+
+  // They're only lent to it while its first cell is cold, and move there once that's wrapped.
+  while world.building.cell_count(1) < 3 { world.step(1) }
   expect world.swarm.wasps.count(wasp => wasp.nest == 1) > 2 * founding_wasps
 
   world.run_for(500)
@@ -195,7 +197,7 @@ test "a draft on a finished nest calls the wasps back from the one that they've 
   world.run_for(2)
 
   (cells, arcs) = (world.building.cutaway.cells.size, world.arcs_around(0))
-  world.run_for(30)
+  world.run_for(20)
   expect world.is_cold(0) and world.arcs_around(0) > arcs + 100
   expect world.building.cutaway.cells.size == cells
 }
@@ -212,4 +214,12 @@ test "a draft draws building to any nest, at any stage, whichever nest the wasps
     chilled.run_for(30)
     expect chilled.arcs_around(nest) > world.arcs_around(nest) + 20
   }
+}
+
+test "a new nest keeps its wasps, and grows, though they're lent to one that often goes cold" {
+  var world = World.furnished(1.9, each(1, 2, 3))
+  expect world.add_rafter(Rafter { from: vec2(100, 20), to: vec2(112, 20) })
+  world.run_for(100)
+  expect world.swarm.wasps.count(wasp => wasp.nest == 1) >= founding_wasps - 5
+  expect world.building.cell_count(1) >= 3
 }

@@ -129,6 +129,12 @@ pub fn Building.is_cold(self, cell: Cell) -> Bool {
   warmth.is_cold(cell, @nests[cell.nest].walls)
 }
 
+pub fn Building.cold_cells(self) -> List<Cell> {
+  claim result.is_empty() == not @has_cold_cell()
+
+  @cutaway.cells.filter(cell => @is_cold(cell))
+}
+
 pub fn Building.cell_count(self, nest: Size) -> Size {
   @cutaway.cells.count(cell => cell.nest == nest)
 }
@@ -182,6 +188,7 @@ fn Building.extend_shell(edit self, wasp: Int, index: Size) -> Bool {
 
 fn Building.extend_cell(edit self, wasp: Int, cell: Cell) -> Bool {
   if not @cutaway.cells.has(cell) {
+    if not @cold_cells().is_empty() { return false }
     if not @cutaway.add_cell(cell, comb.room_for(cell), @nests[cell.nest].chills) { return false }
     @cell_arcs.push([])
     measure_walls(edit @nests, @cutaway)
@@ -196,6 +203,10 @@ fn Building.extend_cell(edit self, wasp: Int, cell: Cell) -> Bool {
 // The job that helps to cover a tile of air. On the nest's own porch there's none, but the entrance
 // moves down to make way.
 pub fn Building.job_to_cover(edit self, nest: Size, gap: Spot, flow: Vec2, edit rng: Rng) -> Job? {
+  claim if result is some(job) {
+    job is :shell(index) and @envelope.shells[index].nest == nest
+  }
+
   if entrance.porch_at(@cutaway, gap) == nest {
     _ = entrance.lengthen(edit @cutaway, nest)
     measure_walls(edit @nests, @cutaway)

@@ -58,6 +58,8 @@ pub fn Envelope.shell_for(
   cutaway: Cutaway,
   edit rng: Rng,
 ) -> Size? {
+  claim if result is some(index) { @shells[index].nest == nest }
+
   goal = center_of(gap)
   if @open_shell_near(nest, goal, 3.2) is some(nearby) { return nearby }
   footing = center_of(try @footing_near(gap, cutaway))

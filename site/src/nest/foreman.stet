@@ -10,8 +10,8 @@ import ../rules/warmth
 // While the cells are warm, the wasps add up to this many tiles more than a wall needs.
 const spare_wall = 2
 
-// `taken` has the jobs that other wasps are on their way to. There's no job if the nest needs
-// nothing just now.
+// A job for a wasp of this nest, which may be lent to a cold one. `taken` has the jobs that other
+// wasps are on their way to. There's no job if nothing is needed just now.
 pub fn choose_job(edit building: Building, nest: Size, taken: [Job], edit rng: Rng) -> Job? {
   // While any cell is cold, a mouthful is only sent to a shell of a nest that has a cold one.
   claim if (old building).has_cold_cell() and result is some(job) {
@@ -24,12 +24,13 @@ pub fn choose_job(edit building: Building, nest: Size, taken: [Job], edit rng: R
   claim if result is some(:cell(cell)) { cell.nest == nest }
   claim keeps_arcs(old building, building)
 
-  if building.cell_count(nest) == 0 {
-    return Job.cell(try comb.first_cell(nest, building.nests[nest].plot.anchor))
+  // The wasps share themselves evenly among the nests that are cold.
+  if building.cold_cells().min_by(cell => wrappers_of(cell.nest, building, taken)) is some(cell) {
+    return wrap_thin_wall(edit building, cell.nest, 0, edit rng)
   }
 
-  if building.cutaway.cells.any(cell => cell.nest == nest and building.is_cold(cell)) {
-    return wrap_thin_wall(edit building, nest, 0, edit rng)
+  if building.cell_count(nest) == 0 {
+    return Job.cell(try comb.first_cell(nest, building.nests[nest].plot.anchor))
   }
 
   if rng.chance(0.45) and nursery_job(edit building, nest, taken, edit rng) is some(job) {
@@ -41,8 +42,18 @@ pub fn choose_job(edit building: Building, nest: Size, taken: [Job], edit rng: R
     else nursery_job(edit building, nest, taken, edit rng)
 }
 
+fn wrappers_of(nest: Size, building: Building, taken: [Job]) -> Size {
+  taken.count(job => job is :shell(index) and building.envelope.shells[index].nest == nest)
+}
+
 // The further a wall falls short, the likelier it is to be chosen.
 fn wrap_thin_wall(edit building: Building, nest: Size, spare: Int, edit rng: Rng) -> Job? {
+  claim if result is some(job) {
+    job is :shell(index) and building.envelope.shells[index].nest == nest
+  }
+
+  claim keeps_arcs(old building, building)
+
   walls = building.nests[nest].walls
   weights = walls.map(wall => if wall.gap is none {
     0.0
@@ -75,6 +86,7 @@ fn unfinished_shell(building: Building, nest: Size, edit rng: Rng) -> Job? {
 // Finishes a cell, or starts one, or else adds the paper that the next one's room will take.
 fn nursery_job(edit building: Building, nest: Size, taken: [Job], edit rng: Rng) -> Job? {
   claim if result is some(:cell(cell)) { cell.nest == nest }
+  claim keeps_arcs(old building, building)
 
   for index, cell in building.cutaway.cells {
     if cell.nest != nest or building.cell_arcs[index].size == arcs_per_cell { continue }
