@@ -223,3 +223,22 @@ test "a new nest keeps its wasps, and grows, though they're lent to one that oft
   expect world.swarm.wasps.count(wasp => wasp.nest == 1) >= founding_wasps - 5
   expect world.building.cell_count(1) >= 3
 }
+
+test "the paper keeps coming when drafts from all sides have made a nest fill a square room" {
+  set_time_limit(2m)
+  var world = World.furnished(1, 5)
+  for turn in 0..30 {
+    at = world.building.nests[0].plot.center() + shading.direction(F32(turn) * 0.9) * 26
+    world.draft.blow(at, 1)
+    for _ in 0..40 { world.step(1) }
+  }
+
+  expect world.building.cutaway.tiles.count(tile => tile == :air) < 500
+  world.run_for(100)
+  expect world.sheets_left() > 0 and not world.is_cold(0)
+}
+
+test "a tap far outside the room, as on a phone that has been turned, still pins a sheet" {
+  var world = World.empty(0.5, 1)
+  expect world.offer_sheet(:red, vec2(each(-150, 210), 60))
+}
