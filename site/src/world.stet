@@ -85,6 +85,9 @@ pub fn World.add_rafter(edit self, beam: Rafter) -> ignorable Bool {
 
 // Pins up a child's sheet, which the wasps rush to. It returns false if there's no space left.
 pub fn World.offer_sheet(edit self, dye: Dye, wanted: Vec2) -> Bool {
+  // However full the room is, a child can feed wasps that have run out.
+  claim @building.ledger.has_paper()
+
   @pin_sheet(dye, wanted, is_treat: true)
 }
 
@@ -168,6 +171,8 @@ fn World.spread_out(edit self) {
 }
 
 fn World.restock(edit self) {
+  claim if @is_restocked and not @building.nests.is_empty() { @building.ledger.has_paper() }
+
   if not @is_restocked or @building.nests.is_empty() { return }
   dye = teacher.next_dye(@building.ledger) else return
   _ = @pin_sheet(dye, teacher.choose_place(@size, @building, @board, edit @rng))

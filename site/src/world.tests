@@ -242,3 +242,13 @@ test "a tap far outside the room, as on a phone that has been turned, still pins
   var world = World.empty(0.5, 1)
   expect world.offer_sheet(:red, vec2(each(-150, 210), 60))
 }
+
+test "wherever a child taps, the sheet hangs in the room" {
+  var world = World.empty(each(0.4, 1, 3), 1)
+  wanted = vec2(each(-900, -60, 30, 190, 900), each(-5, 30, 400))
+  for _ in 0..2 {
+    expect world.offer_sheet(:red, wanted)
+    at = world.board.last()?.at else panic("no sheet")
+    expect 5 < at.x < world.size.x - 5 and 5 < at.y < world.size.y - 5
+  }
+}

@@ -61,6 +61,8 @@ pub fn Ledger.new() -> Ledger { Ledger {} }
 
 pub fn Sheet.is_eaten(self) -> Bool { @bitten == sheet_size }
 
+pub fn Ledger.has_paper(self) -> Bool { @sheets.any(sheet => not sheet.is_eaten()) }
+
 pub fn Ledger.add_sheet(edit self, dye: Dye) {
   claim @sheets == old @sheets + [Sheet { dye }]
   claim identical(self, Ledger { ..old self, sheets: @sheets })
