@@ -19,7 +19,7 @@ fn story(world: World) -> Text {
     return "Draw a rafter with space under it, and wasps will come."
   }
 
-  if building.ledger.carried.is_empty() and building.ledger.sheets.all(sheet => sheet.is_eaten()) {
+  if building.ledger.carried.is_empty() and not building.ledger.has_paper() {
     return "The wasps have no paper. Pin up a sheet!"
   }
 

@@ -92,7 +92,8 @@ pub fn World.offer_sheet(edit self, dye: Dye, wanted: Vec2) -> Bool {
 }
 
 fn World.pin_sheet(edit self, dye: Dye, wanted: Vec2, is_treat: Bool = false) -> Bool {
-  at = pinboard.free_place(wanted, @building, @board) else return false
+  in_room = wanted.max(Vec2.zero()).min(@size)
+  at = pinboard.free_place(in_room, @building, @board) else return false
   @building.add_sheet(dye)
   @board.push(Pinned { at, tilt: between(edit @rng, -0.2, 0.2), since: @time, is_treat })
   true

@@ -236,6 +236,11 @@ test "the paper keeps coming when drafts from all sides have made a nest fill a 
   expect world.building.cutaway.tiles.count(tile => tile == :air) < 500
   world.run_for(100)
   expect world.sheets_left() > 0 and not world.is_cold(0)
+
+  // The sheet is over shells, where it can be seen.
+  at = world.board.last()?.at else panic("no sheet")
+  under = grid.around(geometry.spot_under(at), 5).map(spot => world.building.cutaway.tiles[spot])
+  expect under.has(:paper) and under.all(tile => tile is not :hollow | :comb | :wall)
 }
 
 test "a tap far outside the room, as on a phone that has been turned, still pins a sheet" {

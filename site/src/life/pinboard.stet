@@ -2,7 +2,7 @@
 import shading { Vec2, direction, noise, random, vec2 }
 import ../nest/building { Building }
 import ../nest/geometry { spot_under }
-import ../rules/grid
+import ../rules/grid { Tile }
 import ../rules/paper { sheet_size }
 
 // A sheet is a grid of bites, with its pin near the top.
@@ -36,23 +36,34 @@ pub fn Pinned.bite_place(self, bite: Size) -> Vec2 {
 }
 
 // The nearest place to `wanted` where a sheet would be in the room, and not over a nest or the
-// middle of another sheet.
+// middle of another sheet. Failing that, wasps that have run out get one over a nest's shells.
 pub fn free_place(wanted: Vec2, building: Building, board: [Pinned]) -> Vec2? {
-  for k in 0..1500 {
-    // Turning by the golden angle spreads the tries evenly, in a widening spiral.
-    at = wanted + direction(F32(k) * 2.4) * (F32(k).sqrt() * 2)
+  claim if not building.ledger.has_paper() { result is not none }
+
+  // Turning by the golden angle spreads the tries evenly, in a widening spiral.
+  tries = List.filled_by(1500, k => wanted + direction(F32(k) * 2.4) * (F32(k).sqrt() * 2))
+  for at in tries {
     if is_clear(at, building) and not is_crowded(at, building, board) { return at }
   }
 
-  none
+  if building.ledger.has_paper() { return none }
+  tries.min_by(at => {
+    under = tiles_under(at, building)
+    (not is_on_grid(at) or under.has(:wall), under.count(tile => tile is :hollow | :comb))
+  })
 }
 
 fn is_clear(at: Vec2, building: Building) -> Bool {
+  is_on_grid(at) and tiles_under(at, building).all(tile => tile is :air | :flyway | :wood)
+}
+
+fn is_on_grid(at: Vec2) -> Bool {
   last = F32(grid.side) - 6
-  6 < at.x < last
-    and 6 < at.y < last
-    and grid.around(spot_under(at), 5)
-      .all(spot => building.cutaway.tiles[spot] is :air | :flyway | :wood)
+  6 < at.x < last and 6 < at.y < last
+}
+
+fn tiles_under(at: Vec2, building: Building) -> List<Tile> {
+  grid.around(spot_under(at), 5).map(spot => building.cutaway.tiles[spot])
 }
 
 fn is_crowded(at: Vec2, building: Building, board: [Pinned]) -> Bool {
