@@ -250,6 +250,30 @@ test "a child empties the attic and draws a rafter, and wasps come" {
   expect tab.is_visible("Drag across an open part of the wall to draw a rafter.")
 }
 
+test "two children can touch the picture at once" {
+  set_time_limit(10m)
+  visit = Visit(first_seed)
+  tab = visit.tab
+  tab.click("Rafter")
+  visit.touch(1, vec2(25, 55))
+  visit.slide(1, vec2(45, 55))
+  visit.touch(2, vec2(90, 55))
+  visit.slide(2, vec2(70, 55))
+  tab.finger_up(finger: 1)
+  tab.finger_up(finger: 2)
+  visit.draw()
+  expect is_wood(visit.color_at(vec2(35, 55))) and is_wood(visit.color_at(vec2(80, 55)))
+  expect is_wall(visit.color_at(vec2(57, 55)))
+
+  // One child's tap doesn't stop another's draft.
+  tab.click("Draft")
+  visit.touch(1, vec2(80, 17))
+  visit.touch(2, vec2(20, 50))
+  tab.finger_up(finger: 2)
+  wait(3s)
+  expect tab.has_text(css(".story"), "cells are cold, so the wasps are wrapping the right side.")
+}
+
 test "the lens enlarges an arc, and leads back to its bite" {
   set_time_limit(10m)
   visit = Visit(first_seed)

@@ -77,8 +77,21 @@ pub fn Visit.draw(self) {
   @tab.set_gpu_drawing(false)
 }
 
+fn Visit.pixel_of(self, at: Vec2) -> (F64, F64) { (F64((at.x - @left) * @scale), F64(at.y * @scale)) }
+
 pub fn Visit.color_at(self, at: Vec2) -> TestColor {
-  @tab.color_at(canvas, F64((at.x - @left) * @scale), F64(at.y * @scale))
+  (x, y) = @pixel_of(at)
+  @tab.color_at(canvas, x, y)
+}
+
+pub fn Visit.touch(self, finger: Int, at: Vec2) {
+  (x, y) = @pixel_of(at)
+  @tab.finger_down(canvas, x, y, finger: finger)
+}
+
+pub fn Visit.slide(self, finger: Int, to: Vec2) {
+  (x, y) = @pixel_of(to)
+  @tab.finger_move(canvas, x, y, finger: finger)
 }
 
 // The pointer can only be at a whole pixel, so this returns where it really went.
