@@ -274,6 +274,56 @@ test "two children can touch the picture at once" {
   expect tab.has_text(css(".story"), "cells are cold, so the wasps are wrapping the right side.")
 }
 
+// A stroke is three events: down, move and up. Hand 0 is the mouse, and the others are fingers.
+fn stroke_event(visit: Visit, hand: Int, event: Int, from: Vec2, to: Vec2) {
+  match (hand, event) {
+    (0, 0) => {
+      visit.point_at(from)
+      visit.tab.pointer_down()
+    }
+    (0, 1) => _ = visit.point_at(to)
+    (0, _) => visit.tab.pointer_up()
+    (_, 0) => visit.touch(hand, from)
+    (_, 1) => visit.slide(hand, to)
+    else => visit.tab.finger_up(finger: hand)
+  }
+}
+
+test "each hand draws its own rafter and no other, in whatever order their events come" {
+  set_time_limit(10m)
+  visit = Visit(first_seed)
+  visit.tab.click("Start again")
+  visit.tab.click("Empty the attic")
+
+  // The bits of an order say whose turn it is. The rafters are all too low for a nest.
+  orders = List
+    .filled_by(64, bits => List.filled_by(6, k => (bits >> k) & 1))
+    .filter(order => order.sum() == 3)
+  var middles = List<Vec2>()
+  for index, order in orders {
+    middle = vec2(8 + F32(index % 10) * 11, 47 + F32(index / 10) * 10)
+    hands = [index % 2, 2]
+    for turn, who in order {
+      row = middle + vec2(0, F32(who) * 5 - 2.5)
+      event = order[..turn].count(earlier => earlier == who)
+      stroke_event(visit, hands[who], event, row - vec2(3, 0), row + vec2(3, 0))
+    }
+
+    middles.push(middle)
+  }
+
+  wait(frame_time)
+  visit.draw()
+  for middle in middles {
+    for aside in [vec2(-2, 0), vec2(2, 0)] {
+      expect is_wood(visit.color_at(middle + aside - vec2(0, 2.5)))
+      expect is_wood(visit.color_at(middle + aside + vec2(0, 2.5)))
+    }
+
+    expect brightness(visit.color_at(middle)) < 90
+  }
+}
+
 test "the lens enlarges an arc, and leads back to its bite" {
   set_time_limit(10m)
   visit = Visit(first_seed)
