@@ -7,7 +7,7 @@ import widgets/toasts
 import widgets/tooltips
 import ./art/picture
 import ./art/stage
-import ./controls
+import ./controls { pointer_of }
 import ./hands
 import ./narrator { Report }
 import ./toolbar { Toolbar }
@@ -80,11 +80,11 @@ view Page() {
         role="img"
         aria-label="A wasps' nest of colored paper, cut open to show its combs."
         on.mount={@screen = element}
-        on.pointerdown={controls.press(event)}
-        on.pointermove={controls.move(event)}
-        on.pointerup={controls.release(event)}
-        on.pointercancel={controls.leave()}
-        on.pointerleave={controls.leave()}
+        on.pointerdown={if event.button == 0 { controls.press(pointer_of(event)) }}
+        on.pointermove={controls.move(pointer_of(event))}
+        on.pointerup={controls.release(pointer_of(event))}
+        on.pointercancel={controls.leave(event.id)}
+        on.pointerleave={controls.leave(event.id)}
       ></canvas>
       if @has_gpu == false {
         <p class="no-gpu" role="alert">"This page needs a browser that has WebGPU."</p>

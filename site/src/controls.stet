@@ -1,4 +1,4 @@
-// What the person has chosen, and what they're doing with the pointer.
+// What the person has chosen, and what they're doing with each pointer.
 import shading { Vec2, vec2 }
 import ./rules/paper { Dye }
 
@@ -10,7 +10,7 @@ pub table Tool | label: Str | hint: Str {
 }
 
 // Here a place runs from (0, 0) to (1, 1) across the picture.
-pub data Pointer { at: Vec2, is_finger: Bool, pressed_at: Vec2? = none }
+pub data Pointer { id: Int, at: Vec2, is_finger: Bool, pressed_at: Vec2? = none }
 
 // Something for the world to do on the next frame.
 pub type Request = pin(dye: Dye, at: Vec2) | rafter(from: Vec2, to: Vec2) | empty_room
@@ -22,8 +22,16 @@ pub var shows_passage = false
 pub var is_paused = false
 pub var is_fast = false
 pub var is_restocked = true
-pub var pointer: Pointer? = none
 pub var requests: List<Request> = []
+
+// Several children may be touching the picture at once. The latest to move is last.
+pub var pointers: List<Pointer> = []
+
+// There's only one draft and one lens, and they stay with one of the pointers that are pressed.
+pub live leader = @pointers
+    .filter(pointer => pointer.pressed_at is not none)
+    .min_by(pointer => pointer.id)
+  else @pointers.last()
 
 pub fn choose_tool(chosen: Tool) { @tool = chosen }
 pub fn choose_dye(chosen: Dye) { (@tool, @dye) = (:paper, chosen) }
@@ -40,33 +48,38 @@ pub fn start_again() {
   @tool = :rafter
 }
 
-// ## The pointer
+// ## Pointers
 
-fn place_of(event: PointerEvent) -> Vec2 {
-  vec2(F32(event.x / max(event.width, 1.0)), F32(event.y / max(event.height, 1.0)))
+fn pressed_at(id: Int) -> Vec2? {
+  @pointers.first_where(pointer => pointer.id == id)?.pressed_at
 }
 
-pub fn press(event: PointerEvent) {
-  if event.button != 0 { return }
-  @pointer = Pointer { at: place_of(event), is_finger: event.touch, pressed_at: place_of(event) }
-  if @tool == :paper { @requests.push(:pin(@dye, place_of(event))) }
+fn put(pointer: Pointer) {
+  leave(pointer.id)
+  @pointers.push(pointer)
 }
 
-pub fn move(event: PointerEvent) {
-  @pointer = Pointer {
-    at: place_of(event),
-    is_finger: event.touch,
-    pressed_at: @pointer?.pressed_at,
-  }
+pub fn pointer_of(event: PointerEvent) -> Pointer {
+  at = vec2(F32(event.x / max(event.width, 1.0)), F32(event.y / max(event.height, 1.0)))
+  Pointer { id: event.id, at, is_finger: event.touch }
+}
+
+pub fn press(pointer: Pointer) {
+  put(Pointer { ..pointer, pressed_at: pointer.at })
+  if @tool == :paper { @requests.push(:pin(@dye, pointer.at)) }
+}
+
+pub fn move(pointer: Pointer) {
+  put(Pointer { ..pointer, pressed_at: pressed_at(pointer.id) })
 }
 
 // A mouse is still there when it's let go, and a finger isn't.
-pub fn release(event: PointerEvent) {
-  if @tool == :rafter and @pointer?.pressed_at is some(from) {
-    @requests.push(:rafter(from, place_of(event)))
+pub fn release(pointer: Pointer) {
+  if @tool == :rafter and pressed_at(pointer.id) is some(from) {
+    @requests.push(:rafter(from, pointer.at))
   }
 
-  @pointer = if event.touch { none } else { Pointer { at: place_of(event), is_finger: false } }
+  if pointer.is_finger { leave(pointer.id) } else { put(Pointer { ..pointer, pressed_at: none }) }
 }
 
-pub fn leave() { @pointer = none }
+pub fn leave(id: Int) { @pointers.retain(pointer => pointer.id != id) }

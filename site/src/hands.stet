@@ -17,7 +17,7 @@ pub fn pace() -> F32 {
 
 pub fn apply(edit world: World, camera: Camera2d) {
   world.is_restocked = controls.is_restocked
-  if controls.tool == :draft and controls.pointer is some(pointer) {
+  if controls.tool == :draft and controls.leader is some(pointer) {
     world.draft.blow(
       in_room(pointer.at, camera),
       if pointer.pressed_at is none { gentle_draft } else { 1 },
@@ -54,12 +54,16 @@ fn draw_rafter(edit world: World, from: Vec2, to: Vec2) {
 
 pub fn look(world: World, camera: Camera2d) -> Look {
   var seen = Look { is_cut_open: controls.is_cut_open, shows_passage: controls.shows_passage }
-  pointer = controls.pointer else return seen
-  if controls.tool == :rafter and pointer.pressed_at is some(from) {
-    seen.sketch = world.sketch_rafter(in_room(from, camera), in_room(pointer.at, camera))
+  if controls.tool == :rafter {
+    seen.sketches = controls.pointers.filter_map(
+      pointer => world.sketch_rafter(
+        in_room(try pointer.pressed_at, camera),
+        in_room(pointer.at, camera),
+      )
+    )
   }
 
-  if controls.tool == :lens {
+  if controls.tool == :lens and controls.leader is some(pointer) {
     focus = in_room(pointer.at, camera)
     center = if pointer.is_finger { focus - vec2(0, lens.radius + 4) } else { focus }
     seen.lens = Lens { focus, center, origin: origin.find(world, focus, controls.is_cut_open) }

@@ -77,7 +77,9 @@ pub fn Visit.draw(self) {
   @tab.set_gpu_drawing(false)
 }
 
-fn Visit.pixel_of(self, at: Vec2) -> (F64, F64) { (F64((at.x - @left) * @scale), F64(at.y * @scale)) }
+fn Visit.pixel_of(self, at: Vec2) -> (F64, F64) {
+  (F64((at.x - @left) * @scale), F64(at.y * @scale))
+}
 
 pub fn Visit.color_at(self, at: Vec2) -> TestColor {
   (x, y) = @pixel_of(at)

@@ -71,9 +71,9 @@ fn night_sky(offset: Vec2, stage: Stage) -> Rgb {
 
 data Plank { beam: Rafter, alpha: F32 }
 
-pub fn draw_rafters(edit pass: RenderPass, rafters: [Rafter], sketch: Rafter?, stage: Stage) {
-  var planks = rafters.map(beam => Plank { beam, alpha: 1 })
-  if sketch is some(beam) { planks.push(Plank { beam, alpha: 0.5 }) }
+pub fn draw_rafters(edit pass: RenderPass, rafters: [Rafter], sketches: [Rafter], stage: Stage) {
+  planks =
+    rafters.map(beam => Plank { beam, alpha: 1 }) + sketches.map(beam => Plank { beam, alpha: 0.5 })
 
   // The quad is larger than the beam, to take in the shadow.
   pass.draw_quads(

@@ -58,7 +58,7 @@ fn draw_room(edit pass: RenderPass, world: World, look: Look, view: Stage, map: 
   if not look.is_cut_open { draw_nursery(edit pass, world, view, map) }
   shells.draw(edit pass, world, view, map)
   if look.is_cut_open { draw_nursery(edit pass, world, view, map) }
-  attic.draw_rafters(edit pass, world.rafters, look.sketch, view)
+  attic.draw_rafters(edit pass, world.rafters, look.sketches, view)
   sheets.draw(edit pass, world, view, map)
   if look.shows_passage { trails.draw(edit pass, world.building.cutaway, view) }
   wasps.draw(edit pass, world, view, are_inside: false)
