@@ -12,11 +12,19 @@ canvas { position: absolute; inset: 0; width: 100%; height: 100%; touch-action: 
 .tool-rafter { cursor: crosshair; }
 .tool-lens { cursor: none; }
 
-.hint {
+canvas:focus-visible { outline-offset: -3px; }
+.key-pointer {
+  position: absolute; width: 1.2rem; height: 1.2rem; translate: -50% -50%; pointer-events: none;
+  border: 3px solid #f2b63c; border-radius: 50%; box-shadow: 0 0 0 2px #101a22;
+}
+
+.hint, .keys {
   position: absolute; left: 50%; bottom: 0.5rem; translate: -50%; width: max-content; max-width: 94%;
   margin: 0; padding: 0.2rem 0.9rem; border-radius: 1rem; text-align: center; font-size: 0.9rem;
   color: #dfe8ee; background: #0b1218b0; pointer-events: none;
 }
+.keys { display: none; top: 0.5rem; bottom: auto; }
+canvas:focus-visible ~ .keys { display: block; }
 
 /* The bar keeps one height whatever the captions say, so that the picture never shifts. */
 .bar { display: grid; gap: 0.4rem; padding: 0.5rem 1rem 0.6rem; color: #f3ecdc; border-top: 3px solid #7d5334; }

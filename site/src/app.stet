@@ -9,6 +9,7 @@ import ./art/picture
 import ./art/stage
 import ./controls { pointer_of }
 import ./hands
+import ./keys
 import ./narrator { Report }
 import ./toolbar { Toolbar }
 import ./world { World }
@@ -77,7 +78,9 @@ view Page() {
     <div class="attic">
       <canvas
         class="tool-{controls.tool.name}"
-        role="img"
+        role="application"
+        tabindex="0"
+        aria-describedby="keys"
         aria-label="A wasps' nest of colored paper, cut open to show its combs."
         on.mount={@screen = element}
         on.pointerdown={if event.button == 0 { controls.press(pointer_of(event)) }}
@@ -85,7 +88,20 @@ view Page() {
         on.pointerup={controls.release(pointer_of(event))}
         on.pointercancel={controls.leave(event.id)}
         on.pointerleave={controls.leave(event.id)}
+        on.keydown={keys.key_down(event)}
+        on.keyup={keys.key_up(event)}
+        on.blur={keys.leave()}
       ></canvas>
+      if keys.is_pointing and controls.tool is :paper | :rafter {
+        <div
+          class="key-pointer"
+          style.left="{keys.at.x * 100}%"
+          style.top="{keys.at.y * 100}%"
+        ></div>
+      }
+      <p id="keys" class="keys">
+        "Arrow keys point, and Shift makes small steps. Hold Space to press. Escape stops."
+      </p>
       if @has_gpu == false {
         <p class="no-gpu" role="alert">"This page needs a browser that has WebGPU."</p>
       } else {

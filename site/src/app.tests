@@ -328,8 +328,7 @@ fn press_times(tab: BrowserTab, key: Str, times: Size) {
   for _ in 0..times { tab.press(key) }
 }
 
-// The keys' pointer starts in the middle of the picture, and a step is a fiftieth of the way
-// across.
+// The keys' pointer starts in the middle, and a step is a fiftieth of the way across the picture.
 test "every tool can be used with only a keyboard" {
   set_time_limit(10m)
   visit = Visit(first_seed)
