@@ -1,4 +1,5 @@
 import shading { vec2 }
+import ./rules/paper
 
 test "each arc of a cell leads back to its own bite" {
   world = World.furnished(1.7, 1)
@@ -28,4 +29,26 @@ test "the caption counts bites from one" {
   origin = Origin { mouthful: Mouthful { sheet: 2, bite: 0, dye: :teal }, bitten_at: vec2(0, 0) }
 
   expect origin.caption() == "This arc was bite number 1 from that teal sheet."
+}
+
+test "an arc of a cell reaches as far down as it's drawn, since it sags in the middle" {
+  world = World.furnished(1.7, 1)
+  top = center_of(world.building.cutaway.cells[5].top()) - vec2(0, 0.5)
+  first = world.building.ledger.arcs[world.building.cell_arcs[5][0]]
+  expect find(world, top + vec2(0, 0.55), true)?.mouthful == first
+}
+
+test "a sheet hides the arcs of a nest that has grown behind it" {
+  var world = World.furnished(1.7, 1)
+  while world.building.nests.size < 2 or not world.is_finished() { world.step(1) }
+  pins = world.board.map(sheet => sheet.bite_place(paper.sheet_size - 1))
+  var seen = 0
+  for index, at in pins {
+    if world.building.ledger.sheets[index].is_eaten() { continue }
+    if world.building.envelope.arc_at(at) is none { continue }
+    expect find(world, at, false) is none
+    seen += 1
+  }
+
+  expect seen > 0
 }
