@@ -1,4 +1,5 @@
 import shading { vec2 }
+import ./nest/rafter { Rafter }
 import ./rules/paper
 
 test "each arc of a cell leads back to its own bite" {
@@ -51,4 +52,32 @@ test "a sheet hides the arcs of a nest that has grown behind it" {
   }
 
   expect seen > 0
+}
+
+test "the lens finds an arc through each bite in a sheet, and nowhere else in it" {
+  var world = World.empty(1.7, 1)
+  world.is_restocked = false
+  world.add_rafter(Rafter { from: vec2(30, 3.5), to: vec2(80, 3.5) })
+  for x in [44, 66, 20] { expect world.offer_sheet(:red, vec2(F32(x), 12)) }
+  arcs = each(450, 600)
+  while world.laid_at.size < arcs { world.step(1) }
+
+  (building, is_cut_open) = (world.building, each(true, false))
+  var (hidden, shown) = (0, 0)
+  for index, sheet in building.ledger.sheets {
+    for bite in 0..paper.sheet_size {
+      at = world.board[index].bite_place(bite)
+      arc = building.envelope.arc_at(at) else continue
+      tile = building.cutaway.tiles[spot_under(at)]
+      if tile == :comb { continue }
+
+      // The cut goes through a sheet too.
+      is_hidden = bite >= sheet.bitten and not (is_cut_open and tile == :hollow)
+      if is_hidden { hidden += 1 } else { shown += 1 }
+      expect find(world, at, is_cut_open)?.mouthful
+        == (if is_hidden { none } else { some(building.ledger.arcs[arc]) })
+    }
+  }
+
+  expect hidden > 5 and shown > 5
 }
