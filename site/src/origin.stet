@@ -1,30 +1,42 @@
 // Follows an arc back to the bite of paper that it was made from.
 import shading { Vec2 }
-import ./life/stroke { cell_depth }
-import ./nest/building { arcs_per_cell }
-import ./nest/geometry { center_of, spot_under }
+import ./life/stroke
+import ./nest/building { Building }
+import ./nest/geometry { spot_under }
 import ./rules/paper { Mouthful }
 import ./world { World }
 
 // `bitten_at` is the place on the wall where the mouthful was bitten.
 pub data Origin { mouthful: Mouthful, bitten_at: Vec2 }
 
-// The origin of the arc that shows at a place. The cells only show if the nests are cut open.
+// The origin of the arc that shows at a place. Shells hide the cells until the nests are cut open.
 pub fn find(world: World, at: Vec2, is_cut_open: Bool) -> Origin? {
   mouthful = world.building.ledger.arcs[try arc_at(world, at, is_cut_open)]
   Origin { mouthful, bitten_at: world.board[mouthful.sheet].bite_place(mouthful.bite) }
 }
 
+// This goes from front to back, as the picture has them. It looks past wasps, grubs and stalks.
 fn arc_at(world: World, at: Vec2, is_cut_open: Bool) -> Size? {
-  (building, spot) = (world.building, spot_under(at))
-  if building.cutaway.tiles[spot] == :wood { return none }
-  if not is_cut_open or building.cutaway.tiles[spot] != :comb {
-    return building.envelope.arc_at(at)
-  }
+  building = world.building
+  is_in_the_cut = is_cut_open and building.cutaway.tiles[spot_under(at)] is :hollow | :comb
+  if not is_in_the_cut and is_behind_sheet(world, at) { return none }
+  if world.rafters.any(beam => beam.outside(at) < 0) { return none }
 
+  (in_cell, in_shell) = (cell_arc_at(building, at), building.envelope.arc_at(at))
+  if in_shell is none or (is_cut_open and in_cell is not none) { in_cell } else { in_shell }
+}
+
+fn is_behind_sheet(world: World, at: Vec2) -> Bool {
+  any index, sheet in world.building.ledger.sheets {
+    not sheet.is_eaten() and world.board[index].covers(at, sheet.bitten)
+  }
+}
+
+fn cell_arc_at(building: Building, at: Vec2) -> Size? {
+  spot = spot_under(at)
   index = try building.cutaway.cells.find_where(cell => spot == cell.top() or spot == cell.mouth())
-  depth = at.y - center_of(building.cutaway.cells[index].top()).y + 0.5
-  building.cell_arcs[index].get((depth / cell_depth * arcs_per_cell).to_int_clamped())
+  ring = stroke.cell_ring_at(at - stroke.top_of(building.cutaway.cells[index]))
+  building.cell_arcs[index].get(ring.to_int_clamped(low: 0))
 }
 
 pub fn Origin.caption(self) -> Text {

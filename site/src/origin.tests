@@ -1,4 +1,5 @@
 import shading { vec2 }
+import ./nest/geometry { center_of }
 import ./nest/rafter { Rafter }
 import ./rules/paper
 

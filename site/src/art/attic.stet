@@ -90,8 +90,7 @@ pub fn draw_rafters(edit pass: RenderPass, rafters: [Rafter], sketches: [Rafter]
 fn rafter_color(beam: Rafter, at: Vec2, stage: Stage) -> Rgba {
   heading = (beam.to - beam.from).normalize_or_zero()
   local = geometry.seen_along(at - beam.from, heading)
-  outside = distance_to_beam(local, beam.length())
-  shaded = distance_to_beam(local - geometry.seen_along(vec2(0.5, 1), heading), beam.length())
+  (outside, shaded) = (beam.outside(at), beam.outside(at - vec2(0.5, 1)))
   coverage = stage.coverage(outside)
 
   // The edge that faces up catches the light, and the one that faces down is dark.
@@ -100,11 +99,6 @@ fn rafter_color(beam: Rafter, at: Vec2, stage: Stage) -> Rgba {
   peg = stage.coverage(vec2(from_end - 0.5, local.y).length() - 0.36)
   color = wood(local + beam.from.y * 3) * (1 + bevel) * (1 - peg * 0.7) * stage.light(at)
   black.mix(color, coverage).with_alpha(max(coverage, smoothstep(1.6, -1, shaded) * 0.55))
-}
-
-fn distance_to_beam(local: Vec2, length: F32) -> F32 {
-  corner = vec2(abs(local.x - length / 2) - length / 2 - 0.9, abs(local.y) - half_thickness + 0.3)
-  corner.max(Vec2.zero()).length() + min(max(corner.x, corner.y), 0) - 0.3
 }
 
 fn wood(at: Vec2) -> Rgb {

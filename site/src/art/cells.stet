@@ -6,10 +6,8 @@ import shading {
   vec2,
 }
 import ../life/brood
-import ../life/stroke { cell_depth }
+import ../life/stroke { cell_depth, top_of }
 import ../nest/building { arcs_per_cell }
-import ../nest/geometry { center_of }
-import ../rules/cutaway { Cell }
 import ../world { World }
 import ./stage { Stage }
 import ./stripes { Run, Stripe }
@@ -39,14 +37,10 @@ pub fn draw(edit pass: RenderPass, world: World, stage: Stage) {
   )
 }
 
-fn top_of(cell: Cell) -> Vec2 { center_of(cell.top()) - vec2(0, 0.5) }
-
 fn Cup.color_at(self, at: Vec2, colors: gpu.Buffer<Stripe>, stage: Stage) -> Rgba {
   shiver = (stage.time * 38 + @top.x * 2).sin() * 0.035 * @cold
   local = at - @top - vec2(shiver, 0)
-
-  // Its top is domed, and each arc sags in the middle.
-  ring = (local.y + local.x * local.x * 0.7 - 0.1) / cell_depth * arcs_per_cell
+  ring = stroke.cell_ring_at(local)
   laid = @run.rings_at(clamp(local.x + 0.5, 0.001, 1), colors)
   dome = vec2(local.x, min(local.y - 0.22, 0) * 1.6).length() - 0.54
   wall = stage.coverage(max(dome, (ring - laid) * cell_depth / arcs_per_cell)) * saturate(laid)

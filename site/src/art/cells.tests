@@ -8,10 +8,10 @@ fn channels_of(color: Rgb) -> (Bool, Bool, Bool) { (color.r > 0, color.g > 0, co
 
 // A young nest has unfinished cells, and cells that no shell is in front of.
 test "wherever a cell's arc shows, the lens finds that arc" {
-  is_cut_open = each(true, false)
+  (seconds, is_cut_open) = each((8, true), (8, false), (60, true))
   var world = World.empty(1.7, 1)
   world.add_rafter(Rafter { from: vec2(30, 3.5), to: vec2(80, 3.5) })
-  for _ in 0..each(8, 60) { world.step(1) }
+  for _ in 0..seconds { world.step(1) }
 
   building = world.building
   view = Stage {

@@ -1,21 +1,13 @@
 // The sheets on the wall, with a bite out of them for each mouthful that has been taken.
 import gpu
 import graphics { RenderPass, Texture }
-import shading {
-  Quad, Rgb, Rgba, Vec2, abs, black, direction, exp, floor, noise, rgb, smoothstep, vec2, white,
-}
-import ../life/pinboard { bite_width, columns, half_size, rows }
+import shading { Quad, Rgb, Rgba, Vec2, black, direction, exp, noise, rgb, smoothstep, vec2, white }
+import ../life/pinboard { inside_bite, outside_edges }
 import ../nest/geometry
-import ../rules/paper { sheet_size }
 import ../world { World }
 import ./dyes
 import ./field
 import ./stage { Stage }
-
-// For each square of a sheet, how many bites come before it.
-const turns: List<F32> = List.filled_by(sheet_size, square => {
-  F32(pinboard.eating_order.find(square) else panic("a square is never eaten"))
-})
 
 // A child has to be able to tell the colors apart, even at night.
 const least_light: Rgb = rgb(0.42, 0.42, 0.48)
@@ -56,10 +48,11 @@ fn Sheet.color_at(self, at: Vec2, stage: Stage, map: Texture) -> Rgba {
   // A nest can grow behind a sheet. The cut goes through both, so that the way in is never hidden.
   uncut = stage.coverage((field.sample(map, at).hollow - 0.4) * 2.2)
   local = geometry.seen_along(at - @at, @across) / @scale
-  (outside, bite) = (outside_edges(local), @inside_bite(local))
+  (outside, bite) = (outside_edges(local), inside_bite(local, @bitten))
   coverage = stage.coverage(max(outside, bite))
   lifted = local - vec2(0.25, 0.45)
-  shadow = smoothstep(0.3, -0.2, max(outside_edges(lifted), @inside_bite(lifted) + 0.22)) * 0.5
+  shadow =
+    smoothstep(0.3, -0.2, max(outside_edges(lifted), inside_bite(lifted, @bitten) + 0.22)) * 0.5
 
   // Torn paper shows its pale fibers.
   fibers = noise(local * vec2(9, 3)) * 0.08 + noise(local * 0.4 + @at) * 0.14
@@ -68,23 +61,6 @@ fn Sheet.color_at(self, at: Vec2, stage: Stage, map: Texture) -> Rgba {
     with_pin(sheet, local - pinboard.pin, stage) * stage.light(at).max(least_light),
     coverage,
   ).with_alpha(max(coverage, shadow) * uncut)
-}
-
-fn outside_edges(local: Vec2) -> F32 { max(abs(local.x) - half_size.x, abs(local.y) - half_size.y) }
-
-// How far a place is inside the nearest bite. It's negative where there's still paper.
-fn Sheet.inside_bite(self, local: Vec2) -> F32 {
-  square = ((local + half_size) / bite_width).map(floor)
-  var deepest: F32 = -1
-  for k in 0..9 {
-    column = (square.x + F32(k % 3 - 1)).to_int_clamped(0, columns - 1)
-    row = (square.y + F32(k / 3 - 1)).to_int_clamped(0, rows - 1)
-    if turns[row * columns + column] >= @bitten { continue }
-    from_center = (local - pinboard.square_center(F32(column), F32(row))).length()
-    deepest = max(deepest, bite_width * 0.85 - from_center)
-  }
-
-  deepest
 }
 
 fn with_pin(sheet: Rgb, from_pin: Vec2, stage: Stage) -> Rgb {

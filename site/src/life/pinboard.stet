@@ -1,31 +1,54 @@
 // Where the sheets of paper hang, and where on a sheet each bite is taken.
-import shading { Vec2, direction, noise, random, vec2 }
+import shading { Vec2, abs, direction, floor, noise, random, vec2 }
 import ../nest/building { Building }
 import ../nest/geometry { spot_under }
 import ../rules/grid { Tile }
 import ../rules/paper { sheet_size }
 
 // A sheet is a grid of bites, with its pin near the top.
-pub const columns = 14
-pub const rows = sheet_size / columns
-pub const bite_width: F32 = 0.56
+const columns = 14
+const rows = sheet_size / columns
+const bite_width: F32 = 0.56
 pub const half_size: Vec2 = vec2(F32(columns), F32(rows)) * (bite_width / 2)
 pub const pin: Vec2 = vec2(0, 0.9 - half_size.y)
 
 // The middle of a square of that grid, from the middle of the sheet.
-pub fn square_center(column: F32, row: F32) -> Vec2 {
+fn square_center(column: F32, row: F32) -> Vec2 {
   (vec2(column, row) + 0.5) * bite_width - half_size
 }
 
 fn square_place(square: Int) -> Vec2 { square_center(F32(square % columns), F32(square / columns)) }
 
 // The squares in the order that they're eaten: raggedly, from the far corners in to the pin.
-pub const eating_order: List<Int> = List
-  .filled_by(sheet_size, square => square)
-  .sorted_by(square => {
-    place = square_place(square)
-    -((place - pin + vec2(1, 0)).length() + noise(place * 0.55 + 7) * 2.2 + random(square) * 0.3)
-  })
+const eating_order: List<Int> = List.filled_by(sheet_size, square => square).sorted_by(square => {
+  place = square_place(square)
+  -((place - pin + vec2(1, 0)).length() + noise(place * 0.55 + 7) * 2.2 + random(square) * 0.3)
+})
+
+// For each square of a sheet, how many bites come before it.
+const turns: List<F32> = List.filled_by(sheet_size, square => {
+  F32(eating_order.find(square) else panic("a square is never eaten"))
+})
+
+// Here a place is measured from the sheet's middle. The shader and the lens both use these.
+pub fn outside_edges(local: Vec2) -> F32 {
+  max(abs(local.x) - half_size.x, abs(local.y) - half_size.y)
+}
+
+// How far a place is inside the nearest bite. It's negative where there's still paper.
+pub fn inside_bite(local: Vec2, bitten: F32) -> F32 {
+  square = ((local + half_size) / bite_width).map(floor)
+  var deepest: F32 = -1
+  for k in 0..9 {
+    column = (square.x + F32(k % 3 - 1)).to_int_clamped(0, columns - 1)
+    row = (square.y + F32(k / 3 - 1)).to_int_clamped(0, rows - 1)
+    if turns[row * columns + column] >= bitten { continue }
+    from_center = (local - square_center(F32(column), F32(row))).length()
+    deepest = max(deepest, bite_width * 0.85 - from_center)
+  }
+
+  deepest
+}
 
 // A sheet on the wall. Its color and its bites are in the ledger, under the same number.
 // `is_treat` is true if a child put it there.
@@ -33,6 +56,11 @@ pub data Pinned { at: Vec2, tilt: F32, since: F64, is_treat: Bool = false }
 
 pub fn Pinned.bite_place(self, bite: Size) -> Vec2 {
   @at + square_place(eating_order[min(bite, sheet_size - 1)]).rotate(direction(@tilt))
+}
+
+pub fn Pinned.covers(self, at: Vec2, bitten: Size) -> Bool {
+  local = geometry.seen_along(at - @at, direction(@tilt))
+  outside_edges(local) < 0 and inside_bite(local, F32(bitten)) < 0
 }
 
 // The nearest place to `wanted` where a sheet would be in the room, and not over a nest or the

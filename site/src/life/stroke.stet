@@ -2,6 +2,7 @@
 import shading { Vec2, vec2 }
 import ../nest/building { Building, Job, arcs_per_cell }
 import ../nest/geometry { center_of }
+import ../rules/cutaway { Cell }
 
 pub const seconds: F32 = 1.4
 
@@ -9,6 +10,15 @@ pub const seconds: F32 = 1.4
 pub const half_sweep: F32 = 1.4
 
 pub const cell_depth: F32 = 2
+
+// The middle of a cell's closed end.
+pub fn top_of(cell: Cell) -> Vec2 { center_of(cell.top()) - vec2(0, 0.5) }
+
+// How many arcs it takes to reach a place that's this far from a cell's top. Each one sags in the
+// middle. The shader and the lens both use it.
+pub fn cell_ring_at(offset: Vec2) -> F32 {
+  (offset.y + offset.x * offset.x * 0.7 - 0.1) / cell_depth * arcs_per_cell
+}
 
 // `ring` counts the job's arcs from 1.
 pub data Stroke { job: Job, ring: F32 }

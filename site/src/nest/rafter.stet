@@ -1,5 +1,5 @@
 // The wooden beams that nests hang from.
-import shading { Vec2 }
+import shading { Vec2, abs, vec2 }
 import ../rules/cutaway { Cutaway }
 import ../rules/grid { Spot }
 import ./entrance
@@ -11,6 +11,13 @@ const shortest: F32 = 4
 pub data Rafter { from: Vec2, to: Vec2 }
 
 pub fn Rafter.length(self) -> F32 { (@to - @from).length() }
+
+// The distance to its outline, which is negative inside. The shader and the lens both use it.
+pub fn Rafter.outside(self, at: Vec2) -> F32 {
+  local = geometry.seen_along(at - @from.mix(@to, 0.5), (@to - @from).normalize_or_zero())
+  corner = vec2(abs(local.x) - @length() / 2 - 0.9, abs(local.y) - half_thickness + 0.3)
+  corner.max(Vec2.zero()).length() + min(max(corner.x, corner.y), 0) - 0.3
+}
 
 pub fn Rafter.spots(self) -> List<Spot> {
   List

@@ -1,4 +1,3 @@
-import shading { vec2 }
 import ../rules/helpers { at }
 
 const room: Vec2 = vec2(100, 60)
