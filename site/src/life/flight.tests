@@ -25,3 +25,11 @@ test "a wasp that's staying in doesn't go back to the entrance" {
   body.plan_route(shaft(), 0, center_of(at(10, 11)))
   expect body.route.all(spot => grid.row(spot) <= 14) and body.route.last() == at(10, 11)
 }
+
+test "a wasp on its way in goes by the entrance, even if that has moved since it set off" {
+  var cutaway = shaft(), body = Body { at: vec2(30, 20) }
+  body.plan_route(cutaway, 0, center_of(at(10, 11)))
+  expect cutaway.tunnel(0, List.filled_by(6, k => at(10, 20 + k)), at(10, 26))
+  while not body.is_inside { _ = body.travel(center_of(at(10, 11)), cutaway, 0, 0.05) }
+  expect (body.at - center_of(at(10, 26))).length() < 2.5
+}
