@@ -33,3 +33,24 @@ test "a wasp on its way in goes by the entrance, even if that has moved since it
   while not body.is_inside { _ = body.travel(center_of(at(10, 11)), cutaway, 0, 0.05) }
   expect (body.at - center_of(at(10, 26))).length() < 2.5
 }
+
+test "a wasp only passes in or out at the entrance, whenever and however far that moves" {
+  (is_leaving, when, growth) = (each(true, false), each(0..30), each(1, 3, 8))
+  (inside, outside) = (center_of(at(10, 11)), each(vec2(30, 5), vec2(3, 50)))
+  var cutaway = shaft()
+  var body = Body { at: if is_leaving { inside } else { outside }, is_inside: is_leaving }
+  body.plan_route(cutaway, 0, if is_leaving { none } else { some(inside) })
+  for tick in 0..200 {
+    if tick == when {
+      expect cutaway.tunnel(0, List.filled_by(growth, k => at(10, 20 + k)), at(10, 20 + growth))
+    }
+
+    was_inside = body.is_inside
+    if body.travel(if is_leaving { outside } else { inside }, cutaway, 0, 0.05) { break }
+    if body.is_inside != was_inside {
+      expect (body.at - center_of(cutaway.entrances[0])).length() < 2.5
+    }
+  }
+
+  expect body.is_inside != is_leaving
+}
