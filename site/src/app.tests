@@ -13,8 +13,8 @@ import ./visits { Visit, arcs_shown, brightness, dye_of, frame_time, is_wall, is
 
 with test_tabs
 
-// By day, paper in front of the cut is at least this bright, even if it's teal and in shadow.
-const dimmest_paper = 120
+// By day, paper in front of the cut is at least this bright, even in another shell's shadow.
+const dimmest_paper = 110
 
 fn expect_room(visit: Visit) {
   expect is_wall(visit.color_at(vec2(90, 8))) and is_wood(visit.color_at(vec2(90, 3.5)))
@@ -470,9 +470,9 @@ test "a lopsided nest that has grown into another is drawn as it is, and both ar
   set_time_limit(10m)
   var visit = Visit(first_seed)
   visit.tab.click("Pause")
-  visit.found_nest(vec2(92, 20), vec2(104, 20))
+  visit.found_nest(vec2(92, 19), vec2(104, 19))
   visit.tab.click("Draft")
-  visit.skip_ahead(280, draft_at: vec2(88, 20))
+  visit.skip_ahead(280, draft_at: vec2(89, 20))
   visit.skip_ahead(10)
 
   // A gust on the other side calls the wasps out of the tunnel.

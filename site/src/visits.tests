@@ -1,7 +1,7 @@
 // A world does the same thing wherever it runs. So a test of the picture runs a twin of the page's
 // world, asks it where things are, and looks for them there.
-import shading { Vec2, vec2 }
-import test_tabs { BrowserTab, TestColor, css, open_blank_tab, wait }
+import shading { Camera2d, Vec2, vec2 }
+import test_tabs { BoundingBox, BrowserTab, TestColor, css, open_blank_tab, wait }
 import ./art/stage
 import ./nest/geometry { center_of }
 import ./rules/grid
@@ -11,8 +11,8 @@ import ./world { World }
 const canvas = css("canvas")
 pub const frame_time = 250ms
 
-// `scale` is the pixels in a tile, and `left` is where the room begins.
-pub data Visit { tab: BrowserTab, twin: World, scale: F32, left: F32 }
+// `box` is the canvas, and `camera` is the part of the room that it shows.
+pub data Visit { tab: BrowserTab, twin: World, box: BoundingBox, camera: Camera2d }
 
 pub fn Visit.new(seed: Int) -> Visit {
   tab = open_blank_tab()
@@ -22,10 +22,12 @@ pub fn Visit.new(seed: Int) -> Visit {
   tab.visit("/")
   tab.set_gpu_drawing(false)
   box = tab.bounding_box(canvas)
-  aspect = F32(box.width) / F32(box.height)
+
+  // The page goes by the canvas's own pixels, which are whole, though its box needn't be.
+  aspect = F32(box.width.round()) / F32(box.height.round())
   twin = World.furnished(aspect, seed)
   camera = stage.framing(twin.size, aspect)
-  Visit { tab, twin, scale: F32(box.height) / camera.size.y, left: camera.top_left.x }
+  Visit { tab, twin, box, camera }
 }
 
 // Lets some frames pass, and draws the last.
@@ -78,7 +80,8 @@ pub fn Visit.draw(self) {
 }
 
 fn Visit.pixel_of(self, at: Vec2) -> (F64, F64) {
-  (F64((at.x - @left) * @scale), F64(at.y * @scale))
+  across = (at - @camera.top_left) / @camera.size
+  (F64(across.x) * @box.width, F64(across.y) * @box.height)
 }
 
 pub fn Visit.color_at(self, at: Vec2) -> TestColor {
@@ -98,9 +101,9 @@ pub fn Visit.slide(self, finger: Int, to: Vec2) {
 
 // The pointer can only be at a whole pixel, so this returns where it really went.
 pub fn Visit.point_at(self, at: Vec2) -> ignorable Vec2 {
-  pixel = ((at - vec2(@left, 0)) * @scale).map(shading.round)
-  @tab.point_at(canvas, F64(pixel.x), F64(pixel.y))
-  pixel / @scale + vec2(@left, 0)
+  (x, y) = (@pixel_of(at).0.round(), @pixel_of(at).1.round())
+  @tab.point_at(canvas, x, y)
+  @camera.top_left + vec2(F32(x / @box.width), F32(y / @box.height)) * @camera.size
 }
 
 pub fn Visit.is_clear_of_wasps(self, at: Vec2) -> Bool {

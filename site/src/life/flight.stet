@@ -45,11 +45,14 @@ fn way_near(cutaway: Cutaway, nest: Size, at: Vec2) -> List<Spot> {
 // Follows the route and then makes for `goal`, and returns true once it's there. `wander` is any
 // number that changes slowly, and is different for each wasp.
 pub fn Body.travel(edit self, goal: Vec2, cutaway: Cutaway, wander: F32, seconds: F32) -> Bool {
+  // The tunnel may grow longer while a wasp is on its way, either in or out.
+  if not @is_inside and @route.first() is some(next) and (cutaway.signs[next]?.steps else 0) > 1 {
+    @route = cutaway.way_to(next) + @route[1..]
+  }
+
   while @route.first() is some(next) and (comb.lane(cutaway, next) - @at).length() < 1.1 {
     @is_inside = cutaway.tiles[next] != :air
     _ = @route.remove(0)
-
-    // The tunnel may have grown longer since the wasp set off.
     if @route.is_empty() and @is_inside and @is_leaving {
       @route = cutaway.way_to(next).reversed().filter(spot => spot != next)
     }
