@@ -1,5 +1,5 @@
 import shading { Vec2, vec2 }
-import test_tabs { BrowserTab, css, open_tab, wait }
+import test_tabs { BrowserTab, TestColor, css, open_tab, wait }
 import ./life/brood
 import ./life/room
 import ./nest/comb
@@ -15,6 +15,7 @@ with test_tabs
 
 // By day, paper in front of the cut is at least this bright, even in another shell's shadow.
 const dimmest_paper = 110
+const dimmest_unshaded_paper = 125
 
 fn expect_room(visit: Visit) {
   expect is_wall(visit.color_at(vec2(90, 8))) and is_wood(visit.color_at(vec2(90, 3.5)))
@@ -450,6 +451,16 @@ fn tunnel_of(world: World, nest: Size) -> List<Spot> {
   cutaway.passage_to(first).filter(spot => grid.row(spot) > lowest.row + 2)
 }
 
+fn is_near_arc(visit: Visit, at: Vec2, dye: Dye, color: TestColor) -> Bool {
+  least = if visit.is_in_shadow(at) { dimmest_paper } else { dimmest_unshaded_paper }
+  dye_of(color) == dye and brightness(color) >= least
+}
+
+fn at_brightness(color: TestColor, wanted: Int) -> TestColor {
+  scaled = [color.r, color.g, color.b].map(part => part * wanted / brightness(color))
+  TestColor { ..color, r: scaled[0], g: scaled[1], b: scaled[2] }
+}
+
 // So that the test below can't go on passing in an easier scene.
 fn expect_awkward_scene(visit: Visit) {
   (building, cutaway) = (visit.twin.building, visit.twin.building.cutaway)
@@ -484,8 +495,14 @@ test "a lopsided nest that has grown into another is drawn as it is, and both ar
   building = visit.twin.building
   bands = visit.bands().filter(band => visit.is_clear_of_sheets(band.0))
   expect bands.count(band => band.0.x < 70) > 20 and bands.count(band => band.0.x > 90) > 20
-  for (at, dye) in bands {
-    expect dye_of(visit.color_at(at)) == dye and brightness(visit.color_at(at)) >= dimmest_paper
+  for (at, dye) in bands { expect is_near_arc(visit, at, dye, visit.color_at(at)) }
+
+  // Most arcs aren't in shadow, and none of those would pass if it were drawn this dimly.
+  unshaded = bands.filter(band => not visit.is_in_shadow(band.0))
+  expect unshaded.size > bands.size / 2
+  for (at, dye) in unshaded {
+    dim = at_brightness(visit.color_at(at), 115)
+    expect dye_of(dim) == dye and not is_near_arc(visit, at, dye, dim)
   }
 
   expect_stalks(visit)

@@ -1,5 +1,6 @@
 // A world does the same thing wherever it runs. So a test of the picture runs a twin of the page's
 // world, asks it where things are, and looks for them there.
+import math
 import shading { Camera2d, Vec2, vec2 }
 import test_tabs { BoundingBox, BrowserTab, TestColor, css, open_blank_tab, wait }
 import ./art/stage
@@ -134,6 +135,15 @@ pub fn dye_of(color: TestColor) -> Dye? {
 
 fn Visit.dye_at(self, at: Vec2) -> Dye? {
   @twin.building.ledger.arcs[try @twin.building.envelope.arc_at(at)].dye
+}
+
+// A shell shades those that it lies over, for about a tile beyond its edge.
+pub fn Visit.is_in_shadow(self, at: Vec2) -> Bool {
+  shells = @twin.building.envelope.shells
+  shown = shells.find_where(shell => shell.arc_at(at) is not none) else panic("no arc")
+  shells[..shown].any(shell => any k in 0..16 {
+    shell.arc_at(at + shading.direction(F32(k) * math.tau / 16)) is not none
+  })
 }
 
 // Tiles of one kind that have arcs of one color all round them, so that a pixel isn't a blend.
