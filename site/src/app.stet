@@ -21,7 +21,7 @@ const longest_frame = 0.25
 const most_pixels = 3_500_000
 
 // Every visit starts with the same nest.
-const first_seed = 5
+pub const first_seed = 5
 
 // The captions change no more often than this, in milliseconds, so that they can be read.
 const report_gap = 500.0

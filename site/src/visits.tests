@@ -15,20 +15,27 @@ pub const frame_time = 250ms
 // `box` is the canvas, and `camera` is the part of the room that it shows.
 pub data Visit { tab: BrowserTab, twin: World, box: BoundingBox, camera: Camera2d }
 
-pub fn Visit.new(seed: Int) -> Visit {
+pub fn Visit.new(seed: Int, width: Int = 1280, height: Int = 800) -> Visit {
   tab = open_blank_tab()
   tab.add_gpu()
-  tab.resize(1280, 800)
+  tab.resize(width, height)
   tab.set_frame_rate(4)
   tab.visit("/")
   tab.set_gpu_drawing(false)
   box = tab.bounding_box(canvas)
-
-  // The page goes by the canvas's own pixels, which are whole, though its box needn't be.
-  aspect = F32(box.width.round()) / F32(box.height.round())
-  twin = World.furnished(aspect, seed)
-  camera = stage.framing(twin.size, aspect)
+  twin = World.furnished(aspect_of(box), seed)
+  camera = stage.framing(twin.size, aspect_of(box))
   Visit { tab, twin, box, camera }
+}
+
+// The page goes by the canvas's own pixels, which are whole, though its box needn't be.
+fn aspect_of(box: BoundingBox) -> F32 { F32(box.width.round()) / F32(box.height.round()) }
+
+// Gives the window another size, and lets no time pass.
+pub fn Visit.turn(edit self, width: Int, height: Int) {
+  @tab.resize(width, height)
+  @box = @tab.bounding_box(canvas)
+  @camera = stage.framing(@twin.size, aspect_of(@box))
 }
 
 // Lets some frames pass, and draws the last.
@@ -85,6 +92,11 @@ fn Visit.pixel_of(self, at: Vec2) -> (F64, F64) {
   (F64(across.x) * @box.width, F64(across.y) * @box.height)
 }
 
+// The place in the room that's at a pixel of the picture.
+pub fn Visit.place_at(self, x: F64, y: F64) -> Vec2 {
+  @camera.top_left + vec2(F32(x / @box.width), F32(y / @box.height)) * @camera.size
+}
+
 pub fn Visit.color_at(self, at: Vec2) -> TestColor {
   (x, y) = @pixel_of(at)
   @tab.color_at(canvas, x, y)
@@ -104,7 +116,7 @@ pub fn Visit.slide(self, finger: Int, to: Vec2) {
 pub fn Visit.point_at(self, at: Vec2) -> ignorable Vec2 {
   (x, y) = (@pixel_of(at).0.round(), @pixel_of(at).1.round())
   @tab.point_at(canvas, x, y)
-  @camera.top_left + vec2(F32(x / @box.width), F32(y / @box.height)) * @camera.size
+  @place_at(x, y)
 }
 
 pub fn Visit.is_clear_of_wasps(self, at: Vec2) -> Bool {
