@@ -1,8 +1,9 @@
 // The room keeps its shape when the window doesn't, and a child has to see where it ends.
-import shading { vec2 }
-import test_tabs { TestColor }
+import shading { Vec2, vec2 }
+import test_tabs { TestColor, wait }
 import ./app { first_seed }
-import ./visits { Visit, is_wall }
+import ./life/room
+import ./visits { Visit, brightness, is_wall }
 
 with test_tabs
 
@@ -22,4 +23,103 @@ test "a tablet that's turned on its side shows the whole room, with the surround
   for corner in [vec2(0.5, 0.5), vec2(size.x - 0.5, 0.5), vec2(0.5, size.y - 0.5), size - 0.5] {
     expect is_wall(visit.color_at(corner))
   }
+}
+
+// Places all over the picture, out to its outermost pixels, and along the beam.
+fn places_in(visit: Visit) -> List<Vec2> {
+  var places = List<Vec2>()
+  for column in 0..=10 {
+    x = 1.5 + (visit.box.width - 2.5) * F64(column) / 10.0
+    places.push(vec2(visit.place_at(x, 0.0).x, 3.5))
+    for row in 0..=10 {
+      places.push(visit.place_at(x, (visit.box.height - 1.0) * F64(row) / 10.0))
+    }
+  }
+
+  places
+}
+
+// Draws the picture, and says where it has the surround.
+fn surround_of(visit: Visit) -> Str {
+  visit.draw()
+  size = visit.twin.size
+  for at in places_in(visit) {
+    out = max(max(-at.x, at.x - size.x), at.y - size.y)
+    color = visit.color_at(at)
+    if out > 3 { expect is_surround(color) }
+    if out > 1 { expect brightness(color) > 70 }
+    if out < 0 { expect not is_surround(color) }
+  }
+
+  // The edge is a bright line that's just outside the room, with the dark wall just inside.
+  far_corner = visit.place_at(visit.box.width - 1.0, visit.box.height - 1.0)
+  (left, right) = (vec2(0, size.y - 0.5), size - vec2(0, 0.5))
+  if far_corner.x > size.x + 1 {
+    expect_edge(visit, left, vec2(-1, 0))
+    expect_edge(visit, right, vec2(1, 0))
+    return "at the sides"
+  }
+
+  if far_corner.y > size.y + 1 {
+    for x in [0.5, size.x - 0.5] { expect_edge(visit, vec2(x, size.y), vec2(0, 1)) }
+    return "below"
+  }
+
+  for corner in [visit.place_at(1.5, 0.0), far_corner] { expect is_wall(visit.color_at(corner)) }
+  "nowhere"
+}
+
+fn expect_edge(visit: Visit, at: Vec2, outward: Vec2) {
+  expect brightness(visit.color_at(at + outward * 0.55)) > 180
+  expect brightness(visit.color_at(at - outward * 0.5)) < 90
+}
+
+fn wait_for_night(visit: Visit) {
+  visit.tab.click("Fast forward")
+  wait(25s)
+  visit.tab.click("Pause")
+  visit.draw()
+  expect visit.color_at(room.window(visit.twin.size) + vec2(3, 3)).r < 110
+}
+
+test "the surround shows from the start only in a window that no room fits" {
+  set_time_limit(10m)
+  (width, height, wanted) = each(
+    (1280, 800, "nowhere"),
+    (390, 760, "nowhere"),
+    (1366, 600, "at the sides"),
+    (360, 1100, "below"),
+  )
+  expect surround_of(Visit(first_seed, width: width, height: height)) == wanted
+}
+
+test "whatever looks like the attic is in the room, in any window, by day and by night" {
+  set_time_limit(10m)
+  var visit = Visit(first_seed, width: 1024, height: 768)
+  if each(false, true) { wait_for_night(visit) }
+
+  // A tile is about 11 pixels, so the last four are just over and under a tile from fitting.
+  for (width, height, wanted) in [
+    (768, 1024, "below"),
+    (1200, 500, "at the sides"),
+    (1024, 790, "below"),
+    (1024, 770, "nowhere"),
+    (1060, 762, "at the sides"),
+    (1040, 766, "nowhere"),
+  ] {
+    visit.turn(width, height)
+    expect surround_of(visit) == wanted
+  }
+}
+
+// Its glass is 14 tiles over the finger, and enlarges three times.
+test "a finger's lens shows no wall more than a tile below the room" {
+  set_time_limit(10m)
+  visit = Visit(first_seed)
+  finger = vec2(105, visit.twin.size.y)
+  visit.tab.click("Lens")
+  visit.touch(1, finger)
+  visit.draw()
+  expect brightness(visit.color_at(finger + vec2(0, -14 - 1.5 * 3))) < 90
+  expect brightness(visit.color_at(finger + vec2(0, -14 + 1.5 * 3))) > 180
 }
