@@ -3,7 +3,9 @@ import shading { Camera2d, Vec2, vec2 }
 import widgets/toasts
 import ./art/lens
 import ./art/look { Lens, Look }
+import ./art/stage
 import ./controls { Request }
+import ./life/room
 import ./origin
 import ./world { World }
 
@@ -66,7 +68,11 @@ pub fn look(world: World, camera: Camera2d) -> Look {
   if controls.tool == :lens and controls.leader is some(pointer) {
     focus = in_room(pointer.at, camera)
     center = if pointer.is_finger { focus - vec2(0, lens.radius + 4) } else { focus }
-    seen.lens = Lens { focus, center, origin: origin.find(world, focus, controls.is_cut_open) }
+
+    // Shells can bulge past the room's edge, where the surround hides them.
+    is_hidden = room.outside(focus, world.size) > stage.overrun(world.size, camera)
+    found = if is_hidden { none } else { origin.find(world, focus, controls.is_cut_open) }
+    seen.lens = Lens { focus, center, origin: found }
   }
 
   seen

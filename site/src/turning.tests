@@ -1,9 +1,10 @@
 // The room keeps its shape when the window doesn't, and a child has to see where it ends.
 import shading { Vec2, vec2 }
-import test_tabs { TestColor, wait }
+import test_tabs { TestColor, css, wait }
 import ./app { first_seed }
 import ./life/room
-import ./visits { Visit, brightness, is_wall }
+import ./origin
+import ./visits { Visit, brightness, frame_time, is_wall }
 
 with test_tabs
 
@@ -102,10 +103,10 @@ test "whatever looks like the attic is in the room, in any window, by day and by
   for (width, height, wanted) in [
     (768, 1024, "below"),
     (1200, 500, "at the sides"),
-    (1024, 790, "below"),
-    (1024, 770, "nowhere"),
+    (1024, 773, "below"),
+    (1024, 768, "nowhere"),
     (1060, 762, "at the sides"),
-    (1040, 766, "nowhere"),
+    (1054, 766, "nowhere"),
   ] {
     visit.turn(width, height)
     expect surround_of(visit) == wanted
@@ -122,4 +123,24 @@ test "a finger's lens shows no wall more than a tile below the room" {
   visit.draw()
   expect brightness(visit.color_at(finger + vec2(0, -14 - 1.5 * 3))) < 90
   expect brightness(visit.color_at(finger + vec2(0, -14 + 1.5 * 3))) > 180
+}
+
+test "the lens names no arc that the surround hides" {
+  set_time_limit(10m)
+  var visit = Visit(first_seed, width: 900, height: 1024)
+  visit.tab.click("Pause")
+  visit.skip_ahead(150, draft_at: vec2(60, 18))
+  visit.turn(1024, 768)
+  visit.tab.click("Lens")
+  edge = List
+      .filled_by(40, k => vec2(visit.twin.size.x, 8 + F32(k)))
+      .first_where(
+        at => [-0.5, 0.5].all(x => origin.find(visit.twin, at + vec2(F32(x), 0), true) is not none)
+      )
+    else panic("no shell crosses the edge")
+  for (aside, words) in [(-0.5, "This arc was bite"), (0.5, "Point at any arc")] {
+    visit.point_at(edge + vec2(F32(aside), 0))
+    wait(frame_time)
+    expect visit.tab.has_text(css(".hint"), words)
+  }
 }

@@ -59,7 +59,7 @@ pub fn World.empty(aspect: F32, seed: Int) -> World {
 pub fn World.furnished(aspect: F32, seed: Int) -> World {
   var world = World.empty(aspect, seed)
 
-  // The beam runs on past the room, in case the window is widened.
+  // The beam runs on past the room, so that its ends never show.
   world.add_rafter(Rafter { from: vec2(-200, 3.5), to: vec2(world.size.x + 200, 3.5) })
   while world.laid_at.size < head_start and world.time < 900.0 {
     world.step(1)

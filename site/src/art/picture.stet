@@ -12,6 +12,7 @@ import ./sheets
 import ./shells
 import ./stage { Stage }
 import ./stalks
+import ./surround
 import ./trails
 import ./wasps
 import ./wind
@@ -26,6 +27,7 @@ pub fn draw(world: World, look: Look, canvas: HTMLCanvasElement) {
     camera,
     pixel: camera.size.y / F32(frame.height),
     room: world.size,
+    overrun: stage.overrun(world.size, camera),
     time: F32(world.time % clock_period),
     night: world.night(),
   }
@@ -62,6 +64,7 @@ fn draw_room(edit pass: RenderPass, world: World, look: Look, view: Stage, map: 
   sheets.draw(edit pass, world, view, map)
   if look.shows_passage { trails.draw(edit pass, world.building.cutaway, view) }
   wasps.draw(edit pass, world, view, are_inside: false)
+  surround.draw(edit pass, view)
   wind.draw(edit pass, world.draft, view)
 }
 

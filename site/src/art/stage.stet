@@ -3,14 +3,27 @@ import shading { Camera2d, Rgb, Vec2, exp, rgb, saturate, smoothstep, vec2 }
 import ../life/room { window_radius }
 import ../nest/geometry
 
-// `pixel` is the width of one pixel, in tiles. `night` runs from 0.0 to 1.0.
-pub data Stage { camera: Camera2d, pixel: F32, room: Vec2, time: F32, night: F32 }
+// A room is a whole number of tiles, so it can fall short of its own picture by one, or with
+// rounding by a hair more.
+const slack: F32 = 1.001
+
+// `pixel` is the width of one pixel, and `overrun` is how far the wall is drawn past the room, both
+// in tiles. `night` runs from 0.0 to 1.0.
+pub data Stage { camera: Camera2d, pixel: F32, room: Vec2, overrun: F32 = 0, time: F32, night: F32 }
 
 // All of the room, in a picture of this shape. Any space that's left over is at the sides or below.
 pub fn framing(room: Vec2, aspect: F32) -> Camera2d {
   size = vec2(aspect, 1) * max(room.y, room.x / aspect)
   Camera2d { top_left: vec2((room.x - size.x) / 2, 0), size }
 }
+
+// The wall runs on to the edges of a picture that the room all but fills.
+pub fn overrun(size: Vec2, camera: Camera2d) -> F32 {
+  if room.outside(camera.top_left + camera.size, size) <= slack { slack } else { 0 }
+}
+
+// How far a place is into the surround. It's negative wherever the attic shows.
+pub fn Stage.past_wall(self, at: Vec2) -> F32 { room.outside(at, @room) - @overrun }
 
 // How much of a pixel a shape covers, given the distance to its outline, which is negative inside.
 pub fn Stage.coverage(self, distance: F32) -> F32 { saturate(0.5 - distance / (@pixel * 1.3)) }
