@@ -4,9 +4,12 @@ import test_tabs { TestColor, css, wait }
 import ./app { first_seed }
 import ./life/room
 import ./origin
-import ./visits { Visit, brightness, frame_time, is_wall }
+import ./visits { Visit, brightness, dye_of, frame_time, is_wall, is_wood }
 
 with test_tabs
+
+const outside_words = "Draw inside the attic."
+const blocked_words = "Drag across an open part of the wall to draw a rafter."
 
 // It's one flat mauve, so a board, a beam or a ray of light would show as another color.
 fn is_surround(color: TestColor) -> Bool { (color.r, color.g, color.b) == (102, 86, 99) }
@@ -143,4 +146,60 @@ test "the lens names no arc that the surround hides" {
     wait(frame_time)
     expect visit.tab.has_text(css(".hint"), words)
   }
+}
+
+// ## Strokes and taps
+
+// Drags with the rafter in hand, and returns what the page says of that.
+fn stroke(visit: Visit, from: Vec2, to: Vec2) -> List<Text> {
+  wait(6s)
+  visit.tab.click("Rafter")
+  visit.point_at(from)
+  visit.tab.pointer_down()
+  visit.point_at(to)
+  visit.tab.pointer_up()
+  wait(frame_time)
+  [outside_words, blocked_words]
+    .filter(words => visit.tab.is_visible(words))
+    .map(words => Text(words))
+}
+
+test "a stroke beside the room makes nothing and says why, but a tap there pins a sheet inside" {
+  set_time_limit(10m)
+  var visit = Visit(first_seed, width: 768, height: 1024)
+  visit.tab.click("Pause")
+  visit.turn(1024, 768)
+  expect stroke(visit, visit.place_at(880.0, 300.0), visit.place_at(1010.0, 300.0))
+    == [outside_words]
+
+  visit.tab.click("Green paper")
+  expect visit.twin.offer_sheet(:green, visit.point_at(visit.place_at(960.0, 450.0)))
+  visit.tab.pointer_down()
+  visit.tab.pointer_up()
+  visit.draw()
+  sheet = visit.twin.board.last() else panic("no sheet")
+  expect 5 < sheet.at.x < visit.twin.size.x - 5 and dye_of(visit.color_at(sheet.at)) == :green
+  expect is_surround(visit.color_at(visit.place_at(945.0, 300.0)))
+}
+
+test "a stroke below the room makes a rafter only once the attic has been started again" {
+  set_time_limit(10m)
+  var visit = Visit(first_seed, width: 1024, height: 768)
+  visit.turn(768, 1024)
+  (from, to) = (visit.place_at(200.0, 700.0), visit.place_at(560.0, 700.0))
+  expect stroke(visit, from, to) == [outside_words]
+
+  visit.tab.click("Start again")
+  visit.tab.click("Empty the attic")
+  expect stroke(visit, from, to).is_empty()
+  visit.draw()
+  expect is_wood(visit.color_at(from.mix(to, 0.5)))
+  expect places_in(visit).all(at => not is_surround(visit.color_at(at)))
+  expect is_wall(visit.color_at(visit.place_at(384.0, visit.box.height - 1.0)))
+}
+
+test "a stroke in a nest's hollow is told to find open wall" {
+  set_time_limit(10m)
+  visit = Visit(first_seed)
+  expect stroke(visit, vec2(52, 16), vec2(62, 16)) == [blocked_words]
 }
