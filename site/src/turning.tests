@@ -203,3 +203,21 @@ test "a stroke in a nest's hollow is told to find open wall" {
   visit = Visit(first_seed)
   expect stroke(visit, vec2(52, 16), vec2(62, 16)) == [blocked_words]
 }
+
+test "a stroke is told to draw inside just when none of it is, and any other is cut to fit" {
+  set_time_limit(10m)
+  var visit = Visit(first_seed, width: 768, height: 1024)
+  visit.tab.click("Pause")
+  visit.turn(1024, 768)
+  right = visit.twin.size.x
+  ends = [vec2(-12, 62), vec2(-0.5, 20), vec2(1.5, 62), vec2(right + 0.5, 62), vec2(right + 12, 5)]
+  for from in ends {
+    for to in ends {
+      is_outside = every k in 0..=1000 { not (0 <= from.mix(to, F32(k) / 1000).x <= right) }
+      expect stroke(visit, from, to).has(outside_words) == is_outside
+    }
+  }
+
+  visit.draw()
+  for x in [3, right / 2, right - 1] { expect is_wood(visit.color_at(vec2(x, 62))) }
+}
