@@ -46,6 +46,11 @@ fn carry_out(request: Request, edit world: World, camera: Camera2d) {
 }
 
 fn draw_rafter(edit world: World, from: Vec2, to: Vec2) {
+  if room.misses(from, to, world.size) {
+    toasts.show("Draw inside the attic.")
+    return
+  }
+
   beam = world.sketch_rafter(from, to) else {
     toasts.show("Drag across an open part of the wall to draw a rafter.")
     return

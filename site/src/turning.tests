@@ -210,7 +210,7 @@ test "a stroke is told to draw inside just when none of it is, and any other is 
   visit.tab.click("Pause")
   visit.turn(1024, 768)
   right = visit.twin.size.x
-  ends = [vec2(-12, 62), vec2(-0.5, 20), vec2(1.5, 62), vec2(right + 0.5, 62), vec2(right + 12, 5)]
+  ends = [vec2(-12, 62), vec2(-0.5, 20), vec2(1.5, 62), vec2(right + 0.5, 62), vec2(right + 9, 25)]
   for from in ends {
     for to in ends {
       is_outside = every k in 0..=1000 { not (0 <= from.mix(to, F32(k) / 1000).x <= right) }

@@ -15,6 +15,21 @@ pub fn outside(at: Vec2, size: Vec2) -> F32 {
   max(max(-at.x, at.x - size.x), max(-at.y, at.y - size.y))
 }
 
+// Whether no part of a stroke is in the room. Then it's wholly past one edge, or else its line has
+// all four corners on one side.
+pub fn misses(from: Vec2, to: Vec2, size: Vec2) -> Bool {
+  (low, high) = (from.min(to), from.max(to))
+  sides = [Vec2.zero(), vec2(size.x, 0), vec2(0, size.y), size].map(
+    corner => (to - from).cross(corner - from)
+  )
+  high.x < 0
+    or high.y < 0
+    or low.x > size.x
+    or low.y > size.y
+    or sides.all(side => side > 0)
+    or sides.all(side => side < 0)
+}
+
 // The window is on the left, and low enough that a nest on the beam won't hide it.
 pub fn window(size: Vec2) -> Vec2 {
   if size.x > size.y { vec2(size.x * 0.11, 38) } else { vec2(13, size.y * 0.68) }
