@@ -1,4 +1,9 @@
+import random
 import shading { Vec2, vec2 }
+import ./nest/building { Building }
+import ./nest/plot { Plot }
+import ./rules/cutaway { Cell, Door }
+import ./rules/helpers { at }
 
 fn story_in_draft(from: Vec2) -> Text {
   var world = World.furnished(1.7, 1)
@@ -34,4 +39,59 @@ test "it says when there's nothing left to build" {
 
   expect stories.has("Every cell is warm, so the wasps can add more.")
   expect story(world).starts_with("The building is done.")
+}
+
+// ## Several nests
+
+const right = 0
+
+// Bare nests, with these numbers of cold cells, in a draft on one side. Those with none have one
+// warm cell. The last nest's cells are built first.
+fn chilled_nests(counts: [Size], side: Size) -> Building {
+  var building = Building(128, 64)
+  for nest in 0..counts.size {
+    expect building.found(Plot { anchor: at(12 + nest * 20, 5), radius: 10 })
+    building.set_chills(nest, List.filled(warmth.side_count, 0))
+  }
+
+  building.add_sheet(:red)
+  building.add_wood(List.filled_by(126, x => at(x + 1, 4)))
+  for nest, count in reverse counts {
+    for k in 0..max(count, 1) {
+      cell = Cell { nest, door: Door(at(12 + nest * 20 + k, 11)) }
+      expect building.bite(0, 0) and building.lay_arc(0, :cell(cell))
+    }
+  }
+
+  for nest, count in counts {
+    if count == 0 { continue }
+    building.set_chills(nest, List.filled_by(warmth.side_count, k => if k == side { 9 } else { 0 }))
+  }
+
+  building
+}
+
+test "it names the one nest that's cold, and that nest's side" {
+  expect story(world.holding(chilled_nests([0, 1], right)))
+    == "1 cell is cold in nest 2, so the wasps are wrapping the right side. New cells must wait."
+}
+
+test "it lists the nests that are cold, unless there's no paper to wrap them with" {
+  var building = chilled_nests([5, 0, 1, 2], right)
+  expect story(world.holding(building))
+    == "8 cells are cold in nests 1, 3 and 4, so the wasps are wrapping them. New cells must wait."
+
+  // What's left of the sheet goes into shells over the second nest, which is warm already.
+  var rng = random.new(1)
+  while building.bite(0, 0) {
+    while building.ledger.carried.has(0) {
+      gap = at(28 + rng.below(9), 4 + rng.below(3))
+      if building.job_to_cover(1, gap, vec2(0, -1), edit rng) is some(job) {
+        _ = building.lay_arc(0, job)
+      }
+    }
+  }
+
+  expect building.cold_cells().size == 8
+  expect story(world.holding(building)) == "The wasps have no paper. Pin up a sheet!"
 }

@@ -257,3 +257,6 @@ test "wherever a child taps, the sheet hangs in the room" {
     expect 5 < at.x < world.size.x - 5 and 5 < at.y < world.size.y - 5
   }
 }
+
+// An attic for a building that a test has put together by hand.
+pub fn holding(take building: Building) -> World { World { ..World.empty(2, 1), building } }
