@@ -2,6 +2,7 @@ import random
 import shading { Vec2, vec2 }
 import ./nest/building { Building }
 import ./nest/plot { Plot }
+import ./play
 import ./rules/cutaway { Cell, Door }
 import ./rules/helpers { at }
 
@@ -94,4 +95,41 @@ test "it lists the nests that are cold, unless there's no paper to wrap them wit
 
   expect building.cold_cells().size == 8
   expect story(world.holding(building)) == "The wasps have no paper. Pin up a sheet!"
+}
+
+fn numbers_in(caption: Str) -> List<Int> {
+  caption.replace(",", "").split(' ').list().filter_map(word => word.to_int())
+}
+
+test "it counts every cold cell, and names just the nests that have one, whichever those are" {
+  nests = each(2, 3, 6)
+  for chosen in 1..1 << nests {
+    counts = List.filled_by(nests, nest => Size(((chosen >> nest) & 1) * (1 + nest % 2)))
+    cold = List.filled_by(nests, nest => nest + 1).filter(number => counts[number - 1] > 0)
+    caption = story(world.holding(chilled_nests(counts, 24)))
+    expect numbers_in(caption) == [counts.sum()] + cold
+    wrapped = if cold.size == 1 { "the left side" } else { "them" }
+    expect caption.ends_with(", so the wasps are wrapping {wrapped}. New cells must wait.")
+  }
+}
+
+// Here a nest is often only partly cold. Its walls are measured afresh.
+test "it names the cold nests through a muddle of rafters, sheets and drafts" {
+  set_time_limit(3m)
+  var most_named = 0
+  play.play_muddle(1, attic => {
+    (cutaway, nests) = (attic.building.cutaway, attic.building.nests)
+    counts = List.filled_by(nests.size, nest => {
+      walls = warmth.measure_walls(cutaway, nest, nests[nest].chills)
+      cutaway.cells.count(cell => cell.nest == nest and warmth.is_cold(cell, walls))
+    })
+
+    named = List
+      .filled_by(nests.size, nest => nest + 1)
+      .filter(number => nests.size > 1 and counts[number - 1] > 0)
+    expect numbers_in(story(attic)) == [counts.sum()].filter(total => total > 0) + named
+    most_named = max(most_named, named.size)
+  })
+
+  expect most_named >= 2
 }
