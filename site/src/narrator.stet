@@ -1,4 +1,5 @@
 // Says what the wasps are doing, and why, in words for a child.
+import ./nest/building { Building }
 import ./rules/warmth { Wall }
 import ./world { World }
 
@@ -23,17 +24,31 @@ fn story(world: World) -> Text {
     return "The wasps have no paper. Pin up a sheet!"
   }
 
-  cold = building.cold_cells()
-  if cold.first() is some(cell) {
-    side = coldest_side(building.nests[cell.nest].walls)
-    return "{cold.size.with_noun("cell is", "cells are")} cold, so the wasps are wrapping {side}."
-  }
-
+  if cold_story(building) is some(words) { return words }
   if world.is_finished() {
     return "The building is done. Blow a draft, or draw another rafter."
   }
 
   "Every cell is warm, so the wasps can add more."
+}
+
+fn cold_story(building: Building) -> Text? {
+  claim (result is none) == not building.has_cold_cell()
+
+  nests = building.cold_nests()
+  last = try nests.last()
+  cold = "{building.cold_cells().size.with_noun("cell is", "cells are")} cold"
+  side = coldest_side(building.nests[last].walls)
+  if building.nests.size == 1 { return "{cold}, so the wasps are wrapping {side}." }
+
+  others = nests[..nests.size - 1].map(nest => "{nest + 1}").join(", ")
+  (place, wrapped) = if nests.size == 1 {
+    ("nest {last + 1}", side)
+  } else {
+    ("nests {others} and {last + 1}", "them")
+  }
+
+  "{cold} in {place}, so the wasps are wrapping {wrapped}. New cells must wait."
 }
 
 fn coldest_side(walls: [Wall]) -> Str {

@@ -131,8 +131,27 @@ pub fn Building.is_cold(self, cell: Cell) -> Bool {
 
 pub fn Building.cold_cells(self) -> List<Cell> {
   claim result.is_empty() == not @has_cold_cell()
+  claim result.size == @cutaway.cells.count(cell => @is_cold(cell))
 
   @cutaway.cells.filter(cell => @is_cold(cell))
+}
+
+// The nests that have a cold cell, in the order that they were founded.
+pub fn Building.cold_nests(self) -> List<Size> {
+  claim every index, nest in @nests {
+    result.has(index) == warmth.has_cold_cell(@cutaway, index, nest.chills)
+  }
+
+  claim every index in result { index < @nests.size }
+  claim every k in 1..result.size { result[k - 1] < result[k] }
+
+  cold = @cold_cells()
+  var found = List<Size>()
+  for nest in 0..@nests.size {
+    if cold.any(cell => cell.nest == nest) { found.push(nest) }
+  }
+
+  found
 }
 
 pub fn Building.cell_count(self, nest: Size) -> Size {
