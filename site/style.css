@@ -18,12 +18,20 @@ canvas:focus-visible { outline-offset: -3px; }
   border: 3px solid #f2b63c; border-radius: 50%; box-shadow: 0 0 0 2px #101a22;
 }
 
+/* The page sets a tag's font size to its width. */
+.tag {
+  position: absolute; display: grid; place-content: center; width: 1em; height: 1em; pointer-events: none;
+  border-radius: 12% 12% 50% 50%; color: #1a1408; background: #f3ecdc; box-shadow: inset 0 0 0 1.5px #101a22;
+  user-select: none;
+}
+.tag span { font-size: 0.7em; font-weight: 700; line-height: 1; }
+
 .hint, .keys {
   position: absolute; left: 50%; bottom: 0.5rem; translate: -50%; width: max-content; max-width: 94%;
   margin: 0; padding: 0.2rem 0.9rem; border-radius: 1rem; text-align: center; font-size: 0.9rem;
   color: #dfe8ee; background: #0b1218b0; pointer-events: none;
 }
-.keys { display: none; top: 0.5rem; bottom: auto; }
+.keys { display: none; bottom: 2.6rem; }
 canvas:focus-visible ~ .keys { display: block; }
 
 /* The bar keeps one height whatever the captions say, so that the picture never shifts. */

@@ -11,6 +11,7 @@ import ./controls { pointer_of }
 import ./hands
 import ./keys
 import ./narrator { Report }
+import ./tags { Label }
 import ./toolbar { Toolbar }
 import ./world { World }
 
@@ -28,6 +29,7 @@ const report_gap = 500.0
 
 var report = Report {}
 var finding: Text? = none
+var labels: List<Label> = []
 var screen: HTMLCanvasElement? = none
 var has_gpu: Bool? = none
 
@@ -65,6 +67,7 @@ task play {
     look = hands.look(world, camera)
     picture.draw(world, look, canvas)
     @finding = look.lens?.origin?.caption()
+    @labels = tags.labels(world, look, camera.top_left, F32(canvas.client_width) / camera.size.x)
     if now - last_report >= report_gap { (@report, last_report) = (narrator.report(world), now) }
   }
 }
@@ -92,6 +95,9 @@ view Page() {
         on.keyup={keys.key_up(event)}
         on.blur={keys.leave()}
       ></canvas>
+      if @has_gpu == true {
+        for label in @labels { <NestTag label={label}/> }
+      }
       if keys.is_pointing and controls.tool is :paper | :rafter {
         <div
           class="key-pointer"
@@ -113,4 +119,17 @@ view Page() {
     <tooltips.Tooltips/>
     <toasts.ToastList/>
   </main>
+}
+
+view NestTag(label: Label) {
+  <div
+    class="tag"
+    role="img"
+    aria-label="Nest {label.number}"
+    style.left="{label.corner.x}px"
+    style.top="{label.corner.y}px"
+    style.font-size="{label.width}px"
+  >
+    <span>"{label.number}"</span>
+  </div>
 }
