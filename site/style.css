@@ -27,19 +27,21 @@ canvas:focus-visible { outline-offset: -3px; }
 .tag span { font-size: 0.7em; font-weight: 700; line-height: 1; }
 
 .hint, .keys {
-  position: absolute; left: 50%; bottom: 0.5rem; translate: -50%; width: max-content; max-width: 94%;
+  position: absolute; left: 50%; translate: -50%; width: max-content; max-width: 94%;
   margin: 0; padding: 0.2rem 0.9rem; border-radius: 1rem; text-align: center; font-size: 0.9rem;
   color: #dfe8ee; background: #0b1218b0; pointer-events: none;
 }
+.hint { bottom: calc(100% + 3px + 0.5rem); }
 .keys { display: none; bottom: 2.6rem; }
 canvas:focus-visible ~ .keys { display: block; }
 
 /* The bar keeps one height whatever the captions say, so that the picture never shifts. */
-.bar { display: grid; gap: 0.4rem; padding: 0.5rem 1rem 0.6rem; color: #f3ecdc; border-top: 3px solid #7d5334; }
-.captions { display: grid; grid-template-columns: 1fr auto 1fr; gap: 1rem; align-items: center; height: 1.6rem; white-space: nowrap; }
+.bar { position: relative; display: grid; gap: 0.4rem; padding: 0.5rem 1rem 0.6rem; color: #f3ecdc; border-top: 3px solid #7d5334; }
+.captions { display: grid; grid-template-columns: 1fr auto 1fr; gap: 1rem; align-items: center; align-content: center; height: 1.6rem; }
 .captions > * { margin: 0; }
-h1 { font: italic 600 1.15rem Georgia, serif; }
-.tally { text-align: end; font-variant-numeric: tabular-nums; }
+h1 { font: italic 600 1.15rem Georgia, serif; white-space: nowrap; }
+.story { text-align: center; text-wrap: balance; line-height: 1.15; }
+.tally { text-align: end; font-variant-numeric: tabular-nums; white-space: nowrap; }
 
 .buttons { display: flex; flex-wrap: wrap; gap: 0.5rem 1.25rem; align-items: center; justify-content: center; }
 .swatches, .switches { display: flex; gap: 0.35rem; }
@@ -50,8 +52,29 @@ h1 { font: italic 600 1.15rem Georgia, serif; }
 .bar button:not(.swatch)[aria-pressed="true"] { color: #1a1408; background: #f2b63c; }
 .toasts { --toasts-inset: 1rem 1rem auto auto; }
 
+/* Here the hint joins the captions, which are just tall enough for their longest words. */
 @media (max-width: 860px) {
   .bar { padding-inline: 0.4rem; }
-  .captions { grid-template-columns: 1fr; height: 2.3rem; text-align: center; white-space: normal; line-height: 1.15; }
-  .captions h1, .tally { display: none; }
+  .captions { grid-template: "hint hint" 1.2rem "story tally" 2.3rem / 1fr auto; gap: 0 1rem; height: auto; }
+  .captions h1 { display: none; }
+  .hint {
+    grid-area: hint; position: static; translate: none; width: auto; max-width: none; padding: 0;
+    font-size: inherit; line-height: 1.15; color: #f2d08a; background: none;
+  }
+  .story { grid-area: story; }
+  .tally { grid-area: tally; line-height: 1.15; }
+  .keys { bottom: 0.5rem; }
+}
+
+@media (max-width: 640px) {
+  .captions { grid-template: "hint" 1.2rem "story" 2.3rem "tally" 1.1rem / 1fr; }
+  .tally { text-align: center; }
+}
+
+@media (max-width: 480px) {
+  .captions { grid-template-rows: none; height: 5.3rem; align-content: space-around; }
+}
+
+@media (max-width: 380px) {
+  .captions { height: 6.3rem; }
 }

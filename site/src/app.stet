@@ -110,11 +110,11 @@ view Page() {
       </p>
       if @has_gpu == false {
         <p class="no-gpu" role="alert">"This page needs a browser that has WebGPU."</p>
-      } else {
-        <p class="hint">{@finding else controls.tool.hint}</p>
       }
     </div>
-    <Toolbar report={@report}/>
+    <Toolbar report={@report}>
+      if @has_gpu != false { <p class="hint">{@finding else controls.tool.hint}</p> }
+    </Toolbar>
     <dialog.ConfirmDialog/>
     <tooltips.Tooltips/>
     <toasts.ToastList/>

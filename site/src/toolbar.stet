@@ -5,9 +5,11 @@ import ./controls { Tool }
 import ./narrator { Report }
 import ./rules/paper { Dye }
 
-pub view Toolbar(report: Report) {
+// Its children are the hint, which only a wide window lays over the picture.
+pub view Toolbar(report: Report, children: view()) {
   <footer class="bar">
     <div class="captions">
+      children()
       <h1>"Paper of Many Colors"</h1>
       <p class="story">{report.story}</p>
       <p class="tally muted">

@@ -40,7 +40,7 @@ test "all of the words can be read in any window, and the picture keeps its size
   tab = visit.tab
   tab.click("Pause")
   (arc, _) = visit.bands().first() else panic("no band")
-  widths = [320, 360, 390, 480, 481, 640, 641, 860, 861, 1024]
+  widths = [320, 381, 390, 480, 481, 640, 641, 860, 861, 1024]
 
   // The pictures' sizes are taken while the words are short.
   var pictures = List<BoundingBox>()
