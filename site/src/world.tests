@@ -97,6 +97,15 @@ test "a rafter along the very top of the room doesn't stop the wasps for good" {
   expect world.building.cutaway.cells.size >= 5
 }
 
+test "any nest that's founded on a rafter by the room's edge goes on to grow" {
+  from = vec2(each(0, 0.04, 0.6, 30), each(0, 0.04, 0.6))
+  var world = World.empty(1.7, 1)
+  beam = world.sketch_rafter(from, from + vec2(50, each(0, 0.05, 3))) else panic("no rafter")
+  if not world.add_rafter(beam) { return }
+  world.run_for(60)
+  expect world.building.cell_count(0) >= 3
+}
+
 test "when the first nest is finished, another is started beside it" {
   var world = World.furnished(1.9, 1)
   world.run_for(600)

@@ -20,6 +20,9 @@ pub fn Plot.most_cells(self) -> Int { (@radius - 6) * (@radius - 6) * 3 / 8 }
 
 // The best plot under a rafter. A larger one is better, and so is one that's nearer the middle.
 pub fn best_under(beam: Rafter, cutaway: Cutaway, taken: [Plot]) -> Plot? {
+  // A nest's first shell has to start from wood, or its cells would be cold for good.
+  claim if result is some(plot) { is_under_wood(plot.anchor, cutaway) }
+
   var best: Plot? = none, best_worth: F32 = -1000
   for anchor in anchors_under(beam, cutaway) {
     off_center = (center_of(anchor) - beam.from.mix(beam.to, 0.5)).length() / 6
@@ -31,6 +34,10 @@ pub fn best_under(beam: Rafter, cutaway: Cutaway, taken: [Plot]) -> Plot? {
   }
 
   best
+}
+
+fn is_under_wood(spot: Spot, cutaway: Cutaway) -> Bool {
+  grid.shifted(spot, 0, -1) is some(above) and cutaway.tiles[above] == :wood
 }
 
 // From the middle of the rafter outward.
