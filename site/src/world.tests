@@ -102,8 +102,8 @@ test "any nest that's founded on a rafter by the room's edge goes on to grow" {
   var world = World.empty(1.7, 1)
   beam = world.sketch_rafter(from, from + vec2(50, each(0, 0.05, 3))) else panic("no rafter")
   if not world.add_rafter(beam) { return }
-  world.run_for(60)
-  expect world.building.cell_count(0) >= 3
+  world.run_for(120)
+  expect world.building.cell_count(0) >= 5
 }
 
 test "when the first nest is finished, another is started beside it" {

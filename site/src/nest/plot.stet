@@ -25,6 +25,8 @@ pub fn best_under(beam: Rafter, cutaway: Cutaway, taken: [Plot]) -> Plot? {
 
   var best: Plot? = none, best_worth: F32 = -1000
   for anchor in anchors_under(beam, cutaway) {
+    // A rafter along the very top lies in the room's wall, and has no tile of its own.
+    if not is_under_wood(anchor, cutaway) { continue }
     off_center = (center_of(anchor) - beam.from.mix(beam.to, 0.5)).length() / 6
     for radius in (best_worth + off_center + 1).to_int_clamped(smallest, largest + 1)..=largest {
       wanted = Plot { anchor, radius }
