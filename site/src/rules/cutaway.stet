@@ -139,3 +139,26 @@ fn hollowed(take tiles: Tiles, room: [Spot], entrances: [Spot]) -> Tiles {
 
   tiles
 }
+
+// ## Keeping
+
+// The signs are left out, since they're posted afresh.
+pub data Kept { tiles: Tiles, entrances: List<Spot>, cells: List<Cell> }
+
+pub fn Cutaway.kept(self) -> Kept { Kept { tiles: @tiles, entrances: @entrances, cells: @cells } }
+
+// It's none unless it has the walls of a room of this size, its combs are just its cells, and
+// there's a way to each of them.
+pub fn Kept.opened(self, width: Int, height: Int) -> Cutaway? {
+  claim if result is some(cutaway) { identical(cutaway.kept(), self) }
+
+  var cutaway = Cutaway(width, height)
+  if any spot, tile in @tiles { (tile == :wall) != (cutaway.tiles[spot] == :wall) } { return none }
+
+  combs = Set.of(@cells.flat_map(cell => [cell.top(), cell.mouth()]))
+  if combs.size != 2 * @cells.size or combs.size != @tiles.count(tile => tile == :comb) {
+    return none
+  }
+
+  if cutaway.remodel(@tiles, @entrances, @cells) { cutaway } else { none }
+}

@@ -49,3 +49,33 @@ test "a cell can't be reached through another nest's entrance" {
   expect cutaway.found(at(30, 20))
   expect not cutaway.add_cell(Cell { nest: 1, door: Door(at(10, 12)) }, [], mild)
 }
+
+fn shaft_with_cell() -> Cutaway {
+  var cutaway = shaft()
+  expect cutaway.add_cell(cell_at(10, 12), [], mild)
+  cutaway
+}
+
+test "a cutaway that's kept opens as it was, with the same signs" {
+  cutaway = each(Cutaway(40, 40), shaft(), shaft_with_cell())
+  expect cutaway.kept().opened(40, 40) == cutaway
+  expect cutaway.kept().opened(41, 40) is none and cutaway.kept().opened(40, 39) is none
+}
+
+test "a cutaway doesn't open if paper is anywhere between the entrance and a cell" {
+  var kept = shaft_with_cell().kept()
+  kept.tiles[at(10, each(10..=20))] = :paper
+  expect kept.opened(40, 40) is none
+}
+
+test "a cutaway doesn't open if its cells and its combs disagree" {
+  var kept = shaft_with_cell().kept()
+  match each(0..4) {
+    0 => kept.cells.push(cell_at(10, 12))
+    1 => kept.cells.clear()
+    2 => kept.cells[0].nest = 1
+    else => kept.tiles[at(30, 30)] = :comb
+  }
+
+  expect kept.opened(40, 40) is none
+}

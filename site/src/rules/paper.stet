@@ -98,3 +98,54 @@ pub fn Ledger.lay(edit self, wasp: Int) -> Size {
   @arcs.push(@carried.swap_remove(wasp) else panic("the wasp's jaws are empty"))
   @arcs.size - 1
 }
+
+// ## Keeping
+
+// A ledger as it's put away. It makes no promises, since it may have been damaged or edited.
+pub data Kept { sheets: List<Sheet>, carried: Map<Int, Mouthful>, arcs: List<Mouthful> }
+
+pub fn Ledger.kept(self) -> Kept { Kept { sheets: @sheets, carried: @carried, arcs: @arcs } }
+
+// It's none unless every bite that has been taken is in exactly one mouthful, of its sheet's color.
+pub fn Kept.opened(self) -> Ledger? {
+  claim if result is some(ledger) { identical(ledger.kept(), self) }
+
+  if @sheets.sum(sheet => sheet.bitten) != @arcs.size + @carried.size { return none }
+  var seen = Set<(Size, Size)>()
+  for index, arc in @arcs {
+    invariant every earlier in @arcs[..index] {
+      came_from(earlier, @sheets) and seen.has((earlier.sheet, earlier.bite))
+    }
+
+    invariant every later in 0..index {
+      every earlier in 0..later { not is_same_bite(@arcs[earlier], @arcs[later]) }
+    }
+
+    if not note_bite(arc, @sheets, edit seen) { return none }
+  }
+
+  for _, load in @carried {
+    invariant every arc in @arcs { seen.has((arc.sheet, arc.bite)) }
+    invariant every one, its in @carried {
+      _rest.has(one)
+        or (came_from(its, @sheets)
+          and seen.has((its.sheet, its.bite))
+          and (every arc in @arcs { not is_same_bite(arc, its) })
+          and every other, other_load in @carried {
+            _rest.has(other) or one == other or not is_same_bite(its, other_load)
+          })
+    }
+
+    if not note_bite(load, @sheets, edit seen) { return none }
+  }
+
+  Ledger { sheets: @sheets, carried: @carried, arcs: @arcs }
+}
+
+// Returns false if no such bite was taken, or if it has been seen already.
+fn note_bite(mouthful: Mouthful, sheets: [Sheet], edit seen: Set<(Size, Size)>) -> Bool {
+  sheet = sheets.get(mouthful.sheet) else return false
+  if seen.has((mouthful.sheet, mouthful.bite)) { return false }
+  seen.add((mouthful.sheet, mouthful.bite))
+  mouthful.bite < sheet.bitten and mouthful.dye == sheet.dye
+}

@@ -22,3 +22,35 @@ test "a sheet makes 252 arcs, and then is gone" {
   while ledger.bite(0, 0) { _ = ledger.lay(0) }
   expect ledger.arcs.size == 252 and ledger.sheets[0].is_eaten()
 }
+
+// Two red arcs and a blue one, with a red mouthful and a blue one on their way.
+fn busy_ledger() -> Ledger {
+  var ledger = Ledger()
+  ledger.add_sheet(:red)
+  ledger.add_sheet(:blue)
+  for wasp in 0..5 { expect ledger.bite(wasp, wasp % 2) }
+  for wasp in 0..3 { _ = ledger.lay(wasp) }
+  ledger
+}
+
+test "a ledger that's kept opens as it was" {
+  ledger = each(Ledger(), busy_ledger())
+  expect ledger.kept().opened() == ledger
+}
+
+test "a ledger doesn't open if a bite is miscolored, doubled, made up or lost" {
+  var kept = busy_ledger().kept()
+  match each(0..9) {
+    0 => kept.arcs[0].dye = :blue
+    1 => kept.sheets[1].dye = :red
+    2 => kept.arcs[2] = kept.arcs[0]
+    3 => kept.carried[4] = kept.arcs[0]
+    4 => kept.carried[4] = kept.carried.get(3) else panic("no mouthful")
+    5 => kept.arcs[0].bite = 3
+    6 => kept.arcs[0].sheet = 2
+    7 => kept.sheets[0].bitten += 1
+    else => _ = kept.arcs.pop()
+  }
+
+  expect kept.opened() is none
+}
