@@ -234,3 +234,69 @@ pub fn Building.job_to_cover(edit self, nest: Size, gap: Spot, flow: Vec2, edit 
 
   Job.shell(try @envelope.shell_for(nest, gap, flow, @cutaway, edit rng))
 }
+
+// ## Keeping
+
+// A nest's walls are left out, since they're measured afresh.
+pub data KeptNest { plot: Plot, chills: Chills }
+
+pub data Kept {
+  ledger: paper.Kept,
+  cutaway: cutaway.Kept,
+  shells: List<Shell>,
+  nests: List<KeptNest>,
+  cell_arcs: List<List<Size>>,
+}
+
+pub fn Building.kept(self) -> Kept {
+  Kept {
+    ledger: @ledger.kept(),
+    cutaway: @cutaway.kept(),
+    shells: @envelope.shells,
+    nests: @nests.map(nest => KeptNest { plot: nest.plot, chills: nest.chills }),
+    cell_arcs: @cell_arcs,
+  }
+}
+
+// It's none if any part breaks its own rules, or if the parts don't fit together.
+pub fn Kept.opened(self, width: Int, height: Int) -> Building? {
+  claim if result is some(building) { identical(building.kept(), self) }
+
+  (ledger, plan) = (try @ledger.opened(), try @cutaway.opened(width, height))
+  if @nests.size != plan.entrances.size or @cell_arcs.size != plan.cells.size { return none }
+  is_sound = @nests.all(nest => nest.plot.is_sound(plan))
+    and not plan.entrances.any(spot => entrance.is_walled_up(plan, spot))
+    and plan.cells.all(cell => comb.is_in_a_row(cell, @nests[cell.nest].plot))
+    and @cell_arcs.all(arcs => 1 <= arcs.size <= arcs_per_cell)
+    and has_each_arc_once(@shells, @cell_arcs, ledger.arcs.size)
+  if not is_sound { return none }
+
+  wrapping = try envelope.opened(@shells, plan)
+  var nests = @nests.map(nest => Nest { plot: nest.plot, chills: nest.chills })
+  measure_walls(edit nests, plan)
+  Building { ledger, cutaway: plan, envelope: wrapping, nests, cell_arcs: @cell_arcs }
+}
+
+fn has_each_arc_once(shells: [Shell], cell_arcs: [List<Size>], arc_count: Size) -> Bool {
+  claim if result {
+    every arc: Size {
+      places_of(arc, shells, cell_arcs) == (if arc < arc_count { 1 } else { 0 })
+    }
+  }
+
+  placed = shells.flat_map(shell => shell.arcs) + cell_arcs.flat_map(arcs => arcs)
+  prove every arc: Size { places_of(arc, shells, cell_arcs) == placed.count_of(arc) }
+
+  var counts = List.filled(arc_count, 0)
+  for done, found in placed {
+    invariant counts.size == arc_count
+    invariant every arc: Size {
+      placed[..done].count_of(arc) == (if arc < arc_count { counts[arc] } else { 0 })
+    }
+
+    if found >= arc_count { return false }
+    counts[found] += 1
+  }
+
+  counts.all(count => count == 1)
+}

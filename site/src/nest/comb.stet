@@ -50,6 +50,12 @@ pub fn first_cell(nest: Size, anchor: Spot) -> Cell? {
   cell_at(nest, grid.column(anchor), grid.row(anchor) + first_drop)
 }
 
+// Whether a cell is in one of the rows where this nest's combs can hang.
+pub fn is_in_a_row(cell: Cell, home: Plot) -> Bool {
+  drop = grid.row(cell.door) - grid.row(home.anchor) - first_drop
+  drop >= 0 and drop % comb_spacing == 0
+}
+
 fn cell_at(nest: Size, x: Int, y: Int) -> Cell? {
   Cell { nest, door: try Door.of(try grid.spot_at(x, y)) }
 }

@@ -1,7 +1,7 @@
 // A nest's entrance is at its bottom. As the paper comes down around it, it's drawn out into a
 // tunnel.
 import ../rules/cutaway { Cutaway }
-import ../rules/grid { Spot }
+import ../rules/grid { Spot, Tile }
 import ../rules/warmth
 
 // Lengthens the nest's tunnel until `paper` won't be in front of it. It returns false if that can't
@@ -35,12 +35,21 @@ fn is_reserved(cutaway: Cutaway, spot: Spot, nest: Size) -> Bool {
 // Whether a wasp could get from a tile down to the crawl space, if the `filled` tiles were paper.
 // It can pass in front of a rafter. The way down is tried first, and that's nearly always enough.
 pub fn can_fly_out(cutaway: Cutaway, from: Spot, filled: [Spot]) -> Bool {
+  leads_out(cutaway, from, filled, tile => tile is :air | :flyway | :wood)
+}
+
+// Whether paper has shut an entrance up in a pocket.
+pub fn is_walled_up(cutaway: Cutaway, entrance: Spot) -> Bool {
+  not leads_out(cutaway, entrance, [], tile => tile is not :paper | :wall)
+}
+
+fn leads_out(cutaway: Cutaway, from: Spot, filled: [Spot], is_open: fn(Tile) -> Bool) -> Bool {
   var seen = Set.of(filled), waiting: List<Spot> = [from]
   while waiting.pop() is some(spot) {
     if warmth.is_in_crawl_space(spot, cutaway) { return true }
     for neighbor in grid.neighbors(spot) {
       next = neighbor else continue
-      if cutaway.tiles[next] is not :air | :flyway | :wood or seen.has(next) { continue }
+      if not is_open(cutaway.tiles[next]) or seen.has(next) { continue }
       seen.add(next)
       waiting.push(next)
     }

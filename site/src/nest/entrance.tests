@@ -23,3 +23,11 @@ test "the last way from an entrance to the room is left open for good" {
   expect not keep_clear(edit cutaway, 0, [at(30, 21)])
   expect keep_clear(edit cutaway, 0, [at(31, 21)])
 }
+
+test "an entrance is walled up only when paper is all the way across" {
+  var cutaway = room()
+  for x in 1..38 { cutaway.fill(at(x, 20), :paper) }
+  expect not is_walled_up(cutaway, at(20, 8))
+  cutaway.fill(at(38, 20), :paper)
+  expect is_walled_up(cutaway, at(20, 8))
+}

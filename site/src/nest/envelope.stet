@@ -2,10 +2,14 @@
 import random { Rng }
 import shading { Vec2, direction }
 import ../rules/cutaway { Cutaway }
-import ../rules/grid { Spot }
+import ../rules/grid { Spot, Tile }
 import ./entrance
 import ./geometry { between, center_of, spot_under }
 import ./shell { Shape }
+
+// These are in arcs.
+const largest_shell = 20
+const deepest_tuck: F32 = 12
 
 // `arcs` has the place of each arc in the ledger, from the root outward. `gap` is the tile that the
 // shell was started in order to cover.
@@ -66,7 +70,7 @@ pub fn Envelope.shell_for(
   if @open_shell_near(nest, footing, 3.2) is some(nearby) { return nearby }
 
   shape = @tucked_in(new_shape(footing, goal, flow, edit rng), cutaway)
-  @shells.push(Shell { nest, shape, gap, most_arcs: rng.between(12, 20) })
+  @shells.push(Shell { nest, shape, gap, most_arcs: rng.between(12, largest_shell) })
   @shells.size - 1
 }
 
@@ -88,7 +92,7 @@ fn Envelope.tucked_in(self, take shape: Shape, cutaway: Cutaway) -> Shape {
     if @arc_at(deeper) is not none { shape.root = deeper }
   }
 
-  while shape.tuck < 12 and every k in -4..=4 { @hides(shape.point(1, F32(k) * 0.45), cutaway) } {
+  while shape.tuck < deepest_tuck and every k in -4..=4 { @hides(shape.point(1, F32(k) * 0.45), cutaway) } {
     shape.tuck += 1
   }
 
@@ -165,4 +169,40 @@ fn Shell.footprint(self, rings: F32) -> List<Spot> {
   (center, radius) = @shape.bounds(rings)
   grid.around(spot_under(center), radius.to_int_clamped(0, grid.side) + 2)
     .filter(spot => @shape.ring_at(center_of(spot)) < rings)
+}
+
+// ## Keeping
+
+// Only the shells are kept, and their arcs are laid again to find the tiles that they cover. It's
+// none if a shell is misshapen or hangs in mid-air, or if the cutaway's paper is anywhere else.
+pub fn opened(shells: [Shell], cutaway: Cutaway) -> Envelope? {
+  claim if result is some(envelope) { identical(envelope.shells, shells) }
+
+  var is_papered = List.filled(grid.tile_count, false)
+  for shell in shells {
+    if not shell.is_sound(cutaway) { return none }
+    by_root = grid.around(spot_under(shell.shape.root), 2)
+    if not by_root.any(spot => is_papered[spot] or cutaway.tiles[spot] == :wood) { return none }
+    for rings in 1..=shell.arcs.size {
+      for spot in shell.footprint(F32(rings)) { is_papered[spot] = true }
+    }
+  }
+
+  for spot, tile in cutaway.tiles {
+    if tile == (if is_papered[spot] { Tile.air } else { Tile.paper }) { return none }
+  }
+
+  Envelope { shells, is_papered }
+}
+
+// The shape's limits are a little wider than any that a wasp gives one.
+fn Shell.is_sound(self, cutaway: Cutaway) -> Bool {
+  @nest < cutaway.entrances.size
+    and @arcs.size <= @most_arcs <= largest_shell
+    and (@arcs.size < @most_arcs or not @is_open)
+    and geometry.is_near_grid(@shape.root, 2)
+    and geometry.is_direction(@shape.heading)
+    and @shape.curl.abs() < 0.06
+    and 1 <= @shape.breadth < 1.3
+    and 0 <= @shape.tuck <= deepest_tuck
 }

@@ -26,3 +26,10 @@ pub fn distance_to_line(at: Vec2, from: Vec2, to: Vec2) -> F32 {
 }
 
 pub fn between(edit rng: Rng, low: F32, high: F32) -> F32 { low + F32(rng.float()) * (high - low) }
+
+// These two are false of a NaN. A direction's length is only 1.0 to within rounding.
+pub fn is_direction(heading: Vec2) -> Bool { 0.99 < heading.length() < 1.01 }
+
+pub fn is_near_grid(at: Vec2, within: F32) -> Bool {
+  -within <= at.x <= F32(grid.side) + within and -within <= at.y <= F32(grid.side) + within
+}

@@ -18,6 +18,11 @@ pub fn Plot.center(self) -> Vec2 { center_of(@anchor) + vec2(0, F32(@radius)) }
 // The outer part of the ball is left for the wall.
 pub fn Plot.most_cells(self) -> Int { (@radius - 6) * (@radius - 6) * 3 / 8 }
 
+// Whether a nest could have been founded here.
+pub fn Plot.is_sound(self, cutaway: Cutaway) -> Bool {
+  smallest <= @radius <= largest and is_under_wood(@anchor, cutaway)
+}
+
 // The best plot under a rafter. A larger one is better, and so is one that's nearer the middle.
 pub fn best_under(beam: Rafter, cutaway: Cutaway, taken: [Plot]) -> Plot? {
   // A nest's first shell has to start from wood, or its cells would be cold for good.
