@@ -26,3 +26,14 @@ pub fn Brood.step(edit self, building: Building, seconds: F32) -> List<Cell> {
 
   hatched
 }
+
+// It's none unless there's one growth for each cell, and only finished cells have young.
+pub fn opened(growth: [F32], building: Building) -> Brood? {
+  claim if result is some(brood) { identical(brood.growth, growth) }
+
+  is_sound = growth.size == building.cell_arcs.size and every index, grown in growth {
+    grown == 0 or (0 < grown < 1 and building.cell_arcs[index].size == arcs_per_cell)
+  }
+
+  if is_sound { Brood { growth } } else { none }
+}

@@ -69,3 +69,30 @@ fn Wisp.drift(edit self, heart: Vec2, building: Building, seconds: F32) {
 
   @age += seconds
 }
+
+// ## Keeping
+
+// A drag can take the pointer far out of a tiny picture, but never this many tiles.
+const furthest: F32 = 1e9
+
+pub data Kept { at: Vec2, force: F32, strength: F32, wisps: List<Wisp>, rng: Rng }
+
+pub fn Draft.kept(self) -> Kept {
+  Kept { at: @at, force: @force, strength: @strength, wisps: @wisps, rng: @rng }
+}
+
+// Rounding may take the strength a hair past the force.
+pub fn Kept.opened(self) -> Draft? {
+  is_sound = geometry.is_near_grid(@at, furthest)
+    and 0 <= @force <= 1
+    and 0 <= @strength < 1.001
+    and @wisps.all(wisp => wisp.is_sound())
+  if not is_sound { return none }
+  Draft { at: @at, force: @force, strength: @strength, wisps: @wisps, rng: @rng }
+}
+
+fn Wisp.is_sound(self) -> Bool {
+  @trail.all(at => geometry.is_near_grid(at, furthest))
+    and geometry.is_direction(@heading)
+    and 0 <= @age < wisp_seconds
+}

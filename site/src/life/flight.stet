@@ -92,3 +92,14 @@ fn Body.turn_to(edit self, facing: Vec2, seconds: F32) {
   angle = @facing.cross(facing).atan2(@facing.dot(facing))
   @facing = @facing.rotate(direction(angle * min(seconds * 11, 1))).normalize() else @facing
 }
+
+// A wasp may circle well outside the room. Its route may have had a cell hung across it since it
+// was planned, but never paper.
+pub fn Body.is_sound(self, cutaway: Cutaway) -> Bool {
+  geometry.is_near_grid(@at, F32(grid.side))
+    and @velocity.length() < flying_speed + 1
+    and geometry.is_direction(@facing)
+    and @route.size <= 2 * grid.tile_count
+    and @route.all(spot => cutaway.tiles[spot] is :hollow | :comb or cutaway.entrances.has(spot))
+    and every k in 1..@route.size { grid.distance_squared(@route[k - 1], @route[k]) <= 1 }
+}

@@ -2,6 +2,7 @@
 import random { Rng }
 import shading { Vec2, direction, noise, vec2 }
 import ../nest/building { Building, Job, keeps_arcs }
+import ../nest/comb
 import ../nest/foreman
 import ../nest/geometry { between, center_of }
 import ../nest/plot { Plot }
@@ -161,4 +162,44 @@ fn appeal(number: Size, sheet: Sheet, pinned: Pinned, time: F64) -> F64 {
   favor = F64(noise(vec2(F32(time % 4000.0) * 0.16, F32(number) * 3 + 0.5))) * 12.0
   novelty = if pinned.is_treat { 16.0 * ((pinned.since - time) / 15.0).exp() } else { 0.0 }
   (favor + novelty + F64(sheet.bitten) * 0.006).exp()
+}
+
+// ## Keeping
+
+pub data Kept { wasps: List<Wasp>, time: F64, rng: Rng }
+
+pub fn Swarm.kept(self) -> Kept { Kept { wasps: @wasps, time: @time, rng: @rng } }
+
+// It's none unless each mouthful has its wasp, and each wasp's errand is one that it could be on.
+pub fn Kept.opened(self, building: Building) -> Swarm? {
+  is_sound = building.ledger.carried.all((id, _) => 0 <= id < @wasps.size)
+    and every id, wasp in @wasps { wasp.is_sound(id, building) }
+  if is_sound { Swarm { wasps: @wasps, time: @time, rng: @rng } } else { none }
+}
+
+fn Wasp.is_sound(self, id: Size, building: Building) -> Bool {
+  load = building.ledger.carried.get(id)
+  can_go_on = match @errand {
+    :idle => true
+    :fetching(sheet) => load is none and sheet < building.ledger.sheets.size
+    :chewing(sheet) => load?.sheet == sheet
+    :carrying(job) => load is not none and is_in(job, building)
+    :laying(path) => load is none
+      and is_in(path.job, building)
+      and 1 <= path.ring < stroke.next_for(path.job, building).ring
+    :nursing(cell) => building.cutaway.cells.has(cell)
+  }
+
+  can_go_on
+    and @nest < building.nests.size
+    and @elapsed >= 0
+    and @elapsed.is_finite()
+    and @body.is_sound(building.cutaway)
+}
+
+fn is_in(job: Job, building: Building) -> Bool {
+  match job {
+    :shell(index) => index < building.envelope.shells.size
+    :cell(cell) => building.nests.get(cell.nest) is some(home) and comb.is_in_a_row(cell, home.plot)
+  }
 }

@@ -66,3 +66,62 @@ test "a wasp bites at the sheet, lays at the edge, and only gets to a cell throu
     }
   }
 }
+
+fn busy_scene() -> Scene {
+  var scene = Scene()
+  scene.pin(:green, vec2(10, 40))
+  scene.run(900)
+  scene
+}
+
+test "a swarm that's kept opens as it was, whatever its wasps are doing" {
+  var scene = Scene()
+  scene.pin(:green, vec2(10, 40))
+  for _ in 0..4000 {
+    scene.run(1)
+    expect scene.swarm.kept().opened(scene.building)?.wasps == scene.swarm.wasps
+  }
+}
+
+test "a swarm doesn't open if a wasp is on an errand that it couldn't be on" {
+  scene = busy_scene()
+  var kept = scene.swarm.kept()
+  carried = scene.building.ledger.carried
+  laden = carried.keys()[0]
+  unladen = List.filled_by(12, id => id).first_where(id => not carried.has(id)) else panic("none")
+  cell = scene.building.cutaway.cells[0]
+  (id, errand) = each(
+    (unladen, Errand.fetching(1)),
+    (laden, Errand.fetching(0)),
+    (unladen, Errand.chewing(0)),
+    (laden, Errand.chewing(1)),
+    (unladen, Errand.carrying(:shell(0))),
+    (laden, Errand.carrying(:shell(scene.building.envelope.shells.size))),
+    (laden, Errand.carrying(:cell(Cell { ..cell, nest: 1 }))),
+    (laden, Errand.carrying(:cell(helpers.cell_at(45, 3)))),
+    (laden, Errand.laying(Stroke { job: :shell(0), ring: 1 })),
+    (unladen, Errand.laying(Stroke { job: :shell(9999), ring: 1 })),
+    (unladen, Errand.laying(Stroke { job: :cell(cell), ring: 5 })),
+    (unladen, Errand.nursing(helpers.cell_at(5, 9))),
+  )
+  kept.wasps[id].errand = errand
+  expect kept.opened(scene.building) is none
+}
+
+test "a swarm doesn't open if a wasp is missing, lost, or on its way through a wall" {
+  scene = busy_scene()
+  var kept = scene.swarm.kept()
+  cutaway = scene.building.cutaway
+  match each(0..8) {
+    0 => kept.wasps.clear()
+    1 => kept.wasps[0].nest = 1
+    2 => kept.wasps[0].body.at.x = 1e30
+    3 => kept.wasps[0].body.velocity.y = F32(-1).sqrt()
+    4 => kept.wasps[0].body.facing = Vec2.zero()
+    5 => kept.wasps[0].elapsed = -1
+    6 => kept.wasps[0].body.route = [cutaway.tiles.find(:paper) else panic("no paper")]
+    else => kept.wasps[0].body.route = [cutaway.entrances[0], cutaway.cells[0].door]
+  }
+
+  expect kept.opened(scene.building) is none
+}
