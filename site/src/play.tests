@@ -162,3 +162,14 @@ test "the rules hold through a muddle of rafters, sheets and drafts" {
   set_time_limit(3m)
   play_muddle(each(0, 1, 2, 3, 4, 5, 11, 126, 157), _ => {})
 }
+
+// Refusing an attic that the wasps really built would lose a class its lesson.
+fn expect_to_open(world: World) {
+  opened = world.kept().opened() else panic("an attic was refused")
+  expect opened.building == world.building and opened.swarm.wasps == world.swarm.wasps
+}
+
+test "an attic can be kept and opened at any point in a muddle" {
+  set_time_limit(3m)
+  play_muddle(each(0, 1, 2, 3, 4, 5, 11, 126, 157), expect_to_open)
+}

@@ -178,3 +178,86 @@ fn World.restock(edit self) {
   dye = teacher.next_dye(@building.ledger) else return
   _ = @pin_sheet(dye, teacher.choose_place(@size, @building, @board, edit @rng))
 }
+
+// ## Keeping
+
+// After some thirty thousand years, the clock would be too coarse for a frame to move it.
+const end_of_time = 1e12
+
+// All that an attic needs to go on exactly as it would have. It makes no promises until it's
+// opened.
+pub data Kept {
+  size: Vec2,
+  building: building.Kept,
+  swarm: swarm.Kept,
+  growth: List<F32>,
+  rafters: List<Rafter>,
+  board: List<Pinned>,
+  laid_at: List<F64>,
+  time: F64,
+  draft: draft.Kept,
+  is_restocked: Bool,
+  morning: F64,
+  arcs_at_last_search: Size,
+  rng: Rng,
+}
+
+pub fn World.kept(self) -> Kept {
+  Kept {
+    size: @size,
+    building: @building.kept(),
+    swarm: @swarm.kept(),
+    growth: @brood.growth,
+    rafters: @rafters,
+    board: @board,
+    laid_at: @laid_at,
+    time: @time,
+    draft: @draft.kept(),
+    is_restocked: @is_restocked,
+    morning: @morning,
+    arcs_at_last_search: @arcs_at_last_search,
+    rng: @rng,
+  }
+}
+
+// The attic, or none if it breaks any rule. Nothing is mended or left out.
+pub fn Kept.opened(self) -> World? {
+  claim if result is some(world) { identical(world.kept(), self) }
+
+  (width, height) = (try room.tiles_in(@size.x), try room.tiles_in(@size.y))
+  if not @keeps_time() or not @has_right_numbers() { return none }
+  built = try @building.opened(width, height)
+  if not rafter.are_the_wood(@rafters, built.cutaway) { return none }
+  if not @board.all(pinned => pinned.is_sound(@size, @time)) { return none }
+  World {
+    size: @size,
+    building: built,
+    swarm: try @swarm.opened(built),
+    brood: try brood.opened(@growth, built),
+    rafters: @rafters,
+    board: @board,
+    laid_at: @laid_at,
+    time: @time,
+    draft: try @draft.opened(),
+    is_restocked: @is_restocked,
+    morning: @morning,
+    arcs_at_last_search: @arcs_at_last_search,
+    rng: @rng,
+  }
+}
+
+fn Kept.keeps_time(self) -> Bool {
+  0.0 <= @morning <= @time < end_of_time
+    and @swarm.time == @time
+    and @laid_at.all(laid => 0.0 <= laid <= @time)
+    and every k in 1..@laid_at.size { @laid_at[k - 1] <= @laid_at[k] }
+}
+
+fn Kept.has_right_numbers(self) -> Bool {
+  (ledger, nests) = (@building.ledger, @building.nests.size)
+  @board.size == ledger.sheets.size
+    and @arcs_at_last_search <= @laid_at.size
+    and @laid_at.size == ledger.arcs.size
+    and nests <= most_nests
+    and nests * founding_wasps <= @swarm.wasps.size <= nests * founding_wasps + most_hatched_wasps
+}

@@ -1,3 +1,4 @@
+import ./life/swarm { Wasp }
 import ./rules/warmth
 import ./rules/grid
 
@@ -278,3 +279,90 @@ test "wherever a child taps, the sheet hangs in the room" {
 
 // An attic for a building that a test has put together by hand.
 pub fn holding(take building: Building) -> World { World { ..World.empty(2, 1), building } }
+
+// ## Keeping
+
+fn is_at_every_job(world: World) -> Bool {
+  wasps = world.swarm.wasps
+  wasps.any(wasp => wasp.errand is :chewing(_))
+    and wasps.any(wasp => wasp.errand is :carrying(_))
+    and wasps.any(wasp => wasp.errand is :laying(_))
+}
+
+// Three nests at night, while a draft lingers, with wasps chewing, flying and laying.
+pub fn busy_night() -> World {
+  var world = three_nests()
+  world.run_for(100)
+  world.draft.blow(vec2(45, 30), 1)
+  world.run_for(3)
+  world.draft.stop()
+  while not is_at_every_job(world) or world.draft.strength > 0.9 { world.step(0.05) }
+  expect world.night() == 1 and world.draft.strength > 0.5 and not world.draft.wisps.is_empty()
+  world
+}
+
+test "an attic that's opened goes on exactly as the one that was kept" {
+  var original = busy_night()
+  var opened = original.kept().opened() else panic("refused")
+  claim identical(opened, original)
+
+  arcs = original.laid_at.size
+  play_two_minutes(edit original)
+  play_two_minutes(edit opened)
+  expect opened.building.nests.size == 4 and opened.laid_at.size > arcs + 500
+  expect opened.building == original.building and opened.swarm.wasps == original.swarm.wasps
+  claim identical(opened, original)
+}
+
+pub fn play_two_minutes(edit world: World) {
+  for second in 0..120 {
+    match second {
+      10 | 70 => _ = world.offer_sheet(:green, vec2(30, 55))
+      20 => if world.sketch_rafter(vec2(92, 2), vec2(124, 2)) is some(beam) {
+        world.add_rafter(beam)
+      }
+      30 => if world.sketch_rafter(vec2(10, 38), vec2(40, 38)) is some(beam) {
+        world.add_rafter(beam)
+      }
+      40 => world.draft.blow(vec2(85, 25), 1)
+      60 => world.draft.stop()
+      else => {}
+    }
+
+    for seconds in [0.016, 0.25, 0.734] { world.step(F32(seconds)) }
+  }
+}
+
+test "an attic doesn't open if its room, its clock or its numbers are wrong" {
+  kept = busy_night().kept()
+  nan = F32(-1).sqrt()
+  for edit_number in 0..22 {
+    var bad = copy kept
+    match edit_number {
+      0 => bad.size.x = 127
+      1 => bad.size.y += 0.5
+      2 => bad.size.x = nan
+      3 => bad.time += 1.0
+      4 => (bad.time, bad.swarm.time) = (1e300, 1e300)
+      5 => bad.morning = bad.time + 1.0
+      6 => bad.laid_at.swap(0, 500)
+      7 => _ = bad.laid_at.pop()
+      8 => bad.arcs_at_last_search = bad.laid_at.size + 1
+      9 => _ = bad.board.pop()
+      10 => bad.board[0].at.x = -3
+      11 => bad.board[0].since = bad.time + 1.0
+      12 => _ = bad.rafters.pop()
+      13 => bad.rafters.push(Rafter { from: vec2(5, 20), to: vec2(40, 20) })
+      14 => bad.rafters.push(Rafter { from: vec2(nan, 20), to: vec2(40, 20) })
+      15 => bad.growth.push(0)
+      16 => bad.growth[0] = 1
+      17 => bad.draft.strength = 2
+      18 => bad.draft.at.y = nan
+      19 => bad.draft.wisps[0].age = -1e9
+      20 => bad.swarm.wasps.grow_by(100, Wasp { nest: 0, body: Body { at: vec2(5, 5) } })
+      else => bad.building.nests.grow_by(4, bad.building.nests[0])
+    }
+
+    expect (edit_number, bad.opened() is none) == (edit_number, true)
+  }
+}

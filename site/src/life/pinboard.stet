@@ -54,6 +54,11 @@ pub fn inside_bite(local: Vec2, bitten: F32) -> F32 {
 // `is_treat` is true if a child put it there.
 pub data Pinned { at: Vec2, tilt: F32, since: F64, is_treat: Bool = false }
 
+// Whether it could be hanging in a room of this size, at this time.
+pub fn Pinned.is_sound(self, size: Vec2, time: F64) -> Bool {
+  0 < @at.x < size.x and 0 < @at.y < size.y and @tilt.abs() < 1 and 0.0 <= @since <= time
+}
+
 pub fn Pinned.bite_place(self, bite: Size) -> Vec2 {
   @at + square_place(eating_order[min(bite, sheet_size - 1)]).rotate(direction(@tilt))
 }

@@ -3,11 +3,18 @@ import shading { Vec2, vec2 }
 import ../rules/grid
 
 pub const window_radius: F32 = 7
+const shortest_side = 62
 
 // The room's width and height in tiles, for a picture that's `aspect` times as wide as it's high.
 pub fn size_for(aspect: F32) -> (Int, Int) {
-  width = (aspect * 64).to_int_clamped(62, grid.side)
-  (width, (F32(width) / aspect).to_int_clamped(62, grid.side))
+  width = (aspect * 64).to_int_clamped(shortest_side, grid.side)
+  (width, (F32(width) / aspect).to_int_clamped(shortest_side, grid.side))
+}
+
+// A width or a height as a whole number, or none if no room has such a side.
+pub fn tiles_in(length: F32) -> Int? {
+  tiles = length.to_int_clamped(shortest_side, grid.side)
+  if F32(tiles) == length { tiles } else { none }
 }
 
 // How far a place is beyond the nearest edge of the room. It's negative inside.

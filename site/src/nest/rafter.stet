@@ -49,3 +49,14 @@ fn is_clear(at: Vec2, cutaway: Cutaway) -> Bool {
     spot => cutaway.tiles[spot] is :air | :wall | :wood and entrance.porch_at(cutaway, spot) is none
   )
 }
+
+// Whether the cutaway's wood is just where these rafters are drawn, so that none lies over a nest.
+pub fn are_the_wood(rafters: [Rafter], cutaway: Cutaway) -> Bool {
+  var is_under = List.filled(grid.tile_count, false)
+  for beam in rafters {
+    if not [beam.from, beam.to].all(end => geometry.is_near_grid(end, 1000)) { return false }
+    for spot in beam.spots() { is_under[spot] = true }
+  }
+
+  every spot, tile in cutaway.tiles { tile == :wall or is_under[spot] == (tile == :wood) }
+}
