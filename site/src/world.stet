@@ -1,4 +1,5 @@
 // The attic and everything in it. It knows nothing of the GPU, so tests can run it quickly.
+import bytes { Bytes }
 import random { Rng }
 import shading { Vec2, vec2 }
 import ./life/brood { Brood }
@@ -201,6 +202,8 @@ pub data Kept {
   arcs_at_last_search: Size,
   rng: Rng,
 }
+
+pub Kept is Bytes
 
 pub fn World.kept(self) -> Kept {
   Kept {
