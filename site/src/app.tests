@@ -173,6 +173,18 @@ test "a draft from the pointer frosts the cells on its side" {
   expect visit.tab.is_visible("{cells} cells are cold, so the wasps are wrapping the right side.")
 }
 
+test "pointing at a paused attic doesn't move the chill that lingers there" {
+  set_time_limit(10m)
+  var visit = Visit(first_seed)
+  visit.tab.click("Pause")
+  visit.skip_ahead(2, draft_at: vec2(80, 17))
+  visit.point_at(vec2(25, 17))
+  wait(1s)
+  visit.tab.click("Pause")
+  wait(500ms)
+  expect visit.tab.has_text(css(".story"), "so the wasps are wrapping the right side.")
+}
+
 test "a browser with no GPU is told so" {
   tab = open_tab("/")
   wait(100ms)

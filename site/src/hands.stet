@@ -19,6 +19,16 @@ pub fn pace() -> F32 {
 
 pub fn apply(edit world: World, camera: Camera2d) {
   world.is_restocked = controls.is_restocked
+
+  // Pointing at a paused attic doesn't change it, so its lingering chill stays where it was.
+  if pace() > 0 { aim_draft(edit world, camera) }
+
+  if controls.requests.is_empty() { return }
+  for request in controls.requests { carry_out(request, edit world, camera) }
+  controls.clear_requests()
+}
+
+fn aim_draft(edit world: World, camera: Camera2d) {
   if controls.tool == :draft and controls.leader is some(pointer) {
     world.draft.blow(
       in_room(pointer.at, camera),
@@ -27,10 +37,6 @@ pub fn apply(edit world: World, camera: Camera2d) {
   } else {
     world.draft.stop()
   }
-
-  if controls.requests.is_empty() { return }
-  for request in controls.requests { carry_out(request, edit world, camera) }
-  controls.clear_requests()
 }
 
 fn carry_out(request: Request, edit world: World, camera: Camera2d) {
@@ -61,6 +67,10 @@ fn draw_rafter(edit world: World, from: Vec2, to: Vec2) {
 
 pub fn look(world: World, camera: Camera2d) -> Look {
   var seen = Look { is_cut_open: controls.is_cut_open, shows_passage: controls.shows_passage }
+  if controls.tool == :draft and controls.leader is some(pointer) {
+    seen.flake = in_room(pointer.at, camera)
+  }
+
   if controls.tool == :rafter {
     seen.sketches = controls.pointers.filter_map(
       pointer => world.sketch_rafter(

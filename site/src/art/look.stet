@@ -3,11 +3,12 @@ import shading { Vec2 }
 import ../nest/rafter { Rafter }
 import ../origin { Origin }
 
-// `sketches` are the rafters that are still being drawn.
+// `sketches` are the rafters that are still being drawn, and `flake` is where a draft is pointed.
 pub data Look {
   is_cut_open: Bool,
   shows_passage: Bool,
   sketches: List<Rafter> = [],
+  flake: Vec2? = none,
   lens: Lens? = none,
 }
 

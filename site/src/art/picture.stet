@@ -65,7 +65,7 @@ fn draw_room(edit pass: RenderPass, world: World, look: Look, view: Stage, map: 
   if look.shows_passage { trails.draw(edit pass, world.building.cutaway, view) }
   wasps.draw(edit pass, world, view, are_inside: false)
   surround.draw(edit pass, view)
-  wind.draw(edit pass, world.draft, view)
+  wind.draw(edit pass, world.draft, look.flake, view)
 }
 
 fn draw_nursery(edit pass: RenderPass, world: World, view: Stage, map: Texture) {

@@ -14,7 +14,7 @@ data Piece { from: Vec2, to: Vec2, from_alpha: F32, to_alpha: F32 }
 
 data Flake { at: Vec2, radius: F32 }
 
-pub fn draw(edit pass: RenderPass, wind: Draft, stage: Stage) {
+pub fn draw(edit pass: RenderPass, wind: Draft, source: Vec2?, stage: Stage) {
   pass.draw_quads(
     gpu.Buffer.of(pieces_of(wind)),
     :alpha,
@@ -25,8 +25,8 @@ pub fn draw(edit pass: RenderPass, wind: Draft, stage: Stage) {
     },
   )
 
-  flakes: List<Flake> = if wind.force > 0 {
-    [Flake { at: wind.at, radius: 1.2 + wind.strength * 1.3 }]
+  flakes: List<Flake> = if source is some(at) {
+    [Flake { at, radius: 1.2 + wind.strength * 1.3 }]
   } else {
     []
   }
