@@ -35,6 +35,19 @@ canvas:focus-visible { outline-offset: -3px; }
 .keys { display: none; bottom: 2.6rem; }
 canvas:focus-visible ~ .keys { display: block; }
 
+/* It lies over the picture, which keeps its size, and only its button takes the pointer. */
+.welcome {
+  position: absolute; left: 50%; bottom: 3rem; translate: -50%; width: max-content; max-width: 96%;
+  display: flex; gap: 0.75rem; align-items: center; pointer-events: none;
+}
+.welcome:has(p) {
+  padding: 0.45rem 0.5rem 0.45rem 0.9rem; border-radius: 4px; color: #1a1408; background: #f3ecdc;
+  box-shadow: 0 3px 10px #0008;
+}
+.welcome p { margin: 0; font: italic 600 1.05rem/1.2 Georgia, serif; }
+.welcome button { flex: none; pointer-events: auto; }
+.attic:has(.welcome p) .keys { bottom: 6.4rem; }
+
 /* The bar keeps one height whatever the captions say, so that the picture never shifts. */
 .bar { position: relative; display: grid; gap: 0.4rem; padding: 0.5rem 1rem 0.6rem; color: #f3ecdc; border-top: 3px solid #7d5334; }
 .captions { display: grid; grid-template-columns: 1fr auto 1fr; gap: 1rem; align-items: center; align-content: center; height: 1.6rem; }
@@ -63,7 +76,8 @@ h1 { font: italic 600 1.15rem Georgia, serif; white-space: nowrap; }
   }
   .story { grid-area: story; }
   .tally { grid-area: tally; line-height: 1.15; }
-  .keys { bottom: 0.5rem; }
+  .keys, .welcome { bottom: 0.5rem; }
+  .attic:has(.welcome p) .keys { bottom: 4.4rem; }
 }
 
 @media (max-width: 640px) {

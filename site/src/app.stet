@@ -9,6 +9,7 @@ import ./art/picture
 import ./art/stage
 import ./controls { pointer_of }
 import ./hands
+import ./keeping/comeback { Keeper }
 import ./keys
 import ./narrator { Report }
 import ./tags { Label }
@@ -21,7 +22,7 @@ const longest_frame = 0.25
 // A small GPU would be slow to draw more than this.
 const most_pixels = 3_500_000
 
-// Every visit starts with the same nest.
+// Every first visit starts with the same nest.
 pub const first_seed = 5
 
 // The captions change no more often than this, in milliseconds, so that they can be read.
@@ -52,24 +53,42 @@ task play {
 
   var last_frame = await Window.next_frame()
   graphics.resize_to_display(canvas, most_pixels)
-  var world = World.furnished(aspect_of(canvas), first_seed)
+  var world = first_attic(aspect_of(canvas)), keeper = Keeper()
   var last_report = last_frame - report_gap
   loop {
-    now = await Window.next_frame()
-    seconds = F32(min((now - last_frame) / 1000.0, longest_frame))
+    frame = await next_frame_or_leaving()
+    graphics.resize_to_display(canvas, most_pixels)
+    camera = stage.framing(world.size, aspect_of(canvas))
+    if hands.apply(edit world, camera) { keeper.note_change() }
+    keeper.keep_up(world, if frame is none { 0 } else { hands.pace() })
+
+    now = frame else continue
+    seconds = F32(min((now - last_frame) / 1000.0, longest_frame)) * F32(hands.pace())
     last_frame = now
     if @has_gpu != true { continue }
 
-    graphics.resize_to_display(canvas, most_pixels)
-    camera = stage.framing(world.size, aspect_of(canvas))
-    hands.apply(edit world, camera)
-    world.step(seconds * hands.pace())
+    world.step(seconds)
+    if seconds > 0 { keeper.note_change() }
     look = hands.look(world, camera)
     picture.draw(world, look, canvas)
     @finding = look.lens?.origin?.caption()
     @labels = tags.labels(world, look, camera.top_left, F32(canvas.client_width) / camera.size.x)
     if now - last_report >= report_gap { (@report, last_report) = (narrator.report(world), now) }
   }
+}
+
+fn first_attic(aspect: F32) -> World {
+  attic = comeback.last_attic() else return World.furnished(aspect, first_seed)
+  controls.welcome(attic)
+  attic
+}
+
+// The time of the next frame, or none if the page is being hidden or closed, and may get no more.
+fn next_frame_or_leaving() -> F64? {
+  await race(() => some(await Window.next_frame()), () => {
+    await Window.wait_for(["visibilitychange", "pagehide"])
+    none
+  })
 }
 
 fn aspect_of(canvas: HTMLCanvasElement) -> F32 {
@@ -80,6 +99,7 @@ view Page() {
   <main class="dark">
     <div class="attic">
       <canvas
+        id="picture"
         class="tool-{controls.tool.name}"
         role="application"
         tabindex="0"
@@ -108,6 +128,9 @@ view Page() {
       <p id="keys" class="keys">
         "Arrow keys point, and Shift makes small steps. Hold Space to press. Escape stops."
       </p>
+      <div class="welcome" role="status">
+        if controls.is_welcoming and @has_gpu != false { <Welcome/> }
+      </div>
       if @has_gpu == false {
         <p class="no-gpu" role="alert">"This page needs a browser that has WebGPU."</p>
       }
@@ -119,6 +142,19 @@ view Page() {
     <tooltips.Tooltips/>
     <toasts.ToastList/>
   </main>
+}
+
+view Welcome() {
+  <p>"Here is your attic, as you left it."</p>
+  <button
+    class="primary"
+    on.click={
+      controls.carry_on()
+      Window.focus("picture")
+    }
+  >
+    "Carry on"
+  </button>
 }
 
 view NestTag(label: Label) {

@@ -1,6 +1,7 @@
 // What the person has chosen, and what they're doing with each pointer.
 import shading { Vec2, vec2 }
 import ./rules/paper { Dye }
+import ./world { World }
 
 pub table Tool | label: Str | hint: Str {
   draft        | "Draft"    | "Point at one side of the nest to chill it. Press to blow harder."
@@ -22,6 +23,9 @@ pub var shows_passage = false
 pub var is_paused = false
 pub var is_fast = false
 pub var is_restocked = true
+
+// True from when an attic is opened until it's unpaused.
+pub var is_welcoming = false
 pub var requests: List<Request> = []
 
 // Several children may be touching the picture at once. The latest to move is last.
@@ -37,15 +41,23 @@ pub fn choose_tool(chosen: Tool) { @tool = chosen }
 pub fn choose_dye(chosen: Dye) { (@tool, @dye) = (:paper, chosen) }
 pub fn toggle_cut() { @is_cut_open = not @is_cut_open }
 pub fn toggle_passage() { @shows_passage = not @shows_passage }
-pub fn toggle_pause() { @is_paused = not @is_paused }
+pub fn toggle_pause() { (@is_paused, @is_welcoming) = (not @is_paused, false) }
 pub fn toggle_speed() { @is_fast = not @is_fast }
 pub fn toggle_restocking() { @is_restocked = not @is_restocked }
 pub fn clear_requests() { @requests.clear() }
+
+// An attic that has been opened waits until the class is ready.
+pub fn welcome(attic: World) {
+  (@is_paused, @is_welcoming, @is_restocked) = (true, true, attic.is_restocked)
+}
+
+pub fn carry_on() { (@is_paused, @is_welcoming) = (false, false) }
 
 // An empty room needs a rafter before anything can happen, so that tool is put in hand.
 pub fn start_again() {
   @requests.push(:empty_room)
   @tool = :rafter
+  if @is_welcoming { carry_on() }
 }
 
 // ## Pointers

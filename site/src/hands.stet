@@ -10,22 +10,27 @@ import ./origin
 import ./world { World }
 
 const gentle_draft: F32 = 0.5
-const fast_pace: F32 = 4
+const fast_pace = 4
 
 // How many times faster than the clock the world should run.
-pub fn pace() -> F32 {
+pub fn pace() -> Size {
   if controls.is_paused { 0 } else if controls.is_fast { fast_pace } else { 1 }
 }
 
-pub fn apply(edit world: World, camera: Camera2d) {
-  world.is_restocked = controls.is_restocked
-
+// Returns true if the attic was changed by hand. A draft only changes it as time passes.
+pub fn apply(edit world: World, camera: Camera2d) -> Bool {
   // Pointing at a paused attic doesn't change it, so its lingering chill stays where it was.
   if pace() > 0 { aim_draft(edit world, camera) }
 
-  if controls.requests.is_empty() { return }
-  for request in controls.requests { carry_out(request, edit world, camera) }
-  controls.clear_requests()
+  var is_changed = false
+  for request in controls.requests {
+    if carry_out(request, edit world, camera) { is_changed = true }
+  }
+
+  if not controls.requests.is_empty() { controls.clear_requests() }
+  if world.is_restocked == controls.is_restocked { return is_changed }
+  world.is_restocked = controls.is_restocked
+  true
 }
 
 fn aim_draft(edit world: World, camera: Camera2d) {
@@ -39,30 +44,35 @@ fn aim_draft(edit world: World, camera: Camera2d) {
   }
 }
 
-fn carry_out(request: Request, edit world: World, camera: Camera2d) {
+// Returns false if the attic is as it was.
+fn carry_out(request: Request, edit world: World, camera: Camera2d) -> Bool {
   match request {
     :pin(dye, at) => {
       if not world.offer_sheet(dye, in_room(at, camera)) {
         toasts.show("There's no space for another sheet.")
+        return false
       }
     }
-    :rafter(from, to) => draw_rafter(edit world, in_room(from, camera), in_room(to, camera))
+    :rafter(from, to) => return draw_rafter(edit world, in_room(from, camera), in_room(to, camera))
     :empty_room => world = World.empty(camera.size.x / camera.size.y, Random.below(1_000_000))
   }
+
+  true
 }
 
-fn draw_rafter(edit world: World, from: Vec2, to: Vec2) {
+fn draw_rafter(edit world: World, from: Vec2, to: Vec2) -> Bool {
   if room.misses(from, to, world.size) {
     toasts.show("Draw inside the attic.")
-    return
+    return false
   }
 
   beam = world.sketch_rafter(from, to) else {
     toasts.show("Drag across an open part of the wall to draw a rafter.")
-    return
+    return false
   }
 
   if not world.add_rafter(beam) { toasts.show("There's no space for a new nest there.") }
+  true
 }
 
 pub fn look(world: World, camera: Camera2d) -> Look {

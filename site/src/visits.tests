@@ -15,8 +15,9 @@ pub const frame_time = 250ms
 // `box` is the canvas, and `camera` is the part of the room that it shows.
 pub data Visit { tab: BrowserTab, twin: World, box: BoundingBox, camera: Camera2d }
 
-pub fn Visit.new(seed: Int, width: Int = 1280, height: Int = 800) -> Visit {
-  tab = open_blank_tab()
+// Visits that name the same browser share what it has kept.
+pub fn Visit.new(seed: Int, width: Int = 1280, height: Int = 800, browser: Str = "tab") -> Visit {
+  tab = open_blank_tab(browser: browser)
   tab.add_gpu()
   tab.resize(width, height)
   tab.set_frame_rate(4)
@@ -78,6 +79,19 @@ pub fn Visit.found_nest(edit self, from: Vec2, to: Vec2) {
   @tab.pointer_up()
   wait(frame_time)
   expect @twin.add_rafter(@twin.sketch_rafter(start, end) else panic("no rafter"))
+}
+
+pub fn Visit.reload(self) {
+  @tab.reload()
+  @tab.set_gpu_drawing(false)
+  wait(frame_time * 2)
+}
+
+// Pins up a sheet of the color that's in hand.
+pub fn Visit.tap(self, x: F64, y: F64) {
+  @tab.point_at(canvas, x, y)
+  @tab.pointer_down()
+  @tab.pointer_up()
 }
 
 // Draws one frame, and leaves the twin as it is.
@@ -181,4 +195,15 @@ pub fn Visit.bands(self, kind: grid.Tile = :paper) -> List<(Vec2, Dye)> {
 
 pub fn arcs_shown(tab: BrowserTab) -> Int {
   tab.texts(css(".tally"))[0].cut(' ').0.replace(",", "").to_int() else panic("no count of arcs")
+}
+
+pub fn tally_shown(tab: BrowserTab) -> Text { tab.texts(css(".tally"))[0] }
+
+pub fn is_paused(tab: BrowserTab) -> Bool { tab.attribute("Pause", "aria-pressed") == "true" }
+
+// Whether it's paused, with the notice. The notice and its button never show apart.
+pub fn is_welcoming(tab: BrowserTab) -> Bool {
+  has_notice = tab.is_visible("Here is your attic, as you left it.")
+  expect tab.is_visible("Carry on") == has_notice and (is_paused(tab) or not has_notice)
+  has_notice
 }

@@ -1,0 +1,224 @@
+import test_tabs { BrowserTab, TestColor, css, wait }
+import ../app { first_seed }
+import ../nest/geometry { center_of }
+import ../visits { Visit, arcs_shown, frame_time, is_paused, is_welcoming, tally_shown }
+
+with test_tabs
+
+pub const cannot_keep = "This browser can't keep the attic. Download it from the shelf."
+
+pub fn kept_in(tab: BrowserTab) -> World {
+  text = tab.stored(:local, attic_key) else panic("nothing is kept")
+  packing.unpack(codec.from_base64(text) else panic("not base64")) else panic("not an attic")
+}
+
+// What a class would notice: the words, the tags, what the lens finds, and the cells' colors.
+fn scene_of(visit: Visit) -> (List<Text>, List<TestColor>) {
+  tags = visit.tab.texts(css(".tag"))
+  visit.tab.click("Lens")
+  visit.point_at(visit.place_at(600.0, 70.0))
+  wait(frame_time)
+  words = tags + visit.tab.texts(css(".hint, .story, .tally"))
+  visit.tab.click("Paper")
+  visit.draw()
+  cells = visit.twin.building.cutaway.cells
+  (words, List.filled_by(12, k => visit.color_at(center_of(cells[k * 6].top()))))
+}
+
+test "a paused attic comes back as it was, after a reload or a day later" {
+  set_time_limit(10m)
+  var visit = Visit(first_seed)
+  tab = visit.tab
+  expect not is_paused(tab) and not is_welcoming(tab) and tab.count(css(".toast")) == 0
+
+  tab.click("Pause")
+  visit.found_nest(visit.place_at(920.0, 215.0), visit.place_at(1275.0, 215.0))
+  tab.click("Draft")
+  visit.skip_ahead(10, draft_at: visit.place_at(320.0, 250.0))
+  wait(500ms)
+  before = scene_of(visit)
+  expect before.0[..2] == ["1", "2"] and before.0[2].starts_with("This arc was bite number")
+  expect before.0[3].contains("cells are cold in nest 1")
+  expect before.1.any(color => color.b > max(color.r, 150))
+
+  visit.reload()
+  expect is_welcoming(tab) and tab.bounding_box(css("canvas")) == visit.box
+  expect scene_of(visit) == before
+
+  tab.close()
+  wait(24h)
+  var next_day = Visit { ..Visit(first_seed), twin: visit.twin }
+  wait(frame_time)
+  expect is_welcoming(next_day.tab) and scene_of(next_day) == before
+
+  // It goes on just as the twin does, which was never put away.
+  next_day.tab.click("Draft")
+  next_day.skip_ahead(20)
+  expect not is_welcoming(next_day.tab)
+  expect kept_in(next_day.tab).building == next_day.twin.building
+}
+
+test "mouthfuls that were on their way are all laid after a reload, and no more paper comes" {
+  set_time_limit(10m)
+  visit = Visit(first_seed)
+  tab = visit.tab
+  tab.click("Start again")
+  tab.click("Empty the attic")
+  tab.click("Keep the paper coming")
+  visit.tap(300.0, 150.0)
+  tab.pointer_down()
+  visit.point_at(visit.place_at(900.0, 150.0))
+  tab.pointer_up()
+  tab.click("Red paper")
+  visit.tap(1100.0, 600.0)
+  wait(30s)
+  tab.click("Pause")
+  wait(1s)
+  visit.reload()
+  expect not kept_in(tab).building.ledger.carried.is_empty()
+  expect tab.attribute("Keep the paper coming", "aria-pressed") == "false"
+
+  tab.click("Carry on")
+  expect not is_paused(tab) and not is_welcoming(tab)
+  tab.click("Fast forward")
+  wait(45s)
+  expect tab.is_visible("The wasps have no paper. Pin up a sheet!") and arcs_shown(tab) == 252
+  arcs = kept_in(tab).building.ledger.arcs
+  expect arcs.all(arc => arc.dye == :red) and Set.of(arcs.map(arc => arc.bite)).size == 252
+}
+
+test "what's kept is never five seconds behind, even in fast forward, and a reload loses nothing" {
+  set_time_limit(10m)
+  var visit = Visit(first_seed)
+  tab = visit.tab
+  for seconds in [0.25, 1.0] {
+    for _ in 0..30 {
+      wait(frame_time)
+      visit.twin.step(F32(seconds))
+      expect visit.twin.time - kept_in(tab).time <= 5.0
+    }
+
+    tab.click("Fast forward")
+  }
+
+  wait(frame_time)
+  visit.twin.step(0.25)
+  visit.reload()
+  expect is_welcoming(tab) and kept_in(tab).time == visit.twin.time
+}
+
+test "the tool and the other switches aren't kept, and starting again unpauses an opened attic" {
+  set_time_limit(10m)
+  visit = Visit(first_seed)
+  tab = visit.tab
+  for label in ["Lens", "Cut the nest open", "Fast forward"] { tab.click(label) }
+  wait(1s)
+  visit.reload()
+  expect tab.texts(css(`.segmented [aria-pressed="true"]`)) == ["Draft"]
+  expect tab.attribute("Cut the nest open", "aria-pressed") == "true"
+  expect tab.attribute("Fast forward", "aria-pressed") == "false"
+
+  tab.click("Start again")
+  tab.click("Cancel")
+  expect is_welcoming(tab)
+  tab.click("Start again")
+  tab.click("Empty the attic")
+  expect not is_paused(tab) and not is_welcoming(tab)
+
+  // An emptied attic is kept, though there hasn't been a frame since.
+  visit.reload()
+  expect is_welcoming(tab) and tally_shown(tab) == "0 arcs · 0 cells · 0 wasps"
+
+  // With no notice, a pause outlasts starting again.
+  for label in ["Pause", "Pause", "Start again", "Empty the attic"] { tab.click(label) }
+  expect is_paused(tab) and not is_welcoming(tab)
+}
+
+test "of two tabs' attics, the one that was changed last comes back, whichever is closed last" {
+  set_time_limit(10m)
+  first = Visit(first_seed)
+  wait(2s)
+  second = Visit(first_seed)
+  wait(2s)
+
+  // The first is hidden while it's running, and so stops changing.
+  first.tab.hide()
+  second.tab.click("Violet paper")
+  second.tap(300.0, 600.0)
+  wait(1s)
+  first.tab.close()
+  expect kept_in(second.tab).board.last()?.is_treat == true
+}
+
+test "a change that couldn't be kept at the time doesn't later replace another tab's newer one" {
+  set_time_limit(10m)
+  first = Visit(first_seed)
+  wait(1s)
+  first.tab.click("Pause")
+  wait(1s)
+  second = Visit(first_seed)
+  first.tab.set_storage_full(true)
+  first.tab.click("Violet paper")
+  first.tap(300.0, 600.0)
+  wait(1s)
+  first.tab.set_storage_full(false)
+  second.tab.click("Green paper")
+  second.tap(300.0, 600.0)
+  wait(10s)
+  expect kept_in(second.tab).building.ledger.sheets.last()?.dye == :green
+}
+
+test "a clock that was once wrong doesn't stop the attic being kept" {
+  set_time_limit(10m)
+  visit = Visit(first_seed)
+  wait(1s)
+  visit.tab.store(:local, changed_key, each("99999999999999", "soon"))
+  before = kept_in(visit.tab).time
+  wait(4s)
+  expect kept_in(visit.tab).time > before
+}
+
+test "a browser that's full says so once, holds what it had, and keeps the attic when it can" {
+  set_time_limit(10m)
+  visit = Visit(first_seed)
+  tab = visit.tab
+  wait(1s)
+  tab.set_storage_full(true)
+  (held, arcs) = (tab.stored(:local, attic_key), arcs_shown(tab))
+  wait(4s)
+  expect tab.count(css(".toast"), showing: cannot_keep) == 1
+  tab.click("Dismiss")
+  for _ in 0..14 {
+    wait(4s)
+    expect tab.count(css(".toast")) == 0
+  }
+
+  expect arcs_shown(tab) > arcs + 100 and tab.stored(:local, attic_key) == held
+
+  tab.click("Pause")
+  wait(1s)
+  tab.set_storage_full(false)
+  wait(4s)
+  expect kept_in(tab).laid_at.size == arcs_shown(tab)
+}
+
+// It leaves the page first, which would otherwise keep a good attic on its way out.
+pub fn visit_with_damage(visit: Visit, damaged: Str) {
+  visit.tab.click("Pause")
+  wait(1s)
+  visit.tab.store(:local, attic_key, damaged)
+  visit.reload()
+}
+
+test "a damaged attic gives way to the first nest, and the page says so" {
+  set_time_limit(10m)
+  visit = Visit(first_seed)
+  tab = visit.tab
+  whole = codec.base64(packing.pack(visit.twin))
+  broken = codec.base64(packing.broken_files(visit.twin)[0])
+  for damaged in ["", "eggs & milk", whole[..whole.size / 2], broken] {
+    visit_with_damage(visit, damaged)
+    expect tab.is_visible("The last attic couldn't be opened.")
+    expect not is_paused(tab) and not is_welcoming(tab) and arcs_shown(tab) >= 1100
+  }
+}
