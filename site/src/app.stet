@@ -9,7 +9,7 @@ import ./art/picture
 import ./art/stage
 import ./controls { pointer_of }
 import ./hands
-import ./keeping/comeback { Keeper }
+import ./keeping/comeback
 import ./keys
 import ./narrator { Report }
 import ./tags { Label }
@@ -53,14 +53,14 @@ task play {
 
   var last_frame = await Window.next_frame()
   graphics.resize_to_display(canvas, most_pixels)
-  var world = first_attic(aspect_of(canvas)), keeper = Keeper()
+  var world = first_attic(aspect_of(canvas))
   var last_report = last_frame - report_gap
   loop {
     frame = await next_frame_or_leaving()
     graphics.resize_to_display(canvas, most_pixels)
     camera = stage.framing(world.size, aspect_of(canvas))
-    if hands.apply(edit world, camera) { keeper.note_change() }
-    keeper.keep_up(world, if frame is none { 0 } else { hands.pace() })
+    if hands.apply(edit world, camera) { comeback.note_change() }
+    comeback.keep_up(world, if frame is none { 0 } else { hands.pace() })
 
     now = frame else continue
     seconds = F32(min((now - last_frame) / 1000.0, longest_frame)) * F32(hands.pace())
@@ -68,7 +68,7 @@ task play {
     if @has_gpu != true { continue }
 
     world.step(seconds)
-    if seconds > 0 { keeper.note_change() }
+    if seconds > 0 { comeback.note_change() }
     look = hands.look(world, camera)
     picture.draw(world, look, canvas)
     @finding = look.lens?.origin?.caption()
@@ -85,10 +85,13 @@ fn first_attic(aspect: F32) -> World {
 
 // The time of the next frame, or none if the page is being hidden or closed, and may get no more.
 fn next_frame_or_leaving() -> F64? {
-  await race(() => some(await Window.next_frame()), () => {
-    await Window.wait_for(["visibilitychange", "pagehide"])
-    none
-  })
+  await race(
+    () => some(await Window.next_frame()),
+    () => {
+      await Window.wait_for(["visibilitychange", "pagehide"])
+      none
+    },
+  )
 }
 
 fn aspect_of(canvas: HTMLCanvasElement) -> F32 {

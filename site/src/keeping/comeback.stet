@@ -1,8 +1,9 @@
 // The attic that's kept for coming back. It's stored as text, since a browser takes that at once,
 // even from a page that's closing.
 import codec
+import worker
 import widgets/toasts
-import ../world { World }
+import ../world { Kept, World }
 import ./packing
 
 pub const attic_key = "attic"
@@ -35,44 +36,57 @@ pub fn say_it_cannot_keep() {
   )
 }
 
-// `changed_at` is none if this tab has nothing new to keep. `is_tried` is true if it has tried to
-// keep that very change, and the browser refused.
-pub type Keeper {
-  changed_at: Moment? = none,
-  is_tried: Bool = false,
-  tried_at: MonotonicTime? = none,
-  has_warned: Bool = false,
+// A tab numbers its own changes, since several may come in one millisecond.
+data Change { number: Int, at: Moment }
+
+var latest: Change? = none
+var last_kept: Change? = none
+var last_refused: Change? = none
+var tried_at: MonotonicTime? = none
+
+pub fn note_change() {
+  @latest = Change { number: (@latest?.number else 0) + 1, at: Clock.now() }
 }
 
-pub fn Keeper.new() -> Keeper { Keeper {} }
-
-pub fn Keeper.note_change(edit self) { (@changed_at, @is_tried) = (Clock.now(), false) }
-
 // Keeps the attic if it has changed, and it's time to. `pace` is 0 if it's standing still, or the
-// page is going, and then a change is kept at once.
-pub fn Keeper.keep_up(edit self, attic: World, pace: Size) {
-  changed_at = @changed_at else return
+// page is going, and then a change is kept at once, unless the browser has just refused it.
+pub fn keep_up(attic: World, pace: Size) {
+  change = @latest else return
+  if change == @last_kept { return }
   now = Clock.monotonic()
-  is_early = @tried_at is some(tried_at) and now - tried_at < gap / max(pace, 1)
-  if is_early and (pace > 0 or @is_tried) { return }
+  is_early = @tried_at is some(before) and now - before < gap / max(pace, 1)
+  if is_early and (pace > 0 or change == @last_refused) { return }
 
-  (@tried_at, @is_tried) = (now, true)
-  if has_later_change(changed_at) or store(attic, changed_at) {
-    @changed_at = none
-  } else if not @has_warned {
-    @has_warned = true
-    say_it_cannot_keep()
+  @tried_at = now
+  if pace > 0 { return keep_aside(attic.kept(), change) }
+  keep_aside.stop()
+  store(text_of(attic.kept()), change)
+}
+
+// While the wasps are flying, another core does the packing, so that no frame is late.
+action keep_aside(kept: Kept, change: Change) {
+  skip if running
+
+  store(await worker.run(() => text_of(kept)) else text_of(kept), change)
+}
+
+fn text_of(kept: Kept) -> Text { codec.base64(packing.pack(kept)) }
+
+fn store(text: Str, change: Change) {
+  if is_out_of_date(change) {
+    @last_kept = change
+  } else if Storage.set(:local, attic_key, text) {
+    _ = Storage.set(:local, changed_key, "{change.at.ms()}")
+    @last_kept = change
+  } else {
+    if @last_refused is none { say_it_cannot_keep() }
+    @last_refused = change
   }
 }
 
-// A time that's still to come is from a clock that was wrong, and mustn't stop all keeping.
-fn has_later_change(changed_at: Moment) -> Bool {
+// Whether another tab has kept a later change. A time that's still to come is from a clock that was
+// wrong, and mustn't stop all keeping.
+fn is_out_of_date(change: Change) -> Bool {
   theirs = Storage.get(:local, changed_key)?.to_int() else return false
-  changed_at.ms() < theirs <= Clock.now().ms()
-}
-
-fn store(attic: World, changed_at: Moment) -> Bool {
-  if not Storage.set(:local, attic_key, codec.base64(packing.pack(attic))) { return false }
-  _ = Storage.set(:local, changed_key, "{changed_at.ms()}")
-  true
+  change.at.ms() < theirs <= Clock.now().ms()
 }

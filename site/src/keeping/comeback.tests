@@ -91,6 +91,8 @@ test "what's kept is never five seconds behind, even in fast forward, and a relo
   set_time_limit(10m)
   var visit = Visit(first_seed)
   tab = visit.tab
+  visit.watch(4)
+  tab.set_gpu_drawing(false)
   for seconds in [0.25, 1.0] {
     for _ in 0..30 {
       wait(frame_time)
@@ -214,7 +216,7 @@ test "a damaged attic gives way to the first nest, and the page says so" {
   set_time_limit(10m)
   visit = Visit(first_seed)
   tab = visit.tab
-  whole = codec.base64(packing.pack(visit.twin))
+  whole = codec.base64(packing.pack(visit.twin.kept()))
   broken = codec.base64(packing.broken_files(visit.twin)[0])
   for damaged in ["", "eggs & milk", whole[..whole.size / 2], broken] {
     visit_with_damage(visit, damaged)

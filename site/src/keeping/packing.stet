@@ -6,7 +6,7 @@ import ../world { Kept, World }
 
 pub const first_line = "Paper of Many Colors attic\n"
 
-pub fn pack(attic: World) -> List<u8> { sealed(bytes.encode(attic.kept())) }
+pub fn pack(attic: Kept) -> List<u8> { sealed(bytes.encode(attic)) }
 
 pub fn unpack(packed: [u8]) -> World? {
   (try bytes.try_decode<Kept>(try unsealed(packed))).opened()

@@ -1,17 +1,13 @@
 import random
 import shading { vec2 }
 import ../art/look { Look }
-import ../life/swarm { Errand }
 import ../narrator
 import ../nest/geometry { center_of }
 import ../origin
 import ../rules/grid
 import ../tags
 
-// A file that someone has edited, and taken care to give the right checksum.
-pub fn forged(kept: Kept) -> List<u8> { sealed(bytes.encode(kept)) }
-
-// Each of these breaks just one rule.
+// Files that someone has edited and given the right checksum. Each breaks just one rule.
 pub fn broken_files(attic: World) -> List<List<u8>> {
   var recolored = attic.kept(), doubled = attic.kept(), cut_off = attic.kept(), lost = attic.kept()
   (arcs, cutaway) = (attic.building.ledger.arcs, attic.building.cutaway)
@@ -25,12 +21,12 @@ pub fn broken_files(attic: World) -> List<List<u8>> {
 
   fetcher = attic.swarm.wasps.find_where(wasp => wasp.errand is :fetching(_)) else panic("no wasp")
   lost.swarm.wasps[fetcher].errand = :fetching(attic.board.size)
-  [recolored, doubled, cut_off, lost].map(forged)
+  [recolored, doubled, cut_off, lost].map(pack)
 }
 
 test "a packed attic goes on exactly as the one that was kept" {
   var original = world.busy_night()
-  var opened = unpack(pack(original)) else panic("refused")
+  var opened = unpack(pack(original.kept())) else panic("refused")
   claim identical(opened, original)
 
   world.play_two_minutes(edit original)
@@ -40,20 +36,20 @@ test "a packed attic goes on exactly as the one that was kept" {
 
 test "an empty attic is kept like any other, in any shape" {
   attic = World.empty(each(0.1, 0.5, 1, 1.8, 9), 1)
-  opened = unpack(pack(attic)) else panic("refused")
+  opened = unpack(pack(attic.kept())) else panic("refused")
   claim identical(opened, attic)
 }
 
 test "an attic that's finished comes back finished" {
   var attic = World.furnished(1, 5)
   while not attic.is_finished() { attic.step(1) }
-  opened = unpack(pack(attic)) else panic("refused")
+  opened = unpack(pack(attic.kept())) else panic("refused")
   expect narrator.report(opened).story
     == "The building is done. Blow a draft, or draw another rafter."
 }
 
 test "what isn't an attic, or is cut short, or has any byte changed, is refused" {
-  packed = pack(world.busy_night())
+  packed = pack(world.busy_night().kept())
   expect unpack("") is none and unpack("eggs\nmilk\nbread\n") is none
   expect unpack(first_line) is none and unpack(packed + [0]) is none
   for at in 0..packed.size by 101 {
@@ -65,7 +61,7 @@ test "what isn't an attic, or is cut short, or has any byte changed, is refused"
 
 test "an attic that breaks a rule is refused, even with the right checksum" {
   attic = world.busy_night()
-  expect unpack(forged(attic.kept())) is not none
+  expect unpack(pack(attic.kept())) is not none
   for file in broken_files(attic) { expect unpack(file) is none }
 }
 
@@ -79,7 +75,7 @@ fn use_all_of(take attic: World) {
     attic.step(1)
   }
 
-  expect unpack(pack(attic)) is not none
+  expect unpack(pack(attic.kept())) is not none
 }
 
 test "whatever opens after its bytes have been meddled with goes on working, and can be kept again" {

@@ -92,7 +92,8 @@ fn Envelope.tucked_in(self, take shape: Shape, cutaway: Cutaway) -> Shape {
     if @arc_at(deeper) is not none { shape.root = deeper }
   }
 
-  while shape.tuck < deepest_tuck and every k in -4..=4 { @hides(shape.point(1, F32(k) * 0.45), cutaway) } {
+  while shape.tuck < deepest_tuck
+      and every k in -4..=4 { @hides(shape.point(1, F32(k) * 0.45), cutaway) } {
     shape.tuck += 1
   }
 
