@@ -10,6 +10,8 @@ import ./art/stage
 import ./controls { pointer_of }
 import ./hands
 import ./keeping/comeback
+import ./keeping/panel { ShelfPanel }
+import ./keeping/shelving
 import ./keys
 import ./narrator { Report }
 import ./tags { Label }
@@ -141,6 +143,7 @@ view Page() {
     <Toolbar report={@report}>
       if @has_gpu != false { <p class="hint">{@finding else controls.tool.hint}</p> }
     </Toolbar>
+    if shelving.in_hand is not none { <ShelfPanel/> }
     <dialog.ConfirmDialog/>
     <tooltips.Tooltips/>
     <toasts.ToastList/>

@@ -14,7 +14,7 @@ pub table Tool | label: Str | hint: Str {
 pub data Pointer { id: Int, at: Vec2, is_finger: Bool, pressed_at: Vec2? = none }
 
 // Something for the world to do on the next frame.
-pub type Request = pin(dye: Dye, at: Vec2) | rafter(from: Vec2, to: Vec2) | empty_room
+pub type Request = pin(dye: Dye, at: Vec2) | rafter(from: Vec2, to: Vec2) | empty_room | show_shelf
 
 pub var tool = Tool.draft
 pub var dye = Dye.red
@@ -44,6 +44,7 @@ pub fn toggle_passage() { @shows_passage = not @shows_passage }
 pub fn toggle_pause() { (@is_paused, @is_welcoming) = (not @is_paused, false) }
 pub fn toggle_speed() { @is_fast = not @is_fast }
 pub fn toggle_restocking() { @is_restocked = not @is_restocked }
+pub fn ask_for_shelf() { @requests.push(:show_shelf) }
 pub fn clear_requests() { @requests.clear() }
 
 // An attic that has been opened waits until the class is ready.

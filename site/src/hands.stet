@@ -5,6 +5,7 @@ import ./art/lens
 import ./art/look { Lens, Look }
 import ./art/stage
 import ./controls { Request }
+import ./keeping/shelving
 import ./life/room
 import ./origin
 import ./world { World }
@@ -14,23 +15,24 @@ const fast_pace = 4
 
 // How many times faster than the clock the world should run.
 pub fn pace() -> Size {
-  if controls.is_paused { 0 } else if controls.is_fast { fast_pace } else { 1 }
+  if controls.is_paused or shelving.in_hand is not none { return 0 }
+  if controls.is_fast { fast_pace } else { 1 }
 }
 
 // Returns true if the attic was changed by hand. A draft only changes it as time passes.
 pub fn apply(edit world: World, camera: Camera2d) -> Bool {
-  // Pointing at a paused attic doesn't change it, so its lingering chill stays where it was.
-  if pace() > 0 { aim_draft(edit world, camera) }
-
-  var is_changed = false
+  var is_changed = world.is_restocked != controls.is_restocked
+  world.is_restocked = controls.is_restocked
   for request in controls.requests {
     if carry_out(request, edit world, camera) { is_changed = true }
+    world.is_restocked = controls.is_restocked
   }
 
   if not controls.requests.is_empty() { controls.clear_requests() }
-  if world.is_restocked == controls.is_restocked { return is_changed }
-  world.is_restocked = controls.is_restocked
-  true
+
+  // Pointing at a paused attic doesn't change it, so its lingering chill stays where it was.
+  if pace() > 0 { aim_draft(edit world, camera) }
+  is_changed
 }
 
 fn aim_draft(edit world: World, camera: Camera2d) {
@@ -55,6 +57,10 @@ fn carry_out(request: Request, edit world: World, camera: Camera2d) -> Bool {
     }
     :rafter(from, to) => return draw_rafter(edit world, in_room(from, camera), in_room(to, camera))
     :empty_room => world = World.empty(camera.size.x / camera.size.y, Random.below(1_000_000))
+    :show_shelf => {
+      shelving.show(world)
+      return false
+    }
   }
 
   true

@@ -14,6 +14,11 @@ pub fn report(world: World) -> Report {
   }
 }
 
+pub fn Report.tally(self) -> Text {
+  (arcs, cells) = (@arcs.with_noun("arc", "arcs"), @cells.with_noun("cell", "cells"))
+  "{arcs} · {cells} · {@wasps.with_noun("wasp", "wasps")}"
+}
+
 fn story(world: World) -> Text {
   building = world.building
   if building.nests.is_empty() {

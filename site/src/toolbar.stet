@@ -12,9 +12,7 @@ pub view Toolbar(report: Report, children: view()) {
       children()
       <h1>"Paper of Many Colors"</h1>
       <p class="story">{report.story}</p>
-      <p class="tally muted">
-        "{report.arcs.with_noun("arc", "arcs")} · {report.cells.with_noun("cell", "cells")} · {report.wasps.with_noun("wasp", "wasps")}"
-      </p>
+      <p class="tally muted">{report.tally()}</p>
     </div>
     <div class="buttons">
       <div class="segmented" role="group" aria-label="Tool">
@@ -63,6 +61,9 @@ pub view Toolbar(report: Report, children: view()) {
           on.click={ask_to_start_again()}
         >
           <Icon name={icons.rotate_ccw}/>
+        </button>
+        <button class="ghost to-shelf" aria-label="Shelf" on.click={controls.ask_for_shelf()}>
+          <Icon name={icons.library}/><span>"Shelf"</span>
         </button>
       </div>
     </div>

@@ -1,0 +1,41 @@
+// Where the shelf is stored. Each attic is a file of its own, so that one that's damaged or refused
+// harms no other.
+import browser
+import ./shelf { Label, Row, Verdict }
+
+pub const prefix = "shelf/"
+
+// The latest is first. It's none if the browser won't let the page look.
+pub fn rows() -> List<Row>? {
+  var found = List<Row>()
+  for (key, file) in try await Storage.files(prefix) {
+    // An attic that can't be read is listed all the same, so that it can be removed.
+    found.push(Row(key[prefix.size..], await Files.read_bytes(file) else []))
+  }
+
+  shelf.latest_first(found)
+}
+
+// Stores the attic if the verdict is :allowed. It's none if the browser refuses.
+pub fn put(name: Str, tally: Str, packed: [u8], agreed: Row?) -> Verdict? {
+  await alone(() => await put_now(name, tally, packed, agreed))
+}
+
+fn put_now(name: Str, tally: Str, packed: [u8], agreed: Row?) -> Verdict? {
+  (there, place) = (try await rows(), shelf.place_for(name))
+  verdict = shelf.may_put(there, place, agreed)
+  if verdict != :allowed { return verdict }
+
+  stored = shelf.labeled(Label { name, number: shelf.next_number(there), tally }, packed)
+  is_stored = await Storage.set_file(prefix + place, Files.from_bytes("attic", "", stored))
+  if is_stored { verdict } else { none }
+}
+
+// What's done under a lock can only hand back its result by a var.
+var answer: Verdict? = none
+
+// No other tab changes the shelf between this one's looking at it and changing it.
+fn alone(work: fn() -> Verdict?) -> Verdict? {
+  _ = await navigator.locks.request("shelf", _ => { @answer = await work() }) catch _ { return none }
+  @answer
+}

@@ -1,0 +1,74 @@
+// What happens at the shelf: the questions that are asked, and what's done with the answers.
+import widgets/dialog
+import ../narrator
+import ../world { World }
+import ./comeback
+import ./cupboard
+import ./packing
+import ./shelf { Row }
+
+// The attic stands still while the shelf is open, so it's packed just once.
+pub data Parcel { packed: List<u8>, tally: Text }
+
+// It's none while the shelf is closed.
+pub var in_hand: Parcel? = none
+
+// It's none until the shelf has been read.
+pub var rows: List<Row>? = none
+
+// The name that's being typed, and what was wrong with the last one.
+pub var typed = ""
+pub var problem: Text? = none
+
+pub fn show(attic: World) {
+  @in_hand = Parcel { packed: packing.pack(attic.kept()), tally: narrator.report(attic).tally() }
+  (@rows, @typed, @problem) = (none, "", none)
+  look_again()
+}
+
+pub fn close() { @in_hand = none }
+
+pub fn set_name(name: Text) { (@typed, @problem) = (name, none) }
+
+pub action look_again() {
+  restart if running
+
+  @rows = await cupboard.rows() else []
+}
+
+// If another tab changes that attic while the question is up, it's asked again about the new one.
+pub action put() {
+  skip if running
+
+  parcel = @in_hand else return
+  @problem = none
+  name = shelf.name_from(@typed) else {
+    @problem = "Give it a name of 1 to 30 characters."
+    return
+  }
+
+  var verdict = await cupboard.put(name, parcel.tally, parcel.packed, none)
+  while verdict is some(:taken(row)) {
+    if not await agrees_to_replace(row) { return }
+    verdict = await cupboard.put(name, parcel.tally, parcel.packed, row)
+  }
+
+  match verdict {
+    none => comeback.say_it_cannot_keep()
+    some(:full) => @problem = "The shelf is full. Remove one first."
+    else => @typed = ""
+  }
+
+  look_again()
+}
+
+pub fn tally_of(row: Row) -> Text { row.label?.tally else "Its label can't be read." }
+
+fn agrees_to_replace(row: Row) -> Bool {
+  await dialog.confirm(
+    "Replace “{row.name()}”?",
+    detail: "This attic will take the place of the one on the shelf ({tally_of(row)}).",
+    accept: "Replace it",
+    is_destructive: true,
+  )
+}

@@ -1,0 +1,132 @@
+import test_tabs { BrowserTab, css, wait }
+import ../app { first_seed }
+import ../visits { Visit, arcs_shown, frame_time, is_paused, tally_shown }
+
+with test_tabs
+
+const bad_name = "Give it a name of 1 to 30 characters."
+
+// The tally under the picture catches up within half a second.
+fn show_shelf(tab: BrowserTab) {
+  tab.click("Shelf")
+  wait(frame_time * 3)
+}
+
+fn shelve(tab: BrowserTab, name: Str) {
+  tab.type("Name", name)
+  tab.click("Put this attic on the shelf")
+}
+
+fn names_in(tab: BrowserTab) -> List<Text> { tab.texts(css(".shelf ul strong")) }
+fn tallies_in(tab: BrowserTab) -> List<Text> { tab.texts(css(".shelf ul small")) }
+
+fn stored_at(tab: BrowserTab, place: Str) -> List<u8>? {
+  tab.stored_file(cupboard.prefix + place)?.body
+}
+
+test "the picture is the size that it was before there was a shelf" {
+  tab = test_tabs.open_tab("/")
+  expect tab.bounding_box(css("canvas")).height.round() == 714.0
+
+  // The toolbar takes another row just below 543 and 892 pixels.
+  for (width, height) in [(320, 519), (390, 535), (542, 546), (543, 586), (891, 634), (892, 674)] {
+    tab.resize(width, 760)
+    expect tab.bounding_box(css("canvas")).height.round() == F64(height)
+    button = tab.bounding_box("Shelf")
+    expect button.width >= 24.0 and button.x + button.width <= F64(width)
+  }
+}
+
+test "the wasps wait while the shelf is open" {
+  set_time_limit(10m)
+  tab = Visit(first_seed).tab
+  show_shelf(tab)
+  expect tab.is_visible("There's nothing on the shelf yet.")
+  arcs = arcs_shown(tab)
+  wait(10s)
+  expect arcs_shown(tab) == arcs
+  tab.press("escape")
+  wait(10s)
+  expect arcs_shown(tab) > arcs + 20 and not is_paused(tab)
+}
+
+test "the shelf lists ten attics, the latest first, and asks before one is replaced" {
+  set_time_limit(10m)
+  tab = Visit(first_seed).tab
+  show_shelf(tab)
+  for name in "A B C D E F G H I J".words() { shelve(tab, name) }
+  expect names_in(tab).join(" ") == "J I H G F E D C B A"
+  (first_tally, stored) = (tally_shown(tab), stored_at(tab, "c"))
+  expect tallies_in(tab) == List.filled(10, first_tally)
+
+  tab.click("Close")
+  wait(5s)
+  show_shelf(tab)
+  shelve(tab, "K")
+  expect tab.is_visible("The shelf is full. Remove one first.")
+  shelve(tab, "c")
+  expect tab.is_visible("Replace “C”?")
+  tab.click("Cancel")
+  expect names_in(tab).join(" ") == "J I H G F E D C B A" and stored_at(tab, "c") == stored
+
+  shelve(tab, "c")
+  tab.click("Replace it")
+  expect names_in(tab).join(" ") == "c J I H G F E D B A"
+  expect tallies_in(tab)[..2] == [tally_shown(tab), first_tally] and tally_shown(tab) != first_tally
+
+  for name in ["   ", "x".repeat(31)] {
+    tab.type("Name", name)
+    expect not tab.is_visible(bad_name)
+    tab.click("Put this attic on the shelf")
+    expect tab.is_visible(bad_name) and names_in(tab).size == 10
+  }
+}
+
+test "two tabs share the shelf but not the attic, and the one that was changed last comes back" {
+  set_time_limit(10m)
+  first = Visit(first_seed)
+  wait(1s)
+  first.tab.click("Pause")
+  wait(1s)
+  second = Visit(first_seed)
+  for tab in [first.tab, second.tab] { show_shelf(tab) }
+  shelve(first.tab, "Left")
+  shelve(second.tab, "Right")
+  wait(frame_time)
+  for tab in [first.tab, second.tab] {
+    expect names_in(tab) == ["Right", "Left"]
+    tab.click("Close")
+  }
+
+  first.tab.click("Violet paper")
+  first.tap(300.0, 600.0)
+  wait(1s)
+
+  // Neither looking at the second's attic nor pointing a draft at it is a change.
+  second.point_at(second.place_at(300.0, 600.0 - 100.0))
+  second.draw()
+  sheet = second.place_at(300.0, 600.0)
+  expect visits.is_wall(second.color_at(sheet))
+  first.tab.close()
+  wait(1s)
+  second.tab.close()
+
+  later = Visit(first_seed)
+  later.draw()
+  expect visits.dye_of(later.color_at(sheet)) == :violet
+}
+
+test "an answer only counts for the attic that it was about, and for the shelf as it is by then" {
+  set_time_limit(10m)
+  (first, second) = (Visit(first_seed).tab, Visit(first_seed).tab)
+  for tab in [first, second] { show_shelf(tab) }
+  shelve(first, "Ours")
+  shelve(first, "ours")
+  shelve(second, "OURS")
+  second.click("Replace it")
+  first.click("Replace it")
+  expect first.is_visible("Replace “OURS”?")
+  first.click("Cancel")
+  wait(frame_time)
+  expect names_in(first) == ["OURS"] and names_in(second) == ["OURS"]
+}
