@@ -101,6 +101,8 @@ dialog.shelf {
 .shelf .label > * { display: block; }
 .shelf .label small { color: #54492f; }
 .shelf .label, dialog.confirm { overflow-wrap: anywhere; }
+.shelf footer { display: flex; flex-wrap: wrap; gap: 0.5rem; }
+.shelf footer button { flex: 1 0 auto; }
 .shelf .bare { text-align: center; font-style: italic; }
 
 /* Here the hint joins the captions, which are just tall enough for their longest words. */

@@ -16,16 +16,13 @@ import ./keys
 import ./narrator { Report }
 import ./tags { Label }
 import ./toolbar { Toolbar }
-import ./world { World }
+import ./world { World, first_seed }
 
 // Frames that come further apart than this slow the world down, so that it never jumps.
 const longest_frame = 0.25
 
 // A small GPU would be slow to draw more than this.
 const most_pixels = 3_500_000
-
-// Every first visit starts with the same nest.
-pub const first_seed = 5
 
 // The captions change no more often than this, in milliseconds, so that they can be read.
 const report_gap = 500.0
@@ -60,8 +57,7 @@ task play {
   loop {
     frame = await next_frame_or_leaving()
     graphics.resize_to_display(canvas, most_pixels)
-    camera = stage.framing(world.size, aspect_of(canvas))
-    if hands.apply(edit world, camera) { comeback.note_change() }
+    if hands.apply(edit world, aspect_of(canvas)) { comeback.note_change() }
     comeback.keep_up(world, if frame is none { 0 } else { hands.pace() })
 
     now = frame else continue
@@ -71,6 +67,7 @@ task play {
 
     world.step(seconds)
     if seconds > 0 { comeback.note_change() }
+    camera = stage.framing(world.size, aspect_of(canvas))
     look = hands.look(world, camera)
     picture.draw(world, look, canvas)
     @finding = look.lens?.origin?.caption()

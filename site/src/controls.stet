@@ -14,7 +14,13 @@ pub table Tool | label: Str | hint: Str {
 pub data Pointer { id: Int, at: Vec2, is_finger: Bool, pressed_at: Vec2? = none }
 
 // Something for the world to do on the next frame.
-pub type Request = pin(dye: Dye, at: Vec2) | rafter(from: Vec2, to: Vec2) | empty_room | show_shelf
+pub type Request =
+  | pin(dye: Dye, at: Vec2)
+  | rafter(from: Vec2, to: Vec2)
+  | empty_room
+  | first_nest
+  | open(World)
+  | show_shelf
 
 pub var tool = Tool.draft
 pub var dye = Dye.red
@@ -53,6 +59,17 @@ pub fn welcome(attic: World) {
 }
 
 pub fn carry_on() { (@is_paused, @is_welcoming) = (false, false) }
+
+pub fn open(take attic: World) {
+  welcome(attic)
+  @requests.push(:open(attic))
+}
+
+pub fn open_first_nest() {
+  @requests.push(:first_nest)
+  @is_restocked = true
+  carry_on()
+}
 
 // An empty room needs a rafter before anything can happen, so that tool is put in hand.
 pub fn start_again() {

@@ -8,7 +8,7 @@ import ./controls { Request }
 import ./keeping/shelving
 import ./life/room
 import ./origin
-import ./world { World }
+import ./world { World, first_seed }
 
 const gentle_draft: F32 = 0.5
 const fast_pace = 4
@@ -20,18 +20,18 @@ pub fn pace() -> Size {
 }
 
 // Returns true if the attic was changed by hand. A draft only changes it as time passes.
-pub fn apply(edit world: World, camera: Camera2d) -> Bool {
+pub fn apply(edit world: World, aspect: F32) -> Bool {
   var is_changed = world.is_restocked != controls.is_restocked
   world.is_restocked = controls.is_restocked
   for request in controls.requests {
-    if carry_out(request, edit world, camera) { is_changed = true }
+    if carry_out(request, edit world, aspect) { is_changed = true }
     world.is_restocked = controls.is_restocked
   }
 
   if not controls.requests.is_empty() { controls.clear_requests() }
 
   // Pointing at a paused attic doesn't change it, so its lingering chill stays where it was.
-  if pace() > 0 { aim_draft(edit world, camera) }
+  if pace() > 0 { aim_draft(edit world, stage.framing(world.size, aspect)) }
   is_changed
 }
 
@@ -47,7 +47,8 @@ fn aim_draft(edit world: World, camera: Camera2d) {
 }
 
 // Returns false if the attic is as it was.
-fn carry_out(request: Request, edit world: World, camera: Camera2d) -> Bool {
+fn carry_out(request: Request, edit world: World, aspect: F32) -> Bool {
+  camera = stage.framing(world.size, aspect)
   match request {
     :pin(dye, at) => {
       if not world.offer_sheet(dye, in_room(at, camera)) {
@@ -56,7 +57,9 @@ fn carry_out(request: Request, edit world: World, camera: Camera2d) -> Bool {
       }
     }
     :rafter(from, to) => return draw_rafter(edit world, in_room(from, camera), in_room(to, camera))
-    :empty_room => world = World.empty(camera.size.x / camera.size.y, Random.below(1_000_000))
+    :empty_room => world = World.empty(aspect, Random.below(1_000_000))
+    :first_nest => world = World.furnished(aspect, first_seed)
+    :open(attic) => world = attic
     :show_shelf => {
       shelving.show(world)
       return false

@@ -1,5 +1,5 @@
 import test_tabs { BoundingBox, css, wait }
-import ./app { first_seed }
+import ./world { first_seed }
 import ./life/room
 import ./nest/geometry { center_of }
 import ./nest/rafter { Rafter }

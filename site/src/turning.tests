@@ -1,7 +1,7 @@
 // The room keeps its shape when the window doesn't, and a child has to see where it ends.
 import shading { Vec2, vec2 }
 import test_tabs { TestColor, css, wait }
-import ./app { first_seed }
+import ./world { first_seed }
 import ./life/room
 import ./origin
 import ./visits { Visit, brightness, dye_of, frame_time, is_wall, is_wood }

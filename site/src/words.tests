@@ -1,6 +1,6 @@
 // The words around the picture, in windows of every width.
 import test_tabs { BoundingBox, css, wait }
-import ./app { first_seed }
+import ./world { first_seed }
 import ./visits { Visit, frame_time }
 
 with test_tabs

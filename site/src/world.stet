@@ -23,6 +23,9 @@ const most_wasps_in_a_nest = 36
 const most_hatched_wasps = 60
 const longest_step: F32 = 0.05
 
+// Every first visit starts with the same nest.
+pub const first_seed = 5
+
 // The first nest has this many arcs already, so that there's something to see.
 const head_start = 1100
 

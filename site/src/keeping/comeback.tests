@@ -1,5 +1,5 @@
 import test_tabs { BrowserTab, TestColor, css, wait }
-import ../app { first_seed }
+import ../world { first_seed }
 import ../nest/geometry { center_of }
 import ../visits { Visit, arcs_shown, frame_time, is_paused, is_welcoming, tally_shown }
 

@@ -16,6 +16,12 @@ pub fn rows() -> List<Row>? {
   shelf.latest_first(found)
 }
 
+// It's none if the attic has gone, or can't be read.
+pub fn packed_in(row: Row) -> List<u8>? {
+  :found(file) = await Storage.get_file(prefix + row.place) else return none
+  shelf.parts_of(try await Files.read_bytes(file)).1
+}
+
 // Stores the attic if the verdict is :allowed. It's none if the browser refuses.
 pub fn put(name: Str, tally: Str, packed: [u8], agreed: Row?) -> Verdict? {
   await alone(() => await put_now(name, tally, packed, agreed))
@@ -31,11 +37,23 @@ fn put_now(name: Str, tally: Str, packed: [u8], agreed: Row?) -> Verdict? {
   if is_stored { verdict } else { none }
 }
 
+// Removes the attic if it's still the one that was agreed to, or else gives the one that's there.
+pub fn remove(agreed: Row) -> Verdict? { await alone(() => await remove_now(agreed)) }
+
+fn remove_now(agreed: Row) -> Verdict? {
+  there = try await rows()
+  if shelf.unagreed(there, agreed.place, agreed) is some(row) { return Verdict.taken(row) }
+  if await Storage.set_file(prefix + agreed.place, none) { Verdict.allowed } else { none }
+}
+
 // What's done under a lock can only hand back its result by a var.
 var answer: Verdict? = none
 
 // No other tab changes the shelf between this one's looking at it and changing it.
 fn alone(work: fn() -> Verdict?) -> Verdict? {
-  _ = await navigator.locks.request("shelf", _ => { @answer = await work() }) catch _ { return none }
+  _ = await navigator.locks.request("shelf", _ => { @answer = await work() }) catch _ {
+    return none
+  }
+
   @answer
 }

@@ -34,6 +34,11 @@ pub view ShelfPanel() {
       for row in (shelving.rows else []) { <Attic row={row}/> }
     </ul>
     if shelving.rows?.is_empty() == true { <p class="bare">"There's nothing on the shelf yet."</p> }
+    <footer>
+      <button on.click={shelving.open_first_nest()}>
+        <Icon name={icons.sprout}/>"The first nest"
+      </button>
+    </footer>
   </dialog.Dialog>
 }
 
@@ -43,5 +48,9 @@ view Attic(row: Row) {
       <strong>{row.name()}</strong>
       <small>{shelving.tally_of(row)}</small>
     </div>
+    <button aria-label="Open {row.name()}" on.click={shelving.open(row)}>"Open"</button>
+    <button class="ghost" aria-label="Remove {row.name()}" on.click={shelving.remove(row)}>
+      "Remove"
+    </button>
   </li>
 }

@@ -1,11 +1,13 @@
 // What happens at the shelf: the questions that are asked, and what's done with the answers.
 import widgets/dialog
+import widgets/toasts
+import ../controls
 import ../narrator
 import ../world { World }
 import ./comeback
 import ./cupboard
 import ./packing
-import ./shelf { Row }
+import ./shelf { Row, Verdict }
 
 // The attic stands still while the shelf is open, so it's packed just once.
 pub data Parcel { packed: List<u8>, tally: Text }
@@ -56,11 +58,55 @@ pub action put() {
   match verdict {
     none => comeback.say_it_cannot_keep()
     some(:full) => @problem = "The shelf is full. Remove one first."
-    else => @typed = ""
+    else => if shelf.name_from(@typed) == name { @typed = "" }
   }
 
   look_again()
 }
+
+pub action remove(row: Row) {
+  skip if running
+
+  var verdict: Verdict? = :taken(row)
+  while verdict is some(:taken(there)) {
+    if not await agrees_to_remove(there) { return }
+    verdict = await cupboard.remove(there)
+  }
+
+  if verdict is none {
+    toasts.show("This browser wouldn't remove it.", kind: :warning)
+  }
+
+  look_again()
+}
+
+pub action open(row: Row) {
+  skip if running
+
+  await offer(row.name(), await cupboard.packed_in(row) else [])
+}
+
+// What can't be opened is refused before any asking.
+fn offer(name: Str, packed: [u8]) {
+  attic = packing.unpack(packed) else {
+    toasts.show("That isn't an attic that I can open.", kind: :warning)
+    return
+  }
+
+  if not await agrees_to_open("Open “{name}”?") { return }
+  close()
+  controls.open(attic)
+}
+
+pub action open_first_nest() {
+  skip if running
+
+  if not await agrees_to_open("Open the first nest?") { return }
+  close()
+  controls.open_first_nest()
+}
+
+// ## Questions
 
 pub fn tally_of(row: Row) -> Text { row.label?.tally else "Its label can't be read." }
 
@@ -71,4 +117,18 @@ fn agrees_to_replace(row: Row) -> Bool {
     accept: "Replace it",
     is_destructive: true,
   )
+}
+
+fn agrees_to_remove(row: Row) -> Bool {
+  await dialog.confirm(
+    "Remove “{row.name()}”?",
+    detail: "It will be gone from the shelf for good ({tally_of(row)}).",
+    accept: "Remove it",
+    is_destructive: true,
+  )
+}
+
+fn agrees_to_open(question: Str) -> Bool {
+  detail = "It will take the place of the attic that you have now."
+  await dialog.confirm(question, detail: detail, accept: "Open it", is_destructive: true)
 }

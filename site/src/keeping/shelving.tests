@@ -1,9 +1,10 @@
 import test_tabs { BrowserTab, css, wait }
-import ../app { first_seed }
-import ../visits { Visit, arcs_shown, frame_time, is_paused, tally_shown }
+import ../world { first_seed }
+import ../visits { Visit, arcs_shown, frame_time, is_paused, is_welcoming, tally_shown }
 
 with test_tabs
 
+const not_an_attic = "That isn't an attic that I can open."
 const bad_name = "Give it a name of 1 to 30 characters."
 
 // The tally under the picture catches up within half a second.
@@ -15,6 +16,13 @@ fn show_shelf(tab: BrowserTab) {
 fn shelve(tab: BrowserTab, name: Str) {
   tab.type("Name", name)
   tab.click("Put this attic on the shelf")
+}
+
+// Presses a button that opens an attic, and agrees.
+fn open_by(tab: BrowserTab, button: Str) {
+  tab.click(button)
+  tab.click("Open it")
+  wait(frame_time * 3)
 }
 
 fn names_in(tab: BrowserTab) -> List<Text> { tab.texts(css(".shelf ul strong")) }
@@ -129,4 +137,126 @@ test "an answer only counts for the attic that it was about, and for the shelf a
   first.click("Cancel")
   wait(frame_time)
   expect names_in(first) == ["OURS"] and names_in(second) == ["OURS"]
+
+  first.click("Remove OURS")
+  shelve(second, "Ours")
+  second.click("Replace it")
+  first.click("Remove it")
+  expect first.is_visible("Remove “Ours”?")
+  first.click("Cancel")
+  expect names_in(first) == ["Ours"]
+
+  // The place that was to be taken over has been filled with another name.
+  shelve(first, "ours")
+  second.click("Remove Ours")
+  second.click("Remove it")
+  for k in 0..10 { shelve(second, "Class {k}") }
+  first.click("Replace it")
+  expect first.is_visible("The shelf is full. Remove one first.") and names_in(first).size == 10
+}
+
+test "what's on the shelf is a copy, which opens paused, and the first nest opens running" {
+  set_time_limit(10m)
+  var visit = Visit(first_seed)
+  tab = visit.tab
+  tab.click("Keep the paper coming")
+  wait(2s)
+  show_shelf(tab)
+  shelve(tab, "  Class 2B ")
+  (tally, stored) = (tally_shown(tab), stored_at(tab, "class 2b"))
+  expect names_in(tab) == ["Class 2B"] and tallies_in(tab) == [tally]
+
+  tab.click("Close")
+  wait(1m)
+  for label in ["Keep the paper coming", "Start again", "Empty the attic"] { tab.click(label) }
+  visit.reload()
+  show_shelf(tab)
+  expect names_in(tab) == ["Class 2B"] and stored_at(tab, "class 2b") == stored
+  for button in ["Open Class 2B", "Remove Class 2B", "The first nest"] {
+    tab.click(button)
+    tab.click("Cancel")
+    wait(1s)
+    expect tally_shown(tab) == "0 arcs · 0 cells · 0 wasps" and tallies_in(tab) == [tally]
+  }
+
+  tab.click("Close")
+  tab.click("Carry on")
+  show_shelf(tab)
+  open_by(tab, "Open Class 2B")
+  expect is_welcoming(tab) and tally_shown(tab) == tally
+  expect tab.attribute("Keep the paper coming", "aria-pressed") == "false"
+  expect narrator.report(comeback.kept_in(tab)).tally() == tally
+
+  visit.turn(768, 1024)
+  show_shelf(tab)
+  tab.click("The first nest")
+  tab.click("Open it")
+  expect not is_paused(tab) and not is_welcoming(tab)
+  tab.click("Pause")
+  wait(1s)
+  first = World.furnished(F32(visit.box.width) / F32(visit.box.height.round()), first_seed)
+  expect packing.pack(comeback.kept_in(tab).kept()) == packing.pack(first.kept())
+
+  show_shelf(tab)
+  expect tallies_in(tab) == [tally]
+  tab.click("Remove Class 2B")
+  tab.click("Remove it")
+  expect names_in(tab).is_empty() and stored_at(tab, "class 2b") is none
+}
+
+test "a damaged attic on the shelf is refused, can be removed, and harms no other" {
+  set_time_limit(10m)
+  visit = Visit(first_seed)
+  tab = visit.tab
+  show_shelf(tab)
+  for name in ["Good", "Cut short", "Wiped"] { shelve(tab, name) }
+  whole = stored_at(tab, "cut short") else panic("not stored")
+  tab.store_file(cupboard.prefix + "cut short", whole[..whole.size / 2])
+  tab.store_file(cupboard.prefix + "wiped", "")
+  wait(frame_time)
+  expect names_in(tab) == ["Cut short", "Good", "wiped"]
+
+  for name in ["Cut short", "wiped"] {
+    tab.click("Open {name}")
+    expect tab.is_visible(not_an_attic) and not tab.is_visible("Open it")
+    tab.click("Dismiss")
+    tab.click("Remove {name}")
+    tab.click("Remove it")
+  }
+
+  expect names_in(tab) == ["Good"]
+  open_by(tab, "Open Good")
+  expect is_welcoming(tab)
+}
+
+test "a full browser says so each time, and the shelf keeps what it had" {
+  set_time_limit(10m)
+  visit = Visit(first_seed)
+  tab = visit.tab
+  show_shelf(tab)
+  shelve(tab, "Class 2B")
+  tally = tally_shown(tab)
+  tab.click("Close")
+  tab.set_storage_full(true)
+  wait(30s)
+  show_shelf(tab)
+  for name in ["Class 2B", "class 2b", "Class 3"] {
+    expect not tab.is_visible(comeback.cannot_keep)
+    shelve(tab, name)
+    if name != "Class 3" { tab.click("Replace it") }
+    expect tab.is_visible(comeback.cannot_keep)
+    expect names_in(tab) == ["Class 2B"] and tallies_in(tab) == [tally]
+    tab.click("Dismiss")
+  }
+
+  open_by(tab, "Open Class 2B")
+  expect tally_shown(tab) == tally
+
+  tab.set_storage_full(false)
+  tab.click("Carry on")
+  comeback.visit_with_damage(visit, "eggs")
+  expect tab.is_visible("The last attic couldn't be opened.") and not is_paused(tab)
+  show_shelf(tab)
+  open_by(tab, "Open Class 2B")
+  expect is_welcoming(tab) and tally_shown(tab) == tally
 }
