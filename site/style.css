@@ -60,10 +60,14 @@ h1 { font: italic 600 1.15rem Georgia, serif; white-space: nowrap; }
 .swatches { display: flex; gap: 0.35rem; }
 
 /* Where their row is tight, the switches close up and Shelf drops its word, to save the picture a row. */
-.switches { display: flex; flex: 1 1 13.75rem; max-width: 18.9rem; justify-content: space-between; container-type: inline-size; }
+.switches {
+  --tight: calc(6 * var(--control-height) + 1.75rem); container-type: inline-size;
+  display: flex; flex: 1 1 var(--tight); max-width: calc(var(--tight) + 5.2rem); justify-content: space-between;
+}
 .switches button { flex: 0 1 auto; min-width: 0; }
-.to-shelf { padding-inline: 0.5rem; }
+.switches .to-shelf { min-width: calc(var(--control-height) - 0.3rem); padding-inline: 0.5rem; }
 @container (max-width: 17rem) { .to-shelf span { display: none; } }
+@media (pointer: coarse) { @container (max-width: 21.5rem) { .to-shelf span { display: none; } } }
 
 .swatch { width: 1.7rem; height: 2.1rem; border-radius: 2px; rotate: -3deg; transition: scale 0.1s; }
 .swatch:nth-child(even) { rotate: 3deg; }
@@ -74,35 +78,38 @@ h1 { font: italic 600 1.15rem Georgia, serif; white-space: nowrap; }
 
 /* Each attic is a paper label on a plank, in front of the attic's own blue boards. */
 dialog.shelf {
-  width: min(36rem, 100vw - 1rem); max-width: none; max-height: calc(100dvh - 1rem); padding: 1rem;
+  display: flex; flex-direction: column; gap: 0.6rem; margin-top: min(6dvh, 3vw); padding: min(1rem, 2.5vw);
+  width: min(36rem, 100vw - 1rem); max-width: none; max-height: calc(100dvh - 2 * min(6dvh, 3vw));
   border: 6px solid #7d5334; border-radius: 4px; color: #f3ecdc;
   background: repeating-linear-gradient(90deg, #1d2b35 0 5.3rem, #131d25 0 5.4rem);
 }
-.shelf > * { margin: 0; }
-.shelf > * + * { margin-top: 0.75rem; }
+.shelf > * { flex: none; margin: 0; }
 .shelf header { display: flex; align-items: center; justify-content: space-between; }
 .shelf h2 { margin: 0; font: italic 600 1.4rem Georgia, serif; }
-.shelf form { display: flex; flex-flow: row wrap; gap: 0.5rem; align-items: end; }
+.shelf form, .shelf footer { display: flex; flex-flow: row wrap; gap: 0.5rem; }
 .shelf form label { flex: 99 1 12rem; }
-.shelf form button { flex: 1 0 auto; }
-.shelf form p { flex: 100%; min-height: 1.2rem; margin: 0; line-height: 1.2rem; color: #ffb4a6; }
-.shelf ul { padding: 0; list-style: none; }
+.shelf form button, .shelf footer button { flex: 1 0 auto; align-self: end; }
+.shelf form p { flex: 100%; margin: 0; color: #ffb4a6; }
+.shelf button:not(.primary, .ghost) { background: #3b5163; }
+.shelf button:not(.primary, .ghost):hover { background: #4a657b; }
+
+/* Only the list scrolls, unless the window is too low to leave it room for a row. */
+.shelf ul { flex: 0 1 auto; padding: 0; list-style: none; overflow-y: auto; }
+.shelf ul:has(li) { min-height: 4.5rem; }
 .shelf li {
-  display: flex; gap: 0.4rem; align-items: center; margin: 0 0 0.7rem; padding: 0 0.3rem 0.35rem;
-  border-bottom: 0.5rem solid #7d5334; box-shadow: 0 5px 5px -2px #0009;
+  display: flex; gap: 0.3rem; align-items: center; margin: 0.2rem 0 0.6rem; padding: 0 0.2rem 0.2rem;
+  border-bottom: 0.45rem solid #7d5334; box-shadow: 0 5px 5px -2px #0009;
 }
-.shelf li button { flex: none; }
+.shelf li button { flex: none; padding-inline: 0.5rem; }
 .shelf .label {
-  flex: 1; min-width: 0; padding: 0.25rem 0.6rem; border-left: 0.4rem solid #1fb5ac; border-radius: 2px;
-  color: #1a1408; background: #f3ecdc; line-height: 1.25; overflow: hidden;
+  flex: 1; min-width: 0; padding: 0.2rem 0.5rem; border-left: 0.35rem solid #1fb5ac; border-radius: 2px;
+  color: #1a1408; background: #f3ecdc; line-height: 1.25;
 }
 .shelf li:nth-child(3n + 2) .label { border-color: #f78b32; }
 .shelf li:nth-child(3n) .label { border-color: #9163d6; }
 .shelf .label > * { display: block; }
 .shelf .label small { color: #54492f; }
 .shelf .label, dialog.confirm { overflow-wrap: anywhere; }
-.shelf footer { display: flex; flex-wrap: wrap; gap: 0.5rem; }
-.shelf footer button { flex: 1 0 auto; }
 .shelf .bare { text-align: center; font-style: italic; }
 
 /* Here the hint joins the captions, which are just tall enough for their longest words. */

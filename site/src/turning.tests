@@ -12,7 +12,7 @@ const outside_words = "Draw inside the attic."
 const blocked_words = "Drag across an open part of the wall to draw a rafter."
 
 // It's one flat mauve, so a board, a beam or a ray of light would show as another color.
-fn is_surround(color: TestColor) -> Bool { (color.r, color.g, color.b) == (102, 86, 99) }
+pub fn is_surround(color: TestColor) -> Bool { (color.r, color.g, color.b) == (102, 86, 99) }
 
 test "a tablet that's turned on its side shows the whole room, with the surround at both sides" {
   set_time_limit(10m)

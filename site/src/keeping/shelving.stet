@@ -9,6 +9,8 @@ import ./cupboard
 import ./packing
 import ./shelf { Row, Verdict }
 
+const file_name = "Paper of Many Colors.attic"
+
 // The attic stands still while the shelf is open, so it's packed just once.
 pub data Parcel { packed: List<u8>, tally: Text }
 
@@ -84,6 +86,23 @@ pub action open(row: Row) {
   skip if running
 
   await offer(row.name(), await cupboard.packed_in(row) else [])
+}
+
+pub fn download() {
+  parcel = @in_hand else return
+  Files.download(Files.from_bytes(file_name, "application/octet-stream", parcel.packed))
+}
+
+pub action open_file(file: File) {
+  skip if running
+
+  await offer(Files.name(file), await packed_in(file) else [])
+}
+
+// A film that's chosen by mistake isn't read beyond its first few bytes.
+fn packed_in(file: File) -> List<u8>? {
+  start = try await Files.read_bytes(Files.slice(file, 0, packing.first_line.size))
+  if start.starts_with(packing.first_line) { await Files.read_bytes(file) } else { none }
 }
 
 // What can't be opened is refused before any asking.

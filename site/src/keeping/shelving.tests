@@ -1,5 +1,7 @@
+import shading { vec2 }
 import test_tabs { BrowserTab, css, wait }
 import ../world { first_seed }
+import ../turning
 import ../visits { Visit, arcs_shown, frame_time, is_paused, is_welcoming, tally_shown }
 
 with test_tabs
@@ -42,6 +44,19 @@ test "the picture is the size that it was before there was a shelf" {
     expect tab.bounding_box(css("canvas")).height.round() == F64(height)
     button = tab.bounding_box("Shelf")
     expect button.width >= 24.0 and button.x + button.width <= F64(width)
+  }
+}
+
+test "so it is on a touch screen, whose buttons are larger" {
+  tab = test_tabs.open_blank_tab()
+  tab.add_touch_screen()
+  tab.visit("/")
+  for (width, height) in [
+    (320, 495), (390, 511), (614, 522), (616, 563), (1006, 611), (1008, 663),
+  ] {
+    tab.resize(width, 760)
+    expect tab.bounding_box(css("canvas")).height.round() == F64(height)
+    expect tab.bounding_boxes(css(".switches button")).all(button => button.width >= 32.0)
   }
 }
 
@@ -249,6 +264,9 @@ test "a full browser says so each time, and the shelf keeps what it had" {
     tab.click("Dismiss")
   }
 
+  tab.click("Download this attic")
+  downloaded = packing.unpack(tab.downloads()[0].body) else panic("not an attic")
+  expect narrator.report(downloaded).tally() == tally_shown(tab) and tally_shown(tab) != tally
   open_by(tab, "Open Class 2B")
   expect tally_shown(tab) == tally
 
@@ -259,4 +277,102 @@ test "a full browser says so each time, and the shelf keeps what it had" {
   show_shelf(tab)
   open_by(tab, "Open Class 2B")
   expect is_welcoming(tab) and tally_shown(tab) == tally
+}
+
+fn choose_file(tab: BrowserTab, name: Str, contents: [u8]) {
+  tab.add_file(name, "application/octet-stream", contents)
+  tab.type(css("input[type=file]"), name)
+}
+
+test "a file opens on another device in its own shape, and a bad one changes nothing" {
+  set_time_limit(10m)
+  var home = Visit(first_seed)
+  home.tab.click("Pause")
+  home.found_nest(home.place_at(920.0, 215.0), home.place_at(1275.0, 215.0))
+  home.skip_ahead(20)
+  show_shelf(home.tab)
+  home.tab.click("Download this attic")
+  (file, tally) = (home.tab.downloads()[0], tally_shown(home.tab))
+  expect file.body == packing.pack(home.twin.kept())
+  home.tab.close()
+
+  var away = Visit(first_seed, width: 768, height: 1024, browser: "tablet")
+  tab = away.tab
+  show_shelf(tab)
+  before = (tally_shown(tab), tab.stored(:local, comeback.attic_key))
+  not_attics: List<List<u8>> = [[], concat(["eggs\nmilk\n"]), file.body[..file.body.size / 2]]
+  for k, contents in not_attics + packing.broken_files(home.twin) {
+    choose_file(tab, "bad {k}", contents)
+    expect tab.is_visible(not_an_attic) and not tab.is_visible("Open it")
+    tab.click("Dismiss")
+  }
+
+  choose_file(tab, file.name, file.body)
+  tab.click("Cancel")
+  wait(1s)
+  expect (tally_shown(tab), tab.stored(:local, comeback.attic_key)) == before
+
+  choose_file(tab, file.name, file.body)
+  tab.click("Open it")
+  away.twin = home.twin
+  away.turn(768, 1024)
+  wait(1s)
+  away.draw()
+  expect is_welcoming(tab) and tally_shown(tab) == tally and tab.texts(css(".tag")) == ["1", "2"]
+  size = home.twin.size
+  for corner in [vec2(0.5, 0.5), vec2(size.x - 0.5, 0.5), vec2(0.5, size.y - 0.5), size - 0.5] {
+    expect visits.is_wall(away.color_at(corner))
+  }
+
+  expect turning.is_surround(away.color_at(away.place_at(100.0, 600.0)))
+}
+
+test "on a phone every row and button of a full shelf can be read and reached" {
+  set_time_limit(10m)
+  tab = Visit(first_seed, width: 390, height: 760).tab
+  show_shelf(tab)
+  long = "W".repeat(30)
+  for name in "A B C D E F G H I {long}".words() { shelve(tab, name) }
+  expect not tab.overflows_horizontally(css(".shelf, .shelf li, .shelf .label"))
+
+  buttons: List<Text> = [
+    "Close",
+    "Put this attic on the shelf",
+    "The first nest",
+    "Download this attic",
+    "Open a file",
+  ]
+  for button in buttons + names_in(tab).flat_map(it => ["Open {it}", "Remove {it}"]) {
+    tab.hover(button)
+    box = tab.bounding_box(button)
+    expect box.x >= 0.0 and box.x + box.width <= 390.0 and box.width >= 32.0
+    expect box.y >= 0.0 and box.y + box.height <= 760.0 and box.height >= 32.0
+  }
+
+  tab.click("Remove {long}")
+  expect not tab.overflows_horizontally(css("dialog.confirm"))
+}
+
+test "the shelf can be used with only a keyboard" {
+  set_time_limit(10m)
+  tab = Visit(first_seed).tab
+  tab.press_in("Shelf", "enter")
+  wait(frame_time)
+  for key in ["tab", "a", "enter", "b", "enter"] { tab.press(key) }
+  expect names_in(tab) == ["b", "a"]
+
+  for key in ["tab", "tab", "tab", "enter"] { tab.press(key) }
+  expect tab.is_visible("Remove “b”?")
+  tab.press_in("Remove it", "enter")
+  tab.press("tab")
+  expect names_in(tab) == ["a"] and tab.is_focused("Open a")
+
+  tab.press("enter")
+  tab.press("escape")
+  expect tab.is_focused("Open a")
+  tab.press("enter")
+  tab.press_in("Open it", "enter")
+  expect tab.is_focused("Shelf")
+  tab.press_in("Carry on", "enter")
+  expect not is_paused(tab) and tab.is_focused(css("canvas"))
 }
