@@ -92,3 +92,15 @@ test "whatever opens after its bytes have been meddled with goes on working, and
 
   expect opened > 20
 }
+
+// The first version that could keep an attic made this file. Never make it again: if a change stops
+// it opening, that change would also lose every attic that a school has kept.
+const first_version: [u8] = embed "first_version.attic"
+
+test "an attic that the first version kept still opens, and goes on" {
+  var attic = unpack(first_version) else panic("refused")
+  expect narrator.report(attic).tally() == "1,666 arcs · 111 cells · 56 wasps"
+  expect attic.building.nests.size == 2 and attic.night() > 0.9 and attic.draft.strength > 0.5
+  for _ in 0..30 { attic.step(1) }
+  expect attic.laid_at.size > 1750
+}
