@@ -10,6 +10,7 @@ import ./art/stage
 import ./controls { pointer_of }
 import ./hands
 import ./keeping/comeback
+import ./keeping/cupboard
 import ./keeping/panel { ShelfPanel }
 import ./keeping/shelving
 import ./keys
@@ -17,6 +18,14 @@ import ./narrator { Report }
 import ./tags { Label }
 import ./toolbar { Toolbar }
 import ./world { World, first_seed }
+
+// An attic on the shelf changes or goes only when someone has agreed to lose that very one.
+claim never uses Storage.set_file except [cupboard.put, cupboard.remove]
+claim before cupboard.remove(row) { shelving.agrees_to_remove(row) returned true }
+
+claim before cupboard.put(_, _, _, agreed) {
+  if agreed is some(row) { shelving.agrees_to_replace(row) returned true }
+}
 
 // Frames that come further apart than this slow the world down, so that it never jumps.
 const longest_frame = 0.25

@@ -28,6 +28,8 @@ pub fn put(name: Str, tally: Str, packed: [u8], agreed: Row?) -> Verdict? {
 }
 
 fn put_now(name: Str, tally: Str, packed: [u8], agreed: Row?) -> Verdict? {
+  claim before Storage.set_file(key, _) { loses_only(key, agreed) }
+
   (there, place) = (try await rows(), shelf.place_for(name))
   verdict = shelf.may_put(there, place, agreed)
   if verdict != :allowed { return verdict }
@@ -41,9 +43,17 @@ fn put_now(name: Str, tally: Str, packed: [u8], agreed: Row?) -> Verdict? {
 pub fn remove(agreed: Row) -> Verdict? { await alone(() => await remove_now(agreed)) }
 
 fn remove_now(agreed: Row) -> Verdict? {
+  claim before Storage.set_file(key, _) { loses_only(key, agreed) }
+
   there = try await rows()
   if shelf.unagreed(there, agreed.place, agreed) is some(row) { return Verdict.taken(row) }
   if await Storage.set_file(prefix + agreed.place, none) { Verdict.allowed } else { none }
+}
+
+// The shelf has just been read, and the only attic under this key is the one that was agreed to.
+spec fn loses_only(key: Str, agreed: Row?) -> Bool {
+  last rows returned some(there)
+    and every row in there { prefix + row.place != key or row == agreed }
 }
 
 // What's done under a lock can only hand back its result by a var.

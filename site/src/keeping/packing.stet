@@ -14,6 +14,8 @@ pub fn unpack(packed: [u8]) -> World? {
 
 // Damage can leave an attic that keeps every rule, but isn't the one that was kept.
 fn sealed(body: [u8]) -> List<u8> {
+  claim unsealed(result) == body
+
   var packed = List<u8>()
   packed.extend(first_line)
   packed.put_le32(crc.crc32(0, body))

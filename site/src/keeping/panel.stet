@@ -39,8 +39,13 @@ pub view ShelfPanel() {
       <button on.click={shelving.open_first_nest()}>
         <Icon name={icons.sprout}/>"The first nest"
       </button>
-      <button on.click={shelving.download()}><Icon name={icons.download}/>"Download this attic"</button>
-      <uploads.FileButton multiple={false} on.files={for file in value { shelving.open_file(file) }}>
+      <button on.click={shelving.download()}>
+        <Icon name={icons.download}/>"Download this attic"
+      </button>
+      <uploads.FileButton
+        multiple={false}
+        on.files={for file in value { shelving.open_file(file) }}
+      >
         <Icon name={icons.folder_open}/>"Open a file"
       </uploads.FileButton>
     </footer>
