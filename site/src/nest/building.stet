@@ -289,7 +289,6 @@ fn has_each_arc_once(shells: [Shell], cell_arcs: [List<Size>], arc_count: Size) 
 
   var counts = List.filled(arc_count, 0)
   for done, found in placed {
-    invariant counts.size == arc_count
     invariant every arc: Size {
       placed[..done].count_of(arc) == (if arc < arc_count { counts[arc] } else { 0 })
     }
