@@ -28,7 +28,7 @@ fn arc_at(world: World, at: Vec2, is_cut_open: Bool) -> Size? {
 
 fn is_behind_sheet(world: World, at: Vec2) -> Bool {
   any index, sheet in world.building.ledger.sheets {
-    not sheet.is_eaten() and world.board[index].covers(at, sheet.bitten)
+    not sheet.is_gone() and world.board[index].covers(at, sheet.bitten)
   }
 }
 

@@ -46,7 +46,7 @@ test "a sheet hides the arcs of a nest that has grown behind it" {
   pins = world.board.map(sheet => sheet.bite_place(paper.sheet_size - 1))
   var seen = 0
   for index, at in pins {
-    if world.building.ledger.sheets[index].is_eaten() { continue }
+    if world.building.ledger.sheets[index].is_gone() { continue }
     if world.building.envelope.arc_at(at) is none { continue }
     expect find(world, at, false) is none
     seen += 1

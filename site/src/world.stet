@@ -95,6 +95,24 @@ pub fn World.offer_sheet(edit self, dye: Dye, wanted: Vec2) -> Bool {
   @pin_sheet(dye, wanted, is_treat: true)
 }
 
+// Changes what's left of a sheet to a child's color, and the wasps rush to it. It returns false if
+// the sheet is gone, or has that color already.
+pub fn World.recolor_sheet(edit self, sheet: Size, dye: Dye) -> Bool {
+  paper = @building.ledger.sheets[sheet]
+  if paper.is_gone() or paper.dye == dye { return false }
+
+  pinned = @board[sheet]
+  @building.recolor_sheet(sheet, dye)
+  @board.push(Pinned {
+    ..pinned,
+    since: @time,
+    is_treat: true,
+    original: pinned.original else sheet,
+  })
+
+  true
+}
+
 fn World.pin_sheet(edit self, dye: Dye, wanted: Vec2, is_treat: Bool = false) -> Bool {
   in_room = wanted.max(Vec2.zero()).min(@size)
   at = pinboard.free_place(in_room, @building, @board) else return false
@@ -234,7 +252,10 @@ pub fn Kept.opened(self) -> World? {
   if not @keeps_time() or not @has_right_numbers() { return none }
   built = try @building.opened(width, height)
   if not rafter.are_the_wood(@rafters, built.cutaway) { return none }
-  if not @board.all(pinned => pinned.is_sound(@size, @time)) { return none }
+  for index, pinned in @board {
+    if not pinned.is_sound(@size, @time) or not pinned.has_stayed(@board[..index]) { return none }
+  }
+
   World {
     size: @size,
     building: built,

@@ -6,7 +6,7 @@ fn World.run_for(edit self, seconds: Size) {
   for _ in 0..seconds * 4 { @step(0.25) }
 }
 
-fn World.sheets_left(self) -> Size { @building.ledger.sheets.count(sheet => not sheet.is_eaten()) }
+fn World.sheets_left(self) -> Size { @building.ledger.sheets.count(sheet => not sheet.is_gone()) }
 
 test "a visitor finds a nest that's under way, whatever the window's shape" {
   world = World.furnished(each(0.4, 1.0, 1.7, 3.0), 1)
@@ -78,6 +78,65 @@ test "the wasps rush to a child's sheet" {
   world.run_for(20)
   arcs = world.building.ledger.arcs[before..]
   expect arcs.count(arc => arc.sheet == sheet) > arcs.size / 3
+}
+
+fn World.freshest_sheet(self) -> Size {
+  @building.ledger.sheets.find_last_where(sheet => not sheet.is_gone()) else panic("no paper")
+}
+
+test "the wasps rush to a sheet whose color is changed, though a child didn't put it up" {
+  var world = World.furnished(1.7, each(1, 2, 3))
+  (sheet, before) = (world.freshest_sheet(), world.laid_at.size)
+  expect not world.board[sheet].is_treat and world.recolor_sheet(sheet, :green)
+  changed = world.board.size - 1
+  world.run_for(20)
+  arcs = world.building.ledger.arcs[before..]
+  expect arcs.count(arc => arc.sheet == changed and arc.dye == :green) > arcs.size / 3
+}
+
+test "a sheet that's changed again and again as it's eaten still makes 252 arcs, each as it was bitten" {
+  var world = World.empty(1.7, 1)
+  world.is_restocked = false
+  world.add_rafter(Rafter { from: vec2(30, 10), to: vec2(80, 10) })
+  expect world.offer_sheet(:red, vec2(95, 50))
+  var colors = List<Dye>(), dye = Dye.red
+  for next in [Dye.blue, Dye.red, Dye.white] {
+    while not is_at_every_job(world)
+        or world.building.ledger.sheets.sum(it => it.bitten - it.first_bite) < colors.size + 30 {
+      world.step(0.05)
+    }
+
+    sheet = world.freshest_sheet()
+    colors.grow_by(world.building.ledger.sheets[sheet].bitten - colors.size, dye)
+    expect not world.recolor_sheet(sheet, dye) and world.recolor_sheet(sheet, next)
+    expect not world.recolor_sheet(sheet, :pink) and world.sheets_left() == 1
+    dye = next
+    opened = world.kept().opened() else panic("refused")
+    claim identical(opened, world)
+  }
+
+  colors.grow_by(252 - colors.size, dye)
+  world.run_for(180)
+  expect world.building.ledger.arcs.sorted_by(arc => arc.bite).map(arc => arc.dye) == colors
+  expect world.board.all(pinned => pinned.at == vec2(95, 50) and pinned.tilt == world.board[0].tilt)
+}
+
+test "changing colors doesn't hold back or hurry the paper that comes by itself" {
+  var world = World.furnished(1.7, 1)
+  world.restock()
+  var changed = copy world
+  for dye in [Dye.green, Dye.pink, Dye.green, Dye.pink] {
+    expect changed.recolor_sheet(changed.freshest_sheet(), dye)
+  }
+
+  for _ in 0..paper.sheet_size / 2 {
+    expect teacher.next_dye(changed.building.ledger) == teacher.next_dye(world.building.ledger)
+    wasp = 1000 + world.building.ledger.carried.size
+    expect world.building.bite(wasp, world.freshest_sheet())
+    expect changed.building.bite(wasp, changed.freshest_sheet())
+  }
+
+  expect teacher.next_dye(changed.building.ledger) is not none
 }
 
 test "a swarm comes to a child's rafter in an empty room, and hangs a nest from it" {
@@ -365,4 +424,22 @@ test "an attic doesn't open if its room, its clock or its numbers are wrong" {
 
     expect (edit_number, bad.opened() is none) == (edit_number, true)
   }
+}
+
+test "an attic doesn't open if a changed sheet isn't where it was first pinned up" {
+  var world = World.empty(1.7, 1)
+  expect world.offer_sheet(:red, vec2(20, 20)) and world.offer_sheet(:red, vec2(60, 20))
+  expect world.recolor_sheet(0, :blue) and world.recolor_sheet(2, :green)
+  var bad = world.kept()
+  expect bad.opened() is not none
+  match each(0..6) {
+    0 => bad.board[3].original = 99
+    1 => bad.board[3].original = 3
+    2 => bad.board[3].original = 2
+    3 => bad.board[3].original = 1
+    4 => bad.board[3].at.x += 1
+    else => bad.board[3].tilt += 0.1
+  }
+
+  expect bad.opened() is none
 }

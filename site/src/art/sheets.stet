@@ -26,7 +26,7 @@ pub fn draw(edit pass: RenderPass, world: World, stage: Stage, map: Texture) {
 fn sheets_of(world: World) -> List<Sheet> {
   var sheets = List<Sheet>()
   for index, sheet in world.building.ledger.sheets {
-    if sheet.is_eaten() { continue }
+    if sheet.is_gone() { continue }
 
     // A new sheet is pressed onto the wall, and swings until it settles.
     pinned = world.board[index]

@@ -51,12 +51,19 @@ pub fn inside_bite(local: Vec2, bitten: F32) -> F32 {
 }
 
 // A sheet on the wall. Its color and its bites are in the ledger, under the same number.
-// `is_treat` is true if a child put it there.
-pub data Pinned { at: Vec2, tilt: F32, since: F64, is_treat: Bool = false }
+// `is_treat` is true if a child put it there or changed its color. If its color was changed,
+// `original` is the sheet that it was first pinned up as.
+pub data Pinned { at: Vec2, tilt: F32, since: F64, is_treat: Bool = false, original: Size? = none }
 
 // Whether it could be hanging in a room of this size, at this time.
 pub fn Pinned.is_sound(self, size: Vec2, time: F64) -> Bool {
   0 < @at.x < size.x and 0 < @at.y < size.y and @tilt.abs() < 1 and 0.0 <= @since <= time
+}
+
+// Whether it's just where it was first pinned up, given the sheets that came before it.
+pub fn Pinned.has_stayed(self, earlier: [Pinned]) -> Bool {
+  first = earlier.get(@original else return true) else return false
+  first.original is none and first.at == @at and first.tilt == @tilt
 }
 
 pub fn Pinned.bite_place(self, bite: Size) -> Vec2 {
@@ -101,6 +108,6 @@ fn tiles_under(at: Vec2, building: Building) -> List<Tile> {
 
 fn is_crowded(at: Vec2, building: Building, board: [Pinned]) -> Bool {
   any index, other in board {
-    not building.ledger.sheets[index].is_eaten() and (other.at - at).length() < 7.5
+    not building.ledger.sheets[index].is_gone() and (other.at - at).length() < 7.5
   }
 }

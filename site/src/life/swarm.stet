@@ -158,7 +158,7 @@ fn Swarm.choose_sheet(edit self, building: Building, board: [Pinned]) -> Size? {
 // Each sheet comes into favor and falls out of it again, which is what makes stripes. Wasps also
 // lean toward a scrap, so that it gets finished, and rush to a treat while it's new.
 fn appeal(number: Size, sheet: Sheet, pinned: Pinned, time: F64) -> F64 {
-  if sheet.is_eaten() { return 0.0 }
+  if sheet.is_gone() { return 0.0 }
   favor = F64(noise(vec2(F32(time % 4000.0) * 0.16, F32(number) * 3 + 0.5))) * 12.0
   novelty = if pinned.is_treat { 16.0 * ((pinned.since - time) / 15.0).exp() } else { 0.0 }
   (favor + novelty + F64(sheet.bitten) * 0.006).exp()

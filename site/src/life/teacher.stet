@@ -18,8 +18,9 @@ const dyes: List<Dye> = [
 
 // The color to put up next, or none if there's enough paper.
 pub fn next_dye(ledger: Ledger) -> Dye? {
-  if ledger.sheets.count(sheet => sheet.bitten < sheet_size / 2) >= sheets_wanted { return none }
-  dyes[ledger.sheets.size % dyes.size]
+  fresh = ledger.sheets.count(sheet => not sheet.is_gone() and sheet.bitten < sheet_size / 2)
+  if fresh >= sheets_wanted { return none }
+  dyes[ledger.sheets.count(sheet => not sheet.is_replaced) % dyes.size]
 }
 
 // The best of a few places on the wall.
@@ -41,7 +42,7 @@ fn elbow_room(at: Vec2, size: Vec2, building: Building, board: [Pinned]) -> F32 
   }
 
   for index, other in board {
-    if not building.ledger.sheets[index].is_eaten() {
+    if not building.ledger.sheets[index].is_gone() {
       least = min(least, (at - other.at).length() - 10)
     }
   }

@@ -77,6 +77,8 @@ pub fn Building.new(width: Int, height: Int) -> Building {
 
 pub fn Building.add_sheet(edit self, dye: Dye) { @ledger.add_sheet(dye) }
 
+pub fn Building.recolor_sheet(edit self, sheet: Size, dye: Dye) { @ledger.recolor(sheet, dye) }
+
 pub fn Building.bite(edit self, wasp: Int, sheet: Size) -> Bool { @ledger.bite(wasp, sheet) }
 
 pub fn Building.add_wood(edit self, spots: [Spot]) {

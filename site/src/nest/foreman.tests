@@ -13,7 +13,7 @@ fn founded() -> Building {
 // One tireless wasp, which takes no time to fly.
 fn work(edit building: Building, trips: Size, edit rng: Rng) {
   for _ in 0..trips {
-    if building.ledger.sheets.all(sheet => sheet.is_eaten()) { building.add_sheet(:teal) }
+    if building.ledger.sheets.all(sheet => sheet.is_gone()) { building.add_sheet(:teal) }
     _ = building.bite(0, building.ledger.sheets.size - 1)
     building.set_chills(0, Weather {}.chills(building, 0))
     if choose_job(edit building, 0, [], edit rng) is some(job) { _ = building.lay_arc(0, job) }
@@ -45,7 +45,7 @@ test "while a cell is cold every job is a shell, and the shells warm it" {
   building.add_sheet(:red)
   var arcs = 0
   while warmth.has_cold_cell(building.cutaway, 0, building.nests[0].chills) {
-    if building.ledger.sheets.last()?.is_eaten() == true { building.add_sheet(:red) }
+    if building.ledger.sheets.last()?.is_gone() == true { building.add_sheet(:red) }
     _ = building.bite(0, building.ledger.sheets.size - 1)
     job = choose_job(edit building, 0, [], edit rng) else continue
     expect job is :shell(_)

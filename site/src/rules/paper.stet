@@ -16,7 +16,11 @@ pub table Dye | label: Str | hex: u32 {
 }
 
 pub type Bites = Int where 0 <= it <= sheet_size
-pub data Sheet { dye: Dye, bitten: Bites = 0 }
+
+// A sheet has one color for good, since its arcs keep that color. So when a child changes it, it's
+// replaced by a sheet that's just the paper that was left. That one starts with the same bites out
+// of it, and its own are those from `first_bite` on.
+pub data Sheet { dye: Dye, bitten: Bites = 0, first_bite: Bites = 0, is_replaced: Bool = false }
 
 // `bite` counts from 0, in the order that the sheet was eaten.
 pub data Mouthful { sheet: Size, bite: Size, dye: Dye }
@@ -41,7 +45,8 @@ pub type Ledger {
     every other, other_load in @carried { wasp == other or not is_same_bite(load, other_load) }
   }
   // No bite is ever lost.
-  claim @sheets.sum(sheet => sheet.bitten) == @arcs.size + @carried.size
+  claim every sheet in @sheets { sheet.first_bite <= sheet.bitten }
+  claim @sheets.sum(sheet => sheet.bitten - sheet.first_bite) == @arcs.size + @carried.size
   // No arc is ever changed or removed, and no sheet changes its color.
   claim every method {
     @arcs.starts_with(old @arcs)
@@ -51,7 +56,7 @@ pub type Ledger {
 
 spec fn came_from(mouthful: Mouthful, sheets: [Sheet]) -> Bool {
   mouthful.sheet < sheets.size
-    and mouthful.bite < sheets[mouthful.sheet].bitten
+    and sheets[mouthful.sheet].first_bite <= mouthful.bite < sheets[mouthful.sheet].bitten
     and mouthful.dye == sheets[mouthful.sheet].dye
 }
 
@@ -59,9 +64,9 @@ spec fn is_same_bite(a: Mouthful, b: Mouthful) -> Bool { a.sheet == b.sheet and 
 
 pub fn Ledger.new() -> Ledger { Ledger {} }
 
-pub fn Sheet.is_eaten(self) -> Bool { @bitten == sheet_size }
+pub fn Sheet.is_gone(self) -> Bool { @bitten == sheet_size or @is_replaced }
 
-pub fn Ledger.has_paper(self) -> Bool { @sheets.any(sheet => not sheet.is_eaten()) }
+pub fn Ledger.has_paper(self) -> Bool { @sheets.any(sheet => not sheet.is_gone()) }
 
 pub fn Ledger.add_sheet(edit self, dye: Dye) {
   claim @sheets == old @sheets + [Sheet { dye }]
@@ -70,11 +75,21 @@ pub fn Ledger.add_sheet(edit self, dye: Dye) {
   @sheets.push(Sheet { dye })
 }
 
-// Returns false if the sheet is all eaten, or the wasp's jaws are full already.
+// What's left of a sheet becomes the last sheet, in another color.
+pub fn Ledger.recolor(edit self, sheet: Size, dye: Dye) {
+  require sheet < @sheets.size and not @sheets[sheet].is_gone()
+
+  bitten = @sheets[sheet].bitten
+  @sheets[sheet].is_replaced = true
+  @sheets.push(Sheet { dye, bitten, first_bite: bitten })
+}
+
+// Returns false if the sheet is gone, or the wasp's jaws are full already.
 pub fn Ledger.bite(edit self, wasp: Int, sheet: Size) -> Bool {
   require sheet < @sheets.size
   spec before = (old @sheets)[sheet]
-  claim result == (before.bitten < sheet_size and not (old @carried).has(wasp))
+  claim result
+    == (before.bitten < sheet_size and not before.is_replaced and not (old @carried).has(wasp))
   claim if result {
     @carried.get(wasp) == Mouthful { sheet, bite: before.bitten, dye: before.dye }
   }
@@ -82,7 +97,7 @@ pub fn Ledger.bite(edit self, wasp: Int, sheet: Size) -> Bool {
   claim if not result { identical(self, old self) }
   claim @arcs == old @arcs
 
-  if @sheets[sheet].is_eaten() or @carried.has(wasp) { return false }
+  if @sheets[sheet].is_gone() or @carried.has(wasp) { return false }
   @carried[wasp] = Mouthful { sheet, bite: @sheets[sheet].bitten, dye: @sheets[sheet].dye }
   @sheets[sheet].bitten += 1
   true
@@ -110,7 +125,9 @@ pub fn Ledger.kept(self) -> Kept { Kept { sheets: @sheets, carried: @carried, ar
 pub fn Kept.opened(self) -> Ledger? {
   claim if result is some(ledger) { identical(ledger.kept(), self) }
 
-  if @sheets.sum(sheet => sheet.bitten) != @arcs.size + @carried.size { return none }
+  if @sheets.any(sheet => sheet.first_bite > sheet.bitten) { return none }
+  taken = @sheets.sum(sheet => sheet.bitten - sheet.first_bite)
+  if taken != @arcs.size + @carried.size { return none }
   var seen = Set<(Size, Size)>()
   for index, arc in @arcs {
     invariant every earlier in @arcs[..index] {
@@ -147,5 +164,5 @@ fn note_bite(mouthful: Mouthful, sheets: [Sheet], edit seen: Set<(Size, Size)>) 
   sheet = sheets.get(mouthful.sheet) else return false
   if seen.has((mouthful.sheet, mouthful.bite)) { return false }
   seen.add((mouthful.sheet, mouthful.bite))
-  mouthful.bite < sheet.bitten and mouthful.dye == sheet.dye
+  sheet.first_bite <= mouthful.bite < sheet.bitten and mouthful.dye == sheet.dye
 }
