@@ -197,7 +197,7 @@ test "a child pins up a sheet, and can pause and hurry the wasps" {
   tab = visit.tab
   tab.click("Pause")
   tab.click("Violet paper")
-  expect tab.is_visible("Choose a color, and tap the wall to pin up a sheet.")
+  expect tab.is_visible("Tap the wall to pin up a sheet, or a sheet to change its color.")
   visit.point_at(vec2(30, 52))
   tab.pointer_down()
   tab.pointer_up()

@@ -5,7 +5,7 @@ import ./world { World }
 
 pub table Tool | label: Str | hint: Str {
   draft        | "Draft"    | "Point at one side of the nest to chill it. Press to blow harder."
-  paper        | "Paper"    | "Choose a color, and tap the wall to pin up a sheet."
+  paper        | "Paper"    | "Tap the wall to pin up a sheet, or a sheet to change its color."
   rafter       | "Rafter"   | "Drag to draw a rafter. A new nest needs space under it."
   lens         | "Lens"     | "Point at any arc, to see where its paper came from."
 }
@@ -15,7 +15,7 @@ pub data Pointer { id: Int, at: Vec2, is_finger: Bool, pressed_at: Vec2? = none 
 
 // Something for the world to do on the next frame.
 pub type Request =
-  | pin(dye: Dye, at: Vec2)
+  | paper(dye: Dye, at: Vec2)
   | rafter(from: Vec2, to: Vec2)
   | empty_room
   | first_nest
@@ -96,7 +96,7 @@ pub fn pointer_of(event: PointerEvent) -> Pointer {
 
 pub fn press(pointer: Pointer) {
   put(Pointer { ..pointer, pressed_at: pointer.at })
-  if @tool == :paper { @requests.push(:pin(@dye, pointer.at)) }
+  if @tool == :paper { @requests.push(:paper(@dye, pointer.at)) }
 }
 
 pub fn move(pointer: Pointer) {

@@ -3,11 +3,13 @@ import shading { Camera2d, Vec2, vec2 }
 import widgets/toasts
 import ./art/lens
 import ./art/look { Lens, Look }
+import ./art/sheets
 import ./art/stage
 import ./controls { Request }
 import ./keeping/shelving
 import ./life/room
 import ./origin
+import ./rules/paper { Dye }
 import ./world { World, first_seed }
 
 const gentle_draft: F32 = 0.5
@@ -50,12 +52,7 @@ fn aim_draft(edit world: World, camera: Camera2d) {
 fn carry_out(request: Request, edit world: World, aspect: F32) -> Bool {
   camera = stage.framing(world.size, aspect)
   match request {
-    :pin(dye, at) => {
-      if not world.offer_sheet(dye, in_room(at, camera)) {
-        toasts.show("There's no space for another sheet.")
-        return false
-      }
-    }
+    :paper(dye, at) => return use_paper(edit world, dye, in_room(at, camera), camera)
     :rafter(from, to) => return draw_rafter(edit world, in_room(from, camera), in_room(to, camera))
     :empty_room => world = World.empty(aspect, Random.below(1_000_000))
     :first_nest => world = World.furnished(aspect, first_seed)
@@ -67,6 +64,17 @@ fn carry_out(request: Request, edit world: World, aspect: F32) -> Bool {
   }
 
   true
+}
+
+fn use_paper(edit world: World, dye: Dye, at: Vec2, camera: Camera2d) -> Bool {
+  if not is_under_surround(at, world, camera)
+      and sheets.shown_at(world, at, controls.is_cut_open) is some(sheet) {
+    if world.recolor_sheet(sheet, dye) { return true }
+  }
+
+  if world.offer_sheet(dye, at) { return true }
+  toasts.show("There's no space for another sheet.")
+  false
 }
 
 fn draw_rafter(edit world: World, from: Vec2, to: Vec2) -> Bool {
@@ -102,14 +110,17 @@ pub fn look(world: World, camera: Camera2d) -> Look {
   if controls.tool == :lens and controls.leader is some(pointer) {
     focus = in_room(pointer.at, camera)
     center = if pointer.is_finger { focus - vec2(0, lens.radius + 4) } else { focus }
-
-    // Shells can bulge past the room's edge, where the surround hides them.
-    is_hidden = room.outside(focus, world.size) > stage.overrun(world.size, camera)
+    is_hidden = is_under_surround(focus, world, camera)
     found = if is_hidden { none } else { origin.find(world, focus, controls.is_cut_open) }
     seen.lens = Lens { focus, center, origin: found }
   }
 
   seen
+}
+
+// Shells and the corners of sheets can be past the room's edge, where the surround hides them.
+fn is_under_surround(at: Vec2, world: World, camera: Camera2d) -> Bool {
+  room.outside(at, world.size) > stage.overrun(world.size, camera)
 }
 
 fn in_room(at: Vec2, camera: Camera2d) -> Vec2 { camera.top_left + at * camera.size }

@@ -87,7 +87,7 @@ pub fn Visit.reload(self) {
   wait(frame_time * 2)
 }
 
-// Pins up a sheet of the color that's in hand.
+// Taps a pixel of the picture, with the tool that's in hand.
 pub fn Visit.tap(self, x: F64, y: F64) {
   @tab.point_at(canvas, x, y)
   @tab.pointer_down()

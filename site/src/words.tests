@@ -68,3 +68,18 @@ test "all of the words can be read in any window, and the picture keeps its size
     expect tab.has_text(css(".hint"), "This arc was bite number")
   }
 }
+
+test "all of the hint for paper shows, and the picture is the size that it was with the old one" {
+  set_time_limit(10m)
+  var visit = Visit(first_seed)
+  tab = visit.tab
+  tab.click("Paper")
+  for (width, height, picture) in [(1280, 800, 714.0), (390, 760, 535.0), (320, 760, 519.0)] {
+    visit.turn(width, height)
+    expect_readable(visit)
+    expect visit.box.width == F64(width) and visit.box.height.round() == picture
+    expect tab.is_visible("Tap the wall to pin up a sheet, or a sheet to change its color.")
+    expect holds(tab.bounding_box(css("main")), tab.bounding_box(css(".hint")))
+    expect not tab.overflows_horizontally(css(".hint"))
+  }
+}

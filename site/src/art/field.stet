@@ -48,6 +48,11 @@ pub fn render(edit frame: Frame, world: World, is_cut_open: Bool) -> Texture {
   })
 }
 
+// What a shader would read as the `hollow` of a place.
+pub fn hollow_at(world: World, at: Vec2, is_cut_open: Bool) -> F32 {
+  blobs_of(world, is_cut_open).sum(blob => blob.amounts_at(at).r)
+}
+
 fn blobs_of(world: World, is_cut_open: Bool) -> List<Blob> {
   var blobs = List<Blob>()
   for spot, tile in world.building.cutaway.tiles {

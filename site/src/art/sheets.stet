@@ -12,42 +12,56 @@ import ./stage { Stage }
 // A child has to be able to tell the colors apart, even at night.
 const least_light: Rgb = rgb(0.42, 0.42, 0.48)
 
+// A sheet is cut away wherever the map has this much hollow.
+const cut_at: F32 = 0.4
+
 data Sheet { at: Vec2, across: Vec2, scale: F32, color: Rgb, bitten: F32 }
 
 pub fn draw(edit pass: RenderPass, world: World, stage: Stage, map: Texture) {
   pass.draw_quads(
-    gpu.Buffer.of(sheets_of(world)),
+    gpu.Buffer.of(back_to_front(world).map(index => as_drawn(world, index))),
     :alpha,
     sheet => Quad.square(sheet.at, 8 * sheet.scale),
     (pixel, sheet) => sheet.color_at(pixel.position_2d(), stage, map),
   )
 }
 
-fn sheets_of(world: World) -> List<Sheet> {
-  var sheets = List<Sheet>()
-  for index, sheet in world.building.ledger.sheets {
-    if sheet.is_gone() { continue }
-
-    // A new sheet is pressed onto the wall, and swings until it settles.
-    pinned = world.board[index]
-    age = F32(world.time - pinned.since)
-    across = direction(pinned.tilt + (age * 9).sin() * exp(-age * 3) * 0.25)
-    sheets.push(Sheet {
-      at: pinned.at,
-      across,
-      scale: 1 + exp(-age * 12) * 0.3,
-      color: dyes.color_of(sheet.dye),
-      bitten: F32(sheet.bitten),
-    })
-  }
-
-  sheets
+// The sheet whose paper is drawn on top at a place, if any. It looks past wasps and pins.
+pub fn shown_at(world: World, at: Vec2, is_cut_open: Bool) -> Size? {
+  top = try back_to_front(world).last_where(index => as_drawn(world, index).has_paper_at(at))
+  if field.hollow_at(world, at, is_cut_open) < cut_at { top } else { none }
 }
+
+// A sheet whose color has been changed stays under any that were pinned over it.
+fn back_to_front(world: World) -> List<Size> {
+  sheets = world.building.ledger.sheets
+  List.filled_by(sheets.size, index => Size(index))
+    .filter(index => not sheets[index].is_gone())
+    .sorted_by(index => world.board[index].original else index)
+}
+
+fn as_drawn(world: World, index: Size) -> Sheet {
+  (sheet, pinned) = (world.building.ledger.sheets[index], world.board[index])
+
+  // A new sheet is pressed onto the wall, and swings until it settles. A new color doesn't stir it.
+  age = F32(world.time - world.board[pinned.original else index].since)
+  Sheet {
+    at: pinned.at,
+    across: direction(pinned.tilt + (age * 9).sin() * exp(-age * 3) * 0.25),
+    scale: 1 + exp(-age * 12) * 0.3,
+    color: dyes.color_of(sheet.dye),
+    bitten: F32(sheet.bitten),
+  }
+}
+
+fn Sheet.local(self, at: Vec2) -> Vec2 { geometry.seen_along(at - @at, @across) / @scale }
+
+fn Sheet.has_paper_at(self, at: Vec2) -> Bool { pinboard.has_paper_at(@local(at), @bitten) }
 
 fn Sheet.color_at(self, at: Vec2, stage: Stage, map: Texture) -> Rgba {
   // A nest can grow behind a sheet. The cut goes through both, so that the way in is never hidden.
-  uncut = stage.coverage((field.sample(map, at).hollow - 0.4) * 2.2)
-  local = geometry.seen_along(at - @at, @across) / @scale
+  uncut = stage.coverage((field.sample(map, at).hollow - cut_at) * 2.2)
+  local = @local(at)
   (outside, bite) = (outside_edges(local), inside_bite(local, @bitten))
   coverage = stage.coverage(max(outside, bite))
   lifted = local - vec2(0.25, 0.45)

@@ -10,18 +10,18 @@ const not_an_attic = "That isn't an attic that I can open."
 const bad_name = "Give it a name of 1 to 30 characters."
 
 // The tally under the picture catches up within half a second.
-fn show_shelf(tab: BrowserTab) {
+pub fn show_shelf(tab: BrowserTab) {
   tab.click("Shelf")
   wait(frame_time * 3)
 }
 
-fn shelve(tab: BrowserTab, name: Str) {
+pub fn shelve(tab: BrowserTab, name: Str) {
   tab.type("Name", name)
   tab.click("Put this attic on the shelf")
 }
 
 // Presses a button that opens an attic, and agrees.
-fn open_by(tab: BrowserTab, button: Str) {
+pub fn open_by(tab: BrowserTab, button: Str) {
   tab.click(button)
   tab.click("Open it")
   wait(frame_time * 3)
@@ -279,7 +279,7 @@ test "a full browser says so each time, and the shelf keeps what it had" {
   expect is_welcoming(tab) and tally_shown(tab) == tally
 }
 
-fn choose_file(tab: BrowserTab, name: Str, contents: [u8]) {
+pub fn choose_file(tab: BrowserTab, name: Str, contents: [u8]) {
   tab.add_file(name, "application/octet-stream", contents)
   tab.type(css("input[type=file]"), name)
 }

@@ -50,6 +50,10 @@ pub fn inside_bite(local: Vec2, bitten: F32) -> F32 {
   deepest
 }
 
+pub fn has_paper_at(local: Vec2, bitten: F32) -> Bool {
+  outside_edges(local) < 0 and inside_bite(local, bitten) < 0
+}
+
 // A sheet on the wall. Its color and its bites are in the ledger, under the same number.
 // `is_treat` is true if a child put it there or changed its color. If its color was changed,
 // `original` is the sheet that it was first pinned up as.
@@ -71,8 +75,7 @@ pub fn Pinned.bite_place(self, bite: Size) -> Vec2 {
 }
 
 pub fn Pinned.covers(self, at: Vec2, bitten: Size) -> Bool {
-  local = geometry.seen_along(at - @at, direction(@tilt))
-  outside_edges(local) < 0 and inside_bite(local, F32(bitten)) < 0
+  has_paper_at(geometry.seen_along(at - @at, direction(@tilt)), F32(bitten))
 }
 
 // The nearest place to `wanted` where a sheet would be in the room, and not over a nest or the

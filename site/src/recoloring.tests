@@ -1,0 +1,244 @@
+// A tap with paper in hand changes the color of the sheet that it's on.
+import shading { vec2 }
+import test_tabs { css, wait }
+import ./world { World, first_seed }
+import ./keeping/comeback { kept_in }
+import ./keeping/shelving { choose_file, open_by, shelve, show_shelf }
+import ./life/pinboard { Pinned }
+import ./origin
+import ./rules/paper { Dye }
+import ./visits { Visit, arcs_shown, dye_of, frame_time }
+
+with test_tabs
+
+const no_space = "There's no space for another sheet."
+
+// An empty attic, where no paper comes by itself.
+fn emptied() -> Visit {
+  visit = Visit(first_seed)
+  for label in ["Start again", "Empty the attic", "Keep the paper coming"] {
+    visit.tab.click(label)
+  }
+
+  visit
+}
+
+// It waits for a new sheet to stop swinging.
+fn tap_with(visit: Visit, dye: Dye, x: F64, y: F64) {
+  visit.tab.click("{dye.label} paper")
+  visit.tap(x, y)
+  wait(2s)
+}
+
+fn draw_rafter(visit: Visit) {
+  visit.tab.click("Rafter")
+  visit.point_at(visit.place_at(300.0, 150.0))
+  visit.tab.pointer_down()
+  visit.point_at(visit.place_at(900.0, 150.0))
+  visit.tab.pointer_up()
+}
+
+// A pause has the attic kept at once, where a test can read it.
+fn attic_of(visit: Visit) -> World {
+  was_running = not visits.is_paused(visit.tab)
+  if was_running { visit.tab.click("Pause") }
+  wait(frame_time)
+  if was_running { visit.tab.click("Pause") }
+  kept_in(visit.tab)
+}
+
+data Hanging { dye: Dye, at: shading.Vec2, tilt: F32 }
+
+// The sheets that are on the wall, from the top down and then from the left.
+fn wall_of(visit: Visit) -> List<Hanging> {
+  attic = attic_of(visit)
+  var wall = List<Hanging>()
+  for index, sheet in attic.building.ledger.sheets {
+    Pinned { at, tilt, .. } = attic.board[index]
+    if not sheet.is_gone() { wall.push(Hanging { dye: sheet.dye, at, tilt }) }
+  }
+
+  wall.sorted_by(it => (it.at.y.to_int_clamped(0, 999), it.at.x.to_int_clamped(0, 999)))
+}
+
+fn dyes_on(visit: Visit) -> List<Dye> { wall_of(visit).map(it => it.dye) }
+
+fn dye_at(visit: Visit, x: F64, y: F64) -> Dye? { dye_of(visit.color_at(visit.place_at(x, y))) }
+
+test "a red sheet that's changed to blue stays as it hung, and makes 252 blue arcs" {
+  set_time_limit(10m)
+  var visit = emptied()
+  tab = visit.tab
+  tap_with(visit, :red, 1100.0, 600.0)
+  [red] = wall_of(visit) else panic("not one sheet")
+  tap_with(visit, :blue, 1100.0, 600.0)
+  expect wall_of(visit) == [Hanging { ..red, dye: :blue }]
+
+  draw_rafter(visit)
+  tab.click("Fast forward")
+  wait(44s)
+  expect tab.is_visible("The wasps have no paper. Pin up a sheet!") and arcs_shown(tab) == 252
+  tab.click("Pause")
+  visit.twin = attic_of(visit)
+  expect visit.twin.building.ledger.arcs.all(arc => arc.dye == :blue)
+
+  tab.click("Lens")
+  bands = visit.bands()
+  for k in 0..5 {
+    at = visit.point_at(bands[k * bands.size / 5].0)
+    found = origin.find(visit.twin, at, true) else panic("no origin")
+    visit.draw()
+    expect tab.is_visible(
+      "This arc was bite number {found.mouthful.bite + 1} from that blue sheet."
+    )
+    hung = Pinned { at: red.at, tilt: red.tilt, since: 0.0 }
+    expect found.bitten_at == hung.bite_place(found.mouthful.bite)
+    expect dye_of(visit.color_at(found.bitten_at)) == :blue
+  }
+}
+
+test "a tap with a sheet's own color or on bare wall pins another, and other tools change none" {
+  set_time_limit(10m)
+  visit = emptied()
+  for _ in 0..2 { tap_with(visit, :red, 1100.0, 600.0) }
+  expect dyes_on(visit) == [Dye.red, Dye.red]
+  tap_with(visit, :blue, 200.0, 600.0)
+  wall = wall_of(visit)
+  expect wall.map(it => it.dye.name).sorted() == ["blue", "red", "red"]
+
+  visit.tab.click("Green paper")
+  for tool in ["Draft", "Lens", "Rafter"] {
+    visit.tab.click(tool)
+    visit.tap(200.0, 600.0)
+    expect wall_of(visit) == wall
+  }
+}
+
+test "where two sheets overlap the top one changes, and the other stays under it when it changes" {
+  set_time_limit(10m)
+  visit = emptied()
+  tap_with(visit, :red, 600.0, 400.0)
+  tap_with(visit, :green, 600.0, 492.0)
+  [upper, lower] = wall_of(visit) else panic("not two sheets")
+  tap_with(visit, :yellow, 600.0, 446.0)
+  expect wall_of(visit) == [upper, Hanging { ..lower, dye: :yellow }]
+  tap_with(visit, :teal, 600.0, 380.0)
+  expect wall_of(visit) == [Hanging { ..upper, dye: :teal }, Hanging { ..lower, dye: :yellow }]
+  visit.draw()
+  expect dye_at(visit, 600.0, 380.0) == :teal and dye_at(visit, 585.0, 446.0) == :yellow
+
+  // The top one has this color already, so the tap doesn't go through to the one below.
+  tap_with(visit, :yellow, 600.0, 446.0)
+  expect dyes_on(visit).map(dye => dye.name).sorted() == ["teal", "yellow", "yellow"]
+}
+
+test "the wasps rush to an old sheet that has just been changed" {
+  set_time_limit(10m)
+  visit = emptied()
+  tap_with(visit, :green, 1100.0, 600.0)
+  tap_with(visit, :red, 200.0, 600.0)
+  visit.tab.click("Fast forward")
+  wait(30s)
+  visit.tab.click("Fast forward")
+  tap_with(visit, :blue, 1100.0, 600.0)
+  draw_rafter(visit)
+  wait(frame_time)
+
+  var attic = attic_of(visit)
+  for _ in 0..400 { attic.step(1) }
+  arcs = attic.building.ledger.arcs
+  expect arcs[..20].count(arc => arc.dye == :blue) >= 15
+  expect arcs.size == 504 and not arcs.any(arc => arc.dye == :green)
+}
+
+test "a change shows at once in a paused attic, and is kept for coming back and in a file" {
+  set_time_limit(10m)
+  visit = emptied()
+  tab = visit.tab
+  tap_with(visit, :red, 1100.0, 600.0)
+  tab.click("Pause")
+  [red] = wall_of(visit) else panic("not one sheet")
+  show_shelf(tab)
+  shelve(tab, "Red")
+  tab.click("Close")
+
+  tab.click("Violet paper")
+  visit.tap(1100.0, 600.0)
+  visit.draw()
+  expect dye_at(visit, 1100.0, 600.0) == :violet
+
+  // A sheet that was newly pinned would be drawn larger, and reach this far.
+  expect visits.is_wall(visit.color_at(red.at + vec2(4.6, 0)))
+
+  wait(1s)
+  visit.reload()
+  visit.draw()
+  violet = Hanging { ..red, dye: :violet }
+  expect wall_of(visit) == [violet] and dye_at(visit, 1100.0, 600.0) == :violet
+
+  show_shelf(tab)
+  tab.click("Download this attic")
+  file = tab.downloads()[0]
+  open_by(tab, "Open Red")
+  visit.draw()
+  expect wall_of(visit) == [red] and dye_at(visit, 1100.0, 600.0) == :red
+
+  show_shelf(tab)
+  choose_file(tab, file.name, file.body)
+  tab.click("Open it")
+  wait(1s)
+  visit.draw()
+  expect wall_of(visit) == [violet] and dye_at(visit, 1100.0, 600.0) == :violet
+}
+
+test "a sheet can be changed when there's no space for another" {
+  set_time_limit(10m)
+  visit = emptied()
+  tab = visit.tab
+  tab.click("Red paper")
+  while not tab.is_visible(no_space) {
+    visit.tap(640.0, 350.0)
+    wait(frame_time)
+  }
+
+  tab.click("Dismiss")
+  before = wall_of(visit)
+  tab.click("White paper")
+  visit.tap(640.0, 350.0)
+  wait(frame_time)
+  expect not tab.is_visible(no_space)
+  visit.draw()
+  expect dye_at(visit, 640.0, 350.0) == :white
+
+  after = wall_of(visit)
+  expect after.count(it => it.dye == :white) == 1
+  expect after.map(it => Hanging { ..it, dye: :red }) == before
+}
+
+test "two fingers change two sheets at once, and holding Space changes one" {
+  set_time_limit(10m)
+  visit = emptied()
+  tab = visit.tab
+  for x in [200.0, 1100.0] { tap_with(visit, :red, x, 600.0) }
+  tab.click("Pink paper")
+  visit.touch(1, visit.place_at(200.0, 600.0))
+  visit.touch(2, visit.place_at(1100.0, 600.0))
+  for finger in [1, 2] { tab.finger_up(finger: finger) }
+  expect dyes_on(visit) == [Dye.pink, Dye.pink]
+
+  tab.click("Orange paper")
+  while not tab.is_focused(css("canvas")) { tab.press("shift+tab") }
+  for _ in 0..17 {
+    tab.press("left")
+    tab.press("down")
+  }
+
+  tab.key_down("space")
+  for _ in 0..8 {
+    wait(frame_time)
+    tab.key_repeat("space")
+  }
+
+  tab.key_up("space")
+  expect dyes_on(visit) == [Dye.orange, Dye.pink]
+}
