@@ -2,6 +2,7 @@
 import shading { vec2 }
 import test_tabs { css, wait }
 import ./world { World, first_seed }
+import ./art/sheets
 import ./keeping/comeback { kept_in }
 import ./keeping/shelving { choose_file, open_by, shelve, show_shelf }
 import ./life/pinboard { Pinned }
@@ -241,4 +242,58 @@ test "two fingers change two sheets at once, and holding Space changes one" {
 
   tab.key_up("space")
   expect dyes_on(visit) == [Dye.orange, Dye.pink]
+}
+
+test "a sheet that the wasps are eating changes, and what they took before stays its old color" {
+  set_time_limit(10m)
+  var visit = emptied()
+  tab = visit.tab
+  tap_with(visit, :red, 1100.0, 600.0)
+  draw_rafter(visit)
+  wait(40s)
+  tab.click("Pause")
+  before = attic_of(visit)
+  (pinned, bitten) = (before.board[0], before.building.ledger.sheets[0].bitten)
+  expect 60 < bitten < 160 and not before.building.ledger.carried.is_empty()
+
+  tab.click("Blue paper")
+  visit.touch(1, pinned.bite_place(240))
+  tab.finger_up()
+  visit.reload()
+  expect visits.is_welcoming(tab) and dyes_on(visit) == [Dye.blue]
+
+  visit.twin = attic_of(visit)
+  visit.draw()
+  gaps =
+    List.filled_by(20, bite => pinned.bite_place(bite)).filter(at => visit.is_clear_of_wasps(at))
+  expect not gaps.is_empty() and gaps.all(at => visits.is_wall(visit.color_at(at)))
+  bands = visit.bands()
+  expect bands.all(band => dye_of(visit.color_at(band.0)) == :red)
+  tab.click("Lens")
+  visit.point_at(bands[0].0)
+  wait(frame_time)
+  expect tab.has_text(css(".hint"), "from that red sheet.")
+
+  for _ in 0..180 { visit.twin.step(1) }
+  arcs = visit.twin.building.ledger.arcs
+  expect arcs.size == 252
+    and arcs.all(arc => arc.dye == (if arc.bite < bitten { :red } else { :blue }))
+}
+
+test "a tap on the surround pins a sheet, though the corner of another is hidden under it" {
+  set_time_limit(10m)
+  var visit = Visit(first_seed, width: 1024, height: 768)
+  tab = visit.tab
+  for label in ["Pause", "Start again", "Empty the attic", "Red paper"] { tab.click(label) }
+  wait(frame_time)
+  visit.turn(768, 1024)
+  visit.touch(1, vec2(40, visit.twin.size.y - 6.15))
+  tab.finger_up()
+
+  hidden = vec2(40, visit.twin.size.y + 0.2)
+  expect sheets.shown_at(attic_of(visit), hidden, true) == 0
+  tab.click("Blue paper")
+  visit.touch(1, hidden)
+  tab.finger_up()
+  expect dyes_on(visit).map(dye => dye.name).sorted() == ["blue", "red"]
 }

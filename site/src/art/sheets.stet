@@ -35,7 +35,8 @@ pub fn shown_at(world: World, at: Vec2, is_cut_open: Bool) -> Size? {
 // A sheet whose color has been changed stays under any that were pinned over it.
 fn back_to_front(world: World) -> List<Size> {
   sheets = world.building.ledger.sheets
-  List.filled_by(sheets.size, index => Size(index))
+  List
+    .filled_by(sheets.size, index => Size(index))
     .filter(index => not sheets[index].is_gone())
     .sorted_by(index => world.board[index].original else index)
 }

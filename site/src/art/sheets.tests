@@ -1,0 +1,110 @@
+// A tap has to find just the paper that the shader draws.
+import test_tabs { wait }
+import ../keeping/packing
+import ../keeping/shelving { choose_file, show_shelf }
+import ../nest/rafter { Rafter }
+import ../rules/paper { Dye }
+import ../visits { Visit, dye_of, frame_time }
+import ../world { first_seed }
+
+fn dye_shown(world: World, at: Vec2, is_cut_open: Bool = true) -> Dye? {
+  world.building.ledger.sheets[try shown_at(world, at, is_cut_open)].dye
+}
+
+fn bare_room() -> World {
+  var world = World.empty(1280.0 / 714.0, 1)
+  world.is_restocked = false
+  world
+}
+
+test "a new sheet is found as large as it's drawn, until it has settled" {
+  var world = bare_room()
+  expect world.offer_sheet(:red, vec2(30, 30))
+  expect dye_shown(world, vec2(34.6, 30)) == :red and dye_shown(world, vec2(35.4, 30)) is none
+  world.step(2)
+  expect dye_shown(world, vec2(33.7, 30)) == :red and dye_shown(world, vec2(34.2, 30)) is none
+}
+
+test "a change of color leaves a sheet just as it was drawn, even in mid-swing" {
+  var world = bare_room()
+  expect world.offer_sheet(:red, vec2(30, 30)) and world.offer_sheet(:green, vec2(30, 38))
+  world.step(each(0, 0.1, 5))
+  before = as_drawn(world, 0)
+  expect world.recolor_sheet(0, :blue) and world.recolor_sheet(2, :white)
+  expect back_to_front(world) == [3, 1]
+  expect as_drawn(world, 3) == Sheet { ..before, color: dyes.color_of(:white) }
+}
+
+test "the sheet below is found through a bite in the one on top, and bare wall has none" {
+  var world = bare_room()
+  expect world.offer_sheet(:red, vec2(90, 48))
+
+  // The wasps will go to the newer one first.
+  world.step(50)
+  expect world.offer_sheet(:green, vec2(90, 40.4))
+  world.step(2)
+  overlap = vec2(90, 44.8)
+  expect dye_shown(world, overlap) == :green
+
+  world.add_rafter(Rafter { from: vec2(20, 10), to: vec2(60, 10) })
+  while world.building.ledger.sheets[1].bitten < 70 { world.step(0.25) }
+  expect dye_shown(world, overlap) == :red
+  for _ in 0..300 { world.step(1) }
+  expect world.board.all(pinned => dye_shown(world, pinned.at + pinboard.pin) is none)
+}
+
+// A nest has been founded behind two sheets that overlap and are bitten, and a third is swinging.
+fn awkward_wall() -> World {
+  var world = bare_room()
+  expect world.offer_sheet(:red, vec2(59, 17)) and world.offer_sheet(:red, vec2(59, 24.6))
+  expect world.add_rafter(Rafter { from: vec2(100, 10), to: vec2(104, 10) })
+  while world.laid_at.size < 40 { world.step(0.25) }
+  expect world.add_rafter(Rafter { from: vec2(55, 10), to: vec2(59, 10) })
+  expect world.recolor_sheet(1, :green) and world.recolor_sheet(0, :teal)
+  expect world.offer_sheet(:violet, vec2(75, 22))
+  world.step(0.05)
+  world
+}
+
+test "a sheet is found wherever the picture has its paper, and nowhere else" with test_tabs {
+  set_time_limit(10m)
+  visit = Visit { ..Visit(first_seed), twin: awkward_wall() }
+  (tab, world) = (visit.tab, visit.twin)
+  show_shelf(tab)
+  choose_file(tab, "wall", packing.pack(world.kept()))
+  tab.click("Open it")
+  tab.click("Paper")
+  wait(frame_time)
+
+  places = List
+    .filled_by(34 * 20, k => vec2(50 + F32(k % 34), 11 + F32(k / 34)))
+    .filter(at => visit.is_clear_of_wasps(at))
+    .filter(at => world.board.all(pinned => (pinned.at + pinboard.pin - at).length() > 1))
+  var cut_away = List<Size>()
+  for is_cut_open in [true, false] {
+    visit.draw()
+    var seen = List<Dye?>(), hidden = 0
+    for at in places {
+      // A pixel on an edge is a blend.
+      dye = dye_shown(world, at, is_cut_open)
+      if any k in 0..6 {
+        dye_shown(world, at + direction(F32(k)) * 0.25, is_cut_open) != dye
+      } {
+        continue
+      }
+
+      drawn = dye_of(visit.color_at(at))
+      expect (at, if drawn is some(:green | :teal | :violet) { drawn } else { none }) == (at, dye)
+      seen.push(dye)
+      if dye is none and back_to_front(world).any(it => as_drawn(world, it).has_paper_at(at)) {
+        hidden += 1
+      }
+    }
+
+    expect [Dye.green, Dye.teal, Dye.violet].all(dye => seen.has(dye))
+    cut_away.push(hidden)
+    tab.click("Cut the nest open")
+  }
+
+  expect cut_away[0] > cut_away[1] > 0
+}
