@@ -1,12 +1,19 @@
 // Children do things in any order. Whatever they do, the rules hold and the wasps don't get stuck.
 import random { Rng }
 import shading { Vec2, vec2 }
+import ./art/sheets
+import ./life/pinboard
 import ./nest/geometry { spot_under }
 import ./rules/grid { Spot }
 import ./rules/paper { Dye }
 import ./world { World }
 
-type Move = rafter(from: (u8, u8), to: (u8, u8)) | sheet(Dye, (u8, u8)) | draft((u8, u8)) | calm
+type Move =
+  | rafter(from: (u8, u8), to: (u8, u8))
+  | sheet(Dye, (u8, u8))
+  | recolor(Dye, u8)
+  | draft((u8, u8))
+  | calm
 
 // It's a little larger than the room, since a drag can leave the picture.
 fn place(at: (u8, u8), world: World) -> Vec2 {
@@ -21,9 +28,20 @@ fn play(edit world: World, move: Move) {
       }
     }
     :sheet(dye, at) => _ = world.offer_sheet(dye, place(at, world))
+    :recolor(dye, which) => tap_sheet(edit world, dye, which)
     :draft(at) => world.draft.blow(place(at, world), 1)
     :calm => world.draft.stop()
   }
+}
+
+// A tap by the pin may find another sheet that's over it, or none.
+fn tap_sheet(edit world: World, dye: Dye, which: u8) {
+  pinned = world.board.get(world.board.size - 1 - which % 4) else return
+  at = pinned.at + pinboard.pin
+  sheet = sheets.shown_at(world, at, true) else return
+  _ = world.recolor_sheet(sheet, dye)
+  expect world.building.ledger.sheets[sheets.shown_at(world, at, true) else panic("gone")].dye
+    == dye
 }
 
 // A plain flood, which shares nothing with the signs that the proof rests on.
@@ -172,4 +190,21 @@ fn expect_to_open(world: World) {
 test "an attic can be kept and opened at any point in a muddle" {
   set_time_limit(3m)
   play_muddle(each(0, 1, 2, 3, 4, 5, 11, 126, 157), expect_to_open)
+}
+
+test "the rules hold, and the attic can be kept, when sheets change color all through a muddle" {
+  set_time_limit(3m)
+  var rng = random.new(each(0, 1, 2)), moves = List<Move>()
+  for _ in 0..10 {
+    moves.push(random_move(edit rng))
+    moves.push(:recolor(Dye.all[rng.below(Dye.all.size)], u8(rng.below(256))))
+  }
+
+  var changed = 0
+  play_through(1.8, true, moves, world => {
+    expect_to_open(world)
+    changed = world.building.ledger.sheets.count(sheet => sheet.is_replaced and sheet.bitten > 0)
+  })
+
+  expect changed >= 3
 }
