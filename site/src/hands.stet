@@ -67,6 +67,17 @@ fn carry_out(request: Request, edit world: World, aspect: F32) -> Bool {
 }
 
 fn use_paper(edit world: World, dye: Dye, at: Vec2, camera: Camera2d) -> Bool {
+  // One tap changes one sheet at most, and if it does, the wall has as many as it had.
+  spec before = old world.building.ledger
+  claim every index, sheet in before.sheets {
+    if world.building.ledger.sheets[index] != sheet {
+      world.building.ledger.sheets_on_wall() == before.sheets_on_wall()
+        and every k, other in before.sheets {
+          k == index or world.building.ledger.sheets[k] == other
+        }
+    }
+  }
+
   if not is_under_surround(at, world, camera)
       and sheets.shown_at(world, at, controls.is_cut_open) is some(sheet) {
     if world.recolor_sheet(sheet, dye) { return true }

@@ -47,6 +47,11 @@ pub type World {
 }
   // Whatever the children and the wasps do, an arc stays as it was laid.
   claim every method { keeps_arcs(old @building, @building) }
+  // Nothing moves a sheet.
+  claim every method {
+    @board.size >= old @board.size
+      and every index, pinned in old @board { identical(@board[index], pinned) }
+  }
 
 // An empty room, in the shape of a picture that's `aspect` times as wide as it's high.
 pub fn World.empty(aspect: F32, seed: Int) -> World {
@@ -98,6 +103,31 @@ pub fn World.offer_sheet(edit self, dye: Dye, wanted: Vec2) -> Bool {
 // Changes what's left of a sheet to a child's color, and the wasps rush to it. It returns false if
 // the sheet is gone, or has that color already.
 pub fn World.recolor_sheet(edit self, sheet: Size, dye: Dye) -> Bool {
+  spec before = old @building.ledger
+  claim result == (not before.sheets[sheet].is_gone() and before.sheets[sheet].dye != dye)
+  claim if not result { identical(self, old self) }
+  claim @building.ledger.sheets_on_wall() == before.sheets_on_wall()
+
+  // The same paper hangs in the same place, in the new color.
+  claim if result {
+    @building.ledger.sheets[sheet].is_gone()
+      and @building.ledger.sheets.size == before.sheets.size + 1
+      and @building.ledger.sheets.last() is some(now)
+      and now.dye == dye
+      and now.bitten == before.sheets[sheet].bitten
+      and @board.size == old @board.size + 1
+      and @board.last() is some(hung)
+      and identical(hung.at, (old @board)[sheet].at)
+      and identical(hung.tilt, (old @board)[sheet].tilt)
+  }
+
+  // No other sheet changes, and no mouthful that has been taken.
+  claim every index, other in before.sheets {
+    index == sheet or @building.ledger.sheets[index] == other
+  }
+
+  claim @building.ledger.arcs == before.arcs and identical(@building.ledger.carried, before.carried)
+
   paper = @building.ledger.sheets[sheet]
   if paper.is_gone() or paper.dye == dye { return false }
 

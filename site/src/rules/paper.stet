@@ -68,6 +68,8 @@ pub fn Sheet.is_gone(self) -> Bool { @bitten == sheet_size or @is_replaced }
 
 pub fn Ledger.has_paper(self) -> Bool { @sheets.any(sheet => not sheet.is_gone()) }
 
+pub spec fn Ledger.sheets_on_wall(self) -> Int { @sheets.count(sheet => not sheet.is_gone()) }
+
 pub fn Ledger.add_sheet(edit self, dye: Dye) {
   claim @sheets == old @sheets + [Sheet { dye }]
   claim identical(self, Ledger { ..old self, sheets: @sheets })
@@ -78,6 +80,7 @@ pub fn Ledger.add_sheet(edit self, dye: Dye) {
 // What's left of a sheet becomes the last sheet, in another color.
 pub fn Ledger.recolor(edit self, sheet: Size, dye: Dye) {
   require sheet < @sheets.size and not @sheets[sheet].is_gone()
+  claim @sheets_on_wall() == (old self).sheets_on_wall()
 
   bitten = @sheets[sheet].bitten
   @sheets[sheet].is_replaced = true
