@@ -1,0 +1,55 @@
+# Reviews
+
+## 2027-01-09, of commit 0011719
+
+**What I tried.** About 3,000 random muddles of rafters, sheets, changes of color and drafts, in rooms of seven shapes, each packed and opened after every move. Then 2,400 attics with three nests close together, 480 with a fixed stock of paper, and a quarter of an hour at 60 frames a second. None panicked, and none of the attics that I opened was refused. In Chromium I tried touch, taps on a paused attic, a full wall, odd names on a full shelf, the same file twice, and storage that fills up twice. I broke no proved rule. I didn't try two tabs, a real GPU or a real touch screen.
+
+Every bug below was seen on the page. The window is 1280 by 800 unless it says otherwise, and places on the page are in pixels from the picture's top left corner.
+
+### Bugs, worst first
+
+**1. An entrance gets shut in, and after that no nest in the attic gets more wall.**
+- *Input.* Three short rafters and a draft. *Start again* picks a seed at random, so this makes the attic in a test:
+
+      var world = World.empty(1280.0 / 714.0, 1562)
+      for (from, to) in [(vec2(40, 28), vec2(50, 28)), (vec2(20, 4), vec2(25, 4)), (vec2(47, 2), vec2(53, 2))] {
+        world.add_rafter(world.sketch_rafter(from, to) else panic("no rafter"))
+      }
+      world.draft.blow(vec2(40, 53), 1)
+      for _ in 0..260 { world.step(1) }
+
+  Open `packing.pack(world.kept())` as a file, and carry on for a minute. Draw a rafter from (900, 100) to (1200, 100), on bare wall far from the others. Wait three minutes, and hold a draft at (950, 200) for two more.
+- *Right.* Nest 3's entrance has a way to the room's air, as README.md says. Nest 4 grows, and a draft on its cell frosts it and gets it wrapped, as SPEC.md says. The owner allowed a rare hole beside a hemmed-in nest's own entrance, and nest 4 is in the open.
+- *What it did.* Nest 3's entrance opens into a pocket, whose only way out is through nest 2's tunnel. Nest 4 stays one bare cell on a stalk, with no wall around it. It isn't cold even in the draft, and the caption is "The building is done. Blow a draft, or draw another rafter." Neither helps, and the fault is kept with the attic, so a class has to start again. With the draft stopped and the fourth rafter drawn at 200 seconds instead, that nest grows to 138 cells.
+- It's rare: 1 of the muddles, and 2 of the 2,400 attics with three nests. The other is seed 1102, with rafters (32, 31)–(39, 31), (22, 4)–(29, 4) and (54, 4)–(59, 4), and the draft at (7, 22) for 410 seconds.
+
+**2. Under a finger, the lens goes off the top of the picture.**
+- *Input.* A first visit on a touch screen of 1024 by 768. Choose *Lens*, and touch the top comb at (512, 100).
+- *Right.* The lens shows the arc that's touched. README.md says "Point at any arc", and that the lens gives the close view.
+- *What it did.* Only the bottom of the glass is in the picture. Its sight and the arc are above the top edge, and the thread comes in from up there, though the words do name a bite. Higher up, at (430, 50), only a sliver of the rim shows. This is where the first nest hangs, so every class with a tablet will meet it.
+
+**3. The caption says that the wasps can add more to a finished nest, for good.**
+- *Input.* `World.empty(1280.0 / 714.0, 29)`, with `is_restocked = false`, three times `offer_sheet(:red, vec2(105, 50))`, and a rafter from tile (45, 30) to (60, 30). Open it as a file, and carry on for a quarter of an hour. It happened in 4 of the 480 attics with a fixed stock.
+- *Right.* "The building is done…", or else "The wasps have no paper. Pin up a sheet!"
+- *What it did.* Building stops at 731 arcs within five minutes, with no sheet left. The caption stays "Every cell is warm, so the wasps can add more." Pinning a sheet adds no arc, and turns it to "The building is done…"
+
+**4. "There's no space for another sheet." is said with a quarter of the wall bare.**
+- *Input.* On a first visit, choose red, and tap (60, 650) 31 times, four times a second.
+- *Right.* Another sheet goes up, or at least the page doesn't say that there's no space.
+- *What it did.* It refuses, though the wall from x = 960 on has only two scraps on it. A tap at (1200, 350) then pins a sheet.
+
+**5. A tap on the welcome notice changes a sheet that's hidden behind it.**
+- *Input.* *Start again*, turn *Keep the paper coming* off, and pin a red sheet at (600, 620). Pause, wait a second, and reload. Choose blue, and tap the words "Here is your attic, as you left it." at (600, 645).
+- *Right.* The sheet stays red. The ticket says that the tap has to be on paper that shows, and README.md has it look past only wasps, pins and tags.
+- *What it did.* The sheet turns blue, though the notice is solid there.
+
+**6. The lens names an arc that's behind a sheet which was pinned during a pause.**
+- *Input.* On a first visit, pause at once, and pin a white sheet at (560, 470). Point the lens at (570, 430).
+- *Right.* It finds no arc, as with any other sheet that hides one.
+- *What it did.* The sight is on plain white paper, and it says "This arc was bite number 60 from that red sheet." and draws the thread.
+
+### For the owner to decide
+These look deliberate, but could hurt a class.
+- **Storage that fills up a second time in one visit loses work without a word.** The warning is given once a visit, as was asked. I let keeping recover, filled the storage again, built for a minute, paused and reloaded. It went back from 1,508 arcs to 1,233, and said "Here is your attic, as you left it." Should it warn again once keeping has worked in between?
+- **An attic that can't be opened on coming back is written over within a second,** by the first nest. The page says that it couldn't be opened, but nothing can get it back. That matters if the site is ever rolled back, since the last closing note says that the previous version refuses today's attics.
+- **The lens calls a blue sheet "that red sheet",** if it was bitten while it was red. README.md says so. The red outline also tints what's left, so that it looks violet.
