@@ -2,7 +2,7 @@
 
 ## 2027-01-09, of commit 0011719
 
-**What I tried.** About 3,000 random muddles of rafters, sheets, changes of color and drafts, in rooms of seven shapes, each packed and opened after every move. Then 2,400 attics with three nests close together, 480 with a fixed stock of paper, and a quarter of an hour at 60 frames a second. None panicked, and none of the attics that I opened was refused. In Chromium I tried touch, taps on a paused attic, a full wall, odd names on a full shelf, the same file twice, and storage that fills up twice. I broke no proved rule. I didn't try two tabs, a real GPU or a real touch screen.
+**What I tried.** About 3,000 random muddles of rafters, sheets, changes of color and drafts, in rooms of seven shapes, each packed and opened after every move. Then 2,400 attics with three rafters close together, 480 with a fixed stock of paper, and a quarter of an hour at 60 frames a second. None panicked, and none of the attics that I opened was refused. In Chromium I tried touch, taps on a paused attic, a full wall, odd names on a full shelf, the same file twice, replacing an attic from a second tab and getting the old one back from a file, and storage that fills up twice. I broke no proved rule. I didn't try presses in two tabs at the same instant, a real GPU or a real touch screen.
 
 Every bug below was seen on the page. The window is 1280 by 800 unless it says otherwise, and places on the page are in pixels from the picture's top left corner.
 
@@ -21,7 +21,7 @@ Every bug below was seen on the page. The window is 1280 by 800 unless it says o
   Open `packing.pack(world.kept())` as a file, and carry on for a minute. Draw a rafter from (900, 100) to (1200, 100), on bare wall far from the others. Wait three minutes, and hold a draft at (950, 200) for two more.
 - *Right.* Nest 3's entrance has a way to the room's air, as README.md says. Nest 4 grows, and a draft on its cell frosts it and gets it wrapped, as SPEC.md says. The owner allowed a rare hole beside a hemmed-in nest's own entrance, and nest 4 is in the open.
 - *What it did.* Nest 3's entrance opens into a pocket, whose only way out is through nest 2's tunnel. Nest 4 stays one bare cell on a stalk, with no wall around it. It isn't cold even in the draft, and the caption is "The building is done. Blow a draft, or draw another rafter." Neither helps, and the fault is kept with the attic, so a class has to start again. With the draft stopped and the fourth rafter drawn at 200 seconds instead, that nest grows to 138 cells.
-- It's rare: 1 of the muddles, and 2 of the 2,400 attics with three nests. The other is seed 1102, with rafters (32, 31)–(39, 31), (22, 4)–(29, 4) and (54, 4)–(59, 4), and the draft at (7, 22) for 410 seconds.
+- It's rare: 1 of the muddles, and 2 of the 2,400 attics with three rafters. The other is seed 1102, with rafters (32, 31)–(39, 31), (22, 4)–(29, 4) and (54, 4)–(59, 4), and the draft at (7, 22) for 410 seconds.
 
 **2. Under a finger, the lens goes off the top of the picture.**
 - *Input.* A first visit on a touch screen of 1024 by 768. Choose *Lens*, and touch the top comb at (512, 100).
