@@ -53,3 +53,49 @@ These look deliberate, but could hurt a class.
 - **Storage that fills up a second time in one visit loses work without a word.** The warning is given once a visit, as was asked. I let keeping recover, filled the storage again, built for a minute, paused and reloaded. It went back from 1,508 arcs to 1,233, and said "Here is your attic, as you left it." Should it warn again once keeping has worked in between?
 - **An attic that can't be opened on coming back is written over within a second,** by the first nest. The page says that it couldn't be opened, but nothing can get it back. That matters if the site is ever rolled back, since the last closing note says that the previous version refuses today's attics.
 - **The lens calls a blue sheet "that red sheet",** if it was bitten while it was red. README.md says so. The red outline also tints what's left, so that it looks violet.
+
+## 2027-01-09, a second review, of commit e8c899b
+
+The code is the same as in the review above, whose bugs aren't repeated here.
+
+**What I tried.** First visits in 16 shapes of window, each left alone for half an hour. Then 900 random lessons, with drafts held for up to a minute a move, and in half of them rafters drawn close to an entrance. Each was opened after every move, and left to finish. None panicked, was refused, stayed cold, had a stuck wasp, or left a cell near the open air. On the built page, in Chromium with a software GPU, I tried sloping rafters, two fingers, a finger with a mouse, the keyboard at the picture's edge, a phone on its side, a forgotten tab and a shelf that can't be read. These all held:
+- A double click or double tap on *Remove* never answers its own question, even where *Remove it* comes up under the pointer.
+- When two tabs put an attic on the shelf at the same instant, none is lost. With the same name one of them is asked, and with one place left one is told that the shelf is full.
+- In a room that drafts have filled with nest, a frame takes 2 to 3 ms of the page's time, apart from the GPU's work.
+- Killing the browser after two and a half minutes of building lost about 35 seconds, which is within what README.md says.
+
+I didn't try a real GPU, a real touch screen or another browser. Every bug below was seen on the page. The window is 1280 by 800 unless it says otherwise, and places are in pixels from the picture's top left corner.
+
+### Bugs, worst first
+
+**1. No wasps come to a pitched roof, and the page says that an empty attic has no space.**
+- *Input.* *Start again*. Draw a rafter from (40, 500) to (640, 40), and another from there to (1240, 500), as a child would draw a roof.
+- *Right.* A swarm comes, and hangs a nest from the roof. SPEC.md has children "draw the rafters from which the nest will hang", and README.md says that "a swarm comes if there's space under it". Nearly the whole room is under these two.
+- *What it did.* Each stroke got "There's no space for a new nest there." A minute later there were still no wasps, and the caption was "Draw a rafter with space under it, and wasps will come." A level rafter from (540, 130) to (740, 130), under the same roof, then got a swarm at once.
+- It happens every time. In a test, a lone rafter up to (640, 40) got a nest from (40, 400), and none from (40, 450) or from any of five lower starts, down to (40, 700).
+
+**2. While one child has a finger on the picture, the buttons ignore everyone else's fingers.**
+- *Input.* A first visit on a touch screen of 1024 by 768. Hold a draft at (200, 250). With a second finger, tap *Pause*, the blue paper, *Lens* and *Shelf*.
+- *Right.* Each button works. README.md invites several children to touch at once, and the hint tells one of them to press to blow harder.
+- *What it did.* None of the four did anything, and nothing said why. Once the first finger was lifted, the same tap on *Pause* worked. So a teacher can't pause, and a child can't pick a color, until every hand is off the picture. A mouse still works. This was Chromium's emulated touch, so try it on a real tablet too.
+
+**3. A shelf that can't be read is said to be empty.**
+- *Input.* Put "Class 2B" on the shelf, and close it. Make IndexedDB fail, as if the browser had lost its connection to it. I forced that from the console, with `IDBDatabase.prototype.transaction = () => { throw new DOMException("Connection lost", "UnknownError") }`. Open the shelf.
+- *Right.* The page says that it can't read the shelf just now.
+- *What it did.* It said "There's nothing on the shelf yet.", with no warning, so a teacher would think that every class's attic had gone. With the fault taken away, "Class 2B" was listed again.
+
+**4. A rafter along the very top gets no swarm, with the whole room under it.**
+- *Input.* *Start again*, and Tab to the picture. Press Up until the pointer stops, which is where holding that key leaves it. Hold Space, press Right 15 times, and let go.
+- *Right.* A swarm comes, as in bug 1. In a test, a rafter that's one pixel lower gets a nest of the largest size.
+- *What it did.* It drew the rafter, and said "There's no space for a new nest there." The caption went on asking for a rafter with space under it.
+
+**5. A seventh rafter is told that there's no space "there", when there is.**
+- *Input.* *Start again*. Draw four rafters that are 60 wide at a height of 440, centered on 130, 390, 650 and 910. Draw (150, 20) to (250, 20), and (560, 20) to (620, 20), which makes six nests. Then draw (950, 40) to (1200, 40).
+- *Right.* No swarm comes, since README.md allows six nests, and the page gives that as the reason.
+- *What it did.* It said "There's no space for a new nest there." Without the sixth rafter, the same stroke gets a swarm. The words send a child to try somewhere else, where no nest can come either, and a rafter can't be taken down.
+
+### For the owner to decide
+These look deliberate, but could hurt a class.
+- **Closing the lesson's tab can throw the lesson away, if an older tab is behind it.** I left a first visit running, and opened a second tab in the same window. There I started again, built 1,649 arcs, paused, and closed it. That brought the old tab to the front, and I closed it a second later without touching its page. The next visit said "Here is your attic, as you left it.", and showed the old tab's 1,115 arcs. The lesson's attic was gone for good. That follows "changed last", since time passing counts as a change. Should a tab that's shown again wait, paused, if another has kept a newer attic?
+- **Once the building is done, the wasps ignore a child's sheet.** A first visit that's left alone gets there in under ten minutes. I then pinned a red sheet at (1100, 600), and a minute later it hadn't a bite out of it. README.md says, with no exception, "The wasps rush to it."
+- **A finger that's blowing a draft draws a rafter, if someone chooses *Rafter* meanwhile.** I slid a finger from (950, 200) to (1200, 220) with *Draft*, clicked *Rafter* with the mouse, and lifted the finger. That left a rafter along the whole slide, and a second nest. Mending bug 2 will let any child's tap do this. Should a press keep the tool that it began with?
