@@ -58,7 +58,7 @@ pub fn reachable(from: Spot, is_open: fn(Spot) -> Bool) -> Set<Int> {
   seen
 }
 
-fn expect_open_passages(world: World) {
+pub fn expect_open_passages(world: World) {
   cutaway = world.building.cutaway
   for nest, entrance in cutaway.entrances {
     inside = reachable(entrance, spot => cutaway.tiles[spot] == :hollow)
@@ -106,7 +106,7 @@ fn expect_true_arcs(world: World, before: World) {
 }
 
 // This asks nothing of the measured walls: the room's air only gets near a cell at its entrance.
-fn expect_covered_cells(world: World) {
+pub fn expect_covered_cells(world: World) {
   cutaway = world.building.cutaway
   corner = Spot((cutaway.floor - 1) * grid.side + 1)
   outside = reachable(corner, spot => cutaway.tiles[spot] == :air)

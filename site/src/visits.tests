@@ -94,6 +94,20 @@ pub fn Visit.tap(self, x: F64, y: F64) {
   @tab.pointer_up()
 }
 
+// Drags from one pixel of the picture to another, with the tool that's in hand.
+pub fn Visit.drag(self, from: (F64, F64), to: (F64, F64)) {
+  @tab.point_at(canvas, from.0, from.1)
+  @tab.pointer_down()
+  @tab.point_at(canvas, to.0, to.1)
+  @tab.pointer_up()
+}
+
+// It leaves a rafter in hand.
+pub fn Visit.start_again(self) {
+  @tab.click("Start again")
+  @tab.click("Empty the attic")
+}
+
 // Draws one frame, and leaves the twin as it is.
 pub fn Visit.draw(self) {
   @tab.set_gpu_drawing(true)
