@@ -2,6 +2,7 @@
 import shading { Vec2, vec2 }
 import test_tabs { css, wait }
 import ./art/stage
+import ./nest/rafter { Rafter }
 import ./play
 import ./visits { Visit, frame_time, tally_shown }
 import ./world { World, first_seed }
@@ -37,6 +38,86 @@ test "a nest of sixty cells hangs from a pitched roof within ten minutes, with a
   play.expect_covered_cells(world)
   play.expect_open_passages(world)
 }
+
+// ## Any rafter
+
+type Slope = Int where -50 <= it <= 50
+
+// A stroke that's centered on a place, and runs down to the right if its slope is positive.
+fn stroke(world: World, middle: Vec2, degrees: Slope, length: F32) -> Rafter? {
+  half = shading.direction(F32(degrees).to_radians()) * (length / 2)
+  world.sketch_rafter(middle - half, middle + half)
+}
+
+// The smallest nest is a ball that's 20 tiles across. This slides one up against the rafter from
+// straight below, and asks for two tiles to spare from the room's walls, since tiles are coarse.
+fn smallest_nest_fits(beam: Rafter, room: Vec2) -> Bool {
+  drop = (10 + rafter.half_thickness) * beam.length() / (beam.to.x - beam.from.x).abs()
+  any k in 0..=100 {
+    center = beam.from.mix(beam.to, F32(k) / 100) + vec2(0, drop)
+    13 <= center.x <= room.x - 13 and center.y <= room.y - 13
+  }
+}
+
+test "a swarm comes to any rafter up to fifty degrees that the smallest nest fits under" {
+  set_time_limit(3m)
+  (world, length) = (World.empty(each(0.6, 1.8), 1), F32(each(6, 30, 200)))
+  var fitting = 0
+  for degrees in -50..=50 by 10 {
+    for x in [0.02, 0.2, 0.5, 0.9] {
+      for y in [0.0, 0.1, 0.4, 0.6, 0.7] {
+        middle = vec2(F32(x), F32(y)) * world.size
+        beam = stroke(world, middle, degrees, length) else continue
+        if not smallest_nest_fits(beam, world.size) { continue }
+        var tried = copy world
+        expect (degrees, middle, tried.add_rafter(beam)) == (degrees, middle, true)
+        fitting += 1
+      }
+    }
+  }
+
+  expect fitting >= 40
+}
+
+test "a nest on any such rafter grows, is wrapped, and can be kept" (
+  degrees: Slope,
+  across: u8,
+  down: u8,
+  length: u8,
+) {
+  set_time_limit(3m)
+  var world = empty_attic(1)
+  middle = vec2(F32(across), F32(down) * 0.6) / 255 * world.size
+  beam = stroke(world, middle, degrees, 6 + F32(length) / 2) else return
+  if not world.add_rafter(beam) {
+    expect not smallest_nest_fits(beam, world.size)
+    return
+  }
+
+  expect_to_grow(world)
+}
+
+test "so does one on the steepest, however little space there is" {
+  set_time_limit(3m)
+  var world = empty_attic(1)
+  beam = stroke(world, vec2(57, each(10, 36)), each(-50, 50), each(6, 30)) else panic("no rafter")
+  expect world.add_rafter(beam)
+  expect_to_grow(world)
+}
+
+fn expect_to_grow(take world: World) {
+  for _ in 0..900 {
+    if world.is_finished() or world.building.nests.size > 1 { break }
+    world.step(1)
+  }
+
+  expect world.building.cell_count(0) >= world.building.nests[0].plot.most_cells() * 2 / 3
+  play.expect_covered_cells(world)
+  play.expect_open_passages(world)
+  expect world.kept().opened() is not none
+}
+
+// ## On the page
 
 test "a swarm comes at once to the first stroke of a roof" with test_tabs {
   set_time_limit(10m)
