@@ -105,9 +105,20 @@ test "so does one on the steepest, however little space there is" {
   expect_to_grow(world)
 }
 
+// The first stroke's nest is often at the very peak, where the second leaves little room beside it.
+test "so does one under a whole roof, of any pitch and size" {
+  set_time_limit(3m)
+  var world = empty_attic(1)
+  peak = vec2(640, 100)
+  side = shading.direction(F32(each(35, 42, 50)).to_radians()) * F32(each(300, 760))
+  expect draw(edit world, peak + side * vec2(-1, 1), peak)
+  draw(edit world, peak, peak + side)
+  expect_to_grow(world)
+}
+
 fn expect_to_grow(take world: World) {
   for _ in 0..900 {
-    if world.is_finished() or world.building.nests.size > 1 { break }
+    if world.is_finished() { break }
     world.step(1)
   }
 

@@ -148,9 +148,17 @@ test "a swarm comes to a child's rafter in an empty room, and hangs a nest from 
   expect world.building.cell_count(0) >= 5
 }
 
+test "a stroke along the very top of the room gets a nest" {
+  var world = World.empty(1.7, 1)
+  expect world.add_rafter(world.sketch_rafter(vec2(40, 0), vec2(70, 0)) else panic("no rafter"))
+  world.run_for(120)
+  expect world.building.cell_count(0) >= 5
+}
+
+// An old attic may have one.
 test "a rafter along the very top of the room doesn't stop the wasps for good" {
   var world = World.empty(1.7, 1)
-  world.add_rafter(world.sketch_rafter(vec2(10, 0), vec2(30, 0)) else panic("no rafter"))
+  world.add_rafter(Rafter { from: vec2(10, 0), to: vec2(30, 0) })
   world.run_for(30)
   expect world.add_rafter(Rafter { from: vec2(70, 10), to: vec2(90, 10) })
   world.run_for(120)

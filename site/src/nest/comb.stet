@@ -83,7 +83,7 @@ pub fn sites(cutaway: Cutaway, nest: Size, home: Plot, walls: [Wall]) -> List<Ce
   claim every cell in result { cell.nest == nest }
 
   heart = center_of(warmth.heart_of(cutaway, nest) else return [])
-  places = edges_of(combs_of(cutaway, nest), nest)
+  places = edges_of(cutaway, nest)
     .filter(cell => nest_length(cell, home.anchor, heart) < F32(home.radius) * 1.7)
     .filter(cell => not is_blocked(cutaway, cell))
   ranked = places
@@ -94,20 +94,25 @@ pub fn sites(cutaway: Cutaway, nest: Size, home: Plot, walls: [Wall]) -> List<Ce
   ranked.filter(site => site.0 < best.0 + 2).map(site => site.1)
 }
 
-// Both ends of each comb, and the start of a new one under the last.
-fn edges_of(combs: [Comb], nest: Size) -> List<Cell> {
+// Both ends of each comb, and the start of a new one under the last. That waits until the last has
+// four cells, unless there's no room for them, as under the peak of a roof.
+fn edges_of(cutaway: Cutaway, nest: Size) -> List<Cell> {
   claim every cell in result { cell.nest == nest }
 
-  var cells = combs.flat_map(
-    comb => [comb.left - 1, comb.right + 1].filter_map(x => cell_at(nest, x, comb.row))
-  )
-  if combs.last() is some(last) and last.right - last.left >= 3 {
+  combs = combs_of(cutaway, nest)
+  var cells = combs.flat_map(comb => comb.ends(nest))
+  if combs.last() is some(last)
+      and (last.right - last.left >= 3 or last.ends(nest).all(end => is_cramped(cutaway, end))) {
     if cell_at(nest, (last.left + last.right) / 2, last.row + comb_spacing) is some(cell) {
       cells.push(cell)
     }
   }
 
   cells
+}
+
+fn Comb.ends(self, nest: Size) -> List<Cell> {
+  [@left - 1, @right + 1].filter_map(x => cell_at(nest, x, @row))
 }
 
 // How long an egg-shaped nest would have to be to take in this cell. The egg hangs from the anchor
@@ -132,11 +137,15 @@ fn is_blocked(cutaway: Cutaway, cell: Cell) -> Bool {
   }
 
   is_over_floor
+    or is_cramped(cutaway, cell)
     or grid.around(cell.mouth(), elbow_room + 2).any(spot => is_taken(cutaway, cell, spot))
 }
 
+fn is_cramped(cutaway: Cutaway, cell: Cell) -> Bool {
+  room_for(cell).any(spot => cutaway.tiles[spot] is :wall | :wood)
+}
+
 fn is_taken(cutaway: Cutaway, cell: Cell, spot: Spot) -> Bool {
-  if cutaway.tiles[spot] is :wall | :wood { return grid.distance_squared(spot, cell.mouth()) <= 12 }
   if cutaway.tiles[spot] == :flyway { return true }
   if cutaway.signs[spot] is some(sign) and sign.nest != cell.nest { return true }
   porch = entrance.porch_at(cutaway, spot) else return false

@@ -30,12 +30,12 @@ pub fn best_under(beam: Rafter, cutaway: Cutaway, taken: [Plot]) -> Plot? {
 
   var best: Plot? = none, best_worth: F32 = -1000
   for anchor in anchors_under(beam, cutaway) {
-    // A rafter along the very top lies in the room's wall, and has no tile of its own.
+    // In an old attic, a rafter may lie in the room's wall, and have no tile of its own.
     if not is_under_wood(anchor, cutaway) { continue }
     off_center = (center_of(anchor) - beam.from.mix(beam.to, 0.5)).length() / 6
     for radius in (best_worth + off_center + 1).to_int_clamped(smallest, largest + 1)..=largest {
       wanted = Plot { anchor, radius }
-      if not wanted.is_free(cutaway, taken) { break }
+      if not wanted.is_free(beam, cutaway, taken) { break }
       (best, best_worth) = (wanted, F32(radius) - off_center)
     }
   }
@@ -60,14 +60,24 @@ fn anchors_under(beam: Rafter, cutaway: Cutaway) -> List<Spot> {
     )
 }
 
-// Wood may cut into the top of the ball, as a sloping rafter does, so long as the first cells fit.
-fn Plot.is_free(self, cutaway: Cutaway, taken: [Plot]) -> Bool {
+// Any wood may cut into the top of the ball, so long as the first cells fit. The roof that it hangs
+// from may cut in further, since the combs just grow away from that.
+fn Plot.is_free(self, beam: Rafter, cutaway: Cutaway, taken: [Plot]) -> Bool {
   shoulder = grid.row(@anchor) + @radius / 2
   nursery = grid.around(spot_under(center_of(@anchor) + vec2(0, 8)), 5)
   taken.all(other => (other.center() - @center()).length() > F32(other.radius + @radius) + 2)
-    and nursery.all(spot => cutaway.tiles[spot] == :air)
+    and nursery.all(spot => cutaway.tiles[spot] == :air or @is_roof(spot, beam, cutaway))
     and grid.around(spot_under(@center()), @radius).all(spot => {
-      cutaway.tiles[spot] == :air or (cutaway.tiles[spot] == :wood and grid.row(spot) < shoulder)
+      cutaway.tiles[spot] == :air
+        or (cutaway.tiles[spot] == :wood and grid.row(spot) < shoulder)
+        or @is_roof(spot, beam, cutaway)
     })
     and entrance.can_fly_out(cutaway, spot_under(@center()), [])
+}
+
+// The roof is any wood that's in line with the rafter or over it, so it may be several strokes.
+fn Plot.is_roof(self, spot: Spot, beam: Rafter, cutaway: Cutaway) -> Bool {
+  if cutaway.tiles[spot] != :wood or beam.is_too_steep() { return false }
+  (offset, run) = (center_of(spot) - center_of(@anchor), beam.to - beam.from)
+  offset.y < offset.x * run.y / run.x + 1
 }

@@ -8,9 +8,18 @@ import ./geometry { center_of, distance_to_line, spot_under }
 pub const half_thickness: F32 = 1.45
 const shortest: F32 = 4
 
+// The tangent of 50 degrees, rounded up.
+const steepest: F32 = 1.192
+
+// Any higher, and a rafter would lie wholly in the room's wall, where no nest could hang from it.
+const highest: F32 = 0.1
+
 pub data Rafter { from: Vec2, to: Vec2 }
 
 pub fn Rafter.length(self) -> F32 { (@to - @from).length() }
+
+// A nest can still hang from the lower end of such a rafter.
+pub fn Rafter.is_too_steep(self) -> Bool { abs(@to.y - @from.y) > abs(@to.x - @from.x) * steepest }
 
 // The distance to its outline, which is negative inside. The shader and the lens both use it.
 pub fn Rafter.outside(self, at: Vec2) -> F32 {
@@ -36,7 +45,8 @@ pub fn fitted(from: Vec2, to: Vec2, room: Vec2, cutaway: Cutaway) -> Rafter? {
       continue
     }
 
-    part = Rafter { from: start else at, to: at }
+    end = vec2(at.x, max(at.y, highest))
+    part = Rafter { from: start else end, to: end }
     start = part.from
     if part.length() >= (best?.length() else shortest) { best = part }
   }
