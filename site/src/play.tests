@@ -182,7 +182,7 @@ test "the rules hold through a muddle of rafters, sheets and drafts" {
 }
 
 // Refusing an attic that the wasps really built would lose a class its lesson.
-fn expect_to_open(world: World) {
+pub fn expect_to_open(world: World) {
   opened = world.kept().opened() else panic("an attic was refused")
   expect opened.building == world.building and opened.swarm.wasps == world.swarm.wasps
 }

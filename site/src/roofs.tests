@@ -15,11 +15,15 @@ const picture: Vec2 = vec2(1280, 714)
 
 pub fn empty_attic(seed: Int) -> World { World.empty(picture.x / picture.y, seed) }
 
+pub fn place_at(pixel: Vec2, world: World) -> Vec2 {
+  camera = stage.framing(world.size, picture.x / picture.y)
+  camera.top_left + pixel / picture * camera.size
+}
+
 // Draws a rafter from one pixel to another, and returns true if a swarm comes.
 pub fn draw(edit world: World, from: Vec2, to: Vec2) -> ignorable Bool {
-  camera = stage.framing(world.size, picture.x / picture.y)
-  ends = [from, to].map(pixel => camera.top_left + pixel / picture * camera.size)
-  world.add_rafter(world.sketch_rafter(ends[0], ends[1]) else panic("no rafter"))
+  beam = world.sketch_rafter(place_at(from, world), place_at(to, world)) else panic("no rafter")
+  world.add_rafter(beam)
 }
 
 test "a nest of sixty cells hangs from a pitched roof within ten minutes, with a wall and a way in" {
