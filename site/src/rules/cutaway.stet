@@ -3,6 +3,7 @@
 import ./grid { Spot, Tile, Tiles, are_neighbors, tile_count }
 import ./passage { Signs }
 import ./warmth { Chills }
+import ./way_out
 
 // A cell is two tiles deep, and opens downward onto its `door`.
 pub type Door = Int where 2 * grid.side <= it < tile_count
@@ -21,6 +22,8 @@ pub type Cutaway {
 }
   claim passage.are_true(@signs, @tiles, @entrances)
   claim is_open(@tiles, @entrances, @cells, @signs)
+  // Nothing that's built shuts in an entrance, whichever nest that belongs to.
+  claim every pub method { way_out.are_kept(old self, self) }
 
 // Every entrance is in the open air, and every cell is standing and has a sign at its door.
 fn is_open(tiles: Tiles, entrances: [Spot], cells: [Cell], signs: Signs) -> Bool {
