@@ -79,3 +79,12 @@ test "an attic that was kept with an entrance shut in opens, and a new nest grow
   expect world.laid_at.size == 1645
   expect_new_nest_to_thrive(edit world)
 }
+
+test "wherever a draft then has the wasps build, that attic can be kept again" {
+  set_time_limit(3m)
+  var world = packing.unpack(shut_in) else panic("refused")
+  world.draft.blow(vec2(each(5, 30, 70), each(20, 45)), 1)
+  pass(edit world, 200)
+  expect world.laid_at.size > 1645
+  play.expect_to_open(world)
+}

@@ -100,11 +100,13 @@ fn draw_rafter(edit world: World, from: Vec2, to: Vec2) -> Bool {
   }
 
   if world.add_rafter(beam) { return true }
-  toasts.show(if beam.is_too_steep() {
-    "That rafter is too steep for a nest."
-  } else {
-    "There's no space for a new nest there."
-  })
+  toasts.show(
+    if beam.is_too_steep() {
+      "That rafter is too steep for a nest."
+    } else {
+      "There's no space for a new nest there."
+    }
+  )
 
   true
 }

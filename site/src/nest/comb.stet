@@ -136,9 +136,13 @@ fn is_blocked(cutaway: Cutaway, cell: Cell) -> Bool {
     cutaway.tiles[grid.shifted(cell.door, 0, down) else cell.door] is :wall | :wood
   }
 
-  is_over_floor
-    or is_cramped(cutaway, cell)
-    or grid.around(cell.mouth(), elbow_room + 2).any(spot => is_taken(cutaway, cell, spot))
+  near = grid.around(cell.mouth(), elbow_room + 2)
+  if is_over_floor or is_cramped(cutaway, cell) or near.any(spot => is_taken(cutaway, cell, spot)) {
+    return true
+  }
+
+  near.any(spot => entrance.porch_at(cutaway, spot) == cell.nest)
+    and entrance.next_place(cutaway, cell.nest) is none
 }
 
 fn is_cramped(cutaway: Cutaway, cell: Cell) -> Bool {
@@ -148,6 +152,5 @@ fn is_cramped(cutaway: Cutaway, cell: Cell) -> Bool {
 fn is_taken(cutaway: Cutaway, cell: Cell, spot: Spot) -> Bool {
   if cutaway.tiles[spot] == :flyway { return true }
   if cutaway.signs[spot] is some(sign) and sign.nest != cell.nest { return true }
-  porch = entrance.porch_at(cutaway, spot) else return false
-  porch != cell.nest or entrance.next_place(cutaway, porch) is none
+  entrance.porch_at(cutaway, spot) is some(porch) and porch != cell.nest
 }

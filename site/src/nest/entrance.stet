@@ -1,8 +1,9 @@
 // A nest's entrance is at its bottom. As the paper comes down around it, it's drawn out into a
 // tunnel.
 import ../rules/cutaway { Cutaway }
-import ../rules/grid { Spot, Tile }
+import ../rules/grid { Spot }
 import ../rules/warmth
+import ../rules/way_out
 
 // Lengthens the nest's tunnel until `paper` won't be in front of it. It returns false if that can't
 // be done, or if the paper would be in the way of any entrance.
@@ -15,8 +16,7 @@ pub fn keep_clear(edit cutaway: Cutaway, nest: Size, paper: [Spot]) -> Bool {
   }
 
   filled = paper.filter(spot => cutaway.tiles[spot] == :air)
-  if filled.is_empty()
-      or cutaway.entrances.all(entrance => can_fly_out(cutaway, entrance, filled)) {
+  if filled.is_empty() or not cutaway.entrances.any(spot => is_blocked(cutaway, spot, filled)) {
     return true
   }
 
@@ -32,30 +32,16 @@ fn is_reserved(cutaway: Cutaway, spot: Spot, nest: Size) -> Bool {
     }
 }
 
-// Whether a wasp could get from a tile down to the crawl space, if the `filled` tiles were paper.
-// It can pass in front of a rafter. The way down is tried first, and that's nearly always enough.
-pub fn can_fly_out(cutaway: Cutaway, from: Spot, filled: [Spot]) -> Bool {
-  leads_out(cutaway, from, filled, tile => tile is :air | :flyway | :wood)
+// Whether paper has shut an entrance up in a pocket, or would on the `filled` tiles, so that there
+// isn't even a way through a nest. An attic with such an entrance can't be opened.
+pub fn is_walled_up(cutaway: Cutaway, entrance: Spot, filled: [Spot] = []) -> Bool {
+  not way_out.leads_out(cutaway, entrance, [:air, :flyway, :wood, :hollow, :comb], filled)
 }
 
-// Whether paper has shut an entrance up in a pocket.
-pub fn is_walled_up(cutaway: Cutaway, entrance: Spot) -> Bool {
-  not leads_out(cutaway, entrance, [], tile => tile is not :paper | :wall)
-}
-
-fn leads_out(cutaway: Cutaway, from: Spot, filled: [Spot], is_open: fn(Tile) -> Bool) -> Bool {
-  var seen = Set.of(filled), waiting: List<Spot> = [from]
-  while waiting.pop() is some(spot) {
-    if warmth.is_in_crawl_space(spot, cutaway) { return true }
-    for neighbor in grid.neighbors(spot) {
-      next = neighbor else continue
-      if not is_open(cutaway.tiles[next]) or seen.has(next) { continue }
-      seen.add(next)
-      waiting.push(next)
-    }
-  }
-
-  false
+// An entrance that an old version shut in only needs the way that it has, through a nest.
+fn is_blocked(cutaway: Cutaway, entrance: Spot, filled: [Spot]) -> Bool {
+  not way_out.can_fly_out(cutaway, entrance, filled)
+    and (way_out.can_fly_out(cutaway, entrance) or is_walled_up(cutaway, entrance, filled))
 }
 
 fn is_under(spot: Spot, entrance: Spot) -> Bool {
@@ -67,12 +53,17 @@ pub fn lengthen(edit cutaway: Cutaway, nest: Size) -> Bool {
   claim cutaway.cells == old cutaway.cells and cutaway.entrances.size == old cutaway.entrances.size
 
   next = next_place(cutaway, nest) else return false
-  entrance = cutaway.entrances[nest]
-  cutaway.tunnel(nest, [-1, 0, 1].filter_map(right => grid.shifted(entrance, right, 0)), next)
+  cutaway.tunnel(nest, next_stretch(cutaway, nest), next)
 }
 
-// The tunnel bends toward the middle of a lopsided nest, and stops short of anything in its way.
+fn next_stretch(cutaway: Cutaway, nest: Size) -> List<Spot> {
+  [-1, 0, 1].filter_map(right => grid.shifted(cutaway.entrances[nest], right, 0))
+}
+
+// The tunnel bends toward the middle of a lopsided nest. It stops short of anything in its way, and
+// of any entrance's last way out.
 pub fn next_place(cutaway: Cutaway, nest: Size) -> Spot? {
+  if way_out.is_cut_by(cutaway, next_stretch(cutaway, nest)) { return none }
   entrance = cutaway.entrances[nest]
   heart = warmth.heart_of(cutaway, nest) else entrance
   lean = ((grid.column(heart) - grid.column(entrance)) / 2).clamp(-1, 1)

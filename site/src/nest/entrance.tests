@@ -28,6 +28,29 @@ test "an entrance is walled up only when paper is all the way across" {
   var cutaway = room()
   for x in 1..38 { cutaway.fill(at(x, 20), :paper) }
   expect not is_walled_up(cutaway, at(20, 8))
-  cutaway.fill(at(38, 20), :paper)
-  expect is_walled_up(cutaway, at(20, 8))
+  expect is_walled_up(with_tile(cutaway, at(38, 20), :paper), at(20, 8))
+}
+
+// Only an attic that's opened can have a tile that shuts an entrance in.
+fn with_tile(cutaway: Cutaway, spot: Spot, tile: grid.Tile) -> Cutaway {
+  var kept = cutaway.kept()
+  kept.tiles[spot] = tile
+  kept.opened(40, 40) else panic("refused")
+}
+
+test "an entrance that's already shut in stops no paper, except what would wall it up" {
+  var open = room()
+  for x in 1..38 { open.fill(at(x, 20), :paper) }
+  var cutaway = with_tile(open, at(38, 20), :hollow)
+  expect keep_clear(edit cutaway, 0, [at(30, 19), at(30, 30)])
+  expect not keep_clear(edit cutaway, 0, [at(38, each(19, 21))])
+}
+
+test "a tunnel stops short of another entrance's last way out" {
+  var cutaway = room()
+  for y in 1..8 { cutaway.fill(at(20, y), :paper) }
+  for x in 1..19 { cutaway.fill(at(x, 14), :paper) }
+  for y in 9..14 { cutaway.fill(at(18, y), :paper) }
+  expect next_place(cutaway, 0) is none and not lengthen(edit cutaway, 0)
+  expect lengthen(edit cutaway, 1)
 }

@@ -3,7 +3,7 @@
 import shading { Vec2, vec2 }
 import ../rules/cutaway { Cutaway }
 import ../rules/grid { Spot }
-import ./entrance
+import ../rules/way_out
 import ./geometry { center_of, spot_under }
 import ./rafter { Rafter }
 
@@ -72,7 +72,7 @@ fn Plot.is_free(self, beam: Rafter, cutaway: Cutaway, taken: [Plot]) -> Bool {
         or (cutaway.tiles[spot] == :wood and grid.row(spot) < shoulder)
         or @is_roof(spot, beam, cutaway)
     })
-    and entrance.can_fly_out(cutaway, spot_under(@center()), [])
+    and way_out.can_fly_out(cutaway, spot_under(@center()))
 }
 
 // The roof is any wood that's in line with the rafter or over it, so it may be several strokes.

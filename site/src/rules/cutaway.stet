@@ -1,5 +1,5 @@
 // What fills each tile of the cutaway. Other modules can only change it through these methods, and
-// none of them will shut a cell off from its nest's entrance.
+// none of them will shut a cell off from its nest's entrance, or an entrance from the room.
 import ./grid { Spot, Tile, Tiles, are_neighbors, tile_count }
 import ./passage { Signs }
 import ./warmth { Chills }
@@ -81,16 +81,20 @@ pub fn Cutaway.way_to(self, goal: Spot) -> List<Spot> {
 
 // ## Building
 
-// Paper and rafters can only fill the open air, and never an entrance.
+// Paper and rafters can only fill the open air, and never an entrance. Nor can paper fill the last
+// way out from one.
 pub fn Cutaway.fill(edit self, spot: Spot, tile: Tile) {
-  spec is_free = (old @tiles)[spot] == :air and not (old @entrances).has(spot)
+  spec is_free = (old @tiles)[spot] == :air
+    and not (old @entrances).has(spot)
+    and (way_out.open_air.has(tile) or not way_out.is_cut_by(old self, [spot]))
   claim @tiles[spot] == (if is_free { tile } else { (old @tiles)[spot] })
   claim @cells == old @cells
 
-  if @tiles[spot] == :air and not @entrances.has(spot) { @tiles[spot] = tile }
+  if @tiles[spot] != :air or @entrances.has(spot) { return }
+  if way_out.open_air.has(tile) or not way_out.is_cut_by(self, [spot]) { @tiles[spot] = tile }
 }
 
-// Starts a nest that has no cells yet, unless its entrance wouldn't be in the open air.
+// Starts a nest that has no cells yet, unless its entrance wouldn't have a way out.
 pub fn Cutaway.found(edit self, entrance: Spot) -> Bool {
   claim @cells == old @cells
 
@@ -98,7 +102,7 @@ pub fn Cutaway.found(edit self, entrance: Spot) -> Bool {
 }
 
 // Hollows out `room`, and moves the nest's entrance. It returns false, and does neither, if that
-// would shut a cell in.
+// would shut in a cell or an entrance.
 pub fn Cutaway.tunnel(edit self, nest: Size, room: [Spot], entrance: Spot) -> Bool {
   require nest < @entrances.size
   claim @cells == old @cells
@@ -109,10 +113,11 @@ pub fn Cutaway.tunnel(edit self, nest: Size, room: [Spot], entrance: Spot) -> Bo
 }
 
 // Hollows out `room`, and hangs a cell there. It returns false, and does neither, if any of the
-// nest's cells is cold, if something is in the way, or if a cell would be shut in.
+// nest's cells is cold, if something is in the way, or if a cell or an entrance would be shut in.
 pub fn Cutaway.add_cell(edit self, cell: Cell, room: [Spot], chills: Chills) -> Bool {
   claim if warmth.has_cold_cell(old self, cell.nest, chills) { not result }
   claim if result { @cells == old @cells + [cell] } else { identical(self, old self) }
+  claim @entrances == old @entrances
 
   if warmth.has_cold_cell(self, cell.nest, chills) { return false }
   var tiles = hollowed(@tiles, room, @entrances)
@@ -122,17 +127,33 @@ pub fn Cutaway.add_cell(edit self, cell: Cell, room: [Spot], chills: Chills) -> 
   @remodel(tiles, @entrances, @cells + [cell])
 }
 
-// Takes up a new plan, but only if it leaves a way to every cell.
+// Takes up a new plan, but only if it leaves a way to every cell, and shuts in no entrance.
 fn Cutaway.remodel(
   edit self,
   take tiles: Tiles,
   take entrances: List<Spot>,
   take cells: List<Cell>,
 ) -> Bool {
-  signs = passage.post_signs(tiles, entrances)
-  if not is_open(tiles, entrances, cells, signs) { return false }
-  self = Cutaway { floor: @floor, tiles, entrances, cells, signs }
+  plan = signposted(@floor, tiles, entrances, cells) else return false
+  for nest, entrance in plan.entrances {
+    if way_out.can_fly_out(plan, entrance) { continue }
+    if way_out.can_fly_out(self, @entrances.get(nest) else return false) { return false }
+  }
+
+  self = plan
   true
+}
+
+// It's none unless there's a way to every cell.
+fn signposted(
+  floor: Int,
+  take tiles: Tiles,
+  take entrances: List<Spot>,
+  take cells: List<Cell>,
+) -> Cutaway? {
+  signs = passage.post_signs(tiles, entrances)
+  if not is_open(tiles, entrances, cells, signs) { return none }
+  Cutaway { floor, tiles, entrances, cells, signs }
 }
 
 fn hollowed(take tiles: Tiles, room: [Spot], entrances: [Spot]) -> Tiles {
@@ -151,17 +172,17 @@ pub data Kept { tiles: Tiles, entrances: List<Spot>, cells: List<Cell> }
 pub fn Cutaway.kept(self) -> Kept { Kept { tiles: @tiles, entrances: @entrances, cells: @cells } }
 
 // It's none unless it has the walls of a room of this size, its combs are just its cells, and
-// there's a way to each of them.
+// there's a way to each of them. An old version may have shut in an entrance, and that's let be.
 pub fn Kept.opened(self, width: Int, height: Int) -> Cutaway? {
   claim if result is some(cutaway) { identical(cutaway.kept(), self) }
 
-  var cutaway = Cutaway(width, height)
-  if any spot, tile in @tiles { (tile == :wall) != (cutaway.tiles[spot] == :wall) } { return none }
+  empty = Cutaway(width, height)
+  if any spot, tile in @tiles { (tile == :wall) != (empty.tiles[spot] == :wall) } { return none }
 
   combs = Set.of(@cells.flat_map(cell => [cell.top(), cell.mouth()]))
   if combs.size != 2 * @cells.size or combs.size != @tiles.count(tile => tile == :comb) {
     return none
   }
 
-  if cutaway.remodel(@tiles, @entrances, @cells) { cutaway } else { none }
+  signposted(empty.floor, @tiles, @entrances, @cells)
 }

@@ -50,6 +50,23 @@ test "a cell can't be reached through another nest's entrance" {
   expect not cutaway.add_cell(Cell { nest: 1, door: Door(at(10, 12)) }, [], mild)
 }
 
+test "neither paper, a tunnel nor a cell can take the last way out, though a rafter can cross it" {
+  var cutaway = shaft()
+  for x in 1..39 { cutaway.fill(at(x, 30), :paper) }
+  gap = at(38, 30)
+  expect cutaway.tiles[gap] == :air
+  expect not cutaway.tunnel(0, [gap], at(10, 20))
+  expect not cutaway.add_cell(cell_at(10, 12), [gap], mild)
+  cutaway.fill(gap, :wood)
+  expect cutaway.tiles[gap] == :wood and cutaway.add_cell(cell_at(10, 12), [], mild)
+}
+
+test "no nest is founded in a pocket" {
+  var cutaway = Cutaway(40, 40)
+  for x in 1..39 { cutaway.fill(at(x, 30), :paper) }
+  expect not cutaway.found(at(10, 20)) and cutaway.found(at(10, 31))
+}
+
 fn shaft_with_cell() -> Cutaway {
   var cutaway = shaft()
   expect cutaway.add_cell(cell_at(10, 12), [], mild)

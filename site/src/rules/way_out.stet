@@ -6,6 +6,8 @@ import ./warmth
 // A wasp can fly in front of a rafter, but not through a nest.
 pub const open_air: List<Tile> = [:air, :flyway, :wood]
 
+// ## The rule
+
 // Every entrance has a way out, unless it had none before, as in an attic from an old version.
 pub spec fn are_kept(before: Cutaway, after: Cutaway) -> Bool {
   every nest, entrance in after.entrances {
@@ -14,17 +16,141 @@ pub spec fn are_kept(before: Cutaway, after: Cutaway) -> Bool {
   }
 }
 
+spec data Way { spots: List<Spot> }
+
 // Whether there's a way over `open` kinds of tile that goes round the `filled` tiles.
 pub spec fn has_way(cutaway: Cutaway, from: Spot, open: [Tile], filled: [Spot]) -> Bool {
-  any way: List<Spot> {
-    way.first() == from
-      and is_walk(way, cutaway, open, filled)
-      and warmth.is_in_crawl_space(way[way.size - 1], cutaway)
+  any way: Way {
+    is_walk(way.spots, cutaway, from, open, filled)
+      and warmth.is_in_crawl_space(way.spots[way.spots.size - 1], cutaway)
   }
 }
 
-spec fn is_walk(way: [Spot], cutaway: Cutaway, open: [Tile], filled: [Spot]) -> Bool {
-  every k in 1..way.size {
-    are_neighbors(way[k - 1], way[k]) and open.has(cutaway.tiles[way[k]]) and not filled.has(way[k])
+spec fn is_walk(spots: [Spot], cutaway: Cutaway, from: Spot, open: [Tile], filled: [Spot]) -> Bool {
+  spots.first() == from
+    and every k in 1..spots.size { can_step(spots[k - 1], spots[k], cutaway, open, filled) }
+}
+
+spec fn can_step(from: Spot, to: Spot, cutaway: Cutaway, open: [Tile], filled: [Spot]) -> Bool {
+  are_neighbors(from, to) and open.has(cutaway.tiles[to]) and not filled.has(to)
+}
+
+// ## Checking it
+
+pub fn can_fly_out(cutaway: Cutaway, from: Spot, filled: [Spot] = []) -> Bool {
+  leads_out(cutaway, from, open_air, filled)
+}
+
+// Whether building on the `filled` tiles would take an entrance's last way out.
+pub fn is_cut_by(cutaway: Cutaway, filled: [Spot]) -> Bool {
+  cutaway.entrances.any(
+    entrance => not can_fly_out(cutaway, entrance, filled) and can_fly_out(cutaway, entrance)
+  )
+}
+
+// The way down is tried first, and that's nearly always enough.
+pub fn leads_out(cutaway: Cutaway, from: Spot, open: [Tile], filled: [Spot]) -> Bool {
+  claim result == has_way(cutaway, from, open, filled)
+
+  var seen = Set.of([from]), waiting: List<Spot> = [from]
+  proof ends_at(Way { spots: [from] }, from, cutaway, from, open, filled)
+  while waiting.pop() is some(spot) {
+    invariant seen.has(from)
+    invariant every next in waiting { reaches(next, cutaway, from, open, filled) }
+    invariant every done in seen {
+      waiting.has(done) or is_explored(done, seen, cutaway, open, filled)
+    }
+
+    if warmth.is_in_crawl_space(spot, cutaway) { return true }
+    for index, neighbor in grid.neighbors(spot) {
+      invariant seen.has(from)
+      invariant every next in waiting { reaches(next, cutaway, from, open, filled) }
+      invariant every done in seen {
+        done == spot or waiting.has(done) or is_explored(done, seen, cutaway, open, filled)
+      }
+
+      invariant every k in 0..index {
+        if grid.neighbors(spot)[k] is some(next) and can_step(spot, next, cutaway, open, filled) {
+          seen.has(next)
+        }
+      }
+
+      next = neighbor else continue
+      if not open.has(cutaway.tiles[next]) or seen.has(next) or filled.has(next) { continue }
+      proof goes_on(spot, next, cutaway, from, open, filled)
+      seen.add(next)
+      waiting.push(next)
+    }
+  }
+
+  prove every way: Way {
+    if is_walk(way.spots, cutaway, from, open, filled) { seen.has(way.spots[way.spots.size - 1]) }
+  } by {
+    stays_inside(way.spots, way.spots.size - 1, seen, cutaway, from, open, filled)
+  }
+
+  false
+}
+
+// ## Why the search is right
+
+spec fn reaches(to: Spot, cutaway: Cutaway, from: Spot, open: [Tile], filled: [Spot]) -> Bool {
+  any way: Way {
+    is_walk(way.spots, cutaway, from, open, filled) and way.spots.last() == to
+  }
+}
+
+spec fn is_explored(
+  spot: Spot,
+  seen: Set<Spot>,
+  cutaway: Cutaway,
+  open: [Tile],
+  filled: [Spot],
+) -> Bool {
+  not warmth.is_in_crawl_space(spot, cutaway) and every next: Spot {
+    if can_step(spot, next, cutaway, open, filled) { seen.has(next) }
+  }
+}
+
+proof fn goes_on(
+  spot: Spot,
+  next: Spot,
+  cutaway: Cutaway,
+  from: Spot,
+  open: [Tile],
+  filled: [Spot],
+) {
+  require reaches(spot, cutaway, from, open, filled) and can_step(spot, next, cutaway, open, filled)
+  claim reaches(next, cutaway, from, open, filled)
+
+  prove every way: Way {
+    if is_walk(way.spots, cutaway, from, open, filled) and way.spots.last() == spot {
+      reaches(next, cutaway, from, open, filled)
+    }
+  } by {
+    ends_at(Way { spots: way.spots + [next] }, next, cutaway, from, open, filled)
+  }
+}
+
+proof fn ends_at(way: Way, to: Spot, cutaway: Cutaway, from: Spot, open: [Tile], filled: [Spot]) {
+  require is_walk(way.spots, cutaway, from, open, filled) and way.spots.last() == to
+  claim reaches(to, cutaway, from, open, filled)
+}
+
+proof fn stays_inside(
+  spots: [Spot],
+  steps: Int,
+  seen: Set<Spot>,
+  cutaway: Cutaway,
+  from: Spot,
+  open: [Tile],
+  filled: [Spot],
+) {
+  require is_walk(spots, cutaway, from, open, filled) and 0 <= steps < spots.size
+  require seen.has(from) and every spot in seen { is_explored(spot, seen, cutaway, open, filled) }
+  claim seen.has(spots[steps])
+
+  if steps > 0 {
+    stays_inside(spots, steps - 1, seen, cutaway, from, open, filled)
   }
 }
