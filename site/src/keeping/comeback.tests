@@ -152,6 +152,60 @@ test "of two tabs' attics, the one that was changed last comes back, whichever i
   expect kept_in(second.tab).board.last()?.is_treat == true
 }
 
+// It leaves an older tab running, and returns that and the lesson's last tally.
+fn lesson_in_second_tab(hides_first: Bool) -> (Visit, Text) {
+  first = Visit(first_seed)
+  wait(20s)
+  if hides_first { first.tab.hide() }
+  lesson = Visit(first_seed)
+  lesson.start_again()
+  lesson.drag((300.0, 150.0), (900.0, 150.0))
+  wait(2m)
+  lesson.tab.click("Pause")
+  wait(1s)
+  tally = tally_shown(lesson.tab)
+  lesson.tab.close()
+  if hides_first { first.tab.show() }
+  first.point_at(first.place_at(200.0, 300.0))
+  (first, tally)
+}
+
+test "a lesson comes back, though an older tab was left running and was closed after it" {
+  set_time_limit(10m)
+  (first, tally) = lesson_in_second_tab(each(true, false))
+  arcs = arcs_shown(first.tab)
+  wait(10s)
+  expect arcs_shown(first.tab) > arcs > 1100
+  first.tab.close()
+
+  next = Visit(first_seed)
+  wait(1s)
+  expect is_welcoming(next.tab) and tally_shown(next.tab) == tally
+}
+
+test "the older tab's attic comes back if it's touched, with the time that has passed since" {
+  set_time_limit(10m)
+  (first, _) = lesson_in_second_tab(true)
+  first.tab.click("Violet paper")
+  first.tap(300.0, 600.0)
+  wait(10s)
+  first.tab.close()
+
+  attic = kept_in(Visit(first_seed).tab)
+  sheet = attic.board.find_where(pinned => pinned.is_treat) else panic("no sheet")
+  expect attic.building.ledger.sheets[sheet].dye == :violet and attic.laid_at.size > 1100
+  expect attic.time - attic.board[sheet].since >= 9.5
+}
+
+test "a lone tab is kept though nobody touches it" {
+  set_time_limit(10m)
+  visit = Visit(first_seed)
+  wait(1m)
+  expect kept_in(visit.tab).time >= visit.twin.time + 55.0
+  visit.reload()
+  expect is_welcoming(visit.tab) and kept_in(visit.tab).time >= visit.twin.time + 59.5
+}
+
 test "a change that couldn't be kept at the time doesn't later replace another tab's newer one" {
   set_time_limit(10m)
   first = Visit(first_seed)
