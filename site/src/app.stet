@@ -66,7 +66,7 @@ task play {
   loop {
     frame = await next_frame_or_leaving()
     graphics.resize_to_display(canvas, most_pixels)
-    if hands.apply(edit world, aspect_of(canvas)) { comeback.note_change() }
+    if hands.apply(edit world, aspect_of(canvas)) { comeback.note_touch() }
     comeback.keep_up(world, if frame is none { 0 } else { hands.pace() })
 
     now = frame else continue
@@ -75,7 +75,7 @@ task play {
     if @has_gpu != true { continue }
 
     world.step(seconds)
-    if seconds > 0 { comeback.note_change() }
+    if seconds > 0 { comeback.note_time_passing() }
     camera = stage.framing(world.size, aspect_of(canvas))
     look = hands.look(world, camera)
     picture.draw(world, look, canvas)

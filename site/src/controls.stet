@@ -13,7 +13,8 @@ pub table Tool | label: Str | hint: Str {
 // Here a place runs from (0, 0) to (1, 1) across the picture.
 pub data Pointer { id: Int, at: Vec2, is_finger: Bool, pressed_at: Vec2? = none }
 
-// Something for the world to do on the next frame.
+// Something for the world to do on the next frame. A `touch` asks for nothing, but shows that a
+// person is using this tab's attic.
 pub type Request =
   | paper(dye: Dye, at: Vec2)
   | rafter(from: Vec2, to: Vec2)
@@ -21,6 +22,7 @@ pub type Request =
   | first_nest
   | open(World)
   | show_shelf
+  | touch
 
 pub var tool = Tool.draft
 pub var dye = Dye.red
@@ -47,7 +49,7 @@ pub fn choose_tool(chosen: Tool) { @tool = chosen }
 pub fn choose_dye(chosen: Dye) { (@tool, @dye) = (:paper, chosen) }
 pub fn toggle_cut() { @is_cut_open = not @is_cut_open }
 pub fn toggle_passage() { @shows_passage = not @shows_passage }
-pub fn toggle_pause() { (@is_paused, @is_welcoming) = (not @is_paused, false) }
+pub fn toggle_pause() { if @is_paused { carry_on() } else { @is_paused = true } }
 pub fn toggle_speed() { @is_fast = not @is_fast }
 pub fn toggle_restocking() { @is_restocked = not @is_restocked }
 pub fn ask_for_shelf() { @requests.push(:show_shelf) }
@@ -58,7 +60,10 @@ pub fn welcome(attic: World) {
   (@is_paused, @is_welcoming, @is_restocked) = (true, true, attic.is_restocked)
 }
 
-pub fn carry_on() { (@is_paused, @is_welcoming) = (false, false) }
+pub fn carry_on() {
+  (@is_paused, @is_welcoming) = (false, false)
+  @requests.push(:touch)
+}
 
 pub fn open(take attic: World) {
   welcome(attic)
@@ -97,6 +102,7 @@ pub fn pointer_of(event: PointerEvent) -> Pointer {
 pub fn press(pointer: Pointer) {
   put(Pointer { ..pointer, pressed_at: pointer.at })
   if @tool == :paper { @requests.push(:paper(@dye, pointer.at)) }
+  if @tool == :draft { @requests.push(:touch) }
 }
 
 pub fn move(pointer: Pointer) {
@@ -105,8 +111,9 @@ pub fn move(pointer: Pointer) {
 
 // A mouse is still there when it's let go, and a finger isn't.
 pub fn release(pointer: Pointer) {
-  if @tool == :rafter and pressed_at(pointer.id) is some(from) {
-    @requests.push(:rafter(from, pointer.at))
+  if pressed_at(pointer.id) is some(from) {
+    if @tool == :rafter { @requests.push(:rafter(from, pointer.at)) }
+    if @tool == :draft { @requests.push(:touch) }
   }
 
   if pointer.is_finger { leave(pointer.id) } else { put(Pointer { ..pointer, pressed_at: none }) }

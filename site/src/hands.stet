@@ -21,12 +21,12 @@ pub fn pace() -> Size {
   if controls.is_fast { fast_pace } else { 1 }
 }
 
-// Returns true if the attic was changed by hand. A draft only changes it as time passes.
+// Returns true if a person has touched the attic.
 pub fn apply(edit world: World, aspect: F32) -> Bool {
-  var is_changed = world.is_restocked != controls.is_restocked
+  var is_touched = world.is_restocked != controls.is_restocked
   world.is_restocked = controls.is_restocked
   for request in controls.requests {
-    if carry_out(request, edit world, aspect) { is_changed = true }
+    if carry_out(request, edit world, aspect) { is_touched = true }
     world.is_restocked = controls.is_restocked
   }
 
@@ -34,7 +34,7 @@ pub fn apply(edit world: World, aspect: F32) -> Bool {
 
   // Pointing at a paused attic doesn't change it, so its lingering chill stays where it was.
   if pace() > 0 { aim_draft(edit world, stage.framing(world.size, aspect)) }
-  is_changed
+  is_touched
 }
 
 fn aim_draft(edit world: World, camera: Camera2d) {
@@ -48,7 +48,7 @@ fn aim_draft(edit world: World, camera: Camera2d) {
   }
 }
 
-// Returns false if the attic is as it was.
+// Returns false if it leaves the attic untouched.
 fn carry_out(request: Request, edit world: World, aspect: F32) -> Bool {
   camera = stage.framing(world.size, aspect)
   match request {
@@ -57,6 +57,7 @@ fn carry_out(request: Request, edit world: World, aspect: F32) -> Bool {
     :empty_room => world = World.empty(aspect, Random.below(1_000_000))
     :first_nest => world = World.furnished(aspect, first_seed)
     :open(attic) => world = attic
+    :touch => {}
     :show_shelf => {
       shelving.show(world)
       return false

@@ -2,7 +2,7 @@
 // world, asks it where things are, and looks for them there.
 import math
 import shading { Camera2d, Vec2, vec2 }
-import test_tabs { BoundingBox, BrowserTab, TestColor, css, open_blank_tab, wait }
+import test_tabs { BoundingBox, BrowserTab, TestColor, css, open_blank_tab, role, wait }
 import ./art/stage
 import ./nest/geometry { center_of }
 import ./rules/grid
@@ -213,7 +213,10 @@ pub fn arcs_shown(tab: BrowserTab) -> Int {
 
 pub fn tally_shown(tab: BrowserTab) -> Text { tab.texts(css(".tally"))[0] }
 
-pub fn is_paused(tab: BrowserTab) -> Bool { tab.attribute("Pause", "aria-pressed") == "true" }
+// A mouse that rests on it brings up a tooltip with the same word.
+pub const pause_button = role(:button, "Pause")
+
+pub fn is_paused(tab: BrowserTab) -> Bool { tab.attribute(pause_button, "aria-pressed") == "true" }
 
 // Whether it's paused, with the notice. The notice and its button never show apart.
 pub fn is_welcoming(tab: BrowserTab) -> Bool {

@@ -8,8 +8,9 @@ import ./packing
 
 pub const attic_key = "attic"
 
-// When that attic was last changed, in milliseconds, which is how two tabs settle whose is newer.
-pub const changed_key = "attic changed at"
+// When a person last touched that attic, in milliseconds, which is how two tabs settle whose is
+// kept. It's missing if nobody has.
+pub const touched_key = "attic touched at"
 
 // A running attic is kept this often, in its own time, so fast forward keeps it more often.
 const gap = 3s
@@ -19,12 +20,16 @@ const time_to_read = 15s
 
 // It's none on a first visit, or if what was kept is damaged.
 pub fn last_attic() -> World? {
-  text = Storage.get(:local, attic_key) else return none
-  if codec.from_base64(text) is some(packed) and packing.unpack(packed) is some(attic) {
-    return attic
+  if Storage.get(:local, attic_key) is some(text) {
+    if codec.from_base64(text) is some(packed) and packing.unpack(packed) is some(attic) {
+      return attic
+    }
+
+    toasts.show("The last attic couldn't be opened.", kind: :warning, duration: time_to_read)
   }
 
-  toasts.show("The last attic couldn't be opened.", kind: :warning, duration: time_to_read)
+  // The touch of an attic that's lost mustn't stop the next one being kept.
+  _ = Storage.set(:local, touched_key, none)
   none
 }
 
@@ -36,16 +41,24 @@ pub fn say_it_cannot_keep() {
   )
 }
 
-// A tab numbers its own changes, since several may come in one millisecond.
-data Change { number: Int, at: Moment }
+// A tab numbers its own changes. `touched_at` is when a person last touched its attic, if ever.
+data Change { number: Int, touched_at: Moment? }
 
 var latest: Change? = none
 var last_kept: Change? = none
 var last_refused: Change? = none
 var tried_at: MonotonicTime? = none
 
-pub fn note_change() {
-  @latest = Change { number: (@latest?.number else 0) + 1, at: Clock.now() }
+pub fn note_time_passing() { note_change(@latest?.touched_at) }
+
+// A touch counts as later than the one that's kept, even if the clock has been put back since.
+pub fn note_touch() {
+  now = Clock.now()
+  note_change(if kept_touch() is some(kept) and kept >= now { kept + 1ms } else { now })
+}
+
+fn note_change(touched_at: Moment?) {
+  @latest = Change { number: (@latest?.number else 0) + 1, touched_at }
 }
 
 // Keeps the attic if it has changed, and it's time to. `pace` is 0 if it's standing still, or the
@@ -73,10 +86,10 @@ action keep_aside(kept: Kept, change: Change) {
 fn text_of(kept: Kept) -> Text { codec.base64(packing.pack(kept)) }
 
 fn store(text: Str, change: Change) {
+  touch: Text? = change.touched_at.map(at => "{at.ms()}")
   if is_out_of_date(change) {
     @last_kept = change
-  } else if Storage.set(:local, attic_key, text) {
-    _ = Storage.set(:local, changed_key, "{change.at.ms()}")
+  } else if Storage.set(:local, attic_key, text) and Storage.set(:local, touched_key, touch) {
     @last_kept = change
   } else {
     if @last_refused is none { say_it_cannot_keep() }
@@ -84,9 +97,13 @@ fn store(text: Str, change: Change) {
   }
 }
 
-// Whether another tab has kept a later change. A time that's still to come is from a clock that was
-// wrong, and mustn't stop all keeping.
+// Whether another tab has kept an attic that was touched since this one was.
 fn is_out_of_date(change: Change) -> Bool {
-  theirs = Storage.get(:local, changed_key)?.to_int() else return false
-  change.at.ms() < theirs <= Clock.now().ms()
+  theirs = kept_touch() else return false
+  mine = change.touched_at else return true
+  mine < theirs
+}
+
+fn kept_touch() -> Moment? {
+  Moment.checked_from_ms(try Storage.get(:local, touched_key)?.to_int())
 }

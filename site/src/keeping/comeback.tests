@@ -136,7 +136,7 @@ test "the tool and the other switches aren't kept, and starting again unpauses a
   expect is_paused(tab) and not is_welcoming(tab)
 }
 
-test "of two tabs' attics, the one that was changed last comes back, whichever is closed last" {
+test "of two tabs' attics, the one that was touched last comes back, whichever is closed last" {
   set_time_limit(10m)
   first = Visit(first_seed)
   wait(2s)
@@ -228,10 +228,34 @@ test "a clock that was once wrong doesn't stop the attic being kept" {
   set_time_limit(10m)
   visit = Visit(first_seed)
   wait(1s)
-  visit.tab.store(:local, changed_key, each("99999999999999", "soon"))
+  visit.tab.store(:local, touched_key, each("99999999999999", "soon"))
+  visit.reload()
+  visit.tab.click("Carry on")
   before = kept_in(visit.tab).time
   wait(4s)
   expect kept_in(visit.tab).time > before
+}
+
+test "nor does it let a tab that's left running replace an attic that was touched in another" {
+  set_time_limit(10m)
+  visit = Visit(first_seed)
+  wait(1s)
+  visit.tab.store(:local, touched_key, "99999999999999")
+  before = kept_in(visit.tab).time
+  wait(4s)
+  expect kept_in(visit.tab).time == before
+}
+
+test "the first nest is kept, untouched, in place of a touched attic that's gone or damaged" {
+  set_time_limit(10m)
+  visit = Visit(first_seed)
+  visit.start_again()
+  visit.tab.click("Pause")
+  wait(1s)
+  visit.tab.store(:local, attic_key, each(none, some("eggs")))
+  visit.reload()
+  wait(1s)
+  expect kept_in(visit.tab).laid_at.size >= 1100
 }
 
 test "a browser that's full says so once, holds what it had, and keeps the attic when it can" {

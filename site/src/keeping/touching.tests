@@ -1,7 +1,7 @@
 // Whatever is done in two tabs, the attic that's kept is the one that a person touched last.
 import random
 import test_tabs { wait }
-import ../visits { Visit, is_paused }
+import ../visits { Visit, is_paused, pause_button }
 import ../world { first_seed }
 import ./comeback { kept_in }
 import ./shelving { open_by, show_shelf }
@@ -11,6 +11,7 @@ with test_tabs
 table Act         | is_touch: Bool {
   unpause         | true
   press_draft     | true
+  lift_draft      | true
   press_paused    | true
   pin_sheet       | true
   change_color    | true
@@ -31,15 +32,20 @@ table Act         | is_touch: Bool {
 
 // What has to be done first, which may itself be a touch.
 fn prepare(act: Act, visit: Visit) {
-  if is_paused(visit.tab) != (act is :unpause | :press_paused) { visit.tab.click("Pause") }
+  // The tabs share a window, and a new room takes its shape.
+  visit.tab.resize(visit.box.width.to_int_clamped(), 800)
+  if is_paused(visit.tab) != (act is :unpause | :press_paused) { visit.tab.click(pause_button) }
   if act == :change_color { tap_with("Red paper", visit) }
+  if act == :lift_draft { hold_draft(visit) }
 }
 
 fn perform(act: Act, visit: Visit) {
   tab = visit.tab
   match act {
-    :unpause | :pause => tab.click("Pause")
-    :press_draft | :press_paused => tap_with("Draft", visit)
+    :unpause | :pause => tab.click(pause_button)
+    :press_draft => hold_draft(visit)
+    :lift_draft => tab.finger_up()
+    :press_paused => tap_with("Draft", visit)
     :pin_sheet => tap_with("Green paper", visit)
     :change_color => tap_with("Blue paper", visit)
     :draw_rafter => {
@@ -73,11 +79,16 @@ fn perform(act: Act, visit: Visit) {
       tab.click("Close")
     }
     :come_back => {
-      third = Visit(first_seed, width: 700)
+      third = Visit(first_seed)
       wait(1s)
       third.tab.close()
     }
   }
+}
+
+fn hold_draft(visit: Visit) {
+  visit.tab.click("Draft")
+  visit.touch(1, visit.place_at(120.0, 560.0))
 }
 
 fn tap_with(tool: Str, visit: Visit) {
@@ -90,16 +101,18 @@ test "a touch makes a tab's attic the one that's kept, and nothing else does" {
   set_time_limit(10m)
   first = Visit(first_seed)
   wait(1s)
-  second = Visit(first_seed, width: 900, height: 1024)
+  second = Visit(first_seed, width: 1000)
   second.start_again()
+  wait(1s)
+  expect first.twin.size != second.twin.size
   var rng = random.new(1), acts = Act.all.map(act => act)
   rng.shuffle(edit acts)
   for act in acts {
     (mine, other) = if rng.chance(0.5) { (first, second) } else { (second, first) }
     prepare(act, mine)
     wait(500ms)
-    if not is_paused(other.tab) { other.tab.click("Pause") }
-    other.tab.click("Pause")
+    if not is_paused(other.tab) { other.tab.click(pause_button) }
+    other.tab.click(pause_button)
     wait(500ms)
 
     perform(act, mine)
@@ -110,5 +123,6 @@ test "a touch makes a tab's attic the one that's kept, and nothing else does" {
     after = kept_in(last.tab)
     expect (act, before.size, after.size) == (act, last.twin.size, last.twin.size)
     expect (act, after.time > before.time) == (act, not is_paused(last.tab))
+    if act == :press_draft { mine.tab.finger_up() }
   }
 }
