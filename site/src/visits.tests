@@ -16,8 +16,15 @@ pub const frame_time = 250ms
 pub data Visit { tab: BrowserTab, twin: World, box: BoundingBox, camera: Camera2d }
 
 // Visits that name the same browser share what it has kept.
-pub fn Visit.new(seed: Int, width: Int = 1280, height: Int = 800, browser: Str = "tab") -> Visit {
+pub fn Visit.new(
+  seed: Int,
+  width: Int = 1280,
+  height: Int = 800,
+  browser: Str = "tab",
+  has_touch_screen: Bool = false,
+) -> Visit {
   tab = open_blank_tab(browser: browser)
+  if has_touch_screen { tab.add_touch_screen() }
   tab.add_gpu()
   tab.resize(width, height)
   tab.set_frame_rate(4)
