@@ -1,6 +1,8 @@
 // Several people share one touch screen, and none gets in another's way.
-import test_tabs { BrowserTab, css, wait }
+import test_tabs { BrowserTab, css, role, wait }
+import ./controls { Tool }
 import ./keeping/comeback { kept_in }
+import ./rules/paper
 import ./visits { Visit, frame_time, is_paused, pause_button }
 import ./world { World, first_seed }
 
@@ -63,4 +65,111 @@ test "while one child holds a draft, others can pause, pin up paper and open the
 
   tap(tab, pause_button)
   expect is_paused(tab)
+}
+
+// ## Any button
+
+test "a tap counts just once, whenever another finger comes and goes, and wherever that is" {
+  set_time_limit(10m)
+  tab = tablet().tab
+  tab.click("Lens")
+
+  // The bits of an order say whose turn it is to go down or up.
+  orders = List
+    .filled_by(16, bits => List.filled_by(4, k => (bits >> k) & 1))
+    .filter(order => order.sum() == 2)
+  for place in [canvas, css(".story"), role(:button, "Fast forward")] {
+    for order in orders {
+      before = (is_paused(tab), is_on(tab, "Fast forward"))
+      for turn, who in order {
+        if order[..turn].has(who) {
+          tab.finger_up(finger: who + 1)
+        } else {
+          press(tab, if who == 0 { pause_button } else { place }, who + 1)
+        }
+      }
+
+      wait(frame_time)
+      flips_speed = place == role(:button, "Fast forward")
+      expect (place, order, is_paused(tab), is_on(tab, "Fast forward"))
+        == (place, order, not before.0, before.1 != flips_speed)
+    }
+  }
+}
+
+fn is_on(tab: BrowserTab, label: Str) -> Bool {
+  tab.attribute(role(:button, label), "aria-pressed") == "true"
+}
+
+test "every button does for a second finger just what it does for a lone one" {
+  set_time_limit(10m)
+  tabs = ["alone", "crowded"].map(browser => {
+    visit = Visit(first_seed, width: 1024, height: 768, browser: browser, has_touch_screen: true)
+    visit.start_again()
+    visit.reload()
+    visit.tab
+  })
+
+  tabs[1].finger_down(canvas, 200.0, 250.0)
+  toolbar = Tool.all.map(tool => Text(tool.label)) + paper.Dye.all.map(dye => "{dye.label} paper")
+  others = [
+    "Carry on", "Pause", "Cut the nest open", "Show the way in", "Keep the paper coming",
+    "Fast forward", "Start again", "Cancel", "Start again", "Empty the attic", "Shelf",
+    "Put this attic on the shelf", "Open 2B", "Open it", "Shelf", "Remove 2B", "Remove it",
+    "Download this attic", "The first nest", "Cancel", "Close",
+  ]
+  for label in toolbar + others.map(label => Text(label)) {
+    for tab in tabs {
+      if label == "Put this attic on the shelf" { tab.type("Name", "2B") }
+      tap(tab, role(:button, label))
+    }
+
+    wait(frame_time * 2)
+    expect (label, tabs[1].screen()) == (label, tabs[0].screen())
+  }
+
+  expect tabs[1].downloads().size == 1
+}
+
+test "a finger that slides off a button, or whose button is covered meanwhile, doesn't press it" {
+  set_time_limit(10m)
+  tab = tablet().tab
+  tab.finger_down(canvas, 200.0, 250.0)
+  press(tab, pause_button, 2)
+  tab.finger_move(canvas, 500.0, 500.0, finger: 2)
+  tab.finger_up(finger: 2)
+  press(tab, pause_button, 2)
+  tap(tab, "Shelf", finger: 3)
+  tab.finger_up(finger: 2)
+  tap(tab, "Close")
+  expect not is_paused(tab)
+}
+
+// ## Any tool
+
+test "a press does what its own tool does and nothing else, whichever is chosen meanwhile" {
+  set_time_limit(10m)
+  tab = tablet().tab
+  for began in Tool.all {
+    for chosen in Tool.all {
+      before = attic_in(tab)
+      tab.click(began.label)
+
+      // Each stroke has a place of its own, and the finger rests on the nest on its way.
+      x = 60.0 + F64(Int(chosen)) * 70.0
+      tab.finger_down(canvas, x, 640.0)
+      tab.click(chosen.label)
+      tab.finger_move(canvas, 512.0, 100.0)
+      is_blowing = attic_in(tab).draft.force == 1
+      has_lens = tab.has_text(css(".hint"), "This arc was bite")
+      tab.finger_move(canvas, x, 560.0)
+      tab.finger_up()
+
+      after = attic_in(tab)
+      sheets = after.board[before.board.size..].count(pinned => pinned.is_treat)
+      rafters = after.rafters.size - before.rafters.size
+      expect (began, chosen, [Int(is_blowing), sheets, rafters, Int(has_lens)])
+        == (began, chosen, [Tool.draft, :paper, :rafter, :lens].map(tool => Int(tool == began)))
+    }
+  }
 }
