@@ -16,6 +16,7 @@ import ./keeping/shelving
 import ./keys
 import ./narrator { Report }
 import ./tags { Label }
+import ./taps
 import ./toolbar { Toolbar }
 import ./world { World, first_seed }
 
@@ -107,7 +108,7 @@ fn aspect_of(canvas: HTMLCanvasElement) -> F32 {
 }
 
 view Page() {
-  <main class="dark">
+  <main class="dark" on.mount={taps.listen()}>
     <div class="attic">
       <canvas
         id="picture"
@@ -129,7 +130,7 @@ view Page() {
       if @has_gpu == true {
         for label in @labels { <NestTag label={label}/> }
       }
-      if keys.is_pointing and controls.tool is :paper | :rafter {
+      if keys.tool is some(:paper | :rafter) {
         <div
           class="key-pointer"
           style.left="{keys.at.x * 100}%"
@@ -162,7 +163,9 @@ view Welcome() {
     class="primary"
     on.click={
       controls.carry_on()
-      Window.focus("picture")
+
+      // A click that the page made took no focus, and giving it would bring up the keys' help.
+      if browser.event_of(event.handle)?.is_trusted != false { Window.focus("picture") }
     }
   >
     "Carry on"

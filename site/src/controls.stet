@@ -11,7 +11,10 @@ pub table Tool | label: Str | hint: Str {
 }
 
 // Here a place runs from (0, 0) to (1, 1) across the picture.
-pub data Pointer { id: Int, at: Vec2, is_finger: Bool, pressed_at: Vec2? = none }
+pub data Pointer { id: Int, at: Vec2, is_finger: Bool, press: Press? = none }
+
+// A press keeps the tool that it began with, whatever someone else chooses meanwhile.
+pub data Press { from: Vec2, tool: Tool }
 
 // Something for the world to do on the next frame. A `touch` asks for nothing, but shows that a
 // person is using this tab's attic.
@@ -38,12 +41,6 @@ pub var requests: List<Request> = []
 
 // Several children may be touching the picture at once. The latest to move is last.
 pub var pointers: List<Pointer> = []
-
-// There's only one draft and one lens, and they stay with one of the pointers that are pressed.
-pub live leader = @pointers
-    .filter(pointer => pointer.pressed_at is not none)
-    .min_by(pointer => pointer.id)
-  else @pointers.last()
 
 pub fn choose_tool(chosen: Tool) { @tool = chosen }
 pub fn choose_dye(chosen: Dye) { (@tool, @dye) = (:paper, chosen) }
@@ -85,9 +82,16 @@ pub fn start_again() {
 
 // ## Pointers
 
-fn pressed_at(id: Int) -> Vec2? {
-  @pointers.first_where(pointer => pointer.id == id)?.pressed_at
+pub fn tool_of(pointer: Pointer) -> Tool { pointer.press?.tool else @tool }
+
+// There's only one draft and one lens, and each stays with one of the pointers that press with it.
+pub fn holder_of(wanted: Tool) -> Pointer? {
+  holders = @pointers.filter(pointer => tool_of(pointer) == wanted)
+  holders.filter(pointer => pointer.press is not none).min_by(pointer => pointer.id)
+    else holders.last()
 }
+
+fn press_of(id: Int) -> Press? { @pointers.first_where(pointer => pointer.id == id)?.press }
 
 fn put(pointer: Pointer) {
   leave(pointer.id)
@@ -100,23 +104,23 @@ pub fn pointer_of(event: PointerEvent) -> Pointer {
 }
 
 pub fn press(pointer: Pointer) {
-  put(Pointer { ..pointer, pressed_at: pointer.at })
+  put(Pointer { ..pointer, press: Press { from: pointer.at, tool: @tool } })
   if @tool == :paper { @requests.push(:paper(@dye, pointer.at)) }
   if @tool == :draft { @requests.push(:touch) }
 }
 
 pub fn move(pointer: Pointer) {
-  put(Pointer { ..pointer, pressed_at: pressed_at(pointer.id) })
+  put(Pointer { ..pointer, press: press_of(pointer.id) })
 }
 
 // A mouse is still there when it's let go, and a finger isn't.
 pub fn release(pointer: Pointer) {
-  if pressed_at(pointer.id) is some(from) {
-    if @tool == :rafter { @requests.push(:rafter(from, pointer.at)) }
-    if @tool == :draft { @requests.push(:touch) }
+  if press_of(pointer.id) is some(held) {
+    if held.tool == :rafter { @requests.push(:rafter(held.from, pointer.at)) }
+    if held.tool == :draft { @requests.push(:touch) }
   }
 
-  if pointer.is_finger { leave(pointer.id) } else { put(Pointer { ..pointer, pressed_at: none }) }
+  if pointer.is_finger { leave(pointer.id) } else { put(Pointer { ..pointer, press: none }) }
 }
 
 pub fn leave(id: Int) { @pointers.retain(pointer => pointer.id != id) }

@@ -145,6 +145,21 @@ test "a finger that slides off a button, or whose button is covered meanwhile, d
   expect not is_paused(tab)
 }
 
+test "the buttons work while a finger rests on something that has since gone" {
+  set_time_limit(10m)
+  visit = tablet()
+  tab = visit.tab
+  tab.click("Rafter")
+  visit.tap(100.0, 600.0)
+  wait(frame_time)
+  tab.finger_down(css(".toast"), 20.0, 10.0)
+  tap(tab, "Dismiss")
+  wait(1s)
+  expect tab.count(css(".toast")) == 0
+  tap(tab, pause_button)
+  expect is_paused(tab)
+}
+
 // ## Any tool
 
 test "a press does what its own tool does and nothing else, whichever is chosen meanwhile" {
@@ -172,4 +187,17 @@ test "a press does what its own tool does and nothing else, whichever is chosen 
         == (began, chosen, [Tool.draft, :paper, :rafter, :lens].map(tool => Int(tool == began)))
     }
   }
+}
+
+test "a draft that's lifted while the shelf is open doesn't go on blowing" {
+  set_time_limit(10m)
+  tab = tablet().tab
+  tab.finger_down(canvas, 200.0, 250.0)
+  wait(1s)
+  tap(tab, "Shelf")
+  wait(frame_time)
+  expect tab.is_visible("The shelf") and kept_in(tab).draft.force == 1
+  tab.finger_up()
+  tap(tab, "Close")
+  expect attic_in(tab).draft.force == 0
 }

@@ -38,10 +38,10 @@ pub fn apply(edit world: World, aspect: F32) -> Bool {
 }
 
 fn aim_draft(edit world: World, camera: Camera2d) {
-  if controls.tool == :draft and controls.leader is some(pointer) {
+  if controls.holder_of(:draft) is some(pointer) {
     world.draft.blow(
       in_room(pointer.at, camera),
-      if pointer.pressed_at is none { gentle_draft } else { 1 },
+      if pointer.press is none { gentle_draft } else { 1 },
     )
   } else {
     world.draft.stop()
@@ -114,20 +114,18 @@ fn draw_rafter(edit world: World, from: Vec2, to: Vec2) -> Bool {
 
 pub fn look(world: World, camera: Camera2d) -> Look {
   var seen = Look { is_cut_open: controls.is_cut_open, shows_passage: controls.shows_passage }
-  if controls.tool == :draft and controls.leader is some(pointer) {
+  if controls.holder_of(:draft) is some(pointer) {
     seen.flake = in_room(pointer.at, camera)
   }
 
-  if controls.tool == :rafter {
-    seen.sketches = controls.pointers.filter_map(
-      pointer => world.sketch_rafter(
-        in_room(try pointer.pressed_at, camera),
-        in_room(pointer.at, camera),
-      )
-    )
+  for pointer in controls.pointers {
+    if pointer.press is some(press) and press.tool == :rafter {
+      (from, to) = (in_room(press.from, camera), in_room(pointer.at, camera))
+      seen.sketches.push(world.sketch_rafter(from, to) else continue)
+    }
   }
 
-  if controls.tool == :lens and controls.leader is some(pointer) {
+  if controls.holder_of(:lens) is some(pointer) {
     focus = in_room(pointer.at, camera)
     center = if pointer.is_finger { focus - vec2(0, lens.radius + 4) } else { focus }
     is_hidden = is_under_surround(focus, world, camera)

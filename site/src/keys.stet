@@ -12,7 +12,8 @@ const fine_step: F32 = 0.002
 // It's remembered while the focus is on the toolbar.
 pub var at: Vec2 = vec2(0.5, 0.5)
 
-pub live is_pointing = controls.pointers.any(pointer => pointer.id == id)
+// It's none unless the keys are pointing.
+pub live tool = controls.pointers.first_where(pointer => pointer.id == id).map(controls.tool_of)
 
 fn pointer() -> Pointer { Pointer { id, at: @at, is_finger: false } }
 
@@ -33,7 +34,7 @@ pub fn key_down(event: KeyEvent) {
 }
 
 pub fn key_up(event: KeyEvent) {
-  if event.key is " " | "Enter" and @is_pointing { controls.release(pointer()) }
+  if event.key is " " | "Enter" and @tool is not none { controls.release(pointer()) }
 }
 
 pub fn leave() { controls.leave(id) }
