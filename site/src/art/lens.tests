@@ -1,0 +1,62 @@
+import math
+import test_tabs { css, wait }
+import ../visits { Visit, brightness, dye_of, frame_time }
+import ../world { first_seed }
+
+fn paused_with_lens(width: Int, height: Int) -> Visit {
+  visit = Visit(first_seed, width: width, height: height, has_touch_screen: true)
+  for label in ["Pause", "Lens"] { visit.tab.click(label) }
+  visit
+}
+
+// Touches a pixel, and looks for the glass's brass rim all the way round a place that's given from
+// the touched one. That rim is in the picture, and well clear of the finger.
+fn expect_glass(visit: Visit, x: F64, y: F64, center_for: fn(Vec2) -> Vec2) {
+  finger = visit.place_at(x, y)
+  center = center_for(finger)
+  expect (center - finger).length() > 13.9
+  visit.touch(1, finger)
+  visit.draw()
+  for k in 0..16 {
+    color = visit.color_at(center + direction(F32(k) * math.tau / 16) * 10.15)
+    expect (x, y, k, color.r > color.g + 10 > color.b + 30) == (x, y, k, true)
+  }
+
+  visit.tab.finger_up()
+}
+
+test "near the top, a finger's lens is beside it, and shows the arc that a mouse's does"
+    with test_tabs {
+  set_time_limit(10m)
+  visit = paused_with_lens(1024, 768)
+  at = visit.point_at(visit.place_at(512.0, 100.0))
+  visit.draw()
+  words = visit.tab.texts(css(".hint"))
+  around_sight = [vec2(0, 0), vec2(2, 0), vec2(-2, 1), vec2(0, -3), vec2(4, 4)]
+  seen = around_sight.map(offset => dye_of(visit.color_at(at + offset)))
+  expect words[0].starts_with("This arc was bite number") and seen[0] is not none
+
+  center = vec2(at.x - 14, 10.5)
+  expect_glass(visit, 512.0, 100.0, _ => center)
+  expect visit.tab.texts(css(".hint")) == words
+  expect around_sight.map(offset => dye_of(visit.color_at(center + offset))) == seen
+}
+
+test "a finger's lens is all in the picture at its edges and in its corners" with test_tabs {
+  set_time_limit(10m)
+  visit = paused_with_lens(1024, 768)
+  (left, right) = (visit.camera.top_left.x + 10.5, visit.place_at(1024.0, 0.0).x - 10.5)
+  bottom = visit.box.height - 2.0
+  expect_glass(visit, 512.0, 400.0, finger => finger - vec2(0, 14))
+  expect_glass(visit, 430.0, 50.0, finger => vec2(finger.x - 14, 10.5))
+  expect_glass(visit, 1015.0, 400.0, finger => vec2(right, finger.y - 14))
+  expect_glass(visit, 1.0, 1.0, finger => vec2(finger.x + 14, 10.5))
+  expect_glass(visit, 1022.0, 1.0, finger => vec2(finger.x - 14, 10.5))
+  expect_glass(visit, 1.0, bottom, finger => vec2(left, finger.y - 14))
+  expect_glass(visit, 1022.0, bottom, finger => vec2(right, finger.y - 14))
+}
+
+test "a finger's lens is all in a phone's picture" with test_tabs {
+  set_time_limit(10m)
+  expect_glass(paused_with_lens(390, 760), 195.0, 60.0, finger => vec2(finger.x - 14, 10.5))
+}
