@@ -127,7 +127,7 @@ pub fn look(world: World, camera: Camera2d) -> Look {
 
   if controls.holder_of(:lens) is some(pointer) {
     focus = in_room(pointer.at, camera)
-    center = if pointer.is_finger { focus - vec2(0, lens.radius + 4) } else { focus }
+    center = if pointer.is_finger { lens.center_for(focus, camera) } else { focus }
     is_hidden = is_under_surround(focus, world, camera)
     found = if is_hidden { none } else { origin.find(world, focus, controls.is_cut_open) }
     seen.lens = Lens { focus, center, origin: found }

@@ -15,6 +15,12 @@ import ./stage { Stage }
 pub const radius: F32 = 10
 pub const power: F32 = 3
 
+// From a finger to the middle of its glass.
+const reach: F32 = radius + 4
+
+// Where a finger's glass is drawn, so that the finger doesn't hide it.
+pub fn center_for(finger: Vec2, _camera: Camera2d) -> Vec2 { finger - vec2(0, reach) }
+
 // The part of the room that's seen through the glass.
 pub fn close_up(glass: Lens, stage: Stage) -> Stage {
   half = vec2(radius, radius) / power

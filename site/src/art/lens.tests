@@ -1,7 +1,27 @@
 import math
 import test_tabs { css, wait }
+import ../life/room
 import ../visits { Visit, brightness, dye_of, frame_time }
 import ../world { first_seed }
+
+// With its rim, the glass has a radius of 10.5 tiles. `slack` is for rounding.
+fn is_in_picture(center: Vec2, camera: Camera2d, slack: F32) -> Bool {
+  room.outside(center - camera.top_left, camera.size) <= slack - 10.5
+}
+
+// The window may have been turned since the room was made, and a finger may slide off the picture.
+test "wherever a finger is, its glass is in the picture, clear of it, and above it if that fits" {
+  (width, height) = room.size_for(each(0.3, 1, 1.5, 4))
+  camera = stage.framing(vec2(F32(width), F32(height)), each(0.3, 0.75, 1, 1.5, 4))
+  for across in -20..=120 {
+    for down in -20..=120 {
+      finger = camera.top_left + vec2(F32(across), F32(down)) / 100 * camera.size
+      (center, above) = (center_for(finger, camera), finger - vec2(0, 14))
+      expect is_in_picture(center, camera, 0.001) and (center - finger).length() > 13.999
+      if is_in_picture(above, camera, -0.001) { expect center == above }
+    }
+  }
+}
 
 fn paused_with_lens(width: Int, height: Int) -> Visit {
   visit = Visit(first_seed, width: width, height: height, has_touch_screen: true)
