@@ -15,11 +15,24 @@ import ./stage { Stage }
 pub const radius: F32 = 10
 pub const power: F32 = 3
 
+// The brass goes this far past the radius.
+const rim: F32 = 0.5
+
 // From a finger to the middle of its glass.
 const reach: F32 = radius + 4
 
-// Where a finger's glass is drawn, so that the finger doesn't hide it.
-pub fn center_for(finger: Vec2, _camera: Camera2d) -> Vec2 { finger - vec2(0, reach) }
+// Where a finger's glass is drawn, so that it's all in the picture. If it won't go above the finger
+// it goes to one side, since the hand would hide it below.
+pub fn center_for(finger: Vec2, camera: Camera2d) -> Vec2 {
+  (least, most) = (camera.top_left + (radius + rim), camera.top_left + camera.size - (radius + rim))
+  offset = if finger.y - reach >= least.y {
+    vec2(0, -reach)
+  } else {
+    vec2(if finger.x - reach >= least.x { -reach } else { reach }, 0)
+  }
+
+  (finger + offset).max(least).min(most)
+}
 
 // The part of the room that's seen through the glass.
 pub fn close_up(glass: Lens, stage: Stage) -> Stage {
@@ -48,7 +61,7 @@ fn glass_color(offset: Vec2, seen: Texture, stage: Stage) -> Rgba {
   inside = seen.sample(offset / (radius * 2) + 0.5).rgb().mix(black, halo * 0.8).mix(white, sight)
   brass =
     rgb(0.55, 0.36, 0.1) * (1 - (offset.x + offset.y) * 0.05) * (1.2 - abs(from_rim - 0.1) * 2)
-  coverage = stage.coverage(from_rim - 0.5)
+  coverage = stage.coverage(from_rim - rim)
   shadow = smoothstep(radius + 1.8, radius - 0.5, (offset - vec2(0.5, 0.8)).length()) * 0.7
   (brass.mix(inside, stage.coverage(from_rim + 0.2)) * coverage).with_alpha(max(coverage, shadow))
 }
