@@ -1,5 +1,7 @@
 # Reviews
 
+Still open are bugs 3 to 6 of the first review, and bugs 3 and 5 of the second. The others have been mended, and README.md has the owner's answers to all the questions.
+
 ## 2027-01-09, of commit 0011719
 
 **What I tried.** About 3,000 random muddles of rafters, sheets, changes of color and drafts, in rooms of seven shapes, each packed and opened after every move. Then 2,400 attics with three rafters close together, 480 with a fixed stock of paper, and a quarter of an hour at 60 frames a second. None panicked, and none of the attics that I opened was refused. In Chromium I tried touch, taps on a paused attic, a full wall, odd names on a full shelf, the same file twice, replacing an attic from a second tab and getting the old one back from a file, and storage that fills up twice. I broke no proved rule. I didn't try presses in two tabs at the same instant, a real GPU or a real touch screen.

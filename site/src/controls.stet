@@ -46,7 +46,11 @@ pub fn choose_tool(chosen: Tool) { @tool = chosen }
 pub fn choose_dye(chosen: Dye) { (@tool, @dye) = (:paper, chosen) }
 pub fn toggle_cut() { @is_cut_open = not @is_cut_open }
 pub fn toggle_passage() { @shows_passage = not @shows_passage }
-pub fn toggle_pause() { if @is_paused { carry_on() } else { @is_paused = true } }
+
+pub fn toggle_pause() {
+  if @is_paused { carry_on() } else { @is_paused = true }
+}
+
 pub fn toggle_speed() { @is_fast = not @is_fast }
 pub fn toggle_restocking() { @is_restocked = not @is_restocked }
 pub fn ask_for_shelf() { @requests.push(:show_shelf) }
@@ -109,9 +113,7 @@ pub fn press(pointer: Pointer) {
   if @tool == :draft { @requests.push(:touch) }
 }
 
-pub fn move(pointer: Pointer) {
-  put(Pointer { ..pointer, press: press_of(pointer.id) })
-}
+pub fn move(pointer: Pointer) { put(Pointer { ..pointer, press: press_of(pointer.id) }) }
 
 // A mouse is still there when it's let go, and a finger isn't.
 pub fn release(pointer: Pointer) {

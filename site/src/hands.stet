@@ -114,9 +114,7 @@ fn draw_rafter(edit world: World, from: Vec2, to: Vec2) -> Bool {
 
 pub fn look(world: World, camera: Camera2d) -> Look {
   var seen = Look { is_cut_open: controls.is_cut_open, shows_passage: controls.shows_passage }
-  if controls.holder_of(:draft) is some(pointer) {
-    seen.flake = in_room(pointer.at, camera)
-  }
+  if controls.holder_of(:draft) is some(pointer) { seen.flake = in_room(pointer.at, camera) }
 
   for pointer in controls.pointers {
     if pointer.press is some(press) and press.tool == :rafter {

@@ -12,5 +12,6 @@ pub data Look {
   lens: Lens? = none,
 }
 
-// A lens shows what's at `focus`. It's drawn at `center`, which is out of the way if a finger is there.
+// A lens shows what's at `focus`. It's drawn at `center`, which is out of the way if a finger is
+// there.
 pub data Lens { focus: Vec2, center: Vec2, origin: Origin? }
