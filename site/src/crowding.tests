@@ -1,8 +1,8 @@
 // Nests that grow into each other leave every entrance a way out to the room.
 import shading { Vec2, vec2 }
+import ./attics { draw_by_pixels, draw_rafter, empty_attic, run_for, usual_picture }
 import ./keeping/packing
 import ./play
-import ./roofs { draw, empty_attic, place_at }
 import ./world { World }
 
 // Each rafter is level, and is given as its left end, its right end and its height, in tiles.
@@ -26,17 +26,10 @@ const crowds: List<Crowd> = [
 
 fn Crowd.attic(self) -> World {
   var world = empty_attic(@seed)
-  for (left, right, y) in @rafters {
-    world.add_rafter(world.sketch_rafter(vec2(left, y), vec2(right, y)) else panic("no rafter"))
-  }
-
+  for (left, right, y) in @rafters { draw_rafter(edit world, vec2(left, y), vec2(right, y)) }
   world.draft.blow(@draft, 1)
-  pass(edit world, @seconds)
+  run_for(edit world, @seconds, step: 1)
   world
-}
-
-fn pass(edit world: World, seconds: Size) {
-  for _ in 0..seconds { world.step(1) }
 }
 
 fn shells_of(nest: Size, world: World) -> Size {
@@ -45,18 +38,18 @@ fn shells_of(nest: Size, world: World) -> Size {
 
 fn expect_new_nest_to_thrive(edit world: World) {
   world.draft.stop()
-  pass(edit world, 60)
+  run_for(edit world, 60, step: 1)
   nest = world.building.nests.size
-  expect draw(edit world, vec2(900, 100), vec2(1200, 100))
-  pass(edit world, 180)
+  expect draw_by_pixels(edit world, vec2(900, 100), vec2(1200, 100))
+  run_for(edit world, 180, step: 1)
   expect world.building.cell_count(nest) >= 15
   play.expect_covered_cells(world)
 
   shells = shells_of(nest, world)
-  world.draft.blow(place_at(vec2(950, 200), world), 1)
-  pass(edit world, 10)
+  world.draft.blow(usual_picture.place_at(950.0, 200.0, world), 1)
+  run_for(edit world, 10, step: 1)
   expect world.building.cold_nests().has(nest)
-  pass(edit world, 30)
+  run_for(edit world, 30, step: 1)
   expect shells_of(nest, world) > shells
   play.expect_to_open(world)
 }
@@ -84,7 +77,7 @@ test "wherever a draft then has the wasps build, that attic can be kept again" {
   set_time_limit(3m)
   var world = packing.unpack(shut_in) else panic("refused")
   world.draft.blow(vec2(each(5, 30, 70), each(20, 45)), 1)
-  pass(edit world, 200)
+  run_for(edit world, 200, step: 1)
   expect world.laid_at.size > 1645
   play.expect_to_open(world)
 }

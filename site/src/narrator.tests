@@ -1,5 +1,6 @@
 import random
 import shading { Vec2, vec2 }
+import ./attics { run_for }
 import ./nest/building { Building }
 import ./nest/plot { Plot }
 import ./play
@@ -9,7 +10,7 @@ import ./rules/helpers { at }
 fn story_in_draft(from: Vec2) -> Text {
   var world = World.furnished(1.7, 1)
   world.draft.blow(from, 1)
-  for _ in 0..4 { world.step(0.25) }
+  run_for(edit world, 1)
   story(world)
 }
 
@@ -26,7 +27,7 @@ test "it asks for what's missing" {
 
   var world = World.furnished(1.7, 1)
   world.is_restocked = false
-  for _ in 0..300 { world.step(1) }
+  run_for(edit world, 300, step: 1)
   expect story(world) == "The wasps have no paper. Pin up a sheet!"
 }
 

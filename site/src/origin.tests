@@ -1,4 +1,5 @@
 import shading { vec2 }
+import ./attics { run_until }
 import ./nest/geometry { center_of }
 import ./nest/rafter { Rafter }
 import ./rules/paper
@@ -42,7 +43,7 @@ test "an arc of a cell reaches as far down as it's drawn, since it sags in the m
 
 test "a sheet hides the arcs of a nest that has grown behind it" {
   var world = World.furnished(1.7, 1)
-  while world.building.nests.size < 2 or not world.is_finished() { world.step(1) }
+  run_until(edit world, it => it.building.nests.size >= 2 and it.is_finished(), step: 1)
   pins = world.board.map(sheet => sheet.bite_place(paper.sheet_size - 1))
   var seen = 0
   for index, at in pins {
@@ -61,7 +62,7 @@ test "the lens finds an arc through each bite in a sheet, and nowhere else in it
   world.add_rafter(Rafter { from: vec2(30, 3.5), to: vec2(80, 3.5) })
   for x in [44, 66, 20] { expect world.offer_sheet(:red, vec2(F32(x), 12)) }
   arcs = each(450, 600)
-  while world.laid_at.size < arcs { world.step(1) }
+  run_until(edit world, it => it.laid_at.size >= arcs, step: 1)
 
   (building, is_cut_open) = (world.building, each(true, false))
   var (hidden, shown) = (0, 0)

@@ -3,6 +3,7 @@ import shading { vec2 }
 import test_tabs { css, wait }
 import ./world { World, first_seed }
 import ./art/sheets
+import ./attics { run_for }
 import ./keeping/comeback { kept_in }
 import ./keeping/shelving { choose_file, open_by, shelve, show_shelf }
 import ./life/pinboard { Pinned }
@@ -146,7 +147,7 @@ test "the wasps rush to an old sheet that has just been changed" {
   wait(frame_time)
 
   var attic = attic_of(visit)
-  for _ in 0..400 { attic.step(1) }
+  run_for(edit attic, 400, step: 1)
   arcs = attic.building.ledger.arcs
   expect arcs[..20].count(arc => arc.dye == :blue) >= 15
   expect arcs.size == 504 and not arcs.any(arc => arc.dye == :green)
@@ -274,7 +275,7 @@ test "a sheet that the wasps are eating changes, and what they took before stays
   wait(frame_time)
   expect tab.has_text(css(".hint"), "from that red sheet.")
 
-  for _ in 0..180 { visit.twin.step(1) }
+  run_for(edit visit.twin, 180, step: 1)
   arcs = visit.twin.building.ledger.arcs
   expect arcs.size == 252
     and arcs.all(arc => arc.dye == (if arc.bite < bitten { :red } else { :blue }))

@@ -1,7 +1,7 @@
 // A swarm comes to a rafter that has space under it, though it slopes.
 import shading { Vec2, vec2 }
 import test_tabs { css, wait }
-import ./art/stage
+import ./attics { draw_by_pixels, empty_attic, run_for, run_until }
 import ./nest/rafter { Rafter }
 import ./play
 import ./visits { Visit, frame_time, tally_shown }
@@ -10,34 +10,18 @@ import ./world { World, first_seed }
 const no_space = "There's no space for a new nest there."
 const too_steep = "That rafter is too steep for a nest."
 
-// The picture, in a window of 1280 by 800.
-const picture: Vec2 = vec2(1280, 714)
-
-pub fn empty_attic(seed: Int) -> World { World.empty(picture.x / picture.y, seed) }
-
-pub fn place_at(pixel: Vec2, world: World) -> Vec2 {
-  camera = stage.framing(world.size, picture.x / picture.y)
-  camera.top_left + pixel / picture * camera.size
-}
-
-// Draws a rafter from one pixel to another, and returns true if a swarm comes.
-pub fn draw(edit world: World, from: Vec2, to: Vec2) -> ignorable Bool {
-  beam = world.sketch_rafter(place_at(from, world), place_at(to, world)) else panic("no rafter")
-  world.add_rafter(beam)
-}
-
 test "a nest of sixty cells hangs from a pitched roof within ten minutes, with a wall and a way in" {
   set_time_limit(2m)
   var world = empty_attic(each(1, 2))
   peak = vec2(640, 40)
   if each(some(500), some(700), none) is some(eaves) {
-    expect draw(edit world, vec2(40, F32(eaves)), peak)
-    draw(edit world, peak, vec2(1240, F32(eaves)))
+    expect draw_by_pixels(edit world, vec2(40, F32(eaves)), peak)
+    draw_by_pixels(edit world, peak, vec2(1240, F32(eaves)))
   } else {
-    expect draw(edit world, vec2(1240, 700), peak)
+    expect draw_by_pixels(edit world, vec2(1240, 700), peak)
   }
 
-  for _ in 0..600 { world.step(1) }
+  run_for(edit world, 600, step: 1)
   expect world.building.cell_count(0) >= 60
   play.expect_covered_cells(world)
   play.expect_open_passages(world)
@@ -115,17 +99,14 @@ test "so does one under a whole roof, of any pitch and size" {
   var world = empty_attic(1)
   peak = vec2(640, 100)
   side = shading.direction(F32(each(35, 42, 50)).to_radians()) * F32(each(300, 760))
-  expect draw(edit world, peak + side * vec2(-1, 1), peak)
-  draw(edit world, peak, peak + side)
+  expect draw_by_pixels(edit world, peak + side * vec2(-1, 1), peak)
+  draw_by_pixels(edit world, peak, peak + side)
   expect_to_grow(world)
 }
 
 fn expect_to_grow(take world: World) {
-  for _ in 0..900 {
-    if world.is_finished() { break }
-    world.step(1)
-  }
-
+  deadline = world.time + 899.5
+  run_until(edit world, it => it.is_finished() or it.time > deadline, step: 1)
   expect world.building.cell_count(0) >= world.building.nests[0].plot.most_cells() * 2 / 3
   play.expect_covered_cells(world)
   play.expect_open_passages(world)

@@ -1,4 +1,5 @@
 import test_tabs { BoundingBox, css, wait }
+import ./attics { run_for }
 import ./world { first_seed }
 import ./life/room
 import ./nest/geometry { center_of }
@@ -127,7 +128,7 @@ test "every nest's tag is by it, in the room, and clear of the cells, through a 
 test "a tag moves aside if its rafter is at the very top, or is under another nest's entrance" {
   var attic = World.empty(0.5, 1)
   expect attic.add_rafter(Rafter { from: vec2(10, 0.1), to: vec2(14, 0.1) })
-  for _ in 0..200 { attic.step(1) }
+  run_for(edit attic, 200, step: 1)
   porch = center_of(attic.building.cutaway.entrances[0]) + vec2(0, 7)
   expect attic.add_rafter(Rafter { from: porch - vec2(2, 0), to: porch + vec2(2, 0) })
   expect_fair_labels(attic)

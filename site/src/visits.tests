@@ -1,9 +1,9 @@
 // A world does the same thing wherever it runs. So a test of the picture runs a twin of the page's
 // world, asks it where things are, and looks for them there.
 import math
-import shading { Camera2d, Vec2, vec2 }
+import shading { Vec2 }
 import test_tabs { BoundingBox, BrowserTab, TestColor, css, open_blank_tab, role, wait }
-import ./art/stage
+import ./attics { Picture, run_for }
 import ./nest/geometry { center_of }
 import ./rules/grid
 import ./rules/paper { Dye }
@@ -12,8 +12,8 @@ import ./world { World }
 const canvas = css("canvas")
 pub const frame_time = 250ms
 
-// `box` is the canvas, and `camera` is the part of the room that it shows.
-pub data Visit { tab: BrowserTab, twin: World, box: BoundingBox, camera: Camera2d }
+// `box` is the canvas.
+pub data Visit { tab: BrowserTab, twin: World, box: BoundingBox }
 
 // Visits that name the same browser share what it has kept.
 pub fn Visit.new(
@@ -31,19 +31,15 @@ pub fn Visit.new(
   tab.visit("/")
   tab.set_gpu_drawing(false)
   box = tab.bounding_box(canvas)
-  twin = World.furnished(aspect_of(box), seed)
-  camera = stage.framing(twin.size, aspect_of(box))
-  Visit { tab, twin, box, camera }
+  Visit { tab, twin: World.furnished(picture_in(box).aspect(), seed), box }
 }
 
-// The page goes by the canvas's own pixels, which are whole, though its box needn't be.
-fn aspect_of(box: BoundingBox) -> F32 { F32(box.width.round()) / F32(box.height.round()) }
+fn picture_in(box: BoundingBox) -> Picture { Picture { width: box.width, height: box.height } }
 
 // Gives the window another size, and lets no time pass.
 pub fn Visit.turn(edit self, width: Int, height: Int) {
   @tab.resize(width, height)
   @box = @tab.bounding_box(canvas)
-  @camera = stage.framing(@twin.size, aspect_of(@box))
 }
 
 // Lets some frames pass, and draws the last.
@@ -69,7 +65,7 @@ pub fn Visit.skip_ahead(edit self, seconds: Size, draft_at: Vec2? = none) {
   if draft_at is not none { @tab.pointer_up() }
   @tab.click("Pause")
   @tab.click("Fast forward")
-  for _ in 0..seconds { @twin.step(1) }
+  run_for(edit @twin, seconds, step: 1)
   @twin.draft.stop()
 
   // The tally shows that the two have kept in step.
@@ -85,7 +81,7 @@ pub fn Visit.found_nest(edit self, from: Vec2, to: Vec2) {
   end = @point_at(to)
   @tab.pointer_up()
   wait(frame_time)
-  expect @twin.add_rafter(@twin.sketch_rafter(start, end) else panic("no rafter"))
+  expect attics.draw_rafter(edit @twin, start, end)
 }
 
 pub fn Visit.reload(self) {
@@ -122,15 +118,10 @@ pub fn Visit.draw(self) {
   @tab.set_gpu_drawing(false)
 }
 
-fn Visit.pixel_of(self, at: Vec2) -> (F64, F64) {
-  across = (at - @camera.top_left) / @camera.size
-  (F64(across.x) * @box.width, F64(across.y) * @box.height)
-}
+fn Visit.pixel_of(self, at: Vec2) -> (F64, F64) { picture_in(@box).pixel_of(at, @twin) }
 
 // The place in the room that's at a pixel of the picture.
-pub fn Visit.place_at(self, x: F64, y: F64) -> Vec2 {
-  @camera.top_left + vec2(F32(x / @box.width), F32(y / @box.height)) * @camera.size
-}
+pub fn Visit.place_at(self, x: F64, y: F64) -> Vec2 { picture_in(@box).place_at(x, y, @twin) }
 
 pub fn Visit.color_at(self, at: Vec2) -> TestColor {
   (x, y) = @pixel_of(at)

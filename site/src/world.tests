@@ -1,10 +1,7 @@
+import ./attics { draw_rafter, run_for, run_until }
 import ./life/swarm { Wasp }
 import ./rules/warmth
 import ./rules/grid
-
-fn World.run_for(edit self, seconds: Size) {
-  for _ in 0..seconds * 4 { @step(0.25) }
-}
 
 fn World.sheets_left(self) -> Size { @building.ledger.sheets.count(sheet => not sheet.is_gone()) }
 
@@ -17,17 +14,17 @@ test "eaten sheets are replaced, unless that's turned off" {
   var world = World.furnished(1.7, 2)
   var neglected = copy world
   neglected.is_restocked = false
-  world.run_for(250)
-  neglected.run_for(250)
+  run_for(edit world, 250)
+  run_for(edit neglected, 250)
   expect world.sheets_left() >= 3 and neglected.sheets_left() == 0
 }
 
 test "warm cells hatch more wasps, up to a limit" {
   var world = World.empty(1.7, 3)
   world.add_rafter(Rafter { from: vec2(30, 3.5), to: vec2(80, 3.5) })
-  world.run_for(45)
+  run_for(edit world, 45)
   expect world.swarm.wasps.size == founding_wasps
-  world.run_for(500)
+  run_for(edit world, 500)
   expect world.swarm.wasps.size == most_wasps_in_a_nest
 }
 
@@ -53,21 +50,21 @@ test "a draft makes the nest lopsided toward it, and it stays that way" {
   side = each(-1, 1)
   var world = World.furnished(1.7, 4)
   world.draft.blow(vec2(world.size.x / 2 + F32(side) * 35, 22), 1)
-  world.run_for(120)
+  run_for(edit world, 120)
   expect world.lean() * side > 200
   world.draft.stop()
-  world.run_for(200)
+  run_for(edit world, 200)
   expect world.lean() * side > 200
 }
 
 test "a draft stops the nursery until the cold side is wrapped" {
   var world = World.furnished(1.7, 4)
   world.draft.blow(vec2(20, 18), 1)
-  world.run_for(2)
+  run_for(edit world, 2)
   (cells, arcs) = (world.building.cell_count(0), world.laid_at.size)
-  world.run_for(20)
+  run_for(edit world, 20)
   expect world.building.cell_count(0) == cells and world.laid_at.size > arcs + 50
-  world.run_for(200)
+  run_for(edit world, 200)
   expect world.building.cell_count(0) > cells + 5
 }
 
@@ -75,7 +72,7 @@ test "the wasps rush to a child's sheet" {
   var world = World.furnished(1.7, each(1, 2, 3))
   expect world.offer_sheet(:green, vec2(20, 50))
   (sheet, before) = (world.board.size - 1, world.laid_at.size)
-  world.run_for(20)
+  run_for(edit world, 20)
   arcs = world.building.ledger.arcs[before..]
   expect arcs.count(arc => arc.sheet == sheet) > arcs.size / 3
 }
@@ -89,10 +86,12 @@ test "the wasps rush to a sheet whose color is changed, though a child didn't pu
   (sheet, before) = (world.freshest_sheet(), world.laid_at.size)
   expect not world.board[sheet].is_treat and world.recolor_sheet(sheet, :green)
   changed = world.board.size - 1
-  world.run_for(20)
+  run_for(edit world, 20)
   arcs = world.building.ledger.arcs[before..]
   expect arcs.count(arc => arc.sheet == changed and arc.dye == :green) > arcs.size / 3
 }
+
+fn World.bites(self) -> Int { @building.ledger.sheets.sum(it => it.bitten - it.first_bite) }
 
 test "a sheet that's changed again and again as it's eaten still makes 252 arcs, each as it was bitten" {
   var world = World.empty(1.7, 1)
@@ -101,10 +100,7 @@ test "a sheet that's changed again and again as it's eaten still makes 252 arcs,
   expect world.offer_sheet(:red, vec2(95, 50))
   var colors = List<Dye>(), dye = Dye.red
   for next in [Dye.blue, Dye.red, Dye.white] {
-    while not is_at_every_job(world)
-        or world.building.ledger.sheets.sum(it => it.bitten - it.first_bite) < colors.size + 30 {
-      world.step(0.05)
-    }
+    run_until(edit world, it => is_at_every_job(it) and it.bites() >= colors.size + 30, step: 0.05)
 
     sheet = world.freshest_sheet()
     colors.grow_by(world.building.ledger.sheets[sheet].bitten - colors.size, dye)
@@ -116,7 +112,7 @@ test "a sheet that's changed again and again as it's eaten still makes 252 arcs,
   }
 
   colors.grow_by(252 - colors.size, dye)
-  world.run_for(180)
+  run_for(edit world, 180)
   expect world.building.ledger.arcs.sorted_by(arc => arc.bite).map(arc => arc.dye) == colors
   expect world.board.all(pinned => pinned.at == vec2(95, 50) and pinned.tilt == world.board[0].tilt)
 }
@@ -141,17 +137,17 @@ test "changing colors doesn't hold back or hurry the paper that comes by itself"
 
 test "a swarm comes to a child's rafter in an empty room, and hangs a nest from it" {
   var world = World.empty(1.7, 1)
-  world.run_for(5)
+  run_for(edit world, 5)
   expect world.board.is_empty() and world.swarm.wasps.is_empty()
   expect world.add_rafter(Rafter { from: vec2(40, 10), to: vec2(70, F32(each(10, 22))) })
-  world.run_for(120)
+  run_for(edit world, 120)
   expect world.building.cell_count(0) >= 5
 }
 
 test "a stroke along the very top of the room gets a nest" {
   var world = World.empty(1.7, 1)
-  expect world.add_rafter(world.sketch_rafter(vec2(40, 0), vec2(70, 0)) else panic("no rafter"))
-  world.run_for(120)
+  expect draw_rafter(edit world, vec2(40, 0), vec2(70, 0))
+  run_for(edit world, 120)
   expect world.building.cell_count(0) >= 5
 }
 
@@ -159,36 +155,35 @@ test "a stroke along the very top of the room gets a nest" {
 test "a rafter along the very top of the room doesn't stop the wasps for good" {
   var world = World.empty(1.7, 1)
   world.add_rafter(Rafter { from: vec2(10, 0), to: vec2(30, 0) })
-  world.run_for(30)
+  run_for(edit world, 30)
   expect world.add_rafter(Rafter { from: vec2(70, 10), to: vec2(90, 10) })
-  world.run_for(120)
+  run_for(edit world, 120)
   expect world.building.cutaway.cells.size >= 5
 }
 
 test "any nest that's founded on a rafter by the room's edge goes on to grow" {
   from = vec2(each(0, 0.04, 0.6, 30), each(0, 0.04, 0.6))
   var world = World.empty(1.7, 1)
-  beam = world.sketch_rafter(from, from + vec2(50, each(0, 0.05, 3))) else panic("no rafter")
-  if not world.add_rafter(beam) { return }
-  world.run_for(120)
+  if not draw_rafter(edit world, from, from + vec2(50, each(0, 0.05, 3))) { return }
+  run_for(edit world, 120)
   expect world.building.cell_count(0) >= 5
 }
 
 test "when the first nest is finished, another is started beside it" {
   var world = World.furnished(1.9, 1)
-  world.run_for(600)
+  run_for(edit world, 600)
   expect world.building.nests.size >= 2 and world.building.cell_count(1) > 0
 }
 
 test "wasps with nothing to build help another nest, and then nurse the young" {
   var world = World.furnished(1.9, 1)
-  while world.building.nests.size == 1 { world.step(1) }
+  run_until(edit world, it => it.building.nests.size > 1, step: 1)
 
   // They're only lent to it while its first cell is cold, and move there once that's wrapped.
-  while world.building.cell_count(1) < 3 { world.step(1) }
+  run_until(edit world, it => it.building.cell_count(1) >= 3, step: 1)
   expect world.swarm.wasps.count(wasp => wasp.nest == 1) > 2 * founding_wasps
 
-  world.run_for(500)
+  run_for(edit world, 500)
   expect world.is_finished()
     and world.swarm.wasps.any(wasp => wasp.errand is :nursing(_) and wasp.body.is_inside)
   expect world.swarm.wasps.count(wasp => wasp.nest == 0) > world.swarm.wasps.size / 2
@@ -197,12 +192,12 @@ test "wasps with nothing to build help another nest, and then nurse the young" {
 test "a visit starts by day, and the night asks for thicker walls" {
   var world = World.furnished(1.7, 1)
   expect world.night() == 0
-  world.run_for(105)
+  run_for(edit world, 105)
   expect world.night() == 1
 
   by_day = Weather {}.chills(world.building, 0)
   for side, chill in world.building.nests[0].chills { expect chill > by_day[side] }
-  world.run_for(40)
+  run_for(edit world, 40)
   expect world.night() == 0
 }
 
@@ -230,13 +225,13 @@ table still_chill(cells: Size) -> Int {
 
 test "every nest needs a wall to suit its own size, and a thicker one at night" {
   var world = three_nests()
-  world.run_for(475)
+  run_for(edit world, 475)
   wanted = List.filled_by(3, nest => still_chill(world.building.cell_count(nest)))
   expect world.night() == 0 and wanted[0] > wanted[2] > 2
   world.step(0.01)
   for index, chill in wanted { expect world.building.nests[index].chills[0] == chill }
 
-  world.run_for(50)
+  run_for(edit world, 50)
   expect world.night() == 1
   for index in 0..3 {
     chill = Int(world.building.nests[index].chills[0])
@@ -251,11 +246,11 @@ fn World.is_cold(self, nest: Size) -> Bool {
 test "a draft stops any nest's nursery, until the side that faces it is wrapped" {
   nest = each(0, 1, 2)
   var world = three_nests()
-  world.run_for(140)
+  run_for(edit world, 140)
   (side, far_side, offset) = if nest == 0 { (0, 24, vec2(20, 0)) } else { (24, 0, vec2(-20, 0)) }
   heart = warmth.heart_of(world.building.cutaway, nest) else panic("no cells")
   world.draft.blow(center_of(heart) + offset, 1)
-  world.run_for(2)
+  run_for(edit world, 2)
   chills = copy world.building.nests[nest].chills
   expect chills[side] >= chills[far_side] + 9 and world.is_cold(nest)
 
@@ -276,14 +271,14 @@ fn World.arcs_around(self, nest: Size) -> Int {
 
 test "a draft on a finished nest calls the wasps back from the one that they've moved on to" {
   var world = World.furnished(1.9, 1)
-  while world.building.nests.size == 1 { world.step(1) }
-  world.run_for(30)
+  run_until(edit world, it => it.building.nests.size > 1, step: 1)
+  run_for(edit world, 30)
   is_on_left = world.building.nests[1].plot.center().x < world.size.x / 2
   world.draft.blow(vec2(if is_on_left { 95 } else { 25 }, 25), 1)
-  world.run_for(2)
+  run_for(edit world, 2)
 
   (cells, arcs) = (world.building.cutaway.cells.size, world.arcs_around(0))
-  world.run_for(20)
+  run_for(edit world, 20)
   expect world.is_cold(0) and world.arcs_around(0) > arcs + 100
   expect world.building.cutaway.cells.size == cells
 }
@@ -292,12 +287,12 @@ test "a draft on a finished nest calls the wasps back from the one that they've 
 test "a draft draws building to any nest, at any stage, whichever nest the wasps were working on" {
   set_time_limit(2m)
   var world = three_nests()
-  world.run_for(each(60, 220, 300, 380))
+  run_for(edit world, each(60, 220, 300, 380))
   for nest in 0..3 {
     var chilled = copy world
     heart = warmth.heart_of(world.building.cutaway, nest) else panic("no cells")
     chilled.draft.blow(center_of(heart) + vec2(if nest == 0 { 20 } else { -20 }, 0), 1)
-    chilled.run_for(30)
+    run_for(edit chilled, 30)
     expect chilled.arcs_around(nest) > world.arcs_around(nest) + 20
   }
 }
@@ -305,7 +300,7 @@ test "a draft draws building to any nest, at any stage, whichever nest the wasps
 test "a new nest keeps its wasps, and grows, though they're lent to one that often goes cold" {
   var world = World.furnished(1.9, each(1, 2, 3))
   expect world.add_rafter(Rafter { from: vec2(100, 20), to: vec2(112, 20) })
-  world.run_for(100)
+  run_for(edit world, 100)
   expect world.swarm.wasps.count(wasp => wasp.nest == 1) >= founding_wasps - 5
   expect world.building.cell_count(1) >= 3
 }
@@ -316,11 +311,11 @@ test "the paper keeps coming when drafts from all sides have made a nest fill a 
   for turn in 0..30 {
     at = world.building.nests[0].plot.center() + shading.direction(F32(turn) * 0.9) * 26
     world.draft.blow(at, 1)
-    for _ in 0..40 { world.step(1) }
+    run_for(edit world, 40, step: 1)
   }
 
   expect world.building.cutaway.tiles.count(tile => tile == :air) < 500
-  world.run_for(100)
+  run_for(edit world, 100)
   expect world.sheets_left() > 0 and not world.is_cold(0)
 
   // The sheet is over shells, where it can be seen.
@@ -359,11 +354,11 @@ fn is_at_every_job(world: World) -> Bool {
 // Three nests at night, while a draft lingers, with wasps chewing, flying and laying.
 pub fn busy_night() -> World {
   var world = three_nests()
-  world.run_for(100)
+  run_for(edit world, 100)
   world.draft.blow(vec2(45, 30), 1)
-  world.run_for(3)
+  run_for(edit world, 3)
   world.draft.stop()
-  while not is_at_every_job(world) or world.draft.strength > 0.9 { world.step(0.05) }
+  run_until(edit world, it => is_at_every_job(it) and it.draft.strength <= 0.9, step: 0.05)
   expect world.night() == 1 and world.draft.strength > 0.5 and not world.draft.wisps.is_empty()
   world
 }

@@ -1,3 +1,4 @@
+import ../attics { run_for }
 import ../origin
 import ../world { World }
 
@@ -5,7 +6,7 @@ test "the lens finds no arc behind a rafter, and finds those that show beside it
   beam = Rafter { from: vec2(40, 10), to: vec2(70, F32(each(10, 13, 22))) }
   var world = World.empty(1.7, 1)
   expect world.add_rafter(beam)
-  for _ in 0..90 { world.step(1) }
+  run_for(edit world, 90, step: 1)
 
   view = Stage {
     camera: stage.framing(world.size, 1.7),

@@ -1,3 +1,4 @@
+import ../attics { run_for }
 import ../nest/rafter { Rafter }
 import ../origin
 
@@ -11,7 +12,7 @@ test "wherever a cell's arc shows, the lens finds that arc" {
   (seconds, is_cut_open) = each((8, true), (8, false), (60, true))
   var world = World.empty(1.7, 1)
   world.add_rafter(Rafter { from: vec2(30, 3.5), to: vec2(80, 3.5) })
-  for _ in 0..seconds { world.step(1) }
+  run_for(edit world, seconds, step: 1)
 
   building = world.building
   view = Stage {

@@ -65,7 +65,7 @@ test "near the top, a finger's lens is beside it, and shows the arc that a mouse
 test "a finger's lens is all in the picture at its edges and in its corners" with test_tabs {
   set_time_limit(10m)
   visit = paused_with_lens(1024, 768)
-  (left, right) = (visit.camera.top_left.x + 10.5, visit.place_at(1024.0, 0.0).x - 10.5)
+  (left, right) = (visit.place_at(0.0, 0.0).x + 10.5, visit.place_at(1024.0, 0.0).x - 10.5)
   bottom = visit.box.height - 2.0
   expect_glass(visit, 512.0, 400.0, finger => finger - vec2(0, 14))
   expect_glass(visit, 430.0, 50.0, finger => vec2(finger.x - 14, 10.5))

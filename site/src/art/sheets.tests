@@ -1,5 +1,6 @@
 // A tap has to find just the paper that the shader draws.
 import test_tabs { wait }
+import ../attics { empty_attic, run_for, run_until }
 import ../keeping/packing
 import ../keeping/shelving { choose_file, show_shelf }
 import ../nest/rafter { Rafter }
@@ -12,7 +13,7 @@ fn dye_shown(world: World, at: Vec2, is_cut_open: Bool = true) -> Dye? {
 }
 
 fn bare_room() -> World {
-  var world = World.empty(1280.0 / 714.0, 1)
+  var world = empty_attic(1)
   world.is_restocked = false
   world
 }
@@ -47,9 +48,9 @@ test "the sheet below is found through a bite in the one on top, and bare wall h
   expect dye_shown(world, overlap) == :green
 
   world.add_rafter(Rafter { from: vec2(20, 10), to: vec2(60, 10) })
-  while world.building.ledger.sheets[1].bitten < 70 { world.step(0.25) }
+  run_until(edit world, it => it.building.ledger.sheets[1].bitten >= 70)
   expect dye_shown(world, overlap) == :red
-  for _ in 0..300 { world.step(1) }
+  run_for(edit world, 300, step: 1)
   expect world.board.all(pinned => dye_shown(world, pinned.at + pinboard.pin) is none)
 }
 
@@ -58,7 +59,7 @@ fn awkward_wall() -> World {
   var world = bare_room()
   expect world.offer_sheet(:red, vec2(59, 17)) and world.offer_sheet(:red, vec2(59, 24.6))
   expect world.add_rafter(Rafter { from: vec2(100, 10), to: vec2(104, 10) })
-  while world.laid_at.size < 40 { world.step(0.25) }
+  run_until(edit world, it => it.laid_at.size >= 40)
   expect world.add_rafter(Rafter { from: vec2(55, 10), to: vec2(59, 10) })
   expect world.recolor_sheet(1, :green) and world.recolor_sheet(0, :teal)
   expect world.offer_sheet(:violet, vec2(75, 22))

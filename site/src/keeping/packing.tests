@@ -1,6 +1,7 @@
 import random
 import shading { vec2 }
 import ../art/look { Look }
+import ../attics { run_for, run_until }
 import ../narrator
 import ../nest/geometry { center_of }
 import ../origin
@@ -42,7 +43,7 @@ test "an empty attic is kept like any other, in any shape" {
 
 test "an attic that's finished comes back finished" {
   var attic = World.furnished(1, 5)
-  while not attic.is_finished() { attic.step(1) }
+  run_until(edit attic, it => it.is_finished(), step: 1)
   opened = unpack(pack(attic.kept())) else panic("refused")
   expect narrator.report(opened).story
     == "The building is done. Blow a draft, or draw another rafter."
@@ -101,6 +102,6 @@ test "an attic that the first version kept still opens, and goes on" {
   var attic = unpack(first_version) else panic("refused")
   expect narrator.report(attic).tally() == "1,666 arcs · 111 cells · 56 wasps"
   expect attic.building.nests.size == 2 and attic.night() > 0.9 and attic.draft.strength > 0.5
-  for _ in 0..30 { attic.step(1) }
+  run_for(edit attic, 30, step: 1)
   expect attic.laid_at.size > 1750
 }
