@@ -1,14 +1,13 @@
 // Several people share one touch screen, and none gets in another's way.
+import shading { Vec2, vec2 }
 import test_tabs { BrowserTab, css, role, wait }
 import ./controls { Tool }
-import ./keeping/comeback { kept_in }
+import ./keeping/helpers { kept_in, latest_attic }
 import ./rules/paper
-import ./visits { Visit, frame_time, is_paused, pause_button }
+import ./visits { Visit, brightness, canvas, frame_time, is_paused, is_wall, is_wood, pause_button }
 import ./world { World, first_seed }
 
 with test_tabs
-
-const canvas = css("canvas")
 
 fn tablet() -> Visit {
   Visit(first_seed, width: 1024, height: 768, has_touch_screen: true)
@@ -26,12 +25,6 @@ fn tap(tab: BrowserTab, button: Str, finger: Int = 2) {
   wait(frame_time)
 }
 
-// A running attic is kept every three seconds.
-fn attic_in(tab: BrowserTab) -> World {
-  wait(3.5s)
-  kept_in(tab)
-}
-
 test "while one child holds a draft, others can pause, pin up paper and open the shelf" {
   set_time_limit(10m)
   tab = tablet().tab
@@ -44,14 +37,14 @@ test "while one child holds a draft, others can pause, pin up paper and open the
   tap(tab, "Blue paper")
   tab.finger_down(canvas, 400.0, 560.0, finger: 2)
   tab.finger_up(finger: 2)
-  attic = attic_in(tab)
+  attic = latest_attic(tab)
   sheet = attic.board.find_where(pinned => pinned.is_treat) else panic("no sheet")
   expect attic.building.ledger.sheets[sheet].dye == :blue and attic.draft.force == 1
 
   tap(tab, "Rafter")
   tab.finger_move(canvas, 200.0, 550.0)
   tab.finger_up()
-  after = attic_in(tab)
+  after = latest_attic(tab)
   expect after.rafters == attic.rafters and after.draft.force == 0
 
   tap(tab, "Draft")
@@ -61,7 +54,7 @@ test "while one child holds a draft, others can pause, pin up paper and open the
   tap(tab, "Close")
   expect not tab.is_visible("The shelf")
   tab.finger_up()
-  expect attic_in(tab).draft.force == 0
+  expect latest_attic(tab).draft.force == 0
 
   tap(tab, pause_button)
   expect is_paused(tab)
@@ -149,8 +142,7 @@ test "the buttons work while a finger rests on something that has since gone" {
   set_time_limit(10m)
   visit = tablet()
   tab = visit.tab
-  tab.click("Rafter")
-  visit.tap(100.0, 600.0)
+  visit.tap_with("Rafter", 100.0, 600.0)
   wait(frame_time)
   tab.finger_down(css(".toast"), 20.0, 10.0)
   tap(tab, "Dismiss")
@@ -167,7 +159,7 @@ test "a press does what its own tool does and nothing else, whichever is chosen 
   tab = tablet().tab
   for began in Tool.all {
     for chosen in Tool.all {
-      before = attic_in(tab)
+      before = latest_attic(tab)
       tab.click(began.label)
 
       // Each stroke has a place of its own, and the finger rests on the nest on its way.
@@ -175,12 +167,12 @@ test "a press does what its own tool does and nothing else, whichever is chosen 
       tab.finger_down(canvas, x, 640.0)
       tab.click(chosen.label)
       tab.finger_move(canvas, 512.0, 100.0)
-      is_blowing = attic_in(tab).draft.force == 1
+      is_blowing = latest_attic(tab).draft.force == 1
       has_lens = tab.has_text(css(".hint"), "This arc was bite")
       tab.finger_move(canvas, x, 560.0)
       tab.finger_up()
 
-      after = attic_in(tab)
+      after = latest_attic(tab)
       sheets = after.board[before.board.size..].count(pinned => pinned.is_treat)
       rafters = after.rafters.size - before.rafters.size
       expect (began, chosen, [Int(is_blowing), sheets, rafters, Int(has_lens)])
@@ -199,5 +191,80 @@ test "a draft that's lifted while the shelf is open doesn't go on blowing" {
   expect tab.is_visible("The shelf") and kept_in(tab).draft.force == 1
   tab.finger_up()
   tap(tab, "Close")
-  expect attic_in(tab).draft.force == 0
+  expect latest_attic(tab).draft.force == 0
+}
+
+// ## Several hands on the picture
+
+test "two children can touch the picture at once" {
+  set_time_limit(10m)
+  visit = Visit(first_seed)
+  tab = visit.tab
+  tab.click("Rafter")
+  visit.finger_down(1, vec2(25, 55))
+  visit.finger_move(1, vec2(45, 55))
+  visit.finger_down(2, vec2(90, 55))
+  visit.finger_move(2, vec2(70, 55))
+  tab.finger_up(finger: 1)
+  tab.finger_up(finger: 2)
+  visit.draw()
+  expect is_wood(visit.color_at(vec2(35, 55))) and is_wood(visit.color_at(vec2(80, 55)))
+  expect is_wall(visit.color_at(vec2(57, 55)))
+
+  // One child's tap doesn't stop another's draft.
+  tab.click("Draft")
+  visit.finger_down(1, vec2(80, 17))
+  visit.finger_down(2, vec2(20, 50))
+  tab.finger_up(finger: 2)
+  wait(3s)
+  expect tab.has_text(css(".story"), "cells are cold, so the wasps are wrapping the right side.")
+}
+
+// A stroke is three events: down, move and up. Hand 0 is the mouse, and the others are fingers.
+fn stroke_event(visit: Visit, hand: Int, event: Int, from: Vec2, to: Vec2) {
+  match (hand, event) {
+    (0, 0) => {
+      visit.point_at(from)
+      visit.tab.pointer_down()
+    }
+    (0, 1) => _ = visit.point_at(to)
+    (0, _) => visit.tab.pointer_up()
+    (_, 0) => visit.finger_down(hand, from)
+    (_, 1) => visit.finger_move(hand, to)
+    else => visit.tab.finger_up(finger: hand)
+  }
+}
+
+test "each hand draws its own rafter and no other, in whatever order their events come" {
+  set_time_limit(10m)
+  visit = Visit(first_seed)
+  visit.start_again()
+
+  // The bits of an order say whose turn it is. The rafters are all too low for a nest.
+  orders = List
+    .filled_by(64, bits => List.filled_by(6, k => (bits >> k) & 1))
+    .filter(order => order.sum() == 3)
+  var middles = List<Vec2>()
+  for index, order in orders {
+    middle = vec2(8 + F32(index % 10) * 11, 47 + F32(index / 10) * 10)
+    hands = [index % 2, 2]
+    for turn, who in order {
+      row = middle + vec2(0, F32(who) * 5 - 2.5)
+      event = order[..turn].count(earlier => earlier == who)
+      stroke_event(visit, hands[who], event, row - vec2(3, 0), row + vec2(3, 0))
+    }
+
+    middles.push(middle)
+  }
+
+  wait(frame_time)
+  visit.draw()
+  for middle in middles {
+    for aside in [vec2(-2, 0), vec2(2, 0)] {
+      expect is_wood(visit.color_at(middle + aside - vec2(0, 2.5)))
+      expect is_wood(visit.color_at(middle + aside + vec2(0, 2.5)))
+    }
+
+    expect brightness(visit.color_at(middle)) < 90
+  }
 }

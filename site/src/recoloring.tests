@@ -4,8 +4,7 @@ import test_tabs { css, wait }
 import ./world { World, first_seed }
 import ./art/sheets
 import ./attics { run_for }
-import ./keeping/comeback { kept_in }
-import ./keeping/shelving { choose_file, open_by, shelve, show_shelf }
+import ./keeping/helpers { choose_file, latest_attic, open_by, shelve, show_shelf }
 import ./life/pinboard { Pinned }
 import ./origin
 import ./rules/paper { Dye }
@@ -18,42 +17,22 @@ const no_space = "There's no space for another sheet."
 // An empty attic, where no paper comes by itself.
 fn emptied() -> Visit {
   visit = Visit(first_seed)
-  for label in ["Start again", "Empty the attic", "Keep the paper coming"] {
-    visit.tab.click(label)
-  }
-
+  visit.start_again()
+  visit.tab.click("Keep the paper coming")
   visit
 }
 
 // It waits for a new sheet to stop swinging.
-fn tap_with(visit: Visit, dye: Dye, x: F64, y: F64) {
-  visit.tab.click("{dye.label} paper")
-  visit.tap(x, y)
+fn tap_and_settle(visit: Visit, dye: Dye, x: F64, y: F64) {
+  visit.tap_with("{dye.label} paper", x, y)
   wait(2s)
-}
-
-fn draw_rafter(visit: Visit) {
-  visit.tab.click("Rafter")
-  visit.point_at(visit.place_at(300.0, 150.0))
-  visit.tab.pointer_down()
-  visit.point_at(visit.place_at(900.0, 150.0))
-  visit.tab.pointer_up()
-}
-
-// A pause has the attic kept at once, where a test can read it.
-fn attic_of(visit: Visit) -> World {
-  was_running = not visits.is_paused(visit.tab)
-  if was_running { visit.tab.click("Pause") }
-  wait(frame_time)
-  if was_running { visit.tab.click("Pause") }
-  kept_in(visit.tab)
 }
 
 data Hanging { dye: Dye, at: shading.Vec2, tilt: F32 }
 
 // The sheets that are on the wall, from the top down and then from the left.
 fn wall_of(visit: Visit) -> List<Hanging> {
-  attic = attic_of(visit)
+  attic = latest_attic(visit.tab)
   var wall = List<Hanging>()
   for index, sheet in attic.building.ledger.sheets {
     Pinned { at, tilt, .. } = attic.board[index]
@@ -71,17 +50,17 @@ test "a red sheet that's changed to blue stays as it hung, and makes 252 blue ar
   set_time_limit(10m)
   var visit = emptied()
   tab = visit.tab
-  tap_with(visit, :red, 1100.0, 600.0)
+  tap_and_settle(visit, :red, 1100.0, 600.0)
   [red] = wall_of(visit) else panic("not one sheet")
-  tap_with(visit, :blue, 1100.0, 600.0)
+  tap_and_settle(visit, :blue, 1100.0, 600.0)
   expect wall_of(visit) == [Hanging { ..red, dye: :blue }]
 
-  draw_rafter(visit)
+  visit.draw_rafter((300.0, 150.0), (900.0, 150.0))
   tab.click("Fast forward")
   wait(44s)
   expect tab.is_visible("The wasps have no paper. Pin up a sheet!") and arcs_shown(tab) == 252
   tab.click("Pause")
-  visit.twin = attic_of(visit)
+  visit.twin = latest_attic(visit.tab)
   expect visit.twin.building.ledger.arcs.all(arc => arc.dye == :blue)
 
   tab.click("Lens")
@@ -102,16 +81,15 @@ test "a red sheet that's changed to blue stays as it hung, and makes 252 blue ar
 test "a tap with a sheet's own color or on bare wall pins another, and other tools change none" {
   set_time_limit(10m)
   visit = emptied()
-  for _ in 0..2 { tap_with(visit, :red, 1100.0, 600.0) }
+  for _ in 0..2 { tap_and_settle(visit, :red, 1100.0, 600.0) }
   expect dyes_on(visit) == [Dye.red, Dye.red]
-  tap_with(visit, :blue, 200.0, 600.0)
+  tap_and_settle(visit, :blue, 200.0, 600.0)
   wall = wall_of(visit)
   expect wall.map(it => it.dye.name).sorted() == ["blue", "red", "red"]
 
   visit.tab.click("Green paper")
   for tool in ["Draft", "Lens", "Rafter"] {
-    visit.tab.click(tool)
-    visit.tap(200.0, 600.0)
+    visit.tap_with(tool, 200.0, 600.0)
     expect wall_of(visit) == wall
   }
 }
@@ -119,34 +97,34 @@ test "a tap with a sheet's own color or on bare wall pins another, and other too
 test "where two sheets overlap the top one changes, and the other stays under it when it changes" {
   set_time_limit(10m)
   visit = emptied()
-  tap_with(visit, :red, 600.0, 400.0)
-  tap_with(visit, :green, 600.0, 492.0)
+  tap_and_settle(visit, :red, 600.0, 400.0)
+  tap_and_settle(visit, :green, 600.0, 492.0)
   [upper, lower] = wall_of(visit) else panic("not two sheets")
-  tap_with(visit, :yellow, 600.0, 446.0)
+  tap_and_settle(visit, :yellow, 600.0, 446.0)
   expect wall_of(visit) == [upper, Hanging { ..lower, dye: :yellow }]
-  tap_with(visit, :teal, 600.0, 380.0)
+  tap_and_settle(visit, :teal, 600.0, 380.0)
   expect wall_of(visit) == [Hanging { ..upper, dye: :teal }, Hanging { ..lower, dye: :yellow }]
   visit.draw()
   expect dye_at(visit, 600.0, 380.0) == :teal and dye_at(visit, 585.0, 446.0) == :yellow
 
   // The top one has this color already, so the tap doesn't go through to the one below.
-  tap_with(visit, :yellow, 600.0, 446.0)
+  tap_and_settle(visit, :yellow, 600.0, 446.0)
   expect dyes_on(visit).map(dye => dye.name).sorted() == ["teal", "yellow", "yellow"]
 }
 
 test "the wasps rush to an old sheet that has just been changed" {
   set_time_limit(10m)
   visit = emptied()
-  tap_with(visit, :green, 1100.0, 600.0)
-  tap_with(visit, :red, 200.0, 600.0)
+  tap_and_settle(visit, :green, 1100.0, 600.0)
+  tap_and_settle(visit, :red, 200.0, 600.0)
   visit.tab.click("Fast forward")
   wait(30s)
   visit.tab.click("Fast forward")
-  tap_with(visit, :blue, 1100.0, 600.0)
-  draw_rafter(visit)
+  tap_and_settle(visit, :blue, 1100.0, 600.0)
+  visit.draw_rafter((300.0, 150.0), (900.0, 150.0))
   wait(frame_time)
 
-  var attic = attic_of(visit)
+  var attic = latest_attic(visit.tab)
   run_for(edit attic, 400, step: 1)
   arcs = attic.building.ledger.arcs
   expect arcs[..20].count(arc => arc.dye == :blue) >= 15
@@ -157,15 +135,14 @@ test "a change shows at once in a paused attic, and is kept for coming back and 
   set_time_limit(10m)
   visit = emptied()
   tab = visit.tab
-  tap_with(visit, :red, 1100.0, 600.0)
+  tap_and_settle(visit, :red, 1100.0, 600.0)
   tab.click("Pause")
   [red] = wall_of(visit) else panic("not one sheet")
   show_shelf(tab)
   shelve(tab, "Red")
   tab.click("Close")
 
-  tab.click("Violet paper")
-  visit.tap(1100.0, 600.0)
+  visit.tap_with("Violet paper", 1100.0, 600.0)
   visit.draw()
   expect dye_at(visit, 1100.0, 600.0) == :violet
 
@@ -205,8 +182,7 @@ test "a sheet can be changed when there's no space for another" {
 
   tab.click("Dismiss")
   before = wall_of(visit)
-  tab.click("White paper")
-  visit.tap(640.0, 350.0)
+  visit.tap_with("White paper", 640.0, 350.0)
   wait(frame_time)
   expect not tab.is_visible(no_space)
   visit.draw()
@@ -221,10 +197,10 @@ test "two fingers change two sheets at once, and holding Space changes one" {
   set_time_limit(10m)
   visit = emptied()
   tab = visit.tab
-  for x in [200.0, 1100.0] { tap_with(visit, :red, x, 600.0) }
+  for x in [200.0, 1100.0] { tap_and_settle(visit, :red, x, 600.0) }
   tab.click("Pink paper")
-  visit.touch(1, visit.place_at(200.0, 600.0))
-  visit.touch(2, visit.place_at(1100.0, 600.0))
+  visit.finger_down(1, visit.place_at(200.0, 600.0))
+  visit.finger_down(2, visit.place_at(1100.0, 600.0))
   for finger in [1, 2] { tab.finger_up(finger: finger) }
   expect dyes_on(visit) == [Dye.pink, Dye.pink]
 
@@ -249,21 +225,21 @@ test "a sheet that the wasps are eating changes, and what they took before stays
   set_time_limit(10m)
   var visit = emptied()
   tab = visit.tab
-  tap_with(visit, :red, 1100.0, 600.0)
-  draw_rafter(visit)
+  tap_and_settle(visit, :red, 1100.0, 600.0)
+  visit.draw_rafter((300.0, 150.0), (900.0, 150.0))
   wait(40s)
   tab.click("Pause")
-  before = attic_of(visit)
+  before = latest_attic(visit.tab)
   (pinned, bitten) = (before.board[0], before.building.ledger.sheets[0].bitten)
   expect 60 < bitten < 160 and not before.building.ledger.carried.is_empty()
 
   tab.click("Blue paper")
-  visit.touch(1, pinned.bite_place(240))
+  visit.finger_down(1, pinned.bite_place(240))
   tab.finger_up()
   visit.reload()
   expect visits.is_welcoming(tab) and dyes_on(visit) == [Dye.blue]
 
-  visit.twin = attic_of(visit)
+  visit.twin = latest_attic(visit.tab)
   visit.draw()
   gaps =
     List.filled_by(20, bite => pinned.bite_place(bite)).filter(at => visit.is_clear_of_wasps(at))
@@ -285,16 +261,18 @@ test "a tap on the surround pins a sheet, though the corner of another is hidden
   set_time_limit(10m)
   var visit = Visit(first_seed, width: 1024, height: 768)
   tab = visit.tab
-  for label in ["Pause", "Start again", "Empty the attic", "Red paper"] { tab.click(label) }
+  tab.click("Pause")
+  visit.start_again()
+  tab.click("Red paper")
   wait(frame_time)
   visit.turn(768, 1024)
-  visit.touch(1, vec2(40, visit.twin.size.y - 6.15))
+  visit.finger_down(1, vec2(40, visit.twin.size.y - 6.15))
   tab.finger_up()
 
   hidden = vec2(40, visit.twin.size.y + 0.2)
-  expect sheets.shown_at(attic_of(visit), hidden, true) == 0
+  expect sheets.shown_at(latest_attic(visit.tab), hidden, true) == 0
   tab.click("Blue paper")
-  visit.touch(1, hidden)
+  visit.finger_down(1, hidden)
   tab.finger_up()
   expect dyes_on(visit).map(dye => dye.name).sorted() == ["blue", "red"]
 }

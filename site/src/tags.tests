@@ -52,8 +52,7 @@ test "two nests are tagged, and the caption says which is cold" with test_tabs {
   // The wasps go on just as they do in the twin, whose window was never turned.
   visit.skip_ahead(20)
 
-  tab.click("Start again")
-  tab.click("Empty the attic")
+  visit.start_again()
   wait(frame_time)
   expect tab.count(tags) == 0
 }
@@ -68,14 +67,8 @@ test "a tag stops no tap, stroke, draft or lens, and doesn't hide what the lens 
   on_tag = middle_of(tab.bounding_boxes(tags)[1], visit)
 
   // A pointer that hit the tag, and not the picture, would fail the test.
-  visit.point_at(on_tag)
-  tab.pointer_down()
-  visit.point_at(on_tag + vec2(12, -8))
-  tab.pointer_up()
-  tab.click("Violet paper")
-  expect visit.twin.offer_sheet(:violet, visit.point_at(on_tag))
-  tab.pointer_down()
-  tab.pointer_up()
+  visit.drag(visit.pixel_near(on_tag), visit.pixel_near(on_tag + vec2(12, -8)))
+  visit.pin_sheet(:violet, on_tag)
   tab.click("Draft")
   visit.point_at(on_tag)
   visit.draw()

@@ -4,15 +4,12 @@ import test_tabs { TestColor, css, wait }
 import ./world { first_seed }
 import ./life/room
 import ./origin
-import ./visits { Visit, brightness, dye_of, frame_time, is_wall, is_wood }
+import ./visits { Visit, brightness, dye_of, frame_time, is_surround, is_wall, is_wood }
 
 with test_tabs
 
 const outside_words = "Draw inside the attic."
 const blocked_words = "Drag across an open part of the wall to draw a rafter."
-
-// It's one flat mauve, so a board, a beam or a ray of light would show as another color.
-pub fn is_surround(color: TestColor) -> Bool { (color.r, color.g, color.b) == (102, 86, 99) }
 
 test "a tablet that's turned on its side shows the whole room, with the surround at both sides" {
   set_time_limit(10m)
@@ -122,7 +119,7 @@ test "a finger's lens shows no wall more than a tile below the room" {
   visit = Visit(first_seed)
   finger = vec2(105, visit.twin.size.y)
   visit.tab.click("Lens")
-  visit.touch(1, finger)
+  visit.finger_down(1, finger)
   visit.draw()
   expect brightness(visit.color_at(finger + vec2(0, -14 - 1.5 * 3))) < 90
   expect brightness(visit.color_at(finger + vec2(0, -14 + 1.5 * 3))) > 180
@@ -150,14 +147,10 @@ test "the lens names no arc that the surround hides" {
 
 // ## Strokes and taps
 
-// Drags with the rafter in hand, and returns what the page says of that.
-fn stroke(visit: Visit, from: Vec2, to: Vec2) -> List<Text> {
+// What the page says of a stroke, once any earlier message has gone.
+fn said_of(visit: Visit, from: Vec2, to: Vec2) -> List<Text> {
   wait(6s)
-  visit.tab.click("Rafter")
-  visit.point_at(from)
-  visit.tab.pointer_down()
-  visit.point_at(to)
-  visit.tab.pointer_up()
+  visit.draw_rafter(visit.pixel_near(from), visit.pixel_near(to))
   wait(frame_time)
   [outside_words, blocked_words]
     .filter(words => visit.tab.is_visible(words))
@@ -169,13 +162,10 @@ test "a stroke beside the room makes nothing and says why, but a tap there pins 
   var visit = Visit(first_seed, width: 768, height: 1024)
   visit.tab.click("Pause")
   visit.turn(1024, 768)
-  expect stroke(visit, visit.place_at(880.0, 300.0), visit.place_at(1010.0, 300.0))
+  expect said_of(visit, visit.place_at(880.0, 300.0), visit.place_at(1010.0, 300.0))
     == [outside_words]
 
-  visit.tab.click("Green paper")
-  expect visit.twin.offer_sheet(:green, visit.point_at(visit.place_at(960.0, 450.0)))
-  visit.tab.pointer_down()
-  visit.tab.pointer_up()
+  visit.pin_sheet(:green, visit.place_at(960.0, 450.0))
   visit.draw()
   sheet = visit.twin.board.last() else panic("no sheet")
   expect 5 < sheet.at.x < visit.twin.size.x - 5 and dye_of(visit.color_at(sheet.at)) == :green
@@ -187,11 +177,10 @@ test "a stroke below the room makes a rafter only once the attic has been starte
   var visit = Visit(first_seed, width: 1024, height: 768)
   visit.turn(768, 1024)
   (from, to) = (visit.place_at(200.0, 700.0), visit.place_at(560.0, 700.0))
-  expect stroke(visit, from, to) == [outside_words]
+  expect said_of(visit, from, to) == [outside_words]
 
-  visit.tab.click("Start again")
-  visit.tab.click("Empty the attic")
-  expect stroke(visit, from, to).is_empty()
+  visit.start_again()
+  expect said_of(visit, from, to).is_empty()
   visit.draw()
   expect is_wood(visit.color_at(from.mix(to, 0.5)))
   expect places_in(visit).all(at => not is_surround(visit.color_at(at)))
@@ -201,7 +190,7 @@ test "a stroke below the room makes a rafter only once the attic has been starte
 test "a stroke in a nest's hollow is told to find open wall" {
   set_time_limit(10m)
   visit = Visit(first_seed)
-  expect stroke(visit, vec2(52, 16), vec2(62, 16)) == [blocked_words]
+  expect said_of(visit, vec2(52, 16), vec2(62, 16)) == [blocked_words]
 }
 
 test "a stroke is told to draw inside just when none of it is, and any other is cut to fit" {
@@ -214,7 +203,7 @@ test "a stroke is told to draw inside just when none of it is, and any other is 
   for from in ends {
     for to in ends {
       is_outside = every k in 0..=1000 { not (0 <= from.mix(to, F32(k) / 1000).x <= right) }
-      expect stroke(visit, from, to).has(outside_words) == is_outside
+      expect said_of(visit, from, to).has(outside_words) == is_outside
     }
   }
 

@@ -9,7 +9,7 @@ import ./rules/grid
 import ./rules/paper { Dye }
 import ./world { World }
 
-const canvas = css("canvas")
+pub const canvas = css("canvas")
 pub const frame_time = 250ms
 
 // `box` is the canvas.
@@ -36,6 +36,8 @@ pub fn Visit.new(
 
 fn picture_in(box: BoundingBox) -> Picture { Picture { width: box.width, height: box.height } }
 
+// ## The window, and time passing
+
 // Gives the window another size, and lets no time pass.
 pub fn Visit.turn(edit self, width: Int, height: Int) {
   @tab.resize(width, height)
@@ -49,6 +51,13 @@ pub fn Visit.watch(edit self, frames: Size) {
     wait(frame_time)
     @twin.step(0.25)
   }
+}
+
+// Draws one frame, and leaves the twin as it is.
+pub fn Visit.draw(self) {
+  @tab.set_gpu_drawing(true)
+  wait(frame_time)
+  @tab.set_gpu_drawing(false)
 }
 
 // Fast-forwards a paused page by some of the world's seconds, and pauses it again. With the draft
@@ -73,21 +82,38 @@ pub fn Visit.skip_ahead(edit self, seconds: Size, draft_at: Vec2? = none) {
   expect arcs_shown(@tab) == @twin.laid_at.size
 }
 
-// Draws a rafter on a paused page, and expects a swarm to come to it.
-pub fn Visit.found_nest(edit self, from: Vec2, to: Vec2) {
-  @tab.click("Rafter")
-  start = @point_at(from)
-  @tab.pointer_down()
-  end = @point_at(to)
-  @tab.pointer_up()
-  wait(frame_time)
-  expect attics.draw_rafter(edit @twin, start, end)
-}
-
 pub fn Visit.reload(self) {
   @tab.reload()
   @tab.set_gpu_drawing(false)
   wait(frame_time * 2)
+}
+
+// ## Pixels and places
+
+// The place in the room that's at a pixel of the picture.
+pub fn Visit.place_at(self, x: F64, y: F64) -> Vec2 { picture_in(@box).place_at(x, y, @twin) }
+
+fn Visit.pixel_of(self, at: Vec2) -> (F64, F64) { picture_in(@box).pixel_of(at, @twin) }
+
+// The mouse can only be at a whole pixel.
+pub fn Visit.pixel_near(self, at: Vec2) -> (F64, F64) {
+  (x, y) = @pixel_of(at)
+  (x.round(), y.round())
+}
+
+// Where the mouse really goes, when it's sent to a place.
+fn Visit.place_near(self, at: Vec2) -> Vec2 {
+  (x, y) = @pixel_near(at)
+  @place_at(x, y)
+}
+
+// ## What a person does
+
+// Points at a place, and returns where the mouse really went.
+pub fn Visit.point_at(self, at: Vec2) -> ignorable Vec2 {
+  (x, y) = @pixel_near(at)
+  @tab.point_at(canvas, x, y)
+  @place_at(x, y)
 }
 
 // Taps a pixel of the picture, with the tool that's in hand.
@@ -95,6 +121,19 @@ pub fn Visit.tap(self, x: F64, y: F64) {
   @tab.point_at(canvas, x, y)
   @tab.pointer_down()
   @tab.pointer_up()
+}
+
+// Chooses a tool or a color by its button, and taps a pixel.
+pub fn Visit.tap_with(self, button: Str, x: F64, y: F64) {
+  @tab.click(button)
+  @tap(x, y)
+}
+
+// Taps a place with paper of a color, and expects a sheet to go up in the twin too.
+pub fn Visit.pin_sheet(edit self, dye: Dye, at: Vec2) {
+  (x, y) = @pixel_near(at)
+  @tap_with("{dye.label} paper", x, y)
+  expect @twin.offer_sheet(dye, @place_near(at))
 }
 
 // Drags from one pixel of the picture to another, with the tool that's in hand.
@@ -105,44 +144,41 @@ pub fn Visit.drag(self, from: (F64, F64), to: (F64, F64)) {
   @tab.pointer_up()
 }
 
+// The same, once a rafter has been put in hand.
+pub fn Visit.draw_rafter(self, from: (F64, F64), to: (F64, F64)) {
+  @tab.click("Rafter")
+  @drag(from, to)
+}
+
+// Draws a rafter between two places on a paused page, and expects a swarm to come to the twin's.
+pub fn Visit.found_nest(edit self, from: Vec2, to: Vec2) {
+  @draw_rafter(@pixel_near(from), @pixel_near(to))
+  wait(frame_time)
+  (start, end) = (@place_near(from), @place_near(to))
+  expect attics.draw_rafter(edit @twin, start, end)
+}
+
+pub fn Visit.finger_down(self, finger: Int, at: Vec2) {
+  (x, y) = @pixel_of(at)
+  @tab.finger_down(canvas, x, y, finger: finger)
+}
+
+pub fn Visit.finger_move(self, finger: Int, to: Vec2) {
+  (x, y) = @pixel_of(to)
+  @tab.finger_move(canvas, x, y, finger: finger)
+}
+
 // It leaves a rafter in hand.
 pub fn Visit.start_again(self) {
   @tab.click("Start again")
   @tab.click("Empty the attic")
 }
 
-// Draws one frame, and leaves the twin as it is.
-pub fn Visit.draw(self) {
-  @tab.set_gpu_drawing(true)
-  wait(frame_time)
-  @tab.set_gpu_drawing(false)
-}
-
-fn Visit.pixel_of(self, at: Vec2) -> (F64, F64) { picture_in(@box).pixel_of(at, @twin) }
-
-// The place in the room that's at a pixel of the picture.
-pub fn Visit.place_at(self, x: F64, y: F64) -> Vec2 { picture_in(@box).place_at(x, y, @twin) }
+// ## What the picture shows
 
 pub fn Visit.color_at(self, at: Vec2) -> TestColor {
   (x, y) = @pixel_of(at)
   @tab.color_at(canvas, x, y)
-}
-
-pub fn Visit.touch(self, finger: Int, at: Vec2) {
-  (x, y) = @pixel_of(at)
-  @tab.finger_down(canvas, x, y, finger: finger)
-}
-
-pub fn Visit.slide(self, finger: Int, to: Vec2) {
-  (x, y) = @pixel_of(to)
-  @tab.finger_move(canvas, x, y, finger: finger)
-}
-
-// The pointer can only be at a whole pixel, so this returns where it really went.
-pub fn Visit.point_at(self, at: Vec2) -> ignorable Vec2 {
-  (x, y) = (@pixel_of(at).0.round(), @pixel_of(at).1.round())
-  @tab.point_at(canvas, x, y)
-  @place_at(x, y)
 }
 
 pub fn Visit.is_clear_of_wasps(self, at: Vec2) -> Bool {
@@ -158,6 +194,9 @@ pub fn Visit.is_clear_of_sheets(self, at: Vec2) -> Bool {
 pub fn brightness(color: TestColor) -> Int { max(color.r, max(color.g, color.b)) }
 pub fn is_wood(color: TestColor) -> Bool { color.b + 30 < color.g + 20 < color.r < 190 }
 pub fn is_wall(color: TestColor) -> Bool { color.r < color.b < 90 }
+
+// It's one flat mauve, so a board, a beam or a ray of light would show as another color.
+pub fn is_surround(color: TestColor) -> Bool { (color.r, color.g, color.b) == (102, 86, 99) }
 
 // The dye that a color is most like, however brightly it's lit.
 pub fn dye_of(color: TestColor) -> Dye? {
@@ -205,8 +244,10 @@ pub fn Visit.bands(self, kind: grid.Tile = :paper) -> List<(Vec2, Dye)> {
   bands
 }
 
+// ## What the page says
+
 pub fn arcs_shown(tab: BrowserTab) -> Int {
-  tab.texts(css(".tally"))[0].cut(' ').0.replace(",", "").to_int() else panic("no count of arcs")
+  tally_shown(tab).cut(' ').0.replace(",", "").to_int() else panic("no count of arcs")
 }
 
 pub fn tally_shown(tab: BrowserTab) -> Text { tab.texts(css(".tally"))[0] }

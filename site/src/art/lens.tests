@@ -1,6 +1,7 @@
 import math
 import test_tabs { css, wait }
 import ../life/room
+import ../rules/paper { Dye }
 import ../visits { Visit, brightness, dye_of, frame_time }
 import ../world { first_seed }
 
@@ -23,6 +24,31 @@ test "wherever a finger is, its glass is in the picture, clear of it, and above 
   }
 }
 
+test "the lens enlarges an arc, and leads back to its bite" with test_tabs {
+  set_time_limit(10m)
+  visit = Visit(first_seed)
+  visit.tab.click("Pause")
+  visit.tab.click("Lens")
+  bands = visit.bands()
+  (at, dye) = bands.last_where(band => not near_to(band.0, bands).is_empty()) else panic("no band")
+  found = origin.find(visit.twin, visit.point_at(at), true) else panic("no origin")
+  visit.draw()
+  expect visit.tab.is_visible(
+    "This arc was bite number {found.mouthful.bite + 1} from that {dye.name} sheet."
+  )
+  expect dye_of(visit.color_at(found.bitten_at)) == dye
+  expect dye_of(visit.color_at(found.bitten_at.mix(at, 0.2))) == dye
+
+  // What's near the middle of the lens is seen three times as far from it.
+  for (place, color) in near_to(at, bands) {
+    expect dye_of(visit.color_at(at + (place - at) * 3)) == color
+  }
+}
+
+fn near_to(at: Vec2, bands: [(Vec2, Dye)]) -> List<(Vec2, Dye)> {
+  bands.filter(band => 0.9 < (band.0 - at).length() < 3)
+}
+
 fn paused_with_lens(width: Int, height: Int) -> Visit {
   visit = Visit(first_seed, width: width, height: height, has_touch_screen: true)
   for label in ["Pause", "Lens"] { visit.tab.click(label) }
@@ -35,7 +61,7 @@ fn expect_glass(visit: Visit, x: F64, y: F64, center_for: fn(Vec2) -> Vec2) {
   finger = visit.place_at(x, y)
   center = center_for(finger)
   expect (center - finger).length() > 13.9
-  visit.touch(1, finger)
+  visit.finger_down(1, finger)
   visit.draw()
   for k in 0..16 {
     color = visit.color_at(center + direction(F32(k) * math.tau / 16) * 10.15)

@@ -1,8 +1,8 @@
 // A tap has to find just the paper that the shader draws.
 import test_tabs { wait }
 import ../attics { empty_attic, run_for, run_until }
+import ../keeping/helpers { choose_file, show_shelf }
 import ../keeping/packing
-import ../keeping/shelving { choose_file, show_shelf }
 import ../nest/rafter { Rafter }
 import ../rules/paper { Dye }
 import ../visits { Visit, dye_of, frame_time }

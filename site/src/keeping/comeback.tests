@@ -2,15 +2,9 @@ import test_tabs { BrowserTab, TestColor, css, wait }
 import ../world { first_seed }
 import ../nest/geometry { center_of }
 import ../visits { Visit, arcs_shown, frame_time, is_paused, is_welcoming, tally_shown }
+import ./helpers { cannot_keep, kept_in, visit_with_damage }
 
 with test_tabs
-
-pub const cannot_keep = "This browser can't keep the attic. Download it from the shelf."
-
-pub fn kept_in(tab: BrowserTab) -> World {
-  text = tab.stored(:local, attic_key) else panic("nothing is kept")
-  packing.unpack(codec.from_base64(text) else panic("not base64")) else panic("not an attic")
-}
 
 // What a class would notice: the words, the tags, what the lens finds, and the cells' colors.
 fn scene_of(visit: Visit) -> (List<Text>, List<TestColor>) {
@@ -62,15 +56,11 @@ test "mouthfuls that were on their way are all laid after a reload, and no more 
   set_time_limit(10m)
   visit = Visit(first_seed)
   tab = visit.tab
-  tab.click("Start again")
-  tab.click("Empty the attic")
+  visit.start_again()
   tab.click("Keep the paper coming")
   visit.tap(300.0, 150.0)
-  tab.pointer_down()
-  visit.point_at(visit.place_at(900.0, 150.0))
-  tab.pointer_up()
-  tab.click("Red paper")
-  visit.tap(1100.0, 600.0)
+  visit.drag((300.0, 150.0), (900.0, 150.0))
+  visit.tap_with("Red paper", 1100.0, 600.0)
   wait(30s)
   tab.click("Pause")
   wait(1s)
@@ -123,8 +113,7 @@ test "the tool and the other switches aren't kept, and starting again unpauses a
   tab.click("Start again")
   tab.click("Cancel")
   expect is_welcoming(tab)
-  tab.click("Start again")
-  tab.click("Empty the attic")
+  visit.start_again()
   expect not is_paused(tab) and not is_welcoming(tab)
 
   // An emptied attic is kept, though there hasn't been a frame since.
@@ -132,7 +121,8 @@ test "the tool and the other switches aren't kept, and starting again unpauses a
   expect is_welcoming(tab) and tally_shown(tab) == "0 arcs · 0 cells · 0 wasps"
 
   // With no notice, a pause outlasts starting again.
-  for label in ["Pause", "Pause", "Start again", "Empty the attic"] { tab.click(label) }
+  for _ in 0..2 { tab.click("Pause") }
+  visit.start_again()
   expect is_paused(tab) and not is_welcoming(tab)
 }
 
@@ -145,8 +135,7 @@ test "of two tabs' attics, the one that was touched last comes back, whichever i
 
   // The first is hidden while it's running, and so stops changing.
   first.tab.hide()
-  second.tab.click("Violet paper")
-  second.tap(300.0, 600.0)
+  second.tap_with("Violet paper", 300.0, 600.0)
   wait(1s)
   first.tab.close()
   expect kept_in(second.tab).board.last()?.is_treat == true
@@ -186,8 +175,7 @@ test "a lesson comes back, though an older tab was left running and was closed a
 test "the older tab's attic comes back if it's touched, with the time that has passed since" {
   set_time_limit(10m)
   (first, _) = lesson_in_second_tab(true)
-  first.tab.click("Violet paper")
-  first.tap(300.0, 600.0)
+  first.tap_with("Violet paper", 300.0, 600.0)
   wait(10s)
   first.tab.close()
 
@@ -214,12 +202,10 @@ test "a change that couldn't be kept at the time doesn't later replace another t
   wait(1s)
   second = Visit(first_seed)
   first.tab.set_storage_full(true)
-  first.tab.click("Violet paper")
-  first.tap(300.0, 600.0)
+  first.tap_with("Violet paper", 300.0, 600.0)
   wait(1s)
   first.tab.set_storage_full(false)
-  second.tab.click("Green paper")
-  second.tap(300.0, 600.0)
+  second.tap_with("Green paper", 300.0, 600.0)
   wait(10s)
   expect kept_in(second.tab).building.ledger.sheets.last()?.dye == :green
 }
@@ -280,14 +266,6 @@ test "a browser that's full says so once, holds what it had, and keeps the attic
   tab.set_storage_full(false)
   wait(4s)
   expect kept_in(tab).laid_at.size == arcs_shown(tab)
-}
-
-// It leaves the page first, which would otherwise keep a good attic on its way out.
-pub fn visit_with_damage(visit: Visit, damaged: Str) {
-  visit.tab.click("Pause")
-  wait(1s)
-  visit.tab.store(:local, attic_key, damaged)
-  visit.reload()
 }
 
 test "a damaged attic gives way to the first nest, and the page says so" {

@@ -1,33 +1,14 @@
 import shading { vec2 }
 import test_tabs { BrowserTab, css, wait }
 import ../world { first_seed }
-import ../turning
 import ../visits { Visit, arcs_shown, frame_time, is_paused, is_welcoming, tally_shown }
+import ./helpers { cannot_keep, choose_file, kept_in, names_in, open_by, shelve, show_shelf }
 
 with test_tabs
 
 const not_an_attic = "That isn't an attic that I can open."
 const bad_name = "Give it a name of 1 to 30 characters."
 
-// The tally under the picture catches up within half a second.
-pub fn show_shelf(tab: BrowserTab) {
-  tab.click("Shelf")
-  wait(frame_time * 3)
-}
-
-pub fn shelve(tab: BrowserTab, name: Str) {
-  tab.type("Name", name)
-  tab.click("Put this attic on the shelf")
-}
-
-// Presses a button that opens an attic, and agrees.
-pub fn open_by(tab: BrowserTab, button: Str) {
-  tab.click(button)
-  tab.click("Open it")
-  wait(frame_time * 3)
-}
-
-fn names_in(tab: BrowserTab) -> List<Text> { tab.texts(css(".shelf ul strong")) }
 fn tallies_in(tab: BrowserTab) -> List<Text> { tab.texts(css(".shelf ul small")) }
 
 fn stored_at(tab: BrowserTab, place: Str) -> List<u8>? {
@@ -121,8 +102,7 @@ test "two tabs share the shelf but not the attic, and the one that was changed l
     tab.click("Close")
   }
 
-  first.tab.click("Violet paper")
-  first.tap(300.0, 600.0)
+  first.tap_with("Violet paper", 300.0, 600.0)
   wait(1s)
 
   // Neither looking at the second's attic nor pointing a draft at it is a change.
@@ -183,7 +163,8 @@ test "what's on the shelf is a copy, which opens paused, and the first nest open
 
   tab.click("Close")
   wait(1m)
-  for label in ["Keep the paper coming", "Start again", "Empty the attic"] { tab.click(label) }
+  tab.click("Keep the paper coming")
+  visit.start_again()
   visit.reload()
   show_shelf(tab)
   expect names_in(tab) == ["Class 2B"] and stored_at(tab, "class 2b") == stored
@@ -200,7 +181,7 @@ test "what's on the shelf is a copy, which opens paused, and the first nest open
   open_by(tab, "Open Class 2B")
   expect is_welcoming(tab) and tally_shown(tab) == tally
   expect tab.attribute("Keep the paper coming", "aria-pressed") == "false"
-  expect narrator.report(comeback.kept_in(tab)).tally() == tally
+  expect narrator.report(kept_in(tab)).tally() == tally
 
   visit.turn(768, 1024)
   show_shelf(tab)
@@ -210,7 +191,7 @@ test "what's on the shelf is a copy, which opens paused, and the first nest open
   tab.click("Pause")
   wait(1s)
   first = World.furnished(F32(visit.box.width) / F32(visit.box.height.round()), first_seed)
-  expect packing.pack(comeback.kept_in(tab).kept()) == packing.pack(first.kept())
+  expect packing.pack(kept_in(tab).kept()) == packing.pack(first.kept())
 
   show_shelf(tab)
   expect tallies_in(tab) == [tally]
@@ -256,10 +237,10 @@ test "a full browser says so each time, and the shelf keeps what it had" {
   wait(30s)
   show_shelf(tab)
   for name in ["Class 2B", "class 2b", "Class 3"] {
-    expect not tab.is_visible(comeback.cannot_keep)
+    expect not tab.is_visible(cannot_keep)
     shelve(tab, name)
     if name != "Class 3" { tab.click("Replace it") }
-    expect tab.is_visible(comeback.cannot_keep)
+    expect tab.is_visible(cannot_keep)
     expect names_in(tab) == ["Class 2B"] and tallies_in(tab) == [tally]
     tab.click("Dismiss")
   }
@@ -272,16 +253,11 @@ test "a full browser says so each time, and the shelf keeps what it had" {
 
   tab.set_storage_full(false)
   tab.click("Carry on")
-  comeback.visit_with_damage(visit, "eggs")
+  helpers.visit_with_damage(visit, "eggs")
   expect tab.is_visible("The last attic couldn't be opened.") and not is_paused(tab)
   show_shelf(tab)
   open_by(tab, "Open Class 2B")
   expect is_welcoming(tab) and tally_shown(tab) == tally
-}
-
-pub fn choose_file(tab: BrowserTab, name: Str, contents: [u8]) {
-  tab.add_file(name, "application/octet-stream", contents)
-  tab.type(css("input[type=file]"), name)
 }
 
 test "a file opens on another device in its own shape, and a bad one changes nothing" {
@@ -324,7 +300,7 @@ test "a file opens on another device in its own shape, and a bad one changes not
     expect visits.is_wall(away.color_at(corner))
   }
 
-  expect turning.is_surround(away.color_at(away.place_at(100.0, 600.0)))
+  expect visits.is_surround(away.color_at(away.place_at(100.0, 600.0)))
 }
 
 test "on a phone every row and button of a full shelf can be read and reached" {

@@ -3,8 +3,7 @@ import random
 import test_tabs { wait }
 import ../visits { Visit, is_paused, pause_button }
 import ../world { first_seed }
-import ./comeback { kept_in }
-import ./shelving { open_by, show_shelf }
+import ./helpers { kept_in, open_by, show_shelf }
 
 with test_tabs
 
@@ -30,12 +29,16 @@ table Act         | is_touch: Bool {
   come_back       | false
 }
 
+// A pixel of bare wall, in both tabs.
+const x = 120.0
+const y = 560.0
+
 // What has to be done first, which may itself be a touch.
 fn prepare(act: Act, visit: Visit) {
   // The tabs share a window, and a new room takes its shape.
   visit.tab.resize(visit.box.width.to_int_clamped(), 800)
   if is_paused(visit.tab) != (act is :unpause | :press_paused) { visit.tab.click(pause_button) }
-  if act == :change_color { tap_with("Red paper", visit) }
+  if act == :change_color { visit.tap_with("Red paper", x, y) }
   if act == :lift_draft { hold_draft(visit) }
 }
 
@@ -45,13 +48,10 @@ fn perform(act: Act, visit: Visit) {
     :unpause | :pause => tab.click(pause_button)
     :press_draft => hold_draft(visit)
     :lift_draft => tab.finger_up()
-    :press_paused => tap_with("Draft", visit)
-    :pin_sheet => tap_with("Green paper", visit)
-    :change_color => tap_with("Blue paper", visit)
-    :draw_rafter => {
-      tab.click("Rafter")
-      visit.drag((40.0, 680.0), (200.0, 680.0))
-    }
+    :press_paused => visit.tap_with("Draft", x, y)
+    :pin_sheet => visit.tap_with("Green paper", x, y)
+    :change_color => visit.tap_with("Blue paper", x, y)
+    :draw_rafter => visit.draw_rafter((40.0, 680.0), (200.0, 680.0))
     :start_again => visit.start_again()
     :flip_restocking => tab.click("Keep the paper coming")
     :open_first_nest => {
@@ -68,8 +68,8 @@ fn perform(act: Act, visit: Visit) {
       tab.click("Draft")
       visit.point_at(visit.place_at(200.0, 300.0))
     }
-    :press_lens => tap_with("Lens", visit)
-    :fail_to_draw => tap_with("Rafter", visit)
+    :press_lens => visit.tap_with("Lens", x, y)
+    :fail_to_draw => visit.tap_with("Rafter", x, y)
     :flip_switches => for label in ["Cut the nest open", "Show the way in", "Fast forward"] {
       tab.click(label)
       tab.click(label)
@@ -88,12 +88,7 @@ fn perform(act: Act, visit: Visit) {
 
 fn hold_draft(visit: Visit) {
   visit.tab.click("Draft")
-  visit.touch(1, visit.place_at(120.0, 560.0))
-}
-
-fn tap_with(tool: Str, visit: Visit) {
-  visit.tab.click(tool)
-  visit.tap(120.0, 560.0)
+  visit.finger_down(1, visit.place_at(x, y))
 }
 
 // The two rooms have different shapes, which is how their attics are told apart.
