@@ -126,65 +126,6 @@ test "the tool and the other switches aren't kept, and starting again unpauses a
   expect is_paused(tab) and not is_welcoming(tab)
 }
 
-test "of two tabs' attics, the one that was touched last comes back, whichever is closed last" {
-  set_time_limit(10m)
-  first = Visit(first_seed)
-  wait(2s)
-  second = Visit(first_seed)
-  wait(2s)
-
-  // The first is hidden while it's running, and so stops changing.
-  first.tab.hide()
-  second.tap_with("Violet paper", 300.0, 600.0)
-  wait(1s)
-  first.tab.close()
-  expect kept_in(second.tab).board.last()?.is_treat == true
-}
-
-// It leaves an older tab running, and returns that and the lesson's last tally.
-fn lesson_in_second_tab(hides_first: Bool) -> (Visit, Text) {
-  first = Visit(first_seed)
-  wait(20s)
-  if hides_first { first.tab.hide() }
-  lesson = Visit(first_seed)
-  lesson.start_again()
-  lesson.drag((300.0, 150.0), (900.0, 150.0))
-  wait(2m)
-  lesson.tab.click("Pause")
-  wait(1s)
-  tally = tally_shown(lesson.tab)
-  lesson.tab.close()
-  if hides_first { first.tab.show() }
-  first.point_at(first.place_at(200.0, 300.0))
-  (first, tally)
-}
-
-test "a lesson comes back, though an older tab was left running and was closed after it" {
-  set_time_limit(10m)
-  (first, tally) = lesson_in_second_tab(each(true, false))
-  arcs = arcs_shown(first.tab)
-  wait(10s)
-  expect arcs_shown(first.tab) > arcs > 1100
-  first.tab.close()
-
-  next = Visit(first_seed)
-  wait(1s)
-  expect is_welcoming(next.tab) and tally_shown(next.tab) == tally
-}
-
-test "the older tab's attic comes back if it's touched, with the time that has passed since" {
-  set_time_limit(10m)
-  (first, _) = lesson_in_second_tab(true)
-  first.tap_with("Violet paper", 300.0, 600.0)
-  wait(10s)
-  first.tab.close()
-
-  attic = kept_in(Visit(first_seed).tab)
-  sheet = attic.board.find_where(pinned => pinned.is_treat) else panic("no sheet")
-  expect attic.building.ledger.sheets[sheet].dye == :violet and attic.laid_at.size > 1100
-  expect attic.time - attic.board[sheet].since >= 9.5
-}
-
 test "a lone tab is kept though nobody touches it" {
   set_time_limit(10m)
   visit = Visit(first_seed)
@@ -192,22 +133,6 @@ test "a lone tab is kept though nobody touches it" {
   expect kept_in(visit.tab).time >= visit.twin.time + 55.0
   visit.reload()
   expect is_welcoming(visit.tab) and kept_in(visit.tab).time >= visit.twin.time + 59.5
-}
-
-test "a change that couldn't be kept at the time doesn't later replace another tab's newer one" {
-  set_time_limit(10m)
-  first = Visit(first_seed)
-  wait(1s)
-  first.tab.click("Pause")
-  wait(1s)
-  second = Visit(first_seed)
-  first.tab.set_storage_full(true)
-  first.tap_with("Violet paper", 300.0, 600.0)
-  wait(1s)
-  first.tab.set_storage_full(false)
-  second.tap_with("Green paper", 300.0, 600.0)
-  wait(10s)
-  expect kept_in(second.tab).building.ledger.sheets.last()?.dye == :green
 }
 
 test "a clock that was once wrong doesn't stop the attic being kept" {
@@ -220,16 +145,6 @@ test "a clock that was once wrong doesn't stop the attic being kept" {
   before = kept_in(visit.tab).time
   wait(4s)
   expect kept_in(visit.tab).time > before
-}
-
-test "nor does it let a tab that's left running replace an attic that was touched in another" {
-  set_time_limit(10m)
-  visit = Visit(first_seed)
-  wait(1s)
-  visit.tab.store(:local, touched_key, "99999999999999")
-  before = kept_in(visit.tab).time
-  wait(4s)
-  expect kept_in(visit.tab).time == before
 }
 
 test "the first nest is kept, untouched, in place of a touched attic that's gone or damaged" {

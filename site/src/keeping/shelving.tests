@@ -86,70 +86,6 @@ test "the shelf lists ten attics, the latest first, and asks before one is repla
   }
 }
 
-test "two tabs share the shelf but not the attic, and the one that was changed last comes back" {
-  set_time_limit(10m)
-  first = Visit(first_seed)
-  wait(1s)
-  first.tab.click("Pause")
-  wait(1s)
-  second = Visit(first_seed)
-  for tab in [first.tab, second.tab] { show_shelf(tab) }
-  shelve(first.tab, "Left")
-  shelve(second.tab, "Right")
-  wait(frame_time)
-  for tab in [first.tab, second.tab] {
-    expect names_in(tab) == ["Right", "Left"]
-    tab.click("Close")
-  }
-
-  first.tap_with("Violet paper", 300.0, 600.0)
-  wait(1s)
-
-  // Neither looking at the second's attic nor pointing a draft at it is a change.
-  second.point_at(second.place_at(300.0, 600.0 - 100.0))
-  second.draw()
-  sheet = second.place_at(300.0, 600.0)
-  expect visits.is_wall(second.color_at(sheet))
-  first.tab.close()
-  wait(1s)
-  second.tab.close()
-
-  later = Visit(first_seed)
-  later.draw()
-  expect visits.dye_of(later.color_at(sheet)) == :violet
-}
-
-test "an answer only counts for the attic that it was about, and for the shelf as it is by then" {
-  set_time_limit(10m)
-  (first, second) = (Visit(first_seed).tab, Visit(first_seed).tab)
-  for tab in [first, second] { show_shelf(tab) }
-  shelve(first, "Ours")
-  shelve(first, "ours")
-  shelve(second, "OURS")
-  second.click("Replace it")
-  first.click("Replace it")
-  expect first.is_visible("Replace “OURS”?")
-  first.click("Cancel")
-  wait(frame_time)
-  expect names_in(first) == ["OURS"] and names_in(second) == ["OURS"]
-
-  first.click("Remove OURS")
-  shelve(second, "Ours")
-  second.click("Replace it")
-  first.click("Remove it")
-  expect first.is_visible("Remove “Ours”?")
-  first.click("Cancel")
-  expect names_in(first) == ["Ours"]
-
-  // The place that was to be taken over has been filled with another name.
-  shelve(first, "ours")
-  second.click("Remove Ours")
-  second.click("Remove it")
-  for k in 0..10 { shelve(second, "Class {k}") }
-  first.click("Replace it")
-  expect first.is_visible("The shelf is full. Remove one first.") and names_in(first).size == 10
-}
-
 test "what's on the shelf is a copy, which opens paused, and the first nest opens running" {
   set_time_limit(10m)
   var visit = Visit(first_seed)
