@@ -2,8 +2,9 @@
 // keys.tests try the other ways of pointing.
 import shading { vec2 }
 import test_tabs { css, open_tab, wait }
+import ./keeping/helpers { latest_attic }
 import ./rules/paper
-import ./visits { Visit, arcs_shown, dye_of, frame_time, is_wall, is_wood }
+import ./visits { Visit, arcs_shown, canvas, dye_of, frame_time, is_wall, is_wood }
 
 with test_tabs
 
@@ -45,6 +46,18 @@ test "a child pins up a sheet, and can pause and hurry the wasps" {
   tab.click("Fast forward")
   wait(5s)
   expect arcs_shown(tab) > arcs + 70
+}
+
+test "only the mouse's left button pins up a sheet" {
+  set_time_limit(10m)
+  visit = Visit(first_seed)
+  tab = visit.tab
+  visit.start_again()
+  tab.click("Red paper")
+  tab.right_click(canvas)
+  expect latest_attic(tab).board.is_empty()
+  tab.click(canvas)
+  expect latest_attic(tab).building.ledger.sheets.map(sheet => sheet.dye) == [paper.Dye.red]
 }
 
 test "the paper runs out when it isn't kept coming, and comes again when it is" {

@@ -53,3 +53,24 @@ test "every tool can be used with only a keyboard" {
     expect is_wood(visit.color_at(room_size * vec2(F32(across), 0.82)))
   }
 }
+
+// How far across the picture the keys' pointer is drawn, as a percentage.
+fn pointer_across(visit: Visit) -> F64 {
+  ring = visit.tab.bounding_box(css(".key-pointer"))
+  (ring.x + ring.width / 2.0 - visit.box.x) / visit.box.width * 100.0
+}
+
+test "Shift makes a tenth of a step, and Ctrl makes none" {
+  set_time_limit(10m)
+  visit = Visit(first_seed)
+  tab = visit.tab
+  visit.start_again()
+  tab.click("Red paper")
+  tab.focus(canvas)
+  tab.press("right")
+  expect pointer_across(visit).is_near(52.0, 0.01)
+  press_times(tab, "shift+right", 10)
+  expect pointer_across(visit).is_near(54.0, 0.01)
+  tab.press("ctrl+right")
+  expect pointer_across(visit).is_near(54.0, 0.01)
+}

@@ -139,3 +139,36 @@ test "the page says whether a rafter is too steep, or has no space under it" wit
   expect tab.is_visible(no_space) and not tab.is_visible(too_steep)
   expect tally_shown(tab) == "0 arcs · 0 cells · 0 wasps"
 }
+
+test "a swarm comes to a short upright post, steep though it is, and the page says nothing"
+    with test_tabs {
+  set_time_limit(10m)
+  visit = Visit(first_seed)
+  visit.start_again()
+  visit.drag((640.0, 10.0), (640.0, 100.0))
+  wait(1s)
+  expect tally_shown(visit.tab).ends_with(" · 20 wasps") and visit.tab.count(css(".toast")) == 0
+}
+
+test "once there are six nests, a rafter still goes up, but no swarm comes to it" with test_tabs {
+  set_time_limit(10m)
+  visit = Visit(first_seed)
+  tab = visit.tab
+  visit.start_again()
+  tab.click("Pause")
+  for middle in [130.0, 390.0, 650.0, 910.0] {
+    visit.drag((middle - 30.0, 440.0), (middle + 30.0, 440.0))
+  }
+
+  visit.drag((150.0, 20.0), (250.0, 20.0))
+  visit.drag((560.0, 20.0), (620.0, 20.0))
+  wait(1s)
+  expect tally_shown(tab) == "0 arcs · 0 cells · 120 wasps"
+
+  visit.drag((950.0, 40.0), (1200.0, 40.0))
+  wait(1s)
+  visit.draw()
+  expect visits.is_wood(visit.color_at(visit.place_at(1150.0, 40.0)))
+  expect tally_shown(tab) == "0 arcs · 0 cells · 120 wasps"
+  expect tab.texts(css(".tag")) == ["1", "2", "3", "4", "5", "6"]
+}

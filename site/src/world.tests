@@ -1,7 +1,8 @@
-import ./attics { draw_rafter, run_for, run_until }
+import ./attics { draw_rafter, run_for, run_until, usual_picture }
 import ./life/swarm { Wasp }
 import ./rules/warmth
 import ./rules/grid
+import ./narrator
 
 fn World.sheets_left(self) -> Size { @building.ledger.sheets.count(sheet => not sheet.is_gone()) }
 
@@ -173,6 +174,25 @@ test "when the first nest is finished, another is started beside it" {
   var world = World.furnished(1.9, 1)
   run_for(edit world, 600)
   expect world.building.nests.size >= 2 and world.building.cell_count(1) > 0
+}
+
+test "once the building is done, the wasps leave a sheet alone until a draft gives them work" {
+  set_time_limit(2m)
+  var world = World.furnished(usual_picture.aspect(), first_seed)
+  run_for(edit world, 900)
+  cells = List.filled_by(world.building.nests.size, nest => Int(world.building.cell_count(nest)))
+  expect world.laid_at.size == 3706 and cells == [166, 18, 19]
+  expect narrator.report(world).story
+    == "The building is done. Blow a draft, or draw another rafter."
+
+  expect world.offer_sheet(:red, vec2(98, 53.4))
+  sheet = world.board.size - 1
+  run_for(edit world, 60)
+  expect world.laid_at.size == 3706 and world.building.ledger.sheets[sheet].bitten == 0
+
+  world.draft.blow(vec2(26.7, 22.3), 1)
+  run_for(edit world, 30)
+  expect world.laid_at.size == 3944 and world.building.ledger.sheets[sheet].bitten == 74
 }
 
 test "wasps with nothing to build help another nest, and then nurse the young" {

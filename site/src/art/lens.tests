@@ -1,5 +1,5 @@
 import math
-import test_tabs { css, wait }
+import test_tabs { TestColor, css, wait }
 import ../life/room
 import ../rules/paper { Dye }
 import ../visits { Visit, brightness, dye_of, frame_time }
@@ -55,19 +55,24 @@ fn paused_with_lens(width: Int, height: Int) -> Visit {
   visit
 }
 
-// Touches a pixel, and looks for the glass's brass rim all the way round a place that's given from
-// the touched one. That rim is in the picture, and well clear of the finger.
+// Whether the glass's brass rim is drawn all the way round a place.
+fn has_glass(visit: Visit, center: Vec2) -> Bool {
+  every k in 0..16 {
+    is_brass(visit.color_at(center + direction(F32(k) * math.tau / 16) * 10.15))
+  }
+}
+
+fn is_brass(color: TestColor) -> Bool { color.r > color.g + 10 > color.b + 30 }
+
+// Puts a finger on a pixel, and looks for the glass at a place that's given from the finger's. All
+// of its rim is in the picture, and well clear of the finger.
 fn expect_glass(visit: Visit, x: F64, y: F64, center_for: fn(Vec2) -> Vec2) {
   finger = visit.place_at(x, y)
   center = center_for(finger)
   expect (center - finger).length() > 13.9
   visit.finger_down(1, finger)
   visit.draw()
-  for k in 0..16 {
-    color = visit.color_at(center + direction(F32(k) * math.tau / 16) * 10.15)
-    expect (x, y, k, color.r > color.g + 10 > color.b + 30) == (x, y, k, true)
-  }
-
+  expect (x, y, has_glass(visit, center)) == (x, y, true)
   visit.tab.finger_up()
 }
 
@@ -105,4 +110,28 @@ test "a finger's lens is all in the picture at its edges and in its corners" wit
 test "a finger's lens is all in a phone's picture" with test_tabs {
   set_time_limit(10m)
   expect_glass(paused_with_lens(390, 760), 195.0, 60.0, finger => vec2(finger.x - 14, 10.5))
+}
+
+test "there's one lens, which stays with the first finger until that's lifted" with test_tabs {
+  set_time_limit(10m)
+  visit = paused_with_lens(1024, 768)
+  tab = visit.tab
+  (first, second) = (visit.place_at(400.0, 300.0), visit.place_at(850.0, 400.0))
+  above = vec2(0, -14)
+  visit.finger_down(1, first)
+  wait(frame_time)
+  words = tab.texts(css(".hint"))
+  expect words[0].starts_with("This arc was bite number")
+    and words[0].ends_with(" from that teal sheet.")
+
+  visit.finger_down(2, visit.place_at(800.0, 400.0))
+  visit.finger_move(2, second)
+  visit.draw()
+  expect has_glass(visit, first + above) and not has_glass(visit, second + above)
+  expect tab.texts(css(".hint")) == words
+
+  tab.finger_up(finger: 1)
+  visit.draw()
+  expect has_glass(visit, second + above) and not has_glass(visit, first + above)
+  expect tab.texts(css(".hint")) == ["Point at any arc, to see where its paper came from."]
 }

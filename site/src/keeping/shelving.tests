@@ -161,6 +161,24 @@ test "a damaged attic on the shelf is refused, can be removed, and harms no othe
   expect is_welcoming(tab)
 }
 
+test "an attic that has lost its label is listed in small letters, and its row says so" {
+  set_time_limit(10m)
+  tab = Visit(first_seed).tab
+  show_shelf(tab)
+  shelve(tab, "Class 2B")
+  tab.store_file(cupboard.prefix + "class 2b", "")
+  wait(frame_time)
+  expect names_in(tab) == ["class 2b"] and tallies_in(tab) == ["Its label can't be read."]
+}
+
+test "a download is named after the program" {
+  set_time_limit(10m)
+  tab = Visit(first_seed).tab
+  show_shelf(tab)
+  tab.click("Download this attic")
+  expect tab.downloads().map(file => file.name) == ["Paper of Many Colors.attic"]
+}
+
 test "a full browser says so each time, and the shelf keeps what it had" {
   set_time_limit(10m)
   visit = Visit(first_seed)
