@@ -4,7 +4,7 @@ import ./art/lens
 import ./art/look { Look }
 import ./rules/cutaway { Cutaway }
 import ./rules/grid { Spot }
-import ./rules/warmth
+import ./rules/way_out
 import ./world { World }
 
 // A tag is as tall as a rafter, unless that would be too few pixels to read.
@@ -96,7 +96,7 @@ fn Tag.is_clear(self, cutaway: Cutaway) -> Bool {
     every x in @left..@left + @side {
       grid.spot_at(x, y) is some(spot)
         and cutaway.tiles[spot] is not :comb | :hollow
-        and not cutaway.entrances.any(entrance => warmth.is_on_porch(spot, entrance))
+        and not cutaway.entrances.any(entrance => way_out.is_on_porch(spot, entrance))
     }
   }
 }

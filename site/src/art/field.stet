@@ -5,7 +5,7 @@ import graphics { Frame, Texture }
 import shading { Camera2d, Quad, Rgb, Rgba, Vec2, rgb, rgba, saturate, transparent, vec2 }
 import ../nest/geometry { center_of }
 import ../rules/grid { Spot }
-import ../rules/warmth
+import ../rules/way_out
 import ../world { World }
 
 const side: F32 = F32(grid.side)
@@ -67,7 +67,7 @@ fn blobs_of(world: World, is_cut_open: Bool) -> List<Blob> {
 
   // The blur would round a tunnel's end off and shut it, so the hollow runs on over the porch.
   for entrance in world.building.cutaway.entrances {
-    for spot in grid.around(entrance, 3).filter(spot => warmth.is_on_porch(spot, entrance)) {
+    for spot in grid.around(entrance, 3).filter(spot => way_out.is_on_porch(spot, entrance)) {
       blobs.push(spread(spot, 2.4, rgba(1, 0, 0, 0)))
     }
   }

@@ -19,23 +19,24 @@ pub data Body {
   is_leaving: Bool = false,
 }
 
-// Plans the way to a place in a nest, or out of the nest if `goal` is none.
+// Plans a route along the passage to a place in a nest, or to the entrance if `goal` is none.
 pub fn Body.plan_route(edit self, cutaway: Cutaway, nest: Size, goal: Vec2?) {
-  way_out = if @is_inside { way_near(cutaway, nest, @at) } else { [] }
-  way_in = if goal is some(place) { way_near(cutaway, nest, place) } else { [] }
+  to_here = if @is_inside { passage_near(cutaway, nest, @at) } else { [] }
+  to_goal = if goal is some(place) { passage_near(cutaway, nest, place) } else { [] }
 
-  // Both ways start at the entrance, so a wasp that's staying in turns off where they part.
+  // Both start at the entrance, so a wasp that's staying in turns off where they part.
   var shared = 0
-  while shared + 1 < min(way_out.size, way_in.size) and way_out[shared + 1] == way_in[shared + 1] {
+  while shared + 1 < min(to_here.size, to_goal.size)
+      and to_here[shared + 1] == to_goal[shared + 1] {
     shared += 1
   }
 
-  @route = way_out[shared..].reversed() + way_in[shared..]
+  @route = to_here[shared..].reversed() + to_goal[shared..]
   @is_leaving = goal is none
 }
 
-// The way from the entrance to the open tile that's nearest to a place.
-fn way_near(cutaway: Cutaway, nest: Size, at: Vec2) -> List<Spot> {
+// The passage from the entrance to the open tile that's nearest to a place.
+fn passage_near(cutaway: Cutaway, nest: Size, at: Vec2) -> List<Spot> {
   nearest = grid.around(spot_under(at), 6)
     .filter(spot => cutaway.signs[spot]?.nest == nest)
     .min_by(spot => (center_of(spot) - at).length())

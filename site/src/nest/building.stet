@@ -5,6 +5,7 @@ import ../rules/cutaway { Cell, Cutaway }
 import ../rules/grid { Spot }
 import ../rules/paper { Dye, Ledger }
 import ../rules/warmth { Chills, Wall }
+import ../rules/way_out
 import ./comb
 import ./entrance
 import ./envelope { Envelope, Shell }
@@ -267,7 +268,7 @@ pub fn Kept.opened(self, width: Int, height: Int) -> Building? {
   (ledger, plan) = (try @ledger.opened(), try @cutaway.opened(width, height))
   if @nests.size != plan.entrances.size or @cell_arcs.size != plan.cells.size { return none }
   is_sound = @nests.all(nest => nest.plot.is_sound(plan))
-    and not plan.entrances.any(spot => entrance.is_walled_up(plan, spot))
+    and not plan.entrances.any(spot => way_out.is_walled_up(plan, spot))
     and plan.cells.all(cell => comb.is_in_a_row(cell, @nests[cell.nest].plot))
     and @cell_arcs.all(arcs => 1 <= arcs.size <= arcs_per_cell)
     and has_each_arc_once(@shells, @cell_arcs, ledger.arcs.size)

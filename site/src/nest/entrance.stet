@@ -6,42 +6,38 @@ import ../rules/warmth
 import ../rules/way_out
 
 // Lengthens the nest's tunnel until `paper` won't be in front of it. It returns false if that can't
-// be done, or if the paper would be in the way of any entrance.
+// be done, or if the paper would be in the way of any entrance. Where it would take a last way out,
+// all of the air under it is marked as a flyway, so that no wasp tries there again.
 pub fn keep_clear(edit cutaway: Cutaway, nest: Size, paper: [Spot]) -> Bool {
   claim cutaway.cells == old cutaway.cells and cutaway.entrances.size == old cutaway.entrances.size
+  claim if result { spares_ways_out(cutaway, paper) }
 
   if paper.any(spot => is_reserved(cutaway, spot, nest)) { return false }
   while paper.any(spot => is_under(spot, cutaway.entrances[nest])) {
     if not lengthen(edit cutaway, nest) { return false }
   }
 
-  filled = paper.filter(spot => cutaway.tiles[spot] == :air)
-  if filled.is_empty() or not cutaway.entrances.any(spot => is_blocked(cutaway, spot, filled)) {
-    return true
-  }
-
-  for spot in filled { cutaway.fill(spot, :flyway) }
+  air = air_among(paper, cutaway)
+  if air.is_empty() or not way_out.must_stay_open(cutaway, air) { return true }
+  for spot in air { cutaway.fill(spot, :flyway) }
   false
+}
+
+// Whether paper on all of these tiles would take no entrance's last way out.
+pub spec fn spares_ways_out(cutaway: Cutaway, paper: [Spot]) -> Bool {
+  not way_out.is_cut_by(cutaway, air_among(paper, cutaway))
+}
+
+fn air_among(spots: [Spot], cutaway: Cutaway) -> List<Spot> {
+  spots.filter(spot => cutaway.tiles[spot] == :air)
 }
 
 fn is_reserved(cutaway: Cutaway, spot: Spot, nest: Size) -> Bool {
   cutaway.tiles[spot] == :flyway
-    or warmth.is_in_crawl_space(spot, cutaway)
+    or way_out.is_in_crawl_space(spot, cutaway)
     or any other, entrance in cutaway.entrances {
-      other != nest and warmth.is_on_porch(spot, entrance)
+      other != nest and way_out.is_on_porch(spot, entrance)
     }
-}
-
-// Whether paper has shut an entrance up in a pocket, or would on the `filled` tiles, so that there
-// isn't even a way through a nest. An attic with such an entrance can't be opened.
-pub fn is_walled_up(cutaway: Cutaway, entrance: Spot, filled: [Spot] = []) -> Bool {
-  not way_out.leads_out(cutaway, entrance, [:air, :flyway, :wood, :hollow, :comb], filled)
-}
-
-// An entrance that an old version shut in only needs the way that it has, through a nest.
-fn is_blocked(cutaway: Cutaway, entrance: Spot, filled: [Spot]) -> Bool {
-  not way_out.can_fly_out(cutaway, entrance, filled)
-    and (way_out.can_fly_out(cutaway, entrance) or is_walled_up(cutaway, entrance, filled))
 }
 
 fn is_under(spot: Spot, entrance: Spot) -> Bool {
@@ -74,11 +70,11 @@ pub fn next_place(cutaway: Cutaway, nest: Size) -> Spot? {
 
 fn has_clear_porch(cutaway: Cutaway, entrance: Spot) -> Bool {
   grid.around(entrance, 3)
-    .all(spot => cutaway.tiles[spot] == :air or not warmth.is_on_porch(spot, entrance))
+    .all(spot => cutaway.tiles[spot] == :air or not way_out.is_on_porch(spot, entrance))
 }
 
 // The nest whose porch has this tile of air on it or beside it.
 pub fn porch_at(cutaway: Cutaway, spot: Spot) -> Size? {
   if cutaway.tiles[spot] != :air { return none }
-  cutaway.entrances.find_where(entrance => warmth.is_on_porch(spot, entrance, margin: 1))
+  cutaway.entrances.find_where(entrance => way_out.is_on_porch(spot, entrance, margin: 1))
 }

@@ -27,8 +27,8 @@ test "the last way from an entrance to the room is left open for good" {
 test "an entrance is walled up only when paper is all the way across" {
   var cutaway = room()
   for x in 1..38 { cutaway.fill(at(x, 20), :paper) }
-  expect not is_walled_up(cutaway, at(20, 8))
-  expect is_walled_up(with_tile(cutaway, at(38, 20), :paper), at(20, 8))
+  expect not way_out.is_walled_up(cutaway, at(20, 8))
+  expect way_out.is_walled_up(with_tile(cutaway, at(38, 20), :paper), at(20, 8))
 }
 
 // Only an attic that's opened can have a tile that shuts an entrance in.

@@ -134,28 +134,35 @@ fn Envelope.is_bare(self, spot: Spot, cutaway: Cutaway) -> Bool {
 pub fn Envelope.make_room(edit self, index: Size, edit cutaway: Cutaway) -> Bool {
   spec before = (old @shells)[index]
   claim identical(@shells, (old @shells).with_item_at(index, Shell { ..before, is_open: result }))
+  claim if result {
+    entrance.spares_ways_out(cutaway, @shells[index].next_footprint())
+  }
 
   edit shell = @shells[index]
   if not shell.is_open { return false }
-  shell.is_open = entrance.keep_clear(edit cutaway, shell.nest, shell.footprint(shell.rings() + 1))
+  shell.is_open = entrance.keep_clear(edit cutaway, shell.nest, shell.next_footprint())
 
   // If even a first arc is in the way, the gap has to stay open, and the wasps stop trying.
   if not shell.is_open and shell.arcs.is_empty() { cutaway.fill(shell.gap, :flyway) }
   shell.is_open
 }
 
+// Lays an arc on a shell that `make_room` has just got ready.
 pub fn Envelope.extend(edit self, index: Size, arc: Size, edit cutaway: Cutaway) {
+  // `fill` refuses to paper a last way out, which would leave open air where the arc is drawn. So
+  // this relies on `entrance.keep_clear`, which `make_room` calls, to have turned such an arc away.
+  proved require entrance.spares_ways_out(cutaway, @shells[index].next_footprint())
   claim identical(@shells, (old @shells).with_item_at(index, @shells[index]))
   claim @shells[index].arcs == (old @shells)[index].arcs + [arc]
   claim cutaway.cells == old cutaway.cells and cutaway.entrances.size == old cutaway.entrances.size
 
-  @shells[index].arcs.push(arc)
-  shell = @shells[index]
-  for spot in shell.footprint(shell.rings()) {
+  for spot in @shells[index].next_footprint() {
     @is_papered[spot] = true
     cutaway.fill(spot, :paper)
   }
 
+  @shells[index].arcs.push(arc)
+  shell = @shells[index]
   @shells[index].is_open = shell.arcs.size < shell.most_arcs and @has_open_edge(shell, cutaway)
 }
 
@@ -171,6 +178,9 @@ fn Shell.footprint(self, rings: F32) -> List<Spot> {
   grid.around(spot_under(center), radius.to_int_clamped(0, grid.side) + 2)
     .filter(spot => @shape.ring_at(center_of(spot)) < rings)
 }
+
+// The tiles that it will cover once it has one more arc.
+fn Shell.next_footprint(self) -> List<Spot> { @footprint(@rings() + 1) }
 
 // ## Keeping
 

@@ -82,16 +82,19 @@ pub fn Cutaway.way_to(self, goal: Spot) -> List<Spot> {
 // ## Building
 
 // Paper and rafters can only fill the open air, and never an entrance. Nor can paper fill the last
-// way out from one.
-pub fn Cutaway.fill(edit self, spot: Spot, tile: Tile) {
+// way out from one. It returns false, and changes nothing, if the tile can't be filled.
+pub fn Cutaway.fill(edit self, spot: Spot, tile: Tile) -> ignorable Bool {
   spec is_free = (old @tiles)[spot] == :air
     and not (old @entrances).has(spot)
     and (way_out.open_air.has(tile) or not way_out.is_cut_by(old self, [spot]))
+  claim result == is_free
   claim @tiles[spot] == (if is_free { tile } else { (old @tiles)[spot] })
   claim @cells == old @cells
 
-  if @tiles[spot] != :air or @entrances.has(spot) { return }
-  if way_out.open_air.has(tile) or not way_out.is_cut_by(self, [spot]) { @tiles[spot] = tile }
+  if @tiles[spot] != :air or @entrances.has(spot) { return false }
+  if not way_out.open_air.has(tile) and way_out.is_cut_by(self, [spot]) { return false }
+  @tiles[spot] = tile
+  true
 }
 
 // Starts a nest that has no cells yet, unless its entrance wouldn't have a way out.
@@ -135,11 +138,7 @@ fn Cutaway.remodel(
   take cells: List<Cell>,
 ) -> Bool {
   plan = signposted(@floor, tiles, entrances, cells) else return false
-  for nest, entrance in plan.entrances {
-    if way_out.can_fly_out(plan, entrance) { continue }
-    if way_out.can_fly_out(self, @entrances.get(nest) else return false) { return false }
-  }
-
+  if way_out.is_lost(self, plan) { return false }
   self = plan
   true
 }

@@ -54,10 +54,10 @@ test "neither paper, a tunnel nor a cell can take the last way out, though a raf
   var cutaway = shaft()
   for x in 1..39 { cutaway.fill(at(x, 30), :paper) }
   gap = at(38, 30)
-  expect cutaway.tiles[gap] == :air
+  expect not cutaway.fill(gap, :paper) and cutaway.tiles[gap] == :air
   expect not cutaway.tunnel(0, [gap], at(10, 20))
   expect not cutaway.add_cell(cell_at(10, 12), [gap], mild)
-  cutaway.fill(gap, :wood)
+  expect cutaway.fill(gap, :wood)
   expect cutaway.tiles[gap] == :wood and cutaway.add_cell(cell_at(10, 12), [], mild)
 }
 

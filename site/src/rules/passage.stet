@@ -1,5 +1,5 @@
-// The ways out of the nests. Each tile that can be reached from an entrance has a signpost, which
-// points one step back toward it.
+// The passages inside the nests, from each entrance to its cells. Each tile that can be reached
+// from an entrance has a signpost, which points one step back toward it.
 import ./grid { Spot, Tiles, are_neighbors, tile_count }
 
 pub data Sign { nest: Size, steps: Size, back: Spot }

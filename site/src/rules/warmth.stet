@@ -3,6 +3,7 @@
 import math { tau }
 import ./cutaway { Cell, Cutaway }
 import ./grid { Spot }
+import ./way_out
 
 pub const side_count = 48
 pub type Side = Int where 0 <= it < side_count
@@ -174,19 +175,7 @@ fn is_left_open(spot: Spot, cutaway: Cutaway) -> Bool {
       or any near in grid.around(spot, 1) { cutaway.tiles[near] == :flyway }
   }
 
-  cutaway.entrances.any(entrance => is_on_porch(spot, entrance, margin: 1))
-    or is_in_crawl_space(spot, cutaway, margin: 1)
+  cutaway.entrances.any(entrance => way_out.is_on_porch(spot, entrance, margin: 1))
+    or way_out.is_in_crawl_space(spot, cutaway, margin: 1)
     or grid.around(spot, 1).any(near => cutaway.tiles[near] == :flyway)
-}
-
-// The porch is the patch of air under an entrance, which builders keep clear. It's 3 tiles wide and
-// 4 deep, and `margin` adds to that all round.
-pub fn is_on_porch(spot: Spot, entrance: Spot, margin: Size = 0) -> Bool {
-  (grid.column(spot) - grid.column(entrance)).abs() <= 1 + margin
-    and -margin <= grid.row(spot) - grid.row(entrance) <= 3 + margin
-}
-
-// Builders also keep the three rows over the floor clear, or a long nest would wall up its porch.
-pub fn is_in_crawl_space(spot: Spot, cutaway: Cutaway, margin: Size = 0) -> Bool {
-  grid.row(spot) + 3 + margin >= cutaway.floor
 }

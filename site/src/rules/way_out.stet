@@ -1,10 +1,27 @@
-// The way from an entrance out to the room, which ends in the crawl space over the floor.
+// The way from an entrance out to the room, which starts on its porch and ends in the crawl space
+// over the floor. The way from an entrance in to the cells is the passage, in passage.stet.
 import ./cutaway { Cutaway }
 import ./grid { Spot, Tile, are_neighbors }
-import ./warmth
 
 // A wasp can fly in front of a rafter, but not through a nest.
 pub const open_air: List<Tile> = [:air, :flyway, :wood]
+
+// An old version may have shut an entrance in, so that its only way is through a nest.
+const open_air_and_nests: List<Tile> = [:air, :flyway, :wood, :hollow, :comb]
+
+// ## Its two ends
+
+// The porch is the patch of air under an entrance, which builders keep clear. It's 3 tiles wide and
+// 4 deep, and `margin` adds to that all round.
+pub fn is_on_porch(spot: Spot, entrance: Spot, margin: Size = 0) -> Bool {
+  (grid.column(spot) - grid.column(entrance)).abs() <= 1 + margin
+    and -margin <= grid.row(spot) - grid.row(entrance) <= 3 + margin
+}
+
+// Builders also keep the three rows over the floor clear, or a long nest would wall up its porch.
+pub fn is_in_crawl_space(spot: Spot, cutaway: Cutaway, margin: Size = 0) -> Bool {
+  grid.row(spot) + 3 + margin >= cutaway.floor
+}
 
 // ## The rule
 
@@ -22,7 +39,7 @@ spec data Way { spots: List<Spot> }
 pub spec fn has_way(cutaway: Cutaway, from: Spot, open: [Tile], filled: [Spot]) -> Bool {
   any way: Way {
     is_walk(way.spots, cutaway, from, open, filled)
-      and warmth.is_in_crawl_space(way.spots[way.spots.size - 1], cutaway)
+      and is_in_crawl_space(way.spots[way.spots.size - 1], cutaway)
   }
 }
 
@@ -37,19 +54,52 @@ spec fn can_step(from: Spot, to: Spot, cutaway: Cutaway, open: [Tile], filled: [
 
 // ## Checking it
 
+// What a change would do to one entrance's way out. Only in an attic from an old version can there
+// be an entrance that had none to lose.
+type Outcome = kept | lost | had_none
+
+// The change is from `before` to `after`, with the `filled` tiles built on as well.
+fn outcome(before: Cutaway, after: Cutaway, nest: Size, filled: [Spot]) -> Outcome {
+  if can_fly_out(after, after.entrances[nest], filled) { return :kept }
+
+  // A new entrance has to have one.
+  was = before.entrances.get(nest) else return :lost
+  if can_fly_out(before, was) { :lost } else { :had_none }
+}
+
+// Whether a change would take an entrance's last way out.
+pub fn is_lost(before: Cutaway, after: Cutaway, filled: [Spot] = []) -> Bool {
+  any nest in 0..after.entrances.size { outcome(before, after, nest, filled) == :lost }
+}
+
+// The same, where the only change is to build on the `filled` tiles.
+pub fn is_cut_by(cutaway: Cutaway, filled: [Spot]) -> Bool { is_lost(cutaway, cutaway, filled) }
+
+// Whether the wasps have to leave these tiles unpapered. That's so if paper would cut a way out,
+// and also if it would wall up an entrance that had none.
+pub fn must_stay_open(cutaway: Cutaway, spots: [Spot]) -> Bool {
+  any nest, entrance in cutaway.entrances {
+    match outcome(cutaway, cutaway, nest, spots) {
+      :kept => false
+      :lost => true
+      :had_none => is_walled_up(cutaway, entrance, spots)
+    }
+  }
+}
+
+// Whether an entrance hasn't even a way through a nest. An attic with such a one can't be opened.
+pub fn is_walled_up(cutaway: Cutaway, entrance: Spot, filled: [Spot] = []) -> Bool {
+  not leads_out(cutaway, entrance, open_air_and_nests, filled)
+}
+
 pub fn can_fly_out(cutaway: Cutaway, from: Spot, filled: [Spot] = []) -> Bool {
   leads_out(cutaway, from, open_air, filled)
 }
 
-// Whether building on the `filled` tiles would take an entrance's last way out.
-pub fn is_cut_by(cutaway: Cutaway, filled: [Spot]) -> Bool {
-  cutaway.entrances.any(
-    entrance => not can_fly_out(cutaway, entrance, filled) and can_fly_out(cutaway, entrance)
-  )
-}
+// ## The search
 
 // The way down is tried first, and that's nearly always enough.
-pub fn leads_out(cutaway: Cutaway, from: Spot, open: [Tile], filled: [Spot]) -> Bool {
+fn leads_out(cutaway: Cutaway, from: Spot, open: [Tile], filled: [Spot]) -> Bool {
   claim result == has_way(cutaway, from, open, filled)
 
   var seen = Set.of([from]), waiting: List<Spot> = [from]
@@ -61,7 +111,7 @@ pub fn leads_out(cutaway: Cutaway, from: Spot, open: [Tile], filled: [Spot]) -> 
       waiting.has(done) or is_explored(done, seen, cutaway, open, filled)
     }
 
-    if warmth.is_in_crawl_space(spot, cutaway) { return true }
+    if is_in_crawl_space(spot, cutaway) { return true }
     for index, neighbor in grid.neighbors(spot) {
       invariant seen.has(from)
       invariant every next in waiting { reaches(next, cutaway, from, open, filled) }
@@ -107,7 +157,7 @@ spec fn is_explored(
   open: [Tile],
   filled: [Spot],
 ) -> Bool {
-  not warmth.is_in_crawl_space(spot, cutaway) and every next: Spot {
+  not is_in_crawl_space(spot, cutaway) and every next: Spot {
     if can_step(spot, next, cutaway, open, filled) { seen.has(next) }
   }
 }
