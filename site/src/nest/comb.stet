@@ -15,6 +15,9 @@ const comb_spacing = 4
 // The hollow reaches this far around each cell, which leaves a way past the end of every comb.
 const elbow_room = 3
 
+// A cell needs this many rows under its door with no wood or floor, for its wall and the tunnel.
+const clear_rows_below = 10
+
 // A comb is its nest's cells whose doors are in one row. `left` and `right` are its end columns.
 pub data Comb { row: Int, left: Int, right: Int }
 
@@ -85,7 +88,7 @@ pub fn sites(cutaway: Cutaway, nest: Size, home: Plot, walls: [Wall]) -> List<Ce
   heart = center_of(warmth.heart_of(cutaway, nest) else return [])
   places = edges_of(cutaway, nest)
     .filter(cell => nest_length(cell, home.anchor, heart) < F32(home.radius) * 1.7)
-    .filter(cell => not is_blocked(cutaway, cell))
+    .filter(cell => not can_never_fit(cutaway, cell))
   ranked = places
     .map(cell => (nest_length(cell, home.anchor, heart) - shelter(cell, walls), cell))
     .sorted_by(site => site.0)
@@ -102,7 +105,8 @@ fn edges_of(cutaway: Cutaway, nest: Size) -> List<Cell> {
   combs = combs_of(cutaway, nest)
   var cells = combs.flat_map(comb => comb.ends(nest))
   if combs.last() is some(last)
-      and (last.right - last.left >= 3 or last.ends(nest).all(end => is_cramped(cutaway, end))) {
+      and (last.right - last.left >= 3
+        or last.ends(nest).all(end => meets_wood_or_wall(cutaway, end))) {
     if cell_at(nest, (last.left + last.right) / 2, last.row + comb_spacing) is some(cell) {
       cells.push(cell)
     }
@@ -131,25 +135,27 @@ fn shelter(cell: Cell, walls: [Wall]) -> F32 {
 }
 
 // Whether waiting for more paper would never make room for this cell.
-fn is_blocked(cutaway: Cutaway, cell: Cell) -> Bool {
-  is_over_floor = any down in 1..=10 {
+fn can_never_fit(cutaway: Cutaway, cell: Cell) -> Bool {
+  is_over_floor = any down in 1..=clear_rows_below {
     cutaway.tiles[grid.shifted(cell.door, 0, down) else cell.door] is :wall | :wood
   }
 
   near = grid.around(cell.mouth(), elbow_room + 2)
-  if is_over_floor or is_cramped(cutaway, cell) or near.any(spot => is_taken(cutaway, cell, spot)) {
-    return true
-  }
+  if is_over_floor or meets_wood_or_wall(cutaway, cell) { return true }
+  if near.any(spot => is_needed_as_a_way(cutaway, cell, spot)) { return true }
 
+  // Its own nest's porch is only in the way if the entrance can't move down.
   near.any(spot => entrance.porch_at(cutaway, spot) == cell.nest)
     and entrance.next_place(cutaway, cell.nest) is none
 }
 
-fn is_cramped(cutaway: Cutaway, cell: Cell) -> Bool {
+// Whether a rafter or the room's wall is in the space that would be hollowed out for this cell.
+fn meets_wood_or_wall(cutaway: Cutaway, cell: Cell) -> Bool {
   room_for(cell).any(spot => cutaway.tiles[spot] is :wall | :wood)
 }
 
-fn is_taken(cutaway: Cutaway, cell: Cell, spot: Spot) -> Bool {
+// Whether a tile near this cell is a flyway, or is part of another nest's passage or porch.
+fn is_needed_as_a_way(cutaway: Cutaway, cell: Cell, spot: Spot) -> Bool {
   if cutaway.tiles[spot] == :flyway { return true }
   if cutaway.signs[spot] is some(sign) and sign.nest != cell.nest { return true }
   entrance.porch_at(cutaway, spot) is some(porch) and porch != cell.nest

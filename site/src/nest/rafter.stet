@@ -18,12 +18,22 @@ pub data Rafter { from: Vec2, to: Vec2 }
 
 pub fn Rafter.length(self) -> F32 { (@to - @from).length() }
 
-// A nest can still hang from the lower end of such a rafter.
+pub fn Rafter.middle(self) -> Vec2 { @from.mix(@to, 0.5) }
+
+// It's true if the rafter slopes by more than 50 degrees. That's too steep to be a nest's roof,
+// though a nest may still hang from its lower end.
 pub fn Rafter.is_too_steep(self) -> Bool { abs(@to.y - @from.y) > abs(@to.x - @from.x) * steepest }
+
+// How far its line goes down over a distance to the right. It's none if the rafter is upright, or
+// is too steep.
+pub fn Rafter.drop_over(self, across: F32) -> F32? {
+  run = @to - @from
+  if run.x == 0 or @is_too_steep() { none } else { across * run.y / run.x }
+}
 
 // The distance to its outline, which is negative inside. The shader and the lens both use it.
 pub fn Rafter.outside(self, at: Vec2) -> F32 {
-  local = geometry.seen_along(at - @from.mix(@to, 0.5), (@to - @from).normalize_or_zero())
+  local = geometry.seen_along(at - @middle(), (@to - @from).normalize_or_zero())
   corner = vec2(abs(local.x) - @length() / 2 - 0.9, abs(local.y) - half_thickness + 0.3)
   corner.max(Vec2.zero()).length() + min(max(corner.x, corner.y), 0) - 0.3
 }

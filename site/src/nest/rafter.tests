@@ -21,3 +21,10 @@ test "a stroke across a nest or its porch keeps its longer side" {
   beam = fitted(vec2(10, y), vec2(70, y), room, cutaway) else panic("no rafter")
   expect 32 < beam.from.x < 36 and beam.to.x == 70
 }
+
+test "a rafter's line drops by its slope, unless it's too steep or has no length" {
+  from = vec2(10, 10)
+  expect Rafter { from, to: from + vec2(20, 10) * F32(each(1, -1)) }.drop_over(4) == 2
+  expect Rafter { from, to: from + each(vec2(10, 12), vec2(0, 12), vec2(0, 0)) }.drop_over(4)
+    is none
+}
