@@ -1,5 +1,6 @@
 // Follows an arc back to the bite of paper that it was made from.
 import shading { Vec2 }
+import ./art/sheets
 import ./life/stroke
 import ./nest/building { Building }
 import ./nest/geometry { spot_under }
@@ -18,18 +19,11 @@ pub fn find(world: World, at: Vec2, is_cut_open: Bool) -> Origin? {
 // This goes from front to back, as the picture has them. It looks past wasps, grubs and stalks.
 fn arc_at(world: World, at: Vec2, is_cut_open: Bool) -> Size? {
   building = world.building
-  is_in_the_cut = is_cut_open and building.cutaway.tiles[spot_under(at)] is :hollow | :comb
-  if not is_in_the_cut and is_behind_sheet(world, at) { return none }
+  if sheets.is_behind_sheet(world, at, is_cut_open) { return none }
   if world.rafters.any(beam => beam.outside(at) < 0) { return none }
 
   (in_cell, in_shell) = (cell_arc_at(building, at), building.envelope.arc_at(at))
   if in_shell is none or (is_cut_open and in_cell is not none) { in_cell } else { in_shell }
-}
-
-fn is_behind_sheet(world: World, at: Vec2) -> Bool {
-  any index, sheet in world.building.ledger.sheets {
-    not sheet.is_gone() and world.board[index].covers(at, sheet.bitten)
-  }
 }
 
 fn cell_arc_at(building: Building, at: Vec2) -> Size? {

@@ -28,18 +28,15 @@ fn tap_and_settle(visit: Visit, dye: Dye, x: F64, y: F64) {
   wait(2s)
 }
 
-data Hanging { dye: Dye, at: shading.Vec2, tilt: F32 }
+// What a child sees of a sheet, which has nothing of its number or its age.
+data Seen { dye: Dye, at: shading.Vec2, tilt: F32 }
 
 // The sheets that are on the wall, from the top down and then from the left.
-fn wall_of(visit: Visit) -> List<Hanging> {
-  attic = latest_attic(visit.tab)
-  var wall = List<Hanging>()
-  for index, sheet in attic.building.ledger.sheets {
-    Pinned { at, tilt, .. } = attic.board[index]
-    if not sheet.is_gone() { wall.push(Hanging { dye: sheet.dye, at, tilt }) }
-  }
-
-  wall.sorted_by(it => (it.at.y.to_int_clamped(0, 999), it.at.x.to_int_clamped(0, 999)))
+fn wall_of(visit: Visit) -> List<Seen> {
+  latest_attic(visit.tab)
+    .sheets()
+    .map(sheet => Seen { dye: sheet.paper.dye, at: sheet.pinned.at, tilt: sheet.pinned.tilt })
+    .sorted_by(it => (it.at.y.to_int_clamped(0, 999), it.at.x.to_int_clamped(0, 999)))
 }
 
 fn dyes_on(visit: Visit) -> List<Dye> { wall_of(visit).map(it => it.dye) }
@@ -53,7 +50,7 @@ test "a red sheet that's changed to blue stays as it hung, and makes 252 blue ar
   tap_and_settle(visit, :red, 1100.0, 600.0)
   [red] = wall_of(visit) else panic("not one sheet")
   tap_and_settle(visit, :blue, 1100.0, 600.0)
-  expect wall_of(visit) == [Hanging { ..red, dye: :blue }]
+  expect wall_of(visit) == [Seen { ..red, dye: :blue }]
 
   visit.draw_rafter((300.0, 150.0), (900.0, 150.0))
   tab.click("Fast forward")
@@ -101,9 +98,9 @@ test "where two sheets overlap the top one changes, and the other stays under it
   tap_and_settle(visit, :green, 600.0, 492.0)
   [upper, lower] = wall_of(visit) else panic("not two sheets")
   tap_and_settle(visit, :yellow, 600.0, 446.0)
-  expect wall_of(visit) == [upper, Hanging { ..lower, dye: :yellow }]
+  expect wall_of(visit) == [upper, Seen { ..lower, dye: :yellow }]
   tap_and_settle(visit, :teal, 600.0, 380.0)
-  expect wall_of(visit) == [Hanging { ..upper, dye: :teal }, Hanging { ..lower, dye: :yellow }]
+  expect wall_of(visit) == [Seen { ..upper, dye: :teal }, Seen { ..lower, dye: :yellow }]
   visit.draw()
   expect dye_at(visit, 600.0, 380.0) == :teal and dye_at(visit, 585.0, 446.0) == :yellow
 
@@ -152,7 +149,7 @@ test "a change shows at once in a paused attic, and is kept for coming back and 
   wait(1s)
   visit.reload()
   visit.draw()
-  violet = Hanging { ..red, dye: :violet }
+  violet = Seen { ..red, dye: :violet }
   expect wall_of(visit) == [violet] and dye_at(visit, 1100.0, 600.0) == :violet
 
   show_shelf(tab)
@@ -190,7 +187,7 @@ test "a sheet can be changed when there's no space for another" {
 
   after = wall_of(visit)
   expect after.count(it => it.dye == :white) == 1
-  expect after.map(it => Hanging { ..it, dye: :red }) == before
+  expect after.map(it => Seen { ..it, dye: :red }) == before
 }
 
 test "two fingers change two sheets at once, and holding Space changes one" {

@@ -186,9 +186,7 @@ pub fn Visit.is_clear_of_wasps(self, at: Vec2) -> Bool {
 }
 
 pub fn Visit.is_clear_of_sheets(self, at: Vec2) -> Bool {
-  every index, pinned in @twin.board {
-    @twin.building.ledger.sheets[index].is_gone() or (pinned.at - at).length() > 7.5
-  }
+  @twin.sheets().all(sheet => (sheet.pinned.at - at).length() > 7.5)
 }
 
 pub fn brightness(color: TestColor) -> Int { max(color.r, max(color.g, color.b)) }

@@ -5,7 +5,7 @@ import shading { Vec2, vec2 }
 import ./life/brood { Brood }
 import ./life/draft { Draft }
 import ./life/flight { Body }
-import ./life/pinboard { Pinned }
+import ./life/pinboard { Hanging, Pinned }
 import ./life/room
 import ./life/swarm { Swarm }
 import ./life/teacher
@@ -78,6 +78,9 @@ pub fn World.furnished(aspect: F32, seed: Int) -> World {
   world
 }
 
+// The sheets that are on the wall.
+pub fn World.sheets(self) -> List<Hanging> { pinboard.all_hanging(@building.ledger, @board) }
+
 // ## What's added to it
 
 // The rafter that a stroke would make, if any.
@@ -128,18 +131,11 @@ pub fn World.recolor_sheet(edit self, sheet: Size, dye: Dye) -> Bool {
 
   claim @building.ledger.arcs == before.arcs and identical(@building.ledger.carried, before.carried)
 
-  paper = @building.ledger.sheets[sheet]
-  if paper.is_gone() or paper.dye == dye { return false }
+  was = pinboard.hanging(sheet, @building.ledger, @board) else return false
+  if was.paper.dye == dye { return false }
 
-  pinned = @board[sheet]
   @building.recolor_sheet(sheet, dye)
-  @board.push(Pinned {
-    ..pinned,
-    since: @time,
-    is_treat: true,
-    original: pinned.original else sheet,
-  })
-
+  @board.push(Pinned { ..was.pinned, since: @time, is_treat: true, original: was.original })
   true
 }
 

@@ -4,7 +4,7 @@ import graphics { RenderPass, Texture }
 import shading {
   Camera2d, Quad, Rgb, Rgba, Vec2, abs, black, direction, fract, rgb, smoothstep, vec2, white,
 }
-import ../life/pinboard { half_size }
+import ../life/pinboard { outside_edges }
 import ../nest/geometry { distance_to_line, seen_along }
 import ../origin { Origin }
 import ../world { World }
@@ -89,7 +89,7 @@ fn draw_thread(edit pass: RenderPass, from: Vec2, found: Origin, world: World, s
 // The sheet may have been eaten long ago, so a dashed outline shows where it hung.
 fn Thread.color_at(self, at: Vec2, stage: Stage) -> Rgba {
   local = seen_along(at - @sheet_at, @sheet_across)
-  outside_sheet = max(abs(local.x) - half_size.x, abs(local.y) - half_size.y)
+  outside_sheet = outside_edges(local)
   dashes = max(abs(outside_sheet) - 0.08, abs(fract(local.x + local.y) - 0.5) - 0.3)
   line = min(distance_to_line(at, @from, @to) - 0.13, (at - @to).length() - 0.5)
 

@@ -30,10 +30,11 @@ test "a change of color leaves a sheet just as it was drawn, even in mid-swing" 
   var world = bare_room()
   expect world.offer_sheet(:red, vec2(30, 30)) and world.offer_sheet(:green, vec2(30, 38))
   world.step(each(0, 0.1, 5))
-  before = as_drawn(world, 0)
+  before = as_drawn(back_to_front(world)[0], world.time)
   expect world.recolor_sheet(0, :blue) and world.recolor_sheet(2, :white)
-  expect back_to_front(world) == [3, 1]
-  expect as_drawn(world, 3) == Sheet { ..before, color: dyes.color_of(:white) }
+  after = back_to_front(world)
+  expect after.map(sheet => Int(sheet.number)) == [3, 1]
+  expect as_drawn(after[0], world.time) == DrawnSheet { ..before, color: dyes.color_of(:white) }
 }
 
 test "the sheet below is found through a bite in the one on top, and bare wall has none" {
@@ -67,6 +68,23 @@ fn awkward_wall() -> World {
   world
 }
 
+test "a tap and the lens disagree about a swinging sheet, until it has settled" {
+  var world = bare_room()
+  expect world.offer_sheet(:red, vec2(30, 30))
+  (inside, beside) = (vec2(33.7, 30), vec2(34.6, 30))
+  expect shown_at(world, beside, true) == 0 and not is_behind_sheet(world, beside, true)
+  world.step(2)
+  expect shown_at(world, beside, true) is none and not is_behind_sheet(world, beside, true)
+  expect shown_at(world, inside, true) == 0 and is_behind_sheet(world, inside, true)
+}
+
+test "they also disagree about a sheet over a porch, which only a tap finds to be cut away" {
+  world = awkward_wall()
+  porch = geometry.center_of(world.building.cutaway.entrances[1]) + vec2(0, 1)
+  is_cut_open = each(true, false)
+  expect shown_at(world, porch, is_cut_open) is none and is_behind_sheet(world, porch, is_cut_open)
+}
+
 test "a sheet is found wherever the picture has its paper, and nowhere else" with test_tabs {
   set_time_limit(10m)
   visit = Visit { ..Visit(first_seed), twin: awkward_wall() }
@@ -97,7 +115,7 @@ test "a sheet is found wherever the picture has its paper, and nowhere else" wit
       drawn = dye_of(visit.color_at(at))
       expect (at, if drawn is some(:green | :teal | :violet) { drawn } else { none }) == (at, dye)
       seen.push(dye)
-      if dye is none and back_to_front(world).any(it => as_drawn(world, it).has_paper_at(at)) {
+      if dye is none and world.sheets().any(it => as_drawn(it, world.time).has_paper_at(at)) {
         hidden += 1
       }
     }

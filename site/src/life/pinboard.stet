@@ -3,13 +3,15 @@ import shading { Vec2, abs, direction, floor, noise, random, vec2 }
 import ../nest/building { Building }
 import ../nest/geometry { spot_under }
 import ../rules/grid { Tile }
-import ../rules/paper { sheet_size }
+import ../rules/paper { Ledger, Sheet, sheet_size }
+
+// ## The shape of a sheet
 
 // A sheet is a grid of bites, with its pin near the top.
 const columns = 14
 const rows = sheet_size / columns
 const bite_width: F32 = 0.56
-pub const half_size: Vec2 = vec2(F32(columns), F32(rows)) * (bite_width / 2)
+const half_size: Vec2 = vec2(F32(columns), F32(rows)) * (bite_width / 2)
 pub const pin: Vec2 = vec2(0, 0.9 - half_size.y)
 
 // The middle of a square of that grid, from the middle of the sheet.
@@ -54,7 +56,10 @@ pub fn has_paper_at(local: Vec2, bitten: F32) -> Bool {
   outside_edges(local) < 0 and inside_bite(local, bitten) < 0
 }
 
-// A sheet on the wall. Its color and its bites are in the ledger, under the same number.
+// ## The sheets on the wall
+
+// Where a sheet was put up. Its color and its bites are in the ledger, under the same number, and
+// both records stay when it's gone, since its arcs lead back to them.
 // `is_treat` is true if a child put it there or changed its color. If its color was changed,
 // `original` is the sheet that it was first pinned up as.
 pub data Pinned { at: Vec2, tilt: F32, since: F64, is_treat: Bool = false, original: Size? = none }
@@ -74,9 +79,31 @@ pub fn Pinned.bite_place(self, bite: Size) -> Vec2 {
   @at + square_place(eating_order[min(bite, sheet_size - 1)]).rotate(direction(@tilt))
 }
 
-pub fn Pinned.covers(self, at: Vec2, bitten: Size) -> Bool {
-  has_paper_at(geometry.seen_along(at - @at, direction(@tilt)), F32(bitten))
+// A sheet that's on the wall now, with both of its records. `original` is the number that it was
+// first pinned up under, which is its own unless its color has changed, and `pinned_since` is when.
+pub data Hanging { number: Size, paper: Sheet, pinned: Pinned, original: Size, pinned_since: F64 }
+
+// The sheet with this number, or none if it's gone.
+pub fn hanging(number: Size, ledger: Ledger, board: [Pinned]) -> Hanging? {
+  (paper, pinned) = (ledger.sheets[number], board[number])
+  if paper.is_gone() { return none }
+  original = pinned.original else number
+  Hanging { number, paper, pinned, original, pinned_since: board[original].since }
 }
+
+// Every sheet that isn't gone, in the order of their numbers.
+pub fn all_hanging(ledger: Ledger, board: [Pinned]) -> List<Hanging> {
+  var sheets = List<Hanging>()
+  for number in 0..board.size { sheets.push(hanging(number, ledger, board) else continue) }
+  sheets
+}
+
+// Whether it has paper at a place, once it has stopped swinging.
+pub fn Hanging.covers(self, at: Vec2) -> Bool {
+  has_paper_at(geometry.seen_along(at - @pinned.at, direction(@pinned.tilt)), F32(@paper.bitten))
+}
+
+// ## Finding space for another
 
 // The nearest place to `wanted` where a sheet would be in the room, and not over a nest or the
 // middle of another sheet. Failing that, wasps that have run out get one over a nest's shells.
@@ -85,8 +112,9 @@ pub fn free_place(wanted: Vec2, building: Building, board: [Pinned]) -> Vec2? {
 
   // Turning by the golden angle spreads the tries evenly, in a widening spiral.
   tries = List.filled_by(1500, k => wanted + direction(F32(k) * 2.4) * (F32(k).sqrt() * 2))
+  others = all_hanging(building.ledger, board)
   for at in tries {
-    if is_clear(at, building) and not is_crowded(at, building, board) { return at }
+    if is_clear(at, building) and not is_crowded(at, others) { return at }
   }
 
   if building.ledger.has_paper() { return none }
@@ -109,8 +137,6 @@ fn tiles_under(at: Vec2, building: Building) -> List<Tile> {
   grid.around(spot_under(at), 5).map(spot => building.cutaway.tiles[spot])
 }
 
-fn is_crowded(at: Vec2, building: Building, board: [Pinned]) -> Bool {
-  any index, other in board {
-    not building.ledger.sheets[index].is_gone() and (other.at - at).length() < 7.5
-  }
+fn is_crowded(at: Vec2, others: [Hanging]) -> Bool {
+  others.any(other => (other.pinned.at - at).length() < 7.5)
 }

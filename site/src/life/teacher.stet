@@ -4,7 +4,7 @@ import shading { Vec2, vec2 }
 import ../nest/building { Building }
 import ../nest/geometry { between }
 import ../rules/paper { Dye, Ledger, sheet_size }
-import ./pinboard { Pinned }
+import ./pinboard { Hanging, Pinned }
 import ./room
 
 // A sheet is replaced when it's half eaten, so there's always one that's fairly fresh.
@@ -30,22 +30,18 @@ pub fn choose_place(size: Vec2, building: Building, board: [Pinned], edit rng: R
     places.push(vec2(between(edit rng, 7, size.x - 7), between(edit rng, 13, size.y - 8)))
   }
 
-  places.max_by(at => elbow_room(at, size, building, board)) else size / 2
+  sheets = pinboard.all_hanging(building.ledger, board)
+  places.max_by(at => elbow_room(at, size, building, sheets)) else size / 2
 }
 
 // How far a place is from whatever it's nearest to. A nest counts as all the space that it will
 // grow into.
-fn elbow_room(at: Vec2, size: Vec2, building: Building, board: [Pinned]) -> F32 {
+fn elbow_room(at: Vec2, size: Vec2, building: Building, sheets: [Hanging]) -> F32 {
   var least = min((at - room.window(size)).length() - room.window_radius - 6, 5)
   for nest in building.nests {
     least = min(least, (at - nest.plot.center()).length() - F32(nest.plot.radius) - 3)
   }
 
-  for index, other in board {
-    if not building.ledger.sheets[index].is_gone() {
-      least = min(least, (at - other.at).length() - 10)
-    }
-  }
-
+  for sheet in sheets { least = min(least, (at - sheet.pinned.at).length() - 10) }
   least
 }
