@@ -67,10 +67,15 @@ task play {
   loop {
     frame = await next_frame_or_leaving()
     graphics.resize_to_display(canvas, most_pixels)
-    if hands.apply(edit world, aspect_of(canvas)) { comeback.note_touch() }
-    comeback.keep_up(world, if frame is none { 0 } else { hands.pace() })
+    if hands.apply(edit world, aspect_of(canvas)) == :touched { comeback.note_touch() }
 
-    now = frame else continue
+    // With no frame, the page is being hidden or closed.
+    now = frame else {
+      comeback.keep_at_once(world)
+      continue
+    }
+
+    comeback.keep_up(world, hands.pace())
     seconds = F32(min((now - last_frame) / 1000.0, longest_frame)) * F32(hands.pace())
     last_frame = now
     if @has_gpu != true { continue }
@@ -87,7 +92,11 @@ task play {
 }
 
 fn first_attic(aspect: F32) -> World {
-  attic = comeback.last_attic() else return World.furnished(aspect, first_seed)
+  attic = comeback.open_last_attic() else {
+    comeback.forget_last_touch()
+    return World.furnished(aspect, first_seed)
+  }
+
   controls.welcome(attic)
   attic
 }

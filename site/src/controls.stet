@@ -16,8 +16,8 @@ pub data Pointer { id: Int, at: Vec2, is_finger: Bool, press: Press? = none }
 // A press keeps the tool that it began with, whatever someone else chooses meanwhile.
 pub data Press { from: Vec2, tool: Tool }
 
-// Something for the world to do on the next frame. A `touch` asks for nothing, but shows that a
-// person is using this tab's attic.
+// Something to be done on the next frame. `keep_this_attic` asks for this tab's attic to be the one
+// that comes back. It's for unpausing and for a press of the draft, which make no other request.
 pub type Request =
   | paper(dye: Dye, at: Vec2)
   | rafter(from: Vec2, to: Vec2)
@@ -25,7 +25,7 @@ pub type Request =
   | first_nest
   | open(World)
   | show_shelf
-  | touch
+  | keep_this_attic
 
 pub var tool = Tool.draft
 pub var dye = Dye.red
@@ -33,13 +33,15 @@ pub var is_cut_open = true
 pub var shows_passage = false
 pub var is_paused = false
 pub var is_fast = false
-pub var is_restocked = true
+
+// The switch for "Keep the paper coming". hands.stet passes it on to the world's `is_restocked`.
+pub var is_paper_switch_on = true
 
 // True from when an attic is opened until it's unpaused.
 pub var is_welcoming = false
 pub var requests: List<Request> = []
 
-// Several children may be touching the picture at once. The latest to move is last.
+// Several children may have a finger on the picture. The latest to move is last.
 pub var pointers: List<Pointer> = []
 
 pub fn choose_tool(chosen: Tool) { @tool = chosen }
@@ -52,18 +54,18 @@ pub fn toggle_pause() {
 }
 
 pub fn toggle_speed() { @is_fast = not @is_fast }
-pub fn toggle_restocking() { @is_restocked = not @is_restocked }
+pub fn toggle_paper_switch() { @is_paper_switch_on = not @is_paper_switch_on }
 pub fn ask_for_shelf() { @requests.push(:show_shelf) }
 pub fn clear_requests() { @requests.clear() }
 
 // An attic that has been opened waits until the class is ready.
 pub fn welcome(attic: World) {
-  (@is_paused, @is_welcoming, @is_restocked) = (true, true, attic.is_restocked)
+  (@is_paused, @is_welcoming, @is_paper_switch_on) = (true, true, attic.is_restocked)
 }
 
 pub fn carry_on() {
   (@is_paused, @is_welcoming) = (false, false)
-  @requests.push(:touch)
+  @requests.push(:keep_this_attic)
 }
 
 pub fn open(take attic: World) {
@@ -73,7 +75,7 @@ pub fn open(take attic: World) {
 
 pub fn open_first_nest() {
   @requests.push(:first_nest)
-  @is_restocked = true
+  @is_paper_switch_on = true
   carry_on()
 }
 
@@ -110,7 +112,7 @@ pub fn pointer_of(event: PointerEvent) -> Pointer {
 pub fn press(pointer: Pointer) {
   put(Pointer { ..pointer, press: Press { from: pointer.at, tool: @tool } })
   if @tool == :paper { @requests.push(:paper(@dye, pointer.at)) }
-  if @tool == :draft { @requests.push(:touch) }
+  if @tool == :draft { @requests.push(:keep_this_attic) }
 }
 
 pub fn move(pointer: Pointer) { put(Pointer { ..pointer, press: press_of(pointer.id) }) }
@@ -119,7 +121,7 @@ pub fn move(pointer: Pointer) { put(Pointer { ..pointer, press: press_of(pointer
 pub fn release(pointer: Pointer) {
   if press_of(pointer.id) is some(held) {
     if held.tool == :rafter { @requests.push(:rafter(held.from, pointer.at)) }
-    if held.tool == :draft { @requests.push(:touch) }
+    if held.tool == :draft { @requests.push(:keep_this_attic) }
   }
 
   if pointer.is_finger { leave(pointer.id) } else { put(Pointer { ..pointer, press: none }) }

@@ -21,20 +21,29 @@ pub fn pace() -> Size {
   if controls.is_fast { fast_pace } else { 1 }
 }
 
-// Returns true if a person has touched the attic.
-pub fn apply(edit world: World, aspect: F32) -> Bool {
-  var is_touched = world.is_restocked != controls.is_restocked
-  world.is_restocked = controls.is_restocked
+// Whether a person has done something to the attic. Of two tabs' attics, the one that was touched
+// last is kept for coming back.
+pub type Effect = touched | untouched
+
+pub fn apply(edit world: World, aspect: F32) -> Effect {
+  // This comes first, so that an attic that's packed for the shelf has the switch as it is now.
+  var effect = follow_paper_switch(edit world)
   for request in controls.requests {
-    if carry_out(request, edit world, aspect) { is_touched = true }
-    world.is_restocked = controls.is_restocked
+    if carry_out(request, edit world, aspect) == :touched { effect = :touched }
   }
 
   if not controls.requests.is_empty() { controls.clear_requests() }
 
   // Pointing at a paused attic doesn't change it, so its lingering chill stays where it was.
   if pace() > 0 { aim_draft(edit world, stage.framing(world.size, aspect)) }
-  is_touched
+  effect
+}
+
+// The toolbar can't reach the world, so it has a switch of its own, which the world follows.
+fn follow_paper_switch(edit world: World) -> Effect {
+  if world.is_restocked == controls.is_paper_switch_on { return :untouched }
+  world.is_restocked = controls.is_paper_switch_on
+  :touched
 }
 
 fn aim_draft(edit world: World, camera: Camera2d) {
@@ -48,26 +57,31 @@ fn aim_draft(edit world: World, camera: Camera2d) {
   }
 }
 
-// Returns false if it leaves the attic untouched.
-fn carry_out(request: Request, edit world: World, aspect: F32) -> Bool {
+fn carry_out(request: Request, edit world: World, aspect: F32) -> Effect {
   camera = stage.framing(world.size, aspect)
   match request {
-    :paper(dye, at) => return use_paper(edit world, dye, in_room(at, camera), camera)
-    :rafter(from, to) => return draw_rafter(edit world, in_room(from, camera), in_room(to, camera))
-    :empty_room => world = World.empty(aspect, Random.below(1_000_000))
-    :first_nest => world = World.furnished(aspect, first_seed)
-    :open(attic) => world = attic
-    :touch => {}
+    :paper(dye, at) => use_paper(edit world, dye, in_room(at, camera), camera)
+    :rafter(from, to) => draw_rafter(edit world, in_room(from, camera), in_room(to, camera))
+    :empty_room => swap_in(edit world, World.empty(aspect, Random.below(1_000_000)))
+    :first_nest => swap_in(edit world, World.furnished(aspect, first_seed))
+    :open(attic) => swap_in(edit world, attic)
+    :keep_this_attic => :touched
     :show_shelf => {
       shelving.show(world)
-      return false
+      :untouched
     }
   }
-
-  true
 }
 
-fn use_paper(edit world: World, dye: Dye, at: Vec2, camera: Camera2d) -> Bool {
+// The new attic goes by the paper switch too. Starting again leaves that as it was, and opening an
+// attic has set it already.
+fn swap_in(edit world: World, take attic: World) -> Effect {
+  attic.is_restocked = controls.is_paper_switch_on
+  world = attic
+  :touched
+}
+
+fn use_paper(edit world: World, dye: Dye, at: Vec2, camera: Camera2d) -> Effect {
   // One tap changes one sheet at most, and if it does, the wall has as many as it had.
   spec before = old world.building.ledger
   claim every index, sheet in before.sheets {
@@ -81,35 +95,38 @@ fn use_paper(edit world: World, dye: Dye, at: Vec2, camera: Camera2d) -> Bool {
 
   if not is_under_surround(at, world, camera)
       and sheets.shown_at(world, at, controls.is_cut_open) is some(sheet) {
-    if world.recolor_sheet(sheet, dye) { return true }
+    if world.recolor_sheet(sheet, dye) { return :touched }
   }
 
-  if world.offer_sheet(dye, at) { return true }
+  if world.offer_sheet(dye, at) { return :touched }
   toasts.show("There's no space for another sheet.")
-  false
+  :untouched
 }
 
-fn draw_rafter(edit world: World, from: Vec2, to: Vec2) -> Bool {
+fn draw_rafter(edit world: World, from: Vec2, to: Vec2) -> Effect {
   if room.misses(from, to, world.size) {
     toasts.show("Draw inside the attic.")
-    return false
+    return :untouched
   }
 
   beam = world.sketch_rafter(from, to) else {
     toasts.show("Drag across an open part of the wall to draw a rafter.")
-    return false
+    return :untouched
   }
 
-  if world.add_rafter(beam) { return true }
-  toasts.show(
-    if beam.is_too_steep() {
-      "That rafter is too steep for a nest."
-    } else {
-      "There's no space for a new nest there."
-    }
-  )
+  // The rafter goes up whether or not a swarm comes.
+  has_swarm = world.add_rafter(beam)
+  if not has_swarm {
+    toasts.show(
+      if beam.is_too_steep() {
+        "That rafter is too steep for a nest."
+      } else {
+        "There's no space for a new nest there."
+      }
+    )
+  }
 
-  true
+  :touched
 }
 
 pub fn look(world: World, camera: Camera2d) -> Look {

@@ -20,15 +20,15 @@ pub fn listen() {
 fn land(event: TouchEvent) {
   @is_crowded = event.touches.size > 1
   if not @is_crowded { @landings.clear() }
-  for touch in event.changed_touches {
-    @landings[touch.identifier] = Landing { x: touch.client_x, y: touch.client_y }
+  for finger in event.changed_touches {
+    @landings[finger.identifier] = Landing { x: finger.client_x, y: finger.client_y }
   }
 }
 
 fn lift(event: TouchEvent) {
   if not @is_crowded { return }
-  for touch in event.changed_touches {
-    button = tapped_by(touch) else continue
+  for finger in event.changed_touches {
+    button = tapped_by(finger) else continue
 
     // A browser that would make a click after all mustn't make a second.
     if event.cancelable { event.prevent_default() }
@@ -37,10 +37,10 @@ fn lift(event: TouchEvent) {
 }
 
 // It's none if the finger has slid away, or if a dialog has come up over the button.
-fn tapped_by(touch: Touch) -> HTMLButtonElement? {
-  Landing { x, y } = try @landings.get(touch.identifier)
-  if (touch.client_x - x).hypot(touch.client_y - y) > wobble { return none }
-  button = try touch.target.as<Element>()?.closest("button")
+fn tapped_by(finger: Touch) -> HTMLButtonElement? {
+  Landing { x, y } = try @landings.get(finger.identifier)
+  if (finger.client_x - x).hypot(finger.client_y - y) > wobble { return none }
+  button = try finger.target.as<Element>()?.closest("button")
   if button.contains(try document.element_from_point(x, y)) { button } else { none }
 }
 

@@ -39,8 +39,8 @@ pub view Toolbar(report: Report, children: view()) {
         <Switch
           label="Keep the paper coming"
           icon={icons.layers}
-          is_on={controls.is_restocked}
-          on.flip={controls.toggle_restocking()}
+          is_on={controls.is_paper_switch_on}
+          on.flip={controls.toggle_paper_switch()}
         />
         <Switch
           label="Fast forward"

@@ -49,8 +49,7 @@ fn as_drawn(sheet: Hanging, time: F64) -> DrawnSheet {
 // A tap and the lens both ask that, and their answers differ in two ways.
 // - A tap finds a new sheet as it's drawn, enlarged and swinging. The lens takes it to be at rest.
 // - For a tap the cut has the blurred edge that's drawn, and it takes in the porch and the end of
-//   the tunnel even when the nest is whole. For the lens it's just the square tiles of an open
-//   nest.
+//   the tunnel even in a whole nest. For the lens it's just an open nest's square tiles.
 
 // For a tap: the number of the sheet whose paper is drawn on top, if any. It looks past wasps and
 // pins.
